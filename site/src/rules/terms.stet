@@ -1,0 +1,70 @@
+// The terms that the sponsor and the university set for a project.
+import time
+import ./units { Dollars, Percent, Year, YearCount }
+
+// The kinds of direct cost, in the order that a budget lists them.
+pub table Category | label: Str {
+  salaries         | "Salaries"
+  benefits         | "Benefits"
+  equipment        | "Equipment"
+  travel           | "Travel"
+  tuition          | "Tuition"
+  supplies         | "Supplies and other"
+  partners         | "Partners"
+}
+
+pub table Role | label: Str {
+  faculty      | "Faculty"
+  postdoc      | "Postdoc"
+  staff        | "Staff"
+  student      | "Student"
+}
+
+// What the sponsor compares with its cap.
+pub table CapBasis | label: Str {
+  total            | "The total cost, with overhead"
+  direct           | "Direct costs, over the whole project"
+  yearly_direct    | "Direct costs, in each year"
+}
+
+pub data BenefitRates {
+  faculty: Percent = 30,
+  postdoc: Percent = 24,
+  staff: Percent = 35,
+  student: Percent = 8,
+}
+
+pub fn BenefitRates.of(self, role: Role) -> Percent {
+  match role {
+    :faculty => @faculty
+    :postdoc => @postdoc
+    :staff => @staff
+    :student => @student
+  }
+}
+
+pub data Terms {
+  start: time.YearMonth,
+  year_count: YearCount = 3,
+  cap: Dollars = 500_000,
+  cap_basis: CapBasis = :total,
+  yearly_raise: Percent = 3,
+  benefit_rates: BenefitRates = BenefitRates {},
+  overhead_rate: Percent = 55,
+  // The categories that overhead isn't charged on.
+  skipped: List<Category> = [:equipment, :tuition],
+  // Overhead covers only this much of each partner's total for the whole project.
+  partner_threshold: Dollars = 50_000,
+}
+
+pub fn Terms.years(self) -> List<Year> {
+  claim result.size == @year_count
+  claim every i, year in result { year == i }
+
+  List.filled_by(@year_count, year => Year(year))
+}
+
+// How much of a cost in this category the overhead rate applies to.
+pub fn Terms.unless_skipped(self, category: Category, cost: Int) -> Int {
+  if @skipped.has(category) { 0 } else { cost }
+}
