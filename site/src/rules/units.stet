@@ -14,6 +14,9 @@ pub type Months = Hundredths where 0 <= it <= 12, "Enter from 0 to 12 months."
 pub type Year = Int where 0 <= it < max_years
 pub type YearCount = Int where 1 <= it <= max_years
 
+// There's an amount for every year that a project could have, so shortening one loses nothing.
+pub type Amounts = List<Dollars> where it.size == max_years
+
 // Divides to the nearest whole number, and rounds a half up.
 pub fn divide_rounded(numerator: Int, denominator: Int) -> Int {
   require numerator >= 0 and denominator > 0

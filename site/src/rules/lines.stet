@@ -1,0 +1,95 @@
+// The lines of a budget, and what each one costs before overhead.
+import unicode
+import ./partners
+import ./people { Person, max_pay }
+import ./terms { Category, Terms }
+import ./units { Amounts, Year }
+
+pub type Name = Text where not unicode.trim(it).is_empty(), "Enter a name."
+
+// The kinds of line that are entered in dollars.
+pub table ExpenseKind | category: Category {
+  equipment           | :equipment
+  travel              | :travel
+  tuition             | :tuition
+  supplies            | :supplies
+  partner             | :partners
+}
+
+pub data Expense { kind: ExpenseKind, amounts: Amounts }
+pub type Item = person(Person) | expense(Expense)
+pub data Line { key id: Int, name: Name, item: Item }
+
+// What the line adds to one category in one year.
+pub fn Line.cost_in(self, category: Category, year: Year, terms: Terms) -> Int {
+  claim 0 <= result <= max_pay
+  claim never panics
+
+  match @item {
+    :person(person) if category == :salaries => person.pay_in(year, terms)
+    :person(person) if category == :benefits => person.benefits_in(year, terms)
+    :expense(expense) if category == expense.kind.category => expense.amounts[year]
+    else => 0
+  }
+}
+
+// All that the line costs in one year, before overhead.
+pub fn Line.direct_in(self, year: Year, terms: Terms) -> Int {
+  claim result == Category.all.sum(category => @cost_in(category, year, terms))
+  claim 0 <= result <= 2 * max_pay
+  claim never panics
+
+  match @item {
+    :person(person) => person.pay_in(year, terms) + person.benefits_in(year, terms)
+    :expense(expense) => expense.amounts[year]
+  }
+}
+
+// The part of that which overhead is charged on.
+pub fn Line.base_in(self, year: Year, terms: Terms) -> Int {
+  // No dollar that the terms skip is ever charged, and only a partner has others that aren't.
+  spec chargeable = Category.all.sum(category => if terms.skipped.has(category) {
+    0
+  } else {
+    @cost_in(category, year, terms)
+  })
+
+  claim 0 <= result <= chargeable
+  claim @is_partner() or result == chargeable
+  claim never panics
+
+  match @item {
+    :person(person) => terms.unless_skipped(:salaries, person.pay_in(year, terms))
+      + terms.unless_skipped(:benefits, person.benefits_in(year, terms))
+    :expense(Expense { kind: :partner, amounts }) =>
+      terms.unless_skipped(:partners, partners.covered_in(amounts, year, terms.partner_threshold))
+    :expense(expense) => terms.unless_skipped(expense.kind.category, expense.amounts[year])
+  }
+}
+
+pub fn Line.is_partner(self) -> Bool { @item is :expense(Expense { kind: :partner, .. }) }
+
+pub fn Line.is_person(self) -> Bool { @item is :person(_) }
+
+// Over the whole project, overhead is charged on a partner's total or on one threshold, whichever
+// is less.
+pub proof fn a_partner_gets_one_threshold(line: Line, terms: Terms) {
+  require line.is_partner()
+
+  spec charged_on = terms.years().sum(year => line.base_in(year, terms))
+  spec total = terms.years().sum(year => line.direct_in(year, terms))
+  claim charged_on <= terms.partner_threshold
+  claim terms.skipped.has(:partners) or charged_on == min(total, terms.partner_threshold)
+
+  :expense(Expense { amounts, .. }) = line.item else return
+  years = terms.years()
+  prove every n in 0..=years.size {
+    years[..n].sum(year => line.direct_in(year, terms)) == amounts[..n].sum()
+  }
+
+  if terms.skipped.has(:partners) { return }
+  prove every n in 0..=years.size {
+    years[..n].sum(year => line.base_in(year, terms))
+      == min(amounts[..n].sum(), terms.partner_threshold)
+  }
+}

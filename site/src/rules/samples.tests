@@ -1,0 +1,33 @@
+// Lines and terms that the tests of the rules share.
+import time
+import ./lines { Expense, ExpenseKind, Line, Name }
+import ./people { Effort, Person }
+import ./terms { Terms }
+import ./units { Dollars, Months, max_years }
+
+// Raises are 3%, and faculty benefits 30%. Overhead skips equipment and tuition.
+pub const usual = Terms {
+  start: time.YearMonth { year: 2027, month: 7 },
+  overhead_rate: 50,
+  partner_threshold: 25_000,
+}
+
+pub fn expense(
+  name: Name,
+  kind: ExpenseKind,
+  first: Dollars,
+  second: Dollars,
+  third: Dollars,
+) -> Line {
+  Line { id: 0, name, item: :expense(Expense { kind, amounts: [first, second, third, 0, 0] }) }
+}
+
+// A month of their time costs $10,000 in the first year, and they have three months a year.
+pub fn professor(name: Name, months: Months) -> Line {
+  efforts = List.filled(max_years, Effort { months, available: 3 })
+  Line {
+    id: 0,
+    name,
+    item: :person(Person { role: :faculty, salary: 90_000, paid_months: 9, efforts }),
+  }
+}
