@@ -1,11 +1,9 @@
 // The lines of a budget, and what each one costs before overhead.
-import unicode
+import ./names { Name }
 import ./partners
 import ./people { Person, max_pay }
 import ./terms { Category, Terms }
 import ./units { Amounts, Year }
-
-pub type Name = Text where not unicode.trim(it).is_empty(), "Enter a name."
 
 // The kinds of line that are entered in dollars.
 pub table ExpenseKind | category: Category {

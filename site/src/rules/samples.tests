@@ -1,6 +1,8 @@
 // Lines and terms that the tests of the rules share.
 import time
-import ./lines { Expense, ExpenseKind, Line, Name }
+import ./budget { Budget, Heading }
+import ./lines { Expense, ExpenseKind, Line }
+import ./names { Name }
 import ./people { Effort, Person }
 import ./terms { Terms }
 import ./units { Dollars, Months, max_years }
@@ -13,21 +15,32 @@ pub const usual = Terms {
 }
 
 pub fn expense(
-  name: Name,
+  name: Str,
   kind: ExpenseKind,
   first: Dollars,
   second: Dollars,
   third: Dollars,
 ) -> Line {
-  Line { id: 0, name, item: :expense(Expense { kind, amounts: [first, second, third, 0, 0] }) }
+  Line {
+    id: 0,
+    name: Name(name),
+    item: :expense(Expense { kind, amounts: [first, second, third, 0, 0] }),
+  }
 }
 
 // A month of their time costs $10,000 in the first year, and they have three months a year.
-pub fn professor(name: Name, months: Months) -> Line {
+pub fn professor(name: Str, months: Months) -> Line {
   efforts = List.filled(max_years, Effort { months, available: 3 })
   Line {
     id: 0,
-    name,
+    name: Name(name),
     item: :person(Person { role: :faculty, salary: 90_000, paid_months: 9, efforts }),
   }
+}
+
+pub fn budget_of(terms: Terms, lines: [Line]) -> Budget {
+  var budget = Budget(Heading {}, terms)
+  for line in lines { budget.add(line.name, line.item) }
+
+  budget
 }

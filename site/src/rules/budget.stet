@@ -1,0 +1,76 @@
+// A whole budget, as it's edited and saved.
+import json { Json }
+import ./lines { Item, Line }
+import ./names { Name }
+import ./terms { Terms }
+
+// Far more than any sponsor would read, and few enough that no total can overflow.
+pub const max_lines = 200
+
+pub type Lines = List<Line> where it.size <= max_lines
+
+// What's printed at the top of each sheet.
+pub data Heading { title: Text = "", investigator: Text = "", sponsor: Text = "" }
+
+pub type Budget { pub heading: Heading, pub terms: Terms, pub readonly lines: Lines, next_id: Int }
+  // A second line for the same partner would get a second threshold, and one for the same person
+  // would get their time twice. So no two lines have the same name.
+  claim every later, line in @lines {
+    every earlier in 0..later {
+      @lines[earlier].id != line.id and @lines[earlier].name.key != line.name.key
+    }
+  }
+  claim every line in @lines { line.id < @next_id }
+
+pub Budget is Json
+
+pub type Refusal = name_is_taken | too_many_lines | line_is_gone
+
+pub fn Budget.new(heading: Heading, terms: Terms) -> Budget {
+  Budget { heading, terms, lines: [], next_id: 1 }
+}
+
+pub fn Budget.position_of(self, id: Int) -> Size? { @lines.find_where(line => line.id == id) }
+
+// Returns the new line's id.
+pub fn Budget.add(edit self, name: Name, item: Item) -> ignorable Int {
+  spec is_new = every line in old @lines { line.name.key != name.key }
+  claim succeeds == (is_new and old @lines.size < max_lines)
+  claim if succeeds { @lines == old @lines + [Line { id: result, name, item }] }
+  claim if fails { identical(self, old self) }
+
+  if @lines.any(line => line.name.key == name.key) { fail Refusal.name_is_taken }
+  if @lines.size == max_lines { fail Refusal.too_many_lines }
+  id = @next_id
+  @next_id += 1
+  @lines.push(Line { id, name, item })
+  id
+}
+
+// Replaces the line that has the same id.
+pub fn Budget.replace(edit self, line: Line) {
+  claim if succeeds {
+    @lines == (old @lines).map(was => if was.id == line.id { line } else { was })
+  }
+
+  claim if fails { identical(self, old self) }
+
+  position = @position_of(line.id) else fail Refusal.line_is_gone
+  if @lines.any(other => other.id != line.id and other.name.key == line.name.key) {
+    fail Refusal.name_is_taken
+  }
+
+  @lines[position] = line
+}
+
+pub fn Budget.set_item(edit self, position: Size, item: Item) {
+  require position < @lines.size
+
+  @lines[position].item = item
+}
+
+pub fn Budget.remove(edit self, id: Int) {
+  claim @lines == (old @lines).filter(line => line.id != id)
+
+  @lines.retain(line => line.id != id)
+}

@@ -1,0 +1,44 @@
+import ./samples { budget_of, expense, professor, usual }
+
+fn two_lines() -> Budget {
+  budget_of(usual, [professor("Ada", 2), expense("École Normale", :partner, 30_000, 0, 0)])
+}
+
+test "a partner or a person can't be entered twice, however the name is spaced or capitalized" {
+  var budget = two_lines()
+  again = expense(each("École Normale", " éCOLE   normale ", "ADA"), :partner, 1, 1, 1)
+  expect budget.add(again.name, again.item) fails Refusal.name_is_taken
+}
+
+test "a line can keep its own name, but can't take another's" {
+  var budget = two_lines()
+  budget.replace(Line { ..professor("ada", 1), id: 1 })
+  expect budget.replace(Line { ..professor("école normale", 1), id: 1 }) fails Refusal.name_is_taken
+  expect budget.lines.map(line => "{line.name}") == ["ada", "École Normale"]
+}
+
+test "a late edit to a removed line doesn't land on a newer one" {
+  var budget = two_lines()
+  removed = budget.lines[1]
+  budget.remove(removed.id)
+  budget.add(Name("Bo"), professor("Bo", 1).item)
+  expect budget.replace(removed) fails Refusal.line_is_gone
+}
+
+test "a saved budget reads back" {
+  expect json.try_decode<Budget>(json.encode(two_lines())) == two_lines()
+}
+
+test "a saved budget that breaks a rule isn't read" {
+  (good, bad) = each(
+    (`"months":2.00`, `"months":3.01`),
+    ("École Normale", "ada"),
+    (`"id":2`, `"id":1`),
+    (`"next_id":3`, `"next_id":2`),
+    ("[30000,", "[-1,"),
+    ("[30000,", "["),
+    (`"year_count":3`, `"year_count":6`),
+  )
+
+  expect json.try_decode<Budget>(json.encode(two_lines()).replace(good, bad)) is none
+}
