@@ -30,6 +30,13 @@ pub fn Budget.new(heading: Heading, terms: Terms) -> Budget {
   Budget { heading, terms, lines: [], next_id: 1 }
 }
 
+pub fn Budget.positions(self) -> List<Size> {
+  claim result.size == @lines.size
+  claim every i, position in result { position == i }
+
+  List.filled_by(@lines.size, position => position)
+}
+
 pub fn Budget.position_of(self, id: Int) -> Size? { @lines.find_where(line => line.id == id) }
 
 // Returns the new line's id.
