@@ -70,10 +70,12 @@ pub fn Budget.replace(edit self, line: Line) {
   @lines[position] = line
 }
 
-pub fn Budget.set_item(edit self, position: Size, item: Item) {
+pub fn Budget.with_item(self, position: Size, item: Item) -> Budget {
   require position < @lines.size
 
-  @lines[position].item = item
+  var changed = self
+  changed.lines[position].item = item
+  changed
 }
 
 pub fn Budget.remove(edit self, id: Int) {

@@ -1,0 +1,78 @@
+// How far one line can grow while the budget stays under its cap.
+import ./budget { Budget }
+import ./cap { fits }
+import ./lines { Expense, Item }
+import ./people { Effort, Person }
+import ./units { Dollars, Hundredths, Year, YearCount, max_dollars, max_years }
+
+// The years in which a line grows.
+pub type Span = every_year | only(Year)
+
+// What's added to each of those years, in dollars, or for a person in hundredths of a month.
+pub type Step = Int where -max_dollars <= it <= max_dollars
+
+fn Span.step_in(self, year: Int, year_count: YearCount, step: Step) -> Step {
+  match self {
+    :every_year if year < year_count => step
+    :only(chosen) if year == chosen => step
+    else => 0
+  }
+}
+
+fn grown_effort(effort: Effort, step: Step) -> Effort {
+  months = Hundredths.units((effort.months.units + step).clamp(0, effort.available.units))
+  Effort { ..effort, months }
+}
+
+fn grown_amount(amount: Dollars, step: Step) -> Dollars { (amount + step).clamp(0, max_dollars) }
+
+// No year goes below nothing, or above the time that a person has available.
+pub fn grown_item(item: Item, span: Span, year_count: YearCount, step: Step) -> Item {
+  match item {
+    :person(person) => {
+      efforts = List.filled_by(
+        max_years,
+        year => grown_effort(person.efforts[year], span.step_in(year, year_count, step)),
+      )
+      :person(Person { ..person, efforts })
+    }
+    :expense(expense) => {
+      amounts = List.filled_by(
+        max_years,
+        year => grown_amount(expense.amounts[year], span.step_in(year, year_count, step)),
+      )
+      :expense(Expense { ..expense, amounts })
+    }
+  }
+}
+
+pub fn grown(budget: Budget, position: Size, span: Span, step: Step) -> Budget {
+  require position < budget.lines.size
+
+  item = grown_item(budget.lines[position].item, span, budget.terms.year_count, step)
+  budget.with_item(position, item)
+}
+
+// The largest step that fits. It's negative if the line has to shrink, and none if even emptying it
+// isn't enough. It's max_dollars if the line can be filled without reaching the cap.
+//
+// Each try costs the whole budget, so raises, benefits, thresholds and rounding are all counted.
+pub fn largest_step(budget: Budget, position: Size, span: Span) -> Step? {
+  require position < budget.lines.size
+  claim if result is some(step) { fits(grown(budget, position, span, step)) }
+
+  if not fits(grown(budget, position, span, -max_dollars)) { return none }
+  if fits(grown(budget, position, span, max_dollars)) { return max_dollars }
+
+  var fitting: Step = -max_dollars, too_large: Step = max_dollars
+  while too_large - fitting > 1 {
+    invariant fitting < too_large
+    invariant fits(grown(budget, position, span, fitting))
+    invariant not fits(grown(budget, position, span, too_large))
+
+    middle = fitting + (too_large - fitting) / 2
+    if fits(grown(budget, position, span, middle)) { fitting = middle } else { too_large = middle }
+  }
+
+  fitting
+}
