@@ -1,6 +1,13 @@
 // How a budget stands against the sponsor's cap.
 import ./budget { Budget }
 import ./totals { direct_in, direct_total, grand_total }
+import ./units { Year }
+
+// The year that has the highest direct costs.
+pub fn costliest_year(budget: Budget) -> Year {
+  budget.terms.years().max_by(year => direct_in(budget, year))
+    else panic("a project has at least one year")
+}
 
 // The figure that the sponsor compares with its cap.
 pub fn capped_cost(budget: Budget) -> Int {
@@ -9,8 +16,7 @@ pub fn capped_cost(budget: Budget) -> Int {
   match budget.terms.cap_basis {
     :total => grand_total(budget)
     :direct => direct_total(budget)
-    :yearly_direct => budget.terms.years().map(year => direct_in(budget, year)).max()
-      else panic("a project has at least one year")
+    :yearly_direct => direct_in(budget, costliest_year(budget))
   }
 }
 
@@ -24,6 +30,8 @@ pub fn fits(budget: Budget) -> Bool {
     :direct => direct_total(budget) <= cap
     :yearly_direct => every year in budget.terms.years() { direct_in(budget, year) <= cap }
   }
+
+  claim never panics
 
   room_left(budget) >= 0
 }

@@ -2,6 +2,7 @@
 import ./budget { Budget }
 import ./cap { fits }
 import ./lines { Expense, Item }
+import ./monotonic { smaller_steps_fit_too }
 import ./people { Effort, Person }
 import ./units { Dollars, Hundredths, Year, YearCount, max_dollars, max_years }
 
@@ -48,9 +49,17 @@ pub fn grown_item(item: Item, span: Span, year_count: YearCount, step: Step) -> 
 
 pub fn grown(budget: Budget, position: Size, span: Span, step: Step) -> Budget {
   require position < budget.lines.size
+  claim never panics
 
   item = grown_item(budget.lines[position].item, span, budget.terms.year_count, step)
   budget.with_item(position, item)
+}
+
+pub fn step_fits(budget: Budget, position: Size, span: Span, step: Step) -> Bool {
+  require position < budget.lines.size
+  claim never panics
+
+  fits(grown(budget, position, span, step))
 }
 
 // The largest step that fits. It's negative if the line has to shrink, and none if even emptying it
@@ -59,19 +68,25 @@ pub fn grown(budget: Budget, position: Size, span: Span, step: Step) -> Budget {
 // Each try costs the whole budget, so raises, benefits, thresholds and rounding are all counted.
 pub fn largest_step(budget: Budget, position: Size, span: Span) -> Step? {
   require position < budget.lines.size
-  claim if result is some(step) { fits(grown(budget, position, span, step)) }
+  claim every step: Step {
+    if step_fits(budget, position, span, step) returns does_fit {
+      does_fit == (result is some(largest) and step <= largest)
+    }
+  }
 
-  if not fits(grown(budget, position, span, -max_dollars)) { return none }
-  if fits(grown(budget, position, span, max_dollars)) { return max_dollars }
+  proof smaller_steps_fit_too(budget, position, span)
+  if not step_fits(budget, position, span, -max_dollars) { return none }
+  if step_fits(budget, position, span, max_dollars) { return max_dollars }
 
   var fitting: Step = -max_dollars, too_large: Step = max_dollars
   while too_large - fitting > 1 {
     invariant fitting < too_large
-    invariant fits(grown(budget, position, span, fitting))
-    invariant not fits(grown(budget, position, span, too_large))
+    invariant step_fits(budget, position, span, fitting)
+    invariant step_fits(budget, position, span, too_large) returns _
+    invariant not step_fits(budget, position, span, too_large)
 
     middle = fitting + (too_large - fitting) / 2
-    if fits(grown(budget, position, span, middle)) { fitting = middle } else { too_large = middle }
+    if step_fits(budget, position, span, middle) { fitting = middle } else { too_large = middle }
   }
 
   fitting

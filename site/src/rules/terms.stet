@@ -1,6 +1,6 @@
 // The terms that the sponsor and the university set for a project.
 import time
-import ./units { Dollars, Percent, Year, YearCount }
+import ./units { Dollars, Percent, Year, YearCount, all_years }
 
 // The kinds of direct cost, in the order that a budget lists them.
 pub table Category | label: Str {
@@ -57,11 +57,11 @@ pub data Terms {
   partner_threshold: Dollars = 50_000,
 }
 
-pub fn Terms.years(self) -> List<Year> {
+pub fn Terms.years(self) -> [Year] {
   claim result.size == @year_count
   claim every i, year in result { year == i }
 
-  List.filled_by(@year_count, year => Year(year))
+  all_years[..@year_count]
 }
 
 // How much of a cost in this category the overhead rate applies to.

@@ -14,6 +14,8 @@ pub type Months = Hundredths where 0 <= it <= 12, "Enter from 0 to 12 months."
 pub type Year = Int where 0 <= it < max_years
 pub type YearCount = Int where 1 <= it <= max_years
 
+pub const all_years: [Year; max_years] = [0, 1, 2, 3, 4]
+
 // There's an amount for every year that a project could have, so shortening one loses nothing.
 pub type Amounts = List<Dollars> where it.size == max_years
 
