@@ -1,7 +1,8 @@
 // How a budget stands against the sponsor's cap.
 import ./budget { Budget }
-import ./totals { direct_in, direct_total, grand_total }
+import ./totals { category_in, category_total, direct_in, direct_total, grand_total }
 import ./units { Year }
+import ./terms { Category }
 
 // The year that has the highest direct costs.
 pub fn costliest_year(budget: Budget) -> Year {
@@ -34,4 +35,12 @@ pub fn fits(budget: Budget) -> Bool {
   claim never panics
 
   room_left(budget) >= 0
+}
+
+// One category's part of the figure that's compared with the cap.
+pub fn capped_part(budget: Budget, category: Category) -> Int {
+  match budget.terms.cap_basis {
+    :total | :direct => category_total(budget, category)
+    :yearly_direct => category_in(budget, category, costliest_year(budget))
+  }
 }

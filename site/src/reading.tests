@@ -1,0 +1,16 @@
+// How the page tests read the page. They start from the example budget, and the figures that they
+// expect were worked out apart from this program.
+import test_tabs { BrowserTab, css }
+
+// The direct costs, the overhead, the total, and the distance from the cap.
+pub fn headline(tab: BrowserTab) -> List<Text> { tab.texts(css(".standing dd")) }
+
+pub const example_headline: List<Text> = ["$685,171", "$295,389", "$980,560", "$19,440"]
+
+// The width of each part of a bar.
+pub fn widths(tab: BrowserTab, bar: Str) -> List<Text> {
+  List.filled_by(tab.count(css("{bar} > span")), index => {
+    style = tab.attribute(css("{bar} > span:nth-child({index + 1})"), "style") else ""
+    style.replace("width: ", "").replace(";", "")
+  })
+}

@@ -1,0 +1,45 @@
+// How figures and dates are written.
+import time
+import ./rules/terms { Terms }
+import ./rules/units { Hundredths, Year }
+
+const month_names = [
+  "Jan", "Feb", "Mar", "Apr", "May", "Jun", "Jul", "Aug", "Sep", "Oct", "Nov", "Dec",
+]
+
+pub fn dollars(amount: Int) -> Text {
+  sign = if amount < 0 { "−" } else { "" }
+  "{sign}${amount.abs().with_commas()}"
+}
+
+// Leaves out the zeros at the end of a fraction.
+pub fn number(value: Hundredths) -> Text {
+  full = "{value}"
+  full.strip_suffix(".00") else full.strip_suffix("0") else full
+}
+
+pub fn percent(rate: Hundredths) -> Text { "{number(rate)}%" }
+
+pub fn months(count: Hundredths) -> Text {
+  if count == 1 { "1 month" } else { "{number(count)} months" }
+}
+
+pub fn year_name(year: Year) -> Text { "Year {year + 1}" }
+
+pub fn year_dates(terms: Terms, year: Year) -> Text { dates(terms.start, year, year + 1) }
+
+pub fn project_dates(terms: Terms) -> Text { dates(terms.start, 0, terms.year_count) }
+
+fn dates(start: time.YearMonth, from_year: Int, to_year: Int) -> Text {
+  "{month_after(start, from_year * 12)} – {month_after(start, to_year * 12 - 1)}"
+}
+
+fn month_after(start: time.YearMonth, count: Int) -> Text {
+  from_january = start.month - 1 + count
+  "{month_names[from_january % 12]} {start.year + from_january / 12}"
+}
+
+expect [1_234_567, 0, -50].map(dollars) == ["$1,234,567", "$0", "−$50"]
+expect [number(10), number(1.5), number(0.25), number(0)] == ["10", "1.5", "0.25", "0"]
+expect dates(time.YearMonth { year: 2027, month: 1 }, 1, 2) == "Jan 2028 – Dec 2028"
+expect dates(time.YearMonth { year: 2027, month: 12 }, 0, 3) == "Dec 2027 – Nov 2030"
