@@ -7,7 +7,7 @@
   --radius: 8px;
 }
 
-body { background: light-dark(#f6f3ec, #141413); }
+html, body { background: light-dark(#f6f3ec, #141413); }
 
 main {
   display: grid;
@@ -33,6 +33,8 @@ h1, h2, h3 { overflow-wrap: anywhere; font-variant-numeric: lining-nums; }
 }
 
 .panel {
+  --row-background: var(--card);
+  min-width: 0;
   padding: 1.1rem 1.25rem;
   border: 1px solid var(--border);
   border-radius: 12px;
@@ -66,7 +68,7 @@ h1, h2, h3 { overflow-wrap: anywhere; font-variant-numeric: lining-nums; }
 .legend {
   display: flex;
   flex-wrap: wrap;
-  gap: 0.2rem 0.9rem;
+  gap: 0.2rem 0.8rem;
   margin: 0;
   padding: 0;
   color: var(--muted-foreground);

@@ -1,9 +1,11 @@
-import ./example { example_budget }
+import widgets/toasts
+import ./document
 import ./rules/budget { Budget }
 import ./views/standing { Standing }
+import ./views/worksheet { Worksheet }
 import ./words
 
-var budget = example_budget()
+live budget = document.current
 
 view Page() {
   <main>
@@ -11,6 +13,8 @@ view Page() {
       <Title budget={@budget}/>
     </header>
     <Standing budget={@budget}/>
+    <Worksheet budget={@budget}/>
+    <toasts.ToastList/>
   </main>
 }
 

@@ -14,3 +14,11 @@ pub fn widths(tab: BrowserTab, bar: Str) -> List<Text> {
     style.replace("width: ", "").replace(";", "")
   })
 }
+
+// The text of each row of a table.
+pub fn rows(tab: BrowserTab, table: Str) -> List<Text> { tab.texts(css("{table} tbody tr")) }
+
+pub fn enter(tab: BrowserTab, field: Str, text: Str) {
+  tab.type(field, text)
+  tab.press_in(field, "enter")
+}

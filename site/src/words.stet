@@ -1,5 +1,6 @@
-// How figures and dates are written.
+// How figures, dates and refusals are written.
 import time
+import ./rules/budget { Refusal, max_lines }
 import ./rules/terms { Terms }
 import ./rules/units { Hundredths, Year }
 
@@ -37,6 +38,16 @@ fn dates(start: time.YearMonth, from_year: Int, to_year: Int) -> Text {
 fn month_after(start: time.YearMonth, count: Int) -> Text {
   from_january = start.month - 1 + count
   "{month_names[from_january % 12]} {start.year + from_january / 12}"
+}
+
+pub fn explain(refusal: Refusal) -> Text {
+  match refusal {
+    :name_is_taken => "Another line has that name. Keep each person or partner on one line, so that their time or their threshold counts once."
+    :too_many_lines => "A budget can have at most {max_lines} lines."
+    :line_is_gone => "That line has been removed in another tab."
+    :not_available(year, available) =>
+      "That's more than the {months(available)} available in year {year + 1}."
+  }
 }
 
 expect [1_234_567, 0, -50].map(dollars) == ["$1,234,567", "$0", "−$50"]

@@ -3,6 +3,7 @@ import json { Json }
 import ./lines { Item, Line }
 import ./names { Name }
 import ./terms { Terms }
+import ./units { Dollars, Months, Year }
 
 // Far more than any sponsor would read, and few enough that no total can overflow.
 pub const max_lines = 200
@@ -24,7 +25,11 @@ pub type Budget { pub heading: Heading, pub terms: Terms, pub readonly lines: Li
 
 pub Budget is Json
 
-pub type Refusal = name_is_taken | too_many_lines | line_is_gone
+pub type Refusal =
+  | name_is_taken
+  | too_many_lines
+  | line_is_gone
+  | not_available(year: Year, available: Months)
 
 pub fn Budget.new(heading: Heading, terms: Terms) -> Budget {
   Budget { heading, terms, lines: [], next_id: 1 }
@@ -35,6 +40,11 @@ pub fn Budget.positions(self) -> List<Size> {
   claim every i, position in result { position == i }
 
   List.filled_by(@lines.size, position => position)
+}
+
+// The order that lines are shown in, with people first.
+pub fn Budget.positions_by_category(self) -> List<Size> {
+  @positions().sorted_by(position => Int(@lines[position].category()))
 }
 
 pub fn Budget.position_of(self, id: Int) -> Size? { @lines.find_where(line => line.id == id) }
@@ -68,6 +78,20 @@ pub fn Budget.replace(edit self, line: Line) {
   }
 
   @lines[position] = line
+}
+
+pub fn Budget.set_months(edit self, id: Int, year: Year, months: Months) {
+  position = @position_of(id) else fail Refusal.line_is_gone
+  if edit @lines[position].item is :person(person) {
+    available = person.efforts[year].available
+    if months > available { fail Refusal.not_available(year, available) }
+    person.efforts[year].months = months
+  }
+}
+
+pub fn Budget.set_amount(edit self, id: Int, year: Year, amount: Dollars) {
+  position = @position_of(id) else fail Refusal.line_is_gone
+  if edit @lines[position].item is :expense(expense) { expense.amounts[year] = amount }
 }
 
 pub fn Budget.with_item(self, position: Size, item: Item) -> Budget {

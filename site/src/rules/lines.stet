@@ -6,12 +6,12 @@ import ./terms { Category, Terms }
 import ./units { Amounts, Year }
 
 // The kinds of line that are entered in dollars.
-pub table ExpenseKind | category: Category {
-  equipment           | :equipment
-  travel              | :travel
-  tuition             | :tuition
-  supplies            | :supplies
-  partner             | :partners
+pub table ExpenseKind | label: Str  | category: Category {
+  equipment           | "Equipment" | :equipment
+  travel              | "Travel"    | :travel
+  tuition             | "Tuition"   | :tuition
+  supplies            | "Supplies"  | :supplies
+  partner             | "Partner"   | :partners
 }
 
 pub data Expense { kind: ExpenseKind, amounts: Amounts }
@@ -62,6 +62,14 @@ pub fn Line.base_in(self, year: Year, terms: Terms) -> Int {
     :expense(Expense { kind: :partner, amounts }) =>
       terms.unless_skipped(:partners, partners.covered_in(amounts, year, terms.partner_threshold))
     :expense(expense) => terms.unless_skipped(expense.kind.category, expense.amounts[year])
+  }
+}
+
+// The category that the line is listed under.
+pub fn Line.category(self) -> Category {
+  match @item {
+    :person(_) => :salaries
+    :expense(expense) => expense.kind.category
   }
 }
 

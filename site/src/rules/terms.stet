@@ -9,7 +9,7 @@ pub table Category | label: Str {
   equipment        | "Equipment"
   travel           | "Travel"
   tuition          | "Tuition"
-  supplies         | "Supplies and other"
+  supplies         | "Supplies"
   partners         | "Partners"
 }
 

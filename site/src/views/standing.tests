@@ -12,7 +12,7 @@ test "the totals, and each category's share of the cap" {
     "Equipment $32,000",
     "Travel $20,000",
     "Tuition $56,100",
-    "Supplies and other $15,000",
+    "Supplies $15,000",
     "Partners $152,000",
     "Overhead $295,389",
   ]

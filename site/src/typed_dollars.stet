@@ -1,0 +1,30 @@
+// An amount as it's shown and typed in a field, with its commas.
+import ./rules/units { Dollars }
+
+pub data TypedDollars { amount: Dollars }
+
+pub TypedDollars is Shown {
+  fn text(self) -> Text { @amount.with_commas() }
+}
+
+pub TypedDollars is FromText {
+  misfit = "must be whole dollars, from 0 to 99,999,999"
+
+  fn read(text: Str) -> TypedDollars? {
+    trimmed = text.trim()
+    figures = trimmed.strip_prefix("$") else trimmed
+    whole = (figures.strip_suffix(".00") else figures).trim()
+
+    // A comma in the wrong place may be a slip or a decimal mark, so "12,50" isn't taken for 1,250.
+    groups = whole.split(',').list()
+    if groups[1..].any(group => group.size != 3) { return none }
+    TypedDollars { amount: try Dollars.of(try groups.join("").parse_digits(10)) }
+  }
+}
+
+expect TypedDollars.read(each("12500", "12,500", " $12,500.00 "))?.amount == 12_500
+expect TypedDollars.read(each("", "$", "12,50", "12.50", "-5", "1e3", "100,000,000")) is none
+
+test "an amount reads back as it's shown" (typed: TypedDollars) {
+  expect TypedDollars.read("{typed}") == typed
+}

@@ -1,0 +1,106 @@
+// The table of lines, with a field for each year's months or dollars.
+import fields
+import extra/data_table { Column, Query, column }
+import widgets/toasts
+import ../document
+import ../rules/budget { Budget, max_lines }
+import ../rules/lines { Line }
+import ../rules/terms { Terms }
+import ../rules/totals
+import ../rules/units { Dollars, Months, Year }
+import ../typed_dollars { TypedDollars }
+import ../words { dollars, explain, year_name }
+
+pub data Row { id: Int, position: Size, name: Text, overhead: Int, total: Int }
+pub Row is fields.Fields
+
+fn row_for(budget: Budget, position: Size) -> Row {
+  line = budget.lines[position]
+  direct = budget.terms.years().sum(year => line.direct_in(year, budget.terms))
+  total = totals.line_total(budget, position)
+  Row { id: line.id, position, name: "{line.name}", overhead: total - direct, total }
+}
+
+fn columns_for(terms: Terms) -> List<Column> {
+  var columns: List<Column> = [column("name", "Line", cell_class: "wrap")]
+  for year in terms.years() {
+    columns.push(column(year_name(year), year_name(year), numeric: true, has_data: false))
+  }
+
+  columns + [column("overhead", "Overhead"), column("total", "Total")]
+}
+
+pub view Worksheet(budget: Budget) {
+  // Every line is on the one page, so that Tab goes through them all.
+  var query = Query { page_size: max_lines }
+  live rows = budget.positions_by_category().map(position => row_for(budget, position))
+  live columns = columns_for(budget.terms)
+  live table =
+    data_table.table(@rows, row => "{row.id}", @columns, @query, on.query: @query = value)
+
+  <section class="worksheet panel">
+    <data_table.Table table={@table} label="Lines">
+      view cell(row, field) {
+        line = budget.lines.get(row.position) else return
+        match field {
+          "name" => <LineName line={line}/>
+          "overhead" => "{dollars(row.overhead)}"
+          "total" => <b>{dollars(row.total)}</b>
+          else => for year in budget.terms.years() {
+            if field == year_name(year) { <YearField line={line} year={year}/> }
+          }
+        }
+      }
+    </data_table.Table>
+  </section>
+}
+
+view LineName(line: Line) {
+  <div class="line-name tone-{line.category().name}">
+    "{line.name}"
+    <small class="swatch">
+      match line.item {
+        :person(person) => "{person.role.label}"
+        :expense(expense) => "{expense.kind.label}"
+      }
+    </small>
+  </div>
+}
+
+// A field that's emptied counts as zero.
+view YearField(line: Line, year: Year) {
+  fn set_months(months: Months) {
+    document.set_months(line.id, year, months) catch refusal {
+      toasts.show("{line.name}: {explain(refusal)}", kind: :error)
+    }
+  }
+
+  fn set_amount(amount: Dollars) {
+    document.set_amount(line.id, year, amount) catch refusal {
+      toasts.show(explain(refusal), kind: :error)
+    }
+  }
+
+  <label class="year-field">
+    match line.item {
+      :person(person) => {
+        <input
+          aria-label="{line.name}, months in year {year + 1}"
+          inputmode="decimal"
+          value={some(person.efforts[year].months)}
+          on.change={set_months(value else 0)}
+        />
+        <small>"mo"</small>
+      }
+      :expense(expense) => {
+        <small>"$"</small>
+        <input
+          aria-label="{line.name}, dollars in year {year + 1}"
+          inputmode="numeric"
+          value={some(TypedDollars { amount: expense.amounts[year] })}
+          on.change={set_amount(value?.amount else 0)}
+        />
+      }
+    }
+  </label>
+}
