@@ -2,7 +2,7 @@ import widgets/toasts
 import ./document
 import ./rules/budget { Budget }
 import ./views/standing { Standing }
-import ./views/worksheet { Worksheet }
+import ./views/lines_tab { LinesTab }
 import ./words
 
 live budget = document.current
@@ -13,7 +13,7 @@ view Page() {
       <Title budget={@budget}/>
     </header>
     <Standing budget={@budget}/>
-    <Worksheet budget={@budget}/>
+    <LinesTab budget={@budget}/>
     <toasts.ToastList/>
   </main>
 }

@@ -28,3 +28,6 @@
   text-align: end;
   text-overflow: ellipsis;
 }
+
+.line-name button { min-height: 0; padding: 0; font-weight: 500; text-align: start; white-space: normal; }
+.worksheet :global(tr:has([aria-current="true"])) { --row-background: var(--selected); }

@@ -30,7 +30,8 @@ fn columns_for(terms: Terms) -> List<Column> {
   columns + [column("overhead", "Overhead"), column("total", "Total")]
 }
 
-pub view Worksheet(budget: Budget) {
+// Going to a line's field chooses it, and pressing its name opens it. Both send the line's id.
+pub view Worksheet(budget: Budget, chosen: Size?, on.choose: Int, on.open: Int) {
   // Every line is on the one page, so that Tab goes through them all.
   var query = Query { page_size: max_lines }
   live rows = budget.positions_by_category().map(position => row_for(budget, position))
@@ -38,26 +39,32 @@ pub view Worksheet(budget: Budget) {
   live table =
     data_table.table(@rows, row => "{row.id}", @columns, @query, on.query: @query = value)
 
-  <section class="worksheet panel">
+  <div class="worksheet">
     <data_table.Table table={@table} label="Lines">
       view cell(row, field) {
         line = budget.lines.get(row.position) else return
         match field {
-          "name" => <LineName line={line}/>
+          "name" => <LineName
+            line={line}
+            is_chosen={row.position == chosen}
+            on.open={on.open(row.id)}
+          />
           "overhead" => "{dollars(row.overhead)}"
           "total" => <b>{dollars(row.total)}</b>
           else => for year in budget.terms.years() {
-            if field == year_name(year) { <YearField line={line} year={year}/> }
+            if field == year_name(year) {
+              <YearField line={line} year={year} on.enter={on.choose(row.id)}/>
+            }
           }
         }
       }
     </data_table.Table>
-  </section>
+  </div>
 }
 
-view LineName(line: Line) {
+view LineName(line: Line, is_chosen: Bool, on.open) {
   <div class="line-name tone-{line.category().name}">
-    "{line.name}"
+    <button class="plain" aria-current={is_chosen} on.click={on.open()}>"{line.name}"</button>
     <small class="swatch">
       match line.item {
         :person(person) => "{person.role.label}"
@@ -68,7 +75,7 @@ view LineName(line: Line) {
 }
 
 // A field that's emptied counts as zero.
-view YearField(line: Line, year: Year) {
+view YearField(line: Line, year: Year, on.enter) {
   fn set_months(months: Months) {
     document.set_months(line.id, year, months) catch refusal {
       toasts.show("{line.name}: {explain(refusal)}", kind: :error)
@@ -81,7 +88,7 @@ view YearField(line: Line, year: Year) {
     }
   }
 
-  <label class="year-field">
+  <label class="year-field" on.focusin={on.enter()}>
     match line.item {
       :person(person) => {
         <input

@@ -1,0 +1,45 @@
+// How one line's total is worked out, a step to a row.
+import ../rules/budget { Budget }
+import ../rules/people { Person }
+import ../rules/terms { Terms }
+import ../rules/totals { line_overhead_in, line_total_in }
+import ../words { number, percent }
+import ./sheet { Sheet, SheetRow, year_headers, yearly_row }
+
+pub fn working_sheet(budget: Budget, position: Size) -> Sheet {
+  (line, terms) = (budget.lines[position], budget.terms)
+  direct: List<SheetRow> = match line.item {
+    :person(person) => person_rows(person, terms)
+    :expense(_) => [yearly_row(terms, "Cost", :cost, year => line.direct_in(year, terms))]
+  }
+
+  rows = direct + [
+    yearly_row(terms, "Overhead base", :memo, year => line.base_in(year, terms)),
+    yearly_row(
+      terms,
+      "Overhead, {percent(terms.overhead_rate)}",
+      :cost,
+      year => line_overhead_in(budget, position, year),
+    ),
+    yearly_row(terms, "Total", :total, year => line_total_in(budget, position, year)),
+  ]
+  Sheet { corner: "Step", headers: year_headers(terms), rows }
+}
+
+fn person_rows(person: Person, terms: Terms) -> List<SheetRow> {
+  benefit_rate = percent(terms.benefit_rates.of(person.role))
+  months = person.efforts[..terms.year_count].map(
+    effort => "{number(effort.months)} of {number(effort.available)}"
+  )
+  [
+    yearly_row(
+      terms,
+      "{person.paid_months}-month salary",
+      :memo,
+      year => person.salary_in(year, terms),
+    ),
+    SheetRow { label: "Months used", cells: months, style: :memo },
+    yearly_row(terms, "Pay", :cost, year => person.pay_in(year, terms)),
+    yearly_row(terms, "Benefits, {benefit_rate}", :cost, year => person.benefits_in(year, terms)),
+  ]
+}

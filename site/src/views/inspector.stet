@@ -1,0 +1,24 @@
+// The panel about the chosen line.
+import ../rules/budget { Budget }
+import ../rules/lines { Expense }
+import ../sheets/working { working_sheet }
+import ./sheet_table { SheetTable }
+import ./threshold { Threshold }
+
+pub view Inspector(budget: Budget, position: Size) {
+  line = budget.lines[position]
+
+  <aside id="inspector" class="panel tone-{line.category().name}" aria-label="The chosen line">
+    <header>
+      <h2>"{line.name}"</h2>
+    </header>
+    if line.item is :expense(Expense { kind: :partner, amounts })
+        and not budget.terms.skipped.has(:partners) {
+      <Threshold amounts={amounts} terms={budget.terms}/>
+    }
+    <section class="working">
+      <h3>"How it's worked out"</h3>
+      <SheetTable sheet={working_sheet(budget, position)} label="How it's worked out"/>
+    </section>
+  </aside>
+}
