@@ -19,6 +19,7 @@ main {
 }
 
 h1, h2, h3 { overflow-wrap: anywhere; font-variant-numeric: lining-nums; }
+h2 { font-family: var(--font-heading); font-size: 1.3rem; }
 
 .masthead { display: flex; flex-wrap: wrap; align-items: center; justify-content: space-between; gap: 0.75rem 2rem; }
 .masthead h1 { font-size: clamp(1.4rem, 3vw, 1.9rem); }
@@ -72,7 +73,7 @@ h1, h2, h3 { overflow-wrap: anywhere; font-variant-numeric: lining-nums; }
   margin: 0;
   padding: 0;
   color: var(--muted-foreground);
-  font-size: 0.8rem;
+  font-size: 0.75rem;
   list-style: none;
 }
 

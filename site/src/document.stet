@@ -2,6 +2,7 @@
 import storage
 import ./example { example_budget }
 import ./rules/budget { Budget }
+import ./rules/growth { Span }
 import ./rules/units { Dollars, Months, Year }
 
 live store = storage.slot("grant-budget", example_budget())
@@ -19,4 +20,8 @@ pub fn set_months(id: Int, year: Year, months: Months) {
 
 pub fn set_amount(id: Int, year: Year, amount: Dollars) {
   change(budget => budget.set_amount(id, year, amount))
+}
+
+pub fn fit_to_cap(id: Int, span: Span) {
+  change(budget => growth.fit_to_cap(edit budget, id, span))
 }

@@ -97,7 +97,7 @@ pub fn Budget.set_amount(edit self, id: Int, year: Year, amount: Dollars) {
 pub fn Budget.with_item(self, position: Size, item: Item) -> Budget {
   require position < @lines.size
 
-  var changed = self
+  var changed = copy self
   changed.lines[position].item = item
   changed
 }

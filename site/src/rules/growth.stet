@@ -91,3 +91,15 @@ pub fn largest_step(budget: Budget, position: Size, span: Span) -> Step? {
 
   fitting
 }
+
+// Makes a line as large as the cap allows. If no amount of it fits, it's left as it is.
+pub fn fit_to_cap(edit budget: Budget, id: Int, span: Span) {
+  // Taking the page's advice never puts a budget over its cap, or changes anything but that line.
+  claim fits(budget) or identical(budget, old budget)
+  claim budget.terms == (old budget).terms and budget.lines.size == (old budget).lines.size
+  claim every i, line in (old budget).lines { line.id == id or budget.lines[i] == line }
+
+  position = budget.position_of(id) else return
+  step = largest_step(budget, position, span) else return
+  budget = grown(budget, position, span, step)
+}

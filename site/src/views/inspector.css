@@ -1,9 +1,9 @@
 aside { display: flex; flex-direction: column; gap: 1.1rem; border-top: 4px solid var(--tone); }
 aside :global(section) { display: grid; grid-template-columns: minmax(0, 1fr); gap: 0.55rem; }
-aside :global(h3) { font: 600 0.9rem var(--font-sans); letter-spacing: 0; }
+aside :global(h3) { margin: 0; font: 600 0.9rem var(--font-sans); letter-spacing: 0; }
 
 header { display: flex; align-items: center; gap: 0.25rem; }
-h2 { margin-inline-end: auto; font-size: 1.3rem; }
+h2 { margin: 0 auto 0 0; }
 
 .working { --sheet-padding: 0.3rem 0.35rem; --sheet-font-size: 0.8rem; }
 

@@ -2,6 +2,7 @@
 import ../rules/budget { Budget }
 import ../rules/lines { Expense }
 import ../sheets/working { working_sheet }
+import ./growth_panel { GrowthPanel }
 import ./sheet_table { SheetTable }
 import ./threshold { Threshold }
 
@@ -12,6 +13,7 @@ pub view Inspector(budget: Budget, position: Size) {
     <header>
       <h2>"{line.name}"</h2>
     </header>
+    <GrowthPanel budget={budget} position={position}/>
     if line.item is :expense(Expense { kind: :partner, amounts })
         and not budget.terms.skipped.has(:partners) {
       <Threshold amounts={amounts} terms={budget.terms}/>

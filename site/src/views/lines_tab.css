@@ -1,5 +1,5 @@
 .lines { display: grid; grid-template-columns: minmax(0, 1fr); align-items: start; gap: 1.1rem; }
 
 @media screen and (width >= 66rem) {
-  .lines:has(> :nth-child(2)) { grid-template-columns: minmax(0, 1fr) 27rem; }
+  .with-panel { grid-template-columns: minmax(0, 1fr) 27rem; }
 }

@@ -15,7 +15,7 @@ pub view LinesTab(budget: Budget) {
   live chosen = budget.lines.find_where(line => line.id == @chosen_id)
     else budget.positions_by_category().first()
 
-  <div class="lines">
+  <div class="lines" class.with-panel={@chosen is not none}>
     <section class="panel">
       <Worksheet
         budget={budget}

@@ -1,0 +1,84 @@
+// Puts into words how far a line can grow, or how far it has to shrink.
+import ./rules/budget { Budget }
+import ./rules/cap { room_left }
+import ./rules/growth { Span, Step, grown, largest_step }
+import ./rules/lines { Line }
+import ./rules/terms { Terms }
+import ./rules/totals { direct_total, overhead_total }
+import ./rules/units { Hundredths, Year, max_dollars }
+import ./words { dollars, months }
+
+// `proposed` is the line at its largest, or just as it is if no change to it would do.
+pub data Advice { headline: Text, detail: Text, proposed: Line }
+
+pub fn advise(budget: Budget, position: Size, span: Span) -> Advice {
+  line = budget.lines[position]
+  step = largest_step(budget, position, span) else {
+    excess = -room_left(grown(budget, position, span, -max_dollars))
+    return Advice {
+      headline: "Cutting this isn't enough",
+      detail: "With nothing here {when(span)}, the budget is still {dollars(excess)} over the cap.",
+      proposed: line,
+    }
+  }
+
+  largest = grown(budget, position, span, step)
+  proposed = largest.lines[position]
+  limit = describe_limit(step, line, span)
+  if proposed == line {
+    return Advice { headline: "No room to grow", detail: limit, proposed }
+  }
+
+  Advice {
+    headline: "{describe_change(line, proposed, span, budget.terms)} {when(span)}",
+    detail: "{describe_cost(budget, largest)} {limit}",
+    proposed,
+  }
+}
+
+fn when(span: Span) -> Text {
+  match span {
+    :every_year => "in every year"
+    :only(year) => "in year {year + 1}"
+  }
+}
+
+fn describe_limit(step: Step, line: Line, span: Span) -> Text {
+  if step < 0 { return "A smaller cut wouldn't be enough." }
+  if step < max_dollars {
+    return "Another {describe_quantity(line, 1)} {when(span)} wouldn't fit."
+  }
+
+  if line.is_person() { "They have no more time available." } else { "No more can be entered." }
+}
+
+fn describe_change(line: Line, proposed: Line, span: Span, terms: Terms) -> Text {
+  changes = terms.years().map(year => quantity_in(proposed, year) - quantity_in(line, year))
+  greatest = changes.max_by(change => change.abs()) else 0
+  amount = describe_quantity(line, greatest.abs())
+
+  // A year that fills up or runs out changes by less than the others.
+  is_uneven = span == :every_year and changes.any(change => change != greatest)
+  verb = if greatest < 0 { "Cut" } else { "Add" }
+  if is_uneven { "{verb} up to {amount}" } else { "{verb} {amount}" }
+}
+
+fn describe_cost(before: Budget, after: Budget) -> Text {
+  direct = direct_total(after) - direct_total(before)
+  overhead = overhead_total(after) - overhead_total(before)
+  (verb, sign) = if direct < 0 { ("saves", -1) } else { ("adds", 1) }
+  "That {verb} {dollars(sign * direct)} of direct costs and {dollars(sign * overhead)} of overhead, "
+    + "and leaves {dollars(room_left(after))} under the cap."
+}
+
+// What's entered for a year, in dollars, or for a person in hundredths of a month.
+pub fn quantity_in(line: Line, year: Year) -> Int {
+  match line.item {
+    :person(person) => person.efforts[year].months.units
+    :expense(expense) => expense.amounts[year]
+  }
+}
+
+pub fn describe_quantity(line: Line, quantity: Int) -> Text {
+  if line.is_person() { months(Hundredths.units(quantity)) } else { dollars(quantity) }
+}

@@ -1,0 +1,71 @@
+// How far the chosen line could grow, with a button that takes it there.
+import ../advice { advise, describe_quantity, quantity_in }
+import ../document
+import ../rules/budget { Budget }
+import ../rules/cap { fits }
+import ../rules/growth { Span }
+import ../rules/lines { Line }
+import ../rules/units { Year }
+import ../words { year_name }
+import ./bars { share }
+
+pub view GrowthPanel(budget: Budget, position: Size) {
+  var wanted = Span.every_year
+
+  // The project may have been shortened since a year was picked.
+  live span = if @wanted is :only(year) and year >= budget.terms.year_count {
+    Span.every_year
+  } else {
+    @wanted
+  }
+
+  live answer = advise(budget, position, @span)
+
+  line = budget.lines[position]
+
+  <section class="growth" tabindex="-1" class.over={not fits(budget)}>
+    <h3>
+      if fits(budget) { "How far could it grow?" } else { "How much of it fits under the cap?" }
+    </h3>
+    <div class="segmented" role="group" aria-label="Years to change">
+      <button class="small" aria-pressed={@span == :every_year} on.click={@wanted = :every_year}>
+        "Every year"
+      </button>
+      for year in budget.terms.years() {
+        <button class="small" aria-pressed={@span == :only(year)} on.click={@wanted = :only(year)}>
+          {year_name(year)}
+        </button>
+      }
+    </div>
+    <p class="answer">{@answer.headline}</p>
+    <p class="detail">{@answer.detail}</p>
+    if @answer.proposed != line {
+      <Comparison line={line} proposed={@answer.proposed} years={budget.terms.years()}/>
+      <button class="primary" on.click={document.fit_to_cap(line.id, @span)}>
+        "Make this change"
+      </button>
+    }
+  </section>
+}
+
+view Comparison(line: Line, proposed: Line, years: [Year]) {
+  live scale =
+    years.map(year => max(quantity_in(line, year), quantity_in(proposed, year))).max() else 0
+
+  <ul>
+    for year in years {
+      (before, after) = (quantity_in(line, year), quantity_in(proposed, year))
+      <li>
+        <div class="muted">{year_name(year)}</div>
+        <div class="bar" aria-hidden="true">
+          <span style.width="{share(min(before, after), @scale)}%"></span>
+          <span class="change" style.width="{share((after - before).abs(), @scale)}%"></span>
+        </div>
+        <div class="number">
+          {describe_quantity(line, before)}
+          if after != before { " → " <b>{describe_quantity(line, after)}</b> }
+        </div>
+      </li>
+    }
+  </ul>
+}

@@ -1,0 +1,66 @@
+import test_tabs { BrowserTab, css, open_tab, role }
+import ../reading { enter, headline, widths }
+
+with test_tabs
+
+fn answer(tab: BrowserTab) -> List<Text> { tab.texts(css(".growth p")) }
+
+test "a person's room to grow counts raises, benefits and overhead" {
+  tab = open_tab("/")
+  expect answer(tab) == [
+    "Add 0.2 months in every year",
+    "That adds $12,055 of direct costs and $6,631 of overhead, and leaves $754 under the cap. "
+      + "Another 0.01 months in every year wouldn't fit.",
+  ]
+  expect tab.texts(css(".growth .number"))
+    == ["1.5 months → 1.7 months", "1 month → 1.2 months", "2 months → 2.2 months"]
+  expect widths(tab, ".growth li:nth-child(2) .bar") == ["45.45%", "9.09%"]
+
+  tab.double_click("Make this change")
+  expect headline(tab) == ["$697,226", "$302,020", "$999,246", "$754"]
+  expect tab.value("Amara Okafor, months in year 3") == "2.20"
+  expect answer(tab)[0] == "No room to grow" and not tab.is_visible("Make this change")
+}
+
+test "a partner grows past its threshold, right up to the cap" {
+  tab = open_tab("/")
+  tab.click("Northern Water Institute")
+  tab.click(role(:button, "Year 3"))
+
+  // The first $8,000 bears $4,400 of overhead, and the rest none.
+  expect answer(tab)[0] == "Add $15,040 in year 3"
+  expect tab.texts(css(".growth .number")) == ["$0", "$18,000", "$24,000 → $39,040"]
+  tab.click("Make this change")
+  expect headline(tab) == ["$700,211", "$299,789", "$1,000,000", "$0"]
+  expect tab.is_visible("Left under the cap")
+}
+
+test "a person's time can run out before the money does" {
+  tab = open_tab("/")
+  tab.click("Graduate assistant")
+  expect answer(tab) == ["No room to grow", "They have no more time available."]
+
+  enter(tab, "Lakeshore State University, dollars in year 2", "0")
+  tab.click("Postdoctoral researcher")
+  expect answer(tab)[0] == "Add up to 6 months in every year"
+  expect answer(tab)[1].ends_with("leaves $4,858 under the cap. They have no more time available.")
+  expect tab.texts(css(".growth .number")) == ["6 months → 12 months", "12 months", "12 months"]
+}
+
+test "over the cap, it says how much to cut, or that no cut is enough" {
+  tab = open_tab("/")
+  enter(tab, "Sensor buoys, dollars in year 1", "72,000")
+  tab.click("Lab supplies")
+  tab.click(role(:button, "Year 1"))
+  expect answer(tab) == [
+    "Cutting this isn't enough",
+    "With nothing here in year 1, the budget is still $9,710 over the cap.",
+  ]
+
+  tab.click("Every year")
+  expect answer(tab)[0] == "Cut up to $5,264 in every year"
+  expect answer(tab)[1]
+    == "That saves $13,264 of direct costs and $7,296 of overhead, and leaves $0 under the cap. A smaller cut wouldn't be enough."
+  tab.click("Make this change")
+  expect headline(tab) == ["$711,907", "$288,093", "$1,000,000", "$0"]
+}
