@@ -1,8 +1,10 @@
 // The budget that's open, which is saved in the browser at each change.
 import storage
 import ./example { example_budget }
-import ./rules/budget { Budget }
+import ./rules/budget { Budget, Refusal }
 import ./rules/growth { Span }
+import ./rules/lines { Item, Line }
+import ./rules/names { Name }
 import ./rules/units { Dollars, Months, Year }
 
 live store = storage.slot("grant-budget", example_budget())
@@ -10,7 +12,7 @@ live store = storage.slot("grant-budget", example_budget())
 pub live current = @store.value
 
 // Every edit comes through here. One that fails changes nothing.
-fn change<E>(make_change: pure fn(edit Budget) fails E) fails E {
+fn change<R: Owned, E>(make_change: pure fn(edit Budget) -> R fails E) -> R fails E {
   @store.change(budget => make_change(edit budget))
 }
 
@@ -24,4 +26,14 @@ pub fn set_amount(id: Int, year: Year, amount: Dollars) {
 
 pub fn fit_to_cap(id: Int, span: Span) {
   change(budget => growth.fit_to_cap(edit budget, id, span))
+}
+
+pub fn add(name: Name, item: Item) -> Int { change(budget => budget.add(name, item)) }
+
+// `seen` is the line as it was when its form opened, so that a save can't undo another tab's work.
+pub fn revise(seen: Line, name: Name, item: Item) {
+  change(budget => {
+    if not budget.lines.has(seen) { fail Refusal.line_is_gone }
+    budget.replace(Line { id: seen.id, name, item })
+  })
 }

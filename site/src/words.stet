@@ -44,7 +44,7 @@ pub fn explain(refusal: Refusal) -> Text {
   match refusal {
     :name_is_taken => "Another line has that name. Keep each person or partner on one line, so that their time or their threshold counts once."
     :too_many_lines => "A budget can have at most {max_lines} lines."
-    :line_is_gone => "That line has been removed in another tab."
+    :line_is_gone => "That line has been changed or removed in another tab."
     :not_available(year, available) =>
       "That's more than the {months(available)} available in year {year + 1}."
   }

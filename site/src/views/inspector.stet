@@ -1,4 +1,5 @@
 // The panel about the chosen line.
+import icons { Icon }
 import ../rules/budget { Budget }
 import ../rules/lines { Expense }
 import ../sheets/working { working_sheet }
@@ -6,12 +7,13 @@ import ./growth_panel { GrowthPanel }
 import ./sheet_table { SheetTable }
 import ./threshold { Threshold }
 
-pub view Inspector(budget: Budget, position: Size) {
+pub view Inspector(budget: Budget, position: Size, on.revise) {
   line = budget.lines[position]
 
   <aside id="inspector" class="panel tone-{line.category().name}" aria-label="The chosen line">
     <header>
       <h2>"{line.name}"</h2>
+      <button class="ghost small" on.click={on.revise()}><Icon name={icons.pencil}/>"Edit"</button>
     </header>
     <GrowthPanel budget={budget} position={position}/>
     if line.item is :expense(Expense { kind: :partner, amounts })

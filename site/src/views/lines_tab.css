@@ -3,3 +3,6 @@
 @media screen and (width >= 66rem) {
   .with-panel { grid-template-columns: minmax(0, 1fr) 27rem; }
 }
+
+header { display: flex; flex-wrap: wrap; align-items: center; gap: 0.4rem; margin-bottom: 0.6rem; }
+header p { flex: 1 1 16rem; margin: 0; font-size: 0.85rem; }

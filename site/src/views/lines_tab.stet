@@ -1,6 +1,8 @@
 // The worksheet, beside the panel about its chosen line.
+import icons { Icon }
 import ../rules/budget { Budget }
 import ./inspector { Inspector }
+import ./line_dialog { LineDialog, Subject }
 import ./worksheet { Worksheet }
 
 var chosen_id: Int? = none
@@ -12,11 +14,26 @@ fn open_line(id: Int) {
 }
 
 pub view LinesTab(budget: Budget) {
+  var editing: Subject? = none
   live chosen = budget.lines.find_where(line => line.id == @chosen_id)
     else budget.positions_by_category().first()
 
   <div class="lines" class.with-panel={@chosen is not none}>
     <section class="panel">
+      <header>
+        <p class="muted">
+          if @chosen is not none { "Choose a line to see how far it could grow." }
+        </p>
+        <button on.click={@editing = :new_person}>
+          <Icon name={icons.user_plus}/>"Add person"
+        </button>
+        <button on.click={@editing = :new_expense(:equipment)}>
+          <Icon name={icons.receipt}/>"Add expense"
+        </button>
+        <button on.click={@editing = :new_expense(:partner)}>
+          <Icon name={icons.landmark}/>"Add partner"
+        </button>
+      </header>
       <Worksheet
         budget={budget}
         chosen={@chosen}
@@ -24,6 +41,20 @@ pub view LinesTab(budget: Budget) {
         on.open={open_line(value)}
       />
     </section>
-    if @chosen is some(position) { <Inspector budget={budget} position={position}/> }
+    if @chosen is some(position) {
+      <Inspector
+        budget={budget}
+        position={position}
+        on.revise={@editing = :saved(budget.lines[position])}
+      />
+    }
+    if @editing is some(subject) {
+      <LineDialog
+        subject={subject}
+        terms={budget.terms}
+        on.saved={(@chosen_id, @editing) = (value, none)}
+        on.close={@editing = none}
+      />
+    }
   </div>
 }

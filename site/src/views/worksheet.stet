@@ -40,7 +40,11 @@ pub view Worksheet(budget: Budget, chosen: Size?, on.choose: Int, on.open: Int) 
     data_table.table(@rows, row => "{row.id}", @columns, @query, on.query: @query = value)
 
   <div class="worksheet">
-    <data_table.Table table={@table} label="Lines">
+    <data_table.Table
+      table={@table}
+      label="Lines"
+      empty="Nothing is budgeted yet. Add a person, an expense or a partner."
+    >
       view cell(row, field) {
         line = budget.lines.get(row.position) else return
         match field {

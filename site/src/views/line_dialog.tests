@@ -1,0 +1,98 @@
+import test_tabs { BrowserTab, css, open_tab }
+import ../reading { enter, example_headline, headline, rows }
+
+with test_tabs
+
+fn begin_technician() -> BrowserTab {
+  tab = open_tab("/")
+  tab.click("Add person")
+  tab.type("Name", "Technician")
+  tab.type("Role", "Staff, with 35% benefits")
+  tab.type("Salary in year 1 ($)", "$48,000")
+  tab.type("Months in year 2", "2.5")
+  tab
+}
+
+fn problems(tab: BrowserTab) -> List<Text> { tab.texts(css(".field-error, .form-error")) }
+
+test "a new person is costed, listed with the people, and chosen" {
+  tab = begin_technician()
+  tab.click("Save")
+  expect tab.texts(css(".line-name button"))[3] == "Technician"
+  expect rows(tab, ".working")[1..4]
+    == ["Months used 0 of 12 2.5 of 12 0 of 12", "Pay $0 $10,300 $0", "Benefits, 35% $0 $3,605 $0"]
+  expect headline(tab) == ["$699,076", "$303,037", "$1,002,113", "$2,113"]
+}
+
+test "the form refuses more months than are available, and keeps what was typed" {
+  tab = begin_technician()
+  tab.type("Months available in year 2", "2")
+  tab.click("Save")
+  expect problems(tab) == ["That's more than the 2 months available in year 2."]
+
+  tab.type("Months available in year 2", "2.5")
+  tab.click("Save")
+  expect headline(tab)[0] == "$699,076"
+}
+
+test "available time can't be cut below what's already budgeted" {
+  tab = open_tab("/")
+  tab.click("Edit")
+  tab.type("Months available in year 3", "1")
+  tab.click("Save")
+  expect problems(tab) == ["That's more than the 1 month available in year 3."]
+  tab.click("Cancel")
+  expect rows(tab, ".working")[1] == "Months used 1.5 of 3 1 of 3 2 of 3"
+}
+
+test "a form that's abandoned leaves nothing behind, and an empty one isn't saved" {
+  tab = begin_technician()
+  tab.press("escape")
+  expect headline(tab) == example_headline
+  tab.click("Add person")
+  tab.click("Save")
+  expect problems(tab).size == 2
+}
+
+test "a partner can't get a second threshold by being added again" {
+  tab = open_tab("/")
+  tab.click("Add partner")
+  tab.type("Name", "lakeshore  state university")
+  tab.type("Year 3 ($)", "60,000")
+  tab.click("Save")
+  expect problems(tab)[0].starts_with("Another line has that name.")
+
+  tab.type("Name", "Harbor College")
+  tab.click("Save")
+  expect rows(tab, ".working")[1] == "Overhead base $0 $0 $50,000"
+}
+
+test "saving a line unchanged changes nothing" {
+  tab = open_tab("/")
+  tab.click(
+    each("Amara Okafor", "Graduate assistant", "Graduate tuition", "Northern Water Institute")
+  )
+  before = tab.screen()
+  tab.click("Edit")
+  tab.click("Save")
+  expect tab.screen() == before
+}
+
+test "equipment that's changed to supplies starts to bear overhead" {
+  tab = open_tab("/")
+  tab.click("Sensor buoys")
+  tab.click("Edit")
+  tab.type("Kind", "Supplies")
+  tab.click("Save")
+  expect headline(tab)[1] == "$312,989"
+}
+
+test "a form that was left open doesn't undo another tab's edit" {
+  (first, second) = (open_tab("/"), open_tab("/"))
+  first.click("Edit")
+  enter(second, "Amara Okafor, months in year 1", "2")
+  first.click("Save")
+  expect problems(first) == ["That line has been changed or removed in another tab."]
+  first.click("Cancel")
+  expect first.value("Amara Okafor, months in year 1") == "2.00"
+}
