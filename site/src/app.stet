@@ -1,9 +1,18 @@
+import widgets/tabs
 import widgets/toasts
 import ./document
 import ./rules/budget { Budget }
 import ./views/standing { Standing }
 import ./views/lines_tab { LinesTab }
+import ./views/terms_tab { TermsTab }
 import ./words
+
+table Tab | label: Str {
+  lines   | "Lines"
+  terms   | "Terms"
+}
+
+var current_tab = Tab.lines
 
 live budget = document.current
 
@@ -13,7 +22,21 @@ view Page() {
       <Title budget={@budget}/>
     </header>
     <Standing budget={@budget}/>
-    <LinesTab budget={@budget}/>
+    <tabs.Tabs
+      id="parts"
+      aria-label="Parts of the budget"
+      items={Tab.all}
+      selected={@current_tab}
+      on.select={@current_tab = value}
+    >
+      view label(tab) { {tab.label} }
+    </tabs.Tabs>
+    <tabs.Panel id="parts">
+      match @current_tab {
+        :lines => <LinesTab budget={@budget}/>
+        :terms => <TermsTab budget={@budget}/>
+      }
+    </tabs.Panel>
     <toasts.ToastList/>
   </main>
 }

@@ -1,10 +1,11 @@
 // The budget that's open, which is saved in the browser at each change.
 import storage
 import ./example { example_budget }
-import ./rules/budget { Budget, Refusal }
+import ./rules/budget { Budget, Heading, Refusal }
 import ./rules/growth { Span }
 import ./rules/lines { Item, Line }
 import ./rules/names { Name }
+import ./rules/terms { Terms }
 import ./rules/units { Dollars, Months, Year }
 
 live store = storage.slot("grant-budget", example_budget())
@@ -36,4 +37,12 @@ pub fn revise(seen: Line, name: Name, item: Item) {
     if not budget.lines.has(seen) { fail Refusal.line_is_gone }
     budget.replace(Line { id: seen.id, name, item })
   })
+}
+
+pub fn change_heading(make_change: pure fn(edit Heading)) {
+  change(budget => make_change(edit budget.heading))
+}
+
+pub fn change_terms(make_change: pure fn(edit Terms)) {
+  change(budget => make_change(edit budget.terms))
 }

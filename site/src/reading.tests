@@ -1,6 +1,6 @@
 // How the page tests read the page. They start from the example budget, and the figures that they
 // expect were worked out apart from this program.
-import test_tabs { BrowserTab, css }
+import test_tabs { BrowserTab, css, role }
 
 // The direct costs, the overhead, the total, and the distance from the cap.
 pub fn headline(tab: BrowserTab) -> List<Text> { tab.texts(css(".standing dd")) }
@@ -17,6 +17,8 @@ pub fn widths(tab: BrowserTab, bar: Str) -> List<Text> {
 
 // The text of each row of a table.
 pub fn rows(tab: BrowserTab, table: Str) -> List<Text> { tab.texts(css("{table} tbody tr")) }
+
+pub fn go_to(tab: BrowserTab, part: Str) { tab.click(role(:tab, part)) }
 
 pub fn enter(tab: BrowserTab, field: Str, text: Str) {
   tab.type(field, text)

@@ -43,6 +43,19 @@ pub fn BenefitRates.of(self, role: Role) -> Percent {
   }
 }
 
+pub fn BenefitRates.set(edit self, role: Role, rate: Percent) {
+  claim every other: Role {
+    @of(other) == if other == role { rate } else { (old self).of(other) }
+  }
+
+  match role {
+    :faculty => @faculty = rate
+    :postdoc => @postdoc = rate
+    :staff => @staff = rate
+    :student => @student = rate
+  }
+}
+
 pub data Terms {
   start: time.YearMonth,
   year_count: YearCount = 3,
@@ -62,6 +75,11 @@ pub fn Terms.years(self) -> [Year] {
   claim every i, year in result { year == i }
 
   all_years[..@year_count]
+}
+
+pub fn Terms.set_charged(edit self, category: Category, is_charged: Bool) {
+  @skipped.retain(other => other != category)
+  if not is_charged { @skipped.push(category) }
 }
 
 // How much of a cost in this category the overhead rate applies to.

@@ -1,0 +1,163 @@
+// The project's details, and the terms that it's costed under. Each field is saved as it's left.
+import ../document { change_heading, change_terms }
+import ../rules/budget { Budget, Heading }
+import ../rules/terms { CapBasis, Category, Role, Terms }
+import ../rules/units { Dollars, Percent, max_years }
+import ../typed_dollars { TypedDollars }
+
+pub view TermsTab(budget: Budget) {
+  <div class="terms">
+    <ProjectFields heading={budget.heading} terms={budget.terms}/>
+    <CapFields terms={budget.terms}/>
+    <PayFields terms={budget.terms}/>
+    <OverheadFields terms={budget.terms}/>
+  </div>
+}
+
+view ProjectFields(heading: Heading, terms: Terms) {
+  <section class="panel">
+    <h2>"The project"</h2>
+    <TextField
+      label="Title"
+      text={heading.title}
+      on.enter={change_heading(it => it.title = copy value)}
+    />
+    <TextField
+      label="Investigator"
+      text={heading.investigator}
+      on.enter={change_heading(it => it.investigator = copy value)}
+    />
+    <TextField
+      label="Sponsor"
+      text={heading.sponsor}
+      on.enter={change_heading(it => it.sponsor = copy value)}
+    />
+    <label>
+      "First month"
+      <input
+        type="month"
+        placeholder="2027-07"
+        value={terms.start}
+        on.change={change_terms(it => it.start = value)}
+      />
+    </label>
+    <label>
+      "Length"
+      <select value={terms.year_count} on.change={change_terms(it => it.year_count = value)}>
+        for count in 1..=max_years {
+          <option value="{count}">{count.with_noun("year", "years")}</option>
+        }
+      </select>
+    </label>
+  </section>
+}
+
+view CapFields(terms: Terms) {
+  <section class="panel">
+    <h2>"The sponsor's cap"</h2>
+    <DollarsField label="Cap" amount={terms.cap} on.enter={change_terms(it => it.cap = value)}/>
+    <fieldset>
+      <legend>"It limits"</legend>
+      for basis in CapBasis.all {
+        <label>
+          <input
+            type="radio"
+            name="cap_basis"
+            checked={terms.cap_basis == basis}
+            on.change={set_basis(basis)}
+          />
+          {basis.label}
+        </label>
+      }
+    </fieldset>
+  </section>
+}
+
+view PayFields(terms: Terms) {
+  <section class="panel">
+    <h2>"Raises and benefits"</h2>
+    <PercentField
+      label="Yearly raise, from year 2"
+      rate={terms.yearly_raise}
+      on.enter={change_terms(it => it.yearly_raise = value)}
+    />
+    for role in Role.all {
+      <PercentField
+        label="{role.label} benefits"
+        rate={terms.benefit_rates.of(role)}
+        on.enter={set_benefits(role, value)}
+      />
+    }
+  </section>
+}
+
+view OverheadFields(terms: Terms) {
+  <section class="panel">
+    <h2>"Overhead"</h2>
+    <PercentField
+      label="Overhead rate"
+      rate={terms.overhead_rate}
+      on.enter={change_terms(it => it.overhead_rate = value)}
+    />
+    <fieldset class="charged">
+      <legend>"It's charged on"</legend>
+      for category in Category.all {
+        <label>
+          <input
+            type="checkbox"
+            checked={not terms.skipped.has(category)}
+            on.change={set_charged(category, checked)}
+          />
+          {category.label}
+        </label>
+      }
+    </fieldset>
+    if not terms.skipped.has(:partners) {
+      <DollarsField
+        label="Partner threshold"
+        amount={terms.partner_threshold}
+        on.enter={change_terms(it => it.partner_threshold = value)}
+      />
+      <small class="muted">
+        "Overhead covers only this much of each partner's total, once for the whole project."
+      </small>
+    }
+  </section>
+}
+
+fn set_basis(basis: CapBasis) { change_terms(it => it.cap_basis = basis) }
+
+fn set_benefits(role: Role, rate: Percent) { change_terms(it => it.benefit_rates.set(role, rate)) }
+
+fn set_charged(category: Category, is_charged: Bool) {
+  change_terms(it => it.set_charged(category, is_charged))
+}
+
+view TextField(label: Str, text: Text, on.enter: Text) {
+  <label>{label} <input value={text} on.change={on.enter(value)}/></label>
+}
+
+view PercentField(label: Str, rate: Percent, on.enter: Percent) {
+  <label>
+    {label}
+    <span class="input">
+      <input aria-label={label} inputmode="decimal" value={rate} on.change={on.enter(value)}/>
+      <span>"%"</span>
+    </span>
+  </label>
+}
+
+view DollarsField(label: Str, amount: Dollars, on.enter: Dollars) {
+  <label>
+    {label}
+    <span class="input">
+      <span>"$"</span>
+      <input
+        aria-label={label}
+        inputmode="numeric"
+        value={TypedDollars { amount }}
+        on.change={on.enter(value.amount)}
+      />
+    </span>
+  </label>
+}

@@ -1,0 +1,73 @@
+import test_tabs { BrowserTab, css, open_tab, role }
+import ../reading { enter, example_headline, go_to, headline }
+
+with test_tabs
+
+fn open_terms() -> BrowserTab {
+  tab = open_tab("/")
+  go_to(tab, "Terms")
+  tab
+}
+
+test "each term changes the total as it should" {
+  (field, text, total) = each(
+    ("Yearly raise, from year 2", "0", "$959,665"),
+    ("Postdoc benefits", "20", "$970,602"),
+    ("Overhead rate", "52.5", "$967,133"),
+    ("Partner threshold", "25,000", "$957,460"),
+  )
+  tab = open_terms()
+  enter(tab, field, text)
+  expect headline(tab)[2] == total
+}
+
+test "overhead is charged on just the categories that are ticked" {
+  tab = open_terms()
+  tab.click(role(:checkbox, "Tuition"))
+  tab.click(role(:checkbox, "Travel"))
+  expect headline(tab)[2] == "$1,000,415"
+}
+
+test "a term that's emptied or out of range is left as it was" {
+  tab = open_terms()
+  enter(tab, each("Cap", "Overhead rate"), each("", "-1", "100000000"))
+  go_to(tab, "Lines")
+  expect headline(tab) == example_headline
+}
+
+test "a cap can limit direct costs, in all or in each year" {
+  tab = open_terms()
+  tab.click("Direct costs, over the whole project")
+  expect headline(tab)[3] == "$314,829"
+
+  tab.click("Direct costs, in each year")
+  enter(tab, "Cap", "250,000")
+  expect headline(tab)[3] == "$1,416"
+  expect tab.has_text(css(".cap-label"), "This is year 3, the costliest.")
+  expect tab.texts(css(".standing li b"))
+    == ["$135,795", "$28,389", "$8,000", "$19,400", "$3,000", "$54,000"]
+}
+
+test "a year that's dropped keeps its figures until it's brought back" {
+  tab = open_terms()
+  tab.type("Length", "2 years")
+  expect headline(tab)[2] == "$622,425"
+
+  go_to(tab, "Lines")
+  tab.click(each("Amara Okafor", "Lab supplies"))
+  tab.click("Edit")
+  tab.click("Save")
+  go_to(tab, "Terms")
+  tab.type("Length", "3 years")
+  expect headline(tab) == example_headline
+}
+
+test "the project's details head the page, even one that's left without pressing Enter" {
+  tab = open_terms()
+  enter(tab, "First month", "2028-01")
+  enter(tab, "Investigator", "Dr. Lin")
+  enter(tab, "Sponsor", "")
+  tab.type("Title", "Tides")
+  go_to(tab, "Lines")
+  expect tab.texts(css("h1")) == ["Tides"] and tab.is_visible("Dr. Lin · Jan 2028 – Dec 2030")
+}
