@@ -1,10 +1,14 @@
+import widgets/dialog
+import widgets/shortcuts { Command }
 import widgets/tabs
 import widgets/toasts
+import widgets/tooltips
 import ./document
 import ./rules/budget { Budget }
 import ./views/standing { Standing }
 import ./views/lines_tab { LinesTab }
 import ./views/terms_tab { TermsTab }
+import ./views/toolbar { Toolbar }
 import ./words
 
 table Tab | label: Str {
@@ -12,14 +16,31 @@ table Tab | label: Str {
   terms   | "Terms"
 }
 
+type Shortcut = undo | redo
+
+const commands: List<Command<Shortcut>> = [
+  Command { id: :undo, label: "Undo", keys: "mod+z" },
+  Command { id: :redo, label: "Redo", keys: "mod+shift+z" },
+]
+
+var listener = shortcuts.Listener()
 var current_tab = Tab.lines
 
 live budget = document.current
 
+fn press(key: KeyEvent) {
+  shortcut = @listener.press(key, commands) else return
+  match shortcut {
+    :undo => document.undo()
+    :redo => document.redo()
+  }
+}
+
 view Page() {
-  <main>
+  <main on.keydown={press(event)}>
     <header class="masthead">
       <Title budget={@budget}/>
+      <Toolbar/>
     </header>
     <Standing budget={@budget}/>
     <tabs.Tabs
@@ -37,7 +58,9 @@ view Page() {
         :terms => <TermsTab budget={@budget}/>
       }
     </tabs.Panel>
+    <dialog.ConfirmDialog/>
     <toasts.ToastList/>
+    <tooltips.Tooltips/>
   </main>
 }
 

@@ -1,5 +1,6 @@
 // The budget that's open, which is saved in the browser at each change.
 import storage
+import extra/undo { History }
 import ./example { example_budget }
 import ./rules/budget { Budget, Heading, Refusal }
 import ./rules/growth { Span }
@@ -8,13 +9,34 @@ import ./rules/names { Name }
 import ./rules/terms { Terms }
 import ./rules/units { Dollars, Months, Year }
 
-live store = storage.slot("grant-budget", example_budget())
+var history = History<Budget>.new()
+
+// After another tab has saved, an undo here would erase its work.
+live store = storage.slot("grant-budget", example_budget(), on.outside_change: @history.clear())
 
 pub live current = @store.value
+pub live can_undo = @history.can_undo()
+pub live can_redo = @history.can_redo()
 
 // Every edit comes through here. One that fails changes nothing.
 fn change<R: Owned, E>(make_change: pure fn(edit Budget) -> R fails E) -> R fails E {
-  @store.change(budget => make_change(edit budget))
+  (before, outcome) = @store.change(budget => {
+    unchanged = copy budget
+    (unchanged, make_change(edit budget))
+  })
+
+  if before != @store.value { @history.record(before) }
+  outcome
+}
+
+pub fn undo() {
+  var budget = copy @store.value
+  if @history.undo(edit budget) { @store.set(budget) }
+}
+
+pub fn redo() {
+  var budget = copy @store.value
+  if @history.redo(edit budget) { @store.set(budget) }
 }
 
 pub fn set_months(id: Int, year: Year, months: Months) {
@@ -38,6 +60,8 @@ pub fn revise(seen: Line, name: Name, item: Item) {
     budget.replace(Line { id: seen.id, name, item })
   })
 }
+
+pub fn remove(id: Int) { change(budget => budget.remove(id)) }
 
 pub fn change_heading(make_change: pure fn(edit Heading)) {
   change(budget => make_change(edit budget.heading))

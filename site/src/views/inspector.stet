@@ -1,11 +1,21 @@
 // The panel about the chosen line.
 import icons { Icon }
+import widgets/dialog
+import ../document
 import ../rules/budget { Budget }
-import ../rules/lines { Expense }
+import ../rules/lines { Expense, Line }
 import ../sheets/working { working_sheet }
 import ./growth_panel { GrowthPanel }
 import ./sheet_table { SheetTable }
 import ./threshold { Threshold }
+
+action remove(line: Line) {
+  skip if running
+
+  if await dialog.confirm("Remove {line.name}?", accept: "Remove", is_destructive: true) {
+    document.remove(line.id)
+  }
+}
 
 pub view Inspector(budget: Budget, position: Size, on.revise) {
   line = budget.lines[position]
@@ -14,6 +24,14 @@ pub view Inspector(budget: Budget, position: Size, on.revise) {
     <header>
       <h2>"{line.name}"</h2>
       <button class="ghost small" on.click={on.revise()}><Icon name={icons.pencil}/>"Edit"</button>
+      <button
+        class="ghost small icon"
+        aria-label="Remove this line"
+        data-tip="Remove this line"
+        on.click={remove(line)}
+      >
+        <Icon name={icons.trash_2}/>
+      </button>
     </header>
     <GrowthPanel budget={budget} position={position}/>
     if line.item is :expense(Expense { kind: :partner, amounts })

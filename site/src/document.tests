@@ -1,0 +1,43 @@
+import test_tabs { css, open_tab }
+import ./reading { enter, example_headline, headline }
+
+with test_tabs
+
+test "a double click removes one line, and Undo brings it back" {
+  tab = open_tab("/")
+  tab.click("Lab supplies")
+  tab.double_click("Remove this line")
+  tab.click("Remove")
+  expect headline(tab)[2] == "$957,310"
+  expect tab.texts(css("aside h2")) == ["Amara Okafor"]
+
+  tab.click("Undo")
+  expect headline(tab) == example_headline and tab.is_disabled("Undo")
+  tab.click("Redo")
+  expect headline(tab)[2] == "$957,310"
+}
+
+test "the keys undo and redo a line's growth" {
+  tab = open_tab("/")
+  tab.click("Make this change")
+  tab.press("ctrl+z")
+  expect headline(tab) == example_headline
+  tab.press("ctrl+shift+z")
+  expect headline(tab)[3] == "$754"
+}
+
+test "an edit that's refused, or changes nothing, leaves nothing to undo" {
+  tab = open_tab("/")
+  enter(tab, "Amara Okafor, months in year 1", "4")
+  tab.click("Edit")
+  tab.click("Save")
+  expect tab.is_disabled("Undo")
+}
+
+test "Undo can't erase what another tab has saved" {
+  (first, second) = (open_tab("/"), open_tab("/"))
+  enter(first, "Lab supplies, dollars in year 1", "1")
+  expect first.is_enabled("Undo")
+  enter(second, "Lab supplies, dollars in year 2", "2")
+  expect first.is_disabled("Undo")
+}

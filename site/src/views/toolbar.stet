@@ -1,0 +1,26 @@
+// The buttons that act on the whole budget.
+import icons { Icon }
+import ../document
+
+pub view Toolbar() {
+  <div class="row toolbar">
+    <button
+      class="ghost icon"
+      aria-label="Undo"
+      data-tip="Undo"
+      disabled={not document.can_undo}
+      on.click={document.undo()}
+    >
+      <Icon name={icons.undo_2}/>
+    </button>
+    <button
+      class="ghost icon"
+      aria-label="Redo"
+      data-tip="Redo"
+      disabled={not document.can_redo}
+      on.click={document.redo()}
+    >
+      <Icon name={icons.redo_2}/>
+    </button>
+  </div>
+}
