@@ -89,3 +89,7 @@ h2 { font-family: var(--font-heading); font-size: 1.3rem; }
   border-radius: 2px;
   background: var(--tone);
 }
+
+/* A name, a bar and a figure for each year. */
+.year-bars { display: grid; grid-template-columns: auto 1fr auto; gap: 0.3rem 0.7rem; margin: 0; padding: 0; font-size: 0.8rem; }
+.year-bars li { display: grid; grid-column: 1 / -1; grid-template-columns: subgrid; align-items: center; margin: 0; }

@@ -9,11 +9,13 @@ import ./views/standing { Standing }
 import ./views/lines_tab { LinesTab }
 import ./views/terms_tab { TermsTab }
 import ./views/toolbar { Toolbar }
+import ./views/totals_tab { TotalsTab }
 import ./words
 
 table Tab | label: Str {
   lines   | "Lines"
   terms   | "Terms"
+  totals  | "Totals"
 }
 
 type Shortcut = undo | redo
@@ -56,6 +58,7 @@ view Page() {
       match @current_tab {
         :lines => <LinesTab budget={@budget}/>
         :terms => <TermsTab budget={@budget}/>
+        :totals => <TotalsTab budget={@budget}/>
       }
     </tabs.Panel>
     <dialog.ConfirmDialog/>

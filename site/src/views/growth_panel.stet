@@ -52,7 +52,7 @@ view Comparison(line: Line, proposed: Line, years: [Year]) {
   live scale =
     years.map(year => max(quantity_in(line, year), quantity_in(proposed, year))).max() else 0
 
-  <ul>
+  <ul class="year-bars">
     for year in years {
       (before, after) = (quantity_in(line, year), quantity_in(proposed, year))
       <li>
