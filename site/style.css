@@ -93,3 +93,16 @@ h2 { font-family: var(--font-heading); font-size: 1.3rem; }
 /* A name, a bar and a figure for each year. */
 .year-bars { display: grid; grid-template-columns: auto 1fr auto; gap: 0.3rem 0.7rem; margin: 0; padding: 0; font-size: 0.8rem; }
 .year-bars li { display: grid; grid-column: 1 / -1; grid-template-columns: subgrid; align-items: center; margin: 0; }
+
+@media screen {
+  .print-only { display: none; }
+}
+
+@page { margin: 0.6in; }
+
+@media print {
+  html, body { background: none; }
+  main { display: block; padding: 0; print-color-adjust: exact; --sheet-padding: 0.2rem 0.4rem; --sheet-font-size: 0.75rem; }
+  .panel { padding: 0.7rem 0 0; border: 0; }
+  .screen-only, [role="tablist"] { display: none; }
+}

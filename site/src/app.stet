@@ -10,19 +10,22 @@ import ./views/lines_tab { LinesTab }
 import ./views/terms_tab { TermsTab }
 import ./views/toolbar { Toolbar }
 import ./views/totals_tab { TotalsTab }
+import ./views/yearly_tab { YearlyTab }
 import ./words
 
 table Tab | label: Str {
   lines   | "Lines"
   terms   | "Terms"
   totals  | "Totals"
+  yearly  | "Yearly budgets"
 }
 
-type Shortcut = undo | redo
+type Shortcut = undo | redo | print
 
 const commands: List<Command<Shortcut>> = [
   Command { id: :undo, label: "Undo", keys: "mod+z" },
   Command { id: :redo, label: "Redo", keys: "mod+shift+z" },
+  Command { id: :print, label: "Print", keys: "mod+p" },
 ]
 
 var listener = shortcuts.Listener()
@@ -30,11 +33,23 @@ var current_tab = Tab.lines
 
 live budget = document.current
 
+action print_budgets() {
+  skip if running
+
+  // Taking the focus from a field saves what has been typed in it.
+  Window.focus("print")
+  await next_draw()
+  @current_tab = :yearly
+  await next_draw()
+  Window.print()
+}
+
 fn press(key: KeyEvent) {
   shortcut = @listener.press(key, commands) else return
   match shortcut {
     :undo => document.undo()
     :redo => document.redo()
+    :print => print_budgets()
   }
 }
 
@@ -42,7 +57,7 @@ view Page() {
   <main on.keydown={press(event)}>
     <header class="masthead">
       <Title budget={@budget}/>
-      <Toolbar/>
+      <Toolbar on.print={print_budgets()}/>
     </header>
     <Standing budget={@budget}/>
     <tabs.Tabs
@@ -59,6 +74,7 @@ view Page() {
         :lines => <LinesTab budget={@budget}/>
         :terms => <TermsTab budget={@budget}/>
         :totals => <TotalsTab budget={@budget}/>
+        :yearly => <YearlyTab budget={@budget}/>
       }
     </tabs.Panel>
     <dialog.ConfirmDialog/>

@@ -2,8 +2,8 @@
 import icons { Icon }
 import ../document
 
-pub view Toolbar() {
-  <div class="row toolbar">
+pub view Toolbar(on.print) {
+  <div class="row screen-only">
     <button
       class="ghost icon"
       aria-label="Undo"
@@ -22,5 +22,6 @@ pub view Toolbar() {
     >
       <Icon name={icons.redo_2}/>
     </button>
+    <button id="print" on.click={on.print()}><Icon name={icons.printer}/>"Print"</button>
   </div>
 }
