@@ -5,6 +5,7 @@ import widgets/toasts
 import widgets/tooltips
 import ./document
 import ./rules/budget { Budget }
+import ./views/file_menu { start_new_budget }
 import ./views/standing { Standing }
 import ./views/lines_tab { LinesTab }
 import ./views/terms_tab { TermsTab }
@@ -33,6 +34,12 @@ var current_tab = Tab.lines
 
 live budget = document.current
 
+action start() {
+  skip if running
+
+  if await start_new_budget() { @current_tab = :terms }
+}
+
 action print_budgets() {
   skip if running
 
@@ -57,8 +64,13 @@ view Page() {
   <main on.keydown={press(event)}>
     <header class="masthead">
       <Title budget={@budget}/>
-      <Toolbar on.print={print_budgets()}/>
+      <Toolbar on.start={start()} on.print={print_budgets()}/>
     </header>
+    if document.is_unreadable {
+      <p class="alert warning" role="alert">
+        "The budget that this browser saved couldn't be read, so here is the example."
+      </p>
+    }
     <Standing budget={@budget}/>
     <tabs.Tabs
       id="parts"
@@ -88,7 +100,15 @@ view Title(budget: Budget) {
   details = [heading.investigator, heading.sponsor, words.project_dates(budget.terms)]
 
   <hgroup>
-    <p class="eyebrow">"Research grant budget"</p>
+    <p class="row">
+      <span class="eyebrow">"Research grant budget"</span>
+      if document.is_example {
+        <small class="screen-only">
+          "This one is an example. "
+          <button class="link" on.click={start()}>"Start your own"</button>
+        </small>
+      }
+    </p>
     <h1>
       if heading.title.is_blank() { "Untitled project" } else { {heading.title} }
     </h1>

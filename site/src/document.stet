@@ -15,6 +15,8 @@ var history = History<Budget>.new()
 live store = storage.slot("grant-budget", example_budget(), on.outside_change: @history.clear())
 
 pub live current = @store.value
+pub live is_example = @current == example_budget()
+pub live is_unreadable = @store.is_unreadable
 pub live can_undo = @history.can_undo()
 pub live can_redo = @history.can_redo()
 
@@ -70,3 +72,5 @@ pub fn change_heading(make_change: pure fn(edit Heading)) {
 pub fn change_terms(make_change: pure fn(edit Terms)) {
   change(budget => make_change(edit budget.terms))
 }
+
+pub fn open(other: Budget) { change(budget => budget = copy other) }

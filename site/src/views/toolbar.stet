@@ -1,8 +1,9 @@
 // The buttons that act on the whole budget.
 import icons { Icon }
 import ../document
+import ./file_menu { FileMenu }
 
-pub view Toolbar(on.print) {
+pub view Toolbar(on.start, on.print) {
   <div class="row screen-only">
     <button
       class="ghost icon"
@@ -22,6 +23,7 @@ pub view Toolbar(on.print) {
     >
       <Icon name={icons.redo_2}/>
     </button>
+    <FileMenu on.start={on.start()}/>
     <button id="print" on.click={on.print()}><Icon name={icons.printer}/>"Print"</button>
   </div>
 }

@@ -1,0 +1,70 @@
+import test_tabs { BrowserTab, css, open_tab }
+import ../reading { enter, example_headline, go_to, headline, rows }
+
+with test_tabs
+
+fn pick(tab: BrowserTab, item: Str) {
+  tab.click("File")
+  tab.click(item)
+}
+
+fn open_edited() -> BrowserTab {
+  tab = open_tab("/")
+  enter(tab, "Sensor buoys, dollars in year 2", "440")
+  tab
+}
+
+test "a new budget opens at its terms, and every tab copes with having no lines" {
+  tab = open_tab("/")
+  tab.click("Start your own")
+  expect tab.value("Title") == "" and not tab.is_visible("Start your own")
+  expect headline(tab) == ["$0", "$0", "$0", "$1,000,000"]
+  go_to(tab, "Lines")
+  expect tab.is_visible("Nothing is budgeted yet. Add a person, an expense or a partner.")
+  go_to(tab, "Totals")
+  expect rows(tab, ".categories").last() == "Total request $0 $0 $0 $0"
+  go_to(tab, "Yearly budgets")
+  expect rows(tab, "#year-3") == ["Year 3 total $0 $0 $0 $0 $0 $0"]
+}
+
+test "work is only replaced after asking, and Undo brings it back" {
+  (tab, item) = (open_edited(), each("New budget", "Open the example"))
+  pick(tab, item)
+  tab.click("Cancel")
+  expect headline(tab)[2] == "$981,000"
+
+  pick(tab, item)
+  tab.click("Replace this budget")
+  expect headline(tab)[2] == if item == "New budget" { "$0" } else { "$980,560" }
+  tab.click("Undo")
+  expect headline(tab)[2] == "$981,000"
+}
+
+test "a saved file opens on someone else's computer" {
+  officer = open_edited()
+  pick(officer, "Save to a file")
+  file = officer.downloads()[0]
+  expect file.name == "Forecasting Algal Blooms in the Great Lakes.json"
+
+  professor = open_tab("/", browser: "professor")
+  professor.add_file(file.name, "application/json", file.body)
+  professor.type("Budget file", file.name)
+  expect headline(professor)[2] == "$981,000"
+}
+
+test "a file that overbooks someone is refused" {
+  tab = open_tab("/")
+  pick(tab, "Save to a file")
+  overbooked = tab.downloads()[0].text().replace(`"months":1.50`, `"months":3.50`)
+  tab.add_file("bad.json", "application/json", overbooked.bytes)
+  tab.type("Budget file", "bad.json")
+  expect tab.is_visible("That file isn't a valid budget, so nothing has changed.")
+  expect headline(tab) == example_headline
+}
+
+test "the page says so if what the browser saved can't be read" {
+  tab = open_edited()
+  tab.store(:local, "grant-budget", "damaged")
+  tab.reload()
+  expect tab.has_text(css(".alert"), "couldn't be read")
+}
