@@ -1,12 +1,17 @@
-// A table of figures, ready to draw. The files beside this one fill them in from a budget.
+// A table of figures, ready to draw or export. The files beside this one fill them in from a
+// budget.
 import ../rules/terms { Terms }
 import ../rules/units { Year }
-import ../words { dollars, year_name }
+import ../words { year_name }
 
 // A `memo` row explains others, and isn't part of any sum.
 pub type Style = cost | memo | subtotal | total
 
-pub data SheetRow { label: Text, cells: List<Text>, style: Style = :cost, note: Text = "" }
+pub type Figure = money(Int) | words(Text)
+
+pub fn money(amount: Int) -> Figure { :money(amount) }
+
+pub data SheetRow { label: Text, cells: List<Figure>, style: Style = :cost, note: Text = "" }
 
 // `corner` is the header above the rows' labels.
 pub data Sheet { corner: Text, headers: List<Text>, rows: List<SheetRow> }
@@ -14,5 +19,5 @@ pub data Sheet { corner: Text, headers: List<Text>, rows: List<SheetRow> }
 pub fn year_headers(terms: Terms) -> List<Text> { terms.years().map(year_name) }
 
 pub fn yearly_row(terms: Terms, label: Str, style: Style, cost_in: fn(Year) -> Int) -> SheetRow {
-  SheetRow { label, style, cells: terms.years().map(year => dollars(cost_in(year))) }
+  SheetRow { label, style, cells: terms.years().map(year => money(cost_in(year))) }
 }

@@ -4,7 +4,7 @@ import ../rules/terms { Category, Terms }
 import ../rules/totals { base_in, category_in, direct_in, overhead_in, total_in }
 import ../rules/units { Year }
 import ../words { dollars, percent }
-import ./sheet { Sheet, SheetRow, Style, year_headers, yearly_row }
+import ./sheet { Sheet, SheetRow, Style, money, year_headers, yearly_row }
 
 pub fn category_sheet(budget: Budget) -> Sheet {
   terms = budget.terms
@@ -56,6 +56,6 @@ fn past_threshold_rows(budget: Budget) -> List<SheetRow> {
 
 fn summed_row(terms: Terms, label: Str, style: Style, cost_in: fn(Year) -> Int) -> SheetRow {
   var row = yearly_row(terms, label, style, cost_in)
-  row.cells.push(dollars(terms.years().sum(cost_in)))
+  row.cells.push(money(terms.years().sum(cost_in)))
   row
 }

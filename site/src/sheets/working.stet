@@ -4,7 +4,7 @@ import ../rules/people { Person }
 import ../rules/terms { Terms }
 import ../rules/totals { line_overhead_in, line_total_in }
 import ../words { number, percent }
-import ./sheet { Sheet, SheetRow, year_headers, yearly_row }
+import ./sheet { Figure, Sheet, SheetRow, year_headers, yearly_row }
 
 pub fn working_sheet(budget: Budget, position: Size) -> Sheet {
   (line, terms) = (budget.lines[position], budget.terms)
@@ -29,7 +29,7 @@ pub fn working_sheet(budget: Budget, position: Size) -> Sheet {
 fn person_rows(person: Person, terms: Terms) -> List<SheetRow> {
   benefit_rate = percent(terms.benefit_rates.of(person.role))
   months = person.efforts[..terms.year_count].map(
-    effort => "{number(effort.months)} of {number(effort.available)}"
+    effort => Figure.words("{number(effort.months)} of {number(effort.available)}")
   )
   [
     yearly_row(

@@ -5,8 +5,8 @@ import ../rules/totals {
   base_in, category_in, direct_in, line_overhead_in, line_total_in, overhead_in, total_in,
 }
 import ../rules/units { Year }
-import ../words { dollars, months, year_name }
-import ./sheet { Sheet, SheetRow }
+import ../words { months, year_name }
+import ./sheet { Sheet, SheetRow, money }
 
 const headers: List<Text> = ["Pay", "Benefits", "Direct cost", "Overhead base", "Overhead", "Total"]
 
@@ -26,11 +26,11 @@ fn is_used(line: Line, year: Year) -> Bool {
 
 fn line_row(budget: Budget, position: Size, year: Year) -> SheetRow {
   (line, terms) = (budget.lines[position], budget.terms)
-  var row = SheetRow { label: "{line.name}", cells: ["", ""] }
+  var row = SheetRow { label: "{line.name}", cells: [:words(""), :words("")] }
   match line.item {
     :person(person) => {
       row.note = "{person.role.label}, {months(person.efforts[year].months)}"
-      row.cells = [person.pay_in(year, terms), person.benefits_in(year, terms)].map(dollars)
+      row.cells = [person.pay_in(year, terms), person.benefits_in(year, terms)].map(money)
     }
     :expense(expense) => row.note = expense.kind.label
   }
@@ -40,7 +40,7 @@ fn line_row(budget: Budget, position: Size, year: Year) -> SheetRow {
     line.base_in(year, terms),
     line_overhead_in(budget, position, year),
     line_total_in(budget, position, year),
-  ].map(dollars)
+  ].map(money)
   row
 }
 
@@ -53,5 +53,5 @@ fn total_row(budget: Budget, year: Year) -> SheetRow {
     overhead_in(budget, year),
     total_in(budget, year),
   ]
-  SheetRow { label: "{year_name(year)} total", cells: figures.map(dollars), style: :total }
+  SheetRow { label: "{year_name(year)} total", cells: figures.map(money), style: :total }
 }

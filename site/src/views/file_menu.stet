@@ -9,6 +9,7 @@ import widgets/toasts
 import ../document
 import ../example { example_budget }
 import ../rules/budget { Budget, Heading }
+import ../sheets/spreadsheet { spreadsheet_text }
 
 const replacement_warning =
   "This browser holds one budget at a time, so save this one to a file first if you need it."
@@ -22,6 +23,9 @@ pub view FileMenu(on.start) {
     <MenuItem on.click={Window.click_match("#open-file", 0)}>"Open a file…"</MenuItem>
     <MenuItem on.click={open_example()}>"Open the example"</MenuItem>
     <MenuItem on.click={download(json.encode(document.current), "json")}>"Save to a file"</MenuItem>
+    <MenuItem on.click={download(spreadsheet_text(document.current), "csv")}>
+      "Export a spreadsheet"
+    </MenuItem>
   </Menu>
 
   // A new key replaces the field, so that the same file can be chosen again.

@@ -68,3 +68,13 @@ test "the page says so if what the browser saved can't be read" {
   tab.reload()
   expect tab.has_text(css(".alert"), "couldn't be read")
 }
+
+test "the spreadsheet has the totals and each year's lines, as bare numbers" {
+  tab = open_tab("/")
+  pick(tab, "Export a spreadsheet")
+  lines = tab.downloads()[0].text().replace("\"", "").lines().map(line => Text(line.trim()))
+  expect lines[10] == "Total request,,289584,332841,358135,980560"
+  expect lines[12] == "Year 1,Note,Pay,Benefits,Direct cost,Overhead base,Overhead,Total"
+  expect lines.has("Lakeshore State University,Partner,,,45000,15000,8250,53250")
+  expect lines.last() == "Year 3 total,,135795,28389,248584,199184,109551,358135"
+}

@@ -2,6 +2,7 @@
 import fields
 import extra/data_table { Column, Query, column }
 import ../sheets/sheet { Sheet, SheetRow }
+import ../words { dollars }
 
 pub data Numbered { number: Int, row: SheetRow }
 pub Numbered is fields.Fields
@@ -38,7 +39,10 @@ pub view SheetTable(sheet: Sheet, label: Str) {
 
 view Cell(row: SheetRow, figure: Size?) {
   if figure is some(index) {
-    "{row.cells[index]}"
+    match row.cells[index] {
+      :money(amount) => "{dollars(amount)}"
+      :words(text) => "{text}"
+    }
   } else {
     "{row.label}"
     if not row.note.is_empty() { " " <small>{row.note}</small> }

@@ -1,0 +1,42 @@
+// The totals and the yearly budgets as CSV, one sheet below another.
+import csv
+import ../rules/budget { Budget }
+import ../words { year_name }
+import ./sheet { Figure, Sheet }
+import ./summary { category_sheet }
+import ./yearly { year_sheet }
+
+pub fn spreadsheet_text(budget: Budget) -> Text {
+  var writer = csv.Writer.for_people(',')
+  write_sheet(edit writer, "Category", category_sheet(budget))
+  for year in budget.terms.years() {
+    writer.write_row(["", ""])
+    write_sheet(edit writer, year_name(year), year_sheet(budget, year))
+  }
+
+  // Without this mark, Excel garbles accented names.
+  "\u{feff}{writer.take_text()}"
+}
+
+fn write_sheet(edit writer: csv.Writer, title: Str, sheet: Sheet) {
+  write_row(edit writer, title, "Note", sheet.headers)
+  for row in sheet.rows {
+    write_row(edit writer, row.label, row.note, row.cells.map(plain))
+  }
+}
+
+fn write_row(edit writer: csv.Writer, label: Str, note: Str, figures: [Text]) {
+  writer.write_cell(label)
+  writer.write_cell(note)
+  for figure in figures { writer.write_cell(figure) }
+
+  writer.end_row()
+}
+
+// A spreadsheet in any language can add up a bare number.
+fn plain(figure: Figure) -> Text {
+  match figure {
+    :money(amount) => "{amount}"
+    :words(text) => text
+  }
+}
