@@ -22,6 +22,7 @@ h1, h2, h3 { overflow-wrap: anywhere; font-variant-numeric: lining-nums; }
 h2 { font-family: var(--font-heading); font-size: 1.3rem; }
 
 .masthead { display: flex; flex-wrap: wrap; align-items: center; justify-content: space-between; gap: 0.75rem 2rem; }
+.masthead p.row { min-height: 1.4rem; }
 .masthead h1 { font-size: clamp(1.4rem, 3vw, 1.9rem); }
 
 .eyebrow {
@@ -94,6 +95,11 @@ h2 { font-family: var(--font-heading); font-size: 1.3rem; }
 .year-bars { display: grid; grid-template-columns: auto 1fr auto; gap: 0.3rem 0.7rem; margin: 0; padding: 0; font-size: 0.8rem; }
 .year-bars li { display: grid; grid-column: 1 / -1; grid-template-columns: subgrid; align-items: center; margin: 0; }
 
+@media screen and (width <= 40rem) {
+  main { --sheet-padding: 0.35rem 0.3rem; --sheet-font-size: 0.8rem; }
+  .panel { padding-inline: 0.8rem; }
+}
+
 @media screen {
   .print-only { display: none; }
 }
@@ -102,7 +108,7 @@ h2 { font-family: var(--font-heading); font-size: 1.3rem; }
 
 @media print {
   html, body { background: none; }
-  main { display: block; padding: 0; print-color-adjust: exact; --sheet-padding: 0.2rem 0.4rem; --sheet-font-size: 0.75rem; }
+  main { display: block; padding: 0 0.7rem; print-color-adjust: exact; --sheet-padding: 0.2rem 0.4rem; --sheet-font-size: 0.75rem; }
   .panel { padding: 0.7rem 0 0; border: 0; }
   .screen-only, [role="tablist"] { display: none; }
 }

@@ -104,7 +104,7 @@ view Title(budget: Budget) {
       <span class="eyebrow">"Research grant budget"</span>
       if document.is_example {
         <small class="screen-only">
-          "This one is an example. "
+          "Example · "
           <button class="link" on.click={start()}>"Start your own"</button>
         </small>
       }

@@ -5,8 +5,8 @@ aside :global(h3) { margin: 0; font: 600 0.9rem var(--font-sans); letter-spacing
 header { display: flex; align-items: center; gap: 0.25rem; }
 h2 { margin: 0 auto 0 0; }
 
-.working { --sheet-padding: 0.3rem 0.35rem; --sheet-font-size: 0.8rem; }
+.working { --sheet-label-width: 6rem; --sheet-padding: 0.3rem 0.25rem; --sheet-font-size: 0.8rem; }
 
-@media screen and (width >= 66rem) {
+@media screen and (width >= 72rem) {
   aside { position: sticky; top: 1rem; max-height: calc(100dvh - 2rem); overflow-y: auto; }
 }

@@ -10,7 +10,7 @@ var chosen_id: Int? = none
 // In a narrow window the panel is below the table, where a change to it wouldn't be seen.
 fn open_line(id: Int) {
   @chosen_id = id
-  if Window.matches_media("(max-width: 66rem)") { Window.scroll_into_view("inspector") }
+  if Window.matches_media("(max-width: 71.99rem)") { Window.scroll_into_view("inspector") }
 }
 
 pub view LinesTab(budget: Budget) {
@@ -18,7 +18,11 @@ pub view LinesTab(budget: Budget) {
   live chosen = budget.lines.find_where(line => line.id == @chosen_id)
     else budget.positions_by_category().first()
 
-  <div class="lines" class.with-panel={@chosen is not none}>
+  <div
+    class="lines"
+    class.long={budget.terms.year_count > 3}
+    class.with-panel={@chosen is not none}
+  >
     <section class="panel">
       <header>
         <p class="muted">

@@ -20,7 +20,7 @@ pub view SheetTable(sheet: Sheet, label: Str) {
   live table = data_table.table(@rows, it => "{it.number}", @columns, @one_page)
 
   <div class="sheet">
-    <data_table.Table table={@table} label={label} cards={false}>
+    <data_table.Table table={@table} label={label} cards={false} class="pin-first">
       view row(index, shown) {
         <data_table.TableRow
           table={@table}

@@ -21,7 +21,7 @@ dd { margin: 0; font: 600 1.7rem / 1.2 var(--font-heading); font-variant-numeric
 .under-bar { display: flex; justify-content: space-between; gap: 0.5rem 2rem; }
 .cap-label { flex: none; max-width: 17rem; margin: 0; font-size: 0.8rem; font-weight: 600; text-align: end; }
 
-@media (width < 46rem) {
+@media screen and (width < 46rem) {
   dl { display: grid; grid-template-columns: 1fr 1fr; column-gap: 1rem; }
   dd { font-size: 1.35rem; }
   .room { margin: 0; text-align: start; }

@@ -14,7 +14,7 @@ pub view TotalsTab(budget: Budget) {
       <SheetTable sheet={category_sheet(budget)} label="By category and year"/>
     </section>
     <div>
-      <section class="panel">
+      <section class="panel screen-only">
         <h2>"Year by year"</h2>
         <YearBars budget={budget}/>
       </section>

@@ -39,7 +39,7 @@ pub view Worksheet(budget: Budget, chosen: Size?, on.choose: Int, on.open: Int) 
   live table =
     data_table.table(@rows, row => "{row.id}", @columns, @query, on.query: @query = value)
 
-  <div class="worksheet">
+  <div class="worksheet" class.long={budget.terms.year_count > 3}>
     <data_table.Table
       table={@table}
       label="Lines"
