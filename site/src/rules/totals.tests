@@ -1,3 +1,5 @@
+import ./lines { Item }
+import ./names { Name }
 import ./samples { budget_of, expense, professor, usual }
 
 test "a budget that was worked by hand" {
@@ -30,3 +32,52 @@ test "years past the project's end aren't counted" {
 }
 
 expect grand_total(budget_of(usual, [])) == 0
+
+// A plain second version, which walks through the years as someone would on paper.
+fn plain_grand_total(lines: [Line], terms: Terms) -> Int {
+  var direct = 0, bases = [0; 5]
+  for line in lines {
+    var threshold_left: Int = terms.partner_threshold
+    for (year, category, cost) in plain_costs(line, terms) {
+      direct += cost
+      if terms.skipped.has(category) { continue }
+      charged = if category == :partners { min(cost, threshold_left) } else { cost }
+      threshold_left -= charged
+      bases[year] += charged
+    }
+  }
+
+  direct + bases.sum(base => (base * terms.overhead_rate.units + 5_000) / 10_000)
+}
+
+fn plain_costs(line: Line, terms: Terms) -> List<(Int, Category, Int)> {
+  var costs = List<(Int, Category, Int)>()
+  match line.item {
+    :expense(it) => for year in 0..terms.year_count {
+      costs.push((year, it.kind.category, it.amounts[year]))
+    }
+    :person(it) => {
+      var salary: Int = it.salary
+      for year in 0..terms.year_count {
+        pay = (salary * it.efforts[year].months.units / it.paid_months + 50) / 100
+        costs.push((year, :salaries, pay))
+        costs.push(
+          (year, :benefits, (pay * terms.benefit_rates.of(it.role).units + 5_000) / 10_000)
+        )
+        salary = (salary * (10_000 + terms.yearly_raise.units) + 5_000) / 10_000
+      }
+    }
+  }
+
+  costs
+}
+
+test "any budget costs what the plain version says" (items: List<Item>, terms: Terms) {
+  lines = List.filled_by(min(items.size, max_lines), id => Line {
+    id,
+    name: Name("Line {id}"),
+    item: items[id],
+  })
+
+  expect grand_total(budget_of(terms, lines)) == plain_grand_total(lines, terms)
+}
