@@ -1,6 +1,9 @@
-import ./lines { Item }
+import ./lines { Expense, Item }
 import ./names { Name }
+import ./people { Effort, PaidMonths, Person }
 import ./samples { budget_of, expense, professor, usual }
+import ./terms { Role }
+import ./units { Dollars, Months }
 
 test "a budget that was worked by hand" {
   budget = budget_of(usual, [
@@ -72,7 +75,20 @@ fn plain_costs(line: Line, terms: Terms) -> List<(Int, Category, Int)> {
   costs
 }
 
-test "any budget costs what the plain version says" (items: List<Item>, terms: Terms) {
+// Lists of exactly five efforts are too rare to generate, so these are drawn in their place.
+data DrawnPerson { role: Role, salary: Dollars, paid_months: PaidMonths, months: [Months; 5] }
+
+fn DrawnPerson.item(self) -> Item {
+  efforts = @months.map(months => Effort { months, available: 12 })
+  :person(Person { role: @role, salary: @salary, paid_months: @paid_months, efforts })
+}
+
+test "any budget costs what the plain version says" (
+  staff: List<DrawnPerson>,
+  expenses: List<Expense>,
+  terms: Terms,
+) {
+  items = staff.map(it => it.item()) + expenses.map(it => Item.expense(it))
   lines = List.filled_by(min(items.size, max_lines), id => Line {
     id,
     name: Name("Line {id}"),

@@ -57,7 +57,7 @@ pub view LineDialog(subject: Subject, terms: Terms, on.saved: Int, on.close) {
       />
       :saved(Line { name, item: :person(person), .. }) => <PersonForm
         saved_name={name}
-        saved={person}
+        saved={copy person}
         terms={terms}
         on.save={save(value)}
         on.cancel={on.close()}
