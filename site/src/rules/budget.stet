@@ -81,6 +81,10 @@ pub fn Budget.replace(edit self, line: Line) {
 }
 
 pub fn Budget.set_months(edit self, id: Int, year: Year, months: Months) {
+  // Too many months are refused before they can break an Effort's own condition.
+  claim never panics
+  claim if fails { identical(self, old self) }
+
   position = @position_of(id) else fail Refusal.line_is_gone
   if edit @lines[position].item is :person(person) {
     available = person.efforts[year].available

@@ -1,5 +1,5 @@
 import test_tabs { BrowserTab, css, open_tab }
-import ../reading { enter, example_headline, headline, rows }
+import ../reading { enter, example_headline, go_to, headline, rows }
 
 with test_tabs
 
@@ -95,4 +95,19 @@ test "a form that was left open doesn't undo another tab's edit" {
   expect problems(first) == ["That line has been changed or removed in another tab."]
   first.click("Cancel")
   expect first.value("Amara Okafor, months in year 1") == "2.00"
+}
+
+test "a new person has no time in a year that's added later, until it's entered" {
+  tab = begin_technician()
+  tab.click("Save")
+  go_to(tab, "Terms")
+  tab.type("Length", "4 years")
+  go_to(tab, "Lines")
+  enter(tab, "Technician, months in year 4", "1")
+  expect tab.has_text(css(".toast"), "0 months available in year 4. Press Edit to change that.")
+
+  tab.click("Edit")
+  enter(tab, "Months available in year 4", "6")
+  enter(tab, "Technician, months in year 4", "1")
+  expect rows(tab, ".working")[1] == "Months used 0 of 12 2.5 of 12 0 of 12 1 of 6"
 }

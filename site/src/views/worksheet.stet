@@ -82,7 +82,8 @@ view LineName(line: Line, is_chosen: Bool, on.open) {
 view YearField(line: Line, year: Year, on.enter) {
   fn set_months(months: Months) {
     document.set_months(line.id, year, months) catch refusal {
-      toasts.show("{line.name}: {explain(refusal)}", kind: :error)
+      remedy = if refusal is :not_available(_, _) { " Press Edit to change that." } else { "" }
+      toasts.show("{line.name}: {explain(refusal)}{remedy}", kind: :error)
     }
   }
 

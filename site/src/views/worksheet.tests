@@ -16,7 +16,9 @@ test "each line shows its overhead and its total" {
 test "a person can use all their available time, and no more" {
   tab = open_tab("/")
   enter(tab, "Amara Okafor, months in year 1", "3.01")
-  expect tab.is_visible("Amara Okafor: That's more than the 3 months available in year 1.")
+  expect tab.is_visible(
+    "Amara Okafor: That's more than the 3 months available in year 1. Press Edit to change that."
+  )
   expect tab.value("Amara Okafor, months in year 1") == "1.50"
   expect headline(tab) == example_headline
 
