@@ -63,12 +63,6 @@ proof fn lines_add_up_over(budget: Budget, years: [Year]) {
   first = years.first() else return
   lines_add_up_in(budget, first)
   lines_add_up_over(budget, years[1..])
-  sum_same(
-    budget.positions(),
-    position => years.sum(year => line_total_in(budget, position, year)),
-    position => line_total_in(budget, position, first)
-      + years[1..].sum(year => line_total_in(budget, position, year)),
-  )
 }
 
 pub proof fn lines_add_up(budget: Budget) {

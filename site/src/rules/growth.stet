@@ -80,7 +80,6 @@ pub fn largest_step(budget: Budget, position: Size, span: Span) -> Step? {
 
   var fitting: Step = -max_dollars, too_large: Step = max_dollars
   while too_large - fitting > 1 {
-    invariant fitting < too_large
     invariant step_fits(budget, position, span, fitting)
     invariant step_fits(budget, position, span, too_large) returns _
     invariant not step_fits(budget, position, span, too_large)

@@ -9,7 +9,7 @@ import ./totals { base_in, direct_in, grand_total, direct_total, total_in }
 import ./units { Percent, Year, percent_of }
 import ./agreement { years_add_up }
 
-// No year costs less, and none has more added to its base than to its cost.
+// The year costs no less, and has no more added to its base than to its cost.
 spec fn is_larger_in(year: Year, small: Line, large: Line, terms: Terms) -> Bool {
   added = large.direct_in(year, terms) - small.direct_in(year, terms)
   0 <= added and large.base_in(year, terms) - small.base_in(year, terms) <= added
@@ -44,10 +44,8 @@ proof fn a_larger_step_gives_a_larger_year(
   claim line.is_partner() or small.base_in(year, terms) <= large.base_in(year, terms)
 
   if small.item is :person(less_of) and large.item is :person(more_of) {
-    prove less_of.efforts[year].months <= more_of.efforts[year].months
     prove less_of.salary_in(year, terms) == more_of.salary_in(year, terms)
     prove less_of.pay_in(year, terms) <= more_of.pay_in(year, terms)
-    prove less_of.benefits_in(year, terms) <= more_of.benefits_in(year, terms)
   }
 }
 
@@ -79,8 +77,6 @@ proof fn a_larger_step_gives_a_larger_line(
     )
     a_partner_gets_one_threshold(small, terms)
     a_partner_gets_one_threshold(large, terms)
-  } else {
-    sum_le(terms.years(), year => small.base_in(year, terms), year => large.base_in(year, terms))
   }
 }
 
@@ -99,7 +95,6 @@ proof fn a_larger_line_costs_more_in(small: Budget, large: Budget, position: Siz
     <= total_in(large, year) + small.lines[position].base_in(year, small.terms)
 
   sum_with(small.lines, position, large.lines[position], line => line.direct_in(year, small.terms))
-  sum_with(small.lines, position, large.lines[position], line => line.base_in(year, small.terms))
   (before, after) = (base_in(small, year), base_in(large, year))
   a_percentage_keeps_pace(min(before, after), max(before, after), small.terms.overhead_rate)
 }
@@ -118,7 +113,6 @@ proof fn a_larger_line_costs_more(small: Budget, large: Budget, position: Size) 
     a_larger_line_costs_more_in(small, large, position, year)
   }
 
-  sum_le(terms.years(), year => direct_in(small, year), year => direct_in(large, year))
   sum_le(
     terms.years(),
     year => total_in(small, year) + large.lines[position].base_in(year, terms),
@@ -126,7 +120,9 @@ proof fn a_larger_line_costs_more(small: Budget, large: Budget, position: Size) 
   )
   years_add_up(small)
   years_add_up(large)
-  prove direct_total(small) <= direct_total(large)
+
+  // Each year's total gains at least what the line's base does, and over all the years that base
+  // doesn't fall.
   prove grand_total(small) <= grand_total(large)
 }
 
