@@ -1,5 +1,5 @@
 import test_tabs { BrowserTab, css, open_tab, role }
-import ../reading { enter, headline, widths }
+import ../reading { enter, go_to, headline, widths }
 
 with test_tabs
 
@@ -63,4 +63,15 @@ test "over the cap, it says how much to cut, or that no cut is enough" {
     == "That saves $13,264 of direct costs and $7,296 of overhead, and leaves $0 under the cap. A smaller cut wouldn't be enough."
   tab.click("Make this change")
   expect headline(tab) == ["$711,907", "$288,093", "$1,000,000", "$0"]
+}
+
+test "a year that Undo takes away is no longer the one that's grown" {
+  tab = open_tab("/")
+  go_to(tab, "Terms")
+  tab.type("Length", "4 years")
+  go_to(tab, "Lines")
+  tab.click(role(:button, "Year 4"))
+  expect answer(tab)[0] == "Add 0.58 months in year 4"
+  tab.click("Undo")
+  expect answer(tab)[0] == "Add 0.2 months in every year"
 }

@@ -71,3 +71,13 @@ test "the project's details head the page, even one that's left without pressing
   go_to(tab, "Lines")
   expect tab.texts(css("h1")) == ["Tides"] and tab.is_visible("Dr. Lin · Jan 2028 – Dec 2030")
 }
+
+test "each role keeps a benefit rate of its own" {
+  tab = open_terms()
+  fields = ["Faculty benefits", "Postdoc benefits", "Staff benefits", "Student benefits"]
+  for index, field in fields { enter(tab, field, "{index + 1}") }
+
+  tab.reload()
+  go_to(tab, "Terms")
+  expect fields.map(field => tab.value(field)) == ["1.00", "2.00", "3.00", "4.00"]
+}
