@@ -45,6 +45,7 @@ The rest is only tested:
 - There's one overhead rate for the project. It's rounded once a year, on the year's base, and shared among the lines so that they add up. So a line's overhead can move by a dollar when another line changes.
 - The cap can limit the total cost, the direct costs, or each year's direct costs. A partner's amount includes its own overhead, and all of it counts as a direct cost.
 - Growing "in every year" adds the same amount to each, except that a year stops at a person's available time, and a cut stops at zero.
+- Two names are the same if they differ only in capitals, spaces, characters that don't show, or the style of a dash or an apostrophe. A budget that was saved before that rule still opens with the same figures, and a name that's now repeated or blank gets "(check this name)" after it. A partner that's on two such lines has two thresholds until you merge them.
 - A budget has at most 200 lines, an amount is at most $99,999,999, and a rate is at most 100%.
 
 ## The code

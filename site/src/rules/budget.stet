@@ -1,5 +1,6 @@
 // A whole budget, as it's edited and saved.
 import json { Json }
+import ./first_version { BudgetV1 }
 import ./lines { Item, Line }
 import ./names { Name }
 import ./terms { Terms }
@@ -23,7 +24,12 @@ pub type Budget { pub heading: Heading, pub terms: Terms, pub readonly lines: Li
   }
   claim every line in @lines { line.id < @next_id }
 
-pub Budget is Json
+pub Budget is Json {
+  is_saved = true
+  version = 2
+
+  fn upgrade(take saved: BudgetV1) -> Budget { Budget.from_first_version(saved) }
+}
 
 pub type Refusal =
   | name_is_taken
@@ -33,6 +39,29 @@ pub type Refusal =
 
 pub fn Budget.new(heading: Heading, terms: Terms) -> Budget {
   Budget { heading, terms, lines: [], next_id: 1 }
+}
+
+fn Budget.from_first_version(saved: BudgetV1) -> Budget {
+  // Nothing but a name can change.
+  claim result.heading == saved.heading and result.terms == saved.terms
+  claim result.lines.size == saved.lines.size
+  claim every i, line in result.lines { line.item == saved.lines[i].item }
+
+  var lines: Lines = []
+  for done, line in saved.lines {
+    invariant lines.size == done
+    invariant every i, kept in lines {
+      kept.id == saved.lines[i].id and kept.item == saved.lines[i].item
+    }
+
+    invariant every later, kept in lines {
+      every earlier in 0..later { lines[earlier].name.key != kept.name.key }
+    }
+
+    lines.push(Line { id: line.id, name: line.name.upgraded(lines), item: line.item })
+  }
+
+  Budget { heading: saved.heading, terms: saved.terms, lines, next_id: saved.next_id }
 }
 
 pub fn Budget.positions(self) -> List<Size> {

@@ -1,5 +1,6 @@
 import test_tabs { BrowserTab, css, open_tab }
 import ../reading { enter, example_headline, go_to, headline, rows }
+import ../rules/first_version { saved_by_first_version }
 
 with test_tabs
 
@@ -67,6 +68,20 @@ test "the page says so if what the browser saved can't be read" {
   tab.store(:local, "grant-budget", "damaged")
   tab.reload()
   expect tab.has_text(css(".alert"), "couldn't be read")
+}
+
+test "a budget that was saved with a partner's name spaced two ways still opens" {
+  saved = saved_by_first_version(["Lake State", "LakeState"])
+  tab = open_tab("/")
+  if each(true, false) {
+    tab.store(:local, "grant-budget", saved)
+  } else {
+    tab.add_file("old.json", "application/json", saved.bytes)
+    tab.type("Budget file", "old.json")
+  }
+
+  tab.reload()
+  expect tab.texts(css(".line-name button")) == ["Lake State", "LakeState (check this name)"]
 }
 
 test "the spreadsheet has the totals and each year's lines, as bare numbers" {

@@ -57,7 +57,14 @@ test "a form that's abandoned leaves nothing behind, and an empty one isn't save
 test "a partner can't get a second threshold by being added again" {
   tab = open_tab("/")
   tab.click("Add partner")
-  tab.type("Name", "lakeshore  state university")
+  tab.type(
+    "Name",
+    each(
+      "lakeshore  state university",
+      "Lakeshore\u{200b} State University",
+      "LakeshoreState University",
+    ),
+  )
   tab.type("Year 3 ($)", "60,000")
   tab.click("Save")
   expect problems(tab)[0].starts_with("Another line has that name.")

@@ -1,0 +1,59 @@
+// Spaces of several widths, joiners, a soft hyphen, marks of direction, and control characters.
+const unseen = [
+  " ",
+  "\t",
+  "\n",
+  "\u{a0}",
+  "\u{2009}",
+  "\u{202f}",
+  "\u{3000}",
+  "\u{200b}",
+  "\u{200c}",
+  "\u{200d}",
+  "\u{2060}",
+  "\u{feff}",
+  "\u{ad}",
+  "\u{200e}",
+  "\u{202a}",
+  "\u{fe0f}",
+  "\u{3164}",
+  "\u{2}",
+  "\u{7f}",
+]
+
+test "a space or a character that doesn't show makes no new name, wherever it's put" {
+  name = "Lakeshore State University"
+  for extra in unseen {
+    for at in 0..=name.size {
+      expect Name("{name[..at]}{extra}{name[at..]}").key == Name(name).key
+    }
+  }
+
+  expect Name("LakeshoreState University").key == Name(name).key
+  expect Name("E\u{200b}\u{301}cole").key == Name("École").key
+}
+
+test "that holds for any name" (before: Text, after: Text) {
+  for extra in unseen {
+    expect Name.read("{before}{extra}{after}")?.key == Name.read("{before}{after}")?.key
+  }
+}
+
+test "a name with nothing to see is blank" {
+  for extra in unseen { expect Name.read(extra.repeat(2)) is none }
+}
+
+test "typeset punctuation is the same as the keyboard's" {
+  expect Name("King’s College").key == Name("King's College").key
+  expect Name("Wisconsin–Madison").key == Name("Wisconsin - Madison").key
+}
+
+test "names that read differently stay different" {
+  (one, other) =
+    each(("Aim 1.1", "Aim 11"), ("Site 1-2", "Site 12"), ("Peña", "Pena"), ("北京", "南京"))
+  expect Name(one).key != Name(other).key
+}
+
+test "a name reads back as it's shown" (text: Text) {
+  if Name.read(text) is some(name) { expect Name.read("{name}") == name }
+}
