@@ -1,10 +1,10 @@
 // Lines and terms that the tests of the rules share.
 import time
-import ./budget { Budget, Heading }
-import ./lines { Expense, ExpenseKind, Line }
+import ./budget { Budget, Heading, max_lines }
+import ./lines { Expense, ExpenseKind, Item, Line }
 import ./names { Name }
-import ./people { Effort, Person }
-import ./terms { Terms }
+import ./people { Effort, PaidMonths, Person }
+import ./terms { Role, Terms }
 import ./units { Dollars, Months, max_years }
 
 // Raises are 3%, and faculty benefits 30%. Overhead skips equipment and tuition.
@@ -43,4 +43,29 @@ pub fn budget_of(terms: Terms, lines: [Line]) -> Budget {
   for line in lines { budget.add(line.name, line.item) }
 
   budget
+}
+
+// Lists of exactly five years are too rare to generate, so these are drawn in their place.
+pub type DrawnItem =
+  | person(role: Role, salary: Dollars, paid_months: PaidMonths, efforts: [Effort; max_years])
+  | expense(kind: ExpenseKind, amounts: [Dollars; max_years])
+
+fn DrawnItem.item(self) -> Item {
+  match self {
+    :person(role, salary, paid_months, efforts) =>
+      :person(Person { role, salary, paid_months, efforts: efforts[..] })
+    :expense(kind, amounts) => :expense(Expense { kind, amounts: amounts[..] })
+  }
+}
+
+pub data DrawnBudget { terms: Terms, items: List<DrawnItem> }
+
+pub fn DrawnBudget.budget(self) -> Budget {
+  lines = List.filled_by(min(@items.size, max_lines), id => Line {
+    id,
+    name: Name("Line {id}"),
+    item: @items[id].item(),
+  })
+
+  budget_of(@terms, lines)
 }

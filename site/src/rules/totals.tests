@@ -1,9 +1,5 @@
-import ./lines { Expense, Item }
-import ./names { Name }
-import ./people { Effort, PaidMonths, Person }
-import ./samples { budget_of, expense, professor, usual }
-import ./terms { Role }
-import ./units { Dollars, Months }
+import ./plain { work_out }
+import ./samples { DrawnBudget, budget_of, expense, professor, usual }
 
 test "a budget that was worked by hand" {
   budget = budget_of(usual, [
@@ -36,64 +32,46 @@ test "years past the project's end aren't counted" {
 
 expect grand_total(budget_of(usual, [])) == 0
 
-// A plain second version, which walks through the years as someone would on paper.
-fn plain_grand_total(lines: [Line], terms: Terms) -> Int {
-  var direct = 0, bases = [0; 5]
-  for line in lines {
-    var threshold_left: Int = terms.partner_threshold
-    for (year, category, cost) in plain_costs(line, terms) {
-      direct += cost
-      if terms.skipped.has(category) { continue }
-      charged = if category == :partners { min(cost, threshold_left) } else { cost }
-      threshold_left -= charged
-      bases[year] += charged
-    }
-  }
-
-  direct + bases.sum(base => (base * terms.overhead_rate.units + 5_000) / 10_000)
-}
-
-fn plain_costs(line: Line, terms: Terms) -> List<(Int, Category, Int)> {
-  var costs = List<(Int, Category, Int)>()
-  match line.item {
-    :expense(it) => for year in 0..terms.year_count {
-      costs.push((year, it.kind.category, it.amounts[year]))
-    }
-    :person(it) => {
-      var salary: Int = it.salary
-      for year in 0..terms.year_count {
-        pay = (salary * it.efforts[year].months.units / it.paid_months + 50) / 100
-        costs.push((year, :salaries, pay))
-        costs.push(
-          (year, :benefits, (pay * terms.benefit_rates.of(it.role).units + 5_000) / 10_000)
-        )
-        salary = (salary * (10_000 + terms.yearly_raise.units) + 5_000) / 10_000
+test "any budget has each dollar where the plain version puts it" (drawn: DrawnBudget) {
+  budget = drawn.budget()
+  (terms, ledger) = (budget.terms, work_out(budget))
+  for year in 0..terms.year_count {
+    for position, line in budget.lines {
+      own = ledger.of_year(year).of_line(position)
+      for category in Category.all {
+        expect line.cost_in(category, year, terms) == own.cost_of(category)
       }
+
+      expect line.direct_in(year, terms) == own.direct()
+      expect line.base_in(year, terms) == own.base()
+      expect line_overhead_in(budget, position, year) == own.overhead()
+      expect line_total_in(budget, position, year) == own.total()
     }
+
+    whole = ledger.of_year(year)
+    for category in Category.all {
+      expect category_in(budget, category, year) == whole.cost_of(category)
+    }
+
+    expect direct_in(budget, year) == whole.direct()
+    expect base_in(budget, year) == whole.base()
+    expect overhead_in(budget, year) == whole.overhead()
+    expect total_in(budget, year) == whole.total()
+  }
+}
+
+test "any budget costs what the plain version says" (drawn: DrawnBudget) {
+  budget = drawn.budget()
+  ledger = work_out(budget)
+  for category in Category.all {
+    expect category_total(budget, category) == ledger.cost_of(category)
   }
 
-  costs
-}
+  for position in 0..budget.lines.size {
+    expect line_total(budget, position) == ledger.of_line(position).total()
+  }
 
-// Lists of exactly five efforts are too rare to generate, so these are drawn in their place.
-data DrawnPerson { role: Role, salary: Dollars, paid_months: PaidMonths, months: [Months; 5] }
-
-fn DrawnPerson.item(self) -> Item {
-  efforts = @months.map(months => Effort { months, available: 12 })
-  :person(Person { role: @role, salary: @salary, paid_months: @paid_months, efforts })
-}
-
-test "any budget costs what the plain version says" (
-  staff: List<DrawnPerson>,
-  expenses: List<Expense>,
-  terms: Terms,
-) {
-  items = staff.map(it => it.item()) + expenses.map(it => Item.expense(it))
-  lines = List.filled_by(min(items.size, max_lines), id => Line {
-    id,
-    name: Name("Line {id}"),
-    item: items[id],
-  })
-
-  expect grand_total(budget_of(terms, lines)) == plain_grand_total(lines, terms)
+  expect direct_total(budget) == ledger.direct()
+  expect overhead_total(budget) == ledger.overhead()
+  expect grand_total(budget) == ledger.total()
 }

@@ -1,0 +1,90 @@
+// A plain second version, which walks through the years as someone would on paper. It calls none of
+// the arithmetic that it checks.
+import ./budget { Budget }
+import ./lines { ExpenseKind, Line }
+import ./terms { Category, Terms }
+
+data Cost { position: Int, year: Int, category: Category, amount: Int, charged: Int }
+data Share { position: Int, year: Int, overhead: Int }
+
+// Where each dollar of a budget goes.
+pub type Ledger { costs: List<Cost>, shares: List<Share> }
+
+pub fn Ledger.of_year(self, year: Int) -> Ledger {
+  Ledger {
+    costs: @costs.filter(it => it.year == year),
+    shares: @shares.filter(it => it.year == year),
+  }
+}
+
+pub fn Ledger.of_line(self, position: Int) -> Ledger {
+  Ledger {
+    costs: @costs.filter(it => it.position == position),
+    shares: @shares.filter(it => it.position == position),
+  }
+}
+
+pub fn Ledger.cost_of(self, category: Category) -> Int {
+  @costs.filter(it => it.category == category).sum(it => it.amount)
+}
+
+pub fn Ledger.direct(self) -> Int { @costs.sum(it => it.amount) }
+
+pub fn Ledger.base(self) -> Int { @costs.sum(it => it.charged) }
+
+pub fn Ledger.overhead(self) -> Int { @shares.sum(it => it.overhead) }
+
+pub fn Ledger.total(self) -> Int { @direct() + @overhead() }
+
+pub fn work_out(budget: Budget) -> Ledger {
+  terms = budget.terms
+  var costs = List<Cost>(), shares = List<Share>(), bases = [0; 5], overheads = [0; 5]
+  for position, line in budget.lines {
+    var threshold_left: Int = terms.partner_threshold
+    for (year, category, amount) in costs_of(line, terms) {
+      var charged = if terms.skipped.has(category) { 0 } else { amount }
+      if category == :partners {
+        charged = min(charged, threshold_left)
+        threshold_left -= charged
+      }
+
+      costs.push(Cost { position, year, category, amount, charged })
+      bases[year] += charged
+      so_far = (bases[year] * terms.overhead_rate.units + 5_000) / 10_000
+      shares.push(Share { position, year, overhead: so_far - overheads[year] })
+      overheads[year] = so_far
+    }
+  }
+
+  Ledger { costs, shares }
+}
+
+fn costs_of(line: Line, terms: Terms) -> List<(Int, Category, Int)> {
+  var costs = List<(Int, Category, Int)>()
+  match line.item {
+    :expense(it) => for year in 0..terms.year_count {
+      costs.push((year, category_of(it.kind), it.amounts[year]))
+    }
+    :person(it) => {
+      rates = terms.benefit_rates
+      rate = [rates.faculty, rates.postdoc, rates.staff, rates.student][Int(it.role)]
+      var salary: Int = it.salary
+      for year in 0..terms.year_count {
+        pay = (salary * it.efforts[year].months.units / it.paid_months + 50) / 100
+        costs.push((year, :salaries, pay))
+        costs.push((year, :benefits, (pay * rate.units + 5_000) / 10_000))
+        salary = (salary * (10_000 + terms.yearly_raise.units) + 5_000) / 10_000
+      }
+    }
+  }
+
+  costs
+}
+
+table category_of(kind: ExpenseKind) -> Category {
+  :equipment => :equipment
+  :travel    => :travel
+  :tuition   => :tuition
+  :supplies  => :supplies
+  :partner   => :partners
+}
