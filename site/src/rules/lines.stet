@@ -18,8 +18,22 @@ pub data Expense { kind: ExpenseKind, amounts: Amounts }
 pub type Item = person(Person) | expense(Expense)
 pub data Line { key id: Int, name: Name, item: Item }
 
+spec fn entered_as(kind: ExpenseKind, item: Item, year: Year) -> Int {
+  if item is :expense(expense) and expense.kind == kind { expense.amounts[year] } else { 0 }
+}
+
 // What the line adds to one category in one year.
 pub fn Line.cost_in(self, category: Category, year: Year, terms: Terms) -> Int {
+  claim result == match category {
+    :salaries => if @item is :person(person) { person.pay_in(year, terms) } else { 0 }
+    :benefits => if @item is :person(person) { person.benefits_in(year, terms) } else { 0 }
+    :equipment => entered_as(:equipment, @item, year)
+    :travel => entered_as(:travel, @item, year)
+    :tuition => entered_as(:tuition, @item, year)
+    :supplies => entered_as(:supplies, @item, year)
+    :partners => entered_as(:partner, @item, year)
+  }
+
   claim 0 <= result <= max_pay
   claim never panics
 
@@ -53,7 +67,7 @@ pub fn Line.base_in(self, year: Year, terms: Terms) -> Int {
   })
 
   claim 0 <= result <= chargeable
-  claim @is_partner() or result == chargeable
+  claim @cost_in(:partners, year, terms) > 0 or result == chargeable
   claim never panics
 
   match @item {
@@ -76,6 +90,23 @@ pub fn Line.category(self) -> Category {
 pub fn Line.is_partner(self) -> Bool { @item is :expense(Expense { kind: :partner, .. }) }
 
 pub fn Line.is_person(self) -> Bool { @item is :person(_) }
+
+// A partner's first dollars are the ones that are charged, so each year has the part of the
+// threshold that its own amount uses.
+pub proof fn a_partner_is_charged_as_it_spends(
+  line: Line,
+  amounts: Amounts,
+  year: Year,
+  terms: Terms,
+) {
+  require line.item == :expense(Expense { kind: :partner, amounts })
+    and not terms.skipped.has(:partners)
+
+  spec threshold = terms.partner_threshold
+  claim line.is_partner()
+  claim line.base_in(year, terms)
+    == min(amounts[..year + 1].sum(), threshold) - min(amounts[..year].sum(), threshold)
+}
 
 // Over the whole project, overhead is charged on a partner's total or on one threshold, whichever
 // is less.

@@ -1,7 +1,7 @@
 // What a person's time costs.
 import ./terms { Role, Terms }
 import ./units {
-  Dollars, Months, Percent, Year, divide_rounded, max_dollars, max_years, percent_of,
+  Dollars, Months, Percent, Year, divide_rounded, is_rounded, max_dollars, max_years, percent_of,
 }
 
 // A salary can double four times, and twelve months of it can be paid where it covers just one.
@@ -33,8 +33,27 @@ pub fn Person.salary_in(self, year: Year, terms: Terms) -> Int {
   salary
 }
 
+// The first year has the salary that was entered, and each later one has the year before's, raised.
+pub proof fn raises_compound(person: Person, year: Year, terms: Terms) {
+  spec salary = person.salary_in(year, terms)
+  claim if year == 0 {
+    salary == person.salary
+  } else {
+    is_rounded(
+      salary,
+      person.salary_in(year - 1, terms) * (10_000 + terms.yearly_raise.units),
+      10_000,
+    )
+  }
+}
+
 // The part of their salary that the project pays.
 pub fn Person.pay_in(self, year: Year, terms: Terms) -> Int {
+  claim is_rounded(
+    result,
+    @salary_in(year, terms) * @efforts[year].months.units,
+    @paid_months * 100,
+  )
   claim 0 <= result <= max_pay
   claim never panics
   claim if @efforts[year].months == 0 { result == 0 }
@@ -44,5 +63,19 @@ pub fn Person.pay_in(self, year: Year, terms: Terms) -> Int {
 }
 
 pub fn Person.benefits_in(self, year: Year, terms: Terms) -> Int {
+  spec rate = match @role {
+    :faculty => terms.benefit_rates.faculty
+    :postdoc => terms.benefit_rates.postdoc
+    :staff => terms.benefit_rates.staff
+    :student => terms.benefit_rates.student
+  }
+
+  claim is_rounded(result, @pay_in(year, terms) * rate.units, 10_000)
+
+  // The project pays no benefits on time that it doesn't use.
+  claim if @efforts[year].months == 0 { result == 0 }
+  claim 0 <= result <= @pay_in(year, terms)
+  claim never panics
+
   percent_of(@pay_in(year, terms), terms.benefit_rates.of(@role))
 }

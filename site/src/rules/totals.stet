@@ -4,7 +4,7 @@ import ./budget { Budget, max_lines }
 import ./lines { Line }
 import ./people { max_pay }
 import ./terms { Category, Terms }
-import ./units { Year, percent_of }
+import ./units { Year, is_rounded, percent_of }
 
 const max_yearly = max_lines * 2 * max_pay
 
@@ -35,6 +35,10 @@ pub fn base_in(budget: Budget, year: Year) -> Int { base_of(budget.lines, year, 
 
 // A sponsor checks the rate against the year's base, so overhead is rounded once for the year.
 pub fn overhead_in(budget: Budget, year: Year) -> Int {
+  spec base = budget.lines.sum(line => line.base_in(year, budget.terms))
+  claim is_rounded(result, base * budget.terms.overhead_rate.units, 10_000)
+  claim never panics
+
   percent_of(base_in(budget, year), budget.terms.overhead_rate)
 }
 

@@ -19,10 +19,16 @@ pub const all_years: [Year; max_years] = [0, 1, 2, 3, 4]
 // There's an amount for every year that a project could have, so shortening one loses nothing.
 pub type Amounts = List<Dollars> where it.size == max_years
 
+// Whether `amount` is the fraction to the nearest dollar, with a half rounded up. Just one amount
+// is.
+pub spec fn is_rounded(amount: Int, numerator: Int, denominator: Int) -> Bool {
+  -denominator < 2 * (amount * denominator - numerator) <= denominator
+}
+
 // Divides to the nearest whole number, and rounds a half up.
 pub fn divide_rounded(numerator: Int, denominator: Int) -> Int {
   require numerator >= 0 and denominator > 0
-  claim -denominator < 2 * (result * denominator - numerator) <= denominator
+  claim is_rounded(result, numerator, denominator)
 
   (2 * numerator + denominator) / (2 * denominator)
 }
