@@ -53,7 +53,7 @@ fn describe_limit(step: Step, line: Line, span: Span) -> Text {
 }
 
 fn describe_change(line: Line, proposed: Line, span: Span, terms: Terms) -> Text {
-  changes = terms.years().map(year => quantity_in(proposed, year) - quantity_in(line, year))
+  changes = terms.years().map(year => proposed.quantity_in(year) - line.quantity_in(year))
   greatest = changes.max_by(change => change.abs()) else 0
   amount = describe_quantity(line, greatest.abs())
 
@@ -69,14 +69,6 @@ fn describe_cost(before: Budget, after: Budget) -> Text {
   (verb, sign) = if direct < 0 { ("saves", -1) } else { ("adds", 1) }
   "That {verb} {dollars(sign * direct)} of direct costs and {dollars(sign * overhead)} of overhead, "
     + "and leaves {dollars(room_left(after))} under the cap."
-}
-
-// What's entered for a year, in dollars, or for a person in hundredths of a month.
-pub fn quantity_in(line: Line, year: Year) -> Int {
-  match line.item {
-    :person(person) => person.efforts[year].months.units
-    :expense(expense) => expense.amounts[year]
-  }
 }
 
 pub fn describe_quantity(line: Line, quantity: Int) -> Text {

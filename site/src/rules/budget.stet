@@ -1,7 +1,7 @@
 // A whole budget, as it's edited and saved.
 import json { Json }
 import ./first_version { BudgetV1 }
-import ./lines { Item, Line }
+import ./lines { Item, Line, same_but_for_quantities }
 import ./names { Name }
 import ./terms { Terms }
 import ./units { Dollars, Months, Year }
@@ -78,11 +78,39 @@ pub fn Budget.positions_by_category(self) -> List<Size> {
 
 pub fn Budget.position_of(self, id: Int) -> Size? { @lines.find_where(line => line.id == id) }
 
+pub spec fn same_but_for_lines(before: Budget, after: Budget) -> Bool {
+  identical(after.heading, before.heading) and identical(after.terms, before.terms)
+}
+
+// Everything is the same but one line's months or dollars.
+pub spec fn same_but_for_quantities_of(id: Int, before: Budget, after: Budget) -> Bool {
+  same_but_for_lines(before, after)
+    and after.lines.size == before.lines.size
+    and every i, was in before.lines {
+      if was.id == id {
+        same_but_for_quantities(was, after.lines[i])
+      } else {
+        identical(after.lines[i], was)
+      }
+    }
+}
+
+// One year of one line has the quantity, and nothing else has changed.
+spec fn is_entered(id: Int, year: Year, quantity: Int, before: Budget, after: Budget) -> Bool {
+  same_but_for_quantities_of(id, before, after) and every i, was in before.lines {
+    was.id != id or every other: Year {
+      after.lines[i].quantity_in(other)
+        == if other == year { quantity } else { was.quantity_in(other) }
+    }
+  }
+}
+
 // Returns the new line's id.
 pub fn Budget.add(edit self, name: Name, item: Item) -> ignorable Int {
   spec is_new = every line in old @lines { line.name.key != name.key }
   claim succeeds == (is_new and old @lines.size < max_lines)
   claim if succeeds { @lines == old @lines + [Line { id: result, name, item }] }
+  claim same_but_for_lines(old self, self)
   claim if fails { identical(self, old self) }
 
   if @lines.any(line => line.name.key == name.key) { fail Refusal.name_is_taken }
@@ -95,6 +123,13 @@ pub fn Budget.add(edit self, name: Name, item: Item) -> ignorable Int {
 
 // Replaces the line that has the same id.
 pub fn Budget.replace(edit self, line: Line) {
+  spec is_there = any was in old @lines { was.id == line.id }
+  spec is_own_name = every other in old @lines {
+    other.id == line.id or other.name.key != line.name.key
+  }
+
+  claim succeeds == (is_there and is_own_name)
+  claim same_but_for_lines(old self, self)
   claim if succeeds {
     @lines == (old @lines).map(was => if was.id == line.id { line } else { was })
   }
@@ -110,6 +145,12 @@ pub fn Budget.replace(edit self, line: Line) {
 }
 
 pub fn Budget.set_months(edit self, id: Int, year: Year, months: Months) {
+  claim succeeds == any line in old @lines {
+    line.id == id and line.item is :person(person) and months <= person.efforts[year].available
+  }
+
+  claim if succeeds { is_entered(id, year, months.units, old self, self) }
+
   // Too many months are refused before they can break an Effort's own condition.
   claim never panics
   claim if fails { identical(self, old self) }
@@ -119,12 +160,23 @@ pub fn Budget.set_months(edit self, id: Int, year: Year, months: Months) {
     available = person.efforts[year].available
     if months > available { fail Refusal.not_available(year, available) }
     person.efforts[year].months = months
+  } else {
+    fail Refusal.line_is_gone
   }
 }
 
 pub fn Budget.set_amount(edit self, id: Int, year: Year, amount: Dollars) {
+  claim succeeds == any line in old @lines { line.id == id and line.item is :expense(_) }
+  claim if succeeds { is_entered(id, year, amount, old self, self) }
+  claim if fails { identical(self, old self) }
+  claim never panics
+
   position = @position_of(id) else fail Refusal.line_is_gone
-  if edit @lines[position].item is :expense(expense) { expense.amounts[year] = amount }
+  if edit @lines[position].item is :expense(expense) {
+    expense.amounts[year] = amount
+  } else {
+    fail Refusal.line_is_gone
+  }
 }
 
 pub fn Budget.with_item(self, position: Size, item: Item) -> Budget {
@@ -137,6 +189,7 @@ pub fn Budget.with_item(self, position: Size, item: Item) -> Budget {
 
 pub fn Budget.remove(edit self, id: Int) {
   claim @lines == (old @lines).filter(line => line.id != id)
+  claim same_but_for_lines(old self, self)
 
   @lines.retain(line => line.id != id)
 }

@@ -25,6 +25,12 @@ test "a late edit to a removed line doesn't land on a newer one" {
   expect budget.replace(removed) fails Refusal.line_is_gone
 }
 
+test "a figure is refused, and not dropped, if another tab's budget has another kind of line there" {
+  var budget = two_lines()
+  expect budget.set_amount(1, 0, 500) fails Refusal.line_is_gone
+  expect budget.set_months(2, 0, 1) fails Refusal.line_is_gone
+}
+
 test "a saved budget reads back" {
   expect json.try_decode<Budget>(json.encode(two_lines())) == two_lines()
 }

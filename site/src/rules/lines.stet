@@ -18,6 +18,25 @@ pub data Expense { kind: ExpenseKind, amounts: Amounts }
 pub type Item = person(Person) | expense(Expense)
 pub data Line { key id: Int, name: Name, item: Item }
 
+// What's entered for a year, in dollars, or for a person in hundredths of a month.
+pub fn Line.quantity_in(self, year: Year) -> Int {
+  match @item {
+    :person(person) => person.efforts[year].months.units
+    :expense(expense) => expense.amounts[year]
+  }
+}
+
+// Everything is the same but the months or the dollars that are entered for each year.
+pub spec fn same_but_for_quantities(before: Line, after: Line) -> Bool {
+  identical(after, Line { ..before, item: after.item }) and match before.item {
+    :person(was) => after.item is :person(now)
+      and identical(now, Person { ..was, efforts: now.efforts })
+      and every year: Year { now.efforts[year].available == was.efforts[year].available }
+    :expense(was) =>
+      after.item is :expense(now) and identical(now, Expense { ..was, amounts: now.amounts })
+  }
+}
+
 spec fn entered_as(kind: ExpenseKind, item: Item, year: Year) -> Int {
   if item is :expense(expense) and expense.kind == kind { expense.amounts[year] } else { 0 }
 }

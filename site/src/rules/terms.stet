@@ -78,6 +78,13 @@ pub fn Terms.years(self) -> [Year] {
 }
 
 pub fn Terms.set_charged(edit self, category: Category, is_charged: Bool) {
+  claim every other: Category {
+    @skipped.has(other)
+      == if other == category { not is_charged } else { (old @skipped).has(other) }
+  }
+
+  claim identical(self, Terms { ..old self, skipped: @skipped })
+
   @skipped.retain(other => other != category)
   if not is_charged { @skipped.push(category) }
 }

@@ -1,5 +1,5 @@
 // How far the chosen line could grow, with a button that takes it there.
-import ../advice { advise, describe_quantity, quantity_in }
+import ../advice { advise, describe_quantity }
 import ../document
 import ../rules/budget { Budget }
 import ../rules/cap { fits }
@@ -50,11 +50,11 @@ pub view GrowthPanel(budget: Budget, position: Size) {
 
 view Comparison(line: Line, proposed: Line, years: [Year]) {
   live scale =
-    years.map(year => max(quantity_in(line, year), quantity_in(proposed, year))).max() else 0
+    years.map(year => max(line.quantity_in(year), proposed.quantity_in(year))).max() else 0
 
   <ul class="year-bars">
     for year in years {
-      (before, after) = (quantity_in(line, year), quantity_in(proposed, year))
+      (before, after) = (line.quantity_in(year), proposed.quantity_in(year))
       <li>
         <div class="muted">{year_name(year)}</div>
         <div class="bar" aria-hidden="true">
