@@ -1,7 +1,7 @@
 // Puts into words how far a line can grow, or how far it has to shrink.
 import ./rules/budget { Budget }
 import ./rules/cap { room_left }
-import ./rules/growth { Span, Step, grown, largest_step }
+import ./rules/growth { Span, Step, at_its_largest, grown, largest_step }
 import ./rules/lines { Line }
 import ./rules/terms { Terms }
 import ./rules/totals { direct_total, overhead_total }
@@ -12,6 +12,9 @@ import ./words { dollars, months }
 pub data Advice { headline: Text, detail: Text, proposed: Line }
 
 pub fn advise(budget: Budget, position: Size, span: Span) -> Advice {
+  require position < budget.lines.size
+  claim result.proposed == at_its_largest(budget, position, span).lines[position]
+
   line = budget.lines[position]
   step = largest_step(budget, position, span) else {
     excess = -room_left(grown(budget, position, span, -max_dollars))

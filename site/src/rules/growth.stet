@@ -1,7 +1,7 @@
 // How far one line can grow while the budget stays under its cap.
-import ./budget { Budget }
+import ./budget { Budget, same_but_for_quantities_of }
 import ./cap { fits }
-import ./lines { Expense, Item }
+import ./lines { Expense, Item, Line }
 import ./monotonic { smaller_steps_fit_too }
 import ./people { Effort, Person }
 import ./units { Dollars, Hundredths, Year, YearCount, max_dollars, max_years }
@@ -47,8 +47,27 @@ pub fn grown_item(item: Item, span: Span, year_count: YearCount, step: Step) -> 
   }
 }
 
+spec fn is_chosen(year: Year, span: Span, year_count: YearCount) -> Bool {
+  span == :only(year) or (span == :every_year and year < year_count)
+}
+
+spec fn most_allowed(line: Line, year: Year) -> Int {
+  if line.item is :person(person) { person.efforts[year].available.units } else { max_dollars }
+}
+
 pub fn grown(budget: Budget, position: Size, span: Span, step: Step) -> Budget {
   require position < budget.lines.size
+  spec line = budget.lines[position]
+  claim same_but_for_quantities_of(line.id, budget, result)
+  claim every year: Year {
+    result.lines[position].quantity_in(year)
+      == if is_chosen(year, span, budget.terms.year_count) {
+        max(0, min(line.quantity_in(year) + step, most_allowed(line, year)))
+      } else {
+        line.quantity_in(year)
+      }
+  }
+
   claim never panics
 
   item = grown_item(budget.lines[position].item, span, budget.terms.year_count, step)
@@ -68,11 +87,15 @@ pub fn step_fits(budget: Budget, position: Size, span: Span, step: Step) -> Bool
 // Each try costs the whole budget, so raises, benefits, thresholds and rounding are all counted.
 pub fn largest_step(budget: Budget, position: Size, span: Span) -> Step? {
   require position < budget.lines.size
+  claim if result is some(largest) { step_fits(budget, position, span, largest) }
   claim every step: Step {
     if step_fits(budget, position, span, step) returns does_fit {
       does_fit == (result is some(largest) and step <= largest)
     }
   }
+
+  claim never panics
+  claim terminates
 
   proof smaller_steps_fit_too(budget, position, span)
   if not step_fits(budget, position, span, -max_dollars) { return none }
@@ -91,6 +114,17 @@ pub fn largest_step(budget: Budget, position: Size, span: Span) -> Step? {
   fitting
 }
 
+// The budget that the page's advice describes, and that taking it gives.
+pub spec fn at_its_largest(budget: Budget, position: Size, span: Span) -> Budget {
+  require position < budget.lines.size
+
+  if largest_step(budget, position, span) is some(step) {
+    grown(budget, position, span, step)
+  } else {
+    budget
+  }
+}
+
 // Makes a line as large as the cap allows. If no amount of it fits, it's left as it is.
 pub fn fit_to_cap(edit budget: Budget, id: Int, span: Span) {
   // Taking the page's advice never puts a budget over its cap, or changes anything but that line.
@@ -98,7 +132,59 @@ pub fn fit_to_cap(edit budget: Budget, id: Int, span: Span) {
   claim budget.terms == (old budget).terms and budget.lines.size == (old budget).lines.size
   claim every i, line in (old budget).lines { line.id == id or budget.lines[i] == line }
 
+  // It never makes room by changing someone's salary or available time, or a year that wasn't
+  // chosen.
+  claim same_but_for_quantities_of(id, old budget, budget)
+  claim every i, line in (old budget).lines {
+    every year: Year {
+      is_chosen(year, span, budget.terms.year_count)
+        or budget.lines[i].quantity_in(year) == line.quantity_in(year)
+    }
+  }
+
+  claim every i, line in (old budget).lines {
+    line.id != id or identical(budget, at_its_largest(old budget, i, span))
+  }
+
   position = budget.position_of(id) else return
   step = largest_step(budget, position, span) else return
   budget = grown(budget, position, span, step)
+}
+
+// If any change to the line fits, so does the one that's made, and no year of it gets less.
+pub proof fn nothing_larger_fits(
+  budget: Budget,
+  position: Size,
+  span: Span,
+  step: Step,
+  year: Year,
+) {
+  require position < budget.lines.size
+  require step_fits(budget, position, span, step)
+  require largest_step(budget, position, span) returns _
+
+  spec made = at_its_largest(budget, position, span)
+  claim fits(made)
+  claim grown(budget, position, span, step).lines[position].quantity_in(year)
+    <= made.lines[position].quantity_in(year)
+}
+
+proof fn no_step_changes_nothing(budget: Budget, position: Size, span: Span) {
+  require position < budget.lines.size
+  claim identical(grown(budget, position, span, 0), budget)
+
+  item = budget.lines[position].item
+  prove identical(grown_item(item, span, budget.terms.year_count, 0), item)
+}
+
+// A line is never cut in a budget that fits, and never grown in one that doesn't.
+pub proof fn only_an_excess_is_cut(budget: Budget, position: Size, span: Span, year: Year) {
+  require position < budget.lines.size
+
+  spec before = budget.lines[position].quantity_in(year)
+  spec after = at_its_largest(budget, position, span).lines[position].quantity_in(year)
+  claim if fits(budget) { after >= before } else { after <= before }
+
+  no_step_changes_nothing(budget, position, span)
+  prove step_fits(budget, position, span, 0) == fits(budget)
 }
