@@ -14,6 +14,14 @@ pub data Advice { headline: Text, detail: Text, proposed: Line }
 pub fn advise(budget: Budget, position: Size, span: Span) -> Advice {
   require position < budget.lines.size
   claim result.proposed == at_its_largest(budget, position, span).lines[position]
+  claim result.headline
+    == if largest_step(budget, position, span) is none {
+      "Cutting this isn't enough"
+    } else if result.proposed == budget.lines[position] {
+      "No room to grow"
+    } else {
+      "{describe_change(budget.lines[position], result.proposed, span, budget.terms)} {when(span)}"
+    }
 
   line = budget.lines[position]
   step = largest_step(budget, position, span) else {
@@ -56,6 +64,15 @@ fn describe_limit(step: Step, line: Line, span: Span) -> Text {
 }
 
 fn describe_change(line: Line, proposed: Line, span: Span, terms: Terms) -> Text {
+  claim any year in terms.years() {
+    change = proposed.quantity_in(year) - line.quantity_in(year)
+    (every other in terms.years() {
+      (proposed.quantity_in(other) - line.quantity_in(other)).abs() <= change.abs()
+    })
+      and result.ends_with(" {describe_quantity(line, change.abs())}")
+      and result.starts_with(if change < 0 { "Cut" } else { "Add" })
+  }
+
   changes = terms.years().map(year => proposed.quantity_in(year) - line.quantity_in(year))
   greatest = changes.max_by(change => change.abs()) else 0
   amount = describe_quantity(line, greatest.abs())

@@ -1,5 +1,6 @@
 import test_tabs { BrowserTab, css, open_tab, role }
 import ../reading { enter, go_to, headline, widths }
+import ../rules/units { Hundredths }
 
 with test_tabs
 
@@ -74,4 +75,23 @@ test "a year that Undo takes away is no longer the one that's grown" {
   expect answer(tab)[0] == "Add 0.58 months in year 4"
   tab.click("Undo")
   expect answer(tab)[0] == "Add 0.2 months in every year"
+}
+
+test "the figures that the panel shows are the ones that the fields get" {
+  tab = open_tab("/")
+  enter(tab, "Sensor buoys, dollars in year 1", each("32,000", "62,000"))
+  (name, unit) =
+    each(("Postdoctoral researcher", "months"), ("Lakeshore State University", "dollars"))
+  tab.click(name)
+  tab.click(role(:button, each("Every year", "Year 1")))
+
+  // Each year's text ends with its new figure, as in "$35,000 → $54,440".
+  shown = tab.texts(css(".growth .number")).map(text => figure_in(text.cut_text("→ ").1 else text))
+  tab.click("Make this change")
+  expect [1, 2, 3].map(year => figure_in(tab.value("{name}, {unit} in year {year}"))) == shown
+}
+
+fn figure_in(text: Str) -> Hundredths {
+  Hundredths.read(text.cut(' ').0.replace("$", "").replace(",", ""))
+    else panic("that isn't a figure")
 }
