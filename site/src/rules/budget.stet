@@ -73,6 +73,8 @@ pub fn Budget.positions(self) -> List<Size> {
 
 // The order that lines are shown in, with people first.
 pub fn Budget.positions_by_category(self) -> List<Size> {
+  claim is_permutation(result, @positions())
+
   @positions().sorted_by(position => Int(@lines[position].category()))
 }
 

@@ -6,15 +6,30 @@ import ../rules/totals {
 }
 import ../rules/units { Year }
 import ../words { months, year_name }
-import ./sheet { Sheet, SheetRow, money }
+import ./sheet { Sheet, SheetRow, costs_down, money }
+
+part proofs/yearly
 
 const headers: List<Text> = ["Pay", "Benefits", "Direct cost", "Overhead base", "Overhead", "Total"]
 
 pub fn year_sheet(budget: Budget, year: Year) -> Sheet {
+  // Each column adds up to the total row, though unused lines are left out.
+  claim result.rows.last() == total_row(budget, year)
+  claim every column in 0..headers.size {
+    costs_down(result.rows, column) == total_row(budget, year).amount(column)
+  }
+
   positions =
     budget.positions_by_category().filter(position => is_used(budget.lines[position], year))
-  rows = positions.map(position => line_row(budget, position, year)) + [total_row(budget, year)]
-  Sheet { corner: "Line", headers, rows }
+  rows = positions.map(position => line_row(budget, position, year))
+  prove every column in 0..headers.size {
+    costs_down(rows, column) == total_figure(budget, year, column)
+  } by {
+    rows_add_up_as_their_lines_do(rows, positions, budget, year, column)
+    used_lines_add_up(budget.positions_by_category(), budget, year, column)
+  }
+
+  Sheet { corner: "Line", headers, rows: rows + [total_row(budget, year)] }
 }
 
 fn is_used(line: Line, year: Year) -> Bool {
@@ -24,7 +39,37 @@ fn is_used(line: Line, year: Year) -> Bool {
   }
 }
 
+// What belongs under each of the headers.
+spec fn line_figure(budget: Budget, position: Size, year: Year, column: Int) -> Int {
+  line = budget.lines.get(position) else return 0
+  match column {
+    0 => line.cost_in(:salaries, year, budget.terms)
+    1 => line.cost_in(:benefits, year, budget.terms)
+    2 => line.direct_in(year, budget.terms)
+    3 => line.base_in(year, budget.terms)
+    4 => line_overhead_in(budget, position, year)
+    else => line_total_in(budget, position, year)
+  }
+}
+
+spec fn total_figure(budget: Budget, year: Year, column: Int) -> Int {
+  match column {
+    0 => category_in(budget, :salaries, year)
+    1 => category_in(budget, :benefits, year)
+    2 => direct_in(budget, year)
+    3 => base_in(budget, year)
+    4 => overhead_in(budget, year)
+    else => total_in(budget, year)
+  }
+}
+
 fn line_row(budget: Budget, position: Size, year: Year) -> SheetRow {
+  require position < budget.lines.size
+  claim result.style == :cost and result.label == "{budget.lines[position].name}"
+  claim every column in 0..headers.size {
+    result.amount(column) == line_figure(budget, position, year, column)
+  }
+
   (line, terms) = (budget.lines[position], budget.terms)
   var row = SheetRow { label: "{line.name}", cells: [:words(""), :words("")] }
   match line.item {
@@ -45,6 +90,11 @@ fn line_row(budget: Budget, position: Size, year: Year) -> SheetRow {
 }
 
 fn total_row(budget: Budget, year: Year) -> SheetRow {
+  claim result.style == :total
+  claim every column in 0..headers.size {
+    result.amount(column) == total_figure(budget, year, column)
+  }
+
   figures = [
     category_in(budget, :salaries, year),
     category_in(budget, :benefits, year),

@@ -1,0 +1,27 @@
+import ../rules/plain { Ledger, work_out }
+import ../rules/samples { DrawnBudget }
+import ./sheet { Figure }
+
+fn figures_of(ledger: Ledger, shows_pay: Bool) -> List<Figure> {
+  pay = [ledger.cost_of(:salaries), ledger.cost_of(:benefits)]
+  pay.map(amount => if shows_pay { money(amount) } else { Figure.words("") })
+    + [ledger.direct(), ledger.base(), ledger.overhead(), ledger.total()].map(money)
+}
+
+test "any year's sheet has each line that costs something, with the plain version's figures" (
+  drawn: DrawnBudget,
+) {
+  budget = drawn.budget()
+  for year in budget.terms.years() {
+    (rows, ledger) = (year_sheet(budget, year).rows, work_out(budget).of_year(year))
+    expect rows.last()?.cells == figures_of(ledger, true)
+    for position, line in budget.lines {
+      listed = rows.filter(row => row.label == "{line.name}").map(row => row.cells)
+      if line.quantity_in(year) == 0 {
+        expect listed.is_empty() and ledger.of_line(position).total() == 0
+      } else {
+        expect listed == [figures_of(ledger.of_line(position), line.is_person())]
+      }
+    }
+  }
+}
