@@ -11,6 +11,12 @@ pub proof fn years_add_up(budget: Budget) {
   claim budget.terms.years().sum(year => total_in(budget, year)) == grand_total(budget)
 }
 
+// The sums below would still agree if two categories traded costs.
+pub proof fn a_category_has_its_own_costs(budget: Budget, category: Category, year: Year) {
+  claim category_in(budget, category, year)
+    == budget.lines.sum(line => line.cost_in(category, year, budget.terms))
+}
+
 pub proof fn categories_add_up_in(budget: Budget, year: Year) {
   claim Category.all.sum(category => category_in(budget, category, year)) == direct_in(budget, year)
 

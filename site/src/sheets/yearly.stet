@@ -25,7 +25,12 @@ pub fn year_sheet(budget: Budget, year: Year) -> Sheet {
   prove every column in 0..headers.size {
     costs_down(rows, column) == total_figure(budget, year, column)
   } by {
-    rows_add_up_as_their_lines_do(rows, positions, budget, year, column)
+    sheet.rows_add_up_as_their_items_do(
+      rows,
+      column,
+      positions,
+      position => line_figure(budget, position, year, column),
+    )
     used_lines_add_up(budget.positions_by_category(), budget, year, column)
   }
 

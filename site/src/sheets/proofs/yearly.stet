@@ -64,24 +64,3 @@ proof fn unused_lines_add_nothing(order: [Size], budget: Budget, year: Year, col
 
   unused_lines_add_nothing(order[1..], budget, year, column)
 }
-
-proof fn rows_add_up_as_their_lines_do(
-  rows: [SheetRow],
-  positions: [Size],
-  budget: Budget,
-  year: Year,
-  column: Int,
-) {
-  require rows.size == positions.size
-  require every i, row in rows {
-    row.style == :cost and row.amount(column) == line_figure(budget, positions[i], year, column)
-  }
-
-  claim costs_down(rows, column)
-    == positions.sum(position => line_figure(budget, position, year, column))
-  decreases rows.size
-
-  if rows.size > 0 {
-    rows_add_up_as_their_lines_do(rows[1..], positions[1..], budget, year, column)
-  }
-}
