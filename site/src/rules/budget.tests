@@ -1,4 +1,4 @@
-import ./samples { budget_of, expense, professor, usual }
+import ./samples { DrawnBudget, budget_of, expense, professor, usual }
 
 fn two_lines() -> Budget {
   budget_of(usual, [professor("Ada", 2), expense("École Normale", :partner, 30_000, 0, 0)])
@@ -33,6 +33,12 @@ test "a figure is refused, and not dropped, if another tab's budget has another 
 
 test "a saved budget reads back" {
   expect json.try_decode<Budget>(json.encode(two_lines())) == two_lines()
+}
+
+test "any budget reads back" (drawn: DrawnBudget, heading: Heading) {
+  var budget = drawn.budget()
+  budget.heading = heading
+  expect json.try_decode<Budget>(json.encode(budget)) == budget
 }
 
 test "a saved budget that breaks a rule isn't read" {

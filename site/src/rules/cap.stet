@@ -22,7 +22,20 @@ pub fn capped_cost(budget: Budget) -> Int {
 }
 
 // This is negative if the budget is over its cap.
-pub fn room_left(budget: Budget) -> Int { budget.terms.cap - capped_cost(budget) }
+pub fn room_left(budget: Budget) -> Int {
+  spec cap = budget.terms.cap
+  spec years = budget.terms.years()
+  claim match budget.terms.cap_basis {
+    :total => grand_total(budget) + result == cap
+    :direct => direct_total(budget) + result == cap
+    :yearly_direct => (every year in years { direct_in(budget, year) + result <= cap })
+      and any year in years { direct_in(budget, year) + result == cap }
+  }
+
+  claim never panics
+
+  budget.terms.cap - capped_cost(budget)
+}
 
 pub fn fits(budget: Budget) -> Bool {
   spec cap = budget.terms.cap

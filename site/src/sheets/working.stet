@@ -7,6 +7,13 @@ import ../words { number, percent }
 import ./sheet { Figure, Sheet, SheetRow, year_headers, yearly_row }
 
 pub fn working_sheet(budget: Budget, position: Size) -> Sheet {
+  require position < budget.lines.size
+  claim result.headers.size == budget.terms.year_count and result.adds_up_at(result.rows.size - 1)
+  claim every year in budget.terms.years() {
+    result.rows.last() is some(total)
+      and total.amount(year) == line_total_in(budget, position, year)
+  }
+
   (line, terms) = (budget.lines[position], budget.terms)
   direct: List<SheetRow> = match line.item {
     :person(person) => person_rows(person, terms)

@@ -1,0 +1,20 @@
+import ../rules/plain { work_out }
+import ../rules/samples { DrawnBudget }
+import ./sheet { money }
+
+test "any line is worked out with the plain version's figures" (drawn: DrawnBudget) {
+  budget = drawn.budget()
+  ledger = work_out(budget)
+  for position, line in budget.lines {
+    rows = working_sheet(budget, position).rows
+    for year in budget.terms.years() {
+      (column, own) = (rows.map(row => row.cells[year]), ledger.of_line(position).of_year(year))
+      ending = [own.base(), own.overhead(), own.total()].map(money)
+      if line.is_person() {
+        expect column[2..] == [own.cost_of(:salaries), own.cost_of(:benefits)].map(money) + ending
+      } else {
+        expect column == [money(own.direct())] + ending
+      }
+    }
+  }
+}
