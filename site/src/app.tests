@@ -1,10 +1,12 @@
 import json
 import test_tabs { becomes_true, css, open_tab }
 import ./example { example_budget }
-import ./reading { enter, go_to, headline }
+import ./reading { enter, go_to, headline, rows }
 import ./rules/budget { Heading, max_lines }
 import ./rules/names { Name }
 import ./rules/people { Effort, Person }
+import ./rules/plain { Ledger, work_out }
+import ./rules/samples { DrawnBudget, budget_of, expense, usual }
 import ./rules/terms { Terms }
 
 with test_tabs
@@ -70,4 +72,79 @@ test "after any clicking and typing, the yearly budgets add up to the total requ
   years = tab.texts(css(".year tr[data-style=total] td:last-child"))
   sum = years.sum(text => text[1..].replace(",", "").to_int() else panic("that isn't an amount"))
   expect words.dollars(sum) == headline(tab)[2]
+}
+
+fn in_a_row(amounts: [Int]) -> Text { amounts.map(words.dollars).join(" ") }
+
+test "the page shows the plain version's totals for a project of any length" {
+  efforts: [Effort; 5] = [Effort { months: 2.33, available: 3 }; 5]
+  opened = DrawnBudget {
+    terms: Terms {
+      ..usual,
+      year_count: each(1, 2, 3, 4, 5),
+      overhead_rate: 54.5,
+      skipped: [:benefits],
+    },
+    items: [
+      :expense(:partner, [9_001, 0, 7_003, 20_005, 4_007]),
+      :person(:staff, 71_111, 11, efforts),
+      :expense(:equipment, [0, 1_001, 0, 0, 5_555]),
+    ],
+  }.budget()
+
+  ledger = work_out(opened)
+  tab = open_tab("/")
+
+  // On a wider screen, a long project's fields can take the place of the column of overhead.
+  tab.resize(600, 800)
+  tab.store(:local, "grant-budget", json.encode(opened))
+  expect headline(tab)[..3]
+    == [ledger.direct(), ledger.overhead(), ledger.total()].map(words.dollars)
+  listed = rows(tab, ".worksheet")
+  for position, line in opened.lines {
+    own = ledger.of_line(position)
+    expect listed.any(
+      row => row.starts_with("{line.name} ")
+        and row.ends_with(in_a_row([own.overhead(), own.total()]))
+    )
+  }
+
+  go_to(tab, "Totals")
+  columns: List<Ledger> = opened.terms.years().map(year => ledger.of_year(year)) + [ledger]
+  expect rows(tab, ".categories").last()
+    == "Total request {in_a_row(columns.map(it => it.total()))}"
+  expect rows(tab, ".overhead").has("Overhead base {in_a_row(columns.map(it => it.base()))}")
+
+  go_to(tab, "Yearly budgets")
+  for year in opened.terms.years() {
+    (own, printed) = (columns[year], rows(tab, "#year-{year + 1}"))
+    expect printed.size == opened.lines.count(line => line.quantity_in(year) > 0) + 1
+    expect printed[printed.size - 1].ends_with(in_a_row([
+      own.direct(), own.base(), own.overhead(), own.total(),
+    ]))
+  }
+}
+
+test "the longest sheets are drawn down to their totals" {
+  set_time_limit(120s)
+  partners =
+    List.filled_by(max_lines, number => expense("Partner {number}", :partner, 30_000, 0, 0))
+  tab = open_tab("/")
+  go_to(tab, "Totals")
+  tab.store(
+    :local,
+    "grant-budget",
+    json.encode(budget_of(Terms { ..usual, year_count: 1 }, partners)),
+  )
+
+  // The direct costs, equipment and tuition come before the partners.
+  expect rows(tab, ".overhead")[max_lines + 2..] == [
+    "Less Partner 199, past $25,000 −$5,000 −$5,000",
+    "Overhead base $5,000,000 $5,000,000",
+    "Overhead at 50% $2,500,000 $2,500,000",
+  ]
+
+  go_to(tab, "Yearly budgets")
+  expect rows(tab, "#year-1")[max_lines..]
+    == ["Year 1 total $0 $0 $6,000,000 $5,000,000 $2,500,000 $8,500,000"]
 }
