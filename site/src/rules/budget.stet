@@ -54,6 +54,7 @@ fn Budget.from_first_version(saved: BudgetV1) -> Budget {
       kept.id == saved.lines[i].id and kept.item == saved.lines[i].item
     }
 
+    // Each name is chosen to differ from those before it.
     invariant every later, kept in lines {
       every earlier in 0..later { lines[earlier].name.key != kept.name.key }
     }

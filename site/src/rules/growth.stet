@@ -103,6 +103,7 @@ pub fn largest_step(budget: Budget, position: Size, span: Span) -> Step? {
 
   var fitting: Step = -max_dollars, too_large: Step = max_dollars
   while too_large - fitting > 1 {
+    // The answer stays between a step that fits and one that doesn't.
     invariant step_fits(budget, position, span, fitting)
     invariant step_fits(budget, position, span, too_large) returns _
     invariant not step_fits(budget, position, span, too_large)
@@ -172,9 +173,6 @@ pub proof fn nothing_larger_fits(
 proof fn no_step_changes_nothing(budget: Budget, position: Size, span: Span) {
   require position < budget.lines.size
   claim identical(grown(budget, position, span, 0), budget)
-
-  item = budget.lines[position].item
-  prove identical(grown_item(item, span, budget.terms.year_count, 0), item)
 }
 
 // A line is never cut in a budget that fits, and never grown in one that doesn't.
@@ -186,5 +184,4 @@ pub proof fn only_an_excess_is_cut(budget: Budget, position: Size, span: Span, y
   claim if fits(budget) { after >= before } else { after <= before }
 
   no_step_changes_nothing(budget, position, span)
-  prove step_fits(budget, position, span, 0) == fits(budget)
 }

@@ -69,6 +69,8 @@ pub fn overhead_sheet(budget: Budget) -> Sheet {
   steps = [direct] + skipped_rows(budget) + past_threshold_rows(budget)
   base = summed_row(terms, "Overhead base", :subtotal, year => base_in(budget, year))
   overhead = summed_row(terms, "Overhead at {rate}", :total, year => overhead_in(budget, year))
+
+  // Each year's column comes down to the base, and so their sum does.
   prove every year in terms.years() { costs_down(steps, year) == base_in(budget, year) }
   proof the_last_column_adds_up_too(steps, base, terms)
   rows = steps + [base, overhead]

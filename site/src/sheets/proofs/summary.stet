@@ -1,3 +1,4 @@
+// Each year's column adds up, and the last column does because every row adds across.
 part of summary
 
 proof fn costs_add_across(rows: [SheetRow], terms: Terms) {
@@ -14,8 +15,6 @@ proof fn the_last_column_adds_up_too(rows: [SheetRow], total: SheetRow, terms: T
   claim every column in 0..=terms.year_count { costs_down(rows, column) == total.amount(column) }
 
   costs_add_across(rows, terms)
-  sum_same(terms.years(), year => costs_down(rows, year), year => total.amount(year))
-  prove every column in 0..terms.year_count { terms.years()[column] == column }
 }
 
 proof fn categories_lead_to_the_total(rows: [SheetRow], budget: Budget) {
@@ -54,7 +53,6 @@ proof fn categories_lead_to_the_total(rows: [SheetRow], budget: Budget) {
 
   the_last_column_adds_up_too(rows[..count], rows[count], terms)
   the_last_column_adds_up_too(rows[..count + 2], rows[count + 2], terms)
-  sum_same(terms.years(), year => rows[count + 2].amount(year), year => total_in(budget, year))
   agreement.years_add_up(budget)
 }
 
