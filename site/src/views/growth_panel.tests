@@ -95,3 +95,14 @@ fn figure_in(text: Str) -> Hundredths {
   Hundredths.read(text.cut(' ').0.replace("$", "").replace(",", ""))
     else panic("that isn't a figure")
 }
+
+test "a figure that's still being typed is counted, so the change doesn't go over the cap" {
+  tab = open_tab("/")
+  tab.click("Sensor buoys")
+  tab.click(role(:button, "Year 1"))
+  expect answer(tab)[0] == "Add $19,440 in year 1"
+  tab.type("Sensor buoys, dollars in year 2", "440")
+  tab.click("Make this change")
+  expect tab.value("Sensor buoys, dollars in year 1") == "51,000"
+  expect headline(tab)[2] == "$1,000,000"
+}
