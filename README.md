@@ -20,31 +20,39 @@ The page opens with an example to try. **Start your own** clears its lines and k
 
 ## The rules that it keeps
 
-These are proved for every budget. The files are in site/src/rules.
+These are proved for every budget. The files are in site/src, mostly in rules/. No proof covers what's drawn, or which rule a control calls, and a proof says nothing of a call that crashes.
 
-| Rule | Where |
-|-|-|
-| **A partner's threshold is used once.** Over the whole project, overhead is charged on the partner's total or on one threshold, whichever is less, wherever it's crossed. If the terms skip partners, it's charged on none of it. | partners.stet, lines.stet |
-| **The totals agree exactly.** Adding up by year, by category or by line gives the grand total, which never overflows. | agreement.stet, totals.stet |
-| **Overhead skips what the terms say,** and nothing else but a partner's costs past its threshold. A line's overhead is less than a dollar from its exact share. | lines.stet, totals.stet |
-| **The growth that's found is the most that fits.** Every smaller change fits under the cap too, and no larger one does. Making the change touches no other line. That a change goes into just the chosen years is only tested. | growth.stet, monotonic.stet, cap.stet |
-| **No two lines have the same name,** which would give a partner two thresholds, or a person their time twice. Ignoring capitals and spaces in names is only tested, and the page can't tell that "MIT" and its full name are one partner. | budget.stet |
+| What's proved | Where | Where the proof stops, and tests take over |
+|-|-|-|
+| **A partner's threshold is used once.** Over the whole project, overhead is charged on the partner's total or on one threshold, whichever is less, and it's the earliest dollars that are charged. If the terms skip partners, none are. | partners.stet, lines.stet | It's about one line. See the next row. |
+| **No two lines have the same name,** which would give a partner two thresholds, or a person their time twice. | budget.stet | Which spellings count as the same name is only tested. The page can't tell that "MIT" and its full name are one partner, or that a letter from another alphabet looks like a Latin one. |
+| **Raises, pay, benefits and each year's overhead are right to the dollar,** by the rules below. Each cost is in its own year and category. | people.stet, lines.stet, totals.stet | |
+| **Overhead skips what the terms say,** and nothing else but a partner's costs past its threshold. A line's overhead is less than a dollar from its exact share. | lines.stet, totals.stet | Which line gets an odd dollar is only tested. |
+| **The totals agree exactly.** Adding up by year, by category or by line gives the grand total, which never overflows. What's left under the cap is the cap less the cost that it limits. | agreement.stet, totals.stet, cap.stet | |
+| **The sheets add up.** Each column of a yearly budget adds up to its total row, which has that year's totals. "By category and year" adds up down and across, to the grand total. "What overhead is charged on" comes down from the direct costs to the base. "How it's worked out" adds up to the line's total. | sheets/ | The headers, which lines are listed, and that each line or deduction is beside its own label, are only tested. |
+| **Entering a figure changes that figure and nothing else.** Months are accepted just when the person has the time, and dollars whenever the expense is still there. A refusal changes nothing. | budget.stet | Reading what's typed, and the forms, are only tested. |
+| **The growth that's found is the most that fits.** Every smaller change fits under the cap too, and no larger one does. A line is never cut in a budget that fits. | growth.stet, monotonic.stet, cap.stet | |
+| **The change that's shown is the one that's made.** For the same budget, the line that the advice proposes is the one that taking it gives, and the headline has the direction and size of the greatest year's change. | advice.stet, growth.stet | How a figure is written, the words "up to", and the sentences below the headline with their costs, are only tested. |
+| **Growing a line changes only its months or dollars, in the chosen years.** Its name and kind, a person's role, salary and available time, the other lines and the terms stay as they were. | growth.stet | |
+| **A budget that the first version saved keeps its figures and terms** when it's upgraded. | budget.stet, first_version.stet | Reading it, and which names get marked, are only tested. |
 
-**Nobody is budgeted for more than their available time.** That's a condition on the type `Effort`, in people.stet, so no value that breaks it can exist. It's checked as a figure is entered or a file is read.
+These are checked as the page runs:
+- **Nobody is budgeted for more than their available time.** That's a condition on the type `Effort`, in people.stet, so no value that breaks it can exist. It's checked as a figure is entered or a file is read.
+- A budget that's read from a file or from the browser is also checked for repeated names, and for figures that are out of range.
 
 The rest is only tested:
-- The amounts of raises, pay and benefits, against figures worked out separately and a plain second version. The rounding that they use is proved.
-- All that the page shows, including its tables, its bars, the wording of its advice, the printout and the spreadsheet.
+- On generated budgets, the costs of each line, year and category, the sheets and the advice are compared with a plain second version, in rules/plain.tests.
+- What's drawn is read back from the page for the example, for projects of one to five years, and at 200 lines. The bars, the printout and the spreadsheet are tested on examples.
 - The forms, saving, files, Undo, and two tabs at once.
 
 ## What the brief left open
 
 - Money is in whole US dollars, and a half rounds up. Effort is in hundredths of a month.
-- Raises start in year 2 and compound. Pay is the salary times the months of effort, divided by the months that the salary pays for.
+- Raises start in year 2 and compound, and each year's salary is rounded. Pay is the salary times the months of effort, divided by the months that the salary pays for. Benefits are the role's percentage of that pay.
 - Available time is entered for each year. If the project is lengthened, people that you've added have none in the new years until you enter it. Shortening it keeps the dropped years' figures, uncounted.
 - There's one overhead rate for the project. It's rounded once a year, on the year's base, and shared among the lines so that they add up. So a line's overhead can move by a dollar when another line changes.
 - The cap can limit the total cost, the direct costs, or each year's direct costs. A partner's amount includes its own overhead, and all of it counts as a direct cost.
-- Growing "in every year" adds the same amount to each, except that a year stops at a person's available time, and a cut stops at zero.
+- Growing "in every year" adds the same amount to each, except that a year stops at a person's available time, and a cut stops at zero. **Make this change** works from the budget as it is when it's pressed, so it counts a figure that was still being typed.
 - Two names are the same if they differ only in capitals, spaces, characters that don't show, or the style of a dash or an apostrophe. A budget that was saved before that rule still opens with the same figures, and a name that's now repeated or blank gets "(check this name)" after it. A partner that's on two such lines has two thresholds until you merge them.
 - A budget has at most 200 lines, an amount is at most $99,999,999, and a rate is at most 100%.
 
