@@ -1,4 +1,4 @@
-import test_tabs { css, open_tab }
+import test_tabs { BrowserTab, css, open_tab }
 import ../reading { enter, rows, widths }
 
 with test_tabs
@@ -35,4 +35,22 @@ test "a threshold can be met at a year's end, or never" {
   expect tab.has_text(css(".threshold"), "None of that is left for year 2.")
   tab.click("Northern Water Institute")
   expect tab.has_text(css(".threshold"), "first $50,000. It has used $42,000 of that.")
+}
+
+// Presses Tab until the target has the focus, and then Enter.
+fn press_by_keyboard(tab: BrowserTab, target: Str) {
+  for _ in 0..100 {
+    if tab.is_focused(target) { break }
+    tab.press("tab")
+  }
+
+  expect tab.is_focused(target)
+  tab.press("enter")
+}
+
+test "the keyboard can edit a line in the middle of the table" {
+  tab = open_tab("/")
+  press_by_keyboard(tab, "Sensor buoys")
+  press_by_keyboard(tab, "Edit")
+  expect tab.value("Name") == "Sensor buoys"
 }
