@@ -1,4 +1,4 @@
-import test_tabs { BrowserTab, css, open_tab }
+import test_tabs { BrowserTab, css, open_tab, role }
 import ../reading { enter, rows, widths }
 
 with test_tabs
@@ -53,4 +53,19 @@ test "the keyboard can edit a line in the middle of the table" {
   press_by_keyboard(tab, "Sensor buoys")
   press_by_keyboard(tab, "Edit")
   expect tab.value("Name") == "Sensor buoys"
+}
+
+test "for any line, the keyboard gets from each of the panel's controls what the mouse does" {
+  set_time_limit(120s)
+  name = each("Amara Okafor", "Lab supplies", "Northern Water Institute")
+  control = each("Edit", "Remove this line", role(:button, "Year 2"), "Make this change")
+  (mouse, keyboard) = (open_tab("/"), open_tab("/", browser: "keyboard"))
+  for target in [name, control] {
+    mouse.click(target)
+    press_by_keyboard(keyboard, target)
+  }
+
+  for part in [".worksheet", "aside", "dialog"] {
+    expect keyboard.texts(css(part)) == mouse.texts(css(part))
+  }
 }
