@@ -13,7 +13,7 @@ It's written in Stet. Stet's pages are experimental, and this one has only been 
 
 The page opens with an example to try. **Start your own** clears its lines and keeps its terms.
 
-- **Lines** has the people, in months of effort, and the expenses and partners, in dollars. Choose a line to see how it's worked out and how far it could grow, in one year or in every year. Over the cap, it says how much to cut.
+- **Lines** has the people, in months of effort, and the expenses and partners, in dollars. Choose a line to see how it's worked out and how far it could grow, in one year or in every year. Over the cap, it says how much to cut. From the keyboard, Enter on a line's name goes to its panel, and Escape comes back.
 - **Terms** has the cap and what it limits, the raises and benefits, and what overhead is charged on. The example's rates are made up, so enter your own.
 - **Totals** and **Yearly budgets** are what **Print** puts on paper.
 - **File** saves or opens a budget, and exports a spreadsheet. **Undo** takes back any change, until the page is reloaded or another tab saves.

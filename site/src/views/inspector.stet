@@ -17,10 +17,16 @@ action remove(line: Line) {
   }
 }
 
-pub view Inspector(budget: Budget, position: Size, on.revise) {
+pub view Inspector(budget: Budget, position: Size, on.revise, on.leave) {
   line = budget.lines[position]
 
-  <aside id="inspector" class="panel tone-{line.category().name}" aria-label="The chosen line">
+  <aside
+    id="inspector"
+    class="panel tone-{line.category().name}"
+    aria-label="The chosen line"
+    tabindex="-1"
+    on.keydown.escape={on.leave()}
+  >
     <header>
       <h2>"{line.name}"</h2>
       <button class="ghost small" on.click={on.revise()}><Icon name={icons.pencil}/>"Edit"</button>

@@ -58,7 +58,7 @@ test "the keyboard can edit a line in the middle of the table" {
 test "for any line, the keyboard gets from each of the panel's controls what the mouse does" {
   set_time_limit(120s)
   name = each("Amara Okafor", "Lab supplies", "Northern Water Institute")
-  control = each("Edit", "Remove this line", role(:button, "Year 2"), "Make this change")
+  control = role(:button, each("Edit", "Remove this line", "Year 2", "Make this change"))
   (mouse, keyboard) = (open_tab("/"), open_tab("/", browser: "keyboard"))
   for target in [name, control] {
     mouse.click(target)
@@ -68,4 +68,19 @@ test "for any line, the keyboard gets from each of the panel's controls what the
   for part in [".worksheet", "aside", "dialog"] {
     expect keyboard.texts(css(part)) == mouse.texts(css(part))
   }
+}
+
+test "Escape goes from the panel back to its line" {
+  tab = open_tab("/")
+  tab.press_in("Sensor buoys", "enter")
+  expect not tab.is_focused("Sensor buoys")
+  tab.press("escape")
+  expect tab.is_focused("Sensor buoys")
+}
+
+test "on a wide screen, a click on a line's name doesn't scroll it from under the pointer" {
+  tab = open_tab("/")
+  before = tab.bounding_box("Sensor buoys")
+  tab.click("Sensor buoys")
+  expect tab.bounding_box("Sensor buoys") == before
 }

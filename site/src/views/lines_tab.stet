@@ -3,13 +3,17 @@ import icons { Icon }
 import ../rules/budget { Budget }
 import ./inspector { Inspector }
 import ./line_dialog { LineDialog, Subject }
-import ./worksheet { Worksheet }
+import ./worksheet { NamePress, Worksheet }
 
 var chosen_id: Int? = none
 
-// In a narrow window the panel is below the table, where a change to it wouldn't be seen.
-fn open_line(id: Int) {
-  @chosen_id = id
+fn open_line(press: NamePress) {
+  @chosen_id = press.id
+
+  // Tab would reach the panel by way of the later lines' fields, and so choose each of those.
+  if press.is_by_key { Window.focus("inspector") }
+
+  // In a narrow window the panel is below the table, where a change to it wouldn't be seen.
   if Window.matches_media("(max-width: 71.99rem)") { Window.scroll_into_view("inspector") }
 }
 
@@ -50,6 +54,7 @@ pub view LinesTab(budget: Budget) {
         budget={budget}
         position={position}
         on.revise={@editing = :saved(budget.lines[position])}
+        on.leave={Window.focus_match(".line-name [aria-current=true]", 0)}
       />
     }
     if @editing is some(subject) {

@@ -30,8 +30,10 @@ fn columns_for(terms: Terms) -> List<Column> {
   columns + [column("overhead", "Overhead"), column("total", "Total")]
 }
 
+pub data NamePress { id: Int, is_by_key: Bool }
+
 // Going to a line's field chooses it, and pressing its name opens it. Both send the line's id.
-pub view Worksheet(budget: Budget, chosen: Size?, on.choose: Int, on.open: Int) {
+pub view Worksheet(budget: Budget, chosen: Size?, on.choose: Int, on.open: NamePress) {
   // Every line is on the one page, so that Tab goes through them all.
   var query = Query { page_size: max_lines }
   live rows = budget.positions_by_category().map(position => row_for(budget, position))
@@ -51,7 +53,7 @@ pub view Worksheet(budget: Budget, chosen: Size?, on.choose: Int, on.open: Int) 
           "name" => <LineName
             line={line}
             is_chosen={row.position == chosen}
-            on.open={on.open(row.id)}
+            on.open={on.open(value)}
           />
           "overhead" => "{dollars(row.overhead)}"
           "total" => <b>{dollars(row.total)}</b>
@@ -66,9 +68,9 @@ pub view Worksheet(budget: Budget, chosen: Size?, on.choose: Int, on.open: Int) 
   </div>
 }
 
-view LineName(line: Line, is_chosen: Bool, on.open) {
+view LineName(line: Line, is_chosen: Bool, on.open: NamePress) {
   <div class="line-name tone-{line.category().name}">
-    <button class="plain" aria-current={is_chosen} on.click={on.open()}>"{line.name}"</button>
+    <button class="plain" aria-current={is_chosen} on.click={on.open(NamePress { id: line.id, is_by_key: event.click_count == 0 })}>"{line.name}"</button>
     <small class="swatch">
       match line.item {
         :person(person) => "{person.role.label}"
