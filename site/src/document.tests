@@ -1,3 +1,4 @@
+import json
 import test_tabs { css, open_tab }
 import ./reading { enter, example_headline, headline }
 
@@ -40,4 +41,17 @@ test "Undo can't erase what another tab has saved" {
   expect first.is_enabled("Undo")
   enter(second, "Lab supplies, dollars in year 2", "2")
   expect first.is_disabled("Undo")
+}
+
+test "nor can Undo or Redo erase a save that this tab slept through" {
+  (tab, button) = (open_tab("/"), each("Undo", "Redo"))
+  enter(tab, "Lab supplies, dollars in year 1", "1")
+  if button == "Redo" { tab.click("Undo") }
+
+  var theirs = example_budget()
+  theirs.heading.title = "Their work"
+  tab.store(:local, "grant-budget", json.encode(theirs), is_heard: false)
+  tab.click(button)
+  tab.reload()
+  expect tab.texts(css("h1")) == ["Their work"]
 }
