@@ -31,13 +31,19 @@ fn change<R: Owned, E>(make_change: pure fn(edit Budget) -> R fails E) -> R fail
   outcome
 }
 
+// A tab that was frozen may have missed another's save. Hearing of it now clears the history.
+fn newest() -> Budget {
+  @store.read_again()
+  @store.value
+}
+
 pub fn undo() {
-  var budget = copy @store.value
+  var budget = newest()
   if @history.undo(edit budget) { @store.set(budget) }
 }
 
 pub fn redo() {
-  var budget = copy @store.value
+  var budget = newest()
   if @history.redo(edit budget) { @store.set(budget) }
 }
 

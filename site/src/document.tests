@@ -55,3 +55,14 @@ test "nor can Undo or Redo erase a save that this tab slept through" {
   tab.reload()
   expect tab.texts(css("h1")) == ["Their work"]
 }
+
+test "Undo and Redo still work when the browser can't save" {
+  tab = open_tab("/")
+  tab.set_storage_full(true)
+  enter(tab, "Sensor buoys, dollars in year 2", "400")
+  enter(tab, "Sensor buoys, dollars in year 3", "40")
+  tab.click("Undo")
+  expect headline(tab)[2] == "$980,960"
+  tab.click("Redo")
+  expect headline(tab)[2] == "$981,000"
+}
