@@ -1,5 +1,7 @@
+import json
 import test_tabs { BrowserTab, css, open_tab, role }
-import ../reading { enter, go_to, headline, widths }
+import ../example { example_budget }
+import ../reading { enter, example_headline, go_to, headline, widths }
 import ../rules/units { Hundredths }
 
 with test_tabs
@@ -105,4 +107,18 @@ test "a figure that's still being typed is counted, so the change doesn't go ove
   tab.click("Make this change")
   expect tab.value("Sensor buoys, dollars in year 1") == "51,000"
   expect headline(tab)[2] == "$1,000,000"
+}
+
+test "a year that another tab has dropped isn't grown" {
+  tab = open_tab("/")
+  tab.click("Sensor buoys")
+  tab.click(role(:button, "Year 3"))
+  var shorter = example_budget()
+  shorter.terms.year_count = 2
+  tab.store(:local, "grant-budget", json.encode(shorter), is_heard: false)
+  tab.click("Make this change")
+
+  go_to(tab, "Terms")
+  tab.type("Length", "3 years")
+  expect headline(tab) == example_headline
 }
