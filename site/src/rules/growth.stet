@@ -47,8 +47,9 @@ pub fn grown_item(item: Item, span: Span, year_count: YearCount, step: Step) -> 
   }
 }
 
+// No cap limits a year past the project's end, so such a year is never changed.
 spec fn is_chosen(year: Year, span: Span, year_count: YearCount) -> Bool {
-  span == :only(year) or (span == :every_year and year < year_count)
+  year < year_count and (span == :only(year) or span == :every_year)
 }
 
 spec fn most_allowed(line: Line, year: Year) -> Int {
