@@ -33,7 +33,7 @@ These are proved for every budget. The files are in site/src, mostly in rules/. 
 | **Entering a figure changes that figure and nothing else.** Months are accepted just when the person has the time, and dollars whenever the expense is still there. A refusal changes nothing. | budget.stet | Reading what's typed, and the forms, are only tested. |
 | **The growth that's found is the most that fits.** Every smaller change fits under the cap too, and no larger one does. A line is never cut in a budget that fits. | growth.stet, monotonic.stet, cap.stet | |
 | **The change that's shown is the one that's made.** For the same budget, the line that the advice proposes is the one that taking it gives, and the headline has the direction and size of the greatest year's change. | advice.stet, growth.stet | How a figure is written, the words "up to", and the sentences below the headline with their costs, are only tested. |
-| **Growing a line changes only its months or dollars, in the chosen years.** Its name and kind, a person's role, salary and available time, the other lines and the terms stay as they were. | growth.stet | |
+| **Growing a line changes only its months or dollars, in the chosen years.** Its name and kind, a person's role, salary and available time, the years past the project's end, the other lines and the terms stay as they were. | growth.stet | |
 | **A budget that the first version saved keeps its figures and terms** when it's upgraded. | budget.stet, first_version.stet | Reading it, and which names get marked, are only tested. |
 
 These are checked as the page runs:

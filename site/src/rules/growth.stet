@@ -13,8 +13,9 @@ pub type Span = every_year | only(Year)
 pub type Step = Int where -max_dollars <= it <= max_dollars
 
 fn Span.step_in(self, year: Int, year_count: YearCount, step: Step) -> Step {
+  if year >= year_count { return 0 }
   match self {
-    :every_year if year < year_count => step
+    :every_year => step
     :only(chosen) if year == chosen => step
     else => 0
   }
