@@ -1,6 +1,7 @@
 import json
 import test_tabs { css, open_tab }
 import ./reading { enter, example_headline, headline }
+import ./rules/samples { budget_of }
 
 with test_tabs
 
@@ -65,4 +66,23 @@ test "Undo and Redo still work when the browser can't save" {
   expect headline(tab)[2] == "$980,960"
   tab.click("Redo")
   expect headline(tab)[2] == "$981,000"
+}
+
+// Its lines have the example's ids, kinds and figures, but they're for other people and things.
+fn another_proposal() -> Budget {
+  example = example_budget()
+  budget_of(example.terms, example.lines.map(line => Line {
+    ..line,
+    name: Name("Other {line.id}"),
+  }))
+}
+
+test "agreeing to remove one person doesn't remove another proposal's" {
+  tab = open_tab("/")
+  tab.click("Remove this line")
+  tab.store(:local, "grant-budget", json.encode(another_proposal()))
+  expect tab.is_visible("Remove Amara Okafor?")
+  tab.click("Remove")
+  expect tab.texts(css(".line-name button"))[0] == "Other 1"
+  expect tab.is_visible("That line has been changed or removed in another tab.")
 }
