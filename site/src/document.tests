@@ -1,5 +1,5 @@
 import json
-import test_tabs { css, open_tab }
+import test_tabs { BrowserTab, css, open_tab }
 import ./reading { enter, example_headline, headline }
 import ./rules/samples { budget_of }
 
@@ -85,4 +85,32 @@ test "agreeing to remove one person doesn't remove another proposal's" {
   tab.click("Remove")
   expect tab.texts(css(".line-name button"))[0] == "Other 1"
   expect tab.is_visible("That line has been changed or removed in another tab.")
+}
+
+type LineEdit = months | dollars | growth | form | removal
+
+// Takes every step of the edit but the last.
+fn LineEdit.begin(self, tab: BrowserTab) {
+  match self {
+    :months => tab.type("Amara Okafor, months in year 1", "2")
+    :dollars => tab.type("Sensor buoys, dollars in year 2", "900")
+    :growth => tab.focus("Make this change")
+    :form => {
+      tab.click("Edit")
+      tab.type("Months in year 1", "2")
+    }
+    :removal => {
+      tab.click("Remove this line")
+      tab.focus("Remove")
+    }
+  }
+}
+
+test "no edit that was begun on one line lands on another" {
+  tab = open_tab("/")
+  each(LineEdit.months, :dollars, :growth, :form, :removal).begin(tab)
+  theirs = json.encode(another_proposal())
+  tab.store(:local, "grant-budget", theirs, is_heard: each(true, false))
+  tab.press("enter")
+  expect tab.stored(:local, "grant-budget") == theirs
 }
