@@ -47,16 +47,17 @@ pub fn redo() {
   if @history.redo(edit budget) { @store.set(budget) }
 }
 
-pub fn set_months(id: Int, year: Year, months: Months) {
-  change(budget => budget.set_months(id, year, months))
+// An edit takes the line that the person saw, and not a bare id, so it can't land on another.
+pub fn set_months(seen: Line, year: Year, months: Months) {
+  change(budget => budget.set_months(budget.id_of(seen), year, months))
 }
 
-pub fn set_amount(id: Int, year: Year, amount: Dollars) {
-  change(budget => budget.set_amount(id, year, amount))
+pub fn set_amount(seen: Line, year: Year, amount: Dollars) {
+  change(budget => budget.set_amount(budget.id_of(seen), year, amount))
 }
 
-pub fn fit_to_cap(id: Int, span: Span) {
-  change(budget => growth.fit_to_cap(edit budget, id, span))
+pub fn fit_to_cap(seen: Line, span: Span) {
+  change(budget => growth.fit_to_cap(edit budget, budget.id_of(seen), span))
 }
 
 pub fn add(name: Name, item: Item) -> Int { change(budget => budget.add(name, item)) }
@@ -69,7 +70,7 @@ pub fn revise(seen: Line, name: Name, item: Item) {
   })
 }
 
-pub fn remove(id: Int) { change(budget => budget.remove(id)) }
+pub fn remove(seen: Line) { change(budget => budget.remove(budget.id_of(seen))) }
 
 pub fn change_heading(make_change: pure fn(edit Heading)) {
   change(budget => make_change(edit budget.heading))

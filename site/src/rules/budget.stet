@@ -81,6 +81,17 @@ pub fn Budget.positions_by_category(self) -> List<Size> {
 
 pub fn Budget.position_of(self, id: Int) -> Size? { @lines.find_where(line => line.id == id) }
 
+// Every budget uses the same ids, and another tab may have opened a different budget since the line
+// was seen. So it's only the same line if it has the same name too.
+pub fn Budget.id_of(self, seen: Line) -> Int {
+  claim succeeds == any line in @lines { line.id == seen.id and line.name.key == seen.name.key }
+  claim if succeeds { result == seen.id }
+
+  line = @lines.first_where(it => it.id == seen.id) else fail Refusal.line_is_gone
+  if line.name.key != seen.name.key { fail Refusal.line_is_gone }
+  line.id
+}
+
 pub spec fn same_but_for_lines(before: Budget, after: Budget) -> Bool {
   identical(after.heading, before.heading) and identical(after.terms, before.terms)
 }

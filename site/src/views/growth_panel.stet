@@ -1,4 +1,5 @@
 // How far the chosen line could grow, with a button that takes it there.
+import widgets/toasts
 import ../advice { advise, describe_quantity }
 import ../document
 import ../rules/budget { Budget }
@@ -6,7 +7,7 @@ import ../rules/cap { fits }
 import ../rules/growth { Span }
 import ../rules/lines { Line }
 import ../rules/units { Year }
-import ../words { year_name }
+import ../words { explain, year_name }
 import ./bars { share }
 
 pub view GrowthPanel(budget: Budget, position: Size) {
@@ -20,6 +21,12 @@ pub view GrowthPanel(budget: Budget, position: Size) {
   }
 
   live answer = advise(budget, position, @span)
+
+  fn make_change() {
+    document.fit_to_cap(budget.lines[position], @span) catch refusal {
+      toasts.show(explain(refusal), kind: :error)
+    }
+  }
 
   line = budget.lines[position]
 
@@ -41,7 +48,7 @@ pub view GrowthPanel(budget: Budget, position: Size) {
     <p class="detail">{@answer.detail}</p>
     if @answer.proposed != line {
       <Comparison line={line} proposed={@answer.proposed} years={budget.terms.years()}/>
-      <button class="primary" on.click={document.fit_to_cap(line.id, @span)}>
+      <button class="primary" key={line.name.key} on.click={make_change()}>
         "Make this change"
       </button>
     }

@@ -1,10 +1,12 @@
 // The panel about the chosen line.
 import icons { Icon }
 import widgets/dialog
+import widgets/toasts
 import ../document
 import ../rules/budget { Budget }
 import ../rules/lines { Expense, Line }
 import ../sheets/working { working_sheet }
+import ../words { explain }
 import ./growth_panel { GrowthPanel }
 import ./sheet_table { SheetTable }
 import ./threshold { Threshold }
@@ -13,7 +15,7 @@ action remove(line: Line) {
   skip if running
 
   if await dialog.confirm("Remove {line.name}?", accept: "Remove", is_destructive: true) {
-    document.remove(line.id)
+    document.remove(line) catch refusal { toasts.show(explain(refusal), kind: :error) }
   }
 }
 

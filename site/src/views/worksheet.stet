@@ -38,8 +38,15 @@ pub view Worksheet(budget: Budget, chosen: Size?, on.choose: Int, on.open: NameP
   var query = Query { page_size: max_lines }
   live rows = budget.positions_by_category().map(position => row_for(budget, position))
   live columns = columns_for(budget.terms)
-  live table =
-    data_table.table(@rows, row => "{row.id}", @columns, @query, on.query: @query = value)
+
+  // With the name in a row's key, what's being typed doesn't pass to another budget's line.
+  live table = data_table.table(
+    @rows,
+    row => "{row.id} {row.name}",
+    @columns,
+    @query,
+    on.query: @query = value,
+  )
 
   <div class="worksheet" class.long={budget.terms.year_count > 3}>
     <data_table.Table
@@ -70,7 +77,13 @@ pub view Worksheet(budget: Budget, chosen: Size?, on.choose: Int, on.open: NameP
 
 view LineName(line: Line, is_chosen: Bool, on.open: NamePress) {
   <div class="line-name tone-{line.category().name}">
-    <button class="plain" aria-current={is_chosen} on.click={on.open(NamePress { id: line.id, is_by_key: event.click_count == 0 })}>"{line.name}"</button>
+    <button
+      class="plain"
+      aria-current={is_chosen}
+      on.click={on.open(NamePress { id: line.id, is_by_key: event.click_count == 0 })}
+    >
+      "{line.name}"
+    </button>
     <small class="swatch">
       match line.item {
         :person(person) => "{person.role.label}"
@@ -83,14 +96,14 @@ view LineName(line: Line, is_chosen: Bool, on.open: NamePress) {
 // A field that's emptied counts as zero.
 view YearField(line: Line, year: Year, on.enter) {
   fn set_months(months: Months) {
-    document.set_months(line.id, year, months) catch refusal {
+    document.set_months(line, year, months) catch refusal {
       remedy = if refusal is :not_available(_, _) { " Press Edit to change that." } else { "" }
       toasts.show("{line.name}: {explain(refusal)}{remedy}", kind: :error)
     }
   }
 
   fn set_amount(amount: Dollars) {
-    document.set_amount(line.id, year, amount) catch refusal {
+    document.set_amount(line, year, amount) catch refusal {
       toasts.show(explain(refusal), kind: :error)
     }
   }
