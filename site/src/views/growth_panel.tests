@@ -122,3 +122,14 @@ test "a year that another tab has dropped isn't grown" {
   tab.type("Length", "3 years")
   expect headline(tab) == example_headline
 }
+
+test "a press under advice to add doesn't cut the line" {
+  tab = open_tab("/")
+  tab.click("Sensor buoys")
+  tab.click(role(:button, "Year 1"))
+  tab.type("Sensor buoys, dollars in year 2", "40,000")
+  expect answer(tab)[0] == "Add $19,440 in year 1"
+  tab.click(css(".growth > :last-child"))
+  expect tab.value("Sensor buoys, dollars in year 1") == "32,000"
+  expect answer(tab)[0] == "Cut $20,560 in year 1"
+}
