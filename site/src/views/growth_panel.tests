@@ -133,3 +133,25 @@ test "a press under advice to add doesn't cut the line" {
   expect tab.value("Sensor buoys, dollars in year 1") == "32,000"
   expect answer(tab)[0] == "Cut $20,560 in year 1"
 }
+
+type Meanwhile = typed_here | typed_on_another_line | saved_elsewhere
+
+test "whatever has made the advice stale, a click or a tap makes no change that wasn't shown" {
+  tab = open_tab("/")
+  tab.click("Sensor buoys")
+  tab.click(role(:button, "Year 1"))
+  match each(Meanwhile.typed_here, :typed_on_another_line, :saved_elsewhere) {
+    :typed_here => tab.type("Sensor buoys, dollars in year 2", "440")
+    :typed_on_another_line => tab.type("Lab supplies, dollars in year 2", "0")
+    :saved_elsewhere => {
+      var tighter = example_budget()
+      tighter.terms.cap = 970_000
+      tab.store(:local, "grant-budget", json.encode(tighter), is_heard: false)
+    }
+  }
+
+  foot = css(".growth > :last-child")
+  if each(true, false) { tab.click(foot) } else { tab.tap(foot) }
+  expect tab.value("Sensor buoys, dollars in year 1") == "32,000"
+  expect tab.value("Lab supplies, dollars in year 1") == "7,000"
+}
