@@ -38,6 +38,7 @@ These are proved for every budget. The files are in site/src, mostly in rules/. 
 
 These are checked as the page runs:
 - **Nobody is budgeted for more than their available time.** That's a condition on the type `Effort`, in people.stet, so no value that breaks it can exist. It's checked as a figure is entered or a file is read.
+- **Make this change** is refused unless it gives just the line that was shown. Any other edit to a line is refused if another tab has since removed or renamed it, or put a different one in its place.
 - A budget that's read from a file or from the browser is also checked for repeated names, and for figures that are out of range.
 
 The rest is only tested:
@@ -52,7 +53,7 @@ The rest is only tested:
 - Available time is entered for each year. If the project is lengthened, people that you've added have none in the new years until you enter it. Shortening it keeps the dropped years' figures, uncounted.
 - There's one overhead rate for the project. It's rounded once a year, on the year's base, and shared among the lines so that they add up. So a line's overhead can move by a dollar when another line changes.
 - The cap can limit the total cost, the direct costs, or each year's direct costs. A partner's amount includes its own overhead, and all of it counts as a direct cost.
-- Growing "in every year" adds the same amount to each, except that a year stops at a person's available time, and a cut stops at zero. **Make this change** works from the budget as it is when it's pressed, so it counts a figure that was still being typed.
+- Growing "in every year" adds the same amount to each, except that a year stops at a person's available time, and a cut stops at zero. **Make this change** isn't offered while a figure is still being typed.
 - Two names are the same if they differ only in capitals, spaces, characters that don't show, or the style of a dash or an apostrophe. A budget that was saved before that rule still opens with the same figures, and a name that's now repeated or blank gets "(check this name)" after it. A partner that's on two such lines has two thresholds until you merge them.
 - A budget has at most 200 lines, an amount is at most $99,999,999, and a rate is at most 100%.
 

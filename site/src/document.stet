@@ -56,8 +56,12 @@ pub fn set_amount(seen: Line, year: Year, amount: Dollars) {
   change(budget => budget.set_amount(budget.id_of(seen), year, amount))
 }
 
-pub fn fit_to_cap(seen: Line, span: Span) {
-  change(budget => growth.fit_to_cap(edit budget, budget.id_of(seen), span))
+// `proposed` is the line as the advice showed it. No other change is made in its place.
+pub fn fit_to_cap(proposed: Line, span: Span) {
+  change(budget => {
+    growth.fit_to_cap(edit budget, proposed.id, span)
+    if not budget.lines.has(proposed) { fail Refusal.advice_is_stale }
+  })
 }
 
 pub fn add(name: Name, item: Item) -> Int { change(budget => budget.add(name, item)) }

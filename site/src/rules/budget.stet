@@ -35,6 +35,7 @@ pub type Refusal =
   | name_is_taken
   | too_many_lines
   | line_is_gone
+  | advice_is_stale
   | not_available(year: Year, available: Months)
 
 pub fn Budget.new(heading: Heading, terms: Terms) -> Budget {

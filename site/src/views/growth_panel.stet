@@ -9,6 +9,7 @@ import ../rules/lines { Line }
 import ../rules/units { Year }
 import ../words { explain, year_name }
 import ./bars { share }
+import ./half_typed
 
 pub view GrowthPanel(budget: Budget, position: Size) {
   var wanted = Span.every_year
@@ -23,7 +24,7 @@ pub view GrowthPanel(budget: Budget, position: Size) {
   live answer = advise(budget, position, @span)
 
   fn make_change() {
-    document.fit_to_cap(budget.lines[position], @span) catch refusal {
+    document.fit_to_cap(@answer.proposed, @span) catch refusal {
       toasts.show(explain(refusal), kind: :error)
     }
   }
@@ -48,9 +49,14 @@ pub view GrowthPanel(budget: Budget, position: Size) {
     <p class="detail">{@answer.detail}</p>
     if @answer.proposed != line {
       <Comparison line={line} proposed={@answer.proposed} years={budget.terms.years()}/>
-      <button class="primary" key={line.name.key} on.click={make_change()}>
-        "Make this change"
-      </button>
+      // A press would first enter the figure, and so take advice that nobody has read.
+      if half_typed.is_typing {
+        <small class="muted">"Press Enter to count the figure that you're typing."</small>
+      } else {
+        <button class="primary" key={line.name.key} on.click={make_change()}>
+          "Make this change"
+        </button>
+      }
     }
   </section>
 }

@@ -104,6 +104,8 @@ test "a figure that's still being typed is counted, so the change doesn't go ove
   tab.click(role(:button, "Year 1"))
   expect answer(tab)[0] == "Add $19,440 in year 1"
   tab.type("Sensor buoys, dollars in year 2", "440")
+  tab.click(css("small", text: "Press Enter to count the figure that you're typing."))
+  expect answer(tab)[0] == "Add $19,000 in year 1"
   tab.click("Make this change")
   expect tab.value("Sensor buoys, dollars in year 1") == "51,000"
   expect headline(tab)[2] == "$1,000,000"
@@ -154,4 +156,23 @@ test "whatever has made the advice stale, a click or a tap makes no change that 
   if each(true, false) { tab.click(foot) } else { tab.tap(foot) }
   expect tab.value("Sensor buoys, dollars in year 1") == "32,000"
   expect tab.value("Lab supplies, dollars in year 1") == "7,000"
+
+  // The advice is now up to date, and can be taken.
+  tab.click("Make this change")
+  expect headline(tab)[3] == "$0"
+}
+
+test "the button comes back however the typing ends" {
+  tab = open_tab("/")
+  tab.type("Lab supplies, dollars in year 1", each("7,000", "7,001", "lots"))
+  expect not tab.is_visible("Make this change")
+  if each(some("enter"), some("tab"), none) is some(key) {
+    tab.press(key)
+  } else {
+    var without = example_budget()
+    without.remove(7)
+    tab.store(:local, "grant-budget", json.encode(without))
+  }
+
+  expect tab.is_visible("Make this change")
 }
