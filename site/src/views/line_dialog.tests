@@ -118,3 +118,9 @@ test "a new person has no time in a year that's added later, until it's entered"
   enter(tab, "Technician, months in year 4", "1")
   expect rows(tab, ".working")[1] == "Months used 0 of 12 2.5 of 12 0 of 12 1 of 6"
 }
+
+test "the browser asks before a half-filled form is lost" {
+  tab = begin_technician()
+  tab.reload()
+  expect tab.browser_messages() == ["Leave site?"]
+}
