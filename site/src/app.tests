@@ -148,3 +148,41 @@ test "the longest sheets are drawn down to their totals" {
   expect rows(tab, "#year-1")[max_lines..]
     == ["Year 1 total $0 $0 $6,000,000 $5,000,000 $2,500,000 $8,500,000"]
 }
+
+type Work = figure | term | title | person_form | expense_form | with_storage_full
+
+test "the browser asks before a reload just while there's work that isn't saved" {
+  tab = open_tab("/")
+  match each(Work.figure, :term, :title, :person_form, :expense_form, :with_storage_full) {
+    :figure => tab.type("Sensor buoys, dollars in year 2", "900")
+    :term => {
+      go_to(tab, "Terms")
+      tab.type("Overhead rate", "50")
+    }
+    :title => {
+      go_to(tab, "Terms")
+      tab.type("Title", "Tides")
+    }
+    :person_form => {
+      tab.click("Edit")
+      tab.type("Months in year 1", "2")
+      tab.press("tab")
+    }
+    :expense_form => {
+      tab.click("Add expense")
+      tab.type("Name", "Boat")
+    }
+    :with_storage_full => {
+      tab.set_storage_full(true)
+      enter(tab, "Sensor buoys, dollars in year 2", "900")
+      tab.set_storage_full(false)
+      tab.focus("Make this change")
+    }
+  }
+
+  is_finished = each(true, false)
+  if is_finished { tab.press("enter") }
+  tab.reload()
+  expect tab.is_visible("Start your own") != is_finished
+  expect tab.browser_messages().has("Leave site?") != is_finished
+}
