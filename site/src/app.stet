@@ -1,3 +1,5 @@
+import form_state
+import router
 import widgets/dialog
 import widgets/shortcuts { Command }
 import widgets/tabs
@@ -6,6 +8,7 @@ import widgets/tooltips
 import ./document
 import ./rules/budget { Budget }
 import ./views/file_menu { start_new_budget }
+import ./views/half_typed { WatchTyping }
 import ./views/standing { Standing }
 import ./views/lines_tab { LinesTab }
 import ./views/terms_tab { TermsTab }
@@ -33,6 +36,12 @@ var listener = shortcuts.Listener()
 var current_tab = Tab.lines
 
 live budget = document.current
+
+task ask_before_losing_work {
+  run while half_typed.is_typing or form_state.is_dirty("line-form") or document.is_unsaved
+
+  await router.ask_before_leaving("Leave without saving?")
+}
 
 action start() {
   skip if running
@@ -84,7 +93,7 @@ view Page() {
     <tabs.Panel id="parts">
       match @current_tab {
         :lines => <LinesTab budget={@budget}/>
-        :terms => <TermsTab budget={@budget}/>
+        :terms => <WatchTyping><TermsTab budget={@budget}/></WatchTyping>
         :totals => <TotalsTab budget={@budget}/>
         :yearly => <YearlyTab budget={@budget}/>
       }

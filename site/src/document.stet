@@ -17,6 +17,7 @@ live store = storage.slot("grant-budget", example_budget(), on.outside_change: @
 pub live current = @store.value
 pub live is_example = @current == example_budget()
 pub live is_unreadable = @store.is_unreadable
+pub live is_unsaved = @store.has_failed
 pub live can_undo = @history.can_undo()
 pub live can_redo = @history.can_redo()
 

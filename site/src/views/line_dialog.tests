@@ -124,3 +124,10 @@ test "the browser asks before a half-filled form is lost" {
   tab.reload()
   expect tab.browser_messages() == ["Leave site?"]
 }
+
+test "but not once the form has been canceled" {
+  tab = begin_technician()
+  tab.click("Cancel")
+  tab.reload()
+  expect tab.browser_messages().is_empty()
+}

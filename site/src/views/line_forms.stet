@@ -45,7 +45,7 @@ pub view PersonForm(saved_name: Name?, saved: Person?, terms: Terms, on.save: En
   }
 
   // allow(unchecked-edit): document.revise refuses a line that has changed since its form opened.
-  <form on.submit={await save(form)}>
+  <form id="line-form" on.submit={await save(form)}>
     <label>"Name" <input name="name" value={saved_name} autocomplete="off" autofocus/></label>
     <label>
       "Role"
@@ -112,7 +112,7 @@ pub view ExpenseForm(saved_name: Name?, saved: Expense, terms: Terms, on.save: E
   }
 
   // allow(unchecked-edit): document.revise refuses a line that has changed since its form opened.
-  <form on.submit={await save(form)}>
+  <form id="line-form" on.submit={await save(form)}>
     <label>"Name" <input name="name" value={saved_name} autocomplete="off" autofocus/></label>
     <label>
       "Kind"
