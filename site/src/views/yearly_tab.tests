@@ -43,3 +43,10 @@ test "a figure that's still being typed is in the printout" {
   tab.press("ctrl+p")
   expect rows(tab, "#year-1")[3] == "Sensor buoys Equipment $33,000 $0 $0 $33,000"
 }
+
+test "a figure that can't be read isn't left out of the printout in silence" {
+  tab = open_tab("/")
+  tab.type("Sensor buoys, dollars in year 1", "33,000.50")
+  tab.press("ctrl+p")
+  expect tab.has_text(css("body"), "Sensor buoys, dollars in year 1: This isn't valid")
+}
