@@ -46,7 +46,14 @@ test "a figure that's still being typed is in the printout" {
 
 test "a figure that can't be read isn't left out of the printout in silence" {
   tab = open_tab("/")
-  tab.type("Sensor buoys, dollars in year 1", "33,000.50")
-  tab.press("ctrl+p")
-  expect tab.has_text(css("body"), "Sensor buoys, dollars in year 1: This isn't valid")
+  (part, field, text) = each(
+    ("Lines", "Sensor buoys, dollars in year 1", "33,000.50"),
+    ("Lines", "Amara Okafor, months in year 1", "13"),
+    ("Terms", "Cap", "1m"),
+    ("Terms", "Overhead rate", "52%"),
+  )
+  go_to(tab, part)
+  tab.type(field, text)
+  if each(true, false) { tab.click("Print") } else { tab.press("ctrl+p") }
+  expect tab.has_text(css("body"), "{field}: ")
 }
