@@ -55,6 +55,15 @@ action print_budgets() {
   // Taking the focus from a field saves what has been typed in it.
   Window.focus("print")
   await next_draw()
+
+  // If that can't be read, the next draw marks the field, and the printout would leave it out.
+  await next_draw()
+  if Window.find("input:invalid", "aria-label") is [(field, _), ..] {
+    toasts.show("{field}: This isn't valid, so nothing was printed.", kind: :error)
+    Window.focus_match("input:invalid", 0)
+    return
+  }
+
   @current_tab = :yearly
   await next_draw()
   Window.print()

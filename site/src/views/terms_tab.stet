@@ -36,6 +36,7 @@ view ProjectFields(heading: Heading, terms: Terms) {
       "First month"
       <input
         type="month"
+        aria-label="First month"
         placeholder="2027-07"
         value={terms.start}
         on.change={change_terms(it => it.start = value)}

@@ -56,4 +56,9 @@ test "a figure that can't be read isn't left out of the printout in silence" {
   tab.type(field, text)
   if each(true, false) { tab.click("Print") } else { tab.press("ctrl+p") }
   expect tab.has_text(css("body"), "{field}: ")
+
+  go_to(tab, part)
+  tab.type(field, "2")
+  tab.press("ctrl+p")
+  expect tab.count(css(".year")) == 3
 }
