@@ -114,3 +114,12 @@ test "no edit that was begun on one line lands on another" {
   tab.press("enter")
   expect tab.stored(:local, "grant-budget") == theirs
 }
+
+// A test can't kill the browser, but only this area outlasts that.
+test "a change is saved where a crash can't take it" {
+  tab = open_tab("/")
+  enter(tab, "Lab supplies, dollars in year 1", "1")
+  var edited = example_budget()
+  edited.set_amount(7, 0, 1)
+  expect tab.stored(:unsent, "grant-budget") == json.encode(edited)
+}
