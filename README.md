@@ -1,6 +1,6 @@
 # Research Grant Budget
 
-A web page for costing a research grant of one to five years. It works out salaries, benefits and overhead line by line, prints yearly budgets, and finds how much of any line still fits under the sponsor's cap. It has no server, and keeps the budget in the browser. The browser asks before it leaves work that isn't saved yet.
+A web page for costing a research grant of one to five years. It works out salaries, benefits and overhead line by line, prints yearly budgets, and finds how much of any line still fits under the sponsor's cap. It has no server, and keeps the budget in the browser, where it outlasts a crash. The browser asks before it leaves work that isn't saved yet.
 
 It's written in Stet. Stet's pages are experimental, and this one has only been tried in Chromium.
 

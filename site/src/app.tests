@@ -54,7 +54,7 @@ fn largest_budget() -> Budget {
 test "the largest budget is exact to the dollar, and takes no more lines" {
   set_time_limit(120s)
   tab = open_tab("/")
-  tab.store(:local, "grant-budget", json.encode(largest_budget()))
+  tab.store(:unsent, "grant-budget", json.encode(largest_budget()))
 
   // That's 200 people × $99,999,999 × 12 months × (1 + 2 + 4 + 8 + 16), doubled twice.
   expect headline(tab)[2] == "$29,759,999,702,400"
@@ -97,7 +97,7 @@ test "the page shows the plain version's totals for a project of any length" {
 
   // On a wider screen, a long project's fields can take the place of the column of overhead.
   tab.resize(600, 800)
-  tab.store(:local, "grant-budget", json.encode(opened))
+  tab.store(:unsent, "grant-budget", json.encode(opened))
   expect headline(tab)[..3]
     == [ledger.direct(), ledger.overhead(), ledger.total()].map(words.dollars)
   listed = rows(tab, ".worksheet")
@@ -132,7 +132,7 @@ test "the longest sheets are drawn down to their totals" {
   tab = open_tab("/")
   go_to(tab, "Totals")
   tab.store(
-    :local,
+    :unsent,
     "grant-budget",
     json.encode(budget_of(Terms { ..usual, year_count: 1 }, partners)),
   )

@@ -9,14 +9,20 @@ import ./rules/names { Name }
 import ./rules/terms { Terms }
 import ./rules/units { Dollars, Months, Year }
 
+const slot_key = "grant-budget"
+
 var history = History<Budget>.new()
 
-// After another tab has saved, an undo here would erase its work.
-live store = storage.slot("grant-budget", example_budget(), on.outside_change: @history.clear())
+// Earlier versions of the page saved here. It's only read, and stands in until the first change.
+live earlier = storage.slot(slot_key, example_budget())
+
+// This area outlasts a crash. After another tab has saved, an undo here would erase its work.
+live store =
+  storage.slot(slot_key, @earlier.value, area: :unsent, on.outside_change: @history.clear())
 
 pub live current = @store.value
 pub live is_example = @current == example_budget()
-pub live is_unreadable = @store.is_unreadable
+pub live is_unreadable = @store.is_unreadable or (@store.found is none and @earlier.is_unreadable)
 pub live is_unsaved = @store.has_failed
 pub live can_undo = @history.can_undo()
 pub live can_redo = @history.can_redo()

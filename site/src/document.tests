@@ -1,5 +1,5 @@
 import json
-import test_tabs { BrowserTab, css, open_tab }
+import test_tabs { BrowserTab, css, open_blank_tab, open_tab }
 import ./reading { enter, example_headline, headline }
 import ./rules/samples { budget_of }
 
@@ -51,7 +51,7 @@ test "nor can Undo or Redo erase a save that this tab slept through" {
 
   var theirs = example_budget()
   theirs.heading.title = "Their work"
-  tab.store(:local, "grant-budget", json.encode(theirs), is_heard: false)
+  tab.store(:unsent, "grant-budget", json.encode(theirs), is_heard: false)
   tab.click(button)
   tab.reload()
   expect tab.texts(css("h1")) == ["Their work"]
@@ -80,7 +80,7 @@ fn another_proposal() -> Budget {
 test "agreeing to remove one person doesn't remove another proposal's" {
   tab = open_tab("/")
   tab.click("Remove this line")
-  tab.store(:local, "grant-budget", json.encode(another_proposal()))
+  tab.store(:unsent, "grant-budget", json.encode(another_proposal()))
   expect tab.is_visible("Remove Amara Okafor?")
   tab.click("Remove")
   expect tab.texts(css(".line-name button"))[0] == "Other 1"
@@ -110,9 +110,9 @@ test "no edit that was begun on one line lands on another" {
   tab = open_tab("/")
   each(LineEdit.months, :dollars, :growth, :form, :removal).begin(tab)
   theirs = json.encode(another_proposal())
-  tab.store(:local, "grant-budget", theirs, is_heard: each(true, false))
+  tab.store(:unsent, "grant-budget", theirs, is_heard: each(true, false))
   tab.press("enter")
-  expect tab.stored(:local, "grant-budget") == theirs
+  expect tab.stored(:unsent, "grant-budget") == theirs
 }
 
 // A test can't kill the browser, but only this area outlasts that.
@@ -122,4 +122,16 @@ test "a change is saved where a crash can't take it" {
   var edited = example_budget()
   edited.set_amount(7, 0, 1)
   expect tab.stored(:unsent, "grant-budget") == json.encode(edited)
+}
+
+test "work goes on from what an earlier version of the page saved" {
+  tab = open_blank_tab()
+  tab.store(:local, "grant-budget", json.encode(another_proposal()))
+  tab.visit("/")
+  enter(tab, "Other 4, dollars in year 2", "440")
+  tab.click("Undo")
+  expect tab.value("Other 4, dollars in year 2") == "0"
+  tab.click("Redo")
+  tab.reload()
+  expect tab.value("Other 4, dollars in year 2") == "440"
 }

@@ -65,7 +65,7 @@ test "a file that overbooks someone is refused" {
 
 test "the page says so if what the browser saved can't be read" {
   tab = open_edited()
-  tab.store(:local, "grant-budget", "damaged")
+  tab.store(:unsent, "grant-budget", "damaged")
   tab.reload()
   expect tab.has_text(css(".alert"), "couldn't be read")
 }

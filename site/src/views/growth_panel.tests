@@ -117,7 +117,7 @@ test "a year that another tab has dropped isn't grown" {
   tab.click(role(:button, "Year 3"))
   var shorter = example_budget()
   shorter.terms.year_count = 2
-  tab.store(:local, "grant-budget", json.encode(shorter), is_heard: false)
+  tab.store(:unsent, "grant-budget", json.encode(shorter), is_heard: false)
   tab.click("Make this change")
 
   go_to(tab, "Terms")
@@ -148,7 +148,7 @@ test "whatever has made the advice stale, a click or a tap makes no change that 
     :saved_elsewhere => {
       var tighter = example_budget()
       tighter.terms.cap = 970_000
-      tab.store(:local, "grant-budget", json.encode(tighter), is_heard: false)
+      tab.store(:unsent, "grant-budget", json.encode(tighter), is_heard: false)
     }
   }
 
@@ -171,7 +171,7 @@ test "the button comes back however the typing ends" {
   } else {
     var without = example_budget()
     without.remove(7)
-    tab.store(:local, "grant-budget", json.encode(without))
+    tab.store(:unsent, "grant-budget", json.encode(without))
   }
 
   expect tab.is_visible("Make this change")
