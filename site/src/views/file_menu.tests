@@ -93,3 +93,12 @@ test "the spreadsheet has the totals and each year's lines, as bare numbers" {
   expect lines.has("Lakeshore State University,Partner,,,45000,15000,8250,53250")
   expect lines.last() == "Year 3 total,,135795,28389,248584,199184,109551,358135"
 }
+
+test "a saved budget that can't be read can still be rescued" {
+  newer = json.encode(example_budget()).replace(`"stet_version":`, `"stet_version":9`)
+  tab = open_tab("/")
+  tab.store(:unsent, "grant-budget", newer)
+  tab.reload()
+  tab.click("Save it to a file")
+  expect tab.downloads()[0].text() == newer
+}
