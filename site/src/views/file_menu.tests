@@ -95,10 +95,14 @@ test "the spreadsheet has the totals and each year's lines, as bare numbers" {
 }
 
 test "a saved budget that can't be read can still be rescued" {
-  newer = json.encode(example_budget()).replace(`"stet_version":`, `"stet_version":9`)
+  (good, bad) = each((`"stet_version":`, `"stet_version":9`), ("1.50", "3.50"), ("]", ""))
+  saved = json.encode(example_budget()).replace(good, bad)
   tab = open_tab("/")
-  tab.store(:unsent, "grant-budget", newer)
+  tab.store(each(:unsent, :local), "grant-budget", saved)
   tab.reload()
   tab.click("Save it to a file")
-  expect tab.downloads()[0].text() == newer
+  expect tab.downloads()[0].text() == saved
+
+  enter(tab, "Sensor buoys, dollars in year 2", "440")
+  expect not tab.is_visible("Save it to a file")
 }
