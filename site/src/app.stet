@@ -7,7 +7,7 @@ import widgets/toasts
 import widgets/tooltips
 import ./document
 import ./rules/budget { Budget }
-import ./views/file_menu { start_new_budget }
+import ./views/file_menu { UnreadableWarning, start_new_budget }
 import ./views/half_typed { WatchTyping }
 import ./views/standing { Standing }
 import ./views/lines_tab { LinesTab }
@@ -84,11 +84,7 @@ view Page() {
       <Title budget={@budget}/>
       <Toolbar on.start={start()} on.print={print_budgets()}/>
     </header>
-    if document.is_unreadable {
-      <p class="alert warning" role="alert">
-        "The budget that this browser saved couldn't be read, so here is the example."
-      </p>
-    }
+    if document.is_unreadable { <UnreadableWarning/> }
     <Standing budget={@budget}/>
     <tabs.Tabs
       id="parts"

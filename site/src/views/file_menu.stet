@@ -41,6 +41,21 @@ pub view FileMenu(on.start) {
   />
 }
 
+pub view UnreadableWarning() {
+  fn rescue() {
+    text = document.saved_text() else return
+    Files.download(File([text], "Unreadable budget.json"))
+  }
+
+  <p class="alert warning" role="alert">
+    <span>
+      "The budget that this browser saved couldn't be read, so here is the example. "
+      "Your next change will replace what was saved. "
+      <button class="link" on.click={rescue()}>"Save it to a file"</button>
+    </span>
+  </p>
+}
+
 // Returns whether it was replaced. It only asks if there's work to lose.
 fn replace_with(budget: Budget, question: Str) -> Bool {
   if not document.is_example
