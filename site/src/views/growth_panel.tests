@@ -176,3 +176,18 @@ test "the button comes back however the typing ends" {
 
   expect tab.is_visible("Make this change")
 }
+
+test "under a yearly cap, the advice says which year is over" {
+  tab = open_tab("/")
+  go_to(tab, "Terms")
+  tab.click("Direct costs, in each year")
+  enter(tab, "Cap", "240,000")
+  go_to(tab, "Lines")
+  tab.click("Graduate tuition")
+  expect answer(tab)[0] == "Cut $8,584 in every year"
+  expect answer(tab)[1]
+    .ends_with("A smaller cut wouldn't be enough for year 3. Other years may need less.")
+
+  tab.click(role(:button, "Year 1"))
+  expect answer(tab)[1] == "With nothing here in year 1, year 3 is still $8,584 over the cap."
+}
