@@ -29,6 +29,14 @@ fn plain_capped_cost(budget: Budget) -> Int {
 
 fn plain_room(budget: Budget) -> Int { budget.terms.cap - plain_capped_cost(budget) }
 
+// Under a cap on each year, the one that's furthest over it.
+fn year_to_blame(budget: Budget) -> Text? {
+  if budget.terms.cap_basis != :yearly_direct { return none }
+  ledger = work_out(budget)
+  over = budget.terms.years().filter(year => ledger.of_year(year).direct() > budget.terms.cap)
+  over.max_by(year => ledger.of_year(year).direct()).map(year => "year {year + 1}")
+}
+
 // What an officer gets by typing the change into each year's field, as far as the field allows.
 fn typed_in(budget: Budget, position: Size, span: Span, change: Int) -> Budget {
   var typed = copy budget
@@ -75,11 +83,13 @@ test "doing what the advice says is what the button does, and costs what it says
   expect made.lines[position] == advice.proposed
 
   years = if span is :only(year) { "in year {year + 1}" } else { "in every year" }
-  excess = -plain_room(typed_in(budget, position, span, -max_dollars))
+  emptied = typed_in(budget, position, span, -max_dollars)
+  excess = -plain_room(emptied)
   if excess > 0 {
+    culprit = year_to_blame(emptied) else "the budget"
     expect advice.headline == "Cutting this isn't enough" and made == budget
     expect advice.detail
-      == "With nothing here {years}, the budget is still {dollars(excess)} over the cap."
+      == "With nothing here {years}, {culprit} is still {dollars(excess)} over the cap."
     return
   }
 
@@ -88,7 +98,11 @@ test "doing what the advice says is what the button does, and costs what it says
 
   one_more = typed_in(budget, position, span, change + 1)
   expect one_more == made or plain_room(one_more) < 0
-  limit = if change < 0 {
+  limit = if change < 0 and year_to_blame(one_more) is some(culprit) {
+    cuts_others = span == :every_year and budget.terms.year_count > 1
+    "A smaller cut wouldn't be enough for {culprit}."
+      + if cuts_others { " Other years may need less." } else { "" }
+  } else if change < 0 {
     "A smaller cut wouldn't be enough."
   } else if one_more != made {
     "Another {if line.is_person() { "0.01 months" } else { "$1" }} {years} wouldn't fit."
