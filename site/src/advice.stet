@@ -1,6 +1,6 @@
 // Puts into words how far a line can grow, or how far it has to shrink.
 import ./rules/budget { Budget }
-import ./rules/cap { room_left }
+import ./rules/cap { costliest_year, room_left }
 import ./rules/growth { Span, Step, at_its_largest, grown, largest_step }
 import ./rules/lines { Line }
 import ./rules/terms { Terms }
@@ -25,17 +25,18 @@ pub fn advise(budget: Budget, position: Size, span: Span) -> Advice {
 
   line = budget.lines[position]
   step = largest_step(budget, position, span) else {
-    excess = -room_left(grown(budget, position, span, -max_dollars))
+    emptied = grown(budget, position, span, -max_dollars)
+    (culprit, excess) = (capped_year(emptied) else "the budget", dollars(-room_left(emptied)))
     return Advice {
       headline: "Cutting this isn't enough",
-      detail: "With nothing here {when(span)}, the budget is still {dollars(excess)} over the cap.",
+      detail: "With nothing here {when(span)}, {culprit} is still {excess} over the cap.",
       proposed: line,
     }
   }
 
   largest = grown(budget, position, span, step)
   proposed = largest.lines[position]
-  limit = describe_limit(step, line, span)
+  limit = describe_limit(budget, position, span, step)
   if proposed == line {
     return Advice { headline: "No room to grow", detail: limit, proposed }
   }
@@ -54,8 +55,27 @@ fn when(span: Span) -> Text {
   }
 }
 
-fn describe_limit(step: Step, line: Line, span: Span) -> Text {
-  if step < 0 { return "A smaller cut wouldn't be enough." }
+// If the cap is on each year, this names the one that's compared with it.
+fn capped_year(budget: Budget) -> Text? {
+  if budget.terms.cap_basis != :yearly_direct { return none }
+  "year {costliest_year(budget) + 1}"
+}
+
+fn describe_smaller_cut(still_over: Budget, span: Span) -> Text {
+  year = capped_year(still_over) else return "A smaller cut wouldn't be enough."
+  cuts_others = span == :every_year and still_over.terms.year_count > 1
+  caveat = if cuts_others { " Other years may need less." } else { "" }
+  "A smaller cut wouldn't be enough for {year}.{caveat}"
+}
+
+fn describe_limit(budget: Budget, position: Size, span: Span, step: Step) -> Text {
+  require position < budget.lines.size
+
+  if step < 0 {
+    return describe_smaller_cut(grown(budget, position, span, step + 1), span)
+  }
+
+  line = budget.lines[position]
   if step < max_dollars {
     return "Another {describe_quantity(line, 1)} {when(span)} wouldn't fit."
   }
