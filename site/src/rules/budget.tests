@@ -10,6 +10,16 @@ test "a partner or a person can't be entered twice, however the name is spaced o
   expect budget.add(again.name, again.item) fails Refusal.name_is_taken
 }
 
+test "nor by pasting its official spelling, or with other punctuation" {
+  (first, second) = each(
+    ("University of Hawaiʻi", "University of Hawai'i"),
+    ("Boğaziçi", "BOĞAZİÇİ"),
+    ("Acme, Inc.", "Acme Inc"),
+  )
+  var budget = budget_of(usual, [expense(first, :partner, 30_000, 0, 0)])
+  expect budget.add(Name(second), copy budget.lines[0].item) fails Refusal.name_is_taken
+}
+
 test "a line can keep its own name, but can't take another's" {
   var budget = two_lines()
   budget.replace(Line { ..professor("ada", 1), id: 1 })
