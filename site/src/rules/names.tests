@@ -48,9 +48,42 @@ test "typeset punctuation is the same as the keyboard's" {
   expect Name("Wisconsin–Madison").key == Name("Wisconsin - Madison").key
 }
 
+fn chars_that_are(property: Str) -> List<Char> {
+  ranges = unicode.property_ranges(property) else panic("that isn't a property")
+  var chars = List<Char>()
+  for at in 0..ranges.size by 2 {
+    for code in ranges[at]..=ranges[at + 1] { chars.push(Char(code)) }
+  }
+
+  chars
+}
+
+test "nothing that Unicode calls punctuation, space or ignorable makes a new name" {
+  property = each("P", "Dash", "Quotation_Mark", "White_Space", "Default_Ignorable_Code_Point")
+  for char in chars_that_are(property) { expect Name("St{char}Olaf").key == Name("St Olaf").key }
+}
+
+test "nor does a letter or a symbol that passes for an apostrophe or a space" {
+  for char in "ʹʻʼʽʾʿ`´\u{2800}".chars { expect Name("Hawai{char}i").key == Name("Hawaii").key }
+}
+
+test "nor does any letter's capital, small or full-width form" {
+  for char in chars_that_are("LC") {
+    name = "{char}"
+    for form in [unicode.upper(name), unicode.lower_simple(name), unicode.nfkc(name)] {
+      expect Name(form).key == Name(name).key
+    }
+  }
+}
+
 test "names that read differently stay different" {
-  (one, other) =
-    each(("Aim 1.1", "Aim 11"), ("Site 1-2", "Site 12"), ("Peña", "Pena"), ("北京", "南京"))
+  (one, other) = each(
+    ("Aim 1.1", "Aim 11"),
+    ("Site 1-2", "Site 12"),
+    ("C++", "C"),
+    ("Peña", "Pena"),
+    ("北京", "南京"),
+  )
   expect Name(one).key != Name(other).key
 }
 
