@@ -34,7 +34,7 @@ These are proved for every budget. The files are in site/src, mostly in rules/. 
 | **The growth that's found is the most that fits.** Every smaller change fits under the cap too, and no larger one does. A line is never cut in a budget that fits. | growth.stet, monotonic.stet, cap.stet | |
 | **The change that's shown is the one that's made.** For the same budget, the line that the advice proposes is the one that taking it gives, and the headline has the direction and size of the greatest year's change. | advice.stet, growth.stet | How a figure is written, the words "up to", and the sentences below the headline with their costs, are only tested. |
 | **Growing a line changes only its months or dollars, in the chosen years.** Its name and kind, a person's role, salary and available time, the years past the project's end, the other lines and the terms stay as they were. | growth.stet | |
-| **A budget that the first version saved keeps its figures and terms** when it's upgraded. | budget.stet, first_version.stet | Reading it, and which names get marked, are only tested. |
+| **A budget that an earlier version saved keeps its figures and terms** when it's upgraded. | budget.stet, second_version.stet | Reading it, and which names get marked, are only tested. |
 
 These are checked as the page runs:
 - **Nobody is budgeted for more than their available time.** That's a condition on the type `Effort`, in people.stet, so no value that breaks it can exist. It's checked as a figure is entered or a file is read.
@@ -54,7 +54,7 @@ The rest is only tested:
 - There's one overhead rate for the project. It's rounded once a year, on the year's base, and shared among the lines so that they add up. So a line's overhead can move by a dollar when another line changes.
 - The cap can limit the total cost, the direct costs, or each year's direct costs. A partner's amount includes its own overhead, and all of it counts as a direct cost.
 - Growing "in every year" adds the same amount to each, except that a year stops at a person's available time, and a cut stops at zero. **Make this change** isn't offered while a figure is still being typed.
-- Two names are the same if they differ only in capitals, spaces, characters that don't show, or the style of a dash or an apostrophe. A budget that was saved before that rule still opens with the same figures, and a name that's now repeated or blank gets "(check this name)" after it. A partner that's on two such lines has two thresholds until you merge them.
+- Two names are the same if they differ only in capitals, spaces, punctuation, the width or style of a letter, or characters that don't show. Accents and symbols count, and "Aim 1.1" isn't "Aim 11". A budget that was saved before that rule still opens with the same figures, and a name that's now repeated or blank gets "(check this name)" after it. A partner that's on two such lines has two thresholds until you merge them.
 - A budget has at most 200 lines, an amount is at most $99,999,999, and a rate is at most 100%.
 
 ## The code

@@ -28,7 +28,9 @@ pub live can_undo = @history.can_undo()
 pub live can_redo = @history.can_redo()
 
 // What the browser has saved, even if it can't be read as a budget.
-pub fn saved_text() -> Text? { Storage.get(:unsent, slot_key) else Storage.get(:local, slot_key) }
+pub fn saved_text() -> Text? {
+  Storage.get(:unsent, slot_key) else Storage.get(:local, slot_key)
+}
 
 // Every edit comes through here. One that fails changes nothing.
 fn change<R: Owned, E>(make_change: pure fn(edit Budget) -> R fails E) -> R fails E {

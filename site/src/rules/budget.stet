@@ -1,8 +1,8 @@
 // A whole budget, as it's edited and saved.
 import json { Json }
-import ./first_version { BudgetV1 }
 import ./lines { Item, Line, same_but_for_quantities }
 import ./names { Name }
+import ./second_version { BudgetV2 }
 import ./terms { Terms }
 import ./units { Dollars, Months, Year }
 
@@ -26,9 +26,9 @@ pub type Budget { pub heading: Heading, pub terms: Terms, pub readonly lines: Li
 
 pub Budget is Json {
   is_saved = true
-  version = 2
+  version = 3
 
-  fn upgrade(take saved: BudgetV1) -> Budget { Budget.from_first_version(saved) }
+  fn upgrade(take saved: BudgetV2) -> Budget { Budget.from_second_version(saved) }
 }
 
 pub type Refusal =
@@ -42,7 +42,7 @@ pub fn Budget.new(heading: Heading, terms: Terms) -> Budget {
   Budget { heading, terms, lines: [], next_id: 1 }
 }
 
-fn Budget.from_first_version(saved: BudgetV1) -> Budget {
+fn Budget.from_second_version(saved: BudgetV2) -> Budget {
   // Nothing but a name can change.
   claim result.heading == saved.heading and result.terms == saved.terms
   claim result.lines.size == saved.lines.size

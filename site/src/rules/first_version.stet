@@ -3,8 +3,8 @@
 import json { Json }
 import unicode
 import ./budget { Heading, max_lines }
-import ./lines { Item, Line }
-import ./names { Name }
+import ./lines { Item }
+import ./second_version { LineV2, NameV2 }
 import ./terms { Terms }
 
 pub data NameV1 { written: Text, key: Text }
@@ -43,11 +43,11 @@ pub BudgetV1 is Json
 
 // A name that's now blank or repeated is marked, since refusing it would lose the whole budget, and
 // only the officer knows whether two lines are one partner.
-pub fn NameV1.upgraded(self, earlier: [Line]) -> Name {
+pub fn NameV1.upgraded(self, earlier: [LineV2]) -> NameV2 {
   claim every line in earlier { line.name.key != result.key }
 
-  var name = Name.read(@written) else Name.marked(@written)
-  while earlier.any(line => line.name.key == name.key) { name = Name.marked("{name}") }
+  var name = NameV2.read(@written) else NameV2.marked(@written)
+  while earlier.any(line => line.name.key == name.key) { name = NameV2.marked("{name}") }
 
   name
 }

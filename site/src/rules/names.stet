@@ -1,6 +1,8 @@
 // The name of a line. Two names have the same key if they differ only in their capitals, their
-// spaces, characters that don't show, or the style of a dash or an apostrophe.
+// spaces, their punctuation, the width or style of a letter, or characters that don't show.
 import unicode
+
+const blank_braille: Char = '\u{2800}'
 
 pub type Name { written: Text, pub readonly key: Text }
 
@@ -9,7 +11,7 @@ pub Name is Shown {
 }
 
 pub Name is FromText {
-  misfit = "can't be blank"
+  misfit = "needs a letter or a digit"
 
   fn read(text: Str) -> Name? {
     written = unicode.trim(text).replace("\u{a0}", " ").words().list().join(" ")
@@ -28,22 +30,37 @@ pub fn Name.marked(text: Str) -> Name {
 }
 
 fn key_of(written: Str) -> Text {
-  var seen = ""
+  // Decomposing turns some punctuation into accents, and finds more in a letter such as Ŀ.
+  plain = without_punctuation(unicode.nfkd(without_punctuation(written)))
+
+  // Turkish pairs i with İ and ı with I, so all four count as one letter.
+  unicode.name_key(unicode.upper(plain).replace("I\u{307}", "I"))
+}
+
+// Between digits it leaves a period, since "Aim 1.1" isn't "Aim 11".
+fn without_punctuation(written: Str) -> Text {
+  var kept = "", ends_in_digit = false, has_passed_punctuation = false
   for char in written.chars {
-    if is_visible(char) { seen.push_char(as_typed(char)) }
+    if is_punctuation(char) {
+      has_passed_punctuation = true
+    } else if is_visible(char) {
+      if ends_in_digit and has_passed_punctuation and unicode.is_digit(char) { kept.push('.') }
+      kept.push_char(char)
+      (ends_in_digit, has_passed_punctuation) = (unicode.is_digit(char), false)
+    }
   }
 
-  unicode.name_key(seen)
+  kept
 }
 
 fn is_visible(char: Char) -> Bool {
-  not (char.is_space() or unicode.is_default_ignorable(char) or unicode.category(char) == :control)
+  is_gap = char.is_space() or char == blank_braille
+  not (is_gap or unicode.is_default_ignorable(char) or unicode.category(char) == :control)
 }
 
-// A pasted name often has typeset punctuation, where a typed one has the keyboard's.
-fn as_typed(char: Char) -> Char {
-  if unicode.category(char) == :dash_punctuation { return '-' }
-  if char is '‘' | '’' { '\'' } else { char }
+// Unicode counts some apostrophes as letters or symbols, as in "Hawaiʻi", and a minus as a symbol.
+fn is_punctuation(char: Char) -> Bool {
+  unicode.category(char).label.starts_with("P") or char is 'ʹ'..='ʿ' | '`' | '´' | '−' | '⁻' | '₋'
 }
 
 expect Name(" éCOLE \u{a0} normale ").key == Name("École Normale").key
