@@ -64,3 +64,9 @@ test "a saved budget that breaks a rule isn't read" {
 
   expect json.try_decode<Budget>(json.encode(two_lines()).replace(good, bad)) is none
 }
+
+test "a file that has used up its ids takes no more lines, and doesn't crash" {
+  text = json.encode(two_lines()).replace(`"next_id":3`, `"next_id":9223372036854775807`)
+  var budget = json.decode<Budget>(text)
+  expect budget.add(Name("Bo"), professor("Bo", 1).item) fails _
+}
