@@ -127,6 +127,7 @@ pub fn Budget.add(edit self, name: Name, item: Item) -> ignorable Int {
   claim if succeeds { @lines == old @lines + [Line { id: result, name, item }] }
   claim same_but_for_lines(old self, self)
   claim if fails { identical(self, old self) }
+  claim never panics
 
   if @lines.any(line => line.name.key == name.key) { fail Refusal.name_is_taken }
   if @lines.size == max_lines { fail Refusal.too_many_lines }
@@ -150,6 +151,7 @@ pub fn Budget.replace(edit self, line: Line) {
   }
 
   claim if fails { identical(self, old self) }
+  claim never panics
 
   position = @position_of(line.id) else fail Refusal.line_is_gone
   if @lines.any(other => other.id != line.id and other.name.key == line.name.key) {
@@ -205,6 +207,7 @@ pub fn Budget.with_item(self, position: Size, item: Item) -> Budget {
 pub fn Budget.remove(edit self, id: Int) {
   claim @lines == (old @lines).filter(line => line.id != id)
   claim same_but_for_lines(old self, self)
+  claim never panics
 
   @lines.retain(line => line.id != id)
 }
