@@ -44,6 +44,7 @@ pub fn explain(refusal: Refusal) -> Text {
   match refusal {
     :name_is_taken => "Another line has that name. Keep each person or partner on one line, so that their time or their threshold counts once."
     :too_many_lines => "A budget can have at most {max_lines} lines."
+    :no_ids_left => "This budget came from a damaged file, and can't take another line."
     :line_is_gone => "That line has been changed or removed in another tab."
     :advice_is_stale => "The budget has changed, so that advice no longer holds."
     :not_available(year, available) =>

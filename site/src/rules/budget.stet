@@ -34,6 +34,7 @@ pub Budget is Json {
 pub type Refusal =
   | name_is_taken
   | too_many_lines
+  | no_ids_left
   | line_is_gone
   | advice_is_stale
   | not_available(year: Year, available: Months)
@@ -123,7 +124,7 @@ spec fn is_entered(id: Int, year: Year, quantity: Int, before: Budget, after: Bu
 // Returns the new line's id.
 pub fn Budget.add(edit self, name: Name, item: Item) -> ignorable Int {
   spec is_new = every line in old @lines { line.name.key != name.key }
-  claim succeeds == (is_new and old @lines.size < max_lines)
+  claim succeeds == (is_new and old @lines.size < max_lines and old @next_id < Int.max_value())
   claim if succeeds { @lines == old @lines + [Line { id: result, name, item }] }
   claim same_but_for_lines(old self, self)
   claim if fails { identical(self, old self) }
@@ -131,6 +132,7 @@ pub fn Budget.add(edit self, name: Name, item: Item) -> ignorable Int {
 
   if @lines.any(line => line.name.key == name.key) { fail Refusal.name_is_taken }
   if @lines.size == max_lines { fail Refusal.too_many_lines }
+  if @next_id == Int.max_value() { fail Refusal.no_ids_left }
   id = @next_id
   @next_id += 1
   @lines.push(Line { id, name, item })

@@ -68,5 +68,5 @@ test "a saved budget that breaks a rule isn't read" {
 test "a file that has used up its ids takes no more lines, and doesn't crash" {
   text = json.encode(two_lines()).replace(`"next_id":3`, `"next_id":9223372036854775807`)
   var budget = json.decode<Budget>(text)
-  expect budget.add(Name("Bo"), professor("Bo", 1).item) fails _
+  expect budget.add(Name("Bo"), professor("Bo", 1).item) fails Refusal.no_ids_left
 }
