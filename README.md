@@ -9,6 +9,12 @@ It's written in Stet. Stet's pages are experimental, and this one has only been 
     stet test           # runs its tests
     stet release        # writes the site to site/dist
 
+## Questions for the owner
+
+- **Should the page warn of partners with similar names?** "MIT" and its full name, "Montreal" and "Montréal", or a name with a look-alike letter from another alphabet still count as two partners. So does a pair that's marked "(check this name)", until it's merged. Each gets its own threshold, which on the example's terms is up to $27,500 too much. A person who's entered twice in those ways has their time twice.
+- **Under a cap on each year, should each year be advised on by itself?** The advice is now for the whole budget. So a cut "in every year" takes from years that already fit, and while one year is over, no other is shown room to grow.
+- **Should a file that leaves out a term be refused?** The page never writes one, but a file that's edited by hand gets a default in silence, such as 55% overhead.
+
 ## Using it
 
 The page opens with an example to try. **Start your own** clears its lines and keeps its terms.
@@ -16,7 +22,7 @@ The page opens with an example to try. **Start your own** clears its lines and k
 - **Lines** has the people, in months of effort, and the expenses and partners, in dollars. Choose a line to see how it's worked out and how far it could grow, in one year or in every year. Over the cap, it says how much to cut. From the keyboard, Enter on a line's name goes to its panel, and Escape comes back.
 - **Terms** has the cap and what it limits, the raises and benefits, and what overhead is charged on. The example's rates are made up, so enter your own.
 - **Totals** and **Yearly budgets** are what **Print** puts on paper.
-- **File** saves or opens a budget, and exports a spreadsheet. **Undo** takes back any change, until the page is reloaded or another tab saves.
+- **File** saves or opens a budget, and exports a spreadsheet. **Undo** takes back the last 1,000 changes, until the page is reloaded or another tab saves.
 
 ## The rules that it keeps
 
@@ -44,7 +50,8 @@ These are checked as the page runs:
 The rest is only tested:
 - On generated budgets, the costs of each line, year and category, the sheets and the advice are compared with a plain second version, in rules/plain.tests.
 - What's drawn is read back from the page for the example, for projects of one to five years, and at 200 lines. The bars, the printout and the spreadsheet are tested on examples.
-- The forms, saving, files, Undo, and two tabs at once.
+- The forms, the keyboard, saving, files, Undo, and two tabs at once, even if one has missed the other's save.
+- For a crash, a test only checks where the budget is saved. Getting it back was tried by hand, by killing Chromium.
 
 ## What the brief left open
 
@@ -55,6 +62,7 @@ The rest is only tested:
 - The cap can limit the total cost, the direct costs, or each year's direct costs. A partner's amount includes its own overhead, and all of it counts as a direct cost.
 - Growing "in every year" adds the same amount to each, except that a year stops at a person's available time, and a cut stops at zero. **Make this change** isn't offered while a figure is still being typed.
 - Two names are the same if they differ only in capitals, spaces, punctuation, the width or style of a letter, or characters that don't show. Accents and symbols count, and "Aim 1.1" isn't "Aim 11". A budget that was saved before that rule still opens with the same figures, and a name that's now repeated or blank gets "(check this name)" after it. A partner that's on two such lines has two thresholds until you merge them.
+- If the saved budget can't be read, the page shows the example and offers what was saved as a file. The next change replaces it.
 - A budget has at most 200 lines, an amount is at most $99,999,999, and a rate is at most 100%.
 
 ## The code
