@@ -8,9 +8,10 @@ pub fn saved_by_first_version(names: [Str]) -> Text {
     names.size,
     id => "\{\"id\":{id},\"name\":{json.quote(names[id])},\"item\":{item}}",
   )
-  `{"heading":{"title":"Old"},"terms":{"start":"2027-07"},"next_id":9,"lines":[`
-    + lines.join(",")
-    + "]}"
+  terms = `{"start":"2027-07","year_count":3,"cap":500000,"cap_basis":"total","yearly_raise":3.00,`
+    + `"benefit_rates":{"faculty":30.00,"postdoc":24.00,"staff":35.00,"student":8.00},`
+    + `"overhead_rate":55.00,"skipped":["equipment","tuition"],"partner_threshold":50000}`
+  `{"heading":{"title":"Old"},"terms":` + terms + `,"next_id":9,"lines":[` + lines.join(",") + "]}"
 }
 
 test "an old budget keeps its figures, and marks each name that's now blank or repeated" {

@@ -63,6 +63,32 @@ test "a file that overbooks someone is refused" {
   expect headline(tab) == example_headline
 }
 
+fn open_text(tab: BrowserTab, text: Str) {
+  tab.add_file("edited.json", "application/json", text.bytes)
+  tab.type("Budget file", "edited.json")
+}
+
+test "a file that lacks a term is refused" {
+  (saved, term, replacement) = each(
+    (json.encode(example_budget()), `"overhead_rate":55.00,`, `"overhead_rat":40,`),
+    (json.encode(example_budget()), `"overhead_rate":55.00,`, ""),
+    (json.encode(example_budget()), `"faculty":30.00,`, ""),
+    (saved_by_first_version(["Harbor"]), `"cap":500000,`, ""),
+  )
+  tab = open_edited()
+  open_text(tab, saved.replace(term, replacement))
+  expect tab.is_visible("That file isn't a valid budget, so nothing has changed.")
+  expect headline(tab)[2] == "$981,000"
+}
+
+test "a file needs no title, investigator or sponsor" {
+  (saved, tab) = (json.encode(example_budget()), open_tab("/"))
+  title = `"title":"Forecasting Algal Blooms in the Great Lakes",`
+  others = `"investigator":"Prof. Amara Okafor","sponsor":"Freshwater Science Foundation"`
+  open_text(tab, saved.replace(each(title, title + others), "").replace("55.00", "40"))
+  expect tab.texts(css("h1")) == ["Untitled project"] and headline(tab)[2] == "$900,000"
+}
+
 test "the page says so if what the browser saved can't be read" {
   tab = open_edited()
   tab.store(:unsent, "grant-budget", "damaged")
@@ -95,7 +121,12 @@ test "the spreadsheet has the totals and each year's lines, as bare numbers" {
 }
 
 test "a saved budget that can't be read can still be rescued" {
-  (good, bad) = each((`"stet_version":`, `"stet_version":9`), ("1.50", "3.50"), ("]", ""))
+  (good, bad) = each(
+    (`"stet_version":`, `"stet_version":9`),
+    ("1.50", "3.50"),
+    ("]", ""),
+    (`"overhead_rate":55.00,`, ""),
+  )
   saved = json.encode(example_budget()).replace(good, bad)
   tab = open_tab("/")
   tab.store(each(:unsent, :local), "grant-budget", saved)
