@@ -70,3 +70,36 @@ test "a file that has used up its ids takes no more lines, and doesn't crash" {
   var budget = json.decode<Budget>(text)
   expect budget.add(Name("Bo"), professor("Bo", 1).item) fails Refusal.no_ids_left
 }
+
+// The path to each member of an object, and of the objects in it.
+fn paths_in(tree: json.Tree) -> List<List<Text>> {
+  :object(members) = tree else return []
+  var paths = List<List<Text>>()
+  for index, name in members.names {
+    start: List<Text> = [name]
+    paths.push(start)
+    for rest in paths_in(members.values[index]) { paths.push(start + rest) }
+  }
+
+  paths
+}
+
+// The terms are listed from the file itself, so this covers one that's added later.
+test "a budget of any version opens on the terms in its file, and not if one is left out" (
+  terms: Terms,
+) {
+  var file = json.decode<json.Tree>(json.encode(budget_of(terms, [professor("Ada", 2)])))
+  _ = file.remove("stet_version")
+  if each(none, some("2"), some("3")) is some(version) {
+    _ = file.put("stet_version", json.decode<json.Tree>(version))
+  }
+
+  expect json.decode<Budget>(file.json()).terms == terms
+
+  for names in paths_in(file).filter(it => it[0] == "terms") {
+    path = names.map(name => name[..])
+    var lacking = copy file
+    expect lacking.remove_at(path) is not none and json.try_decode<Budget>(lacking.json()) is none
+    expect lacking.put_at(path, :null) and json.try_decode<Budget>(lacking.json()) is none
+  }
+}
