@@ -13,7 +13,6 @@ It's written in Stet. Stet's pages are experimental, and this one has only been 
 
 - **Should the page warn of partners with similar names?** "MIT" and its full name, "Montreal" and "Montréal", or a name with a look-alike letter from another alphabet still count as two partners. So does a pair that's marked "(check this name)", until it's merged. Each gets its own threshold, which on the example's terms is up to $27,500 too much. A person who's entered twice in those ways has their time twice.
 - **Under a cap on each year, should each year be advised on by itself?** The advice is now for the whole budget. So a cut "in every year" takes from years that already fit, and while one year is over, no other is shown room to grow.
-- **Should a file that leaves out a term be refused?** The page never writes one, but a file that's edited by hand gets a default in silence, such as 55% overhead.
 
 ## Using it
 
@@ -46,6 +45,7 @@ These are checked as the page runs:
 - **Nobody is budgeted for more than their available time.** That's a condition on the type `Effort`, in people.stet, so no value that breaks it can exist. It's checked as a figure is entered or a file is read.
 - **Make this change** is refused unless it gives just the line that was shown. Any other edit to a line is refused if another tab has since removed or renamed it, or put a different one in its place.
 - A budget that's read from a file or from the browser is also checked for repeated names, and for figures that are out of range.
+- **No budget is costed on a term that its file didn't give.** One of any version that lacks a term or a benefit rate is refused, or is unreadable if the browser saved it. Its title, investigator and sponsor may be missing.
 
 The rest is only tested:
 - On generated budgets, the costs of each line, year and category, the sheets and the advice are compared with a plain second version, in rules/plain.tests.

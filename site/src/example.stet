@@ -4,7 +4,7 @@ import ./rules/budget { Budget, Heading }
 import ./rules/lines { Expense, ExpenseKind, Item }
 import ./rules/names { Name }
 import ./rules/people { Effort, PaidMonths, Person }
-import ./rules/terms { Role, Terms }
+import ./rules/terms { BenefitRates, Role, Terms }
 import ./rules/units { Dollars, Months, all_years }
 
 pub fn example_budget() -> Budget {
@@ -14,8 +14,19 @@ pub fn example_budget() -> Budget {
     sponsor: "Freshwater Science Foundation",
   }
 
-  var budget =
-    Budget(heading, Terms { start: time.YearMonth { year: 2027, month: 7 }, cap: 1_000_000 })
+  terms = Terms {
+    start: time.YearMonth { year: 2027, month: 7 },
+    year_count: 3,
+    cap: 1_000_000,
+    cap_basis: :total,
+    yearly_raise: 3,
+    benefit_rates: BenefitRates { faculty: 30, postdoc: 24, staff: 35, student: 8 },
+    overhead_rate: 55,
+    skipped: [:equipment, :tuition],
+    partner_threshold: 50_000,
+  }
+
+  var budget = Budget(heading, terms)
   for (name, item) in [
     ("Amara Okafor", person(:faculty, 135_000, 9, [1.5, 1, 2], available: 3)),
     ("Postdoctoral researcher", person(:postdoc, 62_000, 12, [6, 12, 12])),

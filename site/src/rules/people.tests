@@ -1,6 +1,4 @@
-import time
-
-const usual = Terms { start: time.YearMonth { year: 2027, month: 7 } }
+import ./samples { usual }
 
 fn professor(months: Months) -> Person {
   efforts = List.filled(max_years, Effort { months, available: 3 })

@@ -4,13 +4,18 @@ import ./budget { Budget, Heading, max_lines }
 import ./lines { Expense, ExpenseKind, Item, Line }
 import ./names { Name }
 import ./people { Effort, PaidMonths, Person }
-import ./terms { Role, Terms }
+import ./terms { BenefitRates, Role, Terms }
 import ./units { Dollars, Months, max_years }
 
-// Raises are 3%, and faculty benefits 30%. Overhead skips equipment and tuition.
 pub const usual = Terms {
   start: time.YearMonth { year: 2027, month: 7 },
+  year_count: 3,
+  cap: 500_000,
+  cap_basis: :total,
+  yearly_raise: 3,
+  benefit_rates: BenefitRates { faculty: 30, postdoc: 24, staff: 35, student: 8 },
   overhead_rate: 50,
+  skipped: [:equipment, :tuition],
   partner_threshold: 25_000,
 }
 

@@ -27,12 +27,7 @@ pub table CapBasis | label: Str {
   yearly_direct    | "Direct costs, in each year"
 }
 
-pub data BenefitRates {
-  faculty: Percent = 30,
-  postdoc: Percent = 24,
-  staff: Percent = 35,
-  student: Percent = 8,
-}
+pub data BenefitRates { faculty: Percent, postdoc: Percent, staff: Percent, student: Percent }
 
 pub fn BenefitRates.of(self, role: Role) -> Percent {
   match role {
@@ -56,18 +51,20 @@ pub fn BenefitRates.set(edit self, role: Role, rate: Percent) {
   }
 }
 
+// No term or benefit rate may have a default, since a file that left it out would be costed on
+// that.
 pub data Terms {
   start: time.YearMonth,
-  year_count: YearCount = 3,
-  cap: Dollars = 500_000,
-  cap_basis: CapBasis = :total,
-  yearly_raise: Percent = 3,
-  benefit_rates: BenefitRates = BenefitRates {},
-  overhead_rate: Percent = 55,
+  year_count: YearCount,
+  cap: Dollars,
+  cap_basis: CapBasis,
+  yearly_raise: Percent,
+  benefit_rates: BenefitRates,
+  overhead_rate: Percent,
   // The categories that overhead isn't charged on.
-  skipped: List<Category> = [:equipment, :tuition],
+  skipped: List<Category>,
   // Overhead covers only this much of each partner's total for the whole project.
-  partner_threshold: Dollars = 50_000,
+  partner_threshold: Dollars,
 }
 
 pub fn Terms.years(self) -> [Year] {
