@@ -59,7 +59,7 @@ The rest is only tested:
 - Raises start in year 2 and compound, and each year's salary is rounded. Pay is the salary times the months of effort, divided by the months that the salary pays for. Benefits are the role's percentage of that pay.
 - Available time is entered for each year. If the project is lengthened, people that you've added have none in the new years until you enter it. Shortening it keeps the dropped years' figures, uncounted.
 - There's one overhead rate for the project. It's rounded once a year, on the year's base, and shared among the lines so that they add up. So a line's overhead can move by a dollar when another line changes.
-- The cap can limit the total cost, the direct costs, or each year's direct costs. A partner's amount includes its own overhead, and all of it counts as a direct cost.
+- The cap can limit the total cost, the direct costs, or each year's direct costs. A partner's amount includes its own overhead, and all of it counts as a direct cost. Under a yearly cap, the headline figure is the costliest year's, and what each year has left, or is over by, is beside the bar.
 - Growing "in every year" adds the same amount to each, except that a year stops at a person's available time, and a cut stops at zero. **Make this change** isn't offered while a figure is still being typed.
 - Two names are the same if they differ only in capitals, spaces, punctuation, the width or style of a letter, or characters that don't show. Accents and symbols count, and "Aim 1.1" isn't "Aim 11". A budget that was saved before that rule still opens with the same figures, and a name that's now repeated or blank gets "(check this name)" after it. A partner that's on two such lines has two thresholds until you merge them.
 - If the saved budget can't be read, the page shows the example and offers what was saved as a file. The next change replaces it.

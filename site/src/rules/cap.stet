@@ -37,6 +37,14 @@ pub fn room_left(budget: Budget) -> Int {
   budget.terms.cap - capped_cost(budget)
 }
 
+// What one year has left under a cap on each year. It's negative if that year is over.
+pub fn room_in(budget: Budget, year: Year) -> Int {
+  claim direct_in(budget, year) + result == budget.terms.cap
+  claim never panics
+
+  budget.terms.cap - direct_in(budget, year)
+}
+
 pub fn fits(budget: Budget) -> Bool {
   spec cap = budget.terms.cap
   claim result == match budget.terms.cap_basis {

@@ -3,7 +3,7 @@ import ../rules/budget { Budget }
 import ../rules/cap
 import ../rules/terms { Category }
 import ../rules/totals
-import ../words { dollars }
+import ../words { dollars, year_name }
 import ./bars { share }
 
 data Part { key tone: Literal, label: Text, cost: Int }
@@ -39,6 +39,7 @@ view CapBar(budget: Budget) {
     </div>
     <div class="past-cap" style.left="{share(budget.terms.cap, @scale)}%"></div>
   </div>
+  if budget.terms.cap_basis == :yearly_direct { <YearlyRoom budget={budget}/> }
   <div class="under-bar">
     <ul class="legend">
       for part in @parts {
@@ -47,6 +48,20 @@ view CapBar(budget: Budget) {
     </ul>
     <p class="cap-label">{describe_cap(budget)}</p>
   </div>
+}
+
+view YearlyRoom(budget: Budget) {
+  <ul class="yearly-room" aria-label="Each year against the cap">
+    for year in budget.terms.years() {
+      room = cap.room_in(budget, year)
+      <li class.is-over={room < 0}>
+        "{year_name(year)}: "
+        <strong>
+          if room < 0 { "over by {dollars(-room)}" } else { "{dollars(room)} left" }
+        </strong>
+      </li>
+    }
+  </ul>
 }
 
 fn capped_parts(budget: Budget) -> List<Part> {

@@ -1,5 +1,5 @@
 import test_tabs { css, open_tab }
-import ../reading { example_headline, headline, widths }
+import ../reading { cap_each_year, example_headline, headline, widths }
 
 with test_tabs
 
@@ -19,4 +19,19 @@ test "the totals, and each category's share of the cap" {
   expect widths(tab, ".cap-bar .bar")
     == ["34.17%", "6.84%", "3.2%", "2%", "5.61%", "1.5%", "15.2%", "29.54%"]
   expect tab.is_visible("Left under the cap") and tab.is_visible("Cap: $1,000,000 in all")
+}
+
+test "a yearly cap shows what each year has left, and heads that with the costliest" {
+  tab = open_tab("/")
+  expect tab.count(css(".yearly-room")) == 0
+
+  cap_each_year(tab, "225,000")
+  expect tab.texts(css(".yearly-room li"))
+    == ["Year 1: $20,430 left", "Year 2: over by $7,017", "Year 3: over by $23,584"]
+  expect tab.is_visible("Over the cap by") and headline(tab)[3] == "$23,584"
+
+  cap_each_year(tab, "232,017")
+  expect tab.texts(css(".yearly-room li"))
+    == ["Year 1: $27,447 left", "Year 2: $0 left", "Year 3: over by $16,567"]
+  expect tab.count(css(".yearly-room .is-over")) == 1
 }
