@@ -1,7 +1,7 @@
 import json
 import test_tabs { BrowserTab, css, open_tab, role }
 import ../example { example_budget }
-import ../reading { enter, example_headline, go_to, headline, widths }
+import ../reading { cap_each_year, enter, example_headline, go_to, headline, widths }
 import ../rules/units { Hundredths }
 
 with test_tabs
@@ -190,4 +190,34 @@ test "under a yearly cap, the advice says which year is over" {
 
   tab.click(role(:button, "Year 1"))
   expect answer(tab)[1] == "With nothing here in year 1, year 3 is still $8,584 over the cap."
+}
+
+fn advise_under_yearly(cap: Str, line: Str) -> BrowserTab {
+  tab = open_tab("/")
+  cap_each_year(tab, cap)
+  tab.click(line)
+  tab
+}
+
+fn figures(tab: BrowserTab) -> List<Text> { tab.texts(css(".growth .number")) }
+
+test "under a yearly cap, each year that's over gets its own cut, in one step of Undo" {
+  tab = advise_under_yearly("225,000", "Lakeshore State University")
+  expect figures(tab) == ["$35,000", "$45,000 → $37,983", "$30,000 → $6,416"]
+
+  tab.click("Make this change")
+  expect headline(tab)[2] == "$949,959"
+  expect tab.texts(css(".yearly-room li"))
+    == ["Year 1: $20,430 left", "Year 2: $0 left", "Year 3: $0 left"]
+  tab.click("Undo")
+  expect headline(tab)[2] == "$980,560"
+}
+
+test "under a yearly cap, a chosen year is judged by itself" {
+  tab = advise_under_yearly("225,000", "Lakeshore State University")
+  tab.click(role(:button, "Year 1"))
+  expect figures(tab) == ["$35,000 → $55,430", "$45,000", "$30,000"]
+
+  tab.click(role(:button, "Year 2"))
+  expect figures(tab) == ["$35,000", "$45,000 → $37,983", "$30,000"]
 }
