@@ -12,7 +12,6 @@ It's written in Stet. Stet's pages are experimental, and this one has only been 
 ## Questions for the owner
 
 - **Should the page warn of partners with similar names?** "MIT" and its full name, "Montreal" and "Montréal", or a name with a look-alike letter from another alphabet still count as two partners. So does a pair that's marked "(check this name)", until it's merged. Each gets its own threshold, which on the example's terms is up to $27,500 too much. A person who's entered twice in those ways has their time twice.
-- **Under a cap on each year, should each year be advised on by itself?** The advice is now for the whole budget. So a cut "in every year" takes from years that already fit, and while one year is over, no other is shown room to grow.
 
 ## Using it
 
@@ -33,11 +32,12 @@ These are proved for every budget. The files are in site/src, mostly in rules/. 
 | **No two lines have the same name,** which would give a partner two thresholds, or a person their time twice. | budget.stet | Which spellings count as the same name is only tested. The page can't tell that "MIT" and its full name are one partner, or that a letter from another alphabet looks like a Latin one. |
 | **Raises, pay, benefits and each year's overhead are right to the dollar,** by the rules below. Each cost is in its own year and category. | people.stet, lines.stet, totals.stet | |
 | **Overhead skips what the terms say,** and nothing else but a partner's costs past its threshold. A line's overhead is less than a dollar from its exact share. | lines.stet, totals.stet | Which line gets an odd dollar is only tested. |
-| **The totals agree exactly.** Adding up by year, by category or by line gives the grand total, which never overflows. What's left under the cap is the cap less the cost that it limits. | agreement.stet, totals.stet, cap.stet | |
+| **The totals agree exactly.** Adding up by year, by category or by line gives the grand total, which never overflows. What's left under the cap, in all or in a year, is the cap less the cost that it limits. | agreement.stet, totals.stet, cap.stet | |
 | **The sheets add up.** Each column of a yearly budget adds up to its total row, which has that year's totals. "By category and year" adds up down and across, to the grand total. "What overhead is charged on" comes down from the direct costs to the base. "How it's worked out" adds up to the line's total. | sheets/ | The headers, which lines are listed, and that each line or deduction is beside its own label, are only tested. |
 | **Entering a figure changes that figure and nothing else.** Months are accepted just when the person has the time, and dollars whenever the expense is still there. A refusal changes nothing. | budget.stet | Reading what's typed, and the forms, are only tested. |
-| **The growth that's found is the most that fits.** Every smaller change fits under the cap too, and no larger one does. A line is never cut in a budget that fits. | growth.stet, monotonic.stet, cap.stet | |
-| **The change that's shown is the one that's made.** For the same budget, the line that the advice proposes is the one that taking it gives, and the headline has the direction and size of the greatest year's change. | advice.stet, growth.stet | How a figure is written, the words "up to", and the sentences below the headline with their costs, are only tested. |
+| **The growth that's found is the most that fits.** Under a cap on the whole project, every smaller change fits too, and no larger one does. Under any cap, a line is never cut in a budget that fits, and that budget still fits afterward. | growth.stet, monotonic.stet, cap.stet | |
+| **Under a yearly cap, the advice never cuts a year that fits.** Each year that it changes ends up fitting, with as much of the line as that year allows. A chosen year that's over is brought under if any amount of the line would do it, and is otherwise left alone. With every year chosen, none grows while one is over. | year_by_year.stet | |
+| **The change that's shown is the one that's made.** For the same budget, the line that the advice proposes is the one that taking it gives, and the headline has the direction and size of the greatest year's change. | advice.stet, growth.stet | How a figure is written, the words "up to", the years that are named, and the sentences below the headline with their costs, are only tested. |
 | **Growing a line changes only its months or dollars, in the chosen years.** Its name and kind, a person's role, salary and available time, the years past the project's end, the other lines and the terms stay as they were. | growth.stet | |
 | **A budget that an earlier version saved keeps its figures and terms** when it's upgraded. | budget.stet, second_version.stet | Reading it, and which names get marked, are only tested. |
 
@@ -60,7 +60,9 @@ The rest is only tested:
 - Available time is entered for each year. If the project is lengthened, people that you've added have none in the new years until you enter it. Shortening it keeps the dropped years' figures, uncounted.
 - There's one overhead rate for the project. It's rounded once a year, on the year's base, and shared among the lines so that they add up. So a line's overhead can move by a dollar when another line changes.
 - The cap can limit the total cost, the direct costs, or each year's direct costs. A partner's amount includes its own overhead, and all of it counts as a direct cost. Under a yearly cap, the headline figure is the costliest year's, and what each year has left, or is over by, is beside the bar.
-- Growing "in every year" adds the same amount to each, except that a year stops at a person's available time, and a cut stops at zero. **Make this change** isn't offered while a figure is still being typed.
+- Under a cap on the whole project, growing "in every year" adds the same amount to each, except that a year stops at a person's available time, and a cut stops at zero.
+- Under a yearly cap, each year is judged by itself. With **Every year** chosen, each grows by its own most, unless some are over. Then each of those gets its own smallest cut, and the rest stay as they are. So does a year that the line can't bring under, and the advice says how far over it would be with nothing there. The words name each year that will still be over, and say "in every year" only if every year changes.
+- **Make this change** is one step of Undo, and isn't offered while a figure is still being typed.
 - Two names are the same if they differ only in capitals, spaces, punctuation, the width or style of a letter, or characters that don't show. Accents and symbols count, and "Aim 1.1" isn't "Aim 11". A budget that was saved before that rule still opens with the same figures, and a name that's now repeated or blank gets "(check this name)" after it. A partner that's on two such lines has two thresholds until you merge them.
 - If the saved budget can't be read, the page shows the example and offers what was saved as a file. The next change replaces it.
 - A budget has at most 200 lines, an amount is at most $99,999,999, and a rate is at most 100%.

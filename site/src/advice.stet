@@ -1,12 +1,13 @@
 // Puts into words how far a line can grow, or how far it has to shrink.
 import ./rules/budget { Budget }
-import ./rules/cap { costliest_year, room_left }
+import ./rules/cap { room_left }
 import ./rules/growth { Span, Step, at_its_largest, grown, largest_step }
 import ./rules/lines { Line }
 import ./rules/terms { Terms }
 import ./rules/totals { direct_total, overhead_total }
 import ./rules/units { Hundredths, Year, max_dollars }
 import ./words { dollars, months }
+import ./yearly_advice { advise_year_by_year }
 
 // `proposed` is the line at its largest, or just as it is if no change to it would do.
 pub data Advice { headline: Text, detail: Text, proposed: Line }
@@ -14,38 +15,54 @@ pub data Advice { headline: Text, detail: Text, proposed: Line }
 pub fn advise(budget: Budget, position: Size, span: Span) -> Advice {
   require position < budget.lines.size
   claim result.proposed == at_its_largest(budget, position, span).lines[position]
+
+  if budget.terms.cap_basis == :yearly_direct {
+    advise_year_by_year(budget, position, span)
+  } else {
+    advise_on_whole_project(budget, position, span)
+  }
+}
+
+fn advise_on_whole_project(budget: Budget, position: Size, span: Span) -> Advice {
+  require position < budget.lines.size and budget.terms.cap_basis != :yearly_direct
+  claim result.proposed == at_its_largest(budget, position, span).lines[position]
   claim result.headline
     == if largest_step(budget, position, span) is none {
       "Cutting this isn't enough"
     } else if result.proposed == budget.lines[position] {
       "No room to grow"
     } else {
-      "{describe_change(budget.lines[position], result.proposed, span, budget.terms)} {when(span)}"
+      describe_step(budget.lines[position], result.proposed, span, budget.terms)
     }
 
   line = budget.lines[position]
   step = largest_step(budget, position, span) else {
-    emptied = grown(budget, position, span, -max_dollars)
-    (culprit, excess) = (capped_year(emptied) else "the budget", dollars(-room_left(emptied)))
+    excess = dollars(-room_left(grown(budget, position, span, -max_dollars)))
     return Advice {
       headline: "Cutting this isn't enough",
-      detail: "With nothing here {when(span)}, {culprit} is still {excess} over the cap.",
+      detail: "With nothing here {when(span)}, the budget is still {excess} over the cap.",
       proposed: line,
     }
   }
 
   largest = grown(budget, position, span, step)
   proposed = largest.lines[position]
-  limit = describe_limit(budget, position, span, step)
+  limit = describe_limit(line, span, step)
   if proposed == line {
     return Advice { headline: "No room to grow", detail: limit, proposed }
   }
 
+  room = dollars(room_left(largest))
   Advice {
-    headline: "{describe_change(line, proposed, span, budget.terms)} {when(span)}",
-    detail: "{describe_cost(budget, largest)} {limit}",
+    headline: describe_step(line, proposed, span, budget.terms),
+    detail: "{describe_cost(budget, largest)}, and leaves {room} under the cap. {limit}",
     proposed,
   }
+}
+
+fn describe_step(line: Line, proposed: Line, span: Span, terms: Terms) -> Text {
+  named = terms.years().filter(year => span == :every_year or span == :only(year))
+  "{describe_change(line, proposed, named, terms)} {when(span)}"
 }
 
 fn when(span: Span) -> Text {
@@ -55,35 +72,21 @@ fn when(span: Span) -> Text {
   }
 }
 
-// If the cap is on each year, this names the one that's compared with it.
-fn capped_year(budget: Budget) -> Text? {
-  if budget.terms.cap_basis != :yearly_direct { return none }
-  "year {costliest_year(budget) + 1}"
-}
-
-fn describe_smaller_cut(still_over: Budget, span: Span) -> Text {
-  year = capped_year(still_over) else return "A smaller cut wouldn't be enough."
-  cuts_others = span == :every_year and still_over.terms.year_count > 1
-  caveat = if cuts_others { " Other years may need less." } else { "" }
-  "A smaller cut wouldn't be enough for {year}.{caveat}"
-}
-
-fn describe_limit(budget: Budget, position: Size, span: Span, step: Step) -> Text {
-  require position < budget.lines.size
-
-  if step < 0 {
-    return describe_smaller_cut(grown(budget, position, span, step + 1), span)
-  }
-
-  line = budget.lines[position]
+fn describe_limit(line: Line, span: Span, step: Step) -> Text {
+  if step < 0 { return "A smaller cut wouldn't be enough." }
   if step < max_dollars {
     return "Another {describe_quantity(line, 1)} {when(span)} wouldn't fit."
   }
 
-  if line.is_person() { "They have no more time available." } else { "No more can be entered." }
+  "{describe_full(line)}."
 }
 
-fn describe_change(line: Line, proposed: Line, span: Span, terms: Terms) -> Text {
+pub fn describe_full(line: Line) -> Text {
+  if line.is_person() { "They have no more time available" } else { "No more can be entered" }
+}
+
+// `named` has the years that the headline goes on to name.
+pub fn describe_change(line: Line, proposed: Line, named: [Year], terms: Terms) -> Text {
   claim any year in terms.years() {
     change = proposed.quantity_in(year) - line.quantity_in(year)
     (every other in terms.years() {
@@ -98,17 +101,16 @@ fn describe_change(line: Line, proposed: Line, span: Span, terms: Terms) -> Text
   amount = describe_quantity(line, greatest.abs())
 
   // A year that fills up or runs out changes by less than the others.
-  is_uneven = span == :every_year and changes.any(change => change != greatest)
+  is_uneven = named.any(year => proposed.quantity_in(year) - line.quantity_in(year) != greatest)
   verb = if greatest < 0 { "Cut" } else { "Add" }
   if is_uneven { "{verb} up to {amount}" } else { "{verb} {amount}" }
 }
 
-fn describe_cost(before: Budget, after: Budget) -> Text {
+pub fn describe_cost(before: Budget, after: Budget) -> Text {
   direct = direct_total(after) - direct_total(before)
   overhead = overhead_total(after) - overhead_total(before)
   (verb, sign) = if direct < 0 { ("saves", -1) } else { ("adds", 1) }
-  "That {verb} {dollars(sign * direct)} of direct costs and {dollars(sign * overhead)} of overhead, "
-    + "and leaves {dollars(room_left(after))} under the cap."
+  "That {verb} {dollars(sign * direct)} of direct costs and {dollars(sign * overhead)} of overhead"
 }
 
 pub fn describe_quantity(line: Line, quantity: Int) -> Text {

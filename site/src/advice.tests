@@ -1,18 +1,20 @@
 import ./rules/growth { fit_to_cap }
 import ./rules/plain { work_out }
 import ./rules/samples { DrawnBudget, DrawnItem }
+import ./rules/terms { CapBasis }
 import ./rules/units { Dollars }
 
-type Margin = Int where -50_000 <= it <= 50_000
+pub type Margin = Int where -50_000 <= it <= 50_000
 
-data Question { others: DrawnBudget, item: DrawnItem, place: u8, wanted: Span, margin: Margin }
+pub data Question { others: DrawnBudget, item: DrawnItem, place: u8, wanted: Span, margin: Margin }
 
 // A cap that's drawn by itself is seldom near the cost, so this one is within a margin of it.
-fn Question.parts(self) -> (Budget, Size, Span) {
+pub fn Question.parts(self, cap_basis: CapBasis) -> (Budget, Size, Span) {
   var drawn = copy @others
   position = @place % (drawn.items.size + 1)
   drawn.items.insert(position, @item)
   var budget = drawn.budget()
+  budget.terms.cap_basis = cap_basis
   budget.terms.cap = (plain_capped_cost(budget) + @margin).clamp(0, max_dollars)
   span: Span = if @wanted is :only(year) { :only(year % budget.terms.year_count) } else { @wanted }
   (budget, position, span)
@@ -29,16 +31,8 @@ fn plain_capped_cost(budget: Budget) -> Int {
 
 fn plain_room(budget: Budget) -> Int { budget.terms.cap - plain_capped_cost(budget) }
 
-// Under a cap on each year, the one that's furthest over it.
-fn year_to_blame(budget: Budget) -> Text? {
-  if budget.terms.cap_basis != :yearly_direct { return none }
-  ledger = work_out(budget)
-  over = budget.terms.years().filter(year => ledger.of_year(year).direct() > budget.terms.cap)
-  over.max_by(year => ledger.of_year(year).direct()).map(year => "year {year + 1}")
-}
-
 // What an officer gets by typing the change into each year's field, as far as the field allows.
-fn typed_in(budget: Budget, position: Size, span: Span, change: Int) -> Budget {
+pub fn typed_in(budget: Budget, position: Size, span: Span, change: Int) -> Budget {
   var typed = copy budget
   line = budget.lines[position]
   for year in budget.terms.years() {
@@ -76,7 +70,7 @@ fn read_change(headline: Str) -> Int? {
 test "doing what the advice says is what the button does, and costs what it says" (
   question: Question,
 ) {
-  (budget, position, span) = question.parts()
+  (budget, position, span) = question.parts(each(:total, :direct))
   (line, advice) = (budget.lines[position], advise(budget, position, span))
   var made = copy budget
   fit_to_cap(edit made, line.id, span)
@@ -86,10 +80,9 @@ test "doing what the advice says is what the button does, and costs what it says
   emptied = typed_in(budget, position, span, -max_dollars)
   excess = -plain_room(emptied)
   if excess > 0 {
-    culprit = year_to_blame(emptied) else "the budget"
     expect advice.headline == "Cutting this isn't enough" and made == budget
     expect advice.detail
-      == "With nothing here {years}, {culprit} is still {dollars(excess)} over the cap."
+      == "With nothing here {years}, the budget is still {dollars(excess)} over the cap."
     return
   }
 
@@ -98,11 +91,7 @@ test "doing what the advice says is what the button does, and costs what it says
 
   one_more = typed_in(budget, position, span, change + 1)
   expect one_more == made or plain_room(one_more) < 0
-  limit = if change < 0 and year_to_blame(one_more) is some(culprit) {
-    cuts_others = span == :every_year and budget.terms.year_count > 1
-    "A smaller cut wouldn't be enough for {culprit}."
-      + if cuts_others { " Other years may need less." } else { "" }
-  } else if change < 0 {
+  limit = if change < 0 {
     "A smaller cut wouldn't be enough."
   } else if one_more != made {
     "Another {if line.is_person() { "0.01 months" } else { "$1" }} {years} wouldn't fit."

@@ -27,6 +27,12 @@ pub fn months(count: Hundredths) -> Text {
 
 pub fn year_name(year: Year) -> Text { "Year {year + 1}" }
 
+// As in "a, b and c".
+pub fn series(items: [Text], conjunction: Str = "and") -> Text {
+  last = items.last() else return ""
+  if items.size == 1 { last } else { "{items[..items.size - 1].join(", ")} {conjunction} {last}" }
+}
+
 pub fn year_dates(terms: Terms, year: Year) -> Text { dates(terms.start, year, year + 1) }
 
 pub fn project_dates(terms: Terms) -> Text { dates(terms.start, 0, terms.year_count) }

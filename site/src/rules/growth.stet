@@ -1,16 +1,19 @@
 // How far one line can grow while the budget stays under its cap.
 import ./budget { Budget, same_but_for_quantities_of }
-import ./cap { fits }
+import ./cap { fits, room_in }
 import ./lines { Expense, Item, Line }
 import ./monotonic { smaller_steps_fit_too }
 import ./people { Effort, Person }
 import ./units { Dollars, Hundredths, Year, YearCount, max_dollars, max_years }
+import ./year_by_year { fitted_year_by_year, no_year_is_harmed, no_year_is_put_over }
 
 // The years in which a line grows.
 pub type Span = every_year | only(Year)
 
 // What's added to each of those years, in dollars, or for a person in hundredths of a month.
 pub type Step = Int where -max_dollars <= it <= max_dollars
+
+pub type YearlySteps = List<Step> where it.size == max_years
 
 fn Span.step_in(self, year: Int, year_count: YearCount, step: Step) -> Step {
   if year >= year_count { return 0 }
@@ -29,23 +32,21 @@ fn grown_effort(effort: Effort, step: Step) -> Effort {
 fn grown_amount(amount: Dollars, step: Step) -> Dollars { (amount + step).clamp(0, max_dollars) }
 
 // No year goes below nothing, or above the time that a person has available.
-pub fn grown_item(item: Item, span: Span, year_count: YearCount, step: Step) -> Item {
+pub fn stepped_item(item: Item, steps: YearlySteps) -> Item {
   match item {
     :person(person) => {
-      efforts = List.filled_by(
-        max_years,
-        year => grown_effort(person.efforts[year], span.step_in(year, year_count, step)),
-      )
+      efforts = List.filled_by(max_years, year => grown_effort(person.efforts[year], steps[year]))
       :person(Person { ..person, efforts })
     }
     :expense(expense) => {
-      amounts = List.filled_by(
-        max_years,
-        year => grown_amount(expense.amounts[year], span.step_in(year, year_count, step)),
-      )
+      amounts = List.filled_by(max_years, year => grown_amount(expense.amounts[year], steps[year]))
       :expense(Expense { ..expense, amounts })
     }
   }
+}
+
+pub fn grown_item(item: Item, span: Span, year_count: YearCount, step: Step) -> Item {
+  stepped_item(item, List.filled_by(max_years, year => span.step_in(year, year_count, step)))
 }
 
 // No cap limits a year past the project's end, so such a year is never changed.
@@ -76,11 +77,26 @@ pub fn grown(budget: Budget, position: Size, span: Span, step: Step) -> Budget {
   budget.with_item(position, item)
 }
 
+// Under a cap on each year, a year that's chosen is judged by itself.
+pub fn span_fits(budget: Budget, span: Span) -> Bool {
+  claim if budget.terms.cap_basis != :yearly_direct or span == :every_year {
+    result == fits(budget)
+  }
+
+  claim never panics
+
+  if budget.terms.cap_basis == :yearly_direct and span is :only(year) {
+    return year >= budget.terms.year_count or room_in(budget, year) >= 0
+  }
+
+  fits(budget)
+}
+
 pub fn step_fits(budget: Budget, position: Size, span: Span, step: Step) -> Bool {
   require position < budget.lines.size
   claim never panics
 
-  fits(grown(budget, position, span, step))
+  span_fits(grown(budget, position, span, step), span)
 }
 
 // The largest step that fits. It's negative if the line has to shrink, and none if even emptying it
@@ -121,7 +137,9 @@ pub fn largest_step(budget: Budget, position: Size, span: Span) -> Step? {
 pub spec fn at_its_largest(budget: Budget, position: Size, span: Span) -> Budget {
   require position < budget.lines.size
 
-  if largest_step(budget, position, span) is some(step) {
+  if budget.terms.cap_basis == :yearly_direct {
+    fitted_year_by_year(budget, position, span)
+  } else if largest_step(budget, position, span) is some(step) {
     grown(budget, position, span, step)
   } else {
     budget
@@ -131,7 +149,11 @@ pub spec fn at_its_largest(budget: Budget, position: Size, span: Span) -> Budget
 // Makes a line as large as the cap allows. If no amount of it fits, it's left as it is.
 pub fn fit_to_cap(edit budget: Budget, id: Int, span: Span) {
   // Taking the page's advice never puts a budget over its cap, or changes anything but that line.
-  claim fits(budget) or identical(budget, old budget)
+  claim if fits(old budget) { fits(budget) }
+  claim if budget.terms.cap_basis != :yearly_direct {
+    fits(budget) or identical(budget, old budget)
+  }
+
   claim budget.terms == (old budget).terms and budget.lines.size == (old budget).lines.size
   claim every i, line in (old budget).lines { line.id == id or budget.lines[i] == line }
 
@@ -150,11 +172,16 @@ pub fn fit_to_cap(edit budget: Budget, id: Int, span: Span) {
   }
 
   position = budget.position_of(id) else return
-  step = largest_step(budget, position, span) else return
-  budget = grown(budget, position, span, step)
+  if budget.terms.cap_basis == :yearly_direct {
+    proof no_year_is_put_over(budget, position, span)
+    budget = fitted_year_by_year(budget, position, span)
+  } else if largest_step(budget, position, span) is some(step) {
+    budget = grown(budget, position, span, step)
+  }
 }
 
 // If any change to the line fits, so does the one that's made, and no year of it gets less.
+// year_by_year.stet says that of a cap on each year.
 pub proof fn nothing_larger_fits(
   budget: Budget,
   position: Size,
@@ -162,7 +189,7 @@ pub proof fn nothing_larger_fits(
   step: Step,
   year: Year,
 ) {
-  require position < budget.lines.size
+  require position < budget.lines.size and budget.terms.cap_basis != :yearly_direct
   require step_fits(budget, position, span, step)
   require largest_step(budget, position, span) returns _
 
@@ -177,13 +204,17 @@ proof fn no_step_changes_nothing(budget: Budget, position: Size, span: Span) {
   claim identical(grown(budget, position, span, 0), budget)
 }
 
-// A line is never cut in a budget that fits, and never grown in one that doesn't.
+// A line is never cut in a span that fits, and never grown in one that doesn't.
 pub proof fn only_an_excess_is_cut(budget: Budget, position: Size, span: Span, year: Year) {
   require position < budget.lines.size
 
   spec before = budget.lines[position].quantity_in(year)
   spec after = at_its_largest(budget, position, span).lines[position].quantity_in(year)
-  claim if fits(budget) { after >= before } else { after <= before }
+  claim if span_fits(budget, span) { after >= before } else { after <= before }
 
   no_step_changes_nothing(budget, position, span)
+  if budget.terms.cap_basis == :yearly_direct {
+    no_step_changes_nothing(budget, position, :only(year))
+    no_year_is_harmed(budget, position, span, year)
+  }
 }

@@ -46,5 +46,7 @@ test "a cap on direct costs leaves overhead out" {
   lines = [expense("Trips", :travel, 1_000, 4_000, 2_000)]
   expect largest_step(under(10_000, lines, cap_basis: :direct), 0, :only(0)) == 3_000
   expect largest_step(under(10_000, lines, cap_basis: :yearly_direct), 0, :only(0)) == 9_000
-  expect largest_step(under(10_000, lines, cap_basis: :yearly_direct), 0, :every_year) == 6_000
+
+  made = fitted_year_by_year(under(10_000, lines, cap_basis: :yearly_direct), 0, :every_year)
+  expect made.lines[0].item == expense("Trips", :travel, 10_000, 10_000, 10_000).item
 }

@@ -3,8 +3,7 @@ import widgets/toasts
 import ../advice { advise, describe_quantity }
 import ../document
 import ../rules/budget { Budget }
-import ../rules/cap { fits }
-import ../rules/growth { Span }
+import ../rules/growth { Span, span_fits }
 import ../rules/lines { Line }
 import ../rules/units { Year }
 import ../words { explain, year_name }
@@ -21,6 +20,7 @@ pub view GrowthPanel(budget: Budget, position: Size) {
     @wanted
   }
 
+  live has_room = span_fits(budget, @span)
   live answer = advise(budget, position, @span)
 
   fn make_change() {
@@ -31,9 +31,9 @@ pub view GrowthPanel(budget: Budget, position: Size) {
 
   line = budget.lines[position]
 
-  <section class="growth" tabindex="-1" class.over={not fits(budget)}>
+  <section class="growth" tabindex="-1" class.over={not @has_room}>
     <h3>
-      if fits(budget) { "How far could it grow?" } else { "How much of it fits under the cap?" }
+      if @has_room { "How far could it grow?" } else { "How much of it fits under the cap?" }
     </h3>
     <div class="segmented" role="group" aria-label="Years to change">
       <button class="small" aria-pressed={@span == :every_year} on.click={@wanted = :every_year}>

@@ -1,0 +1,107 @@
+import ./advice { Question, advise, typed_in }
+import ./rules/growth { fit_to_cap }
+import ./rules/plain { work_out }
+
+fn plain_room(budget: Budget, year: Int) -> Int {
+  budget.terms.cap - work_out(budget).of_year(year).direct()
+}
+
+// The cap is at or near some year's cost, so that any number of years can be over.
+fn near_a_year(question: Question, year: Year, is_exact: Bool) -> (Budget, Size, Span) {
+  (drawn, position, span) = question.parts(:yearly_direct)
+  var budget = copy drawn
+  cost = work_out(budget).of_year(year % budget.terms.year_count).direct()
+  budget.terms.cap = (cost + if is_exact { 0 } else { question.margin }).clamp(0, max_dollars)
+  (budget, position, span)
+}
+
+fn listed(items: [Text], last_word: Str) -> Text {
+  (start, some(last)) = items.join("|").cut_last('|') else return items.join("")
+  "{start.replace("|", ", ")} {last_word} {last}"
+}
+
+fn in_years(years: [Year]) -> Text {
+  if years.size == 1 { return "in year {years[0] + 1}" }
+  "in years {listed(years.map(year => "{year + 1}"), "and")}"
+}
+
+test "under a yearly cap, each year is judged by itself, and the words say what happens to it" (
+  question: Question,
+  near: Year,
+  is_exact: Bool,
+) {
+  (budget, position, span) = near_a_year(question, near, is_exact)
+  (line, advice) = (budget.lines[position], advise(budget, position, span))
+  var made = copy budget
+  fit_to_cap(edit made, line.id, span)
+  expect made.lines[position] == advice.proposed
+
+  chosen = budget.terms.years().filter(year => span == :every_year or span == :only(year))
+  is_cut = chosen.any(year => plain_room(budget, year) < 0)
+  var expected = copy budget, changed = List<Year>(), sizes = List<Int>()
+  var capped = List<Text>(), full = List<Year>(), excesses = List<Text>()
+  for year in chosen {
+    if is_cut and plain_room(budget, year) >= 0 { continue }
+    excess = -plain_room(typed_in(budget, position, :only(year), -max_dollars), year)
+    if excess > 0 {
+      excesses.push("year {year + 1} is still {dollars(excess)} over")
+      continue
+    }
+
+    change = advice.proposed.quantity_in(year) - line.quantity_in(year)
+    expected = typed_in(expected, position, :only(year), change)
+    one_more = typed_in(expected, position, :only(year), 1)
+    expect plain_room(expected, year) >= 0
+      and (one_more == expected or plain_room(one_more, year) < 0)
+    if one_more == expected { full.push(year) } else { capped.push("{year + 1}") }
+    if change != 0 {
+      changed.push(year)
+      sizes.push(change.abs())
+    }
+  }
+
+  expect made == expected
+
+  var sentences = List<Text>()
+  if sizes.max() is some(size) {
+    (verb, effect, sign) = if is_cut { ("Cut", "saves", -1) } else { ("Add", "adds", 1) }
+    up_to = if sizes.min() == size { "" } else { " up to" }
+    is_everywhere = span == :every_year and changed.size == budget.terms.year_count
+    when = if is_everywhere { "in every year" } else { in_years(changed) }
+    expect advice.headline == "{verb}{up_to} {describe_quantity(line, size)} {when}"
+
+    (before, after) = (work_out(budget), work_out(made))
+    direct = dollars(sign * (after.direct() - before.direct()))
+    overhead = dollars(sign * (after.overhead() - before.overhead()))
+    rooms = listed(changed.map(it => "{dollars(plain_room(made, it))} in year {it + 1}"), "and")
+    sentences.push("That {effect} {direct} of direct costs and {overhead} of overhead,")
+    sentences.push("and leaves {rooms} under the cap.")
+    if is_cut { sentences.push("A smaller cut wouldn't be enough.") }
+  } else {
+    expect advice.headline == if is_cut { "Cutting this isn't enough" } else { "No room to grow" }
+  }
+
+  (least, at_most) = if line.is_person() {
+    ("0.01 months", "They have no more time available")
+  } else {
+    ("$1", "No more can be entered")
+  }
+
+  if not is_cut and not capped.is_empty() {
+    sentences.push("Another {least} in year {listed(capped, "or")} wouldn't fit.")
+  }
+
+  if not full.is_empty() { sentences.push("{at_most} {in_years(full)}.") }
+  if not excesses.is_empty() {
+    sentences.push("With nothing here, {listed(excesses, "and")} the cap.")
+  }
+
+  elsewhere =
+    budget.terms.years().filter(year => not chosen.has(year) and plain_room(made, year) < 0)
+  if not elsewhere.is_empty() {
+    verb = if elsewhere.size == 1 { "is" } else { "are" }
+    sentences.push("{in_years(elsewhere).replace("in y", "Y")} {verb} still over the cap.")
+  }
+
+  expect advice.detail == sentences.join(" ")
+}
