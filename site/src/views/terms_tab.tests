@@ -35,6 +35,21 @@ test "a term that's emptied or out of range is left as it was" {
   expect headline(tab) == example_headline
 }
 
+test "a refused rate says what its field takes" {
+  tab = open_terms()
+  enter(tab, "Overhead rate", each("101", "54.5%%"))
+  expect tab.is_visible(
+    "Overhead rate: Enter a percentage from 0 to 100, with at most two decimals."
+  )
+  expect headline(tab) == example_headline
+}
+
+test "a rate can have a percent sign after it" {
+  tab = open_terms()
+  enter(tab, "Overhead rate", "54.5%")
+  expect headline(tab)[1..3] == ["$292,704", "$977,875"]
+}
+
 test "a cap can limit direct costs, in all or in each year" {
   tab = open_terms()
   tab.click("Direct costs, over the whole project")

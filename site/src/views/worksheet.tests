@@ -42,6 +42,18 @@ test "an entry that isn't an amount changes nothing" {
   expect headline(tab) == example_headline
 }
 
+test "a refused figure says what its field takes" {
+  tab = open_tab("/")
+  (field, text, wanted) = each(
+    ("Lab supplies, dollars in year 1", "41,250.75", "whole dollars from 0 to 99,999,999"),
+    ("Amara Okafor, months in year 1", "13", "months from 0 to 12, with at most two decimals"),
+    ("Amara Okafor, months in year 1", "0.125", "months from 0 to 12, with at most two decimals"),
+  )
+  enter(tab, field, text)
+  expect tab.is_visible("{field}: Enter {wanted}.")
+  expect headline(tab) == example_headline
+}
+
 test "edits in two tabs are both kept, and outlast a reload" {
   (first, second) = (open_tab("/"), open_tab("/"))
   first.type("Sensor buoys, dollars in year 2", "$1,000")
