@@ -1,0 +1,74 @@
+import test_tabs { css, open_blank_tab, open_tab }
+import ./reading { enter, example_headline, go_to, headline }
+
+with test_tabs
+
+const dollars = "whole dollars from 0 to 99,999,999"
+const months = "months from 0 to 12, with at most two decimals"
+const rate = "a percentage from 0 to 100, with at most two decimals"
+
+// Each kind of field outside a form: where it is, what it takes, and a text that it refuses.
+const figures: List<(Text, Text, Text, Text)> = [
+  ("Lines", "Lab supplies, dollars in year 1", dollars, "41,250.75"),
+  ("Lines", "Amara Okafor, months in year 1", months, "1%"),
+  ("Terms", "Cap", dollars, "100,000,000"),
+  ("Terms", "Yearly raise, from year 2", rate, "-1"),
+  ("Terms", "Faculty benefits", rate, "100.01"),
+  ("Terms", "Postdoc benefits", rate, "24.125"),
+  ("Terms", "Staff benefits", rate, "%35"),
+  ("Terms", "Student benefits", rate, "%"),
+  ("Terms", "Overhead rate", rate, ""),
+  ("Terms", "Partner threshold", dollars, "none"),
+]
+
+type Ending = enter | tab | print_key | print_button
+
+test "however its entry ends, any refused figure is named once, with what its field takes" {
+  (part, field, wanted, text) = figures[each(0..figures.size)]
+  tab = open_tab("/")
+  go_to(tab, part)
+  before = tab.value(field)
+  tab.type(field, text)
+
+  ending = each(Ending.enter, :tab, :print_key, :print_button)
+  match ending {
+    :enter => tab.press("enter")
+    :tab => tab.press("tab")
+    :print_key => tab.press("ctrl+p")
+    :print_button => tab.click("Print")
+  }
+
+  outcome = if ending is :print_key | :print_button { " Nothing was printed." } else { "" }
+  expect tab.is_visible("{field}: Enter {wanted}.{outcome}") and tab.count(css(".toast")) == 1
+  expect headline(tab) == example_headline and tab.count(css(".year")) == 0
+
+  // The text stays to be put right, until the field is left.
+  expect tab.is_focused(field) == (ending != :tab)
+  expect tab.value(field) == if ending == :tab { before } else { text }
+  enter(tab, field, "2")
+  tab.press("ctrl+p")
+  expect tab.count(css(".year")) == 3
+}
+
+test "that list has every figure in the terms" {
+  tab = open_tab("/")
+  go_to(tab, "Terms")
+  expect tab.count(css(".terms [inputmode]")) == figures.count(it => it.0 == "Terms")
+}
+
+test "months and rates can have the reader's own digits and decimal mark, but dollars have commas" {
+  tab = open_blank_tab()
+  tab.set_language("de")
+  tab.visit("/")
+  text = each("2,5", " 2.50 ", "２．５", "٢٫٥")
+  enter(tab, "Amara Okafor, months in year 1", text)
+  enter(tab, "Lab supplies, dollars in year 1", "2,500")
+  go_to(tab, "Terms")
+  enter(tab, "Overhead rate", text)
+
+  tab.reload()
+  expect tab.value("Amara Okafor, months in year 1") == "2.50"
+  expect tab.value("Lab supplies, dollars in year 1") == "2,500"
+  go_to(tab, "Terms")
+  expect tab.value("Overhead rate") == "2.50"
+}
