@@ -65,6 +65,7 @@ The rest is only tested:
 - **Make this change** is one step of Undo, and isn't offered while a figure is still being typed.
 - Two names are the same if they differ only in capitals, spaces, punctuation, the width or style of a letter, or characters that don't show. Accents and symbols count, and "Aim 1.1" isn't "Aim 11". A budget that was saved before that rule still opens with the same figures, and a name that's now repeated or blank gets "(check this name)" after it. A partner that's on two such lines has two thresholds until you merge them.
 - If the saved budget can't be read, the page shows the example and offers what was saved as a file. The next change replaces it.
+- A figure that's refused in Lines or Terms changes nothing, and the message names its field and says what that takes. It stays to be put right until the field is left, and meanwhile stops a print. A rate may have one "%" after it.
 - A budget has at most 200 lines, an amount is at most $99,999,999, and a rate is at most 100%.
 
 ## The code
@@ -72,6 +73,6 @@ The rest is only tested:
 In site/src, rules/ has the arithmetic and its proofs, sheets/ arranges the figures in tables, document.stet holds the open budget, and views/ draws it.
 
 It uses Stet's look, data_table, undo, icons, dialog, menus, tabs, toasts, tooltips and shortcuts. It leaves out these parts:
-- data_table's grid edits a row's own fields, and here a cell is one item of a list, in months or in dollars. So the table has plain fields.
+- data_table's grid edits a row's own fields, and here a cell is one item of a list, in months or in dollars. So the table has plain fields. Like those in Terms, they read their own text, since outside a form Stet refuses a figure without saying what's wanted.
 - sortable isn't needed, since lines are listed by category, and nor is panes, since the side panel's width follows the number of years.
 - uploads shows the progress of files that are sent, and this page reads just one small file on the device, which is chosen from a menu and not by a button.

@@ -7,6 +7,7 @@ import widgets/toasts
 import widgets/tooltips
 import ./document
 import ./rules/budget { Budget }
+import ./views/figure_field { typing_problem }
 import ./views/file_menu { UnreadableWarning, start_new_budget }
 import ./views/half_typed { WatchTyping }
 import ./views/standing { Standing }
@@ -52,11 +53,16 @@ action start() {
 action print_budgets() {
   skip if running
 
+  if typing_problem() is some(problem) {
+    toasts.show("{problem} Nothing was printed.", kind: :error)
+    return
+  }
+
   // Taking the focus from a field saves what has been typed in it.
   Window.focus("print")
   await next_draw()
 
-  // If that can't be read, the next draw marks the field, and the printout would leave it out.
+  // If that's a month that can't be read, the next draw marks the field, and the printout would leave it out.
   await next_draw()
   if Window.find("input:invalid", "aria-label") is [(field, _), ..] {
     toasts.show("{field}: This isn't valid, so nothing was printed.", kind: :error)

@@ -1,9 +1,10 @@
 // The project's details, and the terms that it's costed under. Each field is saved as it's left.
 import ../document { change_heading, change_terms }
+import ../figures
 import ../rules/budget { Budget, Heading }
 import ../rules/terms { CapBasis, Category, Role, Terms }
 import ../rules/units { Dollars, Percent, max_years }
-import ../typed_dollars { TypedDollars }
+import ./figure_field { FigureField }
 
 pub view TermsTab(budget: Budget) {
   <div class="terms">
@@ -142,7 +143,7 @@ view PercentField(label: Str, rate: Percent, on.enter: Percent) {
   <label>
     {label}
     <span class="input">
-      <input aria-label={label} inputmode="decimal" value={rate} on.change={on.enter(value)}/>
+      <FigureField label={label} figure={figures.rate} shown="{rate}" on.enter={on.enter(value)}/>
       <span>"%"</span>
     </span>
   </label>
@@ -153,11 +154,11 @@ view DollarsField(label: Str, amount: Dollars, on.enter: Dollars) {
     {label}
     <span class="input">
       <span>"$"</span>
-      <input
-        aria-label={label}
-        inputmode="numeric"
-        value={TypedDollars { amount }}
-        on.change={on.enter(value.amount)}
+      <FigureField
+        label={label}
+        figure={figures.dollars}
+        shown={amount.with_commas()}
+        on.enter={on.enter(value)}
       />
     </span>
   </label>

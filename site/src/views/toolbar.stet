@@ -24,6 +24,7 @@ pub view Toolbar(on.start, on.print) {
       <Icon name={icons.redo_2}/>
     </button>
     <FileMenu on.start={on.start()}/>
-    <button id="print" on.click={on.print()}><Icon name={icons.printer}/>"Print"</button>
+    // The focus stays in a field, so that a figure that can't be read there stops the print.
+    <button id="print" on.mousedown.prevent={} on.click={on.print()}><Icon name={icons.printer}/>"Print"</button>
   </div>
 }

@@ -20,10 +20,10 @@
 
 .long .year-field { min-width: 4.9rem; }
 .year-field:focus-within { outline: 2px solid var(--ring); }
-.year-field input:invalid { color: var(--destructive); }
+.year-field :global(input[aria-invalid="true"]) { color: var(--destructive); }
 .year-field small { flex: none; color: var(--muted-foreground); }
 
-.year-field input {
+.year-field :global(input) {
   all: unset;
   flex: auto;
   width: 8ch;
@@ -33,7 +33,7 @@
 }
 
 @supports (field-sizing: content) {
-  .year-field input { width: auto; field-sizing: content; }
+  .year-field :global(input) { width: auto; field-sizing: content; }
 }
 
 /* The overhead column gives way before any figure is cut off. The panel shows it too. */

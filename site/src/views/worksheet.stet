@@ -3,13 +3,14 @@ import fields
 import extra/data_table { Column, Query, column }
 import widgets/toasts
 import ../document
+import ../figures
 import ../rules/budget { Budget, max_lines }
 import ../rules/lines { Line }
 import ../rules/terms { Terms }
 import ../rules/totals
 import ../rules/units { Dollars, Months, Year }
-import ../typed_dollars { TypedDollars }
 import ../words { dollars, explain, year_name }
+import ./figure_field { FigureField }
 
 pub data Row { id: Int, position: Size, name: Text, overhead: Int, total: Int }
 pub Row is fields.Fields
@@ -111,21 +112,23 @@ view YearField(line: Line, year: Year, on.enter) {
   <label class="year-field" on.focusin={on.enter()}>
     match line.item {
       :person(person) => {
-        <input
-          aria-label="{line.name}, months in year {year + 1}"
-          inputmode="decimal"
-          value={some(person.efforts[year].months)}
-          on.change={set_months(value else 0)}
+        <FigureField
+          label="{line.name}, months in year {year + 1}"
+          figure={figures.months}
+          shown="{person.efforts[year].months}"
+          if_blank={Months(0)}
+          on.enter={set_months(value)}
         />
         <small>"mo"</small>
       }
       :expense(expense) => {
         <small>"$"</small>
-        <input
-          aria-label="{line.name}, dollars in year {year + 1}"
-          inputmode="numeric"
-          value={some(TypedDollars { amount: expense.amounts[year] })}
-          on.change={set_amount(value?.amount else 0)}
+        <FigureField
+          label="{line.name}, dollars in year {year + 1}"
+          figure={figures.dollars}
+          shown={expense.amounts[year].with_commas()}
+          if_blank={Dollars(0)}
+          on.enter={set_amount(value)}
         />
       }
     }

@@ -50,7 +50,7 @@ test "a figure that can't be read isn't left out of the printout in silence" {
     ("Lines", "Sensor buoys, dollars in year 1", "33,000.50"),
     ("Lines", "Amara Okafor, months in year 1", "13"),
     ("Terms", "Cap", "1m"),
-    ("Terms", "Overhead rate", "52%"),
+    ("Terms", "Overhead rate", "52%%"),
   )
   go_to(tab, part)
   tab.type(field, text)
@@ -61,4 +61,14 @@ test "a figure that can't be read isn't left out of the printout in silence" {
   tab.type(field, "2")
   tab.press("ctrl+p")
   expect tab.count(css(".year")) == 3
+}
+
+test "a first month that's half typed stops a print too" {
+  tab = open_tab("/")
+  go_to(tab, "Terms")
+  tab.type("First month", "2028-01")
+  tab.press("backspace")
+  tab.press("ctrl+p")
+  expect tab.is_visible("First month: This isn't valid, so nothing was printed.")
+  expect tab.count(css(".year")) == 0
 }

@@ -1,5 +1,5 @@
 import test_tabs { css, open_blank_tab, open_tab }
-import ./reading { enter, example_headline, go_to, headline }
+import ../reading { enter, example_headline, go_to, headline }
 
 with test_tabs
 
@@ -8,7 +8,7 @@ const months = "months from 0 to 12, with at most two decimals"
 const rate = "a percentage from 0 to 100, with at most two decimals"
 
 // Each kind of field outside a form: where it is, what it takes, and a text that it refuses.
-const figures: List<(Text, Text, Text, Text)> = [
+const refusals: List<(Text, Text, Text, Text)> = [
   ("Lines", "Lab supplies, dollars in year 1", dollars, "41,250.75"),
   ("Lines", "Amara Okafor, months in year 1", months, "1%"),
   ("Terms", "Cap", dollars, "100,000,000"),
@@ -24,7 +24,7 @@ const figures: List<(Text, Text, Text, Text)> = [
 type Ending = enter | tab | print_key | print_button
 
 test "however its entry ends, any refused figure is named once, with what its field takes" {
-  (part, field, wanted, text) = figures[each(0..figures.size)]
+  (part, field, wanted, text) = refusals[each(0..refusals.size)]
   tab = open_tab("/")
   go_to(tab, part)
   before = tab.value(field)
@@ -53,7 +53,7 @@ test "however its entry ends, any refused figure is named once, with what its fi
 test "that list has every figure in the terms" {
   tab = open_tab("/")
   go_to(tab, "Terms")
-  expect tab.count(css(".terms [inputmode]")) == figures.count(it => it.0 == "Terms")
+  expect tab.count(css(".terms [inputmode]")) == refusals.count(it => it.0 == "Terms")
 }
 
 test "months and rates can have the reader's own digits and decimal mark, but dollars have commas" {

@@ -1,0 +1,65 @@
+// The kinds of figure that are typed straight into the budget, and how each is read.
+import decimal
+import unicode
+import ./rules/units { Dollars, Hundredths, Months, Percent }
+import ./typed_dollars { TypedDollars }
+
+pub data Figure<T> {
+  // What its field takes, as in "Enter …".
+  wanted: Text,
+  keyboard: Literal,
+  // This is given the text, and the decimal mark of the reader's language.
+  read: fn(Str, Str) -> T?,
+}
+
+pub const dollars = Figure<Dollars> {
+  wanted: "whole dollars from 0 to 99,999,999",
+  keyboard: "numeric",
+  read: read_dollars,
+}
+
+pub const months = Figure<Months> {
+  wanted: "months from 0 to 12, with at most two decimals",
+  keyboard: "decimal",
+  read: read_months,
+}
+
+pub const rate = Figure<Percent> {
+  wanted: "a percentage from 0 to 100, with at most two decimals",
+  keyboard: "decimal",
+  read: read_rate,
+}
+
+fn read_dollars(text: Str, _: Str) -> Dollars? { TypedDollars.read(text)?.amount }
+
+fn read_months(text: Str, decimal_mark: Str) -> Months? {
+  Months.of(try read_hundredths(text, decimal_mark))
+}
+
+fn read_rate(text: Str, decimal_mark: Str) -> Percent? {
+  trimmed = unicode.trim(text)
+  Percent.of(try read_hundredths(trimmed.strip_suffix("%") else trimmed, decimal_mark))
+}
+
+// As in Stet's own fields, the digits and the point may be those of any script.
+fn read_hundredths(text: Str, decimal_mark: Str) -> Hundredths? {
+  var plain = ""
+  for char in unicode.trim(text).replace(decimal_mark, ".").chars {
+    if unicode.digit_value(char) is some(digit) {
+      plain.add("{digit}")
+    } else {
+      plain.push_char(if char is '．' | '٫' { '.' } else { char })
+    }
+  }
+
+  Hundredths.units(try decimal.read_entered(plain, 2))
+}
+
+expect read_rate(each("54.5", "54.5%", " 54.50 % "), ".") == 54.5
+expect read_rate(each("%", "54.5%%", "%54.5", "54,5", "100.01", "-1", "1.500"), ".") is none
+expect read_months(each("12.01", "0.125", "1%", "1 0"), ".") is none
+
+test "months and rates read back as they're shown" (count: Months, percent: Percent) {
+  mark = each(".", ",")
+  expect read_months("{count}", mark) == count and read_rate("{percent}%", mark) == percent
+}

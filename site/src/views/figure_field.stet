@@ -1,0 +1,59 @@
+// A field for a figure outside a form. It reads its own text, since Stet's would refuse a figure
+// without saying what it takes.
+import browser
+import unicode
+import widgets/toasts
+import ../figures { Figure }
+
+var decimal_mark = readers_decimal_mark()
+
+// locale.decimal_mark goes by the page's language, which is always English.
+fn readers_decimal_mark() -> Text {
+  // A browser can report a language, such as "en-US@posix", that it then refuses.
+  format = NumberFormat(navigator.language) catch _ { return "." }
+  format.format_to_parts(0.5).first_where(part => part.type == "decimal")?.value else "."
+}
+
+// Why the figure that's being typed can't be read, if it can't.
+pub fn typing_problem() -> Text? {
+  Window.find("input[data-problem]", "data-problem").first().map(found => found.0)
+}
+
+// Text that's refused stays to be put right, until the field is left.
+pub view FigureField<T: Owned + Copy>(
+  label: Str,
+  figure: Figure<T>,
+  shown: Text,
+  if_blank: T? = none,
+  on.enter: T,
+) {
+  var typed: Text? = none
+  var is_refused = false
+  live problem = "{label}: Enter {figure.wanted}."
+  live is_unreadable = @typed is some(text) and read(figure, text, if_blank) is none
+
+  fn enter(text: Str) {
+    if read(figure, text, if_blank) is some(entered) {
+      @typed = none
+      on.enter(entered)
+    } else {
+      @is_refused = true
+      toasts.show(@problem, kind: :error)
+    }
+  }
+
+  <input
+    aria-label={label}
+    aria-invalid={@is_refused}
+    inputmode={figure.keyboard}
+    data-problem={if @is_unreadable { some(@problem) } else { none }}
+    value={@typed else shown}
+    on.input={(@typed, @is_refused) = (value, false)}
+    on.change={enter(value)}
+    on.blur={(@typed, @is_refused) = (none, false)}
+  />
+}
+
+fn read<T: Owned + Copy>(figure: Figure<T>, text: Str, if_blank: T?) -> T? {
+  if unicode.trim(text).is_empty() { if_blank } else { figure.read(text, @decimal_mark) }
+}
