@@ -9,10 +9,6 @@ It's written in Stet. Stet's pages are experimental, and this one has only been 
     stet test           # runs its tests
     stet release        # writes the site to site/dist
 
-## Questions for the owner
-
-- **Should the page warn of partners with similar names?** "MIT" and its full name, "Montreal" and "Montréal", or a name with a look-alike letter from another alphabet still count as two partners. So does a pair that's marked "(check this name)", until it's merged. Each gets its own threshold, which on the example's terms is up to $27,500 too much. A person who's entered twice in those ways has their time twice.
-
 ## Using it
 
 The page opens with an example to try. **Start your own** clears its lines and keeps its terms.
@@ -64,6 +60,8 @@ The rest is only tested:
 - Under a yearly cap, each year is judged by itself. With **Every year** chosen, each grows by its own most, unless some are over. Then each of those gets its own smallest cut, and the rest stay as they are. So does a year that the line can't bring under, and the advice says how far over it would be with nothing there. The words name each year that will still be over, and say "in every year" only if every year changes.
 - **Make this change** is one step of Undo, and isn't offered while a figure is still being typed.
 - Two names are the same if they differ only in capitals, spaces, punctuation, the width or style of a letter, or characters that don't show. Accents and symbols count, and "Aim 1.1" isn't "Aim 11". A budget that was saved before that rule still opens with the same figures, and a name that's now repeated or blank gets "(check this name)" after it. A partner that's on two such lines has two thresholds until you merge them.
+- The page doesn't guess at similar names. "MIT" and its full name, "Montreal" and "Montréal", or a name with a look-alike letter from another alphabet count as two partners, each with its own threshold, or as two people. So the form that adds a partner or a person lists those that the budget has, and says that each belongs on one line.
+- Half-typed text may be dropped if another tab removes or renames its line, or drops its year.
 - If the saved budget can't be read, the page shows the example and offers what was saved as a file. The next change replaces it.
 - A figure that's refused in Lines or Terms changes nothing, and the message names its field and says what that takes. It stays to be put right until the field is left, and meanwhile stops a print. A rate may have one "%" after it.
 - A budget has at most 200 lines, an amount is at most $99,999,999, and a rate is at most 100%.

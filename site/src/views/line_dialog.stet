@@ -25,7 +25,7 @@ fn store(subject: Subject, entry: Entry) -> Int {
   line.id
 }
 
-pub view LineDialog(subject: Subject, terms: Terms, on.saved: Int, on.close) {
+pub view LineDialog(subject: Subject, terms: Terms, lines: [Line], on.saved: Int, on.close) {
   fn save(entry: Entry) {
     id = store(subject, entry) catch refusal {
       fail calls.invalid(
@@ -45,6 +45,7 @@ pub view LineDialog(subject: Subject, terms: Terms, on.saved: Int, on.close) {
         saved_name={none}
         saved={none}
         terms={terms}
+        people={lines.filter(line => line.is_person())}
         on.save={save(value)}
         on.cancel={on.close()}
       />
@@ -52,6 +53,7 @@ pub view LineDialog(subject: Subject, terms: Terms, on.saved: Int, on.close) {
         saved_name={none}
         saved={Expense { kind, amounts: [0, 0, 0, 0, 0] }}
         terms={terms}
+        partners={lines.filter(line => line.is_partner())}
         on.save={save(value)}
         on.cancel={on.close()}
       />

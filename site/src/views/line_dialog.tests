@@ -1,5 +1,8 @@
+import json
 import test_tabs { BrowserTab, css, open_tab }
 import ../reading { enter, example_headline, go_to, headline, rows }
+import ../rules/budget { max_lines }
+import ../rules/samples { budget_of, expense, professor, usual }
 
 with test_tabs
 
@@ -130,4 +133,67 @@ test "but not once the form has been canceled" {
   tab.click("Cancel")
   tab.reload()
   expect tab.browser_messages().is_empty()
+}
+
+fn listed(tab: BrowserTab) -> List<Text> { tab.texts(css(".listed :is(p, li)")) }
+
+const listed_partners: List<Text> = [
+  "Each partner belongs on one line. The budget already has:",
+  "Lakeshore State University",
+  "Northern Water Institute",
+]
+
+test "the forms that add a partner or a person list those that the budget has" {
+  tab = open_tab("/")
+  tab.click("Add partner")
+  expect listed(tab) == listed_partners and tab.is_focused("Name")
+
+  tab.click("Cancel")
+  tab.click("Add person")
+  expect listed(tab) == [
+    "Each person belongs on one line. The budget already has:",
+    "Amara Okafor",
+    "Postdoctoral researcher",
+    "Graduate assistant",
+  ]
+}
+
+test "so does the form for an expense, while its kind is a partner" {
+  tab = open_tab("/")
+  tab.click("Add expense")
+  expect listed(tab).is_empty()
+  tab.type("Kind", "Partner")
+  expect listed(tab) == listed_partners and tab.value("Kind") == "partner"
+  tab.type("Kind", "Travel")
+  expect listed(tab).is_empty()
+}
+
+test "in a new budget, neither form has a list" {
+  tab = open_tab("/")
+  tab.click("Start your own")
+  go_to(tab, "Lines")
+  tab.click(each("Add partner", "Add person"))
+  expect tab.is_visible("Save") and listed(tab).is_empty()
+}
+
+test "Save stays on the screen however long the list is" {
+  set_time_limit(120s)
+  is_person = each(true, false)
+  lines = List.filled_by(max_lines - 1, number => {
+    name = "{"Llanfairpwllgwyngyll".repeat(4)} {number}"
+    if is_person { professor(name, 0) } else { expense(name, :partner, 0, 0, 0) }
+  })
+
+  tab = open_tab("/")
+  tab.resize(375, 600)
+  tab.store(
+    :unsent,
+    "grant-budget",
+    json.encode(budget_of(Terms { ..usual, year_count: 5 }, lines)),
+  )
+  tab.click(if is_person { "Add person" } else { "Add partner" })
+  save = tab.bounding_box("Save")
+  expect 0.0 <= save.y and save.y + save.height <= 600.0
+  expect tab.count(css(".listed li")) == lines.size
+    and not tab.overflows_horizontally(css(".listed ul"))
 }

@@ -1,6 +1,6 @@
 // The forms for a line. They have fields only for the project's years, and keep the later ones.
 import calls
-import ../rules/lines { Expense, ExpenseKind, Item }
+import ../rules/lines { Expense, ExpenseKind, Item, Line }
 import ../rules/names { Name }
 import ../rules/people { Effort, Efforts, PaidMonths, Person }
 import ../rules/terms { Role, Terms }
@@ -16,8 +16,8 @@ data TypedAmount { dollars: TypedDollars? }
 // If the project is lengthened, a new person isn't assumed to have time in the added years.
 const no_time: Efforts = List.filled(max_years, Effort { months: 0, available: 0 })
 
-// `saved` is none for a new person.
-pub view PersonForm(saved_name: Name?, saved: Person?, terms: Terms, on.save: Entry, on.cancel) {
+// `saved` is none for a new person, who's shown the `people` that the budget has.
+pub view PersonForm(saved_name: Name?, saved: Person?, terms: Terms, people: [Line] = [], on.save: Entry, on.cancel) {
   fn save(
     name: Name,
     role: Role,
@@ -46,6 +46,7 @@ pub view PersonForm(saved_name: Name?, saved: Person?, terms: Terms, on.save: En
 
   // allow(unchecked-edit): document.revise refuses a line that has changed since its form opened.
   <form id="line-form" on.submit={await save(form)}>
+    <AlreadyListed lines={people} noun="person"/>
     <label>"Name" <input name="name" value={saved_name} autocomplete="off" autofocus/></label>
     <label>
       "Role"
@@ -103,7 +104,9 @@ view EffortFields(saved: Person?, terms: Terms) {
   </div>
 }
 
-pub view ExpenseForm(saved_name: Name?, saved: Expense, terms: Terms, on.save: Entry, on.cancel) {
+pub view ExpenseForm(saved_name: Name?, saved: Expense, terms: Terms, partners: [Line] = [], on.save: Entry, on.cancel) {
+  var chosen_kind = saved.kind
+
   fn save(name: Name, kind: ExpenseKind, years: List<TypedAmount>) {
     var amounts: Amounts = saved.amounts
     for year, typed in years { amounts[year] = typed.dollars?.amount else 0 }
@@ -113,10 +116,11 @@ pub view ExpenseForm(saved_name: Name?, saved: Expense, terms: Terms, on.save: E
 
   // allow(unchecked-edit): document.revise refuses a line that has changed since its form opened.
   <form id="line-form" on.submit={await save(form)}>
+    if @chosen_kind == :partner { <AlreadyListed lines={partners} noun="partner"/> }
     <label>"Name" <input name="name" value={saved_name} autocomplete="off" autofocus/></label>
     <label>
       "Kind"
-      <select name="kind" value={saved.kind}>
+      <select name="kind" value={saved.kind} on.input={@chosen_kind = value}>
         for kind in ExpenseKind.all { <option value={kind.name}>{kind.label}</option> }
       </select>
     </label>
@@ -136,6 +140,18 @@ pub view ExpenseForm(saved_name: Name?, saved: Expense, terms: Terms, on.save: E
     </div>
     <Buttons on.cancel={on.cancel()}/>
   </form>
+}
+
+// The page can't tell that two different names are for one person or partner, but the reader can.
+view AlreadyListed(lines: [Line], noun: Str) {
+  if lines.is_empty() { return }
+
+  <div class="listed">
+    <p id="listed">"Each {noun} belongs on one line. The budget already has:"</p>
+    <ul tabindex="0" aria-labelledby="listed">
+      for line in lines { <li>"{line.name}"</li> }
+    </ul>
+  </div>
 }
 
 view Buttons(on.cancel) {

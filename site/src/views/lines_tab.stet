@@ -64,6 +64,7 @@ pub view LinesTab(budget: Budget) {
       <LineDialog
         subject={subject}
         terms={budget.terms}
+        lines={budget.lines}
         on.saved={(@chosen_id, @editing) = (value, none)}
         on.close={@editing = none}
       />
