@@ -146,3 +146,14 @@ test "an old budget that stands in for an unreadable one isn't called the exampl
   expect tab.texts(css("h1")) == ["Old"] and tab.has_text(css(".alert"), "couldn't be read")
   expect not tab.has_text(css(".alert"), "the example")
 }
+
+test "whatever each storage area has, the warning says which budget is shown" {
+  tab = open_tab("/")
+  choices = [none, some(saved_by_first_version(["Harbor"])), some("damaged")]
+  if choices[each(0..3)] is some(text) { tab.store(:local, "grant-budget", text) }
+  if choices[each(0..3)] is some(text) { tab.store(:unsent, "grant-budget", text) }
+
+  tab.reload()
+  shown = if tab.is_visible("Start your own") { "the example" } else { "an older budget" }
+  expect tab.texts(css(".alert")).all(warning => warning.contains("so here is {shown}"))
+}
