@@ -47,9 +47,15 @@ pub view UnreadableWarning() {
     Files.download(File([text], "Unreadable budget.json"))
   }
 
+  shown = if document.is_example {
+    "the example"
+  } else {
+    "an older budget, from an earlier version of this page"
+  }
+
   <p class="alert warning" role="alert">
     <span>
-      "The budget that this browser saved couldn't be read, so here is the example. "
+      "The budget that this browser saved couldn't be read, so here is {shown}. "
       "Your next change will replace what was saved. "
       <button class="link" on.click={rescue()}>"Save it to a file"</button>
     </span>
