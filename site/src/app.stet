@@ -62,7 +62,8 @@ action print_budgets() {
   Window.focus("print")
   await next_draw()
 
-  // If that's a month that can't be read, the next draw marks the field, and the printout would leave it out.
+  // If that's a month that can't be read, the next draw marks the field, and the printout would
+  // leave it out.
   await next_draw()
   if Window.find("input:invalid", "aria-label") is [(field, _), ..] {
     toasts.show("{field}: This isn't valid, so nothing was printed.", kind: :error)

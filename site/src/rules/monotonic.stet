@@ -1,7 +1,8 @@
 // A search by halves is only right if a larger step never costs less. That isn't obvious for a
 // partner, whose growth in an early year takes threshold from a later one, and lowers its overhead.
 import ./budget { Budget }
-import ./growth { Span, Step, grown, grown_item, span_fits, step_fits }
+import ./cap { fits }
+import ./growth { Span, Step, grown, grown_item, step_fits }
 import ./lines { Item, Line, a_partner_gets_one_threshold }
 import ./terms { Terms }
 import ./totals { base_in, direct_in, grand_total, direct_total, total_in }
@@ -101,9 +102,8 @@ proof fn a_larger_line_costs_more_in(small: Budget, large: Budget, position: Siz
 proof fn a_larger_line_costs_more(small: Budget, large: Budget, position: Size) {
   require differ_in_one_line(small, large, position)
   require is_larger(small.lines[position], large.lines[position], small.terms)
-  claim every span: Span {
-    if span_fits(large, span) { span_fits(small, span) }
-  }
+  claim if fits(large) { fits(small) }
+  claim every year in small.terms.years() { direct_in(small, year) <= direct_in(large, year) }
 
   terms = small.terms
   prove every year in terms.years() {

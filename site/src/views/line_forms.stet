@@ -17,7 +17,14 @@ data TypedAmount { dollars: TypedDollars? }
 const no_time: Efforts = List.filled(max_years, Effort { months: 0, available: 0 })
 
 // `saved` is none for a new person, who's shown the `people` that the budget has.
-pub view PersonForm(saved_name: Name?, saved: Person?, terms: Terms, people: [Line] = [], on.save: Entry, on.cancel) {
+pub view PersonForm(
+  saved_name: Name?,
+  saved: Person?,
+  terms: Terms,
+  people: [Line] = [],
+  on.save: Entry,
+  on.cancel,
+) {
   fn save(
     name: Name,
     role: Role,
@@ -104,7 +111,14 @@ view EffortFields(saved: Person?, terms: Terms) {
   </div>
 }
 
-pub view ExpenseForm(saved_name: Name?, saved: Expense, terms: Terms, partners: [Line] = [], on.save: Entry, on.cancel) {
+pub view ExpenseForm(
+  saved_name: Name?,
+  saved: Expense,
+  terms: Terms,
+  partners: [Line] = [],
+  on.save: Entry,
+  on.cancel,
+) {
   var chosen_kind = saved.kind
 
   fn save(name: Name, kind: ExpenseKind, years: List<TypedAmount>) {

@@ -25,6 +25,8 @@ pub view Toolbar(on.start, on.print) {
     </button>
     <FileMenu on.start={on.start()}/>
     // The focus stays in a field, so that a figure that can't be read there stops the print.
-    <button id="print" on.mousedown.prevent={} on.click={on.print()}><Icon name={icons.printer}/>"Print"</button>
+    <button id="print" on.mousedown.prevent={} on.click={on.print()}>
+      <Icon name={icons.printer}/>"Print"
+    </button>
   </div>
 }
