@@ -13,7 +13,7 @@ It's written in Stet. Stet's pages are experimental, and this one has only been 
 
 The page opens with an example to try. **Start your own** clears its lines and keeps its terms.
 
-- **Lines** has the people, in months of effort, and the expenses and partners, in dollars. Choose a line to see how it's worked out and how far it could grow, in one year or in every year. Over the cap, it says how much to cut. From the keyboard, Enter on a line's name goes to its panel, and Escape comes back.
+- **Lines** has the people, in months of effort, and the expenses and partners, in dollars. Choose a line to see how it's worked out and how far it could grow, in one year or in every year. Over the cap, it says how much to cut. If the cap is on each year, it advises year by year. From the keyboard, Enter on a line's name goes to its panel, and Escape comes back.
 - **Terms** has the cap and what it limits, the raises and benefits, and what overhead is charged on. The example's rates are made up, so enter your own.
 - **Totals** and **Yearly budgets** are what **Print** puts on paper.
 - **File** saves or opens a budget, and exports a spreadsheet. **Undo** takes back the last 1,000 changes, until the page is reloaded or another tab saves.
@@ -45,8 +45,9 @@ These are checked as the page runs:
 
 The rest is only tested:
 - On generated budgets, the costs of each line, year and category, the sheets and the advice are compared with a plain second version, in rules/plain.tests.
+- What each version of the page has saved still opens, with the same figures.
 - What's drawn is read back from the page for the example, for projects of one to five years, and at 200 lines. The bars, the printout and the spreadsheet are tested on examples.
-- The forms, the keyboard, saving, files, Undo, and two tabs at once, even if one has missed the other's save.
+- The forms and their lists of names, the messages for refused figures, the keyboard, saving, files, Undo, and two tabs at once, even if one has missed the other's save.
 - For a crash, a test only checks where the budget is saved. Getting it back was tried by hand, by killing Chromium.
 
 ## What the brief left open
@@ -68,7 +69,7 @@ The rest is only tested:
 
 ## The code
 
-In site/src, rules/ has the arithmetic and its proofs, sheets/ arranges the figures in tables, document.stet holds the open budget, and views/ draws it.
+In site/src, rules/ has the arithmetic and its proofs, sheets/ arranges the figures in tables, advice.stet and yearly_advice.stet put the advice into words, figures.stet reads what's typed, document.stet holds the open budget, and views/ draws it.
 
 It uses Stet's look, data_table, undo, icons, dialog, menus, tabs, toasts, tooltips and shortcuts. It leaves out these parts:
 - data_table's grid edits a row's own fields, and here a cell is one item of a list, in months or in dollars. So the table has plain fields. Like those in Terms, they read their own text, since outside a form Stet refuses a figure without saying what's wanted.

@@ -213,8 +213,5 @@ pub proof fn only_an_excess_is_cut(budget: Budget, position: Size, span: Span, y
   claim if span_fits(budget, span) { after >= before } else { after <= before }
 
   no_step_changes_nothing(budget, position, span)
-  if budget.terms.cap_basis == :yearly_direct {
-    no_step_changes_nothing(budget, position, :only(year))
-    no_year_is_harmed(budget, position, span, year)
-  }
+  if budget.terms.cap_basis == :yearly_direct { no_year_is_harmed(budget, position, span, year) }
 }

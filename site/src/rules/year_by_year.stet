@@ -72,13 +72,11 @@ proof fn less_costs_no_more(
   terms = budget.terms
   if small.lines[position].item is :person(less_of)
       and large.lines[position].item is :person(more_of) {
-    prove less_of.salary_in(year, terms) == more_of.salary_in(year, terms)
     prove less_of.pay_in(year, terms) <= more_of.pay_in(year, terms)
   }
 
   prove small.lines[position].direct_in(year, terms) <= large.lines[position].direct_in(year, terms)
   prove identical(large.lines, small.lines.with_item_at(position, large.lines[position]))
-  sum_with(small.lines, position, large.lines[position], line => line.direct_in(year, small.terms))
 }
 
 // A year that fits is never cut, one that's over is never grown, and one that's changed fits.
@@ -120,6 +118,7 @@ pub proof fn a_year_gets_all_that_fits(
   claim is_under_cap(made, year)
   claim other.lines[position].quantity_in(year) <= made.lines[position].quantity_in(year)
 
+  // The step to the other's figure fits too, so the search finds one that's at least as large.
   step: Step = other.lines[position].quantity_in(year) - budget.lines[position].quantity_in(year)
   less_costs_no_more(budget, position, grown(budget, position, :only(year), step), other, year)
   prove step_fits(budget, position, :only(year), step)
