@@ -64,7 +64,7 @@ The rest is only tested:
 - The page doesn't guess at similar names. "MIT" and its full name, "Montreal" and "Montréal", or a name with a look-alike letter from another alphabet count as two partners, each with its own threshold, or as two people. So the form that adds a partner or a person lists those that the budget has, and says that each belongs on one line.
 - Half-typed text may be dropped if another tab removes or renames its line, or drops its year.
 - If the saved budget can't be read, the page shows the example, or else one that an earlier version of the page saved, and says which. It offers what was saved as a file. The next change replaces it.
-- A figure that's refused in Lines or Terms changes nothing, and the message names its field and says what that takes. It stays to be put right until the field is left, and meanwhile stops a print. A rate may have one "%" after it.
+- A figure that's malformed or out of range, in Lines or Terms, changes nothing, and the message names its field and says what that takes. It stays to be put right until the field is left, and meanwhile stops a print. A rate may have one "%" after it.
 - A budget has at most 200 lines, an amount is at most $99,999,999, and a rate is at most 100%.
 
 ## The code

@@ -15,25 +15,18 @@ pub data Advice { headline: Text, detail: Text, proposed: Line }
 pub fn advise(budget: Budget, position: Size, span: Span) -> Advice {
   require position < budget.lines.size
   claim result.proposed == at_its_largest(budget, position, span).lines[position]
-
-  if budget.terms.cap_basis == :yearly_direct {
-    advise_year_by_year(budget, position, span)
-  } else {
-    advise_on_whole_project(budget, position, span)
-  }
-}
-
-fn advise_on_whole_project(budget: Budget, position: Size, span: Span) -> Advice {
-  require position < budget.lines.size and budget.terms.cap_basis != :yearly_direct
-  claim result.proposed == at_its_largest(budget, position, span).lines[position]
   claim result.headline
-    == if largest_step(budget, position, span) is none {
+    == if budget.terms.cap_basis == :yearly_direct {
+      advise_year_by_year(budget, position, span).headline
+    } else if largest_step(budget, position, span) is none {
       "Cutting this isn't enough"
     } else if result.proposed == budget.lines[position] {
       "No room to grow"
     } else {
       describe_step(budget.lines[position], result.proposed, span, budget.terms)
     }
+
+  if budget.terms.cap_basis == :yearly_direct { return advise_year_by_year(budget, position, span) }
 
   line = budget.lines[position]
   step = largest_step(budget, position, span) else {
