@@ -56,15 +56,20 @@ The rest is only tested:
 - Raises start in year 2 and compound, and each year's salary is rounded. Pay is the salary times the months of effort, divided by the months that the salary pays for. Benefits are the role's percentage of that pay.
 - Available time is entered for each year. If the project is lengthened, people that you've added have none in the new years until you enter it. Shortening it keeps the dropped years' figures, uncounted.
 - There's one overhead rate for the project. It's rounded once a year, on the year's base, and shared among the lines so that they add up. So a line's overhead can move by a dollar when another line changes.
-- The cap can limit the total cost, the direct costs, or each year's direct costs. A partner's amount includes its own overhead, and all of it counts as a direct cost. Under a yearly cap, the headline figure is the costliest year's, and what each year has left, or is over by, is beside the bar.
-- Under a cap on the whole project, growing "in every year" adds the same amount to each, except that a year stops at a person's available time, and a cut stops at zero.
-- Under a yearly cap, each year is judged by itself. With **Every year** chosen, each grows by its own most, unless some are over. Then each of those gets its own smallest cut, and the rest stay as they are. So does a year that the line can't bring under, and the advice says how far over it would be with nothing there. The words name each year that will still be over, and say "in every year" only if every year changes.
+- A salary limit is for twelve months, and never rises. A salary that pays for fewer months gets that many twelfths of it, rounded. Pay is worked out on the lesser of that and the raised salary, and raises still compound on the real one. The university pays the rest of the pay and benefits, which is no part of the request.
+- A partner's dollars are its own direct costs, and its own overhead is its rate of them, rounded each year. Their sum is our direct cost, and uses the threshold. The rate is in the partner's form, and goes if the line becomes another kind. At 0% there's only one part, so the sheets show just that.
+- The project cap limits the total or the direct costs, and the yearly cap each year's direct costs. A cap or a salary limit is off while its field is empty, and $0 is a limit like any other. Emptying the only cap is refused. A term can leave partners' own overhead out of the caps on direct costs, but never out of one on the total.
+- The headline figure and the bar are for whichever has least room: the project on a tie, and then the earliest year. Under a yearly cap, what each year has left, or is over by, is beside the bar, and with both caps so is the project's.
+- Under a project cap alone, growing "in every year" adds the same amount to each, except that a year stops at a person's available time, and a cut stops at zero.
+- Under a yearly cap alone, each year is judged by itself. With **Every year** chosen, each grows by its own most, unless some are over. Then each of those gets its own smallest cut, and the rest stay as they are. So does a year that the line can't bring under, and the advice says how far over it would be with nothing there. The words name each year that will still be over, and say "in every year" only if every year changes.
+- Under both caps, what the yearly cap's advice would leave in each year is that year's ceiling. The chosen years move by one equal amount to the most that fits the project cap, each held at its ceiling and at zero. If emptying them leaves the project over, no change is offered, even one that would bring a year under. The words give the room under both caps, say what stops the line, and name each year that will still be over.
 - **Make this change** is one step of Undo, and isn't offered while a figure is still being typed.
 - Two names are the same if they differ only in capitals, spaces, punctuation, the width or style of a letter, or characters that don't show. Accents and symbols count, and "Aim 1.1" isn't "Aim 11". A budget that was saved before that rule still opens with the same figures, and a name that's now repeated or blank gets "(check this name)" after it. A partner that's on two such lines has two thresholds until you merge them.
 - The page doesn't guess at similar names. "MIT" and its full name, "Montreal" and "Montréal", or a name with a look-alike letter from another alphabet count as two partners, each with its own threshold, or as two people. So the form that adds a partner or a person lists those that the budget has, and says that each belongs on one line.
 - Half-typed text may be dropped if another tab removes or renames its line, or drops its year.
 - If the saved budget can't be read, the page shows the example, or else one that an earlier version of the page saved, and says which. It offers what was saved as a file. The next change replaces it.
 - A figure that's malformed or out of range, in Lines or Terms, changes nothing, and the message names its field and says what that takes. It stays to be put right until the field is left, and meanwhile stops a print. A rate may have one "%" after it.
+- Months beyond a person's available time, or an empty field for the only cap, stop a print too while they're being typed. Once entered they're refused, and the field goes back to the figure that a print would have.
 - A budget has at most 200 lines, an amount is at most $99,999,999, and a rate is at most 100%.
 
 ## The code
