@@ -14,23 +14,29 @@ fn readers_decimal_mark() -> Text {
   format.format_to_parts(0.5).first_where(part => part.type == "decimal")?.value else "."
 }
 
-// Why the figure that's being typed can't be read, if it can't.
+// Why the figure that's being typed would be refused, if it would.
 pub fn typing_problem() -> Text? {
   Window.find("input[data-problem]", "data-problem").first().map(found => found.0)
 }
 
-// Text that's refused stays to be put right, until the field is left.
+// Text that can't be read stays to be put right, until the field is left. `objection` says why
+// `on.enter` would refuse a figure that can be read.
 pub view FigureField<T: Owned + Copy>(
   label: Str,
   figure: Figure<T>,
   shown: Text,
   if_blank: T? = none,
+  objection: fn(T) -> Text?,
   on.enter: T,
 ) {
   var typed: Text? = none
   var is_refused = false
   live problem = "{label}: Enter {figure.wanted}."
-  live is_unreadable = @typed is some(text) and read(figure, text, if_blank) is none
+  live pending_problem = match @typed {
+    some(text) if read(figure, text, if_blank) is some(entered) => objection(entered)
+    some(_) => some(@problem)
+    none => none
+  }
 
   fn enter(text: Str) {
     if read(figure, text, if_blank) is some(entered) {
@@ -46,7 +52,7 @@ pub view FigureField<T: Owned + Copy>(
     aria-label={label}
     aria-invalid={@is_refused}
     inputmode={figure.keyboard}
-    data-problem={if @is_unreadable { some(@problem) } else { none }}
+    data-problem={@pending_problem}
     value={@typed else shown}
     on.input={(@typed, @is_refused) = (value, false)}
     on.change={enter(value)}

@@ -143,7 +143,7 @@ view PercentField(label: Str, rate: Percent, on.enter: Percent) {
   <label>
     {label}
     <span class="input">
-      <FigureField label={label} figure={figures.rate} shown="{rate}" on.enter={on.enter(value)}/>
+      <FigureField label={label} figure={figures.rate} shown="{rate}" objection={_ => none} on.enter={on.enter(value)}/>
       <span>"%"</span>
     </span>
   </label>
@@ -158,6 +158,7 @@ view DollarsField(label: Str, amount: Dollars, on.enter: Dollars) {
         label={label}
         figure={figures.dollars}
         shown={amount.with_commas()}
+        objection={_ => none}
         on.enter={on.enter(value)}
       />
     </span>

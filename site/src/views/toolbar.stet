@@ -24,7 +24,7 @@ pub view Toolbar(on.start, on.print) {
       <Icon name={icons.redo_2}/>
     </button>
     <FileMenu on.start={on.start()}/>
-    // The focus stays in a field, so that a figure that can't be read there stops the print.
+    // The focus stays in a field, so that a figure that would be refused there stops the print.
     <button id="print" on.mousedown.prevent={} on.click={on.print()}>
       <Icon name={icons.printer}/>"Print"
     </button>

@@ -4,7 +4,7 @@ import extra/data_table { Column, Query, column }
 import widgets/toasts
 import ../document
 import ../figures
-import ../rules/budget { Budget, max_lines }
+import ../rules/budget { Budget, Refusal, max_lines }
 import ../rules/lines { Line }
 import ../rules/terms { Terms }
 import ../rules/totals
@@ -94,12 +94,22 @@ view LineName(line: Line, is_chosen: Bool, on.open: NamePress) {
   </div>
 }
 
+fn explain_months(line: Line, refusal: Refusal) -> Text {
+  remedy = if refusal is :not_available(_, _) { " Press Edit to change that." } else { "" }
+  "{line.name}: {explain(refusal)}{remedy}"
+}
+
+fn overbooking(line: Line, year: Year, months: Months) -> Text? {
+  :person(person) = line.item else return none
+  available = person.efforts[year].available
+  if months > available { explain_months(line, :not_available(year, available)) } else { none }
+}
+
 // A field that's emptied counts as zero.
 view YearField(line: Line, year: Year, on.enter) {
   fn set_months(months: Months) {
     document.set_months(line, year, months) catch refusal {
-      remedy = if refusal is :not_available(_, _) { " Press Edit to change that." } else { "" }
-      toasts.show("{line.name}: {explain(refusal)}{remedy}", kind: :error)
+      toasts.show(explain_months(line, refusal), kind: :error)
     }
   }
 
@@ -117,6 +127,7 @@ view YearField(line: Line, year: Year, on.enter) {
           figure={figures.months}
           shown="{person.efforts[year].months}"
           if_blank={Months(0)}
+          objection={overbooking(line, year, _)}
           on.enter={set_months(value)}
         />
         <small>"mo"</small>
@@ -128,6 +139,7 @@ view YearField(line: Line, year: Year, on.enter) {
           figure={figures.dollars}
           shown={expense.amounts[year].with_commas()}
           if_blank={Dollars(0)}
+          objection={_ => none}
           on.enter={set_amount(value)}
         />
       }

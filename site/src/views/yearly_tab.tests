@@ -72,3 +72,18 @@ test "a first month that's half typed stops a print too" {
   expect tab.is_visible("First month: This isn't valid, so nothing was printed.")
   expect tab.count(css(".year")) == 0
 }
+
+test "months beyond a person's available time stop a print, and all of that time doesn't" {
+  (tab, field) = (open_tab("/"), "Amara Okafor, months in year 1")
+  tab.type(field, each("4", "3.01"))
+  if each(true, false) { tab.click("Print") } else { tab.press("ctrl+p") }
+  expect tab.is_visible(
+    "Amara Okafor: That's more than the 3 months available in year 1. Press Edit to change that. "
+      + "Nothing was printed."
+  )
+  expect tab.count(css(".toast")) == 1 and tab.count(css(".year")) == 0 and tab.is_focused(field)
+
+  tab.type(field, "3")
+  tab.press("ctrl+p")
+  expect rows(tab, "#year-1")[0].starts_with("Amara Okafor Faculty, 3 months $45,000")
+}
