@@ -2,8 +2,8 @@
 import json { Json }
 import ./lines { Item, Line, same_but_for_quantities }
 import ./names { Name }
-import ./second_version { BudgetV2 }
 import ./terms { Terms }
+import ./third_version { BudgetV3 }
 import ./units { Dollars, Months, Year }
 
 // Far more than any sponsor would read, and few enough that no total can overflow.
@@ -26,9 +26,9 @@ pub type Budget { pub heading: Heading, pub terms: Terms, pub readonly lines: Li
 
 pub Budget is Json {
   is_saved = true
-  version = 3
+  version = 4
 
-  fn upgrade(take saved: BudgetV2) -> Budget { Budget.from_second_version(saved) }
+  fn upgrade(take saved: BudgetV3) -> Budget { Budget.from_third_version(saved) }
 }
 
 pub type Refusal =
@@ -43,28 +43,25 @@ pub fn Budget.new(heading: Heading, terms: Terms) -> Budget {
   Budget { heading, terms, lines: [], next_id: 1 }
 }
 
-fn Budget.from_second_version(saved: BudgetV2) -> Budget {
-  // Nothing but a name can change.
-  claim result.heading == saved.heading and result.terms == saved.terms
+fn Budget.from_third_version(saved: BudgetV3) -> Budget {
+  claim result.heading == saved.heading and result.terms == saved.terms.upgraded()
   claim result.lines.size == saved.lines.size
-  claim every i, line in result.lines { line.item == saved.lines[i].item }
-
-  var lines: Lines = []
-  for done, line in saved.lines {
-    invariant lines.size == done
-    invariant every i, kept in lines {
-      kept.id == saved.lines[i].id and kept.item == saved.lines[i].item
-    }
-
-    // Each name is chosen to differ from those before it.
-    invariant every later, kept in lines {
-      every earlier in 0..later { lines[earlier].name.key != kept.name.key }
-    }
-
-    lines.push(Line { id: line.id, name: line.name.upgraded(lines), item: line.item })
+  claim every i, line in result.lines {
+    line.name == saved.lines[i].name and line.item == saved.lines[i].item.upgraded()
   }
 
-  Budget { heading: saved.heading, terms: saved.terms, lines, next_id: saved.next_id }
+  claim never panics
+
+  Budget {
+    heading: saved.heading,
+    terms: saved.terms.upgraded(),
+    lines: saved.lines.map(line => Line {
+      id: line.id,
+      name: line.name,
+      item: line.item.upgraded(),
+    }),
+    next_id: saved.next_id,
+  }
 }
 
 pub fn Budget.positions(self) -> List<Size> {

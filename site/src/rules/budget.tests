@@ -1,4 +1,5 @@
 import ./samples { DrawnBudget, budget_of, expense, professor, usual }
+import ./third_version { TermsV3 }
 import ./totals { grand_total }
 
 fn two_lines() -> Budget {
@@ -101,21 +102,26 @@ fn paths_in(tree: json.Tree) -> List<List<Text>> {
 }
 
 // The terms are listed from the file itself, so this covers one that's added later.
-test "a budget of any version opens on the terms in its file, and not if one is left out" (
-  terms: Terms,
-) {
-  var file = json.decode<json.Tree>(json.encode(budget_of(terms, [professor("Ada", 2)])))
-  _ = file.remove("stet_version")
-  if each(none, some("2"), some("3")) is some(version) {
-    _ = file.put("stet_version", json.decode<json.Tree>(version))
-  }
-
-  expect json.decode<Budget>(file.json()).terms == terms
-
+fn expect_every_term_is_needed(file: json.Tree) {
   for names in paths_in(file).filter(it => it[0] == "terms") {
     path = names.map(name => name[..])
     var lacking = copy file
     expect lacking.remove_at(path) is not none and json.try_decode<Budget>(lacking.json()) is none
     expect lacking.put_at(path, :null) and json.try_decode<Budget>(lacking.json()) is none
   }
+}
+
+test "a budget opens on the terms in its file, and not if one is left out" (terms: Terms) {
+  saved = json.encode(budget_of(terms, [professor("Ada", 2)]))
+  expect json.decode<Budget>(saved).terms == terms
+  expect_every_term_is_needed(json.decode<json.Tree>(saved))
+}
+
+data EarlierFile is Json { heading: Heading, terms: TermsV3, lines: List<Int>, next_id: Int }
+
+test "so does a budget of any earlier version" (terms: TermsV3) {
+  saved = json.encode(EarlierFile { heading: Heading {}, terms, lines: [], next_id: 1 })
+  text = each("\{", `{"stet_version":2,`, `{"stet_version":3,`) + saved[1..]
+  expect json.decode<Budget>(text).terms == terms.upgraded()
+  expect_every_term_is_needed(json.decode<json.Tree>(text))
 }

@@ -3,9 +3,8 @@
 import json { Json }
 import unicode
 import ./budget { Heading, max_lines }
-import ./lines { Item }
 import ./second_version { LineV2, NameV2 }
-import ./terms { Terms }
+import ./third_version { ItemV3, TermsV3 }
 
 pub data NameV1 { written: Text, key: Text }
 
@@ -23,12 +22,12 @@ pub NameV1 is FromText {
   }
 }
 
-pub data LineV1 { id: Int, name: NameV1, item: Item }
+pub data LineV1 { id: Int, name: NameV1, item: ItemV3 }
 pub type LinesV1 = List<LineV1> where it.size <= max_lines
 
 pub type BudgetV1 {
   pub readonly heading: Heading,
-  pub readonly terms: Terms,
+  pub readonly terms: TermsV3,
   pub readonly lines: LinesV1,
   pub readonly next_id: Int,
 }

@@ -4,9 +4,8 @@ import json { Json }
 import unicode
 import ./budget { Heading, max_lines }
 import ./first_version { BudgetV1 }
-import ./lines { Item, Line }
 import ./names { Name }
-import ./terms { Terms }
+import ./third_version { ItemV3, LineV3, TermsV3 }
 
 pub type NameV2 { written: Text, pub readonly key: Text }
 
@@ -49,12 +48,12 @@ fn as_typed(char: Char) -> Char {
   if char is '‘' | '’' { '\'' } else { char }
 }
 
-pub data LineV2 { id: Int, name: NameV2, item: Item }
+pub data LineV2 { id: Int, name: NameV2, item: ItemV3 }
 pub type LinesV2 = List<LineV2> where it.size <= max_lines
 
 pub type BudgetV2 {
   pub readonly heading: Heading,
-  pub readonly terms: Terms,
+  pub readonly terms: TermsV3,
   pub readonly lines: LinesV2,
   pub readonly next_id: Int,
 }
@@ -97,7 +96,7 @@ fn BudgetV2.from_first_version(saved: BudgetV1) -> BudgetV2 {
 
 // A name that's now blank or repeated is marked, since refusing it would lose the whole budget, and
 // only the officer knows whether two lines are one partner.
-pub fn NameV2.upgraded(self, earlier: [Line]) -> Name {
+pub fn NameV2.upgraded(self, earlier: [LineV3]) -> Name {
   claim every line in earlier { line.name.key != result.key }
 
   var name = Name.read(@written) else Name.marked(@written)
