@@ -19,6 +19,7 @@ pub fn example_budget() -> Budget {
     year_count: 3,
     cap: 1_000_000,
     cap_basis: :total,
+    salary_limit: :off,
     yearly_raise: 3,
     benefit_rates: BenefitRates { faculty: 30, postdoc: 24, staff: 35, student: 8 },
     overhead_rate: 55,

@@ -1,7 +1,7 @@
 // The kinds of figure that are typed straight into the budget, and how each is read.
 import decimal
 import unicode
-import ./rules/units { Dollars, Hundredths, Months, Percent }
+import ./rules/units { Dollars, Hundredths, Limit, Months, Percent }
 import ./typed_dollars { TypedDollars }
 
 pub data Figure<T> {
@@ -18,6 +18,8 @@ pub const dollars = Figure<Dollars> {
   read: read_dollars,
 }
 
+pub const limit = Figure<Limit> { wanted: dollars.wanted, keyboard: "numeric", read: read_limit }
+
 pub const months = Figure<Months> {
   wanted: "months from 0 to 12, with at most two decimals",
   keyboard: "decimal",
@@ -31,6 +33,10 @@ pub const rate = Figure<Percent> {
 }
 
 fn read_dollars(text: Str, _: Str) -> Dollars? { TypedDollars.read(text)?.amount }
+
+fn read_limit(text: Str, decimal_mark: Str) -> Limit? {
+  Limit.dollars(try read_dollars(text, decimal_mark))
+}
 
 fn read_months(text: Str, decimal_mark: Str) -> Months? {
   Months.of(try read_hundredths(text, decimal_mark))

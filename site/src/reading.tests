@@ -32,3 +32,16 @@ pub fn enter(tab: BrowserTab, field: Str, text: Str) {
   tab.type(field, text)
   tab.press_in(field, "enter")
 }
+
+// Enters one of the terms, and comes back to the lines.
+pub fn set_term(tab: BrowserTab, field: Str, text: Str) {
+  go_to(tab, "Terms")
+  enter(tab, field, text)
+  go_to(tab, "Lines")
+}
+
+// The advice's headline, and the words below it.
+pub fn answer(tab: BrowserTab) -> List<Text> { tab.texts(css(".growth p")) }
+
+// Each year of the line, with the change that's proposed.
+pub fn figures(tab: BrowserTab) -> List<Text> { tab.texts(css(".growth .number")) }

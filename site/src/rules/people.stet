@@ -47,19 +47,33 @@ pub proof fn raises_compound(person: Person, year: Year, terms: Terms) {
   }
 }
 
+// As much of their salary as the sponsor's limit allows. A salary for nine months has nine twelfths
+// of the limit.
+pub fn Person.allowed_salary_in(self, year: Year, terms: Terms) -> Int {
+  spec salary = @salary_in(year, terms)
+  claim 0 <= result <= salary
+  claim match terms.salary_limit {
+    :off => result == salary
+    :dollars(limit) => 12 * result <= limit * @paid_months + 6
+      and (result == salary or is_rounded(result, limit * @paid_months, 12))
+  }
+
+  claim never panics
+
+  :dollars(limit) = terms.salary_limit else return @salary_in(year, terms)
+  min(@salary_in(year, terms), divide_rounded(limit * @paid_months, 12))
+}
+
 // The part of their salary that the project pays.
 pub fn Person.pay_in(self, year: Year, terms: Terms) -> Int {
-  claim is_rounded(
-    result,
-    @salary_in(year, terms) * @efforts[year].months.units,
-    @paid_months * 100,
-  )
+  spec salary = @allowed_salary_in(year, terms)
+  claim is_rounded(result, salary * @efforts[year].months.units, @paid_months * 100)
   claim 0 <= result <= max_pay
   claim never panics
   claim if @efforts[year].months == 0 { result == 0 }
-  claim if @efforts[year].months.units == @paid_months * 100 { result == @salary_in(year, terms) }
+  claim if @efforts[year].months.units == @paid_months * 100 { result == salary }
 
-  divide_rounded(@salary_in(year, terms) * @efforts[year].months.units, @paid_months * 100)
+  divide_rounded(@allowed_salary_in(year, terms) * @efforts[year].months.units, @paid_months * 100)
 }
 
 pub fn Person.benefits_in(self, year: Year, terms: Terms) -> Int {

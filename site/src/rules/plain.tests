@@ -70,7 +70,12 @@ fn costs_of(line: Line, terms: Terms) -> List<(Int, Category, Int)> {
       rate = [rates.faculty, rates.postdoc, rates.staff, rates.student][Int(it.role)]
       var salary: Int = it.salary
       for year in 0..terms.year_count {
-        pay = (salary * it.efforts[year].months.units / it.paid_months + 50) / 100
+        var allowed = salary
+        if terms.salary_limit is :dollars(limit) {
+          allowed = min(salary, (limit * it.paid_months + 6) / 12)
+        }
+
+        pay = (allowed * it.efforts[year].months.units / it.paid_months + 50) / 100
         costs.push((year, :salaries, pay))
         costs.push((year, :benefits, (pay * rate.units + 5_000) / 10_000))
         salary = (salary * (10_000 + terms.yearly_raise.units) + 5_000) / 10_000

@@ -12,6 +12,7 @@ pub const usual = Terms {
   year_count: 3,
   cap: 500_000,
   cap_basis: :total,
+  salary_limit: :off,
   yearly_raise: 3,
   benefit_rates: BenefitRates { faculty: 30, postdoc: 24, staff: 35, student: 8 },
   overhead_rate: 50,

@@ -1,6 +1,6 @@
 // The terms that the sponsor and the university set for a project.
 import time
-import ./units { Dollars, Percent, Year, YearCount, all_years }
+import ./units { Dollars, Limit, Percent, Year, YearCount, all_years }
 
 // The kinds of direct cost, in the order that a budget lists them.
 pub table Category | label: Str {
@@ -58,6 +58,8 @@ pub data Terms {
   year_count: YearCount,
   cap: Dollars,
   cap_basis: CapBasis,
+  // The most that the sponsor counts of a salary for twelve months. It never rises.
+  salary_limit: Limit,
   yearly_raise: Percent,
   benefit_rates: BenefitRates,
   overhead_rate: Percent,

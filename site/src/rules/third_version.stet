@@ -76,7 +76,7 @@ pub fn TermsV3.upgraded(self) -> Terms {
   claim result.start == @start and result.year_count == @year_count
   claim result.yearly_raise == @yearly_raise and result.benefit_rates == @benefit_rates
   claim result.overhead_rate == @overhead_rate and result.skipped == @skipped
-  claim result.partner_threshold == @partner_threshold
+  claim result.partner_threshold == @partner_threshold and result.salary_limit == :off
 
   cap_basis: CapBasis = match @cap_basis {
     :total => :total
@@ -89,6 +89,7 @@ pub fn TermsV3.upgraded(self) -> Terms {
     year_count: @year_count,
     cap: @cap,
     cap_basis,
+    salary_limit: :off,
     yearly_raise: @yearly_raise,
     benefit_rates: @benefit_rates,
     overhead_rate: @overhead_rate,

@@ -6,6 +6,9 @@ pub const max_years = 5
 
 pub type Dollars = Int where 0 <= it <= max_dollars, "Enter whole dollars, from 0 to 99,999,999."
 
+// This isn't an optional, since a file that left one out would be read as having no limit.
+pub type Limit = off | dollars(Dollars)
+
 pub type Hundredths = Decimal(2)
 pub type Percent = Hundredths where 0 <= it <= 100, "Enter a percentage from 0 to 100."
 pub type Months = Hundredths where 0 <= it <= 12, "Enter from 0 to 12 months."

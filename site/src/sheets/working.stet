@@ -38,13 +38,26 @@ fn person_rows(person: Person, terms: Terms) -> List<SheetRow> {
   months = person.efforts[..terms.year_count].map(
     effort => Figure.words("{number(effort.months)} of {number(effort.available)}")
   )
-  [
+  var salaries: List<SheetRow> = [
     yearly_row(
       terms,
       "{person.paid_months}-month salary",
       :memo,
       year => person.salary_in(year, terms),
     ),
+  ]
+  if terms.salary_limit != :off {
+    salaries.push(
+      yearly_row(
+        terms,
+        "Salary within the limit",
+        :memo,
+        year => person.allowed_salary_in(year, terms),
+      )
+    )
+  }
+
+  salaries + [
     SheetRow { label: "Months used", cells: months, style: :memo },
     yearly_row(terms, "Pay", :cost, year => person.pay_in(year, terms)),
     yearly_row(terms, "Benefits, {benefit_rate}", :cost, year => person.benefits_in(year, terms)),

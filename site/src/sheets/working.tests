@@ -11,7 +11,9 @@ test "any line is worked out with the plain version's figures" (drawn: DrawnBudg
       (column, own) = (rows.map(row => row.cells[year]), ledger.of_line(position).of_year(year))
       ending = [own.base(), own.overhead(), own.total()].map(money)
       if line.is_person() {
-        expect column[2..] == [own.cost_of(:salaries), own.cost_of(:benefits)].map(money) + ending
+        memos = if budget.terms.salary_limit == :off { 2 } else { 3 }
+        expect column[memos..]
+          == [own.cost_of(:salaries), own.cost_of(:benefits)].map(money) + ending
       } else {
         expect column == [money(own.direct())] + ending
       }

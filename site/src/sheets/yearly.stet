@@ -1,11 +1,13 @@
 // One year's budget, line by line.
 import ../rules/budget { Budget }
 import ../rules/lines { Line }
+import ../rules/people { Person }
+import ../rules/terms { Terms }
 import ../rules/totals {
   base_in, category_in, direct_in, line_overhead_in, line_total_in, overhead_in, total_in,
 }
 import ../rules/units { Year }
-import ../words { months, year_name }
+import ../words { dollars, months, year_name }
 import ./sheet { Sheet, SheetRow, costs_down, money }
 
 part proofs/yearly
@@ -79,7 +81,7 @@ fn line_row(budget: Budget, position: Size, year: Year) -> SheetRow {
   var row = SheetRow { label: "{line.name}", cells: [:words(""), :words("")] }
   match line.item {
     :person(person) => {
-      row.note = "{person.role.label}, {months(person.efforts[year].months)}"
+      row.note = describe_effort(person, year, terms)
       row.cells = [person.pay_in(year, terms), person.benefits_in(year, terms)].map(money)
     }
     :expense(expense) => row.note = expense.kind.label
@@ -92,6 +94,13 @@ fn line_row(budget: Budget, position: Size, year: Year) -> SheetRow {
     line_total_in(budget, position, year),
   ].map(money)
   row
+}
+
+fn describe_effort(person: Person, year: Year, terms: Terms) -> Text {
+  effort = "{person.role.label}, {months(person.efforts[year].months)}"
+  (salary, allowed) = (person.salary_in(year, terms), person.allowed_salary_in(year, terms))
+  if allowed == salary { return effort }
+  "{effort}, on {dollars(allowed)} of a {dollars(salary)} salary"
 }
 
 fn total_row(budget: Budget, year: Year) -> SheetRow {

@@ -28,6 +28,7 @@ pub view FigureField<T: Owned + Copy>(
   if_blank: T? = none,
   objection: fn(T) -> Text?,
   on.enter: T,
+  ...input,
 ) {
   var typed: Text? = none
   var is_refused = false
@@ -57,6 +58,7 @@ pub view FigureField<T: Owned + Copy>(
     on.input={(@typed, @is_refused) = (value, false)}
     on.change={enter(value)}
     on.blur={(@typed, @is_refused) = (none, false)}
+    ...
   />
 }
 

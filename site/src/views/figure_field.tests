@@ -12,6 +12,7 @@ const refusals: List<(Text, Text, Text, Text)> = [
   ("Lines", "Lab supplies, dollars in year 1", dollars, "41,250.75"),
   ("Lines", "Amara Okafor, months in year 1", months, "1%"),
   ("Terms", "Cap", dollars, "100,000,000"),
+  ("Terms", "Salary limit", dollars, "184,000.50"),
   ("Terms", "Yearly raise, from year 2", rate, "-1"),
   ("Terms", "Faculty benefits", rate, "100.01"),
   ("Terms", "Postdoc benefits", rate, "24.125"),

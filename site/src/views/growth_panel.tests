@@ -1,13 +1,11 @@
 import json
 import test_tabs { BrowserTab, css, open_tab, role }
 import ../example { example_budget }
-import ../reading { cap_each_year, enter, example_headline, go_to, headline, widths }
+import ../reading { answer, cap_each_year, enter, example_headline, figures, go_to, headline, widths }
 import ../rules/terms { Terms }
 import ../rules/units { Hundredths }
 
 with test_tabs
-
-fn answer(tab: BrowserTab) -> List<Text> { tab.texts(css(".growth p")) }
 
 test "a person's room to grow counts raises, benefits and overhead" {
   tab = open_tab("/")
@@ -184,8 +182,6 @@ fn advise_under_yearly(cap: Str, line: Str) -> BrowserTab {
   tab.click(line)
   tab
 }
-
-fn figures(tab: BrowserTab) -> List<Text> { tab.texts(css(".growth .number")) }
 
 test "under a yearly cap, each year that's over gets its own cut, in one step of Undo" {
   tab = advise_under_yearly("225,000", "Lakeshore State University")

@@ -3,7 +3,7 @@ import ../document { change_heading, change_terms }
 import ../figures
 import ../rules/budget { Budget, Heading }
 import ../rules/terms { CapBasis, Category, Role, Terms }
-import ../rules/units { Dollars, Percent, max_years }
+import ../rules/units { Dollars, Limit, Percent, max_years }
 import ./figure_field { FigureField }
 
 pub view TermsTab(budget: Budget) {
@@ -56,7 +56,7 @@ view ProjectFields(heading: Heading, terms: Terms) {
 
 view CapFields(terms: Terms) {
   <section class="panel">
-    <h2>"The sponsor's cap"</h2>
+    <h2>"The sponsor's limits"</h2>
     <DollarsField label="Cap" amount={terms.cap} on.enter={change_terms(it => it.cap = value)}/>
     <fieldset>
       <legend>"It limits"</legend>
@@ -72,6 +72,14 @@ view CapFields(terms: Terms) {
         </label>
       }
     </fieldset>
+    <LimitField
+      label="Salary limit"
+      limit={terms.salary_limit}
+      on.enter={change_terms(it => it.salary_limit = value)}
+    />
+    <small class="muted">
+      "It's for twelve months, so a nine-month salary has nine twelfths of it."
+    </small>
   </section>
 }
 
@@ -143,7 +151,13 @@ view PercentField(label: Str, rate: Percent, on.enter: Percent) {
   <label>
     {label}
     <span class="input">
-      <FigureField label={label} figure={figures.rate} shown="{rate}" objection={_ => none} on.enter={on.enter(value)}/>
+      <FigureField
+        label={label}
+        figure={figures.rate}
+        shown="{rate}"
+        objection={_ => none}
+        on.enter={on.enter(value)}
+      />
       <span>"%"</span>
     </span>
   </label>
@@ -158,6 +172,25 @@ view DollarsField(label: Str, amount: Dollars, on.enter: Dollars) {
         label={label}
         figure={figures.dollars}
         shown={amount.with_commas()}
+        objection={_ => none}
+        on.enter={on.enter(value)}
+      />
+    </span>
+  </label>
+}
+
+// A limit is off while its field is empty.
+view LimitField(label: Str, limit: Limit, on.enter: Limit) {
+  <label>
+    {label}
+    <span class="input">
+      <span>"$"</span>
+      <FigureField
+        label={label}
+        figure={figures.limit}
+        shown={if limit is :dollars(amount) { amount.with_commas() } else { "" }}
+        if_blank={Limit.off}
+        placeholder="None"
         objection={_ => none}
         on.enter={on.enter(value)}
       />

@@ -1,0 +1,44 @@
+import test_tabs { BrowserTab, css, open_tab }
+import ./reading { answer, example_headline, go_to, headline, rows, set_term }
+
+with test_tabs
+
+fn limited_to(limit: Str) -> BrowserTab {
+  tab = open_tab("/")
+  set_term(tab, "Salary limit", limit)
+  tab
+}
+
+test "under a salary limit, pay, benefits, overhead and advice follow the lesser salary" {
+  tab = limited_to("184,000")
+  expect rows(tab, ".working")[..5] == [
+    "9-month salary $135,000 $139,050 $143,222",
+    "Salary within the limit $135,000 $138,000 $138,000",
+    "Months used 1.5 of 3 1 of 3 2 of 3",
+    "Pay $22,500 $15,333 $30,667",
+    "Benefits, 30% $6,750 $4,600 $9,200",
+  ]
+  expect headline(tab)[2] == "$977,988"
+  expect answer(tab)[0] == "Add 0.23 months in every year"
+  expect answer(tab)[1].contains("leaves $849 under the cap")
+
+  go_to(tab, "Yearly budgets")
+  expect rows(tab, "#year-1")[0].starts_with("Amara Okafor Faculty, 1.5 months $22,500")
+  expect rows(tab, "#year-2")[0]
+    .starts_with("Amara Okafor Faculty, 1 month, on $138,000 of a $139,050 salary $15,333 $4,600")
+}
+
+test "a salary limit that's just met changes nothing" {
+  expect headline(limited_to("190,963")) == example_headline
+}
+
+test "a salary limit is saved, is off once it's emptied, and comes back at Undo" {
+  tab = limited_to("184,000")
+  tab.reload()
+  expect headline(tab)[2] == "$977,988"
+  set_term(tab, "Salary limit", "")
+  expect headline(tab) == example_headline and tab.count(css(".working tbody tr")) == 7
+  tab.click("Undo")
+  go_to(tab, "Terms")
+  expect tab.value("Salary limit") == "184,000"
+}
