@@ -45,3 +45,10 @@ pub fn answer(tab: BrowserTab) -> List<Text> { tab.texts(css(".growth p")) }
 
 // Each year of the line, with the change that's proposed.
 pub fn figures(tab: BrowserTab) -> List<Text> { tab.texts(css(".growth .number")) }
+
+// The rows of the spreadsheet that the page exports.
+pub fn exported(tab: BrowserTab) -> List<Text> {
+  tab.click("File")
+  tab.click("Export a spreadsheet")
+  tab.downloads()[0].text().replace("\"", "").lines().map(line => Text(line.trim()))
+}

@@ -1,5 +1,5 @@
 import test_tabs { BrowserTab, css, open_tab }
-import ./reading { answer, example_headline, go_to, headline, rows, set_term }
+import ./reading { answer, example_headline, exported, go_to, headline, rows, set_term }
 
 with test_tabs
 
@@ -28,8 +28,32 @@ test "under a salary limit, pay, benefits, overhead and advice follow the lesser
     .starts_with("Amara Okafor Faculty, 1 month, on $138,000 of a $139,050 salary $15,333 $4,600")
 }
 
-test "a salary limit that's just met changes nothing" {
-  expect headline(limited_to("190,963")) == example_headline
+test "the university's part is in the totals, the printout and the spreadsheet" {
+  tab = limited_to("184,000")
+  listed: List<Text> = [
+    "Amara Okafor $0 $152 $1,508 $1,660",
+    "The university's total $0 $152 $1,508 $1,660",
+  ]
+  go_to(tab, "Totals")
+  expect rows(tab, ".university") == listed
+  expect rows(tab, ".categories").last()?.ends_with(" $977,988") == true
+
+  lines = exported(tab)
+  expect lines[lines.size - 3..] == [
+    "Paid by the university,Note,Year 1,Year 2,Year 3,All years",
+    "Amara Okafor,,0,152,1508,1660",
+    "The university's total,,0,152,1508,1660",
+  ]
+
+  tab.click("Print")
+  tab.set_printing(true)
+  expect rows(tab, ".university") == listed
+}
+
+test "a salary limit that's just met changes nothing, and nobody is listed" {
+  tab = limited_to("190,963")
+  go_to(tab, "Totals")
+  expect headline(tab) == example_headline and tab.count(css(".university")) == 0
 }
 
 test "a salary limit is saved, is off once it's emptied, and comes back at Undo" {

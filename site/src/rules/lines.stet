@@ -98,6 +98,11 @@ pub fn Line.base_in(self, year: Year, terms: Terms) -> Int {
   }
 }
 
+// This is no part of the request.
+pub fn Line.university_part_in(self, year: Year, terms: Terms) -> Int {
+  if @item is :person(person) { person.university_part_in(year, terms) } else { 0 }
+}
+
 // The category that the line is listed under.
 pub fn Line.category(self) -> Category {
   match @item {

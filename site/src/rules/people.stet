@@ -73,7 +73,11 @@ pub fn Person.pay_in(self, year: Year, terms: Terms) -> Int {
   claim if @efforts[year].months == 0 { result == 0 }
   claim if @efforts[year].months.units == @paid_months * 100 { result == salary }
 
-  divide_rounded(@allowed_salary_in(year, terms) * @efforts[year].months.units, @paid_months * 100)
+  @pay_on(@allowed_salary_in(year, terms), year)
+}
+
+fn Person.pay_on(self, salary: Int, year: Year) -> Int {
+  divide_rounded(salary * @efforts[year].months.units, @paid_months * 100)
 }
 
 pub fn Person.benefits_in(self, year: Year, terms: Terms) -> Int {
@@ -92,4 +96,18 @@ pub fn Person.benefits_in(self, year: Year, terms: Terms) -> Int {
   claim never panics
 
   percent_of(@pay_in(year, terms), terms.benefit_rates.of(@role))
+}
+
+// The pay and benefits that the salary limit leaves to the university.
+pub fn Person.university_part_in(self, year: Year, terms: Terms) -> Int {
+  spec unlimited = Terms { ..terms, salary_limit: :off }
+  claim @pay_in(year, terms) + @benefits_in(year, terms) + result
+    == @pay_in(year, unlimited) + @benefits_in(year, unlimited)
+  claim 0 <= result <= 2 * max_pay
+  claim if @allowed_salary_in(year, terms) == @salary_in(year, terms) { result == 0 }
+  claim never panics
+
+  full_pay = @pay_on(@salary_in(year, terms), year)
+  full_benefits = percent_of(full_pay, terms.benefit_rates.of(@role))
+  full_pay + full_benefits - @pay_in(year, terms) - @benefits_in(year, terms)
 }

@@ -3,19 +3,27 @@ import csv
 import ../rules/budget { Budget }
 import ../words { year_name }
 import ./sheet { Figure, Sheet }
-import ./summary { category_sheet }
+import ./summary { category_sheet, university_sheet }
 import ./yearly { year_sheet }
 
 pub fn spreadsheet_text(budget: Budget) -> Text {
   var writer = csv.Writer.for_people(',')
   write_sheet(edit writer, "Category", category_sheet(budget))
   for year in budget.terms.years() {
-    writer.write_row(["", ""])
-    write_sheet(edit writer, year_name(year), year_sheet(budget, year))
+    write_below(edit writer, year_name(year), year_sheet(budget, year))
+  }
+
+  if university_sheet(budget) is some(sheet) {
+    write_below(edit writer, "Paid by the university", sheet)
   }
 
   // Without this mark, Excel garbles accented names.
   "\u{feff}{writer.take_text()}"
+}
+
+fn write_below(edit writer: csv.Writer, title: Str, sheet: Sheet) {
+  writer.write_row(["", ""])
+  write_sheet(edit writer, title, sheet)
 }
 
 fn write_sheet(edit writer: csv.Writer, title: Str, sheet: Sheet) {

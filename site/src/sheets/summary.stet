@@ -140,6 +140,25 @@ fn past_threshold_rows(budget: Budget) -> List<SheetRow> {
   rows
 }
 
+// What the salary limit leaves to the university. It's none if that's nothing.
+pub fn university_sheet(budget: Budget) -> Sheet? {
+  terms = budget.terms
+  people =
+    budget.lines.filter(line => terms.years().any(year => line.university_part_in(year, terms) > 0))
+  if people.is_empty() { return none }
+
+  rows = people.map(
+    line => summed_row(terms, "{line.name}", :cost, year => line.university_part_in(year, terms))
+  )
+  total = summed_row(
+    terms,
+    "The university's total",
+    :total,
+    year => people.sum(line => line.university_part_in(year, terms)),
+  )
+  Sheet { corner: "Person", headers: year_headers(terms) + ["All years"], rows: rows + [total] }
+}
+
 fn summed_row(terms: Terms, label: Str, style: Style, cost_in: fn(Year) -> Int) -> SheetRow {
   claim result.label == label and result.style == style and shows(result, terms, cost_in)
 

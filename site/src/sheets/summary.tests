@@ -1,5 +1,6 @@
 import ../rules/plain { Ledger, work_out }
 import ../rules/samples { DrawnBudget }
+import ../rules/units { Limit }
 import ./sheet { Figure }
 
 fn across(budget: Budget, figure: fn(Ledger) -> Int) -> List<Figure> {
@@ -49,4 +50,33 @@ test "in any budget, what overhead skips is taken off under its own name" (drawn
 
   expect cells_of(table, "Overhead base") == across(budget, it => it.base())
   expect cells_of(table, "Overhead at") == across(budget, it => it.overhead())
+}
+
+test "the university pays what the limit takes off each person, and nobody else is listed" (
+  drawn: DrawnBudget,
+) {
+  budget = drawn.budget()
+  var unlimited = copy budget
+  unlimited.terms.salary_limit = Limit.off
+  (full, limited) = (work_out(unlimited), work_out(budget))
+
+  var expected = List<(Text, List<Figure>)>()
+  for position, line in budget.lines {
+    (own_full, own) = (full.of_line(position), limited.of_line(position))
+    if own_full.direct() != own.direct() {
+      expected.push(("{line.name}", taken_off(own_full, own, budget.terms)))
+    }
+  }
+
+  if not expected.is_empty() {
+    expected.push(("The university's total", taken_off(full, limited, budget.terms)))
+  }
+
+  listed = university_sheet(budget).map(table => table.rows.map(row => (row.label, row.cells)))
+  expect listed == if expected.is_empty() { none } else { some(expected) }
+}
+
+fn taken_off(full: Ledger, limited: Ledger, terms: Terms) -> List<Figure> {
+  terms.years().map(year => money(full.of_year(year).direct() - limited.of_year(year).direct()))
+    + [money(full.direct() - limited.direct())]
 }

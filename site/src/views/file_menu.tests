@@ -1,5 +1,5 @@
 import test_tabs { BrowserTab, css, open_tab }
-import ../reading { enter, example_headline, go_to, headline, rows }
+import ../reading { enter, example_headline, exported, go_to, headline, rows }
 import ../rules/first_version { saved_by_first_version }
 
 with test_tabs
@@ -111,9 +111,7 @@ test "a budget that was saved with a partner's name spaced two ways still opens"
 }
 
 test "the spreadsheet has the totals and each year's lines, as bare numbers" {
-  tab = open_tab("/")
-  pick(tab, "Export a spreadsheet")
-  lines = tab.downloads()[0].text().replace("\"", "").lines().map(line => Text(line.trim()))
+  lines = exported(open_tab("/"))
   expect lines[10] == "Total request,,289584,332841,358135,980560"
   expect lines[12] == "Year 1,Note,Pay,Benefits,Direct cost,Overhead base,Overhead,Total"
   expect lines.has("Lakeshore State University,Partner,,,45000,15000,8250,53250")

@@ -2,7 +2,7 @@
 import ../rules/budget { Budget }
 import ../rules/terms { Category }
 import ../rules/totals { category_in, overhead_in, total_in }
-import ../sheets/summary { category_sheet, overhead_sheet }
+import ../sheets/summary { category_sheet, overhead_sheet, university_sheet }
 import ../words { dollars, year_name }
 import ./bars { share }
 import ./sheet_table { SheetTable }
@@ -23,6 +23,15 @@ pub view TotalsTab(budget: Budget) {
         <SheetTable sheet={overhead_sheet(budget)} label="What overhead is charged on"/>
       </section>
     </div>
+    if university_sheet(budget) is some(sheet) {
+      <section class="panel university">
+        <h2>"Paid by the university"</h2>
+        <p class="muted">
+          "Pay and benefits above the salary limit. They aren't part of the request."
+        </p>
+        <SheetTable sheet={sheet} label="Paid by the university"/>
+      </section>
+    }
   </div>
 }
 
