@@ -57,5 +57,5 @@ fn person(
 }
 
 fn expense(kind: ExpenseKind, amounts: [Dollars]) -> Item {
-  :expense(Expense { kind, amounts: all_years.map(year => amounts.get(year) else 0) })
+  :expense(Expense(kind, all_years.map(year => amounts.get(year) else 0)))
 }

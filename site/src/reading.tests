@@ -52,3 +52,10 @@ pub fn exported(tab: BrowserTab) -> List<Text> {
   tab.click("Export a spreadsheet")
   tab.downloads()[0].text().replace("\"", "").lines().map(line => Text(line.trim()))
 }
+
+// Leaves the partner's line chosen.
+pub fn set_own_rate(tab: BrowserTab, partner: Str, rate: Str) {
+  tab.click(partner)
+  tab.click("Edit")
+  enter(tab, "Its own overhead rate (%)", rate)
+}

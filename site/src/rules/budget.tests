@@ -77,6 +77,10 @@ test "a saved budget that breaks a rule isn't read" {
     ("[30000,", "[-1,"),
     ("[30000,", "["),
     (`"year_count":3`, `"year_count":6`),
+    (`,"own_rate":0.00`, ""),
+    (`"own_rate":0.00`, `"own_rate":null`),
+    (`"own_rate":0.00`, `"own_rate":100.01`),
+    (`"kind":"partner"`, `"kind":"travel"`),
   )
 
   expect json.try_decode<Budget>(json.encode(two_lines()).replace(good, bad)) is none

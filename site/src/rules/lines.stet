@@ -1,9 +1,9 @@
 // The lines of a budget, and what each one costs before overhead.
 import ./names { Name }
-import ./partners
+import ./partners { Cost, Costs }
 import ./people { Person, max_pay }
 import ./terms { Category, Terms }
-import ./units { Amounts, Year }
+import ./units { Amounts, Percent, Year, is_rounded, max_years, percent_of }
 
 // The kinds of line that are entered in dollars.
 pub table ExpenseKind | label: Str  | category: Category {
@@ -14,9 +14,42 @@ pub table ExpenseKind | label: Str  | category: Category {
   partner             | "Partner"   | :partners
 }
 
-pub data Expense { kind: ExpenseKind, amounts: Amounts }
+// A partner's amounts are its direct costs, and it adds its own overhead to them at `own_rate`.
+pub data Expense { kind: ExpenseKind, amounts: Amounts, own_rate: Percent? }
+  where (own_rate is not none) == (kind == :partner),
+    "Each partner has a rate, and no other line does."
+
 pub type Item = person(Person) | expense(Expense)
 pub data Line { key id: Int, name: Name, item: Item }
+
+// A partner's own rate is 0% at first.
+pub fn Expense.new(kind: ExpenseKind, amounts: Amounts) -> Expense {
+  Expense { kind, amounts, own_rate: if kind == :partner { some(0) } else { none } }
+}
+
+pub fn Expense.own_overhead_in(self, year: Year) -> Int {
+  claim if @own_rate is some(rate) {
+    is_rounded(result, @amounts[year] * rate.units, 10_000)
+  } else {
+    result == 0
+  }
+
+  claim 0 <= result <= @amounts[year]
+  claim never panics
+
+  rate = @own_rate else return 0
+  percent_of(@amounts[year], rate)
+}
+
+// Our direct cost, which includes a partner's own overhead.
+pub fn Expense.cost_in(self, year: Year) -> Cost { @amounts[year] + @own_overhead_in(year) }
+
+pub fn Expense.costs(self) -> Costs {
+  claim every year: Year { result[year] == @amounts[year] + @own_overhead_in(year) }
+  claim never panics
+
+  List.filled_by(max_years, year => @cost_in(year))
+}
 
 // What's entered for a year, in dollars, or for a person in hundredths of a month.
 pub fn Line.quantity_in(self, year: Year) -> Int {
@@ -41,6 +74,11 @@ spec fn entered_as(kind: ExpenseKind, item: Item, year: Year) -> Int {
   if item is :expense(expense) and expense.kind == kind { expense.amounts[year] } else { 0 }
 }
 
+// It's nothing for any line but a partner.
+pub fn Line.own_overhead_in(self, year: Year) -> Int {
+  if @item is :expense(expense) { expense.own_overhead_in(year) } else { 0 }
+}
+
 // What the line adds to one category in one year.
 pub fn Line.cost_in(self, category: Category, year: Year, terms: Terms) -> Int {
   claim result == match category {
@@ -50,7 +88,7 @@ pub fn Line.cost_in(self, category: Category, year: Year, terms: Terms) -> Int {
     :travel => entered_as(:travel, @item, year)
     :tuition => entered_as(:tuition, @item, year)
     :supplies => entered_as(:supplies, @item, year)
-    :partners => entered_as(:partner, @item, year)
+    :partners => entered_as(:partner, @item, year) + @own_overhead_in(year)
   }
 
   claim 0 <= result <= max_pay
@@ -59,7 +97,7 @@ pub fn Line.cost_in(self, category: Category, year: Year, terms: Terms) -> Int {
   match @item {
     :person(person) if category == :salaries => person.pay_in(year, terms)
     :person(person) if category == :benefits => person.benefits_in(year, terms)
-    :expense(expense) if category == expense.kind.category => expense.amounts[year]
+    :expense(expense) if category == expense.kind.category => expense.cost_in(year)
     else => 0
   }
 }
@@ -72,7 +110,7 @@ pub fn Line.direct_in(self, year: Year, terms: Terms) -> Int {
 
   match @item {
     :person(person) => person.pay_in(year, terms) + person.benefits_in(year, terms)
-    :expense(expense) => expense.amounts[year]
+    :expense(expense) => expense.cost_in(year)
   }
 }
 
@@ -92,8 +130,10 @@ pub fn Line.base_in(self, year: Year, terms: Terms) -> Int {
   match @item {
     :person(person) => terms.unless_skipped(:salaries, person.pay_in(year, terms))
       + terms.unless_skipped(:benefits, person.benefits_in(year, terms))
-    :expense(Expense { kind: :partner, amounts }) =>
-      terms.unless_skipped(:partners, partners.covered_in(amounts, year, terms.partner_threshold))
+    :expense(partner) if partner.kind == :partner => terms.unless_skipped(
+      :partners,
+      partners.covered_in(partner.costs(), year, terms.partner_threshold),
+    )
     :expense(expense) => terms.unless_skipped(expense.kind.category, expense.amounts[year])
   }
 }
@@ -116,20 +156,22 @@ pub fn Line.is_partner(self) -> Bool { @item is :expense(Expense { kind: :partne
 pub fn Line.is_person(self) -> Bool { @item is :person(_) }
 
 // A partner's first dollars are the ones that are charged, so each year has the part of the
-// threshold that its own amount uses.
+// threshold that its own cost uses.
 pub proof fn a_partner_is_charged_as_it_spends(
   line: Line,
-  amounts: Amounts,
+  partner: Expense,
   year: Year,
   terms: Terms,
 ) {
-  require line.item == :expense(Expense { kind: :partner, amounts })
+  require line.item == :expense(partner)
+    and partner.kind == :partner
     and not terms.skipped.has(:partners)
 
   spec threshold = terms.partner_threshold
+  spec costs = partner.costs()
   claim line.is_partner()
   claim line.base_in(year, terms)
-    == min(amounts[..year + 1].sum(), threshold) - min(amounts[..year].sum(), threshold)
+    == min(costs[..year + 1].sum(), threshold) - min(costs[..year].sum(), threshold)
 }
 
 // Over the whole project, overhead is charged on a partner's total or on one threshold, whichever
@@ -142,15 +184,15 @@ pub proof fn a_partner_gets_one_threshold(line: Line, terms: Terms) {
   claim charged_on <= terms.partner_threshold
   claim terms.skipped.has(:partners) or charged_on == min(total, terms.partner_threshold)
 
-  :expense(Expense { amounts, .. }) = line.item else return
-  years = terms.years()
+  :expense(partner) = line.item else return
+  (years, costs) = (terms.years(), partner.costs())
   prove every n in 0..=years.size {
-    years[..n].sum(year => line.direct_in(year, terms)) == amounts[..n].sum()
+    years[..n].sum(year => line.direct_in(year, terms)) == costs[..n].sum()
   }
 
   if terms.skipped.has(:partners) { return }
   prove every n in 0..=years.size {
     years[..n].sum(year => line.base_in(year, terms))
-      == min(amounts[..n].sum(), terms.partner_threshold)
+      == min(costs[..n].sum(), terms.partner_threshold)
   }
 }

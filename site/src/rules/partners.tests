@@ -1,5 +1,5 @@
-fn covered(amounts: Amounts, threshold: Dollars) -> List<Int> {
-  List.filled_by(amounts.size, year => covered_in(amounts, year, threshold))
+fn covered(costs: Costs, threshold: Dollars) -> List<Int> {
+  List.filled_by(costs.size, year => covered_in(costs, year, threshold))
 }
 
 // The threshold is crossed partway through the second year, and then in the first.

@@ -63,7 +63,8 @@ fn costs_of(line: Line, terms: Terms) -> List<(Int, Category, Int)> {
   var costs = List<(Int, Category, Int)>()
   match line.item {
     :expense(it) => for year in 0..terms.year_count {
-      costs.push((year, category_of(it.kind), it.amounts[year]))
+      hundredths = 10_000 + (it.own_rate?.units else 0)
+      costs.push((year, category_of(it.kind), (it.amounts[year] * hundredths + 5_000) / 10_000))
     }
     :person(it) => {
       rates = terms.benefit_rates

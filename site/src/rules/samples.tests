@@ -5,7 +5,7 @@ import ./lines { Expense, ExpenseKind, Item, Line }
 import ./names { Name }
 import ./people { Effort, PaidMonths, Person }
 import ./terms { BenefitRates, Role, Terms }
-import ./units { Dollars, Months, max_years }
+import ./units { Amounts, Dollars, Months, Percent, max_years }
 
 pub const usual = Terms {
   start: time.YearMonth { year: 2027, month: 7 },
@@ -30,8 +30,12 @@ pub fn expense(
   Line {
     id: 0,
     name: Name(name),
-    item: :expense(Expense { kind, amounts: [first, second, third, 0, 0] }),
+    item: :expense(Expense(kind, [first, second, third, 0, 0])),
   }
+}
+
+pub fn partner(name: Str, own_rate: Percent, amounts: Amounts) -> Line {
+  Line { id: 0, name: Name(name), item: :expense(Expense { kind: :partner, amounts, own_rate }) }
 }
 
 // A month of their time costs $10,000 in the first year, and they have three months a year.
@@ -55,12 +59,14 @@ pub fn budget_of(terms: Terms, lines: [Line]) -> Budget {
 pub type DrawnItem =
   | person(role: Role, salary: Dollars, paid_months: PaidMonths, efforts: [Effort; max_years])
   | expense(kind: ExpenseKind, amounts: [Dollars; max_years])
+  | partner(own_rate: Percent, amounts: [Dollars; max_years])
 
 fn DrawnItem.item(self) -> Item {
   match self {
     :person(role, salary, paid_months, efforts) =>
       :person(Person { role, salary, paid_months, efforts: efforts[..] })
-    :expense(kind, amounts) => :expense(Expense { kind, amounts: amounts[..] })
+    :expense(kind, amounts) => :expense(Expense(kind, amounts[..]))
+    :partner(own_rate, amounts) => :expense(Expense { kind: :partner, amounts: amounts[..], own_rate })
   }
 }
 

@@ -102,10 +102,11 @@ pub fn ItemV3.upgraded(self) -> Item {
   claim match self {
     :person(was) => result == :person(was)
     :expense(was) => result is :expense(now) and now.kind == was.kind and now.amounts == was.amounts
+      and now.own_rate == if was.kind == :partner { some(0) } else { none }
   }
 
   match self {
     :person(person) => :person(person)
-    :expense(ExpenseV3 { kind, amounts }) => :expense(Expense { kind, amounts })
+    :expense(ExpenseV3 { kind, amounts }) => :expense(Expense(kind, amounts))
   }
 }

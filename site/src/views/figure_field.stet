@@ -62,6 +62,9 @@ pub view FigureField<T: Owned + Copy>(
   />
 }
 
+// For a field in a form, which has its own way of showing a problem.
+pub fn read_typed<T: Owned + Copy>(figure: Figure<T>, text: Str) -> T? { read(figure, text, none) }
+
 fn read<T: Owned + Copy>(figure: Figure<T>, text: Str, if_blank: T?) -> T? {
   if unicode.trim(text).is_empty() { if_blank } else { figure.read(text, @decimal_mark) }
 }

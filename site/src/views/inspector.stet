@@ -4,7 +4,7 @@ import widgets/dialog
 import widgets/toasts
 import ../document
 import ../rules/budget { Budget }
-import ../rules/lines { Expense, Line }
+import ../rules/lines { Line }
 import ../sheets/working { working_sheet }
 import ../words { explain }
 import ./growth_panel { GrowthPanel }
@@ -42,9 +42,9 @@ pub view Inspector(budget: Budget, position: Size, on.revise, on.leave) {
       </button>
     </header>
     <GrowthPanel budget={budget} position={position}/>
-    if line.item is :expense(Expense { kind: :partner, amounts })
+    if line.item is :expense(partner) and line.is_partner()
         and not budget.terms.skipped.has(:partners) {
-      <Threshold amounts={amounts} terms={budget.terms}/>
+      <Threshold costs={partner.costs()} terms={budget.terms}/>
     }
     <section class="working">
       <h3>"How it's worked out"</h3>

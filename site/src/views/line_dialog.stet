@@ -51,7 +51,7 @@ pub view LineDialog(subject: Subject, terms: Terms, lines: [Line], on.saved: Int
       />
       :new_expense(kind) => <ExpenseForm
         saved_name={none}
-        saved={Expense { kind, amounts: [0, 0, 0, 0, 0] }}
+        saved={Expense(kind, [0, 0, 0, 0, 0])}
         terms={terms}
         partners={lines.filter(line => line.is_partner())}
         on.save={save(value)}

@@ -1,12 +1,14 @@
 // The forms for a line. They have fields only for the project's years, and keep the later ones.
 import calls
+import ../figures
 import ../rules/lines { Expense, ExpenseKind, Item, Line }
 import ../rules/names { Name }
 import ../rules/people { Effort, Efforts, PaidMonths, Person }
 import ../rules/terms { Role, Terms }
-import ../rules/units { Amounts, Months, max_years }
+import ../rules/units { Amounts, Months, Percent, max_years }
 import ../typed_dollars { TypedDollars }
 import ../words { explain, number, percent, year_name }
+import ./figure_field { read_typed }
 
 pub data Entry { name: Name, item: Item }
 
@@ -121,11 +123,12 @@ pub view ExpenseForm(
 ) {
   var chosen_kind = saved.kind
 
-  fn save(name: Name, kind: ExpenseKind, years: List<TypedAmount>) {
+  fn save(name: Name, kind: ExpenseKind, years: List<TypedAmount>, own_rate: Text?) {
     var amounts: Amounts = saved.amounts
     for year, typed in years { amounts[year] = typed.dollars?.amount else 0 }
 
-    await on.save(Entry { name, item: :expense(Expense { kind, amounts }) })
+    rate = if kind == :partner { some(read_own_rate(own_rate else "")) } else { none }
+    await on.save(Entry { name, item: :expense(Expense { kind, amounts, own_rate: rate }) })
   }
 
   // allow(unchecked-edit): document.revise refuses a line that has changed since its form opened.
@@ -152,8 +155,21 @@ pub view ExpenseForm(
         </label>
       }
     </div>
+    if @chosen_kind == :partner {
+      <label>
+        "Its own overhead rate (%)"
+        <input name="own_rate" aria-label="Its own overhead rate (%)" inputmode="decimal" value={number(saved.own_rate else 0)}/>
+        <small>"The dollars above are its direct costs, and this is added to them."</small>
+      </label>
+    }
     <Buttons on.cancel={on.cancel()}/>
   </form>
+}
+
+// It takes just what the rates in the terms do.
+fn read_own_rate(text: Str) -> Percent {
+  read_typed(figures.rate, text)
+    else fail calls.invalid("Enter {figures.rate.wanted}.", field: "own_rate")
 }
 
 // The page can't tell that two different names are for one person or partner, but the reader can.

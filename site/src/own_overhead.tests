@@ -1,0 +1,64 @@
+import test_tabs { css, open_tab, role }
+import ./reading { answer, enter, example_headline, figures, headline, rows, set_own_rate }
+
+with test_tabs
+
+const lakeshore = "Lakeshore State University"
+const field = "Its own overhead rate (%)"
+
+test "a partner's own overhead is a direct cost, and uses its threshold" {
+  tab = open_tab("/")
+  set_own_rate(tab, lakeshore, each("50", "50%"))
+  expect headline(tab) == ["$740,171", "$295,389", "$1,035,560", "$35,560"]
+  expect rows(tab, ".working").has("Overhead base $50,000 $0 $0")
+  expect tab.has_text(css(".threshold"), "runs out in year 1, after $50,000 of the year's $52,500.")
+  expect tab.value("{lakeshore}, dollars in year 1") == "35,000"
+}
+
+test "the advice changes the dollars that are entered, and the partner's overhead follows" {
+  tab = open_tab("/")
+  set_own_rate(tab, lakeshore, "50")
+  tab.click(role(:button, "Year 3"))
+  expect answer(tab)[0] == "Cut $23,707 in year 3" and figures(tab)[2] == "$30,000 → $6,293"
+  tab.click("Make this change")
+  expect headline(tab)[2] == "$1,000,000"
+}
+
+test "a partner's rate is 0% at first, is saved, and is one step of Undo" {
+  tab = open_tab("/")
+  tab.click("Add partner")
+  expect tab.value(field) == "0"
+  tab.click("Cancel")
+
+  set_own_rate(tab, lakeshore, "26.5")
+  tab.click("Undo")
+  expect headline(tab) == example_headline and tab.is_disabled("Undo")
+  tab.click("Redo")
+  tab.reload()
+  tab.click(lakeshore)
+  tab.click("Edit")
+  expect tab.value(field) == "26.5"
+}
+
+test "a partner's rate that's refused says what it takes, and changes nothing" {
+  tab = open_tab("/")
+  set_own_rate(tab, lakeshore, each("", "100.01", "-1", "5.125", "half"))
+  expect tab.texts(css(".field-error"))
+    == ["Enter a percentage from 0 to 100, with at most two decimals."]
+  expect headline(tab) == example_headline
+}
+
+test "only a partner has a rate" {
+  tab = open_tab("/")
+  set_own_rate(tab, lakeshore, "50")
+  tab.click("Edit")
+  tab.type("Kind", "Equipment")
+  expect not tab.is_visible(field)
+  tab.click("Save")
+  expect headline(tab)[0] == "$685,171"
+
+  tab.click("Edit")
+  tab.type("Kind", "Partner")
+  enter(tab, field, "10")
+  expect headline(tab)[0] == "$696,171"
+}
