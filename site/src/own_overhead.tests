@@ -1,5 +1,7 @@
 import test_tabs { css, open_tab, role }
-import ./reading { answer, enter, example_headline, figures, headline, rows, set_own_rate }
+import ./reading {
+  answer, enter, example_headline, exported, figures, go_to, headline, rows, set_own_rate,
+}
 
 with test_tabs
 
@@ -10,9 +12,33 @@ test "a partner's own overhead is a direct cost, and uses its threshold" {
   tab = open_tab("/")
   set_own_rate(tab, lakeshore, each("50", "50%"))
   expect headline(tab) == ["$740,171", "$295,389", "$1,035,560", "$35,560"]
-  expect rows(tab, ".working").has("Overhead base $50,000 $0 $0")
+  expect rows(tab, ".working") == [
+    "Its direct costs $35,000 $45,000 $30,000",
+    "Its own overhead, 50% $17,500 $22,500 $15,000",
+    "Our direct cost $52,500 $67,500 $45,000",
+    "Overhead base $50,000 $0 $0",
+    "Overhead, 55% $27,500 $0 $0",
+    "Total $80,000 $67,500 $45,000",
+  ]
   expect tab.has_text(css(".threshold"), "runs out in year 1, after $50,000 of the year's $52,500.")
   expect tab.value("{lakeshore}, dollars in year 1") == "35,000"
+  expect tab.is_visible("Partner, plus its own 50%")
+}
+
+test "the yearly budgets and the spreadsheet show both parts of a partner's cost" {
+  tab = open_tab("/")
+  set_own_rate(tab, lakeshore, "50")
+  go_to(tab, "Yearly budgets")
+  expect rows(tab, "#year-2")[6..] == [
+    "Lakeshore State University Partner $67,500 $0 $0 $67,500",
+    "Of which its direct costs $45,000",
+    "Of which its own overhead at 50% $22,500",
+    "Northern Water Institute Partner $18,000 $18,000 $9,900 $27,900",
+    "Year 2 total $116,390 $22,927 $254,517 $168,317 $92,574 $347,091",
+  ]
+  lines = exported(tab)
+  expect lines.has("Of which its direct costs,,,,45000,,,")
+  expect lines.has("Of which its own overhead at 50%,,,,22500,,,")
 }
 
 test "the advice changes the dollars that are entered, and the partner's overhead follows" {

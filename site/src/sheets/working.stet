@@ -1,5 +1,6 @@
 // How one line's total is worked out, a step to a row.
 import ../rules/budget { Budget }
+import ../rules/lines { Expense }
 import ../rules/people { Person }
 import ../rules/terms { Terms }
 import ../rules/totals { line_overhead_in, line_total_in }
@@ -17,7 +18,7 @@ pub fn working_sheet(budget: Budget, position: Size) -> Sheet {
   (line, terms) = (budget.lines[position], budget.terms)
   direct: List<SheetRow> = match line.item {
     :person(person) => person_rows(person, terms)
-    :expense(_) => [yearly_row(terms, "Cost", :cost, year => line.direct_in(year, terms))]
+    :expense(expense) => expense_rows(expense, terms)
   }
 
   rows = direct + [
@@ -31,6 +32,22 @@ pub fn working_sheet(budget: Budget, position: Size) -> Sheet {
     yearly_row(terms, "Total", :total, year => line_total_in(budget, position, year)),
   ]
   Sheet { corner: "Step", headers: year_headers(terms), rows }
+}
+
+fn expense_rows(expense: Expense, terms: Terms) -> List<SheetRow> {
+  rate = expense.rate_to_show()
+    else return [yearly_row(terms, "Cost", :cost, year => expense.cost_in(year))]
+
+  [
+    yearly_row(terms, "Its direct costs", :cost, year => expense.amounts[year]),
+    yearly_row(
+      terms,
+      "Its own overhead, {percent(rate)}",
+      :cost,
+      year => expense.own_overhead_in(year),
+    ),
+    yearly_row(terms, "Our direct cost", :subtotal, year => expense.cost_in(year)),
+  ]
 }
 
 fn person_rows(person: Person, terms: Terms) -> List<SheetRow> {

@@ -14,6 +14,9 @@ test "any line is worked out with the plain version's figures" (drawn: DrawnBudg
         memos = if budget.terms.salary_limit == :off { 2 } else { 3 }
         expect column[memos..]
           == [own.cost_of(:salaries), own.cost_of(:benefits)].map(money) + ending
+      } else if line.item is :expense(it) and it.own_rate is some(rate) and rate > 0 {
+        entered = line.quantity_in(year)
+        expect column == [entered, own.direct() - entered, own.direct()].map(money) + ending
       } else {
         expect column == [money(own.direct())] + ending
       }

@@ -7,8 +7,8 @@ import ../rules/totals {
   base_in, category_in, direct_in, line_overhead_in, line_total_in, overhead_in, total_in,
 }
 import ../rules/units { Year }
-import ../words { dollars, months, year_name }
-import ./sheet { Sheet, SheetRow, costs_down, money }
+import ../words { dollars, months, percent, year_name }
+import ./sheet { Figure, Sheet, SheetRow, costs_down, money }
 
 part proofs/yearly
 
@@ -23,16 +23,11 @@ pub fn year_sheet(budget: Budget, year: Year) -> Sheet {
 
   positions =
     budget.positions_by_category().filter(position => is_used(budget.lines[position], year))
-  rows = positions.map(position => line_row(budget, position, year))
+  rows = positions.flat_map(position => line_rows(budget, position, year))
   prove every column in 0..headers.size {
     costs_down(rows, column) == total_figure(budget, year, column)
   } by {
-    sheet.rows_add_up_as_their_items_do(
-      rows,
-      column,
-      positions,
-      position => line_figure(budget, position, year, column),
-    )
+    listed_lines_add_up(positions, budget, year, column)
     used_lines_add_up(budget.positions_by_category(), budget, year, column)
   }
 
@@ -68,6 +63,28 @@ spec fn total_figure(budget: Budget, year: Year, column: Int) -> Int {
     4 => overhead_in(budget, year)
     else => total_in(budget, year)
   }
+}
+
+fn line_rows(budget: Budget, position: Size, year: Year) -> List<SheetRow> {
+  require position < budget.lines.size
+  claim every column in 0..headers.size {
+    costs_down(result, column) == line_figure(budget, position, year, column)
+  }
+
+  row = line_row(budget, position, year)
+  :expense(expense) = budget.lines[position].item else return [row]
+  rate = expense.rate_to_show() else return [row]
+  [
+    row,
+    part_row("Of which its direct costs", expense.amounts[year]),
+    part_row("Of which its own overhead at {percent(rate)}", expense.own_overhead_in(year)),
+  ]
+}
+
+// A part of the direct cost in the row above.
+fn part_row(label: Str, amount: Int) -> SheetRow {
+  blank = Figure.words("")
+  SheetRow { label, cells: [blank, blank, money(amount), blank, blank, blank], style: :memo }
 }
 
 fn line_row(budget: Budget, position: Size, year: Year) -> SheetRow {

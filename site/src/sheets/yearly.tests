@@ -25,3 +25,22 @@ test "any year's sheet has each line that costs something, with the plain versio
     }
   }
 }
+
+test "in any year's sheet, a partner that has its own overhead is followed by its two parts" (
+  drawn: DrawnBudget,
+) {
+  budget = drawn.budget()
+  for year in budget.terms.years() {
+    (rows, ledger) = (year_sheet(budget, year).rows, work_out(budget).of_year(year))
+    for position, line in budget.lines {
+      at = rows.find_where(row => row.label == "{line.name}") else continue
+      if line.item is :expense(it) and it.own_rate is some(rate) and rate > 0 {
+        entered = line.quantity_in(year)
+        expect rows[at + 1..at + 3].map(row => row.cells[2])
+          == [entered, ledger.of_line(position).direct() - entered].map(money)
+      } else {
+        expect rows[at + 1].style != :memo
+      }
+    }
+  }
+}

@@ -42,7 +42,8 @@ pub view Inspector(budget: Budget, position: Size, on.revise, on.leave) {
       </button>
     </header>
     <GrowthPanel budget={budget} position={position}/>
-    if line.item is :expense(partner) and line.is_partner()
+    if line.item is :expense(partner)
+        and line.is_partner()
         and not budget.terms.skipped.has(:partners) {
       <Threshold costs={partner.costs()} terms={budget.terms}/>
     }

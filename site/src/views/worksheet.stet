@@ -9,7 +9,7 @@ import ../rules/lines { Line }
 import ../rules/terms { Terms }
 import ../rules/totals
 import ../rules/units { Dollars, Months, Year }
-import ../words { dollars, explain, year_name }
+import ../words { dollars, explain, percent, year_name }
 import ./figure_field { FigureField }
 
 pub data Row { id: Int, position: Size, name: Text, overhead: Int, total: Int }
@@ -88,7 +88,10 @@ view LineName(line: Line, is_chosen: Bool, on.open: NamePress) {
     <small class="swatch">
       match line.item {
         :person(person) => "{person.role.label}"
-        :expense(expense) => "{expense.kind.label}"
+        :expense(expense) => {
+          "{expense.kind.label}"
+          if expense.rate_to_show() is some(rate) { ", plus its own {percent(rate)}" }
+        }
       }
     </small>
   </div>

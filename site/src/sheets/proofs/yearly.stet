@@ -64,3 +64,13 @@ proof fn unused_lines_add_nothing(order: [Size], budget: Budget, year: Year, col
 
   unused_lines_add_nothing(order[1..], budget, year, column)
 }
+
+proof fn listed_lines_add_up(positions: [Size], budget: Budget, year: Year, column: Int) {
+  require 0 <= column < headers.size
+    and every position in positions { position < budget.lines.size }
+  claim costs_down(positions.flat_map(position => line_rows(budget, position, year)), column)
+    == positions.sum(position => line_figure(budget, position, year, column))
+  decreases positions.size
+
+  if positions.size > 0 { listed_lines_add_up(positions[1..], budget, year, column) }
+}
