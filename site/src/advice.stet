@@ -1,7 +1,7 @@
 // Puts into words how far a line can grow, or how far it has to shrink.
 import ./rules/budget { Budget }
-import ./rules/cap { room_left }
-import ./rules/growth { Span, Step, at_its_largest, grown, largest_step }
+import ./rules/cap { room_under }
+import ./rules/growth { Span, Step, at_its_largest, largest_step, project_search, tried }
 import ./rules/lines { Line }
 import ./rules/terms { Terms }
 import ./rules/totals { direct_total, overhead_total }
@@ -16,9 +16,9 @@ pub fn advise(budget: Budget, position: Size, span: Span) -> Advice {
   require position < budget.lines.size
   claim result.proposed == at_its_largest(budget, position, span).lines[position]
   claim result.headline
-    == if budget.terms.cap_basis == :yearly_direct {
+    == if budget.terms.caps.project == :off {
       advise_year_by_year(budget, position, span).headline
-    } else if largest_step(budget, position, span) is none {
+    } else if largest_step(budget, position, project_search(budget, position, span)) is none {
       "Cutting this isn't enough"
     } else if result.proposed == budget.lines[position] {
       "No room to grow"
@@ -26,11 +26,11 @@ pub fn advise(budget: Budget, position: Size, span: Span) -> Advice {
       describe_step(budget.lines[position], result.proposed, span, budget.terms)
     }
 
-  if budget.terms.cap_basis == :yearly_direct { return advise_year_by_year(budget, position, span) }
+  if budget.terms.caps.project == :off { return advise_year_by_year(budget, position, span) }
 
-  line = budget.lines[position]
-  step = largest_step(budget, position, span) else {
-    excess = dollars(-room_left(grown(budget, position, span, -max_dollars)))
+  (line, search) = (budget.lines[position], project_search(budget, position, span))
+  step = largest_step(budget, position, search) else {
+    excess = dollars(-room_under(tried(budget, position, search, -max_dollars), :project))
     return Advice {
       headline: "Cutting this isn't enough",
       detail: "With nothing here {when(span)}, the budget is still {excess} over the cap.",
@@ -38,14 +38,14 @@ pub fn advise(budget: Budget, position: Size, span: Span) -> Advice {
     }
   }
 
-  largest = grown(budget, position, span, step)
+  largest = tried(budget, position, search, step)
   proposed = largest.lines[position]
   limit = describe_limit(line, span, step)
   if proposed == line {
     return Advice { headline: "No room to grow", detail: limit, proposed }
   }
 
-  room = dollars(room_left(largest))
+  room = dollars(room_under(largest, :project))
   Advice {
     headline: describe_step(line, proposed, span, budget.terms),
     detail: "{describe_cost(budget, largest)}, and leaves {room} under the cap. {limit}",
@@ -54,7 +54,7 @@ pub fn advise(budget: Budget, position: Size, span: Span) -> Advice {
 }
 
 fn describe_step(line: Line, proposed: Line, span: Span, terms: Terms) -> Text {
-  named = terms.years().filter(year => span == :every_year or span == :only(year))
+  named = terms.years().filter(year => span.has(year))
   "{describe_change(line, proposed, named, terms)} {when(span)}"
 }
 

@@ -1,5 +1,5 @@
 import ./rules/growth { fit_to_cap }
-import ./rules/plain { work_out }
+import ./rules/plain { project_room, work_out }
 import ./rules/samples { DrawnBudget, DrawnItem }
 import ./rules/terms { CapBasis }
 import ./rules/units { Dollars }
@@ -8,28 +8,18 @@ pub type Margin = Int where -50_000 <= it <= 50_000
 
 pub data Question { others: DrawnBudget, item: DrawnItem, place: u8, wanted: Span, margin: Margin }
 
-// A cap that's drawn by itself is seldom near the cost, so this one is within a margin of it.
-pub fn Question.parts(self, cap_basis: CapBasis) -> (Budget, Size, Span) {
+// A cap that's drawn by itself is seldom near the cost, so the project's is within a margin of it.
+// There's no yearly cap.
+pub fn Question.parts(self, project_basis: CapBasis) -> (Budget, Size, Span) {
   var drawn = copy @others
   position = @place % (drawn.items.size + 1)
   drawn.items.insert(position, @item)
   var budget = drawn.budget()
-  budget.terms.cap_basis = cap_basis
-  budget.terms.cap = (plain_capped_cost(budget) + @margin).clamp(0, max_dollars)
+  budget.terms.caps.project_basis = project_basis
+  budget.set_caps(:dollars((plain.project_cost(budget) + @margin).clamp(0, max_dollars)), :off)
   span: Span = if @wanted is :only(year) { :only(year % budget.terms.year_count) } else { @wanted }
   (budget, position, span)
 }
-
-fn plain_capped_cost(budget: Budget) -> Int {
-  ledger = work_out(budget)
-  match budget.terms.cap_basis {
-    :total => ledger.total()
-    :direct => ledger.direct()
-    :yearly_direct => [0, 1, 2, 3, 4].map(year => ledger.of_year(year).direct()).max() else 0
-  }
-}
-
-fn plain_room(budget: Budget) -> Int { budget.terms.cap - plain_capped_cost(budget) }
 
 // What an officer gets by typing the change into each year's field, as far as the field allows.
 pub fn typed_in(budget: Budget, position: Size, span: Span, change: Int) -> Budget {
@@ -78,7 +68,7 @@ test "doing what the advice says is what the button does, and costs what it says
 
   years = if span is :only(year) { "in year {year + 1}" } else { "in every year" }
   emptied = typed_in(budget, position, span, -max_dollars)
-  excess = -plain_room(emptied)
+  excess = -project_room(emptied)
   if excess > 0 {
     expect advice.headline == "Cutting this isn't enough" and made == budget
     expect advice.detail
@@ -87,10 +77,10 @@ test "doing what the advice says is what the button does, and costs what it says
   }
 
   change = read_change(advice.headline) else 0
-  expect made == typed_in(budget, position, span, change) and plain_room(made) >= 0
+  expect made == typed_in(budget, position, span, change) and project_room(made) >= 0
 
   one_more = typed_in(budget, position, span, change + 1)
-  expect one_more == made or plain_room(one_more) < 0
+  expect one_more == made or project_room(one_more) < 0
   limit = if change < 0 {
     "A smaller cut wouldn't be enough."
   } else if one_more != made {
@@ -118,5 +108,5 @@ test "doing what the advice says is what the button does, and costs what it says
   overhead = dollars(sign * (after.overhead() - before.overhead()))
   expect advice.detail
     == "That {verb} {direct} of direct costs and {overhead} of overhead, "
-      + "and leaves {dollars(plain_room(made))} under the cap. {limit}"
+      + "and leaves {dollars(project_room(made))} under the cap. {limit}"
 }

@@ -7,7 +7,7 @@ import ./rules/growth { Span }
 import ./rules/lines { Item, Line }
 import ./rules/names { Name }
 import ./rules/terms { Terms }
-import ./rules/units { Dollars, Months, Year }
+import ./rules/units { Dollars, Limit, Months, Year }
 
 const slot_key = "grant-budget"
 
@@ -94,6 +94,15 @@ pub fn change_heading(make_change: pure fn(edit Heading)) {
 
 pub fn change_terms(make_change: pure fn(edit Terms)) {
   change(budget => make_change(edit budget.terms))
+}
+
+// The other cap is the one that's saved, which another tab may have just turned off.
+pub fn set_project_cap(limit: Limit) {
+  change(budget => budget.set_caps(limit, budget.terms.caps.yearly))
+}
+
+pub fn set_yearly_cap(limit: Limit) {
+  change(budget => budget.set_caps(budget.terms.caps.project, limit))
 }
 
 pub fn open(other: Budget) { change(budget => budget = copy other) }

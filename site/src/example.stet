@@ -4,7 +4,7 @@ import ./rules/budget { Budget, Heading }
 import ./rules/lines { Expense, ExpenseKind, Item }
 import ./rules/names { Name }
 import ./rules/people { Effort, PaidMonths, Person }
-import ./rules/terms { BenefitRates, Role, Terms }
+import ./rules/terms { BenefitRates, Caps, Role, Terms }
 import ./rules/units { Dollars, Months, all_years }
 
 pub fn example_budget() -> Budget {
@@ -17,8 +17,7 @@ pub fn example_budget() -> Budget {
   terms = Terms {
     start: time.YearMonth { year: 2027, month: 7 },
     year_count: 3,
-    cap: 1_000_000,
-    cap_basis: :total,
+    caps: Caps { project: :dollars(1_000_000), project_basis: :total, yearly: :off },
     salary_limit: :off,
     yearly_raise: 3,
     benefit_rates: BenefitRates { faculty: 30, postdoc: 24, staff: 35, student: 8 },

@@ -20,11 +20,12 @@ pub fn rows(tab: BrowserTab, table: Str) -> List<Text> { tab.texts(css("{table} 
 
 pub fn go_to(tab: BrowserTab, part: Str) { tab.click(role(:tab, part)) }
 
-// Caps the direct costs in each year, which in the example are $204,570, $232,017 and $248,584.
+// Caps only the direct costs in each year, which in the example are $204,570, $232,017 and
+// $248,584.
 pub fn cap_each_year(tab: BrowserTab, cap: Str) {
   go_to(tab, "Terms")
-  tab.click("Direct costs, in each year")
-  enter(tab, "Cap", cap)
+  enter(tab, "Yearly cap", cap)
+  enter(tab, "Project cap", "")
   go_to(tab, "Lines")
 }
 

@@ -1,7 +1,7 @@
-// Puts the advice into words when the cap is on each year.
+// Puts the advice into words when the only cap is on each year.
 import ./advice { Advice, describe_change, describe_cost, describe_full, describe_quantity }
 import ./rules/budget { Budget }
-import ./rules/cap { room_in }
+import ./rules/cap { room_under, years_over }
 import ./rules/growth { Span, at_its_largest, grown, span_fits }
 import ./rules/lines { Line }
 import ./rules/terms { Terms }
@@ -10,7 +10,7 @@ import ./rules/year_by_year { fitted_year_by_year, years_to_fit }
 import ./words { dollars, series }
 
 pub fn advise_year_by_year(budget: Budget, position: Size, span: Span) -> Advice {
-  require position < budget.lines.size and budget.terms.cap_basis == :yearly_direct
+  require position < budget.lines.size and budget.terms.caps.project == :off
   claim result.proposed == at_its_largest(budget, position, span).lines[position]
   claim result.headline
     == if result.proposed != budget.lines[position] {
@@ -59,7 +59,7 @@ fn describe_changed_years(line: Line, proposed: Line, span: Span, terms: Terms) 
 }
 
 fn describe_room(budget: Budget, years: [Year]) -> Text {
-  rooms = years.map(year => "{dollars(room_in(budget, year))} in year {year + 1}")
+  rooms = years.map(year => "{dollars(room_under(budget, :year(year)))} in year {year + 1}")
   "{series(rooms)} under the cap"
 }
 
@@ -90,15 +90,16 @@ fn describe_limits(made: Budget, position: Size, years: [Year]) -> List<Text> {
 fn describe_excess(made: Budget, position: Size, advised: [Year]) -> List<Text> {
   require position < made.lines.size
 
-  over = made.terms.years().filter(year => room_in(made, year) < 0)
+  over = years_over(made)
   beyond_help = over.filter(year => advised.has(year))
   others = over.filter(year => not advised.has(year))
 
   var sentences = List<Text>()
   if not beyond_help.is_empty() {
     emptied = grown(made, position, :every_year, -max_dollars)
-    excesses =
-      beyond_help.map(year => "year {year + 1} is still {dollars(-room_in(emptied, year))} over")
+    excesses = beyond_help.map(
+      year => "year {year + 1} is still {dollars(-room_under(emptied, :year(year)))} over"
+    )
     sentences.push("With nothing here, {series(excesses)} the cap.")
   }
 

@@ -1,17 +1,14 @@
 import ./advice { Question, advise, typed_in }
 import ./rules/growth { fit_to_cap }
-import ./rules/plain { work_out }
-
-fn plain_room(budget: Budget, year: Int) -> Int {
-  budget.terms.cap - work_out(budget).of_year(year).direct()
-}
+import ./rules/plain { work_out, year_cost, year_room }
 
 // The cap is at or near some year's cost, so that any number of years can be over.
 fn near_a_year(question: Question, year: Year, is_exact: Bool) -> (Budget, Size, Span) {
-  (drawn, position, span) = question.parts(:yearly_direct)
+  (drawn, position, span) = question.parts(:total)
   var budget = copy drawn
-  cost = work_out(budget).of_year(year % budget.terms.year_count).direct()
-  budget.terms.cap = (cost + if is_exact { 0 } else { question.margin }).clamp(0, max_dollars)
+  cost = year_cost(budget, year % budget.terms.year_count)
+  cap = (cost + if is_exact { 0 } else { question.margin }).clamp(0, max_dollars)
+  budget.set_caps(:off, :dollars(cap))
   (budget, position, span)
 }
 
@@ -37,12 +34,12 @@ test "under a yearly cap, each year is judged by itself, and the words say what 
   expect made.lines[position] == advice.proposed
 
   chosen = budget.terms.years().filter(year => span == :every_year or span == :only(year))
-  is_cut = chosen.any(year => plain_room(budget, year) < 0)
+  is_cut = chosen.any(year => year_room(budget, year) < 0)
   var expected = copy budget, changed = List<Year>(), sizes = List<Int>()
   var capped = List<Text>(), full = List<Year>(), excesses = List<Text>()
   for year in chosen {
-    if is_cut and plain_room(budget, year) >= 0 { continue }
-    excess = -plain_room(typed_in(budget, position, :only(year), -max_dollars), year)
+    if is_cut and year_room(budget, year) >= 0 { continue }
+    excess = -year_room(typed_in(budget, position, :only(year), -max_dollars), year)
     if excess > 0 {
       excesses.push("year {year + 1} is still {dollars(excess)} over")
       continue
@@ -51,8 +48,8 @@ test "under a yearly cap, each year is judged by itself, and the words say what 
     change = advice.proposed.quantity_in(year) - line.quantity_in(year)
     expected = typed_in(expected, position, :only(year), change)
     one_more = typed_in(expected, position, :only(year), 1)
-    expect plain_room(expected, year) >= 0
-      and (one_more == expected or plain_room(one_more, year) < 0)
+    expect year_room(expected, year) >= 0
+      and (one_more == expected or year_room(one_more, year) < 0)
     if one_more == expected { full.push(year) } else { capped.push("{year + 1}") }
     if change != 0 {
       changed.push(year)
@@ -73,7 +70,7 @@ test "under a yearly cap, each year is judged by itself, and the words say what 
     (before, after) = (work_out(budget), work_out(made))
     direct = dollars(sign * (after.direct() - before.direct()))
     overhead = dollars(sign * (after.overhead() - before.overhead()))
-    rooms = listed(changed.map(it => "{dollars(plain_room(made, it))} in year {it + 1}"), "and")
+    rooms = listed(changed.map(it => "{dollars(year_room(made, it))} in year {it + 1}"), "and")
     sentences.push("That {effect} {direct} of direct costs and {overhead} of overhead,")
     sentences.push("and leaves {rooms} under the cap.")
     if is_cut { sentences.push("A smaller cut wouldn't be enough.") }
@@ -97,7 +94,7 @@ test "under a yearly cap, each year is judged by itself, and the words say what 
   }
 
   elsewhere =
-    budget.terms.years().filter(year => not chosen.has(year) and plain_room(made, year) < 0)
+    budget.terms.years().filter(year => not chosen.has(year) and year_room(made, year) < 0)
   if not elsewhere.is_empty() {
     verb = if elsewhere.size == 1 { "is" } else { "are" }
     sentences.push("{in_years(elsewhere).replace("in y", "Y")} {verb} still over the cap.")

@@ -2,9 +2,9 @@
 import json { Json }
 import ./lines { Item, Line, same_but_for_quantities }
 import ./names { Name }
-import ./terms { Terms }
+import ./terms { Caps, Terms }
 import ./third_version { BudgetV3 }
-import ./units { Dollars, Months, Year }
+import ./units { Dollars, Limit, Months, Year }
 
 // Far more than any sponsor would read, and few enough that no total can overflow.
 pub const max_lines = 200
@@ -37,6 +37,7 @@ pub type Refusal =
   | no_ids_left
   | line_is_gone
   | advice_is_stale
+  | no_cap_left
   | not_available(year: Year, available: Months)
 
 pub fn Budget.new(heading: Heading, terms: Terms) -> Budget {
@@ -193,6 +194,17 @@ pub fn Budget.set_amount(edit self, id: Int, year: Year, amount: Dollars) {
   } else {
     fail Refusal.line_is_gone
   }
+}
+
+pub fn Budget.set_caps(edit self, project: Limit, yearly: Limit) {
+  claim succeeds == (project != :off or yearly != :off)
+  claim if succeeds { @terms.caps == Caps { ..(old @terms).caps, project, yearly } }
+  claim identical(self, Budget { ..old self, terms: Terms { ..old @terms, caps: @terms.caps } })
+  claim if fails { identical(self, old self) }
+  claim never panics
+
+  if project == :off and yearly == :off { fail Refusal.no_cap_left }
+  @terms.caps = Caps { ..@terms.caps, project, yearly }
 }
 
 pub fn Budget.with_item(self, position: Size, item: Item) -> Budget {

@@ -77,6 +77,7 @@ test "a saved budget that breaks a rule isn't read" {
     ("[30000,", "[-1,"),
     ("[30000,", "["),
     (`"year_count":3`, `"year_count":6`),
+    (`"project":{"dollars":500000}`, `"project":"off"`),
     (`,"own_rate":0.00`, ""),
     (`"own_rate":0.00`, `"own_rate":null`),
     (`"own_rate":0.00`, `"own_rate":100.01`),

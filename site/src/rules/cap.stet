@@ -1,67 +1,114 @@
-// How a budget stands against the sponsor's cap.
+// How a budget stands against the sponsor's caps.
 import ./budget { Budget }
+import ./terms { Category, Terms }
 import ./totals { category_in, category_total, direct_in, direct_total, grand_total }
-import ./units { Year }
-import ./terms { Category }
+import ./units { Dollars, Limit, Year }
 
-// The year that has the highest direct costs.
-pub fn costliest_year(budget: Budget) -> Year {
-  budget.terms.years().max_by(year => direct_in(budget, year))
-    else panic("a project has at least one year")
-}
+// Something that the sponsor may check: the whole project, or one year against the yearly cap.
+pub type Cap = project | year(Year)
 
-// The figure that the sponsor compares with its cap.
-pub fn capped_cost(budget: Budget) -> Int {
-  claim never panics
-
-  match budget.terms.cap_basis {
-    :total => grand_total(budget)
-    :direct => direct_total(budget)
-    :yearly_direct => direct_in(budget, costliest_year(budget))
+// No cap limits a year past the project's end.
+pub fn limit_of(terms: Terms, cap: Cap) -> Limit {
+  match cap {
+    :project => terms.caps.project
+    :year(year) => if year < terms.year_count { terms.caps.yearly } else { :off }
   }
 }
 
-// This is negative if the budget is over its cap.
-pub fn room_left(budget: Budget) -> Int {
-  spec cap = budget.terms.cap
-  spec years = budget.terms.years()
-  claim match budget.terms.cap_basis {
-    :total => grand_total(budget) + result == cap
-    :direct => direct_total(budget) + result == cap
-    :yearly_direct => (every year in years { direct_in(budget, year) + result <= cap })
-      and any year in years { direct_in(budget, year) + result == cap }
+// The project's cap comes first.
+pub fn caps_in_force(terms: Terms) -> List<Cap> {
+  claim every cap: Cap { result.has(cap) == (limit_of(terms, cap) != :off) }
+
+  caps: List<Cap> = [Cap.project] + terms.years().map(year => Cap.year(year))
+  caps.filter(cap => limit_of(terms, cap) != :off)
+}
+
+pub fn amount_of(terms: Terms, cap: Cap) -> Dollars {
+  require limit_of(terms, cap) != :off
+  claim limit_of(terms, cap) == :dollars(result)
+
+  :dollars(amount) = limit_of(terms, cap) else panic("the cap is in force")
+  amount
+}
+
+// The figure that the sponsor compares with the cap.
+pub fn capped_cost(budget: Budget, cap: Cap) -> Int {
+  claim never panics
+
+  match cap {
+    :project if budget.terms.caps.project_basis == :total => grand_total(budget)
+    :project => direct_total(budget)
+    :year(year) => direct_in(budget, year)
+  }
+}
+
+// One category's part of that figure.
+pub fn capped_part(budget: Budget, cap: Cap, category: Category) -> Int {
+  match cap {
+    :project => category_total(budget, category)
+    :year(year) => category_in(budget, category, year)
+  }
+}
+
+// This is negative if the budget is over that cap.
+pub fn room_under(budget: Budget, cap: Cap) -> Int {
+  require limit_of(budget.terms, cap) != :off
+  spec caps = budget.terms.caps
+  claim match cap {
+    :project => caps.project is :dollars(amount) and match caps.project_basis {
+      :total => grand_total(budget) + result == amount
+      :direct => direct_total(budget) + result == amount
+    }
+    :year(year) => caps.yearly is :dollars(amount) and direct_in(budget, year) + result == amount
   }
 
   claim never panics
 
-  budget.terms.cap - capped_cost(budget)
+  amount_of(budget.terms, cap) - capped_cost(budget, cap)
 }
 
-// What one year has left under a cap on each year. It's negative if that year is over.
-pub fn room_in(budget: Budget, year: Year) -> Int {
-  claim direct_in(budget, year) + result == budget.terms.cap
-  claim never panics
-
-  budget.terms.cap - direct_in(budget, year)
-}
-
-pub fn fits(budget: Budget) -> Bool {
-  spec cap = budget.terms.cap
-  claim result == match budget.terms.cap_basis {
-    :total => grand_total(budget) <= cap
-    :direct => direct_total(budget) <= cap
-    :yearly_direct => every year in budget.terms.years() { direct_in(budget, year) <= cap }
+// A cap that's off is always met.
+pub fn is_met(budget: Budget, cap: Cap) -> Bool {
+  spec caps = budget.terms.caps
+  claim result == match cap {
+    :project => if caps.project is :dollars(amount) {
+      match caps.project_basis {
+        :total => grand_total(budget) <= amount
+        :direct => direct_total(budget) <= amount
+      }
+    } else {
+      true
+    }
+    :year(year) => if caps.yearly is :dollars(amount) and year < budget.terms.year_count {
+      direct_in(budget, year) <= amount
+    } else {
+      true
+    }
   }
 
   claim never panics
 
-  room_left(budget) >= 0
+  limit_of(budget.terms, cap) == :off or room_under(budget, cap) >= 0
 }
 
-// One category's part of the figure that's compared with the cap.
-pub fn capped_part(budget: Budget, category: Category) -> Int {
-  match budget.terms.cap_basis {
-    :total | :direct => category_total(budget, category)
-    :yearly_direct => category_in(budget, category, costliest_year(budget))
+pub fn years_over(budget: Budget) -> List<Year> {
+  claim every year: Year { result.has(year) == not is_met(budget, :year(year)) }
+
+  budget.terms.years().filter(year => not is_met(budget, :year(year)))
+}
+
+// The cap that has least room, which on a tie is the project's.
+pub fn tightest(budget: Budget) -> Cap {
+  spec terms = budget.terms
+  claim limit_of(terms, result) != :off
+  claim every cap: Cap {
+    limit_of(terms, cap) == :off or room_under(budget, result) <= room_under(budget, cap)
   }
+
+  claim result == :project
+    or terms.caps.project == :off
+    or room_under(budget, result) < room_under(budget, :project)
+
+  caps_in_force(budget.terms).min_by(cap => room_under(budget, cap))
+    else panic("a budget has at least one cap")
 }

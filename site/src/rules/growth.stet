@@ -1,11 +1,11 @@
-// How far one line can grow while the budget stays under its cap.
+// How far one line can grow while the budget stays under its caps.
 import ./budget { Budget, same_but_for_quantities_of }
-import ./cap { fits, room_in }
+import ./cap { Cap, is_met }
 import ./lines { Expense, Item, Line }
 import ./monotonic { smaller_steps_fit_too }
 import ./people { Effort, Person }
 import ./units { Dollars, Hundredths, Year, YearCount, max_dollars, max_years }
-import ./year_by_year { fitted_year_by_year, no_year_is_harmed, no_year_is_put_over }
+import ./year_by_year { fitted_year_by_year, no_year_is_harmed, no_year_is_put_over, yearly_steps }
 
 // The years in which a line grows.
 pub type Span = every_year | only(Year)
@@ -14,6 +14,10 @@ pub type Span = every_year | only(Year)
 pub type Step = Int where -max_dollars <= it <= max_dollars
 
 pub type YearlySteps = List<Step> where it.size == max_years
+
+pub const no_ceilings: YearlySteps = List.filled(max_years, max_dollars)
+
+pub fn Span.has(self, year: Year) -> Bool { self == :every_year or self == :only(year) }
 
 fn Span.step_in(self, year: Int, year_count: YearCount, step: Step) -> Step {
   if year >= year_count { return 0 }
@@ -32,7 +36,7 @@ fn grown_effort(effort: Effort, step: Step) -> Effort {
 fn grown_amount(amount: Dollars, step: Step) -> Dollars { (amount + step).clamp(0, max_dollars) }
 
 // No year goes below nothing, or above the time that a person has available.
-pub fn stepped_item(item: Item, steps: YearlySteps) -> Item {
+fn stepped_item(item: Item, steps: YearlySteps) -> Item {
   match item {
     :person(person) => {
       efforts = List.filled_by(max_years, year => grown_effort(person.efforts[year], steps[year]))
@@ -45,10 +49,6 @@ pub fn stepped_item(item: Item, steps: YearlySteps) -> Item {
   }
 }
 
-pub fn grown_item(item: Item, span: Span, year_count: YearCount, step: Step) -> Item {
-  stepped_item(item, List.filled_by(max_years, year => span.step_in(year, year_count, step)))
-}
-
 // No cap limits a year past the project's end, so such a year is never changed.
 spec fn is_chosen(year: Year, span: Span, year_count: YearCount) -> Bool {
   year < year_count and (span == :only(year) or span == :every_year)
@@ -58,14 +58,21 @@ spec fn most_allowed(line: Line, year: Year) -> Int {
   if line.item is :person(person) { person.efforts[year].available.units } else { max_dollars }
 }
 
-pub fn grown(budget: Budget, position: Size, span: Span, step: Step) -> Budget {
+// Each chosen year takes the step, or its own step in `ceilings` if that's less.
+pub fn grown(
+  budget: Budget,
+  position: Size,
+  span: Span,
+  step: Step,
+  ceilings: YearlySteps = no_ceilings,
+) -> Budget {
   require position < budget.lines.size
   spec line = budget.lines[position]
   claim same_but_for_quantities_of(line.id, budget, result)
   claim every year: Year {
     result.lines[position].quantity_in(year)
       == if is_chosen(year, span, budget.terms.year_count) {
-        max(0, min(line.quantity_in(year) + step, most_allowed(line, year)))
+        max(0, min(line.quantity_in(year) + min(step, ceilings[year]), most_allowed(line, year)))
       } else {
         line.quantity_in(year)
       }
@@ -73,41 +80,68 @@ pub fn grown(budget: Budget, position: Size, span: Span, step: Step) -> Budget {
 
   claim never panics
 
-  item = grown_item(budget.lines[position].item, span, budget.terms.year_count, step)
-  budget.with_item(position, item)
+  steps: YearlySteps = List.filled_by(
+    max_years,
+    year => span.step_in(year, budget.terms.year_count, min(step, ceilings[year])),
+  )
+  budget.with_item(position, stepped_item(budget.lines[position].item, steps))
 }
 
-// Under a cap on each year, a year that's chosen is judged by itself.
+// Under a cap on each year, a year that isn't chosen doesn't matter.
 pub fn span_fits(budget: Budget, span: Span) -> Bool {
-  claim if budget.terms.cap_basis != :yearly_direct or span == :every_year {
-    result == fits(budget)
-  }
+  claim result
+    == (is_met(budget, :project) and every year: Year {
+      not is_chosen(year, span, budget.terms.year_count) or is_met(budget, :year(year))
+    })
 
   claim never panics
 
-  if budget.terms.cap_basis == :yearly_direct and span is :only(year) {
-    return year >= budget.terms.year_count or room_in(budget, year) >= 0
-  }
-
-  fits(budget)
+  is_met(budget, :project)
+    and budget.terms.years().all(year => not span.has(year) or is_met(budget, :year(year)))
 }
 
-pub fn step_fits(budget: Budget, position: Size, span: Span, step: Step) -> Bool {
+// A search for the largest step that meets one cap.
+pub data Search { cap: Cap, span: Span, ceilings: YearlySteps }
+
+pub fn year_search(year: Year) -> Search {
+  Search { cap: :year(year), span: :only(year), ceilings: no_ceilings }
+}
+
+// If there's a yearly cap too, no year may pass what that cap's advice would leave in it.
+pub fn project_search(budget: Budget, position: Size, span: Span) -> Search {
+  require position < budget.lines.size
+
+  ceilings = if budget.terms.caps.yearly == :off {
+    no_ceilings
+  } else {
+    yearly_steps(budget, position, span)
+  }
+
+  Search { cap: :project, span, ceilings }
+}
+
+pub fn tried(budget: Budget, position: Size, search: Search, step: Step) -> Budget {
+  require position < budget.lines.size
+
+  grown(budget, position, search.span, step, ceilings: search.ceilings)
+}
+
+pub fn step_fits(budget: Budget, position: Size, search: Search, step: Step) -> Bool {
   require position < budget.lines.size
   claim never panics
 
-  span_fits(grown(budget, position, span, step), span)
+  is_met(tried(budget, position, search, step), search.cap)
 }
 
 // The largest step that fits. It's negative if the line has to shrink, and none if even emptying it
-// isn't enough. It's max_dollars if the line can be filled without reaching the cap.
+// isn't enough. It's max_dollars if the line can be filled, or reach its ceilings, under the cap.
 //
 // Each try costs the whole budget, so raises, benefits, thresholds and rounding are all counted.
-pub fn largest_step(budget: Budget, position: Size, span: Span) -> Step? {
+pub fn largest_step(budget: Budget, position: Size, search: Search) -> Step? {
   require position < budget.lines.size
-  claim if result is some(largest) { step_fits(budget, position, span, largest) }
+  claim if result is some(largest) { step_fits(budget, position, search, largest) }
   claim every step: Step {
-    if step_fits(budget, position, span, step) returns does_fit {
+    if step_fits(budget, position, search, step) returns does_fit {
       does_fit == (result is some(largest) and step <= largest)
     }
   }
@@ -115,19 +149,19 @@ pub fn largest_step(budget: Budget, position: Size, span: Span) -> Step? {
   claim never panics
   claim terminates
 
-  proof smaller_steps_fit_too(budget, position, span)
-  if not step_fits(budget, position, span, -max_dollars) { return none }
-  if step_fits(budget, position, span, max_dollars) { return max_dollars }
+  proof smaller_steps_fit_too(budget, position, search)
+  if not step_fits(budget, position, search, -max_dollars) { return none }
+  if step_fits(budget, position, search, max_dollars) { return max_dollars }
 
   var fitting: Step = -max_dollars, too_large: Step = max_dollars
   while too_large - fitting > 1 {
     // The answer stays between a step that fits and one that doesn't.
-    invariant step_fits(budget, position, span, fitting)
-    invariant step_fits(budget, position, span, too_large) returns _
-    invariant not step_fits(budget, position, span, too_large)
+    invariant step_fits(budget, position, search, fitting)
+    invariant step_fits(budget, position, search, too_large) returns _
+    invariant not step_fits(budget, position, search, too_large)
 
     middle = fitting + (too_large - fitting) / 2
-    if step_fits(budget, position, span, middle) { fitting = middle } else { too_large = middle }
+    if step_fits(budget, position, search, middle) { fitting = middle } else { too_large = middle }
   }
 
   fitting
@@ -137,23 +171,17 @@ pub fn largest_step(budget: Budget, position: Size, span: Span) -> Step? {
 pub spec fn at_its_largest(budget: Budget, position: Size, span: Span) -> Budget {
   require position < budget.lines.size
 
-  if budget.terms.cap_basis == :yearly_direct {
-    fitted_year_by_year(budget, position, span)
-  } else if largest_step(budget, position, span) is some(step) {
-    grown(budget, position, span, step)
-  } else {
-    budget
-  }
+  if budget.terms.caps.project == :off { return fitted_year_by_year(budget, position, span) }
+  search = project_search(budget, position, span)
+  step = largest_step(budget, position, search) else return budget
+  tried(budget, position, search, step)
 }
 
-// Makes a line as large as the cap allows. If no amount of it fits, it's left as it is.
+// Makes a line as large as the caps allow. If no amount of it fits, it's left as it is.
 pub fn fit_to_cap(edit budget: Budget, id: Int, span: Span) {
-  // Taking the page's advice never puts a budget over its cap, or changes anything but that line.
-  claim if fits(old budget) { fits(budget) }
-  claim if budget.terms.cap_basis != :yearly_direct {
-    fits(budget) or identical(budget, old budget)
-  }
-
+  // Taking the page's advice never breaks a cap that was met, or changes anything but that line.
+  claim every cap: Cap { not is_met(old budget, cap) or is_met(budget, cap) }
+  claim is_met(budget, :project) or identical(budget, old budget)
   claim budget.terms == (old budget).terms and budget.lines.size == (old budget).lines.size
   claim every i, line in (old budget).lines { line.id == id or budget.lines[i] == line }
 
@@ -172,16 +200,22 @@ pub fn fit_to_cap(edit budget: Budget, id: Int, span: Span) {
   }
 
   position = budget.position_of(id) else return
-  if budget.terms.cap_basis == :yearly_direct {
+  if budget.terms.caps.yearly != :off {
     proof no_year_is_put_over(budget, position, span)
-    budget = fitted_year_by_year(budget, position, span)
-  } else if largest_step(budget, position, span) is some(step) {
-    budget = grown(budget, position, span, step)
   }
+
+  if budget.terms.caps.project == :off {
+    budget = fitted_year_by_year(budget, position, span)
+    return
+  }
+
+  search = project_search(budget, position, span)
+  step = largest_step(budget, position, search) else return
+  budget = tried(budget, position, search, step)
 }
 
-// If any change to the line fits, so does the one that's made, and no year of it gets less.
-// year_by_year.stet says that of a cap on each year.
+// Under a project cap alone, if any change to the line fits, so does the one that's made, and no
+// year of it gets less. year_by_year.stet says that of a cap on each year.
 pub proof fn nothing_larger_fits(
   budget: Budget,
   position: Size,
@@ -189,12 +223,12 @@ pub proof fn nothing_larger_fits(
   step: Step,
   year: Year,
 ) {
-  require position < budget.lines.size and budget.terms.cap_basis != :yearly_direct
-  require step_fits(budget, position, span, step)
-  require largest_step(budget, position, span) returns _
+  require position < budget.lines.size and budget.terms.caps.yearly == :off
+  require is_met(grown(budget, position, span, step), :project)
+  require largest_step(budget, position, project_search(budget, position, span)) returns _
 
   spec made = at_its_largest(budget, position, span)
-  claim fits(made)
+  claim is_met(made, :project)
   claim grown(budget, position, span, step).lines[position].quantity_in(year)
     <= made.lines[position].quantity_in(year)
 }
@@ -213,5 +247,5 @@ pub proof fn only_an_excess_is_cut(budget: Budget, position: Size, span: Span, y
   claim if span_fits(budget, span) { after >= before } else { after <= before }
 
   no_step_changes_nothing(budget, position, span)
-  if budget.terms.cap_basis == :yearly_direct { no_year_is_harmed(budget, position, span, year) }
+  if budget.terms.caps.yearly != :off { no_year_is_harmed(budget, position, span, year) }
 }

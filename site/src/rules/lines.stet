@@ -42,7 +42,9 @@ pub fn Expense.own_overhead_in(self, year: Year) -> Int {
 }
 
 // At 0%, a partner's cost has only one part to show.
-pub fn Expense.rate_to_show(self) -> Percent? { if @own_rate == 0 { none } else { @own_rate } }
+pub fn Expense.rate_to_show(self) -> Percent? {
+  if @own_rate == 0 { none } else { @own_rate }
+}
 
 // Our direct cost, which includes a partner's own overhead.
 pub fn Expense.cost_in(self, year: Year) -> Cost { @amounts[year] + @own_overhead_in(year) }

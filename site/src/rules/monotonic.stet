@@ -1,9 +1,9 @@
 // A search by halves is only right if a larger step never costs less. That isn't obvious for a
 // partner, whose growth in an early year takes threshold from a later one, and lowers its overhead.
-import ./budget { Budget }
-import ./cap { fits }
-import ./growth { Span, Step, grown, grown_item, step_fits }
-import ./lines { Item, Line, a_partner_gets_one_threshold }
+import ./budget { Budget, same_but_for_quantities_of }
+import ./cap { Cap, is_met }
+import ./growth { Search, Step, step_fits, tried }
+import ./lines { Line, a_partner_gets_one_threshold, same_but_for_quantities }
 import ./terms { Terms }
 import ./totals { base_in, direct_in, grand_total, direct_total, total_in }
 import ./units { Percent, Year, percent_of }
@@ -28,20 +28,11 @@ proof fn a_percentage_keeps_pace(small: Size, large: Size, rate: Percent) {
   claim 0 <= percent_of(large, rate) - percent_of(small, rate) <= large - small
 }
 
-proof fn a_larger_step_gives_a_larger_year(
-  line: Line,
-  terms: Terms,
-  span: Span,
-  step: Step,
-  more: Step,
-  year: Year,
-) {
-  require step <= more
-
-  spec small = Line { ..line, item: grown_item(line.item, span, terms.year_count, step) }
-  spec large = Line { ..line, item: grown_item(line.item, span, terms.year_count, more) }
-  claim is_larger_in(year, small, large, terms)
-  claim line.is_partner() or small.base_in(year, terms) <= large.base_in(year, terms)
+// A year's direct costs don't depend on what the line has in other years.
+proof fn more_costs_more_in(small: Line, large: Line, terms: Terms, year: Year) {
+  require same_but_for_quantities(small, large)
+    and small.quantity_in(year) <= large.quantity_in(year)
+  claim small.direct_in(year, terms) <= large.direct_in(year, terms)
 
   if small.item is :person(less_of) and large.item is :person(more_of) {
     prove less_of.salary_in(year, terms) == more_of.salary_in(year, terms)
@@ -49,27 +40,39 @@ proof fn a_larger_step_gives_a_larger_year(
   }
 }
 
-proof fn a_larger_step_gives_a_larger_line(
-  line: Line,
-  terms: Terms,
-  span: Span,
-  step: Step,
-  more: Step,
-) {
-  require step <= more
+spec fn has_no_more(small: Line, large: Line) -> Bool {
+  every year: Year { small.quantity_in(year) <= large.quantity_in(year) }
+}
 
-  spec small = Line { ..line, item: grown_item(line.item, span, terms.year_count, step) }
-  spec large = Line { ..line, item: grown_item(line.item, span, terms.year_count, more) }
+proof fn more_gives_a_larger_year(small: Line, large: Line, terms: Terms, year: Year) {
+  require same_but_for_quantities(small, large) and has_no_more(small, large)
+  claim is_larger_in(year, small, large, terms)
+  claim small.is_partner() or small.base_in(year, terms) <= large.base_in(year, terms)
+
+  prove every other: Year {
+    small.direct_in(other, terms) <= large.direct_in(other, terms)
+  } by {
+    more_costs_more_in(small, large, terms, other)
+  }
+
+  if small.item is :person(less_of) and large.item is :person(more_of) {
+    prove less_of.salary_in(year, terms) == more_of.salary_in(year, terms)
+    prove less_of.pay_in(year, terms) <= more_of.pay_in(year, terms)
+  }
+}
+
+proof fn more_gives_a_larger_line(small: Line, large: Line, terms: Terms) {
+  require same_but_for_quantities(small, large) and has_no_more(small, large)
   claim is_larger(small, large, terms)
 
   prove every year in terms.years() {
     is_larger_in(year, small, large, terms)
-      and (line.is_partner() or small.base_in(year, terms) <= large.base_in(year, terms))
+      and (small.is_partner() or small.base_in(year, terms) <= large.base_in(year, terms))
   } by {
-    a_larger_step_gives_a_larger_year(line, terms, span, step, more, year)
+    more_gives_a_larger_year(small, large, terms, year)
   }
 
-  if line.is_partner() and not terms.skipped.has(:partners) {
+  if small.is_partner() and not terms.skipped.has(:partners) {
     sum_le(
       terms.years(),
       year => small.direct_in(year, terms),
@@ -102,8 +105,7 @@ proof fn a_larger_line_costs_more_in(small: Budget, large: Budget, position: Siz
 proof fn a_larger_line_costs_more(small: Budget, large: Budget, position: Size) {
   require differ_in_one_line(small, large, position)
   require is_larger(small.lines[position], large.lines[position], small.terms)
-  claim if fits(large) { fits(small) }
-  claim every year in small.terms.years() { direct_in(small, year) <= direct_in(large, year) }
+  claim if is_met(large, :project) { is_met(small, :project) }
 
   terms = small.terms
   prove every year in terms.years() {
@@ -127,32 +129,73 @@ proof fn a_larger_line_costs_more(small: Budget, large: Budget, position: Size) 
   prove grand_total(small) <= grand_total(large)
 }
 
+spec fn are_versions_of(budget: Budget, position: Size, small: Budget, large: Budget) -> Bool {
+  position < budget.lines.size
+    and same_but_for_quantities_of(budget.lines[position].id, budget, small)
+    and same_but_for_quantities_of(budget.lines[position].id, budget, large)
+}
+
+proof fn versions_differ_in_one_line(budget: Budget, position: Size, small: Budget, large: Budget) {
+  require are_versions_of(budget, position, small, large)
+  claim differ_in_one_line(small, large, position)
+  claim same_but_for_quantities(small.lines[position], large.lines[position])
+}
+
+pub proof fn less_meets_a_years_cap_too(
+  budget: Budget,
+  position: Size,
+  small: Budget,
+  large: Budget,
+  year: Year,
+) {
+  require are_versions_of(budget, position, small, large)
+  require small.lines[position].quantity_in(year) <= large.lines[position].quantity_in(year)
+  claim if is_met(large, :year(year)) { is_met(small, :year(year)) }
+
+  versions_differ_in_one_line(budget, position, small, large)
+  more_costs_more_in(small.lines[position], large.lines[position], budget.terms, year)
+}
+
+pub proof fn less_meets_the_projects_cap_too(
+  budget: Budget,
+  position: Size,
+  small: Budget,
+  large: Budget,
+) {
+  require are_versions_of(budget, position, small, large)
+  require has_no_more(small.lines[position], large.lines[position])
+  claim if is_met(large, :project) { is_met(small, :project) }
+
+  versions_differ_in_one_line(budget, position, small, large)
+  more_gives_a_larger_line(small.lines[position], large.lines[position], budget.terms)
+  a_larger_line_costs_more(small, large, position)
+}
+
 proof fn a_smaller_step_fits_too(
   budget: Budget,
   position: Size,
-  span: Span,
+  search: Search,
   step: Step,
   more: Step,
 ) {
   require position < budget.lines.size and step <= more
-  require step_fits(budget, position, span, more)
-  claim step_fits(budget, position, span, step)
+  require step_fits(budget, position, search, more)
+  claim step_fits(budget, position, search, step)
 
-  a_larger_step_gives_a_larger_line(budget.lines[position], budget.terms, span, step, more)
-  a_larger_line_costs_more(
-    grown(budget, position, span, step),
-    grown(budget, position, span, more),
-    position,
-  )
+  (small, large) = (tried(budget, position, search, step), tried(budget, position, search, more))
+  match search.cap {
+    :project => less_meets_the_projects_cap_too(budget, position, small, large)
+    :year(year) => less_meets_a_years_cap_too(budget, position, small, large, year)
+  }
 }
 
-pub proof fn smaller_steps_fit_too(budget: Budget, position: Size, span: Span) {
+pub proof fn smaller_steps_fit_too(budget: Budget, position: Size, search: Search) {
   require position < budget.lines.size
   claim every step: Step, more: Step {
-    if step <= more and step_fits(budget, position, span, more) {
-      step_fits(budget, position, span, step)
+    if step <= more and step_fits(budget, position, search, more) {
+      step_fits(budget, position, search, step)
     }
   } by {
-    a_smaller_step_fits_too(budget, position, span, step, more)
+    a_smaller_step_fits_too(budget, position, search, step, more)
   }
 }

@@ -59,6 +59,24 @@ pub fn work_out(budget: Budget) -> Ledger {
   Ledger { costs, shares }
 }
 
+// What the sponsor compares with its caps, and what each of them has left.
+pub fn project_cost(budget: Budget) -> Int {
+  ledger = work_out(budget)
+  if budget.terms.caps.project_basis == :total { ledger.total() } else { ledger.direct() }
+}
+
+pub fn year_cost(budget: Budget, year: Int) -> Int { work_out(budget).of_year(year).direct() }
+
+pub fn project_room(budget: Budget) -> Int {
+  :dollars(cap) = budget.terms.caps.project else panic("there's no project cap")
+  cap - project_cost(budget)
+}
+
+pub fn year_room(budget: Budget, year: Int) -> Int {
+  :dollars(cap) = budget.terms.caps.yearly else panic("there's no yearly cap")
+  cap - year_cost(budget, year)
+}
+
 fn costs_of(line: Line, terms: Terms) -> List<(Int, Category, Int)> {
   var costs = List<(Int, Category, Int)>()
   match line.item {

@@ -4,14 +4,13 @@ import ./budget { Budget, Heading, max_lines }
 import ./lines { Expense, ExpenseKind, Item, Line }
 import ./names { Name }
 import ./people { Effort, PaidMonths, Person }
-import ./terms { BenefitRates, Role, Terms }
+import ./terms { BenefitRates, Caps, Role, Terms }
 import ./units { Amounts, Dollars, Months, Percent, max_years }
 
 pub const usual = Terms {
   start: time.YearMonth { year: 2027, month: 7 },
   year_count: 3,
-  cap: 500_000,
-  cap_basis: :total,
+  caps: Caps { project: :dollars(500_000), project_basis: :total, yearly: :off },
   salary_limit: :off,
   yearly_raise: 3,
   benefit_rates: BenefitRates { faculty: 30, postdoc: 24, staff: 35, student: 8 },
@@ -27,11 +26,7 @@ pub fn expense(
   second: Dollars,
   third: Dollars,
 ) -> Line {
-  Line {
-    id: 0,
-    name: Name(name),
-    item: :expense(Expense(kind, [first, second, third, 0, 0])),
-  }
+  Line { id: 0, name: Name(name), item: :expense(Expense(kind, [first, second, third, 0, 0])) }
 }
 
 pub fn partner(name: Str, own_rate: Percent, amounts: Amounts) -> Line {
@@ -66,7 +61,8 @@ fn DrawnItem.item(self) -> Item {
     :person(role, salary, paid_months, efforts) =>
       :person(Person { role, salary, paid_months, efforts: efforts[..] })
     :expense(kind, amounts) => :expense(Expense(kind, amounts[..]))
-    :partner(own_rate, amounts) => :expense(Expense { kind: :partner, amounts: amounts[..], own_rate })
+    :partner(own_rate, amounts) =>
+      :expense(Expense { kind: :partner, amounts: amounts[..], own_rate })
   }
 }
 

@@ -20,12 +20,15 @@ pub table Role | label: Str {
   student      | "Student"
 }
 
-// What the sponsor compares with its cap.
+// What the sponsor compares with its cap on the whole project.
 pub table CapBasis | label: Str {
   total            | "The total cost, with overhead"
   direct           | "Direct costs, over the whole project"
-  yearly_direct    | "Direct costs, in each year"
 }
+
+// The yearly cap is on each year's direct costs.
+pub data Caps { project: Limit, project_basis: CapBasis, yearly: Limit }
+  where project != :off or yearly != :off, "A budget needs a project cap or a yearly cap."
 
 pub data BenefitRates { faculty: Percent, postdoc: Percent, staff: Percent, student: Percent }
 
@@ -56,8 +59,7 @@ pub fn BenefitRates.set(edit self, role: Role, rate: Percent) {
 pub data Terms {
   start: time.YearMonth,
   year_count: YearCount,
-  cap: Dollars,
-  cap_basis: CapBasis,
+  caps: Caps,
   // The most that the sponsor counts of a salary for twelve months. It never rises.
   salary_limit: Limit,
   yearly_raise: Percent,

@@ -7,7 +7,7 @@ import ./lines { Expense, ExpenseKind, Item }
 import ./names { Name }
 import ./people { Person }
 import ./second_version { BudgetV2 }
-import ./terms { BenefitRates, CapBasis, Category, Terms }
+import ./terms { BenefitRates, Caps, Category, Terms }
 import ./units { Amounts, Dollars, Percent, YearCount }
 
 pub type CapBasisV3 = total | direct | yearly_direct
@@ -78,17 +78,21 @@ pub fn TermsV3.upgraded(self) -> Terms {
   claim result.overhead_rate == @overhead_rate and result.skipped == @skipped
   claim result.partner_threshold == @partner_threshold and result.salary_limit == :off
 
-  cap_basis: CapBasis = match @cap_basis {
-    :total => :total
-    :direct => :direct
-    :yearly_direct => :yearly_direct
+  // It has the one cap that it had.
+  claim result.caps.yearly == if @cap_basis == :yearly_direct { :dollars(@cap) } else { :off }
+  claim result.caps.project == if @cap_basis == :yearly_direct { :off } else { :dollars(@cap) }
+  claim (result.caps.project_basis == :direct) == (@cap_basis == :direct)
+
+  caps = match @cap_basis {
+    :total => Caps { project: :dollars(@cap), project_basis: :total, yearly: :off }
+    :direct => Caps { project: :dollars(@cap), project_basis: :direct, yearly: :off }
+    :yearly_direct => Caps { project: :off, project_basis: :total, yearly: :dollars(@cap) }
   }
 
   Terms {
     start: @start,
     year_count: @year_count,
-    cap: @cap,
-    cap_basis,
+    caps,
     salary_limit: :off,
     yearly_raise: @yearly_raise,
     benefit_rates: @benefit_rates,
@@ -101,7 +105,9 @@ pub fn TermsV3.upgraded(self) -> Terms {
 pub fn ItemV3.upgraded(self) -> Item {
   claim match self {
     :person(was) => result == :person(was)
-    :expense(was) => result is :expense(now) and now.kind == was.kind and now.amounts == was.amounts
+    :expense(was) => result is :expense(now)
+      and now.kind == was.kind
+      and now.amounts == was.amounts
       and now.own_rate == if was.kind == :partner { some(0) } else { none }
   }
 

@@ -1,49 +1,62 @@
 // Under a cap on each year's direct costs, each year of a line is fitted by itself.
 import ./budget { Budget, same_but_for_quantities_of }
-import ./cap { fits, room_in }
-import ./growth { Span, Step, at_its_largest, grown, largest_step, step_fits, stepped_item }
-import ./totals { direct_in }
-import ./units { Year, max_years }
+import ./cap { is_met, years_over }
+import ./growth {
+  Span, Step, YearlySteps, at_its_largest, grown, largest_step, step_fits, year_search,
+}
+import ./monotonic { less_meets_a_years_cap_too }
+import ./units { Year, max_dollars, max_years }
 
 pub fn years_to_fit(budget: Budget, span: Span) -> List<Year> {
-  require budget.terms.cap_basis == :yearly_direct
+  require budget.terms.caps.yearly != :off
   claim every year: Year { result.has(year) == is_to_be_fitted(budget, span, year) }
 
-  years = budget.terms.years()
+  (years, over) = (budget.terms.years(), years_over(budget))
   match span {
     :only(chosen) => years.filter(year => year == chosen)
-    :every_year if fits(budget) => years
-    :every_year => years.filter(year => room_in(budget, year) < 0)
+    :every_year if over.is_empty() => years
+    :every_year => over
   }
+}
+
+// What the yearly cap's advice adds to each year.
+pub fn yearly_steps(budget: Budget, position: Size, span: Span) -> YearlySteps {
+  require position < budget.lines.size and budget.terms.caps.yearly != :off
+  claim every year: Year {
+    result[year]
+      == if is_to_be_fitted(budget, span, year) {
+        largest_step(budget, position, year_search(year)) else 0
+      } else {
+        0
+      }
+  }
+
+  years = years_to_fit(budget, span)
+  List.filled_by(max_years, year => if years.has(year) {
+    largest_step(budget, position, year_search(year)) else 0
+  } else {
+    0
+  })
 }
 
 // A year that the line can't bring under the cap stays as it is.
 pub fn fitted_year_by_year(budget: Budget, position: Size, span: Span) -> Budget {
-  require position < budget.lines.size and budget.terms.cap_basis == :yearly_direct
+  require position < budget.lines.size and budget.terms.caps.yearly != :off
   claim same_but_for_quantities_of(budget.lines[position].id, budget, result)
   claim every year: Year {
     result.lines[position].quantity_in(year)
       == if is_to_be_fitted(budget, span, year)
-          and largest_step(budget, position, :only(year)) is some(step) {
+          and largest_step(budget, position, year_search(year)) is some(step) {
             grown(budget, position, :only(year), step).lines[position].quantity_in(year)
           } else {
             budget.lines[position].quantity_in(year)
           }
   }
 
-  years = years_to_fit(budget, span)
-  steps: List<Step> = List.filled_by(max_years, year => if years.has(year) {
-    largest_step(budget, position, :only(year)) else 0
-  } else {
-    0
-  })
-
-  budget.with_item(position, stepped_item(budget.lines[position].item, steps))
+  grown(budget, position, span, max_dollars, ceilings: yearly_steps(budget, position, span))
 }
 
-spec fn is_under_cap(budget: Budget, year: Year) -> Bool {
-  direct_in(budget, year) <= budget.terms.cap
-}
+spec fn is_under_cap(budget: Budget, year: Year) -> Bool { is_met(budget, :year(year)) }
 
 // A year that's chosen by itself is always advised on. With every year chosen, one that fits is
 // left alone for as long as another is over.
@@ -55,35 +68,11 @@ spec fn is_to_be_fitted(budget: Budget, span: Span, year: Year) -> Bool {
   }
 }
 
-// A year's direct costs don't depend on what the line has in other years.
-proof fn less_costs_no_more(
-  budget: Budget,
-  position: Size,
-  small: Budget,
-  large: Budget,
-  year: Year,
-) {
-  require position < budget.lines.size
-  require same_but_for_quantities_of(budget.lines[position].id, budget, small)
-  require same_but_for_quantities_of(budget.lines[position].id, budget, large)
-  require small.lines[position].quantity_in(year) <= large.lines[position].quantity_in(year)
-  claim direct_in(small, year) <= direct_in(large, year)
-
-  terms = budget.terms
-  if small.lines[position].item is :person(less_of)
-      and large.lines[position].item is :person(more_of) {
-    prove less_of.pay_in(year, terms) <= more_of.pay_in(year, terms)
-  }
-
-  prove small.lines[position].direct_in(year, terms) <= large.lines[position].direct_in(year, terms)
-  prove identical(large.lines, small.lines.with_item_at(position, large.lines[position]))
-}
-
 // A year that fits is never cut, one that's over is never grown, and one that's changed fits.
 pub proof fn no_year_is_harmed(budget: Budget, position: Size, span: Span, year: Year) {
-  require position < budget.lines.size and budget.terms.cap_basis == :yearly_direct
+  require position < budget.lines.size and budget.terms.caps.yearly != :off
 
-  spec made = at_its_largest(budget, position, span)
+  spec made = fitted_year_by_year(budget, position, span)
   spec before = budget.lines[position].quantity_in(year)
   spec after = made.lines[position].quantity_in(year)
   claim if is_under_cap(budget, year) { after >= before } else { after <= before }
@@ -96,9 +85,17 @@ pub proof fn no_year_is_harmed(budget: Budget, position: Size, span: Span, year:
     a_year_gets_all_that_fits(budget, position, span, year, budget)
   }
 
-  step = largest_step(budget, position, :only(year)) else return
-  less_costs_no_more(budget, position, made, grown(budget, position, :only(year), step), year)
-  if after >= before { less_costs_no_more(budget, position, budget, made, year) }
+  step = largest_step(budget, position, year_search(year)) else return
+  less_meets_a_years_cap_too(
+    budget,
+    position,
+    made,
+    grown(budget, position, :only(year), step),
+    year,
+  )
+  if after >= before {
+    less_meets_a_years_cap_too(budget, position, budget, made, year)
+  }
 }
 
 // If any figures for the line would make the year fit, the advice does, with no less of the line.
@@ -109,34 +106,49 @@ pub proof fn a_year_gets_all_that_fits(
   year: Year,
   other: Budget,
 ) {
-  require position < budget.lines.size and budget.terms.cap_basis == :yearly_direct
+  require position < budget.lines.size and budget.terms.caps.yearly != :off
   require is_to_be_fitted(budget, span, year)
   require same_but_for_quantities_of(budget.lines[position].id, budget, other)
   require is_under_cap(other, year)
 
-  spec made = at_its_largest(budget, position, span)
+  spec made = fitted_year_by_year(budget, position, span)
   claim is_under_cap(made, year)
   claim other.lines[position].quantity_in(year) <= made.lines[position].quantity_in(year)
 
   // The step to the other's figure fits too, so the search finds one that's at least as large.
   step: Step = other.lines[position].quantity_in(year) - budget.lines[position].quantity_in(year)
-  less_costs_no_more(budget, position, grown(budget, position, :only(year), step), other, year)
-  prove step_fits(budget, position, :only(year), step)
-  largest = largest_step(budget, position, :only(year)) else return
-  less_costs_no_more(budget, position, made, grown(budget, position, :only(year), largest), year)
+  less_meets_a_years_cap_too(
+    budget,
+    position,
+    grown(budget, position, :only(year), step),
+    other,
+    year,
+  )
+  prove step_fits(budget, position, year_search(year), step)
+  largest = largest_step(budget, position, year_search(year)) else return
+  less_meets_a_years_cap_too(
+    budget,
+    position,
+    made,
+    grown(budget, position, :only(year), largest),
+    year,
+  )
 }
 
-// Taking the advice never puts a year over the cap.
+// Taking the advice never puts a year over the cap, whether or not the project has one too.
 pub proof fn no_year_is_put_over(budget: Budget, position: Size, span: Span) {
-  require position < budget.lines.size and budget.terms.cap_basis == :yearly_direct
+  require position < budget.lines.size and budget.terms.caps.yearly != :off
 
   spec made = at_its_largest(budget, position, span)
+  spec fitted = fitted_year_by_year(budget, position, span)
   claim every year: Year {
     if is_under_cap(budget, year) { is_under_cap(made, year) }
   } by {
     no_year_is_harmed(budget, position, span, year)
-    if made.lines[position].quantity_in(year) == budget.lines[position].quantity_in(year) {
-      less_costs_no_more(budget, position, made, budget, year)
+    if made.lines[position].quantity_in(year) <= budget.lines[position].quantity_in(year) {
+      less_meets_a_years_cap_too(budget, position, made, budget, year)
+    } else {
+      less_meets_a_years_cap_too(budget, position, made, fitted, year)
     }
   }
 }

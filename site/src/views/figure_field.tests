@@ -11,7 +11,8 @@ const rate = "a percentage from 0 to 100, with at most two decimals"
 const refusals: List<(Text, Text, Text, Text)> = [
   ("Lines", "Lab supplies, dollars in year 1", dollars, "41,250.75"),
   ("Lines", "Amara Okafor, months in year 1", months, "1%"),
-  ("Terms", "Cap", dollars, "100,000,000"),
+  ("Terms", "Project cap", dollars, "100,000,000"),
+  ("Terms", "Yearly cap", dollars, "-1"),
   ("Terms", "Salary limit", dollars, "184,000.50"),
   ("Terms", "Yearly raise, from year 2", rate, "-1"),
   ("Terms", "Faculty benefits", rate, "100.01"),

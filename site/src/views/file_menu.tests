@@ -139,7 +139,7 @@ test "a saved budget that can't be read can still be rescued" {
 test "an old budget that stands in for an unreadable one isn't called the example" {
   tab = open_tab("/")
   tab.store(:local, "grant-budget", saved_by_first_version(["Harbor"]))
-  tab.store(:unsent, "grant-budget", json.encode(example_budget()).replace(`"cap":1000000,`, ""))
+  tab.store(:unsent, "grant-budget", json.encode(example_budget()).replace(`"year_count":3,`, ""))
   tab.reload()
   expect tab.texts(css("h1")) == ["Old"] and tab.has_text(css(".alert"), "couldn't be read")
   expect not tab.has_text(css(".alert"), "the example")

@@ -1,8 +1,9 @@
 import json
 import test_tabs { BrowserTab, css, open_tab, role }
 import ../example { example_budget }
-import ../reading { answer, cap_each_year, enter, example_headline, figures, go_to, headline, widths }
-import ../rules/terms { Terms }
+import ../reading {
+  answer, cap_each_year, enter, example_headline, figures, go_to, headline, widths,
+}
 import ../rules/units { Hundredths }
 
 with test_tabs
@@ -146,7 +147,7 @@ test "whatever has made the advice stale, a click or a tap makes no change that 
     :typed_on_another_line => tab.type("Lab supplies, dollars in year 2", "0")
     :saved_elsewhere => {
       var tighter = example_budget()
-      tighter.terms.cap = 970_000
+      tighter.set_caps(:dollars(970_000), :off)
       tab.store(:unsent, "grant-budget", json.encode(tighter), is_heard: false)
     }
   }
@@ -270,7 +271,7 @@ test "under a yearly cap, a change isn't made if another tab has put a different
   expect answer(tab)[0] == "Cut $8,584 in year 3"
 
   var theirs = example_budget()
-  theirs.terms = Terms { ..theirs.terms, cap_basis: :yearly_direct, cap: 240_000 }
+  theirs.set_caps(:off, :dollars(240_000))
   theirs.set_amount(7, 1, 15_000)
   tab.store(:unsent, "grant-budget", json.encode(theirs), is_heard: false)
   tab.click("Make this change")

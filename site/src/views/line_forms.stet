@@ -158,7 +158,12 @@ pub view ExpenseForm(
     if @chosen_kind == :partner {
       <label>
         "Its own overhead rate (%)"
-        <input name="own_rate" aria-label="Its own overhead rate (%)" inputmode="decimal" value={number(saved.own_rate else 0)}/>
+        <input
+          name="own_rate"
+          aria-label="Its own overhead rate (%)"
+          inputmode="decimal"
+          value={number(saved.own_rate else 0)}
+        />
         <small>"The dollars above are its direct costs, and this is added to them."</small>
       </label>
     }

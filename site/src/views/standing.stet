@@ -1,7 +1,7 @@
 // The headline totals, and a bar that shows how much of the cap each category takes.
 import ../rules/budget { Budget }
-import ../rules/cap
-import ../rules/terms { Category }
+import ../rules/cap { Cap, amount_of, capped_cost, capped_part, room_under, tightest }
+import ../rules/terms { Category, Terms }
 import ../rules/totals
 import ../words { dollars, year_name }
 import ./bars { share }
@@ -9,7 +9,8 @@ import ./bars { share }
 data Part { key tone: Literal, label: Text, cost: Int }
 
 pub view Standing(budget: Budget) {
-  live room = cap.room_left(budget)
+  live cap = tightest(budget)
+  live room = room_under(budget, @cap)
 
   <section class="standing panel" class.over={@room < 0} aria-label="Totals and the cap">
     <dl>
@@ -23,13 +24,14 @@ pub view Standing(budget: Budget) {
         <dd>{dollars(@room.abs())}</dd>
       </div>
     </dl>
-    <CapBar budget={budget}/>
+    <CapBar budget={budget} cap={@cap}/>
   </section>
 }
 
-view CapBar(budget: Budget) {
-  live parts = capped_parts(budget)
-  live scale = max(budget.terms.cap, cap.capped_cost(budget))
+view CapBar(budget: Budget, cap: Cap) {
+  live parts = capped_parts(budget, cap)
+  live amount = amount_of(budget.terms, cap)
+  live scale = max(@amount, capped_cost(budget, cap))
 
   <div class="cap-bar" aria-hidden="true">
     <div class="bar">
@@ -37,23 +39,23 @@ view CapBar(budget: Budget) {
         <span class="tone-{part.tone}" style.width="{share(part.cost, @scale)}%"></span>
       }
     </div>
-    <div class="past-cap" style.left="{share(budget.terms.cap, @scale)}%"></div>
+    <div class="past-cap" style.left="{share(@amount, @scale)}%"></div>
   </div>
-  if budget.terms.cap_basis == :yearly_direct { <YearlyRoom budget={budget}/> }
+  if budget.terms.caps.yearly != :off { <YearlyRoom budget={budget}/> }
   <div class="under-bar">
     <ul class="legend">
       for part in @parts {
         <li class="tone-{part.tone}">"{part.label} " <b>{dollars(part.cost)}</b></li>
       }
     </ul>
-    <p class="cap-label">{describe_cap(budget)}</p>
+    <p class="cap-label">{describe_cap(budget.terms, cap)}</p>
   </div>
 }
 
 view YearlyRoom(budget: Budget) {
   <ul class="yearly-room" aria-label="Each year against the cap">
     for year in budget.terms.years() {
-      room = cap.room_in(budget, year)
+      room = room_under(budget, :year(year))
       <li class.is-over={room < 0}>
         "{year_name(year)}: "
         <strong>
@@ -64,25 +66,25 @@ view YearlyRoom(budget: Budget) {
   </ul>
 }
 
-fn capped_parts(budget: Budget) -> List<Part> {
+fn capped_parts(budget: Budget, cap: Cap) -> List<Part> {
   var parts = Category.all.map(category => Part {
     tone: category.name,
     label: category.label,
-    cost: cap.capped_part(budget, category),
+    cost: capped_part(budget, cap, category),
   })
 
-  if budget.terms.cap_basis == :total {
+  if cap == :project and budget.terms.caps.project_basis == :total {
     parts.push(Part { tone: "overhead", label: "Overhead", cost: totals.overhead_total(budget) })
   }
 
   parts.filter(part => part.cost > 0)
 }
 
-fn describe_cap(budget: Budget) -> Text {
-  amount = dollars(budget.terms.cap)
-  match budget.terms.cap_basis {
-    :total => "Cap: {amount} in all"
-    :direct => "Cap: {amount} of direct costs"
-    :yearly_direct => "Cap: {amount} of direct costs a year. This is year {cap.costliest_year(budget) + 1}, the costliest."
+fn describe_cap(terms: Terms, cap: Cap) -> Text {
+  amount = dollars(amount_of(terms, cap))
+  match cap {
+    :project if terms.caps.project_basis == :total => "Cap: {amount} in all"
+    :project => "Cap: {amount} of direct costs"
+    :year(year) => "Cap: {amount} of direct costs a year. This is year {year + 1}, the costliest."
   }
 }

@@ -1,9 +1,11 @@
 // The project's details, and the terms that it's costed under. Each field is saved as it's left.
+import widgets/toasts
 import ../document { change_heading, change_terms }
 import ../figures
 import ../rules/budget { Budget, Heading }
 import ../rules/terms { CapBasis, Category, Role, Terms }
 import ../rules/units { Dollars, Limit, Percent, max_years }
+import ../words { explain }
 import ./figure_field { FigureField }
 
 pub view TermsTab(budget: Budget) {
@@ -57,7 +59,12 @@ view ProjectFields(heading: Heading, terms: Terms) {
 view CapFields(terms: Terms) {
   <section class="panel">
     <h2>"The sponsor's limits"</h2>
-    <DollarsField label="Cap" amount={terms.cap} on.enter={change_terms(it => it.cap = value)}/>
+    <CapField
+      label="Project cap"
+      limit={terms.caps.project}
+      other={terms.caps.yearly}
+      on.enter={set_project_cap(value)}
+    />
     <fieldset>
       <legend>"It limits"</legend>
       for basis in CapBasis.all {
@@ -65,16 +72,24 @@ view CapFields(terms: Terms) {
           <input
             type="radio"
             name="cap_basis"
-            checked={terms.cap_basis == basis}
+            checked={terms.caps.project_basis == basis}
             on.change={set_basis(basis)}
           />
           {basis.label}
         </label>
       }
     </fieldset>
+    <CapField
+      label="Yearly cap"
+      limit={terms.caps.yearly}
+      other={terms.caps.project}
+      on.enter={set_yearly_cap(value)}
+    />
+    <small class="muted">"It limits each year's direct costs. Empty a cap to turn it off."</small>
     <LimitField
       label="Salary limit"
       limit={terms.salary_limit}
+      objection={_ => none}
       on.enter={change_terms(it => it.salary_limit = value)}
     />
     <small class="muted">
@@ -135,7 +150,19 @@ view OverheadFields(terms: Terms) {
   </section>
 }
 
-fn set_basis(basis: CapBasis) { change_terms(it => it.cap_basis = basis) }
+fn set_project_cap(limit: Limit) {
+  document.set_project_cap(limit) catch refusal {
+    toasts.show("Project cap: {explain(refusal)}", kind: :error)
+  }
+}
+
+fn set_yearly_cap(limit: Limit) {
+  document.set_yearly_cap(limit) catch refusal {
+    toasts.show("Yearly cap: {explain(refusal)}", kind: :error)
+  }
+}
+
+fn set_basis(basis: CapBasis) { change_terms(it => it.caps.project_basis = basis) }
 
 fn set_benefits(role: Role, rate: Percent) { change_terms(it => it.benefit_rates.set(role, rate)) }
 
@@ -179,8 +206,21 @@ view DollarsField(label: Str, amount: Dollars, on.enter: Dollars) {
   </label>
 }
 
+view CapField(label: Str, limit: Limit, other: Limit, on.enter: Limit) {
+  <LimitField
+    label={label}
+    limit={limit}
+    objection={it => if it == :off and other == :off {
+      some("{label}: {explain(:no_cap_left)}")
+    } else {
+      none
+    }}
+    on.enter={on.enter(value)}
+  />
+}
+
 // A limit is off while its field is empty.
-view LimitField(label: Str, limit: Limit, on.enter: Limit) {
+view LimitField(label: Str, limit: Limit, objection: fn(Limit) -> Text?, on.enter: Limit) {
   <label>
     {label}
     <span class="input">
@@ -191,7 +231,7 @@ view LimitField(label: Str, limit: Limit, on.enter: Limit) {
         shown={if limit is :dollars(amount) { amount.with_commas() } else { "" }}
         if_blank={Limit.off}
         placeholder="None"
-        objection={_ => none}
+        objection={objection}
         on.enter={on.enter(value)}
       />
     </span>

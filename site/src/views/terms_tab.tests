@@ -1,4 +1,6 @@
+import json
 import test_tabs { BrowserTab, css, open_tab, role }
+import ../example { example_budget }
 import ../reading { enter, example_headline, go_to, headline }
 
 with test_tabs
@@ -30,7 +32,7 @@ test "overhead is charged on just the categories that are ticked" {
 
 test "a term that's emptied or out of range is left as it was" {
   tab = open_terms()
-  enter(tab, each("Cap", "Overhead rate"), each("", "-1", "100000000"))
+  enter(tab, each("Project cap", "Overhead rate"), each("", "-1", "100000000"))
   go_to(tab, "Lines")
   expect headline(tab) == example_headline
 }
@@ -55,12 +57,41 @@ test "a cap can limit direct costs, in all or in each year" {
   tab.click("Direct costs, over the whole project")
   expect headline(tab)[3] == "$314,829"
 
-  tab.click("Direct costs, in each year")
-  enter(tab, "Cap", "250,000")
+  enter(tab, "Yearly cap", "250,000")
+  enter(tab, "Project cap", "")
   expect headline(tab)[3] == "$1,416"
   expect tab.has_text(css(".cap-label"), "This is year 3, the costliest.")
   expect tab.texts(css(".standing li b"))
     == ["$135,795", "$28,389", "$8,000", "$19,400", "$3,000", "$54,000"]
+}
+
+const no_cap_left = "A budget needs a project cap or a yearly cap, so they can't both be off."
+
+test "either cap can be off, but not both" {
+  tab = open_terms()
+  enter(tab, "Yearly cap", "250,000")
+  (first, second, kept) =
+    each(("Project cap", "Yearly cap", "250,000"), ("Yearly cap", "Project cap", "1,000,000"))
+  enter(tab, first, "")
+
+  tab.type(second, "")
+  tab.press("ctrl+p")
+  expect tab.is_visible("{second}: {no_cap_left} Nothing was printed.")
+  tab.press("enter")
+  expect tab.is_visible("{second}: {no_cap_left}")
+  expect tab.value(first) == "" and tab.value(second) == kept
+}
+
+test "nor can two tabs each turn one off" {
+  tab = open_terms()
+  enter(tab, "Yearly cap", "250,000")
+  var theirs = example_budget()
+  theirs.set_caps(:off, :dollars(250_000))
+  tab.store(:unsent, "grant-budget", json.encode(theirs), is_heard: false)
+
+  enter(tab, "Yearly cap", "")
+  expect tab.is_visible("Yearly cap: {no_cap_left}")
+  expect tab.stored(:unsent, "grant-budget") == json.encode(theirs)
 }
 
 test "a year that's dropped keeps its figures until it's brought back" {

@@ -49,7 +49,7 @@ test "a figure that can't be read isn't left out of the printout in silence" {
   (part, field, text) = each(
     ("Lines", "Sensor buoys, dollars in year 1", "33,000.50"),
     ("Lines", "Amara Okafor, months in year 1", "13"),
-    ("Terms", "Cap", "1m"),
+    ("Terms", "Project cap", "1m"),
     ("Terms", "Overhead rate", "52%%"),
   )
   go_to(tab, part)
