@@ -6,12 +6,19 @@ import ./rules/units { Dollars }
 
 pub type Margin = Int where -50_000 <= it <= 50_000
 
-pub data Question { others: DrawnBudget, item: DrawnItem, place: u8, wanted: Span, margin: Margin }
+pub data Question {
+  terms: Terms,
+  others: List<DrawnItem>,
+  item: DrawnItem,
+  place: u8,
+  wanted: Span,
+  margin: Margin,
+}
 
 // A cap that's drawn by itself is seldom near the cost, so the project's is within a margin of it.
 // There's no yearly cap.
 pub fn Question.parts(self, project_basis: CapBasis) -> (Budget, Size, Span) {
-  var drawn = copy @others
+  var drawn = DrawnBudget { terms: @terms, items: @others }
   position = @place % (drawn.items.size + 1)
   drawn.items.insert(position, @item)
   var budget = drawn.budget()
