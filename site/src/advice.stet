@@ -6,6 +6,7 @@ import ./rules/lines { Line }
 import ./rules/terms { Terms }
 import ./rules/totals { direct_total, overhead_total }
 import ./rules/units { Hundredths, Year, max_dollars }
+import ./two_cap_advice { advise_under_both }
 import ./words { dollars, months }
 import ./yearly_advice { advise_year_by_year }
 
@@ -18,6 +19,8 @@ pub fn advise(budget: Budget, position: Size, span: Span) -> Advice {
   claim result.headline
     == if budget.terms.caps.project == :off {
       advise_year_by_year(budget, position, span).headline
+    } else if budget.terms.caps.yearly != :off {
+      advise_under_both(budget, position, span).headline
     } else if largest_step(budget, position, project_search(budget, position, span)) is none {
       "Cutting this isn't enough"
     } else if result.proposed == budget.lines[position] {
@@ -27,6 +30,7 @@ pub fn advise(budget: Budget, position: Size, span: Span) -> Advice {
     }
 
   if budget.terms.caps.project == :off { return advise_year_by_year(budget, position, span) }
+  if budget.terms.caps.yearly != :off { return advise_under_both(budget, position, span) }
 
   (line, search) = (budget.lines[position], project_search(budget, position, span))
   step = largest_step(budget, position, search) else {

@@ -29,7 +29,9 @@ pub fn advise_year_by_year(budget: Budget, position: Size, span: Span) -> Advice
 
   var sentences = List<Text>()
   if not changed.is_empty() {
-    sentences.push("{describe_cost(budget, made)}, and leaves {describe_room(made, changed)}.")
+    sentences.push(
+      "{describe_cost(budget, made)}, and leaves {describe_rooms(made, changed)} under the cap."
+    )
     if not is_growing { sentences.push("A smaller cut wouldn't be enough.") }
   }
 
@@ -51,16 +53,15 @@ fn changed_years(line: Line, proposed: Line, terms: Terms) -> List<Year> {
   terms.years().filter(year => proposed.quantity_in(year) != line.quantity_in(year))
 }
 
-fn describe_changed_years(line: Line, proposed: Line, span: Span, terms: Terms) -> Text {
+pub fn describe_changed_years(line: Line, proposed: Line, span: Span, terms: Terms) -> Text {
   changed = changed_years(line, proposed, terms)
   is_every_year = span == :every_year and changed.size == terms.year_count
   when = if is_every_year { "every year" } else { name_years(changed) }
   "{describe_change(line, proposed, changed, terms)} in {when}"
 }
 
-fn describe_room(budget: Budget, years: [Year]) -> Text {
-  rooms = years.map(year => "{dollars(room_under(budget, :year(year)))} in year {year + 1}")
-  "{series(rooms)} under the cap"
+pub fn describe_rooms(budget: Budget, years: [Year]) -> Text {
+  series(years.map(year => "{dollars(room_under(budget, :year(year)))} in year {year + 1}"))
 }
 
 // Why those years can't grow any further.
@@ -103,15 +104,16 @@ fn describe_excess(made: Budget, position: Size, advised: [Year]) -> List<Text> 
     sentences.push("With nothing here, {series(excesses)} the cap.")
   }
 
-  if not others.is_empty() {
-    (noun, verb) = if others.size == 1 { ("Year", "is") } else { ("Years", "are") }
-    sentences.push("{noun} {numbers(others, "and")} {verb} still over the cap.")
-  }
-
+  if not others.is_empty() { sentences.push("{describe_still_over(others)} the cap.") }
   sentences
 }
 
-fn name_years(years: [Year]) -> Text {
+pub fn describe_still_over(years: [Year]) -> Text {
+  (noun, verb) = if years.size == 1 { ("Year", "is") } else { ("Years", "are") }
+  "{noun} {numbers(years, "and")} {verb} still over"
+}
+
+pub fn name_years(years: [Year]) -> Text {
   "{if years.size == 1 { "year" } else { "years" }} {numbers(years, "and")}"
 }
 

@@ -3,7 +3,7 @@ import ./rules/growth { fit_to_cap }
 import ./rules/plain { work_out, year_cost, year_room }
 
 // The cap is at or near some year's cost, so that any number of years can be over.
-fn near_a_year(question: Question, year: Year, is_exact: Bool) -> (Budget, Size, Span) {
+pub fn near_a_year(question: Question, year: Year, is_exact: Bool) -> (Budget, Size, Span) {
   (drawn, position, span) = question.parts(:total)
   var budget = copy drawn
   cost = year_cost(budget, year % budget.terms.year_count)
@@ -12,12 +12,12 @@ fn near_a_year(question: Question, year: Year, is_exact: Bool) -> (Budget, Size,
   (budget, position, span)
 }
 
-fn listed(items: [Text], last_word: Str) -> Text {
+pub fn listed(items: [Text], last_word: Str) -> Text {
   (start, some(last)) = items.join("|").cut_last('|') else return items.join("")
   "{start.replace("|", ", ")} {last_word} {last}"
 }
 
-fn in_years(years: [Year]) -> Text {
+pub fn in_years(years: [Year]) -> Text {
   if years.size == 1 { return "in year {years[0] + 1}" }
   "in years {listed(years.map(year => "{year + 1}"), "and")}"
 }

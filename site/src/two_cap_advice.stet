@@ -1,0 +1,128 @@
+// Puts the advice into words when there's both a project cap and a yearly one.
+import ./advice { Advice, describe_cost, describe_full }
+import ./rules/budget { Budget }
+import ./rules/cap { is_met, room_under, years_over }
+import ./rules/growth {
+  Span, at_its_largest, grown, largest_step, project_search, span_fits, tried,
+}
+import ./rules/lines { Line }
+import ./rules/units { Year, max_dollars }
+import ./words { dollars, series }
+import ./yearly_advice { describe_changed_years, describe_rooms, describe_still_over, name_years }
+
+pub fn advise_under_both(budget: Budget, position: Size, span: Span) -> Advice {
+  require position < budget.lines.size
+  require budget.terms.caps.project != :off and budget.terms.caps.yearly != :off
+  claim result.proposed == at_its_largest(budget, position, span).lines[position]
+  claim result.headline
+    == if result.proposed != budget.lines[position] {
+      describe_changed_years(budget.lines[position], result.proposed, span, budget.terms)
+    } else if span_fits(budget, span) {
+      "No room to grow"
+    } else {
+      "Cutting this isn't enough"
+    }
+
+  (line, search) = (budget.lines[position], project_search(budget, position, span))
+  step = largest_step(budget, position, search)
+  made = if step is some(largest) { tried(budget, position, search, largest) } else { budget }
+  proposed = made.lines[position]
+  emptied = tried(budget, position, search, -max_dollars)
+
+  var sentences = List<Text>()
+  if step is none {
+    when = if span is :only(year) { " in year {year + 1}" } else { "" }
+    excess = dollars(-room_under(emptied, :project))
+    sentences.push("With nothing here{when}, the project is still {excess} over its cap.")
+  }
+
+  if describe_room(made) is some(room) {
+    start = if proposed == line {
+      "As it is, the budget has"
+    } else {
+      "{describe_cost(budget, made)}, and leaves"
+    }
+
+    sentences.push("{start} {room}.")
+  }
+
+  if step is not none {
+    ceiling = tried(budget, position, search, max_dollars).lines[position]
+    sentences += describe_stops(budget, position, span, proposed, ceiling)
+  }
+
+  sentences += describe_excess(made, emptied, span)
+
+  headline = if proposed != line {
+    describe_changed_years(line, proposed, span, budget.terms)
+  } else if span_fits(budget, span) {
+    "No room to grow"
+  } else {
+    "Cutting this isn't enough"
+  }
+
+  Advice { headline, detail: sentences.join(" "), proposed }
+}
+
+// What's left under each cap that's met, if any is.
+fn describe_room(budget: Budget) -> Text? {
+  var parts = List<Text>()
+  if is_met(budget, :project) {
+    parts.push("{dollars(room_under(budget, :project))} under the project cap")
+  }
+
+  fitting = budget.terms.years().filter(year => is_met(budget, :year(year)))
+  if not fitting.is_empty() {
+    parts.push("{describe_rooms(budget, fitting)} under the yearly cap")
+  }
+
+  if parts.is_empty() { none } else { parts.join(", and ") }
+}
+
+// Why each chosen year gets no more than is proposed. Only the project cap keeps a year below its
+// ceiling.
+fn describe_stops(
+  budget: Budget,
+  position: Size,
+  span: Span,
+  proposed: Line,
+  ceiling: Line,
+) -> List<Text> {
+  require position < budget.lines.size
+
+  (line, filled) =
+    (budget.lines[position], grown(budget, position, span, max_dollars).lines[position])
+  chosen = budget.terms.years().filter(year => span.has(year))
+  below = chosen.filter(year => proposed.quantity_in(year) < ceiling.quantity_in(year))
+  held = chosen.filter(year => not below.has(year))
+  if not span_fits(budget, span) {
+    cut = held.filter(year => proposed.quantity_in(year) < line.quantity_in(year))
+    return said_of(below, "The project cap calls for the cut")
+      + said_of(cut, "The yearly cap calls for the cut")
+  }
+
+  full = held.filter(year => proposed.quantity_in(year) == filled.quantity_in(year))
+  said_of(below, "The project cap stops it")
+    + said_of(held.filter(year => not full.has(year)), "The yearly cap stops it")
+    + said_of(full, describe_full(line))
+}
+
+fn said_of(years: [Year], start: Str) -> List<Text> {
+  if years.is_empty() { [] } else { ["{start} in {name_years(years)}."] }
+}
+
+// Names each year that's still over, and each chosen one that the line can't bring under.
+fn describe_excess(made: Budget, emptied: Budget, span: Span) -> List<Text> {
+  over = years_over(made)
+  if over.is_empty() { return [] }
+
+  var sentences: List<Text> = ["{describe_still_over(over)} the yearly cap."]
+  excesses = years_over(emptied)
+    .filter(year => span.has(year))
+    .map(year => "year {year + 1} would be {dollars(-room_under(emptied, :year(year)))} over")
+  if not excesses.is_empty() {
+    sentences.push("Even with nothing here, {series(excesses)}.")
+  }
+
+  sentences
+}
