@@ -60,3 +60,6 @@ pub fn set_own_rate(tab: BrowserTab, partner: Str, rate: Str) {
   tab.click("Edit")
   enter(tab, "Its own overhead rate (%)", rate)
 }
+
+// The room under each cap, if there's one on each year.
+pub fn rooms(tab: BrowserTab) -> List<Text> { tab.texts(css(".each-room li")) }

@@ -11,8 +11,7 @@ import ./words { dollars, series }
 import ./yearly_advice { describe_changed_years, describe_rooms, describe_still_over, name_years }
 
 pub fn advise_under_both(budget: Budget, position: Size, span: Span) -> Advice {
-  require position < budget.lines.size
-  require budget.terms.caps.project != :off and budget.terms.caps.yearly != :off
+  require position < budget.lines.size and budget.terms.caps.has_both()
   claim result.proposed == at_its_largest(budget, position, span).lines[position]
   claim result.headline
     == if result.proposed != budget.lines[position] {

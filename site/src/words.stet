@@ -1,6 +1,7 @@
 // How figures, dates and refusals are written.
 import time
 import ./rules/budget { Refusal, max_lines }
+import ./rules/cap { Cap }
 import ./rules/terms { Terms }
 import ./rules/units { Hundredths, Year }
 
@@ -26,6 +27,10 @@ pub fn months(count: Hundredths) -> Text {
 }
 
 pub fn year_name(year: Year) -> Text { "Year {year + 1}" }
+
+pub fn cap_name(cap: Cap) -> Text {
+  if cap is :year(year) { year_name(year) } else { "Project" }
+}
 
 // As in "a, b and c".
 pub fn series(items: [Text], conjunction: Str = "and") -> Text {

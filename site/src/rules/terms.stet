@@ -30,6 +30,8 @@ pub table CapBasis | label: Str {
 pub data Caps { project: Limit, project_basis: CapBasis, yearly: Limit }
   where project != :off or yearly != :off, "A budget needs a project cap or a yearly cap."
 
+pub fn Caps.has_both(self) -> Bool { @project != :off and @yearly != :off }
+
 pub data BenefitRates { faculty: Percent, postdoc: Percent, staff: Percent, student: Percent }
 
 pub fn BenefitRates.of(self, role: Role) -> Percent {

@@ -195,7 +195,7 @@ test "under a yearly cap, each year that's over gets its own cut, in one step of
 
   tab.click("Make this change")
   expect headline(tab)[2] == "$949,959"
-  expect tab.texts(css(".yearly-room li"))
+  expect tab.texts(css(".each-room li"))
     == ["Year 1: $20,430 left", "Year 2: $0 left", "Year 3: $0 left"]
   tab.click("Undo")
   expect headline(tab)[2] == "$980,560"

@@ -18,10 +18,10 @@ dd { margin: 0; font: 600 1.7rem / 1.2 var(--font-heading); font-variant-numeric
   background: repeating-linear-gradient(135deg, var(--destructive) 0 2px, transparent 2px 7px);
 }
 
-.yearly-room { display: flex; flex-wrap: wrap; gap: 0.2rem 1.5rem; margin: 0; padding: 0; font-size: 0.85rem; list-style: none; }
-.yearly-room li { margin: 0; }
-.yearly-room strong { color: var(--success); }
-.yearly-room .is-over strong { color: var(--destructive); }
+.each-room { display: flex; flex-wrap: wrap; gap: 0.2rem 1.5rem; margin: 0; padding: 0; font-size: 0.85rem; list-style: none; }
+.each-room li { margin: 0; }
+.each-room strong { color: var(--success); }
+.each-room .is-over strong { color: var(--destructive); }
 
 .under-bar { display: flex; justify-content: space-between; gap: 0.5rem 2rem; }
 .cap-label { flex: none; max-width: 17rem; margin: 0; font-size: 0.8rem; font-weight: 600; text-align: end; }

@@ -1,9 +1,11 @@
-// The headline totals, and a bar that shows how much of the cap each category takes.
+// The headline totals, and a bar that shows how much of the tightest cap each category takes.
 import ../rules/budget { Budget }
-import ../rules/cap { Cap, amount_of, capped_cost, capped_part, room_under, tightest }
+import ../rules/cap {
+  Cap, amount_of, caps_in_force, capped_cost, capped_part, room_under, tightest,
+}
 import ../rules/terms { Category, Terms }
 import ../rules/totals
-import ../words { dollars, year_name }
+import ../words { cap_name, dollars }
 import ./bars { share }
 
 data Part { key tone: Literal, label: Text, cost: Int }
@@ -18,9 +20,7 @@ pub view Standing(budget: Budget) {
       <div><dt>"Overhead"</dt><dd>{dollars(totals.overhead_total(budget))}</dd></div>
       <div><dt>"Total request"</dt><dd>{dollars(totals.grand_total(budget))}</dd></div>
       <div class="room" aria-live="polite" aria-atomic="true">
-        <dt>
-          if @room < 0 { "Over the cap by" } else { "Left under the cap" }
-        </dt>
+        <dt>{describe_room(budget.terms, @cap, @room)}</dt>
         <dd>{dollars(@room.abs())}</dd>
       </div>
     </dl>
@@ -41,7 +41,7 @@ view CapBar(budget: Budget, cap: Cap) {
     </div>
     <div class="past-cap" style.left="{share(@amount, @scale)}%"></div>
   </div>
-  if budget.terms.caps.yearly != :off { <YearlyRoom budget={budget}/> }
+  if budget.terms.caps.yearly != :off { <EachRoom budget={budget}/> }
   <div class="under-bar">
     <ul class="legend">
       for part in @parts {
@@ -52,12 +52,12 @@ view CapBar(budget: Budget, cap: Cap) {
   </div>
 }
 
-view YearlyRoom(budget: Budget) {
-  <ul class="yearly-room" aria-label="Each year against the cap">
-    for year in budget.terms.years() {
-      room = room_under(budget, :year(year))
+view EachRoom(budget: Budget) {
+  <ul class="each-room" aria-label="The room under each cap">
+    for cap in caps_in_force(budget.terms) key cap_name(cap) {
+      room = room_under(budget, cap)
       <li class.is-over={room < 0}>
-        "{year_name(year)}: "
+        "{cap_name(cap)}: "
         <strong>
           if room < 0 { "over by {dollars(-room)}" } else { "{dollars(room)} left" }
         </strong>
@@ -80,11 +80,29 @@ fn capped_parts(budget: Budget, cap: Cap) -> List<Part> {
   parts.filter(part => part.cost > 0)
 }
 
+// With both caps, this says which of them the figure is for.
+fn describe_room(terms: Terms, cap: Cap, room: Int) -> Text {
+  which = match cap {
+    _ if not terms.caps.has_both() => "the cap"
+    :project => "the project cap"
+    :year(year) => "year {year + 1}'s cap"
+  }
+
+  if room < 0 { "Over {which} by" } else { "Left under {which}" }
+}
+
 fn describe_cap(terms: Terms, cap: Cap) -> Text {
   amount = dollars(amount_of(terms, cap))
+  name = match cap {
+    _ if not terms.caps.has_both() => "Cap"
+    :project => "Project cap"
+    :year(_) => "Yearly cap"
+  }
+
   match cap {
-    :project if terms.caps.project_basis == :total => "Cap: {amount} in all"
-    :project => "Cap: {amount} of direct costs"
-    :year(year) => "Cap: {amount} of direct costs a year. This is year {year + 1}, the costliest."
+    :project if terms.caps.project_basis == :total => "{name}: {amount} in all"
+    :project => "{name}: {amount} of direct costs"
+    :year(year) =>
+      "{name}: {amount} of direct costs a year. This is year {year + 1}, the costliest."
   }
 }

@@ -23,15 +23,15 @@ test "the totals, and each category's share of the cap" {
 
 test "a yearly cap shows what each year has left, and heads that with the costliest" {
   tab = open_tab("/")
-  expect tab.count(css(".yearly-room")) == 0
+  expect tab.count(css(".each-room")) == 0
 
   cap_each_year(tab, "225,000")
-  expect tab.texts(css(".yearly-room li"))
+  expect tab.texts(css(".each-room li"))
     == ["Year 1: $20,430 left", "Year 2: over by $7,017", "Year 3: over by $23,584"]
   expect tab.is_visible("Over the cap by") and headline(tab)[3] == "$23,584"
 
   cap_each_year(tab, "232,017")
-  expect tab.texts(css(".yearly-room li"))
+  expect tab.texts(css(".each-room li"))
     == ["Year 1: $27,447 left", "Year 2: $0 left", "Year 3: over by $16,567"]
-  expect tab.count(css(".yearly-room .is-over")) == 1
+  expect tab.count(css(".each-room .is-over")) == 1
 }

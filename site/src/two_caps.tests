@@ -1,0 +1,113 @@
+import test_tabs { BrowserTab, css, open_tab, role }
+import ./reading { answer, figures, headline, rooms, set_term, widths }
+
+with test_tabs
+
+const lakeshore = "Lakeshore State University"
+
+fn capped(yearly: Str, project: Str = "1,000,000") -> BrowserTab {
+  tab = open_tab("/")
+  set_term(tab, "Yearly cap", yearly)
+  set_term(tab, "Project cap", project)
+  tab
+}
+
+fn headline_room(tab: BrowserTab) -> List<Text> { tab.texts(css(".room :is(dt, dd), .cap-label")) }
+
+test "with both caps, each one's room is shown, and the headline and the bar are for the least" {
+  tab = capped("250,000")
+  expect rooms(tab) == [
+    "Project: $19,440 left",
+    "Year 1: $45,430 left",
+    "Year 2: $17,983 left",
+    "Year 3: $1,416 left",
+  ]
+  expect headline_room(tab) == [
+    "Left under year 3's cap",
+    "$1,416",
+    "Yearly cap: $250,000 of direct costs a year. This is year 3, the costliest.",
+  ]
+  expect widths(tab, ".cap-bar .bar") == ["54.32%", "11.36%", "3.2%", "7.76%", "1.2%", "21.6%"]
+
+  set_term(tab, "Yearly cap", "225,000")
+  expect headline_room(tab)[..2] == ["Over year 3's cap by", "$23,584"]
+  set_term(tab, "Project cap", "940,000")
+  expect headline_room(tab)
+    == ["Over the project cap by", "$40,560", "Project cap: $940,000 in all"]
+  expect tab.texts(css(".legend li")).last() == "Overhead $295,389"
+}
+
+test "on a tie, the headline is the project's" {
+  expect headline_room(capped("268,024"))[..2] == ["Left under the project cap", "$19,440"]
+}
+
+test "the years grow together, and one is held at its ceiling while the others go on" {
+  tab = capped("250,000")
+  tab.click("Lab supplies")
+  expect figures(tab) == ["$7,000 → $12,563", "$5,000 → $10,563", "$3,000 → $4,416"]
+  expect answer(tab) == [
+    "Add up to $5,563 in every year",
+    "That adds $12,542 of direct costs and $6,898 of overhead, and leaves $0 under the project cap, "
+      + "and $39,867 in year 1, $12,420 in year 2 and $0 in year 3 under the yearly cap. "
+      + "The project cap stops it in years 1 and 2. The yearly cap stops it in year 3.",
+  ]
+
+  tab.click("Make this change")
+  expect headline(tab)[2] == "$1,000,000" and answer(tab)[0] == "No room to grow"
+  expect rooms(tab)
+    == ["Project: $0 left", "Year 1: $39,867 left", "Year 2: $12,420 left", "Year 3: $0 left"]
+  tab.click("Undo")
+  expect headline(tab)[2] == "$980,560"
+
+  tab.click("Amara Okafor")
+  expect figures(tab)
+    == ["1.5 months → 1.78 months", "1 month → 1.28 months", "2 months → 2.06 months"]
+  expect answer(tab)[1].contains("leaves $334 under the project cap")
+}
+
+test "while the project fits, only the years that are over are cut" {
+  tab = capped("225,000")
+  tab.click(lakeshore)
+  expect figures(tab) == ["$35,000", "$45,000 → $37,983", "$30,000 → $6,416"]
+  expect answer(tab)[0] == "Cut up to $23,584 in years 2 and 3"
+  expect answer(tab)[1].ends_with("The yearly cap calls for the cut in years 2 and 3.")
+
+  tab.click(role(:button, "Year 1"))
+  expect answer(tab) == [
+    "Add $19,440 in year 1",
+    "That adds $19,440 of direct costs and $0 of overhead, and leaves $0 under the project cap, "
+      + "and $990 in year 1 under the yearly cap. The project cap stops it in year 1. "
+      + "Years 2 and 3 are still over the yearly cap.",
+  ]
+}
+
+test "over both caps, the years are cut together, and each to no more than its ceiling" {
+  tab = capped("225,000", project: "940,000")
+  tab.click(lakeshore)
+  expect figures(tab) == ["$35,000 → $26,512", "$45,000 → $36,512", "$30,000 → $6,416"]
+  expect answer(tab)[1].ends_with(
+    "The project cap calls for the cut in years 1 and 2. The yearly cap calls for the cut in year 3."
+  )
+  tab.click("Make this change")
+  expect headline(tab)[2] == "$940,000"
+
+  tab.click("Undo")
+  tab.click("Graduate tuition")
+  expect figures(tab) == ["$18,000 → $4,480", "$18,700 → $5,180", "$19,400 → $5,880"]
+  expect answer(tab)[0] == "Cut $13,520 in every year"
+  expect answer(tab)[1].ends_with(
+    "Year 3 is still over the yearly cap. Even with nothing here, year 3 would be $4,184 over."
+  )
+}
+
+test "no change is offered if emptying the chosen years leaves the project over" {
+  tab = capped("225,000", project: "940,000")
+  tab.click(lakeshore)
+  tab.click(role(:button, "Year 1"))
+  expect answer(tab) == [
+    "Cutting this isn't enough",
+    "With nothing here in year 1, the project is still $5,560 over its cap. As it is, the budget has "
+      + "$20,430 in year 1 under the yearly cap. Years 2 and 3 are still over the yearly cap.",
+  ]
+  expect not tab.is_visible("Make this change") and tab.count(css(".growth.over")) == 1
+}
