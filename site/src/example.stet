@@ -17,7 +17,12 @@ pub fn example_budget() -> Budget {
   terms = Terms {
     start: time.YearMonth { year: 2027, month: 7 },
     year_count: 3,
-    caps: Caps { project: :dollars(1_000_000), project_basis: :total, yearly: :off },
+    caps: Caps {
+      project: :dollars(1_000_000),
+      project_basis: :total,
+      yearly: :off,
+      leave_out_own_overhead: false,
+    },
     salary_limit: :off,
     yearly_raise: 3,
     benefit_rates: BenefitRates { faculty: 30, postdoc: 24, staff: 35, student: 8 },

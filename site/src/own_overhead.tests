@@ -1,6 +1,7 @@
 import test_tabs { css, open_tab, role }
 import ./reading {
-  answer, enter, example_headline, exported, figures, go_to, headline, rows, set_own_rate,
+  answer, cap_each_year, enter, example_headline, exported, figures, go_to, headline,
+  leave_out_own_overhead, rooms, rows, set_own_rate,
 }
 
 with test_tabs
@@ -44,6 +45,10 @@ test "the yearly budgets and the spreadsheet show both parts of a partner's cost
 test "the advice changes the dollars that are entered, and the partner's overhead follows" {
   tab = open_tab("/")
   set_own_rate(tab, lakeshore, "50")
+  if each(true, false) { leave_out_own_overhead(tab) }
+
+  // A cap on the total counts it either way.
+  expect headline(tab)[2..] == ["$1,035,560", "$35,560"] and tab.is_visible("Partners $207,000")
   tab.click(role(:button, "Year 3"))
   expect answer(tab)[0] == "Cut $23,707 in year 3" and figures(tab)[2] == "$30,000 → $6,293"
   tab.click("Make this change")
@@ -87,4 +92,40 @@ test "only a partner has a rate" {
   tab.type("Kind", "Partner")
   enter(tab, field, "10")
   expect headline(tab)[0] == "$696,171"
+}
+
+test "a yearly cap counts a partner's own overhead, until the terms leave that out" {
+  tab = open_tab("/")
+  set_own_rate(tab, lakeshore, "50")
+  cap_each_year(tab, "250,000")
+  expect rooms(tab)[1..] == ["Year 2: over by $4,517", "Year 3: over by $13,584"]
+  expect figures(tab) == ["$35,000", "$45,000 → $41,988", "$30,000 → $20,944"]
+
+  leave_out_own_overhead(tab)
+  expect headline(tab)[2] == "$1,035,560" and tab.is_visible("Partners' direct costs $54,000")
+  expect rooms(tab) == ["Year 1: $45,430 left", "Year 2: $17,983 left", "Year 3: $1,416 left"]
+  tab.click(role(:button, "Year 3"))
+  expect figures(tab)[2] == "$30,000 → $31,416"
+  tab.click("Make this change")
+  expect headline(tab)[2] == "$1,037,684"
+}
+
+test "while it's left out, the totals and the spreadsheet have the direct costs that count" {
+  tab = open_tab("/")
+  set_own_rate(tab, lakeshore, "50")
+  leave_out_own_overhead(tab)
+  go_to(tab, "Totals")
+  expect rows(tab, ".counted") == [
+    "Direct costs $222,070 $254,517 $263,584 $740,171",
+    "Less partners' own overhead −$17,500 −$22,500 −$15,000 −$55,000",
+    "Direct costs that count $204,570 $232,017 $248,584 $685,171",
+  ]
+  lines = exported(tab)
+  expect lines[lines.size - 2..] == [
+    "Less partners' own overhead,,-17500,-22500,-15000,-55000",
+    "Direct costs that count,,204570,232017,248584,685171",
+  ]
+
+  tab.click("Undo")
+  expect tab.count(css(".counted")) == 0
 }

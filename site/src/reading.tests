@@ -63,3 +63,9 @@ pub fn set_own_rate(tab: BrowserTab, partner: Str, rate: Str) {
 
 // The room under each cap, if there's one on each year.
 pub fn rooms(tab: BrowserTab) -> List<Text> { tab.texts(css(".each-room li")) }
+
+pub fn leave_out_own_overhead(tab: BrowserTab) {
+  go_to(tab, "Terms")
+  tab.click("Leave partners' own overhead out of caps on direct costs")
+  go_to(tab, "Lines")
+}

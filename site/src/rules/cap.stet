@@ -1,7 +1,7 @@
 // How a budget stands against the sponsor's caps.
 import ./budget { Budget }
 import ./terms { Category, Terms }
-import ./totals { category_in, category_total, direct_in, direct_total, grand_total }
+import ./totals { category_in, direct_in, grand_total, own_overhead_in }
 import ./units { Dollars, Limit, Year }
 
 // Something that the sponsor may check: the whole project, or one year against the yearly cap.
@@ -31,23 +31,46 @@ pub fn amount_of(terms: Terms, cap: Cap) -> Dollars {
   amount
 }
 
+fn left_out_in(budget: Budget, year: Year) -> Int {
+  if budget.terms.caps.leave_out_own_overhead { own_overhead_in(budget, year) } else { 0 }
+}
+
+// The direct costs that count toward a cap on direct costs.
+pub fn counted_in(budget: Budget, year: Year) -> Int {
+  spec own_overhead = budget.lines.sum(line => line.own_overhead_in(year))
+  claim result
+    == direct_in(budget, year)
+      - if budget.terms.caps.leave_out_own_overhead { own_overhead } else { 0 }
+  claim never panics
+
+  direct_in(budget, year) - left_out_in(budget, year)
+}
+
+pub fn counted_total(budget: Budget) -> Int {
+  budget.terms.years().sum(year => counted_in(budget, year))
+}
+
+pub fn is_on_total(terms: Terms, cap: Cap) -> Bool {
+  cap == :project and terms.caps.project_basis == :total
+}
+
 // The figure that the sponsor compares with the cap.
 pub fn capped_cost(budget: Budget, cap: Cap) -> Int {
   claim never panics
 
   match cap {
-    :project if budget.terms.caps.project_basis == :total => grand_total(budget)
-    :project => direct_total(budget)
-    :year(year) => direct_in(budget, year)
+    :project if is_on_total(budget.terms, cap) => grand_total(budget)
+    :project => counted_total(budget)
+    :year(year) => counted_in(budget, year)
   }
 }
 
 // One category's part of that figure.
 pub fn capped_part(budget: Budget, cap: Cap, category: Category) -> Int {
-  match cap {
-    :project => category_total(budget, category)
-    :year(year) => category_in(budget, category, year)
-  }
+  years = budget.terms.years().filter(year => cap == :project or cap == :year(year))
+  cost = years.sum(year => category_in(budget, category, year))
+  if category != :partners or is_on_total(budget.terms, cap) { return cost }
+  cost - years.sum(year => left_out_in(budget, year))
 }
 
 // This is negative if the budget is over that cap.
@@ -57,9 +80,9 @@ pub fn room_under(budget: Budget, cap: Cap) -> Int {
   claim match cap {
     :project => caps.project is :dollars(amount) and match caps.project_basis {
       :total => grand_total(budget) + result == amount
-      :direct => direct_total(budget) + result == amount
+      :direct => counted_total(budget) + result == amount
     }
-    :year(year) => caps.yearly is :dollars(amount) and direct_in(budget, year) + result == amount
+    :year(year) => caps.yearly is :dollars(amount) and counted_in(budget, year) + result == amount
   }
 
   claim never panics
@@ -74,13 +97,13 @@ pub fn is_met(budget: Budget, cap: Cap) -> Bool {
     :project => if caps.project is :dollars(amount) {
       match caps.project_basis {
         :total => grand_total(budget) <= amount
-        :direct => direct_total(budget) <= amount
+        :direct => counted_total(budget) <= amount
       }
     } else {
       true
     }
     :year(year) => if caps.yearly is :dollars(amount) and year < budget.terms.year_count {
-      direct_in(budget, year) <= amount
+      counted_in(budget, year) <= amount
     } else {
       true
     }

@@ -61,11 +61,26 @@ pub fn work_out(budget: Budget) -> Ledger {
 
 // What the sponsor compares with its caps, and what each of them has left.
 pub fn project_cost(budget: Budget) -> Int {
-  ledger = work_out(budget)
-  if budget.terms.caps.project_basis == :total { ledger.total() } else { ledger.direct() }
+  if budget.terms.caps.project_basis == :total { return work_out(budget).total() }
+  var cost = 0
+  for year in 0..budget.terms.year_count { cost += year_cost(budget, year) }
+
+  cost
 }
 
-pub fn year_cost(budget: Budget, year: Int) -> Int { work_out(budget).of_year(year).direct() }
+// Without its own overhead, a partner counts for just the dollars that were entered.
+pub fn year_cost(budget: Budget, year: Int) -> Int {
+  var cost = 0
+  for line in budget.lines {
+    if budget.terms.caps.leave_out_own_overhead and line.item is :expense(it) {
+      cost += it.amounts[year]
+    } else {
+      cost += costs_of(line, budget.terms).filter(it => it.0 == year).sum(it => it.2)
+    }
+  }
+
+  cost
+}
 
 pub fn project_room(budget: Budget) -> Int {
   :dollars(cap) = budget.terms.caps.project else panic("there's no project cap")

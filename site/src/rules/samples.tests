@@ -10,7 +10,12 @@ import ./units { Amounts, Dollars, Months, Percent, max_years }
 pub const usual = Terms {
   start: time.YearMonth { year: 2027, month: 7 },
   year_count: 3,
-  caps: Caps { project: :dollars(500_000), project_basis: :total, yearly: :off },
+  caps: Caps {
+    project: :dollars(500_000),
+    project_basis: :total,
+    yearly: :off,
+    leave_out_own_overhead: false,
+  },
   salary_limit: :off,
   yearly_raise: 3,
   benefit_rates: BenefitRates { faculty: 30, postdoc: 24, staff: 35, student: 8 },

@@ -26,9 +26,14 @@ pub table CapBasis | label: Str {
   direct           | "Direct costs, over the whole project"
 }
 
-// The yearly cap is on each year's direct costs.
-pub data Caps { project: Limit, project_basis: CapBasis, yearly: Limit }
-  where project != :off or yearly != :off, "A budget needs a project cap or a yearly cap."
+pub data Caps {
+  project: Limit,
+  project_basis: CapBasis,
+  // This is on each year's direct costs.
+  yearly: Limit,
+  // Whether the caps on direct costs leave out partners' own overhead. One on the total never does.
+  leave_out_own_overhead: Bool,
+} where project != :off or yearly != :off, "A budget needs a project cap or a yearly cap."
 
 pub fn Caps.has_both(self) -> Bool { @project != :off and @yearly != :off }
 

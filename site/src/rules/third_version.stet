@@ -82,11 +82,14 @@ pub fn TermsV3.upgraded(self) -> Terms {
   claim result.caps.yearly == if @cap_basis == :yearly_direct { :dollars(@cap) } else { :off }
   claim result.caps.project == if @cap_basis == :yearly_direct { :off } else { :dollars(@cap) }
   claim (result.caps.project_basis == :direct) == (@cap_basis == :direct)
+  claim not result.caps.leave_out_own_overhead
 
-  caps = match @cap_basis {
-    :total => Caps { project: :dollars(@cap), project_basis: :total, yearly: :off }
-    :direct => Caps { project: :dollars(@cap), project_basis: :direct, yearly: :off }
-    :yearly_direct => Caps { project: :off, project_basis: :total, yearly: :dollars(@cap) }
+  is_yearly = @cap_basis == :yearly_direct
+  caps = Caps {
+    project: if is_yearly { :off } else { :dollars(@cap) },
+    project_basis: if @cap_basis == :direct { :direct } else { :total },
+    yearly: if is_yearly { :dollars(@cap) } else { :off },
+    leave_out_own_overhead: false,
   }
 
   Terms {

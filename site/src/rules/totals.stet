@@ -22,6 +22,14 @@ pub fn direct_in(budget: Budget, year: Year) -> Int {
   budget.lines.sum(line => line.direct_in(year, budget.terms))
 }
 
+// The part of that which is partners' own overhead.
+pub fn own_overhead_in(budget: Budget, year: Year) -> Int {
+  claim 0 <= result <= max_yearly
+  claim never panics
+
+  budget.lines.sum(line => line.own_overhead_in(year))
+}
+
 fn base_of(lines: [Line], year: Year, terms: Terms) -> Int {
   require lines.size <= max_lines
   claim 0 <= result <= max_yearly

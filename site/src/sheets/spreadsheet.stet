@@ -3,7 +3,7 @@ import csv
 import ../rules/budget { Budget }
 import ../words { year_name }
 import ./sheet { Figure, Sheet }
-import ./summary { category_sheet, university_sheet }
+import ./summary { category_sheet, counted_sheet, university_sheet }
 import ./yearly { year_sheet }
 
 pub fn spreadsheet_text(budget: Budget) -> Text {
@@ -11,6 +11,10 @@ pub fn spreadsheet_text(budget: Budget) -> Text {
   write_sheet(edit writer, "Category", category_sheet(budget))
   for year in budget.terms.years() {
     write_below(edit writer, year_name(year), year_sheet(budget, year))
+  }
+
+  if counted_sheet(budget) is some(sheet) {
+    write_below(edit writer, "What a cap on direct costs counts", sheet)
   }
 
   if university_sheet(budget) is some(sheet) {

@@ -1,9 +1,12 @@
 // The sheets that cover the whole project, with a column for each year and one for them all.
 import ../rules/agreement
 import ../rules/budget { Budget }
+import ../rules/cap { counted_in }
 import ../rules/lines { Line }
 import ../rules/terms { Category, Terms }
-import ../rules/totals { base_in, category_in, direct_in, grand_total, overhead_in, total_in }
+import ../rules/totals {
+  base_in, category_in, direct_in, grand_total, overhead_in, own_overhead_in, total_in,
+}
 import ../rules/units { Year }
 import ../words { dollars, percent }
 import ./sheet { Sheet, SheetRow, Style, costs_down, money, year_headers, yearly_row }
@@ -138,6 +141,26 @@ fn past_threshold_rows(budget: Budget) -> List<SheetRow> {
   }
 
   rows
+}
+
+// The direct costs that count toward a cap on them. It's none if they all do.
+pub fn counted_sheet(budget: Budget) -> Sheet? {
+  claim (result is not none) == budget.terms.caps.leave_out_own_overhead
+  claim if result is some(table) {
+    table.rows.size == 3
+      and shows(table.rows[0], budget.terms, year => direct_in(budget, year))
+      and shows(table.rows[2], budget.terms, year => counted_in(budget, year))
+      and table.adds_up_at(2)
+  }
+
+  terms = budget.terms
+  if not terms.caps.leave_out_own_overhead { return none }
+  rows: List<SheetRow> = [
+    summed_row(terms, "Direct costs", :cost, year => direct_in(budget, year)),
+    summed_row(terms, "Less partners' own overhead", :cost, year => -own_overhead_in(budget, year)),
+    summed_row(terms, "Direct costs that count", :total, year => counted_in(budget, year)),
+  ]
+  Sheet { corner: "Step", headers: year_headers(terms) + ["All years"], rows }
 }
 
 // What the salary limit leaves to the university. It's none if that's nothing.

@@ -1,7 +1,7 @@
 // The headline totals, and a bar that shows how much of the tightest cap each category takes.
 import ../rules/budget { Budget }
 import ../rules/cap {
-  Cap, amount_of, caps_in_force, capped_cost, capped_part, room_under, tightest,
+  Cap, amount_of, caps_in_force, capped_cost, capped_part, is_on_total, room_under, tightest,
 }
 import ../rules/terms { Category, Terms }
 import ../rules/totals
@@ -67,13 +67,18 @@ view EachRoom(budget: Budget) {
 }
 
 fn capped_parts(budget: Budget, cap: Cap) -> List<Part> {
+  is_partial = budget.terms.caps.leave_out_own_overhead and not is_on_total(budget.terms, cap)
   var parts = Category.all.map(category => Part {
     tone: category.name,
-    label: category.label,
+    label: if category == :partners and is_partial {
+      "Partners' direct costs"
+    } else {
+      category.label
+    },
     cost: capped_part(budget, cap, category),
   })
 
-  if cap == :project and budget.terms.caps.project_basis == :total {
+  if is_on_total(budget.terms, cap) {
     parts.push(Part { tone: "overhead", label: "Overhead", cost: totals.overhead_total(budget) })
   }
 

@@ -86,6 +86,14 @@ view CapFields(terms: Terms) {
       on.enter={set_yearly_cap(value)}
     />
     <small class="muted">"It limits each year's direct costs. Empty a cap to turn it off."</small>
+    <label>
+      <input
+        type="checkbox"
+        checked={terms.caps.leave_out_own_overhead}
+        on.change={change_terms(it => it.caps.leave_out_own_overhead = checked)}
+      />
+      "Leave partners' own overhead out of caps on direct costs"
+    </label>
     <LimitField
       label="Salary limit"
       limit={terms.salary_limit}

@@ -2,7 +2,7 @@
 import ../rules/budget { Budget }
 import ../rules/terms { Category }
 import ../rules/totals { category_in, overhead_in, total_in }
-import ../sheets/summary { category_sheet, overhead_sheet, university_sheet }
+import ../sheets/summary { category_sheet, counted_sheet, overhead_sheet, university_sheet }
 import ../words { dollars, year_name }
 import ./bars { share }
 import ./sheet_table { SheetTable }
@@ -23,6 +23,12 @@ pub view TotalsTab(budget: Budget) {
         <SheetTable sheet={overhead_sheet(budget)} label="What overhead is charged on"/>
       </section>
     </div>
+    if counted_sheet(budget) is some(sheet) {
+      <section class="panel counted">
+        <h2>"What a cap on direct costs counts"</h2>
+        <SheetTable sheet={sheet} label="What a cap on direct costs counts"/>
+      </section>
+    }
     if university_sheet(budget) is some(sheet) {
       <section class="panel university">
         <h2>"Paid by the university"</h2>
