@@ -1,8 +1,9 @@
 // The totals and the yearly budgets as CSV, one sheet below another.
 import csv
 import ../rules/budget { Budget }
-import ../words { year_name }
-import ./sheet { Figure, Sheet }
+import ../rules/cap { amount_of, capped_cost, caps_in_force, is_on_total, room_under }
+import ../words { cap_name, year_name }
+import ./sheet { Figure, Sheet, SheetRow, money }
 import ./summary { category_sheet, counted_sheet, university_sheet }
 import ./yearly { year_sheet }
 
@@ -13,6 +14,7 @@ pub fn spreadsheet_text(budget: Budget) -> Text {
     write_below(edit writer, year_name(year), year_sheet(budget, year))
   }
 
+  if budget.terms.caps.has_both() { write_below(edit writer, "Caps", room_sheet(budget)) }
   if counted_sheet(budget) is some(sheet) {
     write_below(edit writer, "What a cap on direct costs counts", sheet)
   }
@@ -23,6 +25,17 @@ pub fn spreadsheet_text(budget: Budget) -> Text {
 
   // Without this mark, Excel garbles accented names.
   "\u{feff}{writer.take_text()}"
+}
+
+// The page and the printout have these figures beside the bar.
+fn room_sheet(budget: Budget) -> Sheet {
+  rows = caps_in_force(budget.terms).map(cap => SheetRow {
+    label: cap_name(cap),
+    note: if is_on_total(budget.terms, cap) { "Total cost" } else { "Direct costs" },
+    cells: [amount_of(budget.terms, cap), capped_cost(budget, cap), room_under(budget, cap)].map(money),
+  })
+
+  Sheet { corner: "Caps", headers: ["Cap", "Counted", "Left"], rows }
 }
 
 fn write_below(edit writer: csv.Writer, title: Str, sheet: Sheet) {

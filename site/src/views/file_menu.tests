@@ -4,7 +4,7 @@ import ../rules/first_version { saved_by_first_version }
 
 with test_tabs
 
-fn pick(tab: BrowserTab, item: Str) {
+pub fn pick(tab: BrowserTab, item: Str) {
   tab.click("File")
   tab.click(item)
 }
@@ -63,7 +63,7 @@ test "a file that overbooks someone is refused" {
   expect headline(tab) == example_headline
 }
 
-fn open_text(tab: BrowserTab, text: Str) {
+pub fn open_text(tab: BrowserTab, text: Str) {
   tab.add_file("edited.json", "application/json", text.bytes)
   tab.type("Budget file", "edited.json")
 }

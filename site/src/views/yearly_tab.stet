@@ -15,6 +15,7 @@ pub view YearlyTab(budget: Budget) {
       <h2>"{year_name(year)} " <small>{year_dates(budget.terms, year)}</small></h2>
       <SheetTable sheet={year_sheet(budget, year)} label={year_name(year)}/>
       <p class="footnote">{describe_terms(budget.terms)}</p>
+      <p class="limits">{describe_limits(budget.terms)}</p>
     </section>
   }
 }
@@ -29,4 +30,27 @@ fn describe_terms(terms: Terms) -> Text {
   }
 
   text
+}
+
+fn describe_limits(terms: Terms) -> Text {
+  caps = terms.caps
+  var sentences = List<Text>()
+  if caps.project is :dollars(amount) {
+    limited = if caps.project_basis == :total { "total cost is" } else { "direct costs are" }
+    sentences.push("The project's {limited} capped at {dollars(amount)}.")
+  }
+
+  if caps.yearly is :dollars(amount) {
+    sentences.push("Each year's direct costs are capped at {dollars(amount)}.")
+  }
+
+  if caps.leave_out_own_overhead {
+    sentences.push("Partners' own overhead doesn't count toward a cap on direct costs.")
+  }
+
+  if terms.salary_limit is :dollars(amount) {
+    sentences.push("The salary limit is {dollars(amount)} for twelve months.")
+  }
+
+  sentences.join(" ")
 }

@@ -25,6 +25,7 @@ test "a year's budget lists just the lines that it uses, and adds them up" {
     "Salaries rise by 3% a year. Overhead is 55% of the base. The base leaves out equipment and tuition. "
       + "It counts only the first $50,000 of each partner's total.",
   ]
+  expect tab.texts(css("#year-2 .limits")) == ["The project's total cost is capped at $1,000,000."]
 }
 
 test "Print puts the totals and every year on paper, from any tab, without the controls" {
