@@ -1,7 +1,8 @@
 // How a budget stands against the sponsor's caps.
 import ./budget { Budget }
+import ./lines { Line }
 import ./terms { Category, Terms }
-import ./totals { category_in, direct_in, grand_total, own_overhead_in }
+import ./totals { category_in, direct_in, grand_total, overhead_in, own_overhead_in }
 import ./units { Dollars, Limit, Year }
 
 // Something that the sponsor may check: the whole project, or one year against the yearly cap.
@@ -134,4 +135,22 @@ pub fn tightest(budget: Budget) -> Cap {
 
   caps_in_force(budget.terms).min_by(cap => room_under(budget, cap))
     else panic("a budget has at least one cap")
+}
+
+// No choice about the caps changes any line's cost or overhead base, or any year's totals. That
+// includes leaving out partners' own overhead.
+pub proof fn caps_change_no_cost(budget: Budget, other: Budget, year: Year) {
+  require identical(other.lines, budget.lines)
+  require identical(other.terms, Terms { ..budget.terms, caps: other.terms.caps })
+  claim every line in budget.lines { costs_the_same(line, year, budget.terms, other.terms) }
+  claim direct_in(other, year) == direct_in(budget, year)
+  claim overhead_in(other, year) == overhead_in(budget, year)
+}
+
+spec fn costs_the_same(line: Line, year: Year, terms: Terms, other: Terms) -> Bool {
+  line.base_in(year, terms) == line.base_in(year, other)
+    and line.direct_in(year, terms) == line.direct_in(year, other)
+    and every category: Category {
+      line.cost_in(category, year, terms) == line.cost_in(category, year, other)
+    }
 }

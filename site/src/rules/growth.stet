@@ -2,10 +2,12 @@
 import ./budget { Budget, same_but_for_quantities_of }
 import ./cap { Cap, is_met }
 import ./lines { Expense, Item, Line }
-import ./monotonic { smaller_steps_fit_too }
+import ./monotonic { less_meets_the_projects_cap_too, smaller_steps_fit_too }
 import ./people { Effort, Person }
 import ./units { Dollars, Hundredths, Year, YearCount, max_dollars, max_years }
-import ./year_by_year { fitted_year_by_year, no_year_is_harmed, no_year_is_put_over, yearly_steps }
+import ./year_by_year {
+  fitted_year_by_year, ceilings_follow_the_years, no_year_is_put_over, yearly_steps,
+}
 
 // The years in which a line grows.
 pub type Span = every_year | only(Year)
@@ -87,13 +89,15 @@ pub fn grown(
   budget.with_item(position, stepped_item(budget.lines[position].item, steps))
 }
 
+pub spec fn chosen_years_fit(budget: Budget, span: Span) -> Bool {
+  every year: Year {
+    not is_chosen(year, span, budget.terms.year_count) or is_met(budget, :year(year))
+  }
+}
+
 // Under a cap on each year, a year that isn't chosen doesn't matter.
 pub fn span_fits(budget: Budget, span: Span) -> Bool {
-  claim result
-    == (is_met(budget, :project) and every year: Year {
-      not is_chosen(year, span, budget.terms.year_count) or is_met(budget, :year(year))
-    })
-
+  claim result == (is_met(budget, :project) and chosen_years_fit(budget, span))
   claim never panics
 
   is_met(budget, :project)
@@ -233,9 +237,77 @@ pub proof fn nothing_larger_fits(
     <= made.lines[position].quantity_in(year)
 }
 
-proof fn no_step_changes_nothing(budget: Budget, position: Size, span: Span) {
-  require position < budget.lines.size
-  claim identical(grown(budget, position, span, 0), budget)
+// What a year has if the line takes the step, but is held where the yearly cap's advice would
+// leave it.
+spec fn held_quantity(budget: Budget, position: Size, span: Span, step: Step, year: Year) -> Int {
+  require position < budget.lines.size and budget.terms.caps.has_both()
+
+  min(
+    grown(budget, position, span, step).lines[position].quantity_in(year),
+    fitted_year_by_year(budget, position, span).lines[position].quantity_in(year),
+  )
+}
+
+// Under both caps, the advice is one step for all the chosen years, each held at its ceiling.
+pub proof fn the_years_move_together(budget: Budget, position: Size, span: Span, year: Year) {
+  require position < budget.lines.size and budget.terms.caps.has_both()
+
+  spec made = at_its_largest(budget, position, span)
+  claim if largest_step(budget, position, project_search(budget, position, span)) is some(step) {
+    made.lines[position].quantity_in(year) == held_quantity(budget, position, span, step, year)
+  } else {
+    identical(made, budget) and not is_met(grown(budget, position, span, -max_dollars), :project)
+  }
+
+  emptied = tried(budget, position, project_search(budget, position, span), -max_dollars)
+  less_meets_the_projects_cap_too(
+    budget,
+    position,
+    emptied,
+    grown(budget, position, span, -max_dollars),
+  )
+  prove step_fits(budget, position, project_search(budget, position, span), -max_dollars)
+    == is_met(emptied, :project)
+}
+
+// If any such step meets the project cap, so does the advice, and no year of it gets less.
+pub proof fn no_larger_step_fits_both(
+  budget: Budget,
+  position: Size,
+  span: Span,
+  step: Step,
+  other: Budget,
+  year: Year,
+) {
+  require position < budget.lines.size and budget.terms.caps.has_both()
+  require same_but_for_quantities_of(budget.lines[position].id, budget, other)
+  require every each_year: Year {
+    other.lines[position].quantity_in(each_year)
+      == held_quantity(budget, position, span, step, each_year)
+  }
+
+  require is_met(other, :project)
+  require step_fits(budget, position, project_search(budget, position, span), step) returns _
+  require largest_step(budget, position, project_search(budget, position, span)) returns _
+
+  spec made = at_its_largest(budget, position, span)
+  claim is_met(made, :project)
+  claim other.lines[position].quantity_in(year) <= made.lines[position].quantity_in(year)
+
+  search = project_search(budget, position, span)
+  less_meets_the_projects_cap_too(budget, position, tried(budget, position, search, step), other)
+  prove step_fits(budget, position, search, step)
+}
+
+// Unless a ceiling calls for a cut, a step of nothing changes nothing.
+pub proof fn a_step_is_a_cut_only_if_over(budget: Budget, position: Size, search: Search) {
+  require position < budget.lines.size and every year: Year { search.ceilings[year] >= 0 }
+  claim if largest_step(budget, position, search) is some(step) {
+    (step >= 0) == is_met(budget, search.cap)
+  }
+
+  prove identical(tried(budget, position, search, 0), budget)
+  prove step_fits(budget, position, search, 0) == is_met(budget, search.cap)
 }
 
 // A line is never cut in a span that fits, and never grown in one that doesn't.
@@ -246,6 +318,8 @@ pub proof fn only_an_excess_is_cut(budget: Budget, position: Size, span: Span, y
   spec after = at_its_largest(budget, position, span).lines[position].quantity_in(year)
   claim if span_fits(budget, span) { after >= before } else { after <= before }
 
-  no_step_changes_nothing(budget, position, span)
-  if budget.terms.caps.yearly != :off { no_year_is_harmed(budget, position, span, year) }
+  if budget.terms.caps.yearly != :off { ceilings_follow_the_years(budget, position, span) }
+  if budget.terms.caps.project != :off and chosen_years_fit(budget, span) {
+    a_step_is_a_cut_only_if_over(budget, position, project_search(budget, position, span))
+  }
 }

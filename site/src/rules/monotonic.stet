@@ -1,7 +1,7 @@
 // A search by halves is only right if a larger step never costs less. That isn't obvious for a
 // partner, whose growth in an early year takes threshold from a later one, and lowers its overhead.
 import ./budget { Budget, same_but_for_quantities_of }
-import ./cap { Cap, is_met }
+import ./cap { counted_in, is_met }
 import ./growth { Search, Step, step_fits, tried }
 import ./lines { Line, a_partner_gets_one_threshold, same_but_for_quantities }
 import ./terms { Terms }
@@ -33,6 +33,8 @@ proof fn more_costs_more_in(small: Line, large: Line, terms: Terms, year: Year) 
   require same_but_for_quantities(small, large)
     and small.quantity_in(year) <= large.quantity_in(year)
   claim small.direct_in(year, terms) <= large.direct_in(year, terms)
+  claim small.direct_in(year, terms) - small.own_overhead_in(year)
+    <= large.direct_in(year, terms) - large.own_overhead_in(year)
 
   if small.item is :person(less_of) and large.item is :person(more_of) {
     prove less_of.salary_in(year, terms) == more_of.salary_in(year, terms)
@@ -102,10 +104,12 @@ proof fn a_larger_line_costs_more_in(small: Budget, large: Budget, position: Siz
   a_percentage_keeps_pace(min(before, after), max(before, after), small.terms.overhead_rate)
 }
 
+// Each year's total gains at least what the line's base does, and over all the years that base
+// doesn't fall.
 proof fn a_larger_line_costs_more(small: Budget, large: Budget, position: Size) {
   require differ_in_one_line(small, large, position)
   require is_larger(small.lines[position], large.lines[position], small.terms)
-  claim if is_met(large, :project) { is_met(small, :project) }
+  claim grand_total(small) <= grand_total(large)
 
   terms = small.terms
   prove every year in terms.years() {
@@ -123,10 +127,6 @@ proof fn a_larger_line_costs_more(small: Budget, large: Budget, position: Size) 
   )
   years_add_up(small)
   years_add_up(large)
-
-  // Each year's total gains at least what the line's base does, and over all the years that base
-  // doesn't fall.
-  prove grand_total(small) <= grand_total(large)
 }
 
 spec fn are_versions_of(budget: Budget, position: Size, small: Budget, large: Budget) -> Bool {
@@ -141,6 +141,23 @@ proof fn versions_differ_in_one_line(budget: Budget, position: Size, small: Budg
   claim same_but_for_quantities(small.lines[position], large.lines[position])
 }
 
+proof fn less_counts_for_no_more(
+  budget: Budget,
+  position: Size,
+  small: Budget,
+  large: Budget,
+  year: Year,
+) {
+  require are_versions_of(budget, position, small, large)
+  require small.lines[position].quantity_in(year) <= large.lines[position].quantity_in(year)
+  claim counted_in(small, year) <= counted_in(large, year)
+
+  versions_differ_in_one_line(budget, position, small, large)
+  more_costs_more_in(small.lines[position], large.lines[position], budget.terms, year)
+  sum_with(small.lines, position, large.lines[position], line => line.direct_in(year, small.terms))
+  sum_with(small.lines, position, large.lines[position], line => line.own_overhead_in(year))
+}
+
 pub proof fn less_meets_a_years_cap_too(
   budget: Budget,
   position: Size,
@@ -152,8 +169,7 @@ pub proof fn less_meets_a_years_cap_too(
   require small.lines[position].quantity_in(year) <= large.lines[position].quantity_in(year)
   claim if is_met(large, :year(year)) { is_met(small, :year(year)) }
 
-  versions_differ_in_one_line(budget, position, small, large)
-  more_costs_more_in(small.lines[position], large.lines[position], budget.terms, year)
+  less_counts_for_no_more(budget, position, small, large, year)
 }
 
 pub proof fn less_meets_the_projects_cap_too(
@@ -169,6 +185,13 @@ pub proof fn less_meets_the_projects_cap_too(
   versions_differ_in_one_line(budget, position, small, large)
   more_gives_a_larger_line(small.lines[position], large.lines[position], budget.terms)
   a_larger_line_costs_more(small, large, position)
+  prove every year in budget.terms.years() {
+    counted_in(small, year) <= counted_in(large, year)
+  } by {
+    less_counts_for_no_more(budget, position, small, large, year)
+  }
+
+  sum_le(budget.terms.years(), year => counted_in(small, year), year => counted_in(large, year))
 }
 
 proof fn a_smaller_step_fits_too(

@@ -76,6 +76,15 @@ pub fn Person.pay_in(self, year: Year, terms: Terms) -> Int {
   @pay_on(@allowed_salary_in(year, terms), year)
 }
 
+// The sponsor is never asked for more than the limit's twelfths for the months that are worked,
+// apart from the rounding of the salary and of the pay.
+pub proof fn pay_stays_within_the_limit(person: Person, year: Year, terms: Terms, limit: Dollars) {
+  require terms.salary_limit == :dollars(limit)
+
+  spec months = person.efforts[year].months.units
+  claim person.pay_in(year, terms) * 1_200 <= (limit + 6) * months + 600
+}
+
 fn Person.pay_on(self, salary: Int, year: Year) -> Int {
   divide_rounded(salary * @efforts[year].months.units, @paid_months * 100)
 }

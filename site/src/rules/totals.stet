@@ -106,3 +106,8 @@ pub fn grand_total(budget: Budget) -> Int {
 
   direct_total(budget) + overhead_total(budget)
 }
+
+// What the salary limit leaves to the university, which is no part of that.
+pub fn university_part_in(budget: Budget, year: Year) -> Int {
+  budget.lines.sum(line => line.university_part_in(year, budget.terms))
+}

@@ -2,7 +2,8 @@
 import ./budget { Budget, same_but_for_quantities_of }
 import ./cap { is_met, years_over }
 import ./growth {
-  Span, Step, YearlySteps, at_its_largest, grown, largest_step, step_fits, year_search,
+  Span, Step, YearlySteps, a_step_is_a_cut_only_if_over, at_its_largest, chosen_years_fit, grown,
+  largest_step, step_fits, year_search,
 }
 import ./monotonic { less_meets_a_years_cap_too }
 import ./units { Year, max_dollars, max_years }
@@ -65,6 +66,18 @@ spec fn is_to_be_fitted(budget: Budget, span: Span, year: Year) -> Bool {
     :only(chosen) => year == chosen
     :every_year => not is_under_cap(budget, year)
       or every other in budget.terms.years() { is_under_cap(budget, other) }
+  }
+}
+
+// No ceiling is a cut while the chosen years fit, and none is growth while one of them is over.
+pub proof fn ceilings_follow_the_years(budget: Budget, position: Size, span: Span) {
+  require position < budget.lines.size and budget.terms.caps.yearly != :off
+
+  spec steps = yearly_steps(budget, position, span)
+  claim every year: Year {
+    if chosen_years_fit(budget, span) { steps[year] >= 0 } else { steps[year] <= 0 }
+  } by {
+    a_step_is_a_cut_only_if_over(budget, position, year_search(year))
   }
 }
 

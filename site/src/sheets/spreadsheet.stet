@@ -32,7 +32,9 @@ fn room_sheet(budget: Budget) -> Sheet {
   rows = caps_in_force(budget.terms).map(cap => SheetRow {
     label: cap_name(cap),
     note: if is_on_total(budget.terms, cap) { "Total cost" } else { "Direct costs" },
-    cells: [amount_of(budget.terms, cap), capped_cost(budget, cap), room_under(budget, cap)].map(money),
+    cells: [amount_of(budget.terms, cap), capped_cost(budget, cap), room_under(budget, cap)].map(
+      money
+    ),
   })
 
   Sheet { corner: "Caps", headers: ["Cap", "Counted", "Left"], rows }

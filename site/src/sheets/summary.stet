@@ -163,11 +163,27 @@ pub fn counted_sheet(budget: Budget) -> Sheet? {
   Sheet { corner: "Step", headers: year_headers(terms) + ["All years"], rows }
 }
 
+fn has_university_part(line: Line, terms: Terms) -> Bool {
+  terms.years().any(year => line.university_part_in(year, terms) > 0)
+}
+
 // What the salary limit leaves to the university. It's none if that's nothing.
 pub fn university_sheet(budget: Budget) -> Sheet? {
+  // It adds up across and down, to all that the university pays, though most lines are left out.
+  claim if result is some(table) {
+    table.adds_up_at(table.rows.size - 1)
+      and (every row in table.rows { adds_across(row, budget.terms) })
+      and shows(
+        table.rows[table.rows.size - 1],
+        budget.terms,
+        year => totals.university_part_in(budget, year),
+      )
+  } else {
+    every year in budget.terms.years() { totals.university_part_in(budget, year) == 0 }
+  }
+
   terms = budget.terms
-  people =
-    budget.lines.filter(line => terms.years().any(year => line.university_part_in(year, terms) > 0))
+  people = budget.lines.filter(line => has_university_part(line, terms))
   if people.is_empty() { return none }
 
   rows = people.map(
@@ -177,8 +193,21 @@ pub fn university_sheet(budget: Budget) -> Sheet? {
     terms,
     "The university's total",
     :total,
-    year => people.sum(line => line.university_part_in(year, terms)),
+    year => totals.university_part_in(budget, year),
   )
+  prove every year in terms.years() {
+    costs_down(rows, year) == totals.university_part_in(budget, year)
+  } by {
+    sheet.rows_add_up_as_their_items_do(
+      rows,
+      year,
+      people,
+      line => line.university_part_in(year, terms),
+    )
+    only_those_listed_have_a_part(budget.lines, year, terms)
+  }
+
+  proof the_last_column_adds_up_too(rows, total, terms)
   Sheet { corner: "Person", headers: year_headers(terms) + ["All years"], rows: rows + [total] }
 }
 

@@ -5,7 +5,7 @@ import ../rules/people { Person }
 import ../rules/terms { Terms }
 import ../rules/totals { line_overhead_in, line_total_in }
 import ../words { number, percent }
-import ./sheet { Figure, Sheet, SheetRow, year_headers, yearly_row }
+import ./sheet { Figure, Sheet, SheetRow, costs_down, year_headers, yearly_row }
 
 pub fn working_sheet(budget: Budget, position: Size) -> Sheet {
   require position < budget.lines.size
@@ -21,6 +21,7 @@ pub fn working_sheet(budget: Budget, position: Size) -> Sheet {
     :expense(expense) => expense_rows(expense, terms)
   }
 
+  prove every year in terms.years() { costs_down(direct, year) == line.direct_in(year, terms) }
   rows = direct + [
     yearly_row(terms, "Overhead base", :memo, year => line.base_in(year, terms)),
     yearly_row(
@@ -31,10 +32,16 @@ pub fn working_sheet(budget: Budget, position: Size) -> Sheet {
     ),
     yearly_row(terms, "Total", :total, year => line_total_in(budget, position, year)),
   ]
+  prove every year in terms.years() {
+    costs_down(rows[..rows.size - 1], year) == line_total_in(budget, position, year)
+  }
+
   Sheet { corner: "Step", headers: year_headers(terms), rows }
 }
 
 fn expense_rows(expense: Expense, terms: Terms) -> List<SheetRow> {
+  claim every year in terms.years() { costs_down(result, year) == expense.cost_in(year) }
+
   rate = expense.rate_to_show()
     else return [yearly_row(terms, "Cost", :cost, year => expense.cost_in(year))]
 
@@ -51,6 +58,10 @@ fn expense_rows(expense: Expense, terms: Terms) -> List<SheetRow> {
 }
 
 fn person_rows(person: Person, terms: Terms) -> List<SheetRow> {
+  claim every year in terms.years() {
+    costs_down(result, year) == person.pay_in(year, terms) + person.benefits_in(year, terms)
+  }
+
   benefit_rate = percent(terms.benefit_rates.of(person.role))
   months = person.efforts[..terms.year_count].map(
     effort => Figure.words("{number(effort.months)} of {number(effort.available)}")

@@ -130,7 +130,7 @@ view YearField(line: Line, year: Year, on.enter) {
           figure={figures.months}
           shown="{person.efforts[year].months}"
           if_blank={Months(0)}
-          objection={overbooking(line, year, _)}
+          objection={months => overbooking(line, year, months)}
           on.enter={set_months(value)}
         />
         <small>"mo"</small>

@@ -68,9 +68,16 @@ proof fn unused_lines_add_nothing(order: [Size], budget: Budget, year: Year, col
 proof fn listed_lines_add_up(positions: [Size], budget: Budget, year: Year, column: Int) {
   require 0 <= column < headers.size
     and every position in positions { position < budget.lines.size }
+  require every position in positions { line_rows(budget, position, year) returns _ }
   claim costs_down(positions.flat_map(position => line_rows(budget, position, year)), column)
     == positions.sum(position => line_figure(budget, position, year, column))
   decreases positions.size
 
-  if positions.size > 0 { listed_lines_add_up(positions[1..], budget, year, column) }
+  first = positions.first() else return
+  listed_lines_add_up(positions[1..], budget, year, column)
+  rest = positions[1..].flat_map(position => line_rows(budget, position, year))
+  prove positions.flat_map(position => line_rows(budget, position, year))
+    == line_rows(budget, first, year) + rest
+  prove costs_down(line_rows(budget, first, year) + rest, column)
+    == costs_down(line_rows(budget, first, year), column) + costs_down(rest, column)
 }
