@@ -6,8 +6,9 @@ import ./rules/budget { Heading, max_lines }
 import ./rules/names { Name }
 import ./rules/people { Effort, Person }
 import ./rules/plain { Ledger, work_out }
-import ./rules/samples { DrawnBudget, budget_of, expense, usual }
+import ./rules/samples { DrawnBudget, budget_of, expense, partner, usual }
 import ./rules/terms { Terms }
+import ./rules/units { Amounts }
 
 with test_tabs
 
@@ -147,6 +148,17 @@ test "the longest sheets are drawn down to their totals" {
   go_to(tab, "Yearly budgets")
   expect rows(tab, "#year-1")[max_lines..]
     == ["Year 1 total $0 $0 $6,000,000 $5,000,000 $2,500,000 $8,500,000"]
+}
+
+test "so is a year whose every line has three rows, for partners at every limit" {
+  set_time_limit(120s)
+  amounts: Amounts = List.filled(5, 99_999_999)
+  partners = List.filled_by(max_lines, number => partner("Partner {number}", 100, amounts))
+  tab = open_tab("/")
+  go_to(tab, "Yearly budgets")
+  tab.store(:unsent, "grant-budget", json.encode(budget_of(Terms { ..usual, year_count: 1 }, partners)))
+  expect rows(tab, "#year-1")[3 * max_lines..]
+    == ["Year 1 total $0 $0 $39,999,999,600 $5,000,000 $2,500,000 $40,002,499,600"]
 }
 
 type Work = figure | term | title | person_form | expense_form | with_storage_full

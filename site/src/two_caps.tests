@@ -1,5 +1,5 @@
 import test_tabs { BrowserTab, css, open_tab, role }
-import ./reading { answer, figures, headline, rooms, set_term, widths }
+import ./reading { answer, figures, go_to, headline, rooms, set_term, widths }
 
 with test_tabs
 
@@ -110,4 +110,17 @@ test "no change is offered if emptying the chosen years leaves the project over"
       + "$20,430 in year 1 under the yearly cap. Years 2 and 3 are still over the yearly cap.",
   ]
   expect not tab.is_visible("Make this change") and tab.count(css(".growth.over")) == 1
+}
+
+test "on a wide screen, the click that enters a yearly cap still reaches its target" {
+  tab = open_tab("/")
+  tab.resize(1280, 800)
+  go_to(tab, "Terms")
+  before = tab.bounding_box("Yearly cap")
+  tab.type("Yearly cap", each("250,000", "300,000", "225,000"))
+  tab.point_at(role(:checkbox, "Tuition"), 8.0, 8.0)
+  tab.pointer_down()
+  expect tab.bounding_box("Yearly cap").y == before.y
+  tab.pointer_up()
+  expect rooms(tab).size == 4 and tab.is_checked(role(:checkbox, "Tuition"))
 }

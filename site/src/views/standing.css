@@ -23,13 +23,13 @@ dd { margin: 0; font: 600 1.7rem / 1.2 var(--font-heading); font-variant-numeric
 .each-room strong { color: var(--success); }
 .each-room .is-over strong { color: var(--destructive); }
 
-.under-bar { display: flex; justify-content: space-between; gap: 0.5rem 2rem; }
-.cap-label { flex: none; max-width: 17rem; margin: 0; font-size: 0.8rem; font-weight: 600; text-align: end; }
+/* The rooms share a row with the label. A row of their own would appear as a click entered the
+   yearly cap, and move the click's target from under the pointer. */
+.under-bar { display: flex; flex-wrap: wrap; gap: 0.5rem 2rem; line-height: 1.25rem; }
+.cap-label { margin: 0; margin-inline-start: auto; font-size: 0.8rem; font-weight: 600; text-align: end; }
 
 @media screen and (width < 46rem) {
   dl { display: grid; grid-template-columns: 1fr 1fr; column-gap: 1rem; }
   dd { font-size: 1.35rem; }
   .room { margin: 0; text-align: start; }
-  .under-bar { flex-direction: column-reverse; }
-  .cap-label { max-width: none; }
 }

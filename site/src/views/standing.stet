@@ -41,13 +41,13 @@ view CapBar(budget: Budget, cap: Cap) {
     </div>
     <div class="past-cap" style.left="{share(@amount, @scale)}%"></div>
   </div>
-  if budget.terms.caps.yearly != :off { <EachRoom budget={budget}/> }
+  <ul class="legend">
+    for part in @parts {
+      <li class="tone-{part.tone}">"{part.label} " <b>{dollars(part.cost)}</b></li>
+    }
+  </ul>
   <div class="under-bar">
-    <ul class="legend">
-      for part in @parts {
-        <li class="tone-{part.tone}">"{part.label} " <b>{dollars(part.cost)}</b></li>
-      }
-    </ul>
+    if budget.terms.caps.yearly != :off { <EachRoom budget={budget}/> }
     <p class="cap-label">{describe_cap(budget.terms, cap)}</p>
   </div>
 }

@@ -5,3 +5,7 @@
 h2 { margin: 0 0 0.6rem; }
 p { margin: 0 0 0.6rem; font-size: 0.85rem; }
 .bar { --bar-height: 1.3rem; background: none; }
+
+@media print {
+  .counted, .university { break-inside: avoid; }
+}
