@@ -156,7 +156,11 @@ test "so is a year whose every line has three rows, for partners at every limit"
   partners = List.filled_by(max_lines, number => partner("Partner {number}", 100, amounts))
   tab = open_tab("/")
   go_to(tab, "Yearly budgets")
-  tab.store(:unsent, "grant-budget", json.encode(budget_of(Terms { ..usual, year_count: 1 }, partners)))
+  tab.store(
+    :unsent,
+    "grant-budget",
+    json.encode(budget_of(Terms { ..usual, year_count: 1 }, partners)),
+  )
   expect rows(tab, "#year-1")[3 * max_lines..]
     == ["Year 1 total $0 $0 $39,999,999,600 $5,000,000 $2,500,000 $40,002,499,600"]
 }

@@ -3,7 +3,7 @@ import ./names { Name }
 import ./partners { Cost, Costs }
 import ./people { Person, max_pay }
 import ./terms { Category, Terms }
-import ./units { Amounts, Percent, Year, is_rounded, max_years, percent_of }
+import ./units { Amounts, Dollars, Percent, Year, is_rounded, max_years, percent_of }
 
 // The kinds of line that are entered in dollars.
 pub table ExpenseKind | label: Str  | category: Category {
@@ -37,8 +37,7 @@ pub fn Expense.own_overhead_in(self, year: Year) -> Int {
   claim 0 <= result <= @amounts[year]
   claim never panics
 
-  rate = @own_rate else return 0
-  percent_of(@amounts[year], rate)
+  if @own_rate is some(rate) and rate > 0 { percent_of(@amounts[year], rate) } else { 0 }
 }
 
 // At 0%, a partner's cost has only one part to show.
@@ -54,6 +53,21 @@ pub fn Expense.costs(self) -> Costs {
   claim never panics
 
   List.filled_by(max_years, year => @cost_in(year))
+}
+
+// The advice asks this thousands of times, so it doesn't build the list of costs.
+fn Expense.covered_in(self, year: Year, threshold: Dollars) -> Int {
+  claim result == partners.covered_in(@costs(), year, threshold)
+  claim never panics
+
+  var earlier = 0
+  for before in 0..year {
+    invariant earlier == @costs()[..before].sum()
+
+    earlier += @cost_in(before)
+  }
+
+  partners.covered_after(earlier, @cost_in(year), threshold)
 }
 
 // What's entered for a year, in dollars, or for a person in hundredths of a month.
@@ -135,10 +149,8 @@ pub fn Line.base_in(self, year: Year, terms: Terms) -> Int {
   match @item {
     :person(person) => terms.unless_skipped(:salaries, person.pay_in(year, terms))
       + terms.unless_skipped(:benefits, person.benefits_in(year, terms))
-    :expense(partner) if partner.kind == :partner => terms.unless_skipped(
-      :partners,
-      partners.covered_in(partner.costs(), year, terms.partner_threshold),
-    )
+    :expense(partner) if partner.kind == :partner =>
+      terms.unless_skipped(:partners, partner.covered_in(year, terms.partner_threshold))
     :expense(expense) => terms.unless_skipped(expense.kind.category, expense.amounts[year])
   }
 }

@@ -9,8 +9,11 @@ pub type Costs = List<Cost> where it.size == max_years
 pub fn covered_in(costs: Costs, year: Year, threshold: Dollars) -> Int {
   claim 0 <= result <= costs[year]
 
-  left = max(0, threshold - costs[..year].sum())
-  min(costs[year], left)
+  covered_after(costs[..year].sum(), costs[year], threshold)
+}
+
+pub fn covered_after(earlier: Int, cost: Cost, threshold: Dollars) -> Int {
+  min(cost, max(0, threshold - earlier))
 }
 
 // The threshold is used once. By the end of any year, what has been covered is all that the partner
