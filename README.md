@@ -1,6 +1,6 @@
 # Research Grant Budget
 
-A web page for costing a research grant of one to five years. It works out salaries, benefits and overhead line by line, prints yearly budgets, and finds how much of any line still fits under the sponsor's cap. It has no server, and keeps the budget in the browser, where it outlasts a crash. The browser asks before it leaves work that isn't saved yet.
+A web page for costing a research grant of one to five years. It works out salaries, benefits and overhead line by line, prints yearly budgets, and finds how much of any line still fits under the sponsor's caps. It has no server, and keeps the budget in the browser, where it outlasts a crash. The browser asks before it leaves work that isn't saved yet.
 
 It's written in Stet. Stet's pages are experimental, and this one has only been tried in Chromium.
 
@@ -13,10 +13,10 @@ It's written in Stet. Stet's pages are experimental, and this one has only been 
 
 The page opens with an example to try. **Start your own** clears its lines and keeps its terms.
 
-- **Lines** has the people, in months of effort, and the expenses and partners, in dollars. Choose a line to see how it's worked out and how far it could grow, in one year or in every year. Over the cap, it says how much to cut. If the cap is on each year, it advises year by year. From the keyboard, Enter on a line's name goes to its panel, and Escape comes back.
-- **Terms** has the cap and what it limits, the raises and benefits, and what overhead is charged on. The example's rates are made up, so enter your own.
-- **Totals** and **Yearly budgets** are what **Print** puts on paper.
-- **File** saves or opens a budget, and exports a spreadsheet. **Undo** takes back the last 1,000 changes, until the page is reloaded or another tab saves.
+- **Lines** has the people, in months of effort, and the expenses and partners, in dollars. Choose a line to see how it's worked out and how far it could grow, in one year or in every year. Over the cap, it says how much to cut. If there's a yearly cap, it advises year by year. **Edit** has a partner's own overhead rate. From the keyboard, Enter on a line's name goes to its panel, and Escape comes back.
+- **Terms** has the project cap, the yearly cap, the salary limit, the raises and benefits, and what overhead is charged on. The example's rates are made up, so enter your own.
+- **Totals** and **Yearly budgets** are what **Print** puts on paper, and each year's page states the limits in force. Totals also has the direct costs that count, while partners' own overhead is left out, and what the university pays, if it pays anything.
+- **File** saves or opens a budget, and exports those sheets as a spreadsheet, which with both caps also has the room under each. **Undo** takes back the last 1,000 changes, until the page is reloaded or another tab saves.
 
 ## The rules that it keeps
 
@@ -24,27 +24,31 @@ These are proved for every budget. The files are in site/src, mostly in rules/. 
 
 | What's proved | Where | Where the proof stops, and tests take over |
 |-|-|-|
-| **A partner's threshold is used once.** Over the whole project, overhead is charged on the partner's total or on one threshold, whichever is less, and it's the earliest dollars that are charged. If the terms skip partners, none are. | partners.stet, lines.stet | It's about one line. See the next row. |
+| **A partner's threshold is used once.** Over the whole project, overhead is charged on the partner's total, with its own overhead, or on one threshold, whichever is less, and it's the earliest dollars that are charged. If the terms skip partners, none are. | partners.stet, lines.stet | It's about one line. See the next row. |
 | **No two lines have the same name,** which would give a partner two thresholds, or a person their time twice. | budget.stet | Which spellings count as the same name is only tested. The page can't tell that "MIT" and its full name are one partner, or that a letter from another alphabet looks like a Latin one. |
-| **Raises, pay, benefits and each year's overhead are right to the dollar,** by the rules below. Each cost is in its own year and category. | people.stet, lines.stet, totals.stet | |
+| **Raises, pay, benefits, a partner's own overhead and each year's overhead are right to the dollar,** by the rules below. Each cost is in its own year and category. | people.stet, lines.stet, totals.stet | |
+| **Pay is never worked out on more than the salary limit,** or its twelfths to the nearest dollar. For each person and year, the sponsor's and the university's parts add up exactly to the pay and benefits without the limit. | people.stet | |
+| **No choice of caps changes a cost.** That includes leaving out partners' own overhead: each line's costs and overhead base, and each year's direct costs and overhead, stay the same. | cap.stet | |
 | **Overhead skips what the terms say,** and nothing else but a partner's costs past its threshold. A line's overhead is less than a dollar from its exact share. | lines.stet, totals.stet | Which line gets an odd dollar is only tested. |
-| **The totals agree exactly.** Adding up by year, by category or by line gives the grand total, which never overflows. What's left under the cap, in all or in a year, is the cap less the cost that it limits. | agreement.stet, totals.stet, cap.stet | |
-| **The sheets add up.** Each column of a yearly budget adds up to its total row, which has that year's totals. "By category and year" adds up down and across, to the grand total. "What overhead is charged on" comes down from the direct costs to the base. "How it's worked out" adds up to the line's total. | sheets/ | The headers, which lines are listed, and that each line or deduction is beside its own label, are only tested. |
+| **The totals agree exactly.** Adding up by year, by category or by line gives the grand total, which never overflows. What's left under a cap, in all or in a year, is the cap less the cost that counts toward it. The cap that's picked for the headline has the least room, and is the project's on a tie. | agreement.stet, totals.stet, cap.stet | The bar's parts are only tested. |
+| **The sheets add up.** Each column of a yearly budget adds up to its total row, which has that year's totals. "By category and year" adds up down and across, to the grand total. "What overhead is charged on" comes down from the direct costs to the base. "How it's worked out" adds up to the line's total. "What a cap on direct costs counts" comes down to the figures that the caps use, and "Paid by the university" adds up down and across, to all that it pays. | sheets/ | The headers, which lines are listed, that each line or deduction is beside its own label, a partner's two parts, a person's two salaries and the spreadsheet's table of caps are only tested. |
 | **Entering a figure changes that figure and nothing else.** Months are accepted just when the person has the time, and dollars whenever the expense is still there. A refusal changes nothing. | budget.stet | Reading what's typed, and the forms, are only tested. |
-| **The growth that's found is the most that fits.** Under a cap on the whole project, every smaller change fits too, and no larger one does. Under any cap, a line is never cut in a budget that fits, and that budget still fits afterward. | growth.stet, monotonic.stet, cap.stet | |
-| **Under a yearly cap, the advice never cuts a year that fits.** Each year that it changes ends up fitting, with as much of the line as that year allows. A chosen year that's over is brought under if any amount of the line would do it, and is otherwise left alone. With every year chosen, none grows while one is over. | year_by_year.stet | |
+| **Taking the advice never breaks a cap that was met,** for the project or for any year. A line is never cut while the project and the chosen years fit, and never grown while one of them is over. | growth.stet, year_by_year.stet, cap.stet | |
+| **The growth that's found is the most that fits.** Under a project cap alone, every smaller change fits too, and no larger one does. Under both caps, the chosen years move by one amount, each held at its ceiling, and no such move that fits the project cap gives a year more. The budget then fits the project cap, unless emptying those years wouldn't do it, and then nothing changes. | growth.stet, monotonic.stet | |
+| **Under a yearly cap alone, the advice never cuts a year that fits.** Each year that it changes ends up fitting, with as much of the line as that year allows. A chosen year that's over is brought under if any amount of the line would do it, and is otherwise left alone. With every year chosen, none grows while one is over. Under both caps, these figures are the ceilings. | year_by_year.stet | |
 | **The change that's shown is the one that's made.** For the same budget, the line that the advice proposes is the one that taking it gives, and the headline has the direction and size of the greatest year's change. | advice.stet, growth.stet | How a figure is written, the words "up to", the years that are named, and the sentences below the headline with their costs, are only tested. |
-| **Growing a line changes only its months or dollars, in the chosen years.** Its name and kind, a person's role, salary and available time, the years past the project's end, the other lines and the terms stay as they were. | growth.stet | |
-| **A budget that an earlier version saved keeps its figures and terms** when it's upgraded. | budget.stet, second_version.stet | Reading it, and which names get marked, are only tested. |
+| **Growing a line changes only its months or dollars, in the chosen years.** Its name and kind, a person's role, salary and available time, a partner's rate, the years past the project's end, the other lines and the terms stay as they were. | growth.stet | |
+| **A budget that an earlier version saved keeps its figures and terms** when it's upgraded. It has its one cap, no salary limit and partners' rates of 0%. | budget.stet, second_version.stet, third_version.stet | Reading it, and which names get marked, are only tested. |
 
 These are checked as the page runs:
 - **Nobody is budgeted for more than their available time.** That's a condition on the type `Effort`, in people.stet, so no value that breaks it can exist. It's checked as a figure is entered or a file is read.
+- **A budget always has a cap, and each partner has a rate, which no other line has.** Those are conditions on the types `Caps` and `Expense`.
 - **Make this change** is refused unless it gives just the line that was shown. Any other edit to a line is refused if another tab has since removed or renamed it, or put a different one in its place.
 - A budget that's read from a file or from the browser is also checked for repeated names, and for figures that are out of range.
-- **No budget is costed on a term that its file didn't give.** One of any version that lacks a term or a benefit rate is refused, or is unreadable if the browser saved it. Its title, investigator and sponsor may be missing.
+- **No budget is costed on a term that its file didn't give.** One that lacks any term or rate that its version had, even one that's off or 0%, is refused, or is unreadable if the browser saved it. Its title, investigator and sponsor may be missing.
 
 The rest is only tested:
-- On generated budgets, the costs of each line, year and category, the sheets and the advice are compared with a plain second version, in rules/plain.tests.
+- On generated budgets, the costs of each line, year and category, the room under each cap, the sheets and the advice are compared with a plain second version, in rules/plain.tests.
 - What each version of the page has saved still opens, with the same figures.
 - What's drawn is read back from the page for the example, for projects of one to five years, and at 200 lines. The bars, the printout and the spreadsheet are tested on examples.
 - The forms and their lists of names, the messages for refused figures, the keyboard, saving, files, Undo, and two tabs at once, even if one has missed the other's save.
@@ -74,7 +78,7 @@ The rest is only tested:
 
 ## The code
 
-In site/src, rules/ has the arithmetic and its proofs, sheets/ arranges the figures in tables, advice.stet and yearly_advice.stet put the advice into words, figures.stet reads what's typed, document.stet holds the open budget, and views/ draws it.
+In site/src, rules/ has the arithmetic and its proofs, sheets/ arranges the figures in tables, advice.stet, yearly_advice.stet and two_cap_advice.stet put the advice into words, figures.stet reads what's typed, document.stet holds the open budget, and views/ draws it.
 
 It uses Stet's look, data_table, undo, icons, dialog, menus, tabs, toasts, tooltips and shortcuts. It leaves out these parts:
 - data_table's grid edits a row's own fields, and here a cell is one item of a list, in months or in dollars. So the table has plain fields. Like those in Terms, they read their own text, since outside a form Stet refuses a figure without saying what's wanted.

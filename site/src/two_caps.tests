@@ -124,3 +124,13 @@ test "on a wide screen, the click that enters a yearly cap still reaches its tar
   tab.pointer_up()
   expect rooms(tab).size == 4 and tab.is_checked(role(:checkbox, "Tuition"))
 }
+
+test "the headline moves on when its year is dropped, or its cap is turned off" {
+  tab = capped("225,000")
+  go_to(tab, "Terms")
+  tab.type("Length", "2 years")
+  expect headline_room(tab)[..2] == ["Over year 2's cap by", "$7,017"] and rooms(tab).size == 3
+  set_term(tab, "Yearly cap", "")
+  expect headline_room(tab) == ["Left under the cap", "$377,575", "Cap: $1,000,000 in all"]
+  expect rooms(tab).is_empty()
+}
