@@ -307,7 +307,6 @@ pub proof fn a_step_is_a_cut_only_if_over(budget: Budget, position: Size, search
   }
 
   prove identical(tried(budget, position, search, 0), budget)
-  prove step_fits(budget, position, search, 0) == is_met(budget, search.cap)
 }
 
 // A line is never cut in a span that fits, and never grown in one that doesn't.

@@ -58,7 +58,6 @@ proof fn more_gives_a_larger_year(small: Line, large: Line, terms: Terms, year: 
   }
 
   if small.item is :person(less_of) and large.item is :person(more_of) {
-    prove less_of.salary_in(year, terms) == more_of.salary_in(year, terms)
     prove less_of.pay_in(year, terms) <= more_of.pay_in(year, terms)
   }
 }
@@ -75,11 +74,6 @@ proof fn more_gives_a_larger_line(small: Line, large: Line, terms: Terms) {
   }
 
   if small.is_partner() and not terms.skipped.has(:partners) {
-    sum_le(
-      terms.years(),
-      year => small.direct_in(year, terms),
-      year => large.direct_in(year, terms),
-    )
     a_partner_gets_one_threshold(small, terms)
     a_partner_gets_one_threshold(large, terms)
   }
@@ -126,6 +120,8 @@ proof fn a_larger_line_costs_more(small: Budget, large: Budget, position: Size) 
     year => total_in(large, year) + small.lines[position].base_in(year, terms),
   )
   years_add_up(small)
+
+  // The prover finds this by itself, but the argument needs both grand totals.
   years_add_up(large)
 }
 
@@ -154,8 +150,6 @@ proof fn less_counts_for_no_more(
 
   versions_differ_in_one_line(budget, position, small, large)
   more_costs_more_in(small.lines[position], large.lines[position], budget.terms, year)
-  sum_with(small.lines, position, large.lines[position], line => line.direct_in(year, small.terms))
-  sum_with(small.lines, position, large.lines[position], line => line.own_overhead_in(year))
 }
 
 pub proof fn less_meets_a_years_cap_too(

@@ -204,7 +204,6 @@ pub fn university_sheet(budget: Budget) -> Sheet? {
       people,
       line => line.university_part_in(year, terms),
     )
-    only_those_listed_have_a_part(budget.lines, year, terms)
   }
 
   proof the_last_column_adds_up_too(rows, total, terms)

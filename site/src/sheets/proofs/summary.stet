@@ -112,15 +112,3 @@ proof fn the_base_is_what_is_left(budget: Budget) {
     )
   }
 }
-
-proof fn only_those_listed_have_a_part(lines: [Line], year: Year, terms: Terms) {
-  require year < terms.year_count
-
-  spec listed = lines.filter(line => has_university_part(line, terms))
-  claim listed.sum(line => line.university_part_in(year, terms))
-    == lines.sum(line => line.university_part_in(year, terms))
-
-  decreases lines.size
-
-  if lines.size > 0 { only_those_listed_have_a_part(lines[1..], year, terms) }
-}
