@@ -109,5 +109,9 @@ pub fn grand_total(budget: Budget) -> Int {
 
 // What the salary limit leaves to the university, which is no part of that.
 pub fn university_part_in(budget: Budget, year: Year) -> Int {
+  spec unlimited = Terms { ..budget.terms, salary_limit: :off }
+  claim direct_in(budget, year) + result
+    == budget.lines.sum(line => line.direct_in(year, unlimited))
+
   budget.lines.sum(line => line.university_part_in(year, budget.terms))
 }
