@@ -14,6 +14,7 @@ It's written in Stet. Stet's pages are experimental, and this one has only been 
 The page opens with an example to try. **Start your own** clears its lines and keeps its terms.
 
 - **Lines** has the people, in months of effort, and the expenses and partners, in dollars. Choose a line to see how it's worked out and how far it could grow, in one year or in every year. Over the cap, it says how much to cut. If there's a yearly cap, it advises year by year. **Edit** has a partner's own overhead rate. From the keyboard, Enter on a line's name goes to its panel, and Escape comes back.
+- **A year later** and **A year earlier**, in that panel, move the line's months or dollars by a year, in one step of Undo, even if that goes over a cap. A figure that's pushed off either end of the project is dropped, and a message says how much and from which year. Figures that are kept past the project's end stay there. A one-year project has neither button.
 - **Terms** has the project cap, the yearly cap, the salary limit, the raises and benefits, and what overhead is charged on. The example's rates are made up, so enter your own.
 - **Totals** and **Yearly budgets** are what **Print** puts on paper, and each year's page states the limits in force. Totals also has the direct costs that count, while partners' own overhead is left out, and what the university pays, if it pays anything.
 - **File** saves or opens a budget, and exports those sheets as a spreadsheet, which with both caps also has the room under each. **Undo** takes back the last 1,000 changes, until the page is reloaded or another tab saves.
@@ -68,6 +69,8 @@ The rest is only tested:
 - Under a yearly cap alone, each year is judged by itself. With **Every year** chosen, each grows by its own most, unless some are over. Then each of those gets its own smallest cut, and the rest stay as they are. So does a year that the line can't bring under, and the advice says how far over it would be with nothing there. The words name each year that will still be over, and say "in every year" only if every year changes.
 - Under both caps, what the yearly cap's advice would leave in each year is that year's ceiling. The chosen years move by one equal amount to the most that fits the project cap, each held at its ceiling and at zero. If emptying them leaves the project over, no change is offered, even one that would bring a year under. The words give the room under both caps, say what stops the line, and name each year that will still be over.
 - **Make this change** is one step of Undo, and isn't offered while a figure is still being typed.
+- A person's available time belongs to its year, and doesn't move with their months. A move that would put more months in a year than they have is refused whole, and the message names the first such year.
+- A move takes the line as it's saved, with a figure that was still being typed or that another tab has just changed. It's refused if another tab has shortened the project to one year. Each drop has its own message, for ten seconds, and a partner's gives its dollars without its own overhead.
 - Two names are the same if they differ only in capitals, spaces, punctuation, the width or style of a letter, or characters that don't show. Accents and symbols count, and "Aim 1.1" isn't "Aim 11". A budget that was saved before that rule still opens with the same figures, and a name that's now repeated or blank gets "(check this name)" after it. A partner that's on two such lines has two thresholds until you merge them.
 - The page doesn't guess at similar names. "MIT" and its full name, "Montreal" and "Montréal", or a name with a look-alike letter from another alphabet count as two partners, each with its own threshold, or as two people. So the form that adds a partner or a person lists those that the budget has, and says that each belongs on one line.
 - Half-typed text may be dropped if another tab removes or renames its line, or drops its year.
