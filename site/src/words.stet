@@ -59,6 +59,7 @@ pub fn explain(refusal: Refusal) -> Text {
     :line_is_gone => "That line has been changed or removed in another tab."
     :advice_is_stale => "The budget has changed, so that advice no longer holds."
     :no_cap_left => "A budget needs a project cap or a yearly cap, so they can't both be off."
+    :only_one_year => "The project is now one year long, so there's no other year to move to."
     :not_available(year, available) =>
       "That's more than the {months(available)} available in year {year + 1}."
   }

@@ -38,6 +38,7 @@ pub type Refusal =
   | line_is_gone
   | advice_is_stale
   | no_cap_left
+  | only_one_year
   | not_available(year: Year, available: Months)
 
 pub fn Budget.new(heading: Heading, terms: Terms) -> Budget {
