@@ -5,6 +5,7 @@ import ./example { example_budget }
 import ./rules/budget { Budget, Heading, Refusal }
 import ./rules/growth { Span }
 import ./rules/lines { Item, Line }
+import ./rules/moving { Direction, Dropped, move_line }
 import ./rules/names { Name }
 import ./rules/terms { Terms }
 import ./rules/units { Dollars, Limit, Months, Year }
@@ -74,6 +75,11 @@ pub fn fit_to_cap(proposed: Line, span: Span) {
     growth.fit_to_cap(edit budget, proposed.id, span)
     if not budget.lines.has(proposed) { fail Refusal.advice_is_stale }
   })
+}
+
+// What's dropped is read from the saved budget, since `seen` may have older figures.
+pub fn move(seen: Line, direction: Direction) -> Dropped? {
+  change(budget => move_line(edit budget, budget.id_of(seen), direction))
 }
 
 pub fn add(name: Name, item: Item) -> Int { change(budget => budget.add(name, item)) }

@@ -8,6 +8,7 @@ import ../rules/lines { Line }
 import ../sheets/working { working_sheet }
 import ../words { explain }
 import ./growth_panel { GrowthPanel }
+import ./move_buttons { MoveButtons }
 import ./sheet_table { SheetTable }
 import ./threshold { Threshold }
 
@@ -41,6 +42,8 @@ pub view Inspector(budget: Budget, position: Size, on.revise, on.leave) {
         <Icon name={icons.trash_2}/>
       </button>
     </header>
+    // Below the advice, whose length changes, these would shift from under the pointer.
+    if budget.terms.year_count > 1 { <MoveButtons key={line.name.key} line={line}/> }
     <GrowthPanel budget={budget} position={position}/>
     if line.item is :expense(partner)
         and line.is_partner()

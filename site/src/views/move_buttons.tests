@@ -1,0 +1,141 @@
+import test_tabs { BrowserTab, css, open_tab }
+import ../reading {
+  answer, enter, example_headline, figures, go_to, headline, rooms, rows, set_own_rate, set_term,
+}
+
+with test_tabs
+
+const later = "A year later"
+const earlier = "A year earlier"
+const postdoc = "Postdoctoral researcher"
+const lakeshore = "Lakeshore State University"
+
+fn moved(line: Str, button: Str) -> BrowserTab {
+  tab = open_tab("/")
+  tab.click(line)
+  tab.click(button)
+  tab
+}
+
+fn entered(tab: BrowserTab, line: Str, unit: Str, years: Int = 3) -> List<Text> {
+  List.filled_by(years, year => tab.value("{line}, {unit} in year {year + 1}"))
+}
+
+fn request(tab: BrowserTab) -> Text { headline(tab)[2] }
+
+// Each toast's words, without its button.
+fn messages(tab: BrowserTab) -> List<Text> {
+  tab.texts(css(".toast")).map(text => text.replace(" ×", ""))
+}
+
+fn set_length(tab: BrowserTab, length: Str) {
+  go_to(tab, "Terms")
+  tab.type("Length", length)
+  go_to(tab, "Lines")
+}
+
+test "a move may go over a cap, says nothing of a zero, and outlasts a reload" {
+  tab = open_tab("/")
+  set_term(tab, "Yearly cap", "250,000")
+  tab.click("Sensor buoys")
+  tab.click(later)
+  expect messages(tab).is_empty() and tab.texts(css("aside h2")) == ["Sensor buoys"]
+  expect answer(tab)[0] == "Cut $14,017 in year 2"
+  expect figures(tab) == ["$0", "$32,000 → $17,983", "$0"]
+
+  if each(false, true) { tab.reload() }
+  expect entered(tab, "Sensor buoys", "dollars") == ["0", "32,000", "0"]
+  expect request(tab) == "$980,560" and rooms(tab)[2] == "Year 2: over by $14,017"
+  go_to(tab, "Totals")
+  expect rows(tab, ".categories").has("Direct costs $172,570 $264,017 $248,584 $685,171")
+}
+
+test "months are paid at their new year's salary, and moving back doesn't restore those dropped" {
+  tab = moved(postdoc, later)
+  expect entered(tab, postdoc, "months") == ["0.00", "6.00", "12.00"]
+  expect messages(tab) == ["{postdoc} moved a year later, and year 3's 12 months were dropped."]
+  expect rows(tab, ".working").has("Pay $0 $31,930 $65,776") and request(tab) == "$859,609"
+
+  tab.click("Dismiss")
+  tab.click(earlier)
+  expect entered(tab, postdoc, "months") == ["6.00", "12.00", "0.00"]
+  expect request(tab) == "$854,139" and messages(tab).is_empty()
+
+  tab.click("Undo")
+  expect request(tab) == "$859,609"
+  tab.click("Undo")
+  expect headline(tab) == example_headline and tab.is_disabled("Undo")
+}
+
+test "a partner's threshold is used in the years where its dollars land" {
+  tab = moved("Northern Water Institute", earlier)
+  expect entered(tab, "Northern Water Institute", "dollars") == ["18,000", "24,000", "0"]
+  expect messages(tab).is_empty() and request(tab) == "$980,560"
+  go_to(tab, "Totals")
+  expect rows(tab, ".overhead").has("Overhead at 55% $94,914 $104,124 $96,351 $295,389")
+}
+
+test "a partner keeps its rate, and its own overhead follows its dollars" {
+  tab = open_tab("/")
+  set_own_rate(tab, lakeshore, "50")
+  tab.click(later)
+  expect entered(tab, lakeshore, "dollars") == ["0", "35,000", "45,000"]
+  expect messages(tab) == ["{lakeshore} moved a year later, and year 3's $30,000 was dropped."]
+  expect rows(tab, ".working")[1..4] == [
+    "Its own overhead, 50% $0 $17,500 $22,500",
+    "Our direct cost $0 $52,500 $67,500",
+    "Overhead base $0 $50,000 $0",
+  ]
+  expect request(tab) == "$990,560"
+}
+
+test "a year earlier drops the first year's months" {
+  tab = moved("Amara Okafor", earlier)
+  expect entered(tab, "Amara Okafor", "months") == ["1.00", "2.00", "0.00"]
+  expect messages(tab)
+    == ["Amara Okafor moved a year earlier, and year 1's 1.5 months were dropped."]
+  expect rows(tab, ".working").has("Pay $15,000 $30,900 $0") and request(tab) == "$932,448"
+
+  tab.click(earlier)
+  expect messages(tab).has("Amara Okafor moved a year earlier, and year 1's 1 month was dropped.")
+}
+
+test "a figure past the project's end stays there, and a one-year project has no moves" {
+  tab = open_tab("/")
+  set_length(tab, "2 years")
+  tab.click("Lab supplies")
+  tab.click(later)
+  expect entered(tab, "Lab supplies", "dollars", years: 2) == ["0", "7,000"]
+  expect messages(tab) == ["Lab supplies moved a year later, and year 2's $5,000 was dropped."]
+  expect request(tab) == "$614,675"
+
+  set_length(tab, "3 years")
+  expect entered(tab, "Lab supplies", "dollars") == ["0", "7,000", "3,000"]
+  expect request(tab) == "$972,810" and tab.is_visible(later) and tab.is_visible(earlier)
+  set_length(tab, "1 year")
+  expect not tab.is_visible(later) and not tab.is_visible(earlier)
+}
+
+test "a move that changes no figure adds no step of Undo" {
+  tab = moved("Sensor buoys", earlier)
+  tab.click(later)
+  expect entered(tab, "Sensor buoys", "dollars") == ["0", "0", "0"]
+  expect messages(tab) == ["Sensor buoys moved a year earlier, and year 1's $32,000 was dropped."]
+  expect request(tab) == "$948,560"
+  tab.click("Undo")
+  expect headline(tab) == example_headline and tab.is_disabled("Undo")
+}
+
+test "a move that would overbook a year is refused, and says which" {
+  tab = open_tab("/")
+  tab.click("Edit")
+  enter(tab, "Months available in year 2", "1")
+  tab.click(each(later, earlier))
+  expect messages(tab) == [
+    "Amara Okafor wasn't moved, since that needs more than the 1 month available in year 2. "
+      + "Press Edit to change that.",
+  ]
+  expect entered(tab, "Amara Okafor", "months") == ["1.50", "1.00", "2.00"]
+  tab.click("Undo")
+  expect tab.is_disabled("Undo")
+}
