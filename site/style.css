@@ -100,6 +100,11 @@ h2 { font-family: var(--font-heading); font-size: 1.3rem; }
   .panel { padding-inline: 0.8rem; }
 }
 
+/* In its usual corner, a move's warning would cover the advice for the new figures. */
+@media screen and (width >= 72rem) {
+  .toasts:has([data-kind="warning"]) { --toasts-inset: auto auto 1rem 1rem; }
+}
+
 @media screen {
   .print-only { display: none; }
 }

@@ -59,6 +59,10 @@ test "the largest budget is exact to the dollar, and takes no more lines" {
 
   // That's 200 people × $99,999,999 × 12 months × (1 + 2 + 4 + 8 + 16), doubled twice.
   expect headline(tab)[2] == "$29,759,999,702,400"
+
+  // One of them loses year 1, which is $99,999,999 × 12 months, doubled twice.
+  tab.click("A year later")
+  expect headline(tab)[2] == "$29,755,199,702,448"
   tab.click("Add expense")
   enter(tab, "Name", "One more")
   expect tab.is_visible("A budget can have at most 200 lines.")

@@ -87,7 +87,7 @@ test "agreeing to remove one person doesn't remove another proposal's" {
   expect tab.is_visible("That line has been changed or removed in another tab.")
 }
 
-type LineEdit = months | dollars | growth | form | removal
+type LineEdit = months | dollars | growth | move | form | removal
 
 // Takes every step of the edit but the last.
 fn LineEdit.begin(self, tab: BrowserTab) {
@@ -95,6 +95,7 @@ fn LineEdit.begin(self, tab: BrowserTab) {
     :months => tab.type("Amara Okafor, months in year 1", "2")
     :dollars => tab.type("Sensor buoys, dollars in year 2", "900")
     :growth => tab.focus("Make this change")
+    :move => tab.focus("A year later")
     :form => {
       tab.click("Edit")
       tab.type("Months in year 1", "2")
@@ -108,7 +109,7 @@ fn LineEdit.begin(self, tab: BrowserTab) {
 
 test "no edit that was begun on one line lands on another" {
   tab = open_tab("/")
-  each(LineEdit.months, :dollars, :growth, :form, :removal).begin(tab)
+  each(LineEdit.months, :dollars, :growth, :move, :form, :removal).begin(tab)
   theirs = json.encode(another_proposal())
   tab.store(:unsent, "grant-budget", theirs, is_heard: each(true, false))
   tab.press("enter")

@@ -1,4 +1,6 @@
-import test_tabs { BrowserTab, css, open_tab }
+import json
+import test_tabs { BrowserTab, css, open_tab, wait }
+import ../example { example_budget }
 import ../reading {
   answer, enter, example_headline, figures, go_to, headline, rooms, rows, set_own_rate, set_term,
 }
@@ -138,4 +140,85 @@ test "a move that would overbook a year is refused, and says which" {
   expect entered(tab, "Amara Okafor", "months") == ["1.50", "1.00", "2.00"]
   tab.click("Undo")
   expect tab.is_disabled("Undo")
+}
+
+test "each of several quick moves tells what it dropped, even in the same words" {
+  tab = open_tab("/")
+  set_length(tab, "5 years")
+  for year in [4, 5] {
+    enter(tab, "Graduate assistant, months in year {year}", "12")
+  }
+
+  for _ in 0..5 { tab.click(later) }
+
+  wait(9s)
+  expect messages(tab)
+    == List.filled(5, "Graduate assistant moved a year later, and year 5's 12 months were dropped.")
+}
+
+test "the keyboard moves a line, stays on the button, and can undo the move" {
+  tab = open_tab("/")
+  tab.press_in("Lab supplies", "enter")
+  (button, tabs, expected) = each((earlier, 3, "5,000 3,000 0"), (later, 4, "0 7,000 5,000"))
+  for _ in 0..tabs { tab.press("tab") }
+
+  tab.press(each("enter", "space"))
+  expect entered(tab, "Lab supplies", "dollars").join(" ") == expected and tab.is_focused(button)
+  tab.press("ctrl+z")
+  expect headline(tab) == example_headline
+  tab.press("escape")
+  expect tab.is_focused("Lab supplies")
+}
+
+test "a figure that's still being typed is entered first, and Undo leaves it" {
+  tab = open_tab("/")
+  tab.type("Lab supplies, dollars in year 3", "90,000")
+  if each(true, false) { tab.click(later) } else { tab.tap(later) }
+  expect entered(tab, "Lab supplies", "dollars") == ["0", "7,000", "5,000"]
+  expect messages(tab) == ["Lab supplies moved a year later, and year 3's $90,000 was dropped."]
+  tab.click("Undo")
+  expect entered(tab, "Lab supplies", "dollars") == ["7,000", "5,000", "90,000"]
+}
+
+test "a move tells of the figure that another tab saved, and Undo brings that back" {
+  tab = open_tab("/")
+  tab.click("Sensor buoys")
+  var theirs = example_budget()
+  theirs.terms.year_count = 4
+  theirs.set_amount(4, 3, 900)
+  tab.store(:unsent, "grant-budget", json.encode(theirs), is_heard: each(true, false))
+  tab.click(later)
+  expect messages(tab) == ["Sensor buoys moved a year later, and year 4's $900 was dropped."]
+  tab.click("Undo")
+  expect tab.stored(:unsent, "grant-budget") == json.encode(theirs) and tab.is_disabled("Undo")
+}
+
+test "a move is refused if another tab has left the project one year" {
+  tab = open_tab("/")
+  var theirs = example_budget()
+  theirs.terms.year_count = 1
+  tab.store(:unsent, "grant-budget", json.encode(theirs), is_heard: false)
+  tab.click(each(later, earlier))
+  expect messages(tab) == ["The project is now one year long, so there's no other year to move to."]
+  expect tab.stored(:unsent, "grant-budget") == json.encode(theirs)
+}
+
+test "on a small phone the buttons share a row above the advice, and a move leaves them there" {
+  tab = open_tab("/")
+  tab.resize(320, 640)
+  tab.click("Sensor buoys")
+  wait(2s)
+  (left, right) = (tab.bounding_box(earlier), tab.bounding_box(later))
+  expect left.y == right.y and left.x >= 0.0 and right.x + right.width <= 320.0
+  expect left.y + left.height < tab.bounding_box(css(".growth")).y
+  tab.click(earlier)
+  expect request(tab) == "$948,560" and (tab.bounding_box(earlier).y - left.y).abs() < 1.0
+}
+
+test "on a wide screen, the message doesn't cover the panel" {
+  tab = open_tab("/")
+  tab.resize(1280, 800)
+  tab.click(later)
+  message = tab.bounding_box(css(".toast"))
+  expect message.x >= 0.0 and message.x + message.width < tab.bounding_box(css("aside")).x
 }
