@@ -39,6 +39,8 @@ These are proved for every budget. The files are in site/src, mostly in rules/. 
 | **Under a yearly cap alone, the advice never cuts a year that fits.** Each year that it changes ends up fitting, with as much of the line as that year allows. A chosen year that's over is brought under if any amount of the line would do it, and is otherwise left alone. With every year chosen, none grows while one is over. Under both caps, these figures are the ceilings. | year_by_year.stet | |
 | **The change that's shown is the one that's made.** For the same budget, the line that the advice proposes is the one that taking it gives, and the headline has the direction and size of the greatest year's change. | advice.stet, growth.stet | How a figure is written, the words "up to", the years that are named, and the sentences below the headline with their costs, are only tested. |
 | **Growing a line changes only its months or dollars, in the chosen years.** Its name and kind, a person's role, salary and available time, a partner's rate, the years past the project's end, the other lines and the terms stay as they were. | growth.stet | |
+| **A move shifts one line's months or dollars by a year, and changes nothing else.** The other lines, the terms, the years past the project's end, and a person's available time or a partner's rate stay as they were. In a project of two years or more, it's refused just when the line is gone or a person lacks the time, and then nothing changes. | moving.stet | That one Undo takes it back, and which year a refusal names, are only tested. |
+| **A move reports all that it drops.** The line's months or dollars afterward, plus the figure that's reported, are exactly what it had. That figure is from the year that was pushed off, and is never a zero. | moving.stet | That the page shows the report, and its words, are only tested. |
 | **A budget that an earlier version saved keeps its figures and terms** when it's upgraded. It has its one cap, no salary limit and partners' rates of 0%. | budget.stet, second_version.stet, third_version.stet | Reading it, and which names get marked, are only tested. |
 
 These are checked as the page runs:
@@ -49,7 +51,7 @@ These are checked as the page runs:
 - **No budget is costed on a term that its file didn't give.** One that lacks any term or rate that its version had, even one that's off or 0%, is refused, or is unreadable if the browser saved it. Its title, investigator and sponsor may be missing.
 
 The rest is only tested:
-- On generated budgets, the costs of each line, year and category, the room under each cap, the sheets and the advice are compared with a plain second version, in rules/plain.tests.
+- On generated budgets, the costs of each line, year and category, the room under each cap, the sheets and the advice are compared with a plain second version, in rules/plain.tests. A move is compared with retyping the line.
 - What each version of the page has saved still opens, with the same figures.
 - What's drawn is read back from the page for the example, for projects of one to five years, and at 200 lines. The bars, the printout and the spreadsheet are tested on examples.
 - The forms and their lists of names, the messages for refused figures, the keyboard, saving, files, Undo, and two tabs at once, even if one has missed the other's save.
@@ -70,7 +72,7 @@ The rest is only tested:
 - Under both caps, what the yearly cap's advice would leave in each year is that year's ceiling. The chosen years move by one equal amount to the most that fits the project cap, each held at its ceiling and at zero. If emptying them leaves the project over, no change is offered, even one that would bring a year under. The words give the room under both caps, say what stops the line, and name each year that will still be over.
 - **Make this change** is one step of Undo, and isn't offered while a figure is still being typed.
 - A person's available time belongs to its year, and doesn't move with their months. A move that would put more months in a year than they have is refused whole, and the message names the first such year.
-- A move takes the line as it's saved, with a figure that was still being typed or that another tab has just changed. It's refused if another tab has shortened the project to one year. Each drop has its own message, for ten seconds, and a partner's gives its dollars without its own overhead.
+- A move takes the line as it's saved, with a figure that was still being typed or that another tab has just changed. It's refused if another tab has shortened the project to one year. Each drop has its own message, for ten seconds, and a partner's gives its dollars without its own overhead. In a wide window that's at the left, clear of the advice.
 - Two names are the same if they differ only in capitals, spaces, punctuation, the width or style of a letter, or characters that don't show. Accents and symbols count, and "Aim 1.1" isn't "Aim 11". A budget that was saved before that rule still opens with the same figures, and a name that's now repeated or blank gets "(check this name)" after it. A partner that's on two such lines has two thresholds until you merge them.
 - The page doesn't guess at similar names. "MIT" and its full name, "Montreal" and "Montréal", or a name with a look-alike letter from another alphabet count as two partners, each with its own threshold, or as two people. So the form that adds a partner or a person lists those that the budget has, and says that each belongs on one line.
 - Half-typed text may be dropped if another tab removes or renames its line, or drops its year.
