@@ -8,5 +8,12 @@ p { margin: 0; }
 .over .answer { color: var(--destructive); }
 .detail { font-size: 0.85rem; }
 
+/* It's as tall as the button that it stands in for, or the page would shift as a click ended the typing. */
+.typing { align-content: center; min-height: 2rem; }
+
+@media (pointer: coarse) {
+  .typing { min-height: 2.75rem; }
+}
+
 .bar > .change { background: repeating-linear-gradient(135deg, var(--tone) 0 2px, transparent 2px 4px); }
 .over .change { --tone: var(--destructive); }

@@ -51,7 +51,7 @@ pub view GrowthPanel(budget: Budget, position: Size) {
       <Comparison line={line} proposed={@answer.proposed} years={budget.terms.years()}/>
       // A press would first enter the figure, and so take advice that nobody has read.
       if half_typed.is_typing {
-        <small class="muted">"Press Enter to count the figure that you're typing."</small>
+        <small class="muted typing">"Press Enter to count the figure that you're typing."</small>
       } else {
         <button class="primary" key={line.name.key} on.click={make_change()}>
           "Make this change"

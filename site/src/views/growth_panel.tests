@@ -1,5 +1,5 @@
 import json
-import test_tabs { BrowserTab, css, open_tab, role }
+import test_tabs { BrowserTab, css, open_blank_tab, open_tab, role, wait }
 import ../example { example_budget }
 import ../reading {
   answer, cap_each_year, enter, example_headline, figures, go_to, headline, widths,
@@ -277,4 +277,19 @@ test "under a yearly cap, a change isn't made if another tab has put a different
   tab.click("Make this change")
   expect tab.is_visible("The budget has changed, so that advice no longer holds.")
   expect tab.stored(:unsent, "grant-budget") == json.encode(theirs)
+}
+
+test "at the foot of the page, the click that ends the typing still reaches its target" {
+  tab = open_blank_tab()
+  if each(false, true) { tab.add_touch_screen() }
+  tab.visit("/")
+  tab.resize(1280, 800)
+  tab.click("Lab supplies")
+  tab.scroll_by(css("html"), 0.0, 1000.0)
+  wait(1s)
+  before = tab.bounding_box(css("aside"))
+  tab.type("Lab supplies, dollars in year 3", "9000000000000000")
+  expect tab.bounding_box(css("aside")) == before
+  tab.click(role(:button, "Year 2"))
+  expect answer(tab)[0].ends_with("in year 2")
 }
