@@ -21,27 +21,29 @@ The page opens with an example to try. **Start your own** clears its lines and k
 
 ## The rules that it keeps
 
-These are proved for every budget. The files are in site/src, mostly in rules/. No proof covers what's drawn, or which rule a control calls, and a proof says nothing of a call that crashes.
+These are proved for every budget, but only of the calculations, and not of one that crashes. Reading what's typed or saved, which calculation a control calls, and all that's drawn or put into words are only tested. The files are in site/src, mostly in rules/.
 
-| What's proved | Where | Where the proof stops, and tests take over |
+| What's proved | Where | What else is only tested |
 |-|-|-|
-| **A partner's threshold is used once.** Over the whole project, overhead is charged on the partner's total, with its own overhead, or on one threshold, whichever is less, and it's the earliest dollars that are charged. If the terms skip partners, none are. | partners.stet, lines.stet | It's about one line. See the next row. |
-| **No two lines have the same name,** which would give a partner two thresholds, or a person their time twice. | budget.stet | Which spellings count as the same name is only tested. The page can't tell that "MIT" and its full name are one partner, or that a letter from another alphabet looks like a Latin one. |
+| **A partner's threshold is used once.** Overhead is charged on the partner's earliest dollars, counting its own overhead, until they reach the threshold. If the terms skip partners, none are charged. | partners.stet, lines.stet | |
+| **No two lines have the same name,** which would give a partner two thresholds, or a person their time twice. | budget.stet | Which spellings count as one name. A partner that's entered as both "MIT" and its full name does get two thresholds. |
 | **Raises, pay, benefits, a partner's own overhead and each year's overhead are right to the dollar,** by the rules below. Each cost is in its own year and category. | people.stet, lines.stet, totals.stet | |
-| **Pay is never worked out on more than the salary limit,** or its twelfths to the nearest dollar. For each person and year, the sponsor's and the university's parts add up exactly to the pay and benefits without the limit. | people.stet | |
-| **No choice of caps changes a cost.** That includes leaving out partners' own overhead: each line's costs and overhead base, and each year's direct costs and overhead, stay the same. | cap.stet | |
-| **Overhead skips what the terms say,** and nothing else but a partner's costs past its threshold. A line's overhead is less than a dollar from its exact share. | lines.stet, totals.stet | Which line gets an odd dollar is only tested. |
-| **The totals agree exactly.** Adding up by year, by category or by line gives the grand total, which never overflows. What's left under a cap, in all or in a year, is the cap less the cost that counts toward it. The cap that's picked for the headline has the least room, and is the project's on a tie. | agreement.stet, totals.stet, cap.stet | The bar's parts are only tested. |
-| **The sheets add up.** Each column of a yearly budget adds up to its total row, which has that year's totals. "By category and year" adds up down and across, to the grand total. "What overhead is charged on" comes down from the direct costs to the base. "How it's worked out" adds up to the line's total. "What a cap on direct costs counts" comes down to the figures that the caps use, and "Paid by the university" adds up down and across, to all that it pays. | sheets/ | The headers, which lines are listed, that each line or deduction is beside its own label, a partner's two parts, a person's two salaries and the spreadsheet's table of caps are only tested. |
-| **Entering a figure changes that figure and nothing else.** Months are accepted just when the person has the time, and dollars whenever the expense is still there. A refusal changes nothing. | budget.stet | Reading what's typed, and the forms, are only tested. |
-| **Taking the advice never breaks a cap that was met,** for the project or for any year. A line is never cut while the project and the chosen years fit, and never grown while one of them is over. | growth.stet, year_by_year.stet, cap.stet | |
-| **The growth that's found is the most that fits.** Under a project cap alone, every smaller change fits too, and no larger one does. Under both caps, the chosen years move by one amount, each held at its ceiling, and no such move that fits the project cap gives a year more. The budget then fits the project cap, unless emptying those years wouldn't do it, and then nothing changes. | growth.stet, monotonic.stet | |
-| **Under a yearly cap alone, the advice never cuts a year that fits.** Each year that it changes ends up fitting, with as much of the line as that year allows. A chosen year that's over is brought under if any amount of the line would do it, and is otherwise left alone. With every year chosen, none grows while one is over. Under both caps, these figures are the ceilings. | year_by_year.stet | |
-| **The change that's shown is the one that's made.** For the same budget, the line that the advice proposes is the one that taking it gives, and the headline has the direction and size of the greatest year's change. | advice.stet, growth.stet | How a figure is written, the words "up to", the years that are named, and the sentences below the headline with their costs, are only tested. |
-| **Growing a line changes only its months or dollars, in the chosen years.** Its name and kind, a person's role, salary and available time, a partner's rate, the years past the project's end, the other lines and the terms stay as they were. | growth.stet | |
-| **A move shifts one line's months or dollars by a year, and changes nothing else.** The other lines, the terms, the years past the project's end, and a person's available time or a partner's rate stay as they were. In a project of two years or more, it's refused just when the line is gone or a person lacks the time, and then nothing changes. | moving.stet | That one Undo takes it back, and which year a refusal names, are only tested. |
-| **A move reports all that it drops.** The line's months or dollars afterward, plus the figure that's reported, are exactly what it had. That figure is from the year that was pushed off, and is never a zero. | moving.stet | That the page shows the report, and its words, are only tested. |
-| **A budget that an earlier version saved keeps its figures and terms** when it's upgraded. It has its one cap, no salary limit and partners' rates of 0%. | budget.stet, second_version.stet, third_version.stet | Reading it, and which names get marked, are only tested. |
+| **Pay is never worked out on more than the salary limit.** A nine-month salary gets nine twelfths of the limit, to the nearest dollar. The sponsor's and the university's parts add up exactly to the full pay and benefits. | people.stet | |
+| **No choice of caps changes a cost,** even the choice to leave partners' own overhead out of them. | cap.stet | |
+| **Overhead skips what the terms say,** and nothing else but a partner's costs past its threshold. A line's overhead is less than a dollar from its exact share. | lines.stet, totals.stet | Which line gets an odd dollar. |
+| **The totals agree exactly.** Adding up by year, by category or by line gives the grand total, which never overflows. | agreement.stet, totals.stet | |
+| **What's left under a cap is the cap less the cost that counts toward it.** The figure at the top of the page is for the cap with least room, and on a tie the project's. | cap.stet | Adding up the years for a project cap on direct costs. How the bar is split. |
+| **The tables add up.** Each table in Totals and Yearly budgets, and "How it's worked out", adds up to the budget's own figure for its total, or for the overhead base. Those in Totals also add up across the years. | sheets/ | Which rows are listed, and that each figure has the right label and header. Rows that only explain, such as a salary or a partner's two parts. The spreadsheet. |
+| **Entering a figure in the table of lines changes that figure and nothing else.** It's refused only if the line is gone or the person lacks the time, and then nothing changes. | budget.stet | The forms, and the fields in Terms. |
+| **Taking the advice never breaks a cap that was met.** A line is never cut while the project and the chosen years fit, and never grown while one of them is over. | growth.stet, year_by_year.stet, cap.stet | |
+| **Under a project cap alone, the advice is the largest equal change to the chosen years that fits.** Every smaller one fits too. No year goes below zero, or past a person's available time. | growth.stet, monotonic.stet | |
+| **Under a yearly cap alone, each year that the advice changes gets as much of the line as fits.** A year that fits is never cut. A chosen year that's over is brought under if the line can do it, and is otherwise left alone. | year_by_year.stet | |
+| **Under both caps, the advice is the largest equal change that fits the project cap,** except that no year gets more than the yearly cap's advice would give it. If even emptying the chosen years wouldn't fit the project cap, nothing changes. | growth.stet, monotonic.stet | |
+| **The figures that the advice proposes are the ones that taking it gives,** if the budget hasn't changed in between. | advice.stet, growth.stet | That the advice's words match those figures, including "Add" or "Cut", the amount, the years and the costs. |
+| **Taking the advice changes only that line's months or dollars, in the chosen years.** It never changes a salary, available time, a rate or a year past the project's end. | growth.stet | |
+| **A move shifts one line's months or dollars by a year, and changes nothing else.** Available time, and the years past the project's end, stay as they were. It's refused only if the project has one year, the line is gone or a person lacks the time, and then nothing changes. | moving.stet | That one Undo takes it back, and which year a refusal names. |
+| **A move reports all that it drops.** What's left on the line, plus what's reported, is exactly what it had. The report has the year that was pushed off, and is never of a zero. | moving.stet | |
+| **A budget that an earlier version saved keeps its figures and terms.** It has its one cap, no salary limit and partners' rates of 0%. | budget.stet, second_version.stet, third_version.stet | Which names get marked. |
 
 These are checked as the page runs:
 - **Nobody is budgeted for more than their available time.** That's a condition on the type `Effort`, in people.stet, so no value that breaks it can exist. It's checked as a figure is entered or a file is read.
