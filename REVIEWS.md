@@ -36,3 +36,41 @@ README.md gives each of these as a choice or a gap. I tried them, and each could
 - **Any save in another tab empties this tab's Undo,** so a figure that a move dropped can then only be retyped.
 - **The first change replaces a saved budget that can't be read.** The page warns of that and offers it as a file, but one press of **A year later** on the example is enough, with no question asked.
 - **Under both caps, a cut that would mend a year can go unoffered.** With caps of $900,000 and $245,000 a year, Fieldwork and conferences gets "Cutting this isn't enough", though cutting $3,584 of it would bring year 3 under the yearly cap.
+
+## 2027-01-08, a second review, at dd105ce
+
+The code is the same as at ef7820c, so the three bugs above are still open. I drove the released page in headless Chromium on Linux, and looked where that review didn't.
+
+- **Crashes:** I killed the browser seven times, from at once to two seconds after a change. The last change always came back.
+- **Earlier versions:** I built the page at 4b52d11, 28e700d, f6b5af9 and 063c5d7, and made a budget in each, trying names that now clash. Each opened with the same totals, from the browser and from its file.
+- **These worked too:** blocked storage, the Back button, Ctrl+Z in a field, 1,000 Undos, mending a refused form, and 16 hand-edited files. So did printing in dark mode, a five-year budget of $125 million on A4, and double clicks on the dialogs' buttons at nine window sizes.
+- I didn't try another browser, a real phone or a screen reader, and I didn't check the arithmetic again.
+
+There are three more bugs. Each starts from the example, in a window of 1400 × 900.
+
+### Bugs, worst first
+
+1. **A double click on Make this change makes the cut, and then adds money that nobody agreed to.**
+   - Input: set the yearly cap to $225,000, and choose Lakeshore State University, with **Every year**. The advice is "Cut up to $23,584 in years 2 and 3", and shows year 1 staying at $35,000. Double-click **Make this change**.
+   - Right answer: $35,000, $37,983 and $6,416, and a request of $949,959, as one click gives. That's the change that was read, and README.md says that it's one step of Undo.
+   - What it did: it also added $20,430 to year 1, with no message. The line had $55,430, $37,983 and $6,416, and the request was $970,389. That's lower than before and under both caps, so it looks as if just the cut was made. One Undo gave $949,959, and not $980,560.
+   - Postdoctoral researcher's year 1 goes from 6 months to 9.18 in the same way. I saw it with 0 to 250 ms between the clicks, with the project cap on and off, and at widths from 1024 to 1920, but not at 390.
+2. **The click that ends some typing is lost in two more places, with no message.** These are like bug 2 above, but need no scrolling and aren't in the line's panel.
+   - Input: in Terms, type "Collaborative Research: Forecasting Harmful Algal Blooms in the Great Lakes with Sensor Buoys" as the title. Without pressing Enter, click **Travel**, under "It's charged on".
+   - Right answer: Travel is unticked, and the request is $969,560, as a second click gives.
+   - What it did: the page jumped 44 pixels during the press. Travel stayed ticked, and the request stayed at $980,560. A click on the **Lines** tab was lost in the same way.
+   - Input: in Lines, sort by **Total**, type 70000 for Lab supplies' year 1, and without pressing Enter, click the name Sensor buoys.
+   - Right answer: the panel is for Sensor buoys.
+   - What it did: the panel, with its advice and its buttons, stayed on Lab supplies.
+3. **With a long title, Save to a file and Export a spreadsheet give no file.**
+   - Input: set the title to "Прогнозування шкідливого цвітіння водоростей у водосховищах Дніпра за даними автономних буїв та супутникових спостережень в умовах зміни клімату", which has 144 characters. Choose either from **File**.
+   - Right answer: a file, since Terms took the title, and a file is the only way to keep a second budget.
+   - What it did: the browser cancelled both downloads, and the page said nothing. In plain English letters, a title of 239 saves and one of 240 doesn't. A browser with a window, or on another system, may shorten the name or ask for one, and I couldn't try that.
+
+### For the owner to decide
+
+- **A two-digit year is taken as it is.** Type 28 as the year of **First month**, and **Print** goes ahead with "Year 1 Jul 28 – Jun 29", which reads as days. Should a year that far off be refused?
+- **Start your own keeps the made-up rates, and only README.md says that they're made up.** The word "Example" goes, and the new budget is costed at 55% overhead with no reminder. Should Terms say so?
+- **The browser's own Print prints whichever tab is open.** A PDF made from Lines had its buttons and the advice, and no yearly budgets. The page's **Print** and Ctrl+P are right.
+- **Two different people can count as one name.** After Yan Gao, adding Yang Ao is refused with "Another line has that name", since spaces don't count. Should the message name the line that it matched?
+- **A tab that's still running a much earlier version can lose work.** With 28e700d in one tab, make a change in today's page in another, and then enter a figure in the old tab. After a reload that figure is gone, and neither tab warns of it. With 063c5d7 the old tab does warn. This matters only if a version that old is still in use.
