@@ -2,7 +2,7 @@ import json
 import test_tabs { BrowserTab, css, open_blank_tab, open_tab, role, wait }
 import ../example { example_budget }
 import ../reading {
-  answer, cap_each_year, enter, example_headline, figures, go_to, headline, widths,
+  answer, cap_each_year, enter, example_headline, figures, go_to, headline, set_term, widths,
 }
 import ../rules/units { Hundredths }
 
@@ -292,4 +292,37 @@ test "at the foot of the page, the click that ends the typing still reaches its 
   expect tab.bounding_box(css("aside")) == before
   tab.click(role(:button, "Year 2"))
   expect answer(tab)[0].ends_with("in year 2")
+}
+
+fn advise_under_two_caps(line: Str) -> BrowserTab {
+  tab = open_tab("/")
+  tab.resize(1400, 900)
+  set_term(tab, "Yearly cap", "225,000")
+  tab.click(line)
+  tab
+}
+
+fn entered(tab: BrowserTab, line: Str, unit: Str) -> Text {
+  [1, 2, 3].map(year => tab.value("{line}, {unit} in year {year}")).join(" ")
+}
+
+test "a double click makes the cut, and doesn't go on to add to another year" {
+  (line, unit, expected, request) = each(
+    ("Lakeshore State University", "dollars", "35,000 37,983 6,416", "$949,959"),
+    ("Postdoctoral researcher", "months", "6.00 10.93 8.53", "$933,060"),
+  )
+  tab = advise_under_two_caps(line)
+  tab.double_click("Make this change")
+  expect entered(tab, line, unit) == expected and headline(tab)[2] == request
+  tab.click("Undo")
+  expect headline(tab)[2] == "$980,560"
+}
+
+test "a later click takes the next advice" {
+  tab = advise_under_two_caps("Lakeshore State University")
+  tab.double_click("Make this change")
+  wait(2s)
+  tab.click("Make this change")
+  expect entered(tab, "Lakeshore State University", "dollars") == "55,430 37,983 6,416"
+  expect headline(tab)[2] == "$970,389"
 }
