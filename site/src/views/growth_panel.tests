@@ -326,3 +326,39 @@ test "a later click takes the next advice" {
   expect entered(tab, "Lakeshore State University", "dollars") == "55,430 37,983 6,416"
   expect headline(tab)[2] == "$970,389"
 }
+
+type TwoPresses = double_click | double_tap
+
+// Both land on the same spot, whatever the first has put there.
+fn TwoPresses.make(self, tab: BrowserTab, target: Str) {
+  if self == :double_click { return tab.double_click(target) }
+
+  tab.hover(target)
+  box = tab.bounding_box(target)
+  for _ in 0..2 {
+    whole = tab.bounding_box(css("main"))
+    tab.finger_down(css("main"), box.x + 20.0 - whole.x, box.y + box.height / 2.0 - whole.y)
+    tab.finger_up()
+  }
+}
+
+test "under any caps, two quick presses give any line the figures that were shown, in one step" {
+  set_time_limit(120s)
+  var budget = example_budget()
+  budget.set_caps(each(:off, :dollars(970_000), :dollars(1_000_000)), :dollars(240_000))
+  if budget.terms.caps.project != :off and each(false, true) { budget.terms.caps.yearly = :off }
+  (tab, presses) = (open_tab("/"), each(TwoPresses.double_tap, :double_click))
+  tab.resize(1400, 1000)
+  tab.store(:unsent, "grant-budget", json.encode(budget))
+
+  for line in budget.lines {
+    tab.click("{line.name}")
+    if not tab.is_visible("Make this change") { continue }
+    shown = figures(tab).map(text => figure_in(text.cut_text("→ ").1 else text))
+    presses.make(tab, "Make this change")
+    unit = if line.is_person() { "months" } else { "dollars" }
+    expect entered(tab, "{line.name}", unit).words().list().map(figure_in) == shown
+    tab.click("Undo")
+    expect tab.stored(:unsent, "grant-budget") == json.encode(budget)
+  }
+}
