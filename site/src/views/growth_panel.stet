@@ -10,6 +10,8 @@ import ../words { explain, year_name }
 import ./bars { share }
 import ./half_typed
 
+const double_click_ms = 500.0
+
 pub view GrowthPanel(budget: Budget, position: Size) {
   var wanted = Span.every_year
 
@@ -53,12 +55,30 @@ pub view GrowthPanel(budget: Budget, position: Size) {
       if half_typed.is_typing {
         <small class="muted typing">"Press Enter to count the figure that you're typing."</small>
       } else {
-        <button class="primary" key={line.name.key} on.click={make_change()}>
-          "Make this change"
-        </button>
+        <ChangeButton key={line.name.key} on.press={make_change()}/>
       }
     }
   </section>
+}
+
+// One press can put new advice over this button, which the rest of a double click mustn't take.
+view ChangeButton(on.press) {
+  // When it was last clicked, unless something else has been pressed since.
+  var last_click_ms: F64? = none
+
+  fn press(click: PointerEvent) {
+    is_by_key = click.click_count == 0
+    if is_by_key { return on.press() }
+
+    // The browser doesn't report a double click if the hand moves a little between the two.
+    is_too_soon = @last_click_ms is some(last) and click.time_stamp - last < double_click_ms
+    @last_click_ms = click.time_stamp
+    if click.click_count == 1 and not is_too_soon { on.press() }
+  }
+
+  <button class="primary" on.click={press(event)} on.blur={@last_click_ms = none}>
+    "Make this change"
+  </button>
 }
 
 view Comparison(line: Line, proposed: Line, years: [Year]) {

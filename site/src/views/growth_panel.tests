@@ -157,7 +157,8 @@ test "whatever has made the advice stale, a click or a tap makes no change that 
   expect tab.value("Sensor buoys, dollars in year 1") == "32,000"
   expect tab.value("Lab supplies, dollars in year 1") == "7,000"
 
-  // The advice is now up to date, and can be taken.
+  // The advice is now up to date, and a later click takes it.
+  wait(1s)
   tab.click("Make this change")
   expect headline(tab)[3] == "$0"
 }
@@ -324,6 +325,26 @@ test "a later click takes the next advice" {
   wait(2s)
   tab.click("Make this change")
   expect entered(tab, "Lakeshore State University", "dollars") == "55,430 37,983 6,416"
+  expect headline(tab)[2] == "$970,389"
+}
+
+test "two quick clicks count as a double click, even if the hand moves between them" {
+  tab = advise_under_two_caps("Lakeshore State University")
+  for x in [20.0, 40.0] {
+    tab.point_at("Make this change", x, 10.0)
+    tab.pointer_down()
+    tab.pointer_up()
+    wait(200ms)
+  }
+
+  expect headline(tab)[2] == "$949,959"
+}
+
+test "the keyboard stays on the button, and can take the next advice" {
+  tab = advise_under_two_caps("Lakeshore State University")
+  tab.press_in("Make this change", "enter")
+  expect headline(tab)[2] == "$949,959" and tab.is_focused("Make this change")
+  tab.press("enter")
   expect headline(tab)[2] == "$970,389"
 }
 
