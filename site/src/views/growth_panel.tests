@@ -383,3 +383,12 @@ test "under any caps, two quick presses give any line the figures that were show
     expect tab.stored(:unsent, "grant-budget") == json.encode(budget)
   }
 }
+
+test "two quick presses that end the typing don't take the advice that the first brings up" {
+  tab = open_tab("/")
+  tab.resize(1400, 1000)
+  tab.type("Sensor buoys, dollars in year 2", "440")
+  each(TwoPresses.double_tap, :double_click).make(tab, css(".growth .typing"))
+  expect entered(tab, "Sensor buoys", "dollars") == "32,000 440 0"
+  expect tab.is_visible("Make this change")
+}

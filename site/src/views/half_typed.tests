@@ -71,3 +71,108 @@ test "the click that ends the typing can rescue the save that the figure replace
   expect tab.downloads().map(file => file.text()) == ["damaged"]
   expect headline(tab)[2] == "$1,078,210"
 }
+
+const terms_fields: List<Text> = [
+  "Title", "Investigator", "Sponsor", "Project cap", "Yearly cap", "Salary limit",
+  "Yearly raise, from year 2", "Faculty benefits", "Postdoc benefits", "Staff benefits",
+  "Student benefits", "Overhead rate", "Partner threshold",
+]
+
+test "that list has every text field in the terms" {
+  tab = open_tab("/")
+  go_to(tab, "Terms")
+  expect tab.count(css(".terms input:not([type])")) == terms_fields.size
+}
+
+test "whatever field is being typed in, nothing changes while the pointer is down" {
+  set_time_limit(120s)
+  tab = open_wide()
+  (part, text) = (each("Lines", "Terms"), each("2", "far too many"))
+  go_to(tab, part)
+  fields: List<Text> = if part == "Lines" { [postdoc, supplies] } else { terms_fields }
+  for field in fields {
+    tab.type(field, text)
+    tab.hover(css("h1"))
+    before = (tab.screen(), tab.bounding_boxes(css("button, input")))
+    tab.pointer_down()
+    wait(1s)
+    expect (tab.screen(), tab.bounding_boxes(css("button, input"))) == before
+    tab.pointer_up()
+    expect tab.screen() != before.0
+
+    // A refusal's message would otherwise fade during a later press.
+    wait(6s)
+  }
+}
+
+// Ways of typing whose entry shifts the page, or takes a control away.
+type Typing = title_that_wraps | in_a_sorted_table | at_the_foot | refused_in_a_low_window
+
+fn Typing.begin(self, tab: BrowserTab) {
+  match self {
+    :title_that_wraps => {
+      go_to(tab, "Terms")
+      tab.type("Title", long_title)
+    }
+    :in_a_sorted_table => {
+      tab.click(role(:button, "Total"))
+      tab.type(supplies, "70000")
+    }
+    :at_the_foot => {
+      tab.click(postdoc)
+      scroll_to_foot(tab)
+      tab.type(postdoc, "8")
+    }
+    :refused_in_a_low_window => {
+      tab.resize(1400, 560)
+      tab.type(postdoc, "lots and lots")
+    }
+  }
+}
+
+fn Typing.controls(self) -> List<Text> {
+  match self {
+    :title_that_wraps => [
+      role(:checkbox, "Tuition"), css("label", text: "Partners"),
+      "Direct costs, over the whole project", "Overhead rate", role(:tab, "Lines"), "File", "Print",
+    ]
+    :in_a_sorted_table => [
+      "Graduate tuition",
+      "Sensor buoys, dollars in year 2",
+      role(:button, "Overhead"),
+      "Add partner",
+    ]
+    :at_the_foot => [
+      "A year earlier", "Edit", role(:button, "Remove this line"), role(:button, "Year 2"),
+    ]
+    :refused_in_a_low_window => [role(:button, "Year 3"), "A year later"]
+  }
+}
+
+test "a click or a tap that ends the typing does just what it would after Enter" {
+  set_time_limit(120s)
+  typing = each(Typing.title_that_wraps, :in_a_sorted_table, :at_the_foot, :refused_in_a_low_window)
+  control = typing.controls()[each(0..typing.controls().size)]
+  patient = open_wide(browser: "patient")
+  typing.begin(patient)
+  patient.press("enter")
+  patient.focus(control)
+  patient.click(control)
+  expected = (patient.screen(), patient.stored(:unsent, "grant-budget"))
+  patient.close()
+
+  for pointer in ["mouse", "finger"] {
+    hasty = open_wide(browser: pointer)
+    typing.begin(hasty)
+    if pointer == "mouse" { hasty.click(control) } else { hasty.tap(control) }
+    expect (hasty.screen(), hasty.stored(:unsent, "grant-budget")) == expected
+    hasty.close()
+  }
+}
+
+test "a click on a link that the entry takes away still counts" {
+  tab = open_wide()
+  tab.type(supplies, "70000")
+  if each(true, false) { tab.click("Start your own") } else { tab.tap("Start your own") }
+  expect tab.is_visible("Start a new budget?") and headline(tab)[2] == "$1,078,210"
+}
