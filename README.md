@@ -73,6 +73,7 @@ The rest is only tested:
 - Under a yearly cap alone, each year is judged by itself. With **Every year** chosen, each grows by its own most, unless some are over. Then each of those gets its own smallest cut, and the rest stay as they are. So does a year that the line can't bring under, and the advice says how far over it would be with nothing there. The words name each year that will still be over, and say "in every year" only if every year changes.
 - Under both caps, what the yearly cap's advice would leave in each year is that year's ceiling. The chosen years move by one equal amount to the most that fits the project cap, each held at its ceiling and at zero. If emptying them leaves the project over, no change is offered, even one that would bring a year under. The words give the room under both caps, say what stops the line, and name each year that will still be over.
 - **Make this change** is one step of Undo, and isn't offered while a figure is still being typed. A double click or a double tap takes only the advice that was showing, and a later click may take the next.
+- A click or a tap that ends some typing enters it, and then acts on what was pressed. Nothing is entered while the button is down, so nothing moves from under the pointer. An **Undo** that was grayed out only ends the typing, and so does **Redo**, since the entry leaves nothing to redo.
 - A person's available time belongs to its year, and doesn't move with their months. A move that would put more months in a year than they have is refused whole, and the message names the first such year.
 - A move takes the line as it's saved, with a figure that was still being typed or that another tab has just changed. It's refused if another tab has shortened the project to one year. Each drop has its own message, for ten seconds, and a partner's gives its dollars without its own overhead. In a wide window that's at the left, clear of the advice.
 - Two names are the same if they differ only in capitals, spaces, punctuation, the width or style of a letter, or characters that don't show. Accents and symbols count, and "Aim 1.1" isn't "Aim 11". A budget that was saved before that rule still opens with the same figures, and a name that's now repeated or blank gets "(check this name)" after it. A partner that's on two such lines has two thresholds until you merge them.

@@ -4,6 +4,7 @@ import browser
 import unicode
 import widgets/toasts
 import ../figures { Figure }
+import ./presses { wait_for_click }
 
 var decimal_mark = readers_decimal_mark()
 
@@ -39,7 +40,8 @@ pub view FigureField<T: Owned + Copy>(
     none => none
   }
 
-  fn enter(text: Str) {
+  fn enter(text: Text) {
+    await wait_for_click()
     if read(figure, text, if_blank) is some(entered) {
       @typed = none
       on.enter(entered)
@@ -49,6 +51,11 @@ pub view FigureField<T: Owned + Copy>(
     }
   }
 
+  fn leave() {
+    await wait_for_click()
+    (@typed, @is_refused) = (none, false)
+  }
+
   <input
     aria-label={label}
     aria-invalid={@is_refused}
@@ -56,8 +63,8 @@ pub view FigureField<T: Owned + Copy>(
     data-problem={@pending_problem}
     value={@typed else shown}
     on.input={(@typed, @is_refused) = (value, false)}
-    on.change={enter(value)}
-    on.blur={(@typed, @is_refused) = (none, false)}
+    on.change={await enter(value)}
+    on.blur={await leave()}
     ...
   />
 }

@@ -42,8 +42,12 @@ pub view FileMenu(on.start) {
 }
 
 pub view UnreadableWarning() {
+  var first_seen = document.saved_text()
+
   fn rescue() {
-    text = document.saved_text() else return
+    // This click may have entered a figure, and so replaced what was saved.
+    saved = if document.is_unreadable { document.saved_text() } else { @first_seen }
+    text = saved else return
     Files.download(File([text], "Unreadable budget.json"))
   }
 

@@ -23,8 +23,7 @@ dd { margin: 0; font: 600 1.7rem / 1.2 var(--font-heading); font-variant-numeric
 .each-room strong { color: var(--success); }
 .each-room .is-over strong { color: var(--destructive); }
 
-/* The rooms share a row with the label. A row of their own would appear as a click entered the
-   yearly cap, and move the click's target from under the pointer. */
+/* The rooms share a row with the label, so that entering a yearly cap doesn't shift the page. */
 .under-bar { display: flex; flex-wrap: wrap; gap: 0.5rem 2rem; line-height: 1.25rem; }
 .cap-label { margin: 0; margin-inline-start: auto; font-size: 0.8rem; font-weight: 600; text-align: end; }
 

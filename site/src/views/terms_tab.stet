@@ -7,6 +7,7 @@ import ../rules/terms { CapBasis, Category, Role, Terms }
 import ../rules/units { Dollars, Limit, Percent, max_years }
 import ../words { explain }
 import ./figure_field { FigureField }
+import ./presses { wait_for_click }
 
 pub view TermsTab(budget: Budget) {
   <div class="terms">
@@ -179,7 +180,16 @@ fn set_charged(category: Category, is_charged: Bool) {
 }
 
 view TextField(label: Str, text: Text, on.enter: Text) {
-  <label>{label} <input value={text} on.change={on.enter(value)}/></label>
+  var waiting: Text? = none
+
+  fn enter(typed: Text) {
+    @waiting = typed
+    await wait_for_click()
+    @waiting = none
+    on.enter(typed)
+  }
+
+  <label>{label} <input value={@waiting else text} on.change={await enter(value)}/></label>
 }
 
 view PercentField(label: Str, rate: Percent, on.enter: Percent) {
