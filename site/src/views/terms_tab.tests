@@ -1,7 +1,9 @@
 import json
 import test_tabs { BrowserTab, css, open_tab, role }
+import time
 import ../example { example_budget }
 import ../reading { enter, example_headline, go_to, headline }
+import ./file_menu { open_text }
 
 with test_tabs
 
@@ -126,4 +128,56 @@ test "each role keeps a benefit rate of its own" {
   tab.reload()
   go_to(tab, "Terms")
   expect fields.map(field => tab.value(field)) == ["1.00", "2.00", "3.00", "4.00"]
+}
+
+const example_dates = "Jul 2027 – Jun 2030"
+const month_problem = "First month: Enter a month in the years 2000 to 2099."
+
+fn dates(tab: BrowserTab) -> Text { tab.texts(css(".details"))[0].split_text(" · ").list()[2] }
+
+// Types a key at a time over the year, and stays in the field.
+fn type_year(tab: BrowserTab, year: Str) {
+  tab.press_in("Sponsor", "tab")
+  tab.press("right")
+  for digit in year.chars { tab.press("{digit}") }
+}
+
+test "typing a year over the first month's is one step of Undo" {
+  tab = open_terms()
+  type_year(tab, "2028")
+  tab.click("Sponsor")
+  expect dates(tab) == "Jul 2028 – Jun 2031"
+  tab.click("Undo")
+  expect dates(tab) == example_dates and tab.is_disabled("Undo")
+}
+
+test "a year outside 2000 to 2099 stops a print, and is refused" {
+  tab = open_terms()
+  type_year(tab, each("28", "1999", "2100"))
+  if each(true, false) { tab.click("Print") } else { tab.press("ctrl+p") }
+  expect tab.is_visible("{month_problem} Nothing was printed.") and tab.count(css(".year")) == 0
+
+  tab.click("Sponsor")
+  expect tab.is_visible(month_problem) and tab.value("First month") == "2027-07"
+  expect dates(tab) == example_dates and tab.is_disabled("Undo")
+}
+
+test "2000 and 2099 are taken, and a print has a year that's still being typed" {
+  (tab, year) = (open_terms(), each(2000, 2099))
+  type_year(tab, "{year}")
+  tab.press("ctrl+p")
+  expect tab.texts(css(".year h2"))[0] == "Year 1 Jul {year} – Jun {year + 1}"
+}
+
+test "a budget that was saved with a half-typed year still opens, and can be put right" {
+  var saved = example_budget()
+  saved.terms.start = time.YearMonth { year: 202, month: 7 }
+  tab = open_terms()
+  open_text(tab, json.encode(saved))
+  tab.reload()
+  expect dates(tab) == "Jul 202 – Jun 205" and headline(tab) == example_headline
+
+  go_to(tab, "Terms")
+  enter(tab, "First month", "2027-07")
+  expect dates(tab) == example_dates
 }
