@@ -1,4 +1,5 @@
 import json
+import random
 import test_tabs { BrowserTab, css, open_tab, role }
 import time
 import ../example { example_budget }
@@ -180,4 +181,34 @@ test "a budget that was saved with a half-typed year still opens, and can be put
   go_to(tab, "Terms")
   enter(tab, "First month", "2027-07")
   expect dates(tab) == example_dates
+}
+
+const month_keys: List<Text> = [
+  "0", "1", "2", "9", "2 0", "2 0 3 1", "up", "down", "left", "right", "backspace",
+]
+
+test "whatever keys edit the first month, the budget gets only the finished date, in one step" {
+  set_time_limit(120s)
+  var draws = random.new(each(1, 2, 3))
+  tab = open_terms()
+  for _ in 0..8 {
+    type_year(tab, "")
+    for _ in 0..=draws.below(4) {
+      for key in month_keys[draws.below(month_keys.size)].words() {
+        tab.press(key)
+        expect dates(tab) == example_dates
+      }
+    }
+
+    typed = tab.value("First month")
+    if draws.below(2) == 0 { tab.press("enter") }
+    tab.click("Sponsor")
+    if typed.size == 7 and typed.starts_with("20") and typed != "2027-07" {
+      expect tab.value("First month") == typed and dates(tab).contains("{typed[..4]} –")
+      tab.click("Undo")
+    }
+
+    expect tab.value("First month") == "2027-07" and dates(tab) == example_dates
+    expect tab.is_disabled("Undo")
+  }
 }
