@@ -62,15 +62,6 @@ action print_budgets() {
   Window.focus("print")
   await next_draw()
 
-  // If that's a month that can't be read, the next draw marks the field, and the printout would
-  // leave it out.
-  await next_draw()
-  if Window.find("input:invalid", "aria-label") is [(field, _), ..] {
-    toasts.show("{field}: This isn't valid, so nothing was printed.", kind: :error)
-    Window.focus_match("input:invalid", 0)
-    return
-  }
-
   @current_tab = :yearly
   await next_draw()
   Window.print()

@@ -1,5 +1,6 @@
 // The kinds of figure that are typed straight into the budget, and how each is read.
 import decimal
+import time
 import unicode
 import ./rules/units { Dollars, Hundredths, Limit, Months, Percent }
 import ./typed_dollars { TypedDollars }
@@ -32,6 +33,13 @@ pub const rate = Figure<Percent> {
   read: read_rate,
 }
 
+// Only what's typed has this limit, so that a budget that was saved with another year still opens.
+pub const first_month = Figure<time.YearMonth> {
+  wanted: "a month in the years 2000 to 2099",
+  keyboard: "text",
+  read: read_first_month,
+}
+
 fn read_dollars(text: Str, _: Str) -> Dollars? { TypedDollars.read(text)?.amount }
 
 fn read_limit(text: Str, decimal_mark: Str) -> Limit? {
@@ -45,6 +53,13 @@ fn read_months(text: Str, decimal_mark: Str) -> Months? {
 fn read_rate(text: Str, decimal_mark: Str) -> Percent? {
   trimmed = unicode.trim(text)
   Percent.of(try read_hundredths(trimmed.strip_suffix("%") else trimmed, decimal_mark))
+}
+
+fn read_first_month(text: Str, _: Str) -> time.YearMonth? {
+  claim if result is some(month) { 2000 <= month.year <= 2099 }
+
+  month = try time.YearMonth.parse(unicode.trim(text))
+  if 2000 <= month.year <= 2099 { month } else { none }
 }
 
 // As in Stet's own fields, the digits and the point may be those of any script.

@@ -21,18 +21,21 @@ pub fn typing_problem() -> Text? {
 }
 
 // Text that can't be read stays to be put right, until the field is left. `objection` says why
-// `on.enter` would refuse a figure that can be read.
+// `on.enter` would refuse a figure that can be read. A date's field `reports_each_key` as a change,
+// so once a key has been pressed there, it waits for Enter or for the field to be left.
 pub view FigureField<T: Owned + Copy>(
   label: Str,
   figure: Figure<T>,
   shown: Text,
   if_blank: T? = none,
+  reports_each_key: Bool = false,
   objection: fn(T) -> Text?,
   on.enter: T,
   ...input,
 ) {
   var typed: Text? = none
   var is_refused = false
+  var is_holding_back = false
   live problem = "{label}: Enter {figure.wanted}."
   live pending_problem = match @typed {
     some(text) if read(figure, text, if_blank) is some(entered) => objection(entered)
@@ -51,9 +54,14 @@ pub view FigureField<T: Owned + Copy>(
     }
   }
 
+  fn enter_what_was_held() {
+    if @is_holding_back and not @is_refused and @typed is some(text) { await enter(text) }
+  }
+
   fn leave() {
     await wait_for_click()
-    (@typed, @is_refused) = (none, false)
+    await enter_what_was_held()
+    (@typed, @is_refused, @is_holding_back) = (none, false, false)
   }
 
   <input
@@ -63,7 +71,9 @@ pub view FigureField<T: Owned + Copy>(
     data-problem={@pending_problem}
     value={@typed else shown}
     on.input={(@typed, @is_refused) = (value, false)}
-    on.change={await enter(value)}
+    on.keydown={@is_holding_back = reports_each_key}
+    on.keydown.enter={await enter_what_was_held()}
+    on.change={if @is_holding_back { event.stop_propagation() } else { await enter(value) }}
     on.blur={await leave()}
     ...
   />

@@ -52,10 +52,12 @@ test "however its entry ends, any refused figure is named once, with what its fi
   expect tab.count(css(".year")) == 3
 }
 
+// The first month is typed in parts, so terms_tab.tests has its refusals.
 test "that list has every figure in the terms" {
   tab = open_tab("/")
   go_to(tab, "Terms")
-  expect tab.count(css(".terms [inputmode]")) == refusals.count(it => it.0 == "Terms")
+  expect tab.count(css(".terms [inputmode]:not([type=month])"))
+    == refusals.count(it => it.0 == "Terms")
 }
 
 test "months and rates can have the reader's own digits and decimal mark, but dollars have commas" {

@@ -38,12 +38,15 @@ view ProjectFields(heading: Heading, terms: Terms) {
     />
     <label>
       "First month"
-      <input
+      <FigureField
+        label="First month"
+        figure={figures.first_month}
+        shown="{terms.start}"
         type="month"
-        aria-label="First month"
         placeholder="2027-07"
-        value={terms.start}
-        on.change={change_terms(it => it.start = value)}
+        reports_each_key={true}
+        objection={_ => none}
+        on.enter={change_terms(it => it.start = value)}
       />
     </label>
     <label>

@@ -163,6 +163,15 @@ test "a year outside 2000 to 2099 stops a print, and is refused" {
   expect dates(tab) == example_dates and tab.is_disabled("Undo")
 }
 
+test "a year that Enter refuses is named once, and stays to be put right" {
+  tab = open_terms()
+  type_year(tab, "28")
+  tab.press("enter")
+  expect tab.is_visible(month_problem) and tab.value("First month") == "0028-07"
+  tab.click("Sponsor")
+  expect tab.count(css(".toast")) == 1 and tab.value("First month") == "2027-07"
+}
+
 test "2000 and 2099 are taken, and a print has a year that's still being typed" {
   (tab, year) = (open_terms(), each(2000, 2099))
   type_year(tab, "{year}")

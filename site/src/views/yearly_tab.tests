@@ -70,7 +70,9 @@ test "a first month that's half typed stops a print too" {
   tab.type("First month", "2028-01")
   tab.press("backspace")
   tab.press("ctrl+p")
-  expect tab.is_visible("First month: This isn't valid, so nothing was printed.")
+  expect tab.is_visible(
+    "First month: Enter a month in the years 2000 to 2099. Nothing was printed."
+  )
   expect tab.count(css(".year")) == 0
 }
 
