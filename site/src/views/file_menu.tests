@@ -155,3 +155,26 @@ test "whatever each storage area has, the warning says which budget is shown" {
   shown = if tab.is_visible("Start your own") { "the example" } else { "an older budget" }
   expect tab.texts(css(".alert")).all(warning => warning.contains("so here is {shown}"))
 }
+
+const ukrainian_title =
+  "Прогнозування шкідливого цвітіння водоростей у водосховищах Дніпра за даними автономних буїв "
+    + "та супутникових спостережень в умовах зміни клімату"
+
+// A test's downloads never reach a disk, which allows a name 255 bytes. While the browser saves a
+// file it adds ".crdownload", and if the name is taken, at worst the time.
+fn fits_a_disk(name: Str) -> Bool { "{name} - 2027-01-08T171310.123.crdownload".size <= 255 }
+
+test "a long title gives files whose names fit a disk, with the whole title inside" {
+  (tab, title) = (open_tab("/"), each(ukrainian_title, "a".repeat(300)))
+  go_to(tab, "Terms")
+  enter(tab, "Title", title)
+  pick(tab, "Save to a file")
+  pick(tab, "Export a spreadsheet")
+  (saved, sheet) = (tab.downloads()[0], tab.downloads()[1])
+  expect fits_a_disk(saved.name) and saved.name.ends_with(".json")
+  expect fits_a_disk(sheet.name) and sheet.name.ends_with(".csv") and sheet.text().contains(title)
+
+  other = open_tab("/", browser: "other")
+  open_text(other, saved.text())
+  expect other.texts(css("h1")) == [title]
+}
