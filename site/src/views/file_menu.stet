@@ -14,6 +14,9 @@ import ../sheets/spreadsheet { spreadsheet_text }
 const replacement_warning =
   "This browser holds one budget at a time, so save this one to a file first if you need it."
 
+// A disk allows a name 255 bytes, and the browser adds up to 35 of its own while it saves the file.
+const max_stem_bytes = 215
+
 var files_read = 0
 
 pub view FileMenu(on.start) {
@@ -105,7 +108,12 @@ action open_file(file: File) {
 }
 
 fn download(contents: Text, extension: Str) {
-  title = unicode.trim(document.current.heading.title)
-  name = if title.is_empty() { "Budget" } else { title }
-  Files.download(File([contents], "{name}.{extension}"))
+  Files.download(File([contents], file_name(document.current.heading.title, extension)))
+}
+
+fn file_name(title: Str, extension: Str) -> Text {
+  claim result.size <= max_stem_bytes + 1 + extension.size
+
+  stem = unicode.trim(title)
+  "{if stem.is_empty() { "Budget" } else { stem }}.{extension}"
 }

@@ -1,4 +1,5 @@
 import test_tabs { BrowserTab, css, open_tab }
+import unicode
 import ../reading { enter, example_headline, exported, go_to, headline, rows }
 import ../rules/first_version { saved_by_first_version }
 
@@ -177,4 +178,34 @@ test "a long title gives files whose names fit a disk, with the whole title insi
   other = open_tab("/", browser: "other")
   open_text(other, saved.text())
   expect other.texts(css("h1")) == [title]
+}
+
+const title_parts: List<Text> = [
+  "a",
+  "Kelp 2",
+  "ї",
+  "藻",
+  "🌊",
+  "e\u{301}",
+  " ",
+  ".",
+  "/",
+  "\u{200b}",
+  "\u{202e}",
+]
+
+test "any title gives a name that fits a disk and keeps its extension" (runs: List<(u8, u8)>) {
+  title = runs.map(((part, count)) => title_parts[part % title_parts.size].repeat(count)).join("")
+  extension = each("json", "csv")
+  name = file_name(title, extension)
+  stem = name.strip_suffix(".{extension}") else panic("the extension is missing")
+  expect fits_a_disk(name) and (stem == "Budget" or unicode.trim(title).starts_with(stem))
+
+  // The browser strips dots and marks that don't show from the start, even the extension's own dot.
+  expect stem.chars.any(char => unicode.is_letter(char) or char == '🌊')
+}
+
+test "a title of up to 200 letters is the whole name" {
+  title = each("Tides", "Aim 1.1: Kelp", "Прогнозування цвітіння", "a".repeat(200))
+  expect file_name(" {title} ", "json") == "{title}.json"
 }
