@@ -83,6 +83,7 @@ The rest is only tested:
 - A figure that's malformed or out of range, in Lines or Terms, changes nothing, and the message names its field and says what that takes. It stays to be put right until the field is left, and meanwhile stops a print. A rate may have one "%" after it.
 - **First month** takes the years 2000 to 2099, and any other is out of range. What's typed there is entered at Enter or when the field is left, and a month from its calendar when it's picked, in one step of Undo. A budget that was saved with another year opens as it was.
 - Months beyond a person's available time, or an empty field for the only cap, stop a print too while they're being typed. Once entered they're refused, and the field goes back to the figure that a print would have.
+- A file is named for the title, cut to 215 bytes, or "Budget" if that's only blanks and punctuation. A saved budget has the whole title inside.
 - A budget has at most 200 lines, an amount is at most $99,999,999, and a rate is at most 100%.
 
 ## The code

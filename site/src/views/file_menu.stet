@@ -9,6 +9,7 @@ import widgets/toasts
 import ../document
 import ../example { example_budget }
 import ../rules/budget { Budget, Heading }
+import ../rules/names { Name }
 import ../sheets/spreadsheet { spreadsheet_text }
 
 const replacement_warning =
@@ -114,6 +115,7 @@ fn download(contents: Text, extension: Str) {
 fn file_name(title: Str, extension: Str) -> Text {
   claim result.size <= max_stem_bytes + 1 + extension.size
 
-  stem = unicode.trim(title)
-  "{if stem.is_empty() { "Budget" } else { stem }}.{extension}"
+  // With only dots or blanks before it, the browser would strip the extension's dot too.
+  stem = unicode.trim(title).first_bytes(max_stem_bytes)
+  if Name.read(stem) is none { "Budget.{extension}" } else { "{stem}.{extension}" }
 }

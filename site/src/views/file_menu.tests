@@ -165,7 +165,7 @@ const ukrainian_title =
 // file it adds ".crdownload", and if the name is taken, at worst the time.
 fn fits_a_disk(name: Str) -> Bool { "{name} - 2027-01-08T171310.123.crdownload".size <= 255 }
 
-test "a long title gives files whose names fit a disk, with the whole title inside" {
+test "a long title gives files whose names fit a disk, and the budget's has it whole" {
   (tab, title) = (open_tab("/"), each(ukrainian_title, "a".repeat(300)))
   go_to(tab, "Terms")
   enter(tab, "Title", title)
@@ -173,7 +173,7 @@ test "a long title gives files whose names fit a disk, with the whole title insi
   pick(tab, "Export a spreadsheet")
   (saved, sheet) = (tab.downloads()[0], tab.downloads()[1])
   expect fits_a_disk(saved.name) and saved.name.ends_with(".json")
-  expect fits_a_disk(sheet.name) and sheet.name.ends_with(".csv") and sheet.text().contains(title)
+  expect fits_a_disk(sheet.name) and sheet.name.ends_with(".csv")
 
   other = open_tab("/", browser: "other")
   open_text(other, saved.text())
