@@ -134,3 +134,26 @@ test "the headline moves on when its year is dropped, or its cap is turned off" 
   expect headline_room(tab) == ["Left under the cap", "$377,575", "Cap: $1,000,000 in all"]
   expect rooms(tab).is_empty()
 }
+
+test "with or without a yearly cap, a cut names just the years that have something to cut" {
+  yearly = each("300,000", "")
+  tab = capped(yearly, project: "970,000")
+  for (line, amount, years) in [
+    ("Sensor buoys", "$10,560", "year 1"),
+    ("Northern Water Institute", "$3,407", "years 2 and 3"),
+  ] {
+    tab.click(line)
+    expect answer(tab)[0] == "Cut {amount} in {years}"
+    expect yearly == "" or answer(tab)[1].ends_with("The project cap calls for the cut in {years}.")
+  }
+
+  tab.click("Lab supplies")
+  expect answer(tab)[0] == "Cut $2,271 in every year"
+}
+
+test "an addition names just the years that have time left" {
+  tab = open_tab("/")
+  tab.click("Postdoctoral researcher")
+  expect answer(tab)[0] == "Add 1.95 months in year 1"
+  expect answer(tab)[1].ends_with("Another 0.01 months in year 1 wouldn't fit.")
+}
