@@ -8,7 +8,7 @@ import ./rules/totals { direct_total, overhead_total }
 import ./rules/units { Hundredths, Year, max_dollars }
 import ./two_cap_advice { advise_under_both }
 import ./words { dollars, months }
-import ./yearly_advice { advise_year_by_year }
+import ./yearly_advice { advise_year_by_year, describe_changed_years }
 
 // `proposed` is the line at its largest, or just as it is if no change to it would do.
 pub data Advice { headline: Text, detail: Text, proposed: Line }
@@ -16,6 +16,11 @@ pub data Advice { headline: Text, detail: Text, proposed: Line }
 pub fn advise(budget: Budget, position: Size, span: Span) -> Advice {
   require position < budget.lines.size
   claim result.proposed == at_its_largest(budget, position, span).lines[position]
+
+  // Under any caps, a change is headed by the years whose figures it changes.
+  claim result.proposed == budget.lines[position]
+    or result.headline
+      == describe_changed_years(budget.lines[position], result.proposed, span, budget.terms)
   claim result.headline
     == if budget.terms.caps.project == :off {
       advise_year_by_year(budget, position, span).headline

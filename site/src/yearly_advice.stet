@@ -50,6 +50,11 @@ pub fn advise_year_by_year(budget: Budget, position: Size, span: Span) -> Advice
 }
 
 fn changed_years(line: Line, proposed: Line, terms: Terms) -> List<Year> {
+  claim every year: Year {
+    result.has(year)
+      == (year < terms.year_count and proposed.quantity_in(year) != line.quantity_in(year))
+  }
+
   terms.years().filter(year => proposed.quantity_in(year) != line.quantity_in(year))
 }
 
