@@ -70,8 +70,9 @@ The rest is only tested:
 - The project cap limits the total or the direct costs, and the yearly cap each year's direct costs. A cap or a salary limit is off while its field is empty, and $0 is a limit like any other. Emptying the only cap is refused. A term can leave partners' own overhead out of the caps on direct costs, but never out of one on the total.
 - The headline figure and the bar are for whichever has least room: the project on a tie, and then the earliest year. Under a yearly cap, what each year has left, or is over by, is beside the bar, and with both caps so is the project's.
 - Under a project cap alone, growing "in every year" adds the same amount to each, except that a year stops at a person's available time, and a cut stops at zero.
-- Under a yearly cap alone, each year is judged by itself. With **Every year** chosen, each grows by its own most, unless some are over. Then each of those gets its own smallest cut, and the rest stay as they are. So does a year that the line can't bring under, and the advice says how far over it would be with nothing there. The words name each year that will still be over, and say "in every year" only if every year changes.
+- Under a yearly cap alone, each year is judged by itself. With **Every year** chosen, each grows by its own most, unless some are over. Then each of those gets its own smallest cut, and the rest stay as they are. So does a year that the line can't bring under, and the advice says how far over it would be with nothing there. The words name each year that will still be over.
 - Under both caps, what the yearly cap's advice would leave in each year is that year's ceiling. The chosen years move by one equal amount to the most that fits the project cap, each held at its ceiling and at zero. If emptying them leaves the project over, no change is offered, even one that would bring a year under. The words give the room under both caps, say what stops the line, and name each year that will still be over.
+- Under any caps, a cut or an addition names just the years whose figures change, and says "in every year" only if they all do. The words below it may also say why another year can't grow.
 - **Make this change** is one step of Undo, and isn't offered while a figure is still being typed. A double click or a double tap takes only the advice that was showing, and a later click may take the next.
 - A click or a tap that ends some typing enters it, and then acts on what was pressed. Nothing is entered while the button is down, so nothing moves from under the pointer. An **Undo** that was grayed out only ends the typing, and so does **Redo**, since the entry leaves nothing to redo.
 - A person's available time belongs to its year, and doesn't move with their months. A move that would put more months in a year than they have is refused whole, and the message names the first such year.

@@ -8,7 +8,7 @@ import ./rules/totals { direct_total, overhead_total }
 import ./rules/units { Hundredths, Year, max_dollars }
 import ./two_cap_advice { advise_under_both }
 import ./words { dollars, months }
-import ./yearly_advice { advise_year_by_year, describe_changed_years }
+import ./yearly_advice { advise_year_by_year, describe_changed_years, when_changed }
 
 // `proposed` is the line at its largest, or just as it is if no change to it would do.
 pub data Advice { headline: Text, detail: Text, proposed: Line }
@@ -31,7 +31,7 @@ pub fn advise(budget: Budget, position: Size, span: Span) -> Advice {
     } else if result.proposed == budget.lines[position] {
       "No room to grow"
     } else {
-      describe_step(budget.lines[position], result.proposed, span, budget.terms)
+      describe_changed_years(budget.lines[position], result.proposed, span, budget.terms)
     }
 
   if budget.terms.caps.project == :off { return advise_year_by_year(budget, position, span) }
@@ -49,22 +49,21 @@ pub fn advise(budget: Budget, position: Size, span: Span) -> Advice {
 
   largest = tried(budget, position, search, step)
   proposed = largest.lines[position]
-  limit = describe_limit(line, span, step)
   if proposed == line {
-    return Advice { headline: "No room to grow", detail: limit, proposed }
+    return Advice {
+      headline: "No room to grow",
+      detail: describe_limit(line, step, when(span)),
+      proposed,
+    }
   }
 
+  limit = describe_limit(line, step, when_changed(line, proposed, span, budget.terms))
   room = dollars(room_under(largest, :project))
   Advice {
-    headline: describe_step(line, proposed, span, budget.terms),
+    headline: describe_changed_years(line, proposed, span, budget.terms),
     detail: "{describe_cost(budget, largest)}, and leaves {room} under the cap. {limit}",
     proposed,
   }
-}
-
-fn describe_step(line: Line, proposed: Line, span: Span, terms: Terms) -> Text {
-  named = terms.years().filter(year => span.has(year))
-  "{describe_change(line, proposed, named, terms)} {when(span)}"
 }
 
 fn when(span: Span) -> Text {
@@ -74,10 +73,10 @@ fn when(span: Span) -> Text {
   }
 }
 
-fn describe_limit(line: Line, span: Span, step: Step) -> Text {
+fn describe_limit(line: Line, step: Step, in_years: Str) -> Text {
   if step < 0 { return "A smaller cut wouldn't be enough." }
   if step < max_dollars {
-    return "Another {describe_quantity(line, 1)} {when(span)} wouldn't fit."
+    return "Another {describe_quantity(line, 1)} {in_years} wouldn't fit."
   }
 
   "{describe_full(line)}."

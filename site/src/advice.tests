@@ -3,6 +3,7 @@ import ./rules/plain { project_room, work_out }
 import ./rules/samples { DrawnBudget, DrawnItem }
 import ./rules/terms { CapBasis }
 import ./rules/units { Dollars }
+import ./yearly_advice { in_years }
 
 pub type Margin = Int where -50_000 <= it <= 50_000
 
@@ -73,7 +74,14 @@ test "doing what the advice says is what the button does, and costs what it says
   fit_to_cap(edit made, line.id, span)
   expect made.lines[position] == advice.proposed
 
-  years = if span is :only(year) { "in year {year + 1}" } else { "in every year" }
+  changed =
+    budget.terms.years().filter(year => advice.proposed.quantity_in(year) != line.quantity_in(year))
+  years = match span {
+    :only(year) => "in year {year + 1}"
+    :every_year if 0 < changed.size < budget.terms.year_count => in_years(changed)
+    :every_year => "in every year"
+  }
+
   emptied = typed_in(budget, position, span, -max_dollars)
   excess = -project_room(emptied)
   if excess > 0 {
@@ -106,8 +114,7 @@ test "doing what the advice says is what the button does, and costs what it says
   in_full = budget.terms.years()
     .count(year => advice.proposed.quantity_in(year) == line.quantity_in(year) + change)
   expect in_full > 0 and advice.headline.ends_with(years)
-  expect advice.headline.contains("up to")
-    == (span == :every_year and in_full < budget.terms.year_count)
+  expect advice.headline.contains("up to") == (in_full < changed.size)
 
   (before, after) = (work_out(budget), work_out(made))
   (verb, sign) = if change < 0 { ("saves", -1) } else { ("adds", 1) }

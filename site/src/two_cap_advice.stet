@@ -95,9 +95,9 @@ fn describe_stops(
   below = chosen.filter(year => proposed.quantity_in(year) < ceiling.quantity_in(year))
   held = chosen.filter(year => not below.has(year))
   if not span_fits(budget, span) {
-    cut = held.filter(year => proposed.quantity_in(year) < line.quantity_in(year))
-    return said_of(below, "The project cap calls for the cut")
-      + said_of(cut, "The yearly cap calls for the cut")
+    cut = chosen.filter(year => proposed.quantity_in(year) < line.quantity_in(year))
+    return said_of(cut.filter(year => below.has(year)), "The project cap calls for the cut")
+      + said_of(cut.filter(year => held.has(year)), "The yearly cap calls for the cut")
   }
 
   full = held.filter(year => proposed.quantity_in(year) == filled.quantity_in(year))

@@ -113,12 +113,13 @@ test "under both caps, the words give the room, what stops the line, and the yea
   if project_room(emptied) >= 0 {
     var by_project = List<Year>(), by_year = List<Year>(), full = List<Year>()
     for year in chosen {
+      if is_cut and not changed.has(year) { continue }
       one_more = typed_in(made, position, :only(year), 1)
       if advice.proposed.quantity_in(year) < ceiling.quantity_in(year) {
         by_project.push(year)
       } else if one_more == made and not is_cut {
         full.push(year)
-      } else if changed.has(year) or not is_cut {
+      } else {
         expect year_room(one_more, year) < 0
         by_year.push(year)
       }

@@ -59,10 +59,14 @@ fn changed_years(line: Line, proposed: Line, terms: Terms) -> List<Year> {
 }
 
 pub fn describe_changed_years(line: Line, proposed: Line, span: Span, terms: Terms) -> Text {
+  change = describe_change(line, proposed, changed_years(line, proposed, terms), terms)
+  "{change} {when_changed(line, proposed, span, terms)}"
+}
+
+pub fn when_changed(line: Line, proposed: Line, span: Span, terms: Terms) -> Text {
   changed = changed_years(line, proposed, terms)
   is_every_year = span == :every_year and changed.size == terms.year_count
-  when = if is_every_year { "every year" } else { name_years(changed) }
-  "{describe_change(line, proposed, changed, terms)} in {when}"
+  if is_every_year { "in every year" } else { "in {name_years(changed)}" }
 }
 
 pub fn describe_rooms(budget: Budget, years: [Year]) -> Text {

@@ -45,7 +45,7 @@ test "a person's time can run out before the money does" {
 
   enter(tab, "Lakeshore State University, dollars in year 2", "0")
   tab.click("Postdoctoral researcher")
-  expect answer(tab)[0] == "Add up to 6 months in every year"
+  expect answer(tab)[0] == "Add 6 months in year 1"
   expect answer(tab)[1].ends_with("leaves $4,858 under the cap. They have no more time available.")
   expect tab.texts(css(".growth .number")) == ["6 months → 12 months", "12 months", "12 months"]
 }
