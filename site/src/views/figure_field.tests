@@ -76,3 +76,25 @@ test "months and rates can have the reader's own digits and decimal mark, but do
   go_to(tab, "Terms")
   expect tab.value("Overhead rate") == "2.50"
 }
+
+test "an amount with a stray comma is refused in the table, in a form and in the terms" {
+  (tab, text) = (open_tab("/"), each(",500", "0,500", "1234,567"))
+  enter(tab, "Lab supplies, dollars in year 1", text)
+  expect tab.is_visible("Lab supplies, dollars in year 1: Enter {dollars}.")
+
+  tab.click("Edit")
+  enter(tab, "Year 1 ($)", text)
+  expect tab.has_text(css("#line-form"), "whole dollars")
+  tab.click("Cancel")
+
+  go_to(tab, "Terms")
+  enter(tab, "Salary limit", text)
+  expect tab.is_visible("Salary limit: Enter {dollars}.")
+  expect headline(tab) == example_headline and tab.is_disabled("Undo")
+}
+
+test "an amount is taken with its commas or without" {
+  tab = open_tab("/")
+  enter(tab, "Lab supplies, dollars in year 1", each("7500", "7,500", "$7,500.00"))
+  expect headline(tab)[2] == "$981,335"
+}
