@@ -28,3 +28,17 @@ expect TypedDollars.read(each("", "$", "12,50", "12.50", "-5", "1e3", "100,000,0
 test "an amount reads back as it's shown" (typed: TypedDollars) {
   expect TypedDollars.read("{typed}") == typed
 }
+
+test "digits and commas are taken only if there's no comma, or it's how the amount is shown" {
+  var texts: List<Text> = [""]
+  for _ in 0..10 {
+    texts = texts.flat_map(text => ["{text}0", "{text}7", "{text},"])
+    for text in texts {
+      amount = text.replace(",", "").to_int()
+      is_well_formed = not text.has(',') or amount?.with_commas() == text
+      expected = if is_well_formed and amount is some(it) { Dollars.of(it) } else { none }
+      expect TypedDollars.read(text)?.amount == expected
+      expect TypedDollars.read("$ {text}.00")?.amount == expected
+    }
+  }
+}
