@@ -82,6 +82,7 @@ The rest is only tested:
 - Half-typed text may be dropped if another tab removes or renames its line, or drops its year.
 - If the saved budget can't be read, the page shows the example, or else one that an earlier version of the page saved, and says which. It offers what was saved as a file. The next change replaces it.
 - A figure that's malformed or out of range, in Lines or Terms, changes nothing, and the message names its field and says what that takes. It stays to be put right until the field is left, and meanwhile stops a print. A rate may have one "%" after it.
+- Wherever dollars are typed, an amount with commas begins with one to three digits, the first of which isn't 0, and has three after each comma.
 - **First month** takes the years 2000 to 2099, and any other is out of range. What's typed there is entered at Enter or when the field is left, and a month from its calendar when it's picked, in one step of Undo. A budget that was saved with another year opens as it was.
 - Months beyond a person's available time, or an empty field for the only cap, stop a print too while they're being typed. Once entered they're refused, and the field goes back to the figure that a print would have.
 - A file is named for the title, cut to 215 bytes, or "Budget" if that's only blanks and punctuation. A saved budget has the whole title inside.

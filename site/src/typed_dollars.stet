@@ -18,6 +18,10 @@ pub TypedDollars is FromText {
     // A comma in the wrong place may be a slip or a decimal mark, so "12,50" isn't taken for 1,250.
     groups = whole.split(',').list()
     if groups[1..].any(group => group.size != 3) { return none }
+
+    // ",500", "0,500" and "1234,567" may each have lost or gained a digit.
+    begins_well = 1 <= groups[0].size <= 3 and not groups[0].starts_with("0")
+    if groups.size > 1 and not begins_well { return none }
     TypedDollars { amount: try Dollars.of(try groups.join("").parse_digits(10)) }
   }
 }
