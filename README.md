@@ -57,13 +57,16 @@ The rest is only tested:
 - What each version of the page has saved still opens, with the same figures.
 - What's drawn is read back from the page for the example, for projects of one to five years, and at 200 lines. The bars, the printout and the spreadsheet are tested on examples.
 - The forms and their lists of names, the messages for refused figures, the keyboard, saving, files, Undo, and two tabs at once, even if one has missed the other's save.
+- A click or a tap that ends some typing is compared with pressing Enter first, on controls of each kind. Two quick presses on **Make this change** are tried for each of the example's lines, and **First month** with generated keys.
+- The years that the advice names are read back from its words, on generated budgets under any caps.
+- A file's name is checked for length and for its extension. That the file reaches the disk was tried by hand, in Chromium on Linux.
 - For a crash, a test only checks where the budget is saved. Getting it back was tried by hand, by killing Chromium.
 
 ## What the brief left open
 
 - Money is in whole US dollars, and a half rounds up. Effort is in hundredths of a month.
 - Raises start in year 2 and compound, and each year's salary is rounded. Pay is the salary times the months of effort, divided by the months that the salary pays for. Benefits are the role's percentage of that pay.
-- Available time is entered for each year. If the project is lengthened, people that you've added have none in the new years until you enter it. Shortening it keeps the dropped years' figures, uncounted.
+- Available time is entered for each year. Shortening the project keeps the dropped years' figures, uncounted.
 - There's one overhead rate for the project. It's rounded once a year, on the year's base, and shared among the lines so that they add up. So a line's overhead can move by a dollar when another line changes.
 - A salary limit is for twelve months, and never rises. A salary that pays for fewer months gets that many twelfths of it, rounded. Pay is worked out on the lesser of that and the raised salary, and raises still compound on the real one. The university pays the rest of the pay and benefits, which is no part of the request.
 - A partner's dollars are its own direct costs, and its own overhead is its rate of them, rounded each year. Their sum is our direct cost, and uses the threshold. The rate is in the partner's form, and goes if the line becomes another kind. At 0% there's only one part, so the sheets show just that.
@@ -71,16 +74,12 @@ The rest is only tested:
 - The headline figure and the bar are for whichever has least room: the project on a tie, and then the earliest year. Under a yearly cap, what each year has left, or is over by, is beside the bar, and with both caps so is the project's.
 - Under a project cap alone, growing "in every year" adds the same amount to each, except that a year stops at a person's available time, and a cut stops at zero.
 - Under a yearly cap alone, each year is judged by itself. With **Every year** chosen, each grows by its own most, unless some are over. Then each of those gets its own smallest cut, and the rest stay as they are. So does a year that the line can't bring under, and the advice says how far over it would be with nothing there. The words name each year that will still be over.
-- Under both caps, what the yearly cap's advice would leave in each year is that year's ceiling. The chosen years move by one equal amount to the most that fits the project cap, each held at its ceiling and at zero. If emptying them leaves the project over, no change is offered, even one that would bring a year under. The words give the room under both caps, say what stops the line, and name each year that will still be over.
+- Under both caps, what the yearly cap's advice would leave in each year is that year's ceiling. The chosen years move by one equal amount to the most that fits the project cap, each held at its ceiling and at zero. The words give the room under both caps, say what stops the line, and name each year that will still be over.
 - Under any caps, a cut or an addition names just the years whose figures change, and says "in every year" only if they all do. The words below it may also say why another year can't grow.
 - **Make this change** is one step of Undo, and isn't offered while a figure is still being typed. A double click or a double tap takes only the advice that was showing, and a later click may take the next.
 - A click or a tap that ends some typing enters it, and then acts on what was pressed. Nothing is entered while the button is down, so nothing moves from under the pointer. An **Undo** that was grayed out only ends the typing, and so does **Redo**, since the entry leaves nothing to redo.
 - A person's available time belongs to its year, and doesn't move with their months. A move that would put more months in a year than they have is refused whole, and the message names the first such year.
-- A move takes the line as it's saved, with a figure that was still being typed or that another tab has just changed. It's refused if another tab has shortened the project to one year. Each drop has its own message, for ten seconds, and a partner's gives its dollars without its own overhead. In a wide window that's at the left, clear of the advice.
-- Two names are the same if they differ only in capitals, spaces, punctuation, the width or style of a letter, or characters that don't show. Accents and symbols count, and "Aim 1.1" isn't "Aim 11". A budget that was saved before that rule still opens with the same figures, and a name that's now repeated or blank gets "(check this name)" after it. A partner that's on two such lines has two thresholds until you merge them.
-- The page doesn't guess at similar names. "MIT" and its full name, "Montreal" and "Montréal", or a name with a look-alike letter from another alphabet count as two partners, each with its own threshold, or as two people. So the form that adds a partner or a person lists those that the budget has, and says that each belongs on one line.
-- Half-typed text may be dropped if another tab removes or renames its line, or drops its year.
-- If the saved budget can't be read, the page shows the example, or else one that an earlier version of the page saved, and says which. It offers what was saved as a file. The next change replaces it.
+- A move takes the line as it's saved, with a figure that was still being typed or that another tab has just changed. It's refused if another tab has shortened the project to one year. Each drop has its own message, for ten seconds. In a wide window that's at the left, clear of the advice.
 - A figure that's malformed or out of range, in Lines or Terms, changes nothing, and the message names its field and says what that takes. It stays to be put right until the field is left, and meanwhile stops a print. A rate may have one "%" after it.
 - Wherever dollars are typed, an amount with commas begins with one to three digits, the first of which isn't 0, and has three after each comma.
 - **First month** takes the years 2000 to 2099, and any other is out of range. What's typed there is entered at Enter or when the field is left, and a month from its calendar when it's picked, in one step of Undo. A budget that was saved with another year opens as it was.
@@ -88,9 +87,21 @@ The rest is only tested:
 - A file is named for the title, cut to 215 bytes, or "Budget" if that's only blanks and punctuation. A saved budget has the whole title inside.
 - A budget has at most 200 lines, an amount is at most $99,999,999, and a rate is at most 100%.
 
+## Limits
+
+- **Which names count as one.** Two names are the same if they differ only in capitals, spaces, punctuation, the width or style of a letter, or characters that don't show. Accents and symbols count, and "Aim 1.1" isn't "Aim 11". So two people such as Yan Gao and Yang Ao can count as one, and the second is refused. A budget that was saved before that rule still opens with the same figures, and a name that's now repeated or blank gets "(check this name)" after it. A partner that's on two such lines has two thresholds until you merge them.
+- **Similar names count as two.** The page doesn't guess at similar names. "MIT" and its full name, "Montreal" and "Montréal", or a name with a look-alike letter from another alphabet count as two partners, each with its own threshold, or as two people. So the form that adds a partner or a person lists those that the budget has, and says that each belongs on one line.
+- **Available time in added years.** If the project is lengthened, people that you've added have none in the new years until you enter it. Until then, they can't be given months there, or be moved into them.
+- **A partner's drop message** gives its dollars without its own overhead, so the request can fall by more than that.
+- **What two tabs can lose.** A save in one tab empties the other's Undo. Half-typed text may be dropped if another tab removes or renames its line, or drops its year, and so may that year's figure in an open form. A figure that's entered in a tab that's still running a much earlier version of the page can be lost with no warning.
+- **An unreadable save is replaced by the next change,** with no question asked. Until then, the page shows the example, or else a budget that an earlier version of the page saved, and says which. It offers what was saved as a file.
+- **There's no advice when no cut fits the project cap.** If emptying the chosen years leaves the project over, no change is offered, even one that would bring a year under the yearly cap.
+- **Start your own keeps the terms,** including the example's made-up rates, caps and dates, and doesn't remind you to change them.
+- **The browser's own Print,** from its menu, prints whichever tab is open. Use the page's **Print** or Ctrl+P for the totals and the yearly budgets.
+
 ## The code
 
-In site/src, rules/ has the arithmetic and its proofs, sheets/ arranges the figures in tables, advice.stet, yearly_advice.stet and two_cap_advice.stet put the advice into words, figures.stet reads what's typed, document.stet holds the open budget, and views/ draws it.
+In site/src, rules/ has the arithmetic and its proofs, sheets/ arranges the figures in tables, advice.stet, yearly_advice.stet and two_cap_advice.stet put the advice into words, figures.stet reads what's typed, document.stet holds the open budget, and views/ draws it. A field outside a form has to wait for views/presses.stet before it enters anything, or the click that left it can be lost.
 
 It uses Stet's look, data_table, undo, icons, dialog, menus, tabs, toasts, tooltips and shortcuts. It leaves out these parts:
 - data_table's grid edits a row's own fields, and here a cell is one item of a list, in months or in dollars. So the table has plain fields. Like those in Terms, they read their own text, since outside a form Stet refuses a figure without saying what's wanted.
