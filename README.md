@@ -82,7 +82,7 @@ The rest is only tested:
 - A move takes the line as it's saved, with a figure that was still being typed or that another tab has just changed. It's refused if another tab has shortened the project to one year. Each drop has its own message, for ten seconds. In a wide window that's at the left, clear of the advice.
 - A figure that's malformed or out of range, in Lines or Terms, changes nothing, and the message names its field and says what that takes. It stays to be put right until the field is left, and meanwhile stops a print. A rate may have one "%" after it.
 - Wherever dollars are typed, an amount with commas begins with one to three digits, the first of which isn't 0, and has three after each comma.
-- **First month** takes the years 2000 to 2099, and any other is out of range. What's typed there is entered at Enter or when the field is left, and a month from its calendar when it's picked, in one step of Undo. A budget that was saved with another year opens as it was.
+- **First month** takes the years 2000 to 2099, and any other is out of range. An edit is one step of Undo. It's entered at Enter or when the field is left, or at once if it's picked from the calendar and no key has been pressed in the field. A budget that was saved with another year opens as it was.
 - Months beyond a person's available time, or an empty field for the only cap, stop a print too while they're being typed. Once entered they're refused, and the field goes back to the figure that a print would have.
 - A file is named for the title, cut to 215 bytes, or "Budget" if that's only blanks and punctuation. A saved budget has the whole title inside.
 - A budget has at most 200 lines, an amount is at most $99,999,999, and a rate is at most 100%.
