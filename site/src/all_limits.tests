@@ -1,9 +1,7 @@
 import test_tabs { BrowserTab, css, open_tab }
-import ./reading {
-  answer, enter, exported, figures, go_to, headline, leave_out_own_overhead, rooms, rows,
-  set_own_rate,
-}
-import ./views/file_menu { open_text, pick }
+import ./helpers/editing { enter, go_to, leave_out_own_overhead, set_own_rate }
+import ./helpers/reading { answer, figures, request, rooms, rows }
+import ./helpers/saving { exported, open_text, pick, store_text }
 
 with test_tabs
 
@@ -24,7 +22,7 @@ fn under_every_limit() -> BrowserTab {
 
 test "a budget is costed and advised on under all the limits at once" {
   tab = under_every_limit()
-  expect headline(tab)[2] == "$1,032,988" and rooms(tab)[0] == "Project: $16,489 left"
+  expect request(tab) == "$1,032,988" and rooms(tab)[0] == "Project: $16,489 left"
   expect figures(tab)
     == ["1.5 months → 1.84 months", "1 month → 1.34 months", "2 months → 2.14 months"]
   expect answer(tab)[1].contains("leaves $291 under the project cap")
@@ -83,8 +81,8 @@ const third_version_file: [u8] = embed "golden/third_version.json"
 
 test "an earlier budget opens with its one cap, no salary limit and partners' rates of 0%" {
   (tab, saved) = (open_tab("/"), third_version_file.utf8_lossy())
-  if each(true, false) { open_text(tab, saved) } else { tab.store(:unsent, "grant-budget", saved) }
-  expect headline(tab)[2] == "$980,560"
+  if each(true, false) { open_text(tab, saved) } else { store_text(tab, :unsent, saved) }
+  expect request(tab) == "$980,560"
   expect rooms(tab) == ["Year 1: $20,430 left", "Year 2: over by $7,017", "Year 3: over by $23,584"]
 
   go_to(tab, "Terms")

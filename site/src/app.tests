@@ -1,7 +1,8 @@
-import json
 import test_tabs { becomes_true, css, open_tab }
 import ./example { example_budget }
-import ./reading { enter, go_to, headline, rows }
+import ./helpers/editing { enter, go_to }
+import ./helpers/reading { headline, request, rows }
+import ./helpers/saving { store_budget }
 import ./rules/budget { Heading, max_lines }
 import ./rules/names { Name }
 import ./rules/people { Effort, Person }
@@ -55,14 +56,14 @@ fn largest_budget() -> Budget {
 test "the largest budget is exact to the dollar, and takes no more lines" {
   set_time_limit(120s)
   tab = open_tab("/")
-  tab.store(:unsent, "grant-budget", json.encode(largest_budget()))
+  store_budget(tab, largest_budget())
 
   // That's 200 people × $99,999,999 × 12 months × (1 + 2 + 4 + 8 + 16), doubled twice.
-  expect headline(tab)[2] == "$29,759,999,702,400"
+  expect request(tab) == "$29,759,999,702,400"
 
   // One of them loses year 1, which is $99,999,999 × 12 months, doubled twice.
   tab.click("A year later")
-  expect headline(tab)[2] == "$29,755,199,702,448"
+  expect request(tab) == "$29,755,199,702,448"
   tab.click("Add expense")
   enter(tab, "Name", "One more")
   expect tab.is_visible("A budget can have at most 200 lines.")
@@ -76,7 +77,7 @@ test "after any clicking and typing, the yearly budgets add up to the total requ
   go_to(tab, "Yearly budgets")
   years = tab.texts(css(".year tr[data-style=total] td:last-child"))
   sum = years.sum(text => text[1..].replace(",", "").to_int() else panic("that isn't an amount"))
-  expect words.dollars(sum) == headline(tab)[2]
+  expect words.dollars(sum) == request(tab)
 }
 
 fn in_a_row(amounts: [Int]) -> Text { amounts.map(words.dollars).join(" ") }
@@ -102,7 +103,7 @@ test "the page shows the plain version's totals for a project of any length" {
 
   // On a wider screen, a long project's fields can take the place of the column of overhead.
   tab.resize(600, 800)
-  tab.store(:unsent, "grant-budget", json.encode(opened))
+  store_budget(tab, opened)
   expect headline(tab)[..3]
     == [ledger.direct(), ledger.overhead(), ledger.total()].map(words.dollars)
   listed = rows(tab, ".worksheet")
@@ -136,11 +137,7 @@ test "the longest sheets are drawn down to their totals" {
     List.filled_by(max_lines, number => expense("Partner {number}", :partner, 30_000, 0, 0))
   tab = open_tab("/")
   go_to(tab, "Totals")
-  tab.store(
-    :unsent,
-    "grant-budget",
-    json.encode(budget_of(Terms { ..usual, year_count: 1 }, partners)),
-  )
+  store_budget(tab, budget_of(Terms { ..usual, year_count: 1 }, partners))
 
   // The direct costs, equipment and tuition come before the partners.
   expect rows(tab, ".overhead")[max_lines + 2..] == [
@@ -160,11 +157,7 @@ test "so is a year whose every line has three rows, for partners at every limit"
   partners = List.filled_by(max_lines, number => partner("Partner {number}", 100, amounts))
   tab = open_tab("/")
   go_to(tab, "Yearly budgets")
-  tab.store(
-    :unsent,
-    "grant-budget",
-    json.encode(budget_of(Terms { ..usual, year_count: 1 }, partners)),
-  )
+  store_budget(tab, budget_of(Terms { ..usual, year_count: 1 }, partners))
   expect rows(tab, "#year-1")[3 * max_lines..]
     == ["Year 1 total $0 $0 $39,999,999,600 $5,000,000 $2,500,000 $40,002,499,600"]
 }

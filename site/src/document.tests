@@ -1,6 +1,8 @@
 import json
 import test_tabs { BrowserTab, css, open_blank_tab, open_tab }
-import ./reading { enter, example_headline, headline }
+import ./helpers/editing { enter }
+import ./helpers/reading { example_headline, headline, request }
+import ./helpers/saving { has_stored, store_budget, store_text }
 import ./rules/samples { budget_of }
 
 with test_tabs
@@ -10,13 +12,13 @@ test "a double click removes one line, and Undo brings it back" {
   tab.click("Lab supplies")
   tab.double_click("Remove this line")
   tab.click("Remove")
-  expect headline(tab)[2] == "$957,310"
+  expect request(tab) == "$957,310"
   expect tab.texts(css("aside h2")) == ["Amara Okafor"]
 
   tab.click("Undo")
   expect headline(tab) == example_headline and tab.is_disabled("Undo")
   tab.click("Redo")
-  expect headline(tab)[2] == "$957,310"
+  expect request(tab) == "$957,310"
 }
 
 test "the keys undo and redo a line's growth" {
@@ -51,7 +53,7 @@ test "nor can Undo or Redo erase a save that this tab slept through" {
 
   var theirs = example_budget()
   theirs.heading.title = "Their work"
-  tab.store(:unsent, "grant-budget", json.encode(theirs), is_heard: false)
+  store_budget(tab, theirs, is_heard: false)
   tab.click(button)
   tab.reload()
   expect tab.texts(css("h1")) == ["Their work"]
@@ -63,9 +65,9 @@ test "Undo and Redo still work when the browser can't save" {
   enter(tab, "Sensor buoys, dollars in year 2", "400")
   enter(tab, "Sensor buoys, dollars in year 3", "40")
   tab.click("Undo")
-  expect headline(tab)[2] == "$980,960"
+  expect request(tab) == "$980,960"
   tab.click("Redo")
-  expect headline(tab)[2] == "$981,000"
+  expect request(tab) == "$981,000"
 }
 
 // Its lines have the example's ids, kinds and figures, but they're for other people and things.
@@ -80,7 +82,7 @@ fn another_proposal() -> Budget {
 test "agreeing to remove one person doesn't remove another proposal's" {
   tab = open_tab("/")
   tab.click("Remove this line")
-  tab.store(:unsent, "grant-budget", json.encode(another_proposal()))
+  store_budget(tab, another_proposal())
   expect tab.is_visible("Remove Amara Okafor?")
   tab.click("Remove")
   expect tab.texts(css(".line-name button"))[0] == "Other 1"
@@ -110,10 +112,10 @@ fn LineEdit.begin(self, tab: BrowserTab) {
 test "no edit that was begun on one line lands on another" {
   tab = open_tab("/")
   each(LineEdit.months, :dollars, :growth, :move, :form, :removal).begin(tab)
-  theirs = json.encode(another_proposal())
-  tab.store(:unsent, "grant-budget", theirs, is_heard: each(true, false))
+  theirs = another_proposal()
+  store_budget(tab, theirs, is_heard: each(true, false))
   tab.press("enter")
-  expect tab.stored(:unsent, "grant-budget") == theirs
+  expect has_stored(tab, theirs)
 }
 
 // A test can't kill the browser, but only this area outlasts that.
@@ -122,12 +124,12 @@ test "a change is saved where a crash can't take it" {
   enter(tab, "Lab supplies, dollars in year 1", "1")
   var edited = example_budget()
   edited.set_amount(7, 0, 1)
-  expect tab.stored(:unsent, "grant-budget") == json.encode(edited)
+  expect has_stored(tab, edited)
 }
 
 test "work goes on from what an earlier version of the page saved" {
   tab = open_blank_tab()
-  tab.store(:local, "grant-budget", json.encode(another_proposal()))
+  store_text(tab, :local, json.encode(another_proposal()))
   tab.visit("/")
   enter(tab, "Other 4, dollars in year 2", "440")
   tab.click("Undo")

@@ -1,8 +1,7 @@
 import test_tabs { css, open_tab, role }
-import ./reading {
-  answer, cap_each_year, enter, example_headline, exported, figures, go_to, headline,
-  leave_out_own_overhead, rooms, rows, set_own_rate,
-}
+import ./helpers/editing { enter, go_to, leave_out_own_overhead, set_caps, set_own_rate }
+import ./helpers/reading { answer, example_headline, figures, headline, request, rooms, rows }
+import ./helpers/saving { exported }
 
 with test_tabs
 
@@ -52,7 +51,7 @@ test "the advice changes the dollars that are entered, and the partner's overhea
   tab.click(role(:button, "Year 3"))
   expect answer(tab)[0] == "Cut $23,707 in year 3" and figures(tab)[2] == "$30,000 → $6,293"
   tab.click("Make this change")
-  expect headline(tab)[2] == "$1,000,000"
+  expect request(tab) == "$1,000,000"
 }
 
 test "a partner's rate is 0% at first, is saved, and is one step of Undo" {
@@ -97,17 +96,17 @@ test "only a partner has a rate" {
 test "a yearly cap counts a partner's own overhead, until the terms leave that out" {
   tab = open_tab("/")
   set_own_rate(tab, lakeshore, "50")
-  cap_each_year(tab, "250,000")
+  set_caps(tab, yearly: "250,000", project: "")
   expect rooms(tab)[1..] == ["Year 2: over by $4,517", "Year 3: over by $13,584"]
   expect figures(tab) == ["$35,000", "$45,000 → $41,988", "$30,000 → $20,944"]
 
   leave_out_own_overhead(tab)
-  expect headline(tab)[2] == "$1,035,560" and tab.is_visible("Partners' direct costs $54,000")
+  expect request(tab) == "$1,035,560" and tab.is_visible("Partners' direct costs $54,000")
   expect rooms(tab) == ["Year 1: $45,430 left", "Year 2: $17,983 left", "Year 3: $1,416 left"]
   tab.click(role(:button, "Year 3"))
   expect figures(tab)[2] == "$30,000 → $31,416"
   tab.click("Make this change")
-  expect headline(tab)[2] == "$1,037,684"
+  expect request(tab) == "$1,037,684"
 }
 
 test "while it's left out, the totals and the spreadsheet have the direct costs that count" {

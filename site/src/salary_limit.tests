@@ -1,5 +1,7 @@
 import test_tabs { BrowserTab, css, open_tab }
-import ./reading { answer, example_headline, exported, go_to, headline, rows, set_term }
+import ./helpers/editing { go_to, set_term }
+import ./helpers/reading { answer, example_headline, headline, request, rows }
+import ./helpers/saving { exported }
 
 with test_tabs
 
@@ -18,7 +20,7 @@ test "under a salary limit, pay, benefits, overhead and advice follow the lesser
     "Pay $22,500 $15,333 $30,667",
     "Benefits, 30% $6,750 $4,600 $9,200",
   ]
-  expect headline(tab)[2] == "$977,988"
+  expect request(tab) == "$977,988"
   expect answer(tab)[0] == "Add 0.23 months in every year"
   expect answer(tab)[1].contains("leaves $849 under the cap")
 
@@ -59,7 +61,7 @@ test "a salary limit that's just met changes nothing, and nobody is listed" {
 test "a salary limit is saved, is off once it's emptied, and comes back at Undo" {
   tab = limited_to("184,000")
   tab.reload()
-  expect headline(tab)[2] == "$977,988"
+  expect request(tab) == "$977,988"
   set_term(tab, "Salary limit", "")
   expect headline(tab) == example_headline and tab.count(css(".working tbody tr")) == 7
   tab.click("Undo")

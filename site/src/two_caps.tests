@@ -1,21 +1,15 @@
 import test_tabs { BrowserTab, css, open_tab, role }
-import ./reading { answer, figures, go_to, headline, rooms, set_term, widths }
+import ./helpers/editing { go_to, open_capped, set_term }
+import ./helpers/reading { answer, figures, request, rooms, widths }
 
 with test_tabs
 
 const lakeshore = "Lakeshore State University"
 
-fn capped(yearly: Str, project: Str = "1,000,000") -> BrowserTab {
-  tab = open_tab("/")
-  set_term(tab, "Yearly cap", yearly)
-  set_term(tab, "Project cap", project)
-  tab
-}
-
 fn headline_room(tab: BrowserTab) -> List<Text> { tab.texts(css(".room :is(dt, dd), .cap-label")) }
 
 test "with both caps, each one's room is shown, and the headline and the bar are for the least" {
-  tab = capped("250,000")
+  tab = open_capped(yearly: "250,000")
   expect rooms(tab) == [
     "Project: $19,440 left",
     "Year 1: $45,430 left",
@@ -38,11 +32,12 @@ test "with both caps, each one's room is shown, and the headline and the bar are
 }
 
 test "on a tie, the headline is the project's" {
-  expect headline_room(capped("268,024"))[..2] == ["Left under the project cap", "$19,440"]
+  expect headline_room(open_capped(yearly: "268,024"))[..2]
+    == ["Left under the project cap", "$19,440"]
 }
 
 test "the years grow together, and one is held at its ceiling while the others go on" {
-  tab = capped("250,000")
+  tab = open_capped(yearly: "250,000")
   tab.click("Lab supplies")
   expect figures(tab) == ["$7,000 → $12,563", "$5,000 → $10,563", "$3,000 → $4,416"]
   expect answer(tab) == [
@@ -53,11 +48,11 @@ test "the years grow together, and one is held at its ceiling while the others g
   ]
 
   tab.click("Make this change")
-  expect headline(tab)[2] == "$1,000,000" and answer(tab)[0] == "No room to grow"
+  expect request(tab) == "$1,000,000" and answer(tab)[0] == "No room to grow"
   expect rooms(tab)
     == ["Project: $0 left", "Year 1: $39,867 left", "Year 2: $12,420 left", "Year 3: $0 left"]
   tab.click("Undo")
-  expect headline(tab)[2] == "$980,560"
+  expect request(tab) == "$980,560"
 
   tab.click("Amara Okafor")
   expect figures(tab)
@@ -66,7 +61,7 @@ test "the years grow together, and one is held at its ceiling while the others g
 }
 
 test "while the project fits, only the years that are over are cut" {
-  tab = capped("225,000")
+  tab = open_capped(yearly: "225,000")
   tab.click(lakeshore)
   expect figures(tab) == ["$35,000", "$45,000 → $37,983", "$30,000 → $6,416"]
   expect answer(tab)[0] == "Cut up to $23,584 in years 2 and 3"
@@ -82,14 +77,14 @@ test "while the project fits, only the years that are over are cut" {
 }
 
 test "over both caps, the years are cut together, and each to no more than its ceiling" {
-  tab = capped("225,000", project: "940,000")
+  tab = open_capped(yearly: "225,000", project: "940,000")
   tab.click(lakeshore)
   expect figures(tab) == ["$35,000 → $26,512", "$45,000 → $36,512", "$30,000 → $6,416"]
   expect answer(tab)[1].ends_with(
     "The project cap calls for the cut in years 1 and 2. The yearly cap calls for the cut in year 3."
   )
   tab.click("Make this change")
-  expect headline(tab)[2] == "$940,000"
+  expect request(tab) == "$940,000"
 
   tab.click("Undo")
   tab.click("Graduate tuition")
@@ -101,7 +96,7 @@ test "over both caps, the years are cut together, and each to no more than its c
 }
 
 test "no change is offered if emptying the chosen years leaves the project over" {
-  tab = capped("225,000", project: "940,000")
+  tab = open_capped(yearly: "225,000", project: "940,000")
   tab.click(lakeshore)
   tab.click(role(:button, "Year 1"))
   expect answer(tab) == [
@@ -126,7 +121,7 @@ test "on a wide screen, the click that enters a yearly cap still reaches its tar
 }
 
 test "the headline moves on when its year is dropped, or its cap is turned off" {
-  tab = capped("225,000")
+  tab = open_capped(yearly: "225,000")
   go_to(tab, "Terms")
   tab.type("Length", "2 years")
   expect headline_room(tab)[..2] == ["Over year 2's cap by", "$7,017"] and rooms(tab).size == 3
@@ -137,7 +132,7 @@ test "the headline moves on when its year is dropped, or its cap is turned off" 
 
 test "with or without a yearly cap, a cut names just the years that have something to cut" {
   yearly = each("300,000", "")
-  tab = capped(yearly, project: "970,000")
+  tab = open_capped(yearly: yearly, project: "970,000")
   for (line, amount, years) in [
     ("Sensor buoys", "$10,560", "year 1"),
     ("Northern Water Institute", "$3,407", "years 2 and 3"),

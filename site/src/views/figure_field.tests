@@ -1,5 +1,6 @@
 import test_tabs { css, open_blank_tab, open_tab }
-import ../reading { enter, example_headline, go_to, headline }
+import ../helpers/editing { enter, go_to }
+import ../helpers/reading { example_headline, headline, request }
 
 with test_tabs
 
@@ -96,5 +97,5 @@ test "an amount with a stray comma is refused in the table, in a form and in the
 test "an amount is taken with its commas or without" {
   tab = open_tab("/")
   enter(tab, "Lab supplies, dollars in year 1", each("7500", "7,500", "$7,500.00"))
-  expect headline(tab)[2] == "$981,335"
+  expect request(tab) == "$981,335"
 }

@@ -1,14 +1,11 @@
 import test_tabs { BrowserTab, css, open_tab }
 import unicode
-import ../reading { enter, example_headline, exported, go_to, headline, rows }
+import ../helpers/editing { enter, go_to }
+import ../helpers/reading { example_headline, headline, request, rows }
+import ../helpers/saving { exported, open_text, pick, store_text }
 import ../rules/first_version { saved_by_first_version }
 
 with test_tabs
-
-pub fn pick(tab: BrowserTab, item: Str) {
-  tab.click("File")
-  tab.click(item)
-}
 
 fn open_edited() -> BrowserTab {
   tab = open_tab("/")
@@ -33,13 +30,13 @@ test "work is only replaced after asking, and Undo brings it back" {
   (tab, item) = (open_edited(), each("New budget", "Open the example"))
   pick(tab, item)
   tab.click("Cancel")
-  expect headline(tab)[2] == "$981,000"
+  expect request(tab) == "$981,000"
 
   pick(tab, item)
   tab.click("Replace this budget")
-  expect headline(tab)[2] == if item == "New budget" { "$0" } else { "$980,560" }
+  expect request(tab) == if item == "New budget" { "$0" } else { "$980,560" }
   tab.click("Undo")
-  expect headline(tab)[2] == "$981,000"
+  expect request(tab) == "$981,000"
 }
 
 test "a saved file opens on someone else's computer" {
@@ -51,7 +48,7 @@ test "a saved file opens on someone else's computer" {
   professor = open_tab("/", browser: "professor")
   professor.add_file(file.name, "application/json", file.body)
   professor.type("Budget file", file.name)
-  expect headline(professor)[2] == "$981,000"
+  expect request(professor) == "$981,000"
 }
 
 test "a file that overbooks someone is refused" {
@@ -64,11 +61,6 @@ test "a file that overbooks someone is refused" {
   expect headline(tab) == example_headline
 }
 
-pub fn open_text(tab: BrowserTab, text: Str) {
-  tab.add_file("edited.json", "application/json", text.bytes)
-  tab.type("Budget file", "edited.json")
-}
-
 test "a file that lacks a term is refused" {
   (saved, term, replacement) = each(
     (json.encode(example_budget()), `"overhead_rate":55.00,`, `"overhead_rat":40,`),
@@ -79,7 +71,7 @@ test "a file that lacks a term is refused" {
   tab = open_edited()
   open_text(tab, saved.replace(term, replacement))
   expect tab.is_visible("That file isn't a valid budget, so nothing has changed.")
-  expect headline(tab)[2] == "$981,000"
+  expect request(tab) == "$981,000"
 }
 
 test "a file needs no title, investigator or sponsor" {
@@ -87,12 +79,12 @@ test "a file needs no title, investigator or sponsor" {
   title = `"title":"Forecasting Algal Blooms in the Great Lakes",`
   others = `"investigator":"Prof. Amara Okafor","sponsor":"Freshwater Science Foundation"`
   open_text(tab, saved.replace(each(title, title + others), "").replace("55.00", "40"))
-  expect tab.texts(css("h1")) == ["Untitled project"] and headline(tab)[2] == "$900,000"
+  expect tab.texts(css("h1")) == ["Untitled project"] and request(tab) == "$900,000"
 }
 
 test "the page says so if what the browser saved can't be read" {
   tab = open_edited()
-  tab.store(:unsent, "grant-budget", "damaged")
+  store_text(tab, :unsent, "damaged")
   tab.reload()
   expect tab.has_text(css(".alert"), "couldn't be read")
 }
@@ -101,7 +93,7 @@ test "a budget that was saved with a partner's name spaced two ways still opens"
   saved = saved_by_first_version(["Lake State", "LakeState"])
   tab = open_tab("/")
   if each(true, false) {
-    tab.store(:local, "grant-budget", saved)
+    store_text(tab, :local, saved)
   } else {
     tab.add_file("old.json", "application/json", saved.bytes)
     tab.type("Budget file", "old.json")
@@ -128,7 +120,7 @@ test "a saved budget that can't be read can still be rescued" {
   )
   saved = json.encode(example_budget()).replace(good, bad)
   tab = open_tab("/")
-  tab.store(each(:unsent, :local), "grant-budget", saved)
+  store_text(tab, each(:unsent, :local), saved)
   tab.reload()
   tab.click("Save it to a file")
   expect tab.downloads()[0].text() == saved
@@ -139,8 +131,8 @@ test "a saved budget that can't be read can still be rescued" {
 
 test "an old budget that stands in for an unreadable one isn't called the example" {
   tab = open_tab("/")
-  tab.store(:local, "grant-budget", saved_by_first_version(["Harbor"]))
-  tab.store(:unsent, "grant-budget", json.encode(example_budget()).replace(`"year_count":3,`, ""))
+  store_text(tab, :local, saved_by_first_version(["Harbor"]))
+  store_text(tab, :unsent, json.encode(example_budget()).replace(`"year_count":3,`, ""))
   tab.reload()
   expect tab.texts(css("h1")) == ["Old"] and tab.has_text(css(".alert"), "couldn't be read")
   expect not tab.has_text(css(".alert"), "the example")
@@ -149,8 +141,8 @@ test "an old budget that stands in for an unreadable one isn't called the exampl
 test "whatever each storage area has, the warning says which budget is shown" {
   tab = open_tab("/")
   choices = [none, some(saved_by_first_version(["Harbor"])), some("damaged")]
-  if choices[each(0..3)] is some(text) { tab.store(:local, "grant-budget", text) }
-  if choices[each(0..3)] is some(text) { tab.store(:unsent, "grant-budget", text) }
+  if choices[each(0..3)] is some(text) { store_text(tab, :local, text) }
+  if choices[each(0..3)] is some(text) { store_text(tab, :unsent, text) }
 
   tab.reload()
   shown = if tab.is_visible("Start your own") { "the example" } else { "an older budget" }

@@ -1,9 +1,10 @@
-import json
 import test_tabs { BrowserTab, css, open_blank_tab, open_tab, role, wait }
 import ../example { example_budget }
-import ../reading {
-  answer, cap_each_year, enter, example_headline, figures, go_to, headline, set_term, widths,
+import ../helpers/editing { enter, go_to, open_capped, set_length }
+import ../helpers/reading {
+  answer, entered, example_headline, figures, headline, request, rooms, widths,
 }
+import ../helpers/saving { has_stored, store_budget }
 import ../rules/units { Hundredths }
 
 with test_tabs
@@ -15,7 +16,7 @@ test "a person's room to grow counts raises, benefits and overhead" {
     "That adds $12,055 of direct costs and $6,631 of overhead, and leaves $754 under the cap. "
       + "Another 0.01 months in every year wouldn't fit.",
   ]
-  expect tab.texts(css(".growth .number"))
+  expect figures(tab)
     == ["1.5 months → 1.7 months", "1 month → 1.2 months", "2 months → 2.2 months"]
   expect widths(tab, ".growth li:nth-child(2) .bar") == ["45.45%", "9.09%"]
 
@@ -32,7 +33,7 @@ test "a partner grows past its threshold, right up to the cap" {
 
   // The first $8,000 bears $4,400 of overhead, and the rest none.
   expect answer(tab)[0] == "Add $15,040 in year 3"
-  expect tab.texts(css(".growth .number")) == ["$0", "$18,000", "$24,000 → $39,040"]
+  expect figures(tab) == ["$0", "$18,000", "$24,000 → $39,040"]
   tab.click("Make this change")
   expect headline(tab) == ["$700,211", "$299,789", "$1,000,000", "$0"]
   expect tab.is_visible("Left under the cap")
@@ -47,7 +48,7 @@ test "a person's time can run out before the money does" {
   tab.click("Postdoctoral researcher")
   expect answer(tab)[0] == "Add 6 months in year 1"
   expect answer(tab)[1].ends_with("leaves $4,858 under the cap. They have no more time available.")
-  expect tab.texts(css(".growth .number")) == ["6 months → 12 months", "12 months", "12 months"]
+  expect figures(tab) == ["6 months → 12 months", "12 months", "12 months"]
 }
 
 test "over the cap, it says how much to cut, or that no cut is enough" {
@@ -70,9 +71,7 @@ test "over the cap, it says how much to cut, or that no cut is enough" {
 
 test "a year that Undo takes away is no longer the one that's grown" {
   tab = open_tab("/")
-  go_to(tab, "Terms")
-  tab.type("Length", "4 years")
-  go_to(tab, "Lines")
+  set_length(tab, "4 years")
   tab.click(role(:button, "Year 4"))
   expect answer(tab)[0] == "Add 0.58 months in year 4"
   tab.click("Undo")
@@ -88,9 +87,9 @@ test "the figures that the panel shows are the ones that the fields get" {
   tab.click(role(:button, each("Every year", "Year 1")))
 
   // Each year's text ends with its new figure, as in "$35,000 → $54,440".
-  shown = tab.texts(css(".growth .number")).map(text => figure_in(text.cut_text("→ ").1 else text))
+  shown = figures(tab).map(text => figure_in(text.cut_text("→ ").1 else text))
   tab.click("Make this change")
-  expect [1, 2, 3].map(year => figure_in(tab.value("{name}, {unit} in year {year}"))) == shown
+  expect entered(tab, name, unit).map(figure_in) == shown
 }
 
 fn figure_in(text: Str) -> Hundredths {
@@ -108,7 +107,7 @@ test "a figure that's still being typed is counted, so the change doesn't go ove
   expect answer(tab)[0] == "Add $19,000 in year 1"
   tab.click("Make this change")
   expect tab.value("Sensor buoys, dollars in year 1") == "51,000"
-  expect headline(tab)[2] == "$1,000,000"
+  expect request(tab) == "$1,000,000"
 }
 
 test "a year that another tab has dropped isn't grown" {
@@ -117,7 +116,7 @@ test "a year that another tab has dropped isn't grown" {
   tab.click(role(:button, "Year 3"))
   var shorter = example_budget()
   shorter.terms.year_count = 2
-  tab.store(:unsent, "grant-budget", json.encode(shorter), is_heard: false)
+  store_budget(tab, shorter, is_heard: false)
   tab.click("Make this change")
 
   go_to(tab, "Terms")
@@ -148,7 +147,7 @@ test "whatever has made the advice stale, a click or a tap makes no change that 
     :saved_elsewhere => {
       var tighter = example_budget()
       tighter.set_caps(:dollars(970_000), :off)
-      tab.store(:unsent, "grant-budget", json.encode(tighter), is_heard: false)
+      store_budget(tab, tighter, is_heard: false)
     }
   }
 
@@ -172,21 +171,14 @@ test "the button comes back however the typing ends" {
   } else {
     var without = example_budget()
     without.remove(7)
-    tab.store(:unsent, "grant-budget", json.encode(without))
+    store_budget(tab, without)
   }
 
   expect tab.is_visible("Make this change")
 }
 
-fn advise_under_yearly(cap: Str, line: Str) -> BrowserTab {
-  tab = open_tab("/")
-  cap_each_year(tab, cap)
-  tab.click(line)
-  tab
-}
-
 test "under a yearly cap, each year that's over gets its own cut, in one step of Undo" {
-  tab = advise_under_yearly("225,000", "Lakeshore State University")
+  tab = open_capped(yearly: "225,000", project: "", line: "Lakeshore State University")
   expect figures(tab) == ["$35,000", "$45,000 → $37,983", "$30,000 → $6,416"]
   expect answer(tab) == [
     "Cut up to $23,584 in years 2 and 3",
@@ -195,15 +187,14 @@ test "under a yearly cap, each year that's over gets its own cut, in one step of
   ]
 
   tab.click("Make this change")
-  expect headline(tab)[2] == "$949,959"
-  expect tab.texts(css(".each-room li"))
-    == ["Year 1: $20,430 left", "Year 2: $0 left", "Year 3: $0 left"]
+  expect request(tab) == "$949,959"
+  expect rooms(tab) == ["Year 1: $20,430 left", "Year 2: $0 left", "Year 3: $0 left"]
   tab.click("Undo")
-  expect headline(tab)[2] == "$980,560"
+  expect request(tab) == "$980,560"
 }
 
 test "under a yearly cap, a chosen year is judged by itself" {
-  tab = advise_under_yearly("225,000", "Lakeshore State University")
+  tab = open_capped(yearly: "225,000", project: "", line: "Lakeshore State University")
   tab.click(role(:button, "Year 1"))
   expect figures(tab) == ["$35,000 → $55,430", "$45,000", "$30,000"]
   expect answer(tab) == [
@@ -226,17 +217,16 @@ test "under a yearly cap, a chosen year is judged by itself" {
 }
 
 test "under a yearly cap, a year that the line can't bring under is named and left alone" {
-  tab = advise_under_yearly("225,000", "Graduate tuition")
+  tab = open_capped(yearly: "225,000", project: "", line: "Graduate tuition")
   expect figures(tab) == ["$18,000", "$18,700 → $11,683", "$19,400"]
   expect answer(tab)[0] == "Cut $7,017 in year 2"
   expect answer(tab)[1].ends_with("With nothing here, year 3 is still $4,184 over the cap.")
   tab.click("Make this change")
-  expect [1, 2, 3].map(year => tab.value("Graduate tuition, dollars in year {year}"))
-    == ["18,000", "11,683", "19,400"]
+  expect entered(tab, "Graduate tuition", "dollars") == ["18,000", "11,683", "19,400"]
 }
 
 test "under a yearly cap, no change is offered if the line can bring no year under" {
-  tab = advise_under_yearly("225,000", "Lab supplies")
+  tab = open_capped(yearly: "225,000", project: "", line: "Lab supplies")
   expect answer(tab) == [
     "Cutting this isn't enough",
     "With nothing here, year 2 is still $2,017 over and year 3 is still $20,584 over the cap.",
@@ -250,7 +240,7 @@ test "under a yearly cap, no change is offered if the line can bring no year und
 }
 
 test "under a yearly cap that no year is over, each year grows by its own most" {
-  tab = advise_under_yearly("250,000", "Lab supplies")
+  tab = open_capped(yearly: "250,000", project: "", line: "Lab supplies")
   expect figures(tab) == ["$7,000 → $52,430", "$5,000 → $22,983", "$3,000 → $4,416"]
   expect answer(tab)[0] == "Add up to $45,430 in every year"
   expect answer(tab)[1].starts_with("That adds $64,829 of direct costs and $35,656 of overhead,")
@@ -268,16 +258,16 @@ test "under a yearly cap that no year is over, each year grows by its own most" 
 }
 
 test "under a yearly cap, a change isn't made if another tab has put a different year over" {
-  tab = advise_under_yearly("240,000", "Graduate tuition")
+  tab = open_capped(yearly: "240,000", project: "", line: "Graduate tuition")
   expect answer(tab)[0] == "Cut $8,584 in year 3"
 
   var theirs = example_budget()
   theirs.set_caps(:off, :dollars(240_000))
   theirs.set_amount(7, 1, 15_000)
-  tab.store(:unsent, "grant-budget", json.encode(theirs), is_heard: false)
+  store_budget(tab, theirs, is_heard: false)
   tab.click("Make this change")
   expect tab.is_visible("The budget has changed, so that advice no longer holds.")
-  expect tab.stored(:unsent, "grant-budget") == json.encode(theirs)
+  expect has_stored(tab, theirs)
 }
 
 test "at the foot of the page, the click that ends the typing still reaches its target" {
@@ -295,41 +285,32 @@ test "at the foot of the page, the click that ends the typing still reaches its 
   expect answer(tab)[0].ends_with("in year 2")
 }
 
-fn advise_under_two_caps(line: Str) -> BrowserTab {
-  tab = open_tab("/")
-  tab.resize(1400, 900)
-  set_term(tab, "Yearly cap", "225,000")
-  tab.click(line)
-  tab
-}
-
-fn entered(tab: BrowserTab, line: Str, unit: Str) -> Text {
-  [1, 2, 3].map(year => tab.value("{line}, {unit} in year {year}")).join(" ")
-}
-
 test "a double click makes the cut, and doesn't go on to add to another year" {
-  (line, unit, expected, request) = each(
+  (line, unit, expected, total) = each(
     ("Lakeshore State University", "dollars", "35,000 37,983 6,416", "$949,959"),
     ("Postdoctoral researcher", "months", "6.00 10.93 8.53", "$933,060"),
   )
-  tab = advise_under_two_caps(line)
+  tab = open_capped(yearly: "225,000", line: line)
+  tab.resize(1400, 900)
   tab.double_click("Make this change")
-  expect entered(tab, line, unit) == expected and headline(tab)[2] == request
+  expect entered(tab, line, unit).join(" ") == expected and request(tab) == total
   tab.click("Undo")
-  expect headline(tab)[2] == "$980,560"
+  expect request(tab) == "$980,560"
 }
 
 test "a later click takes the next advice" {
-  tab = advise_under_two_caps("Lakeshore State University")
+  tab = open_capped(yearly: "225,000", line: "Lakeshore State University")
+  tab.resize(1400, 900)
   tab.double_click("Make this change")
   wait(2s)
   tab.click("Make this change")
-  expect entered(tab, "Lakeshore State University", "dollars") == "55,430 37,983 6,416"
-  expect headline(tab)[2] == "$970,389"
+  expect entered(tab, "Lakeshore State University", "dollars") == ["55,430", "37,983", "6,416"]
+  expect request(tab) == "$970,389"
 }
 
 test "two quick clicks count as a double click, even if the hand moves between them" {
-  tab = advise_under_two_caps("Lakeshore State University")
+  tab = open_capped(yearly: "225,000", line: "Lakeshore State University")
+  tab.resize(1400, 900)
   for x in [20.0, 40.0] {
     tab.point_at("Make this change", x, 10.0)
     tab.pointer_down()
@@ -337,15 +318,16 @@ test "two quick clicks count as a double click, even if the hand moves between t
     wait(200ms)
   }
 
-  expect headline(tab)[2] == "$949,959"
+  expect request(tab) == "$949,959"
 }
 
 test "the keyboard stays on the button, and can take the next advice" {
-  tab = advise_under_two_caps("Lakeshore State University")
+  tab = open_capped(yearly: "225,000", line: "Lakeshore State University")
+  tab.resize(1400, 900)
   tab.press_in("Make this change", "enter")
-  expect headline(tab)[2] == "$949,959" and tab.is_focused("Make this change")
+  expect request(tab) == "$949,959" and tab.is_focused("Make this change")
   tab.press("enter")
-  expect headline(tab)[2] == "$970,389"
+  expect request(tab) == "$970,389"
 }
 
 type TwoPresses = double_click | double_tap
@@ -370,7 +352,7 @@ test "under any caps, two quick presses give any line the figures that were show
   if budget.terms.caps.project != :off and each(false, true) { budget.terms.caps.yearly = :off }
   (tab, presses) = (open_tab("/"), each(TwoPresses.double_tap, :double_click))
   tab.resize(1400, 1000)
-  tab.store(:unsent, "grant-budget", json.encode(budget))
+  store_budget(tab, budget)
 
   for line in budget.lines {
     tab.click("{line.name}")
@@ -378,9 +360,9 @@ test "under any caps, two quick presses give any line the figures that were show
     shown = figures(tab).map(text => figure_in(text.cut_text("→ ").1 else text))
     presses.make(tab, "Make this change")
     unit = if line.is_person() { "months" } else { "dollars" }
-    expect entered(tab, "{line.name}", unit).words().list().map(figure_in) == shown
+    expect entered(tab, "{line.name}", unit).map(figure_in) == shown
     tab.click("Undo")
-    expect tab.stored(:unsent, "grant-budget") == json.encode(budget)
+    expect has_stored(tab, budget)
   }
 }
 
@@ -389,6 +371,6 @@ test "two quick presses that end the typing don't take the advice that the first
   tab.resize(1400, 1000)
   tab.type("Sensor buoys, dollars in year 2", "440")
   each(TwoPresses.double_tap, :double_click).make(tab, css(".growth .typing"))
-  expect entered(tab, "Sensor buoys", "dollars") == "32,000 440 0"
+  expect entered(tab, "Sensor buoys", "dollars") == ["32,000", "440", "0"]
   expect tab.is_visible("Make this change")
 }

@@ -1,5 +1,7 @@
 import test_tabs { BrowserTab, css, open_tab, role, wait }
-import ../reading { go_to, headline }
+import ../helpers/editing { go_to }
+import ../helpers/reading { entered, request }
+import ../helpers/saving { store_text, stored_text }
 
 with test_tabs
 
@@ -27,9 +29,8 @@ test "at the foot of the page, the click that ends the typing moves the line" {
   scroll_to_foot(tab)
   tab.type(postdoc, "8")
   tab.click("A year later")
-  expect [1, 2, 3].map(year => tab.value("Postdoctoral researcher, months in year {year}"))
-    == ["0.00", "8.00", "12.00"]
-  expect headline(tab)[2] == "$880,066"
+  expect entered(tab, "Postdoctoral researcher", "months") == ["0.00", "8.00", "12.00"]
+  expect request(tab) == "$880,066"
   expect tab.has_text(css(".toast"), "year 3's 12 months were dropped")
 }
 
@@ -39,7 +40,7 @@ test "the click that ends a title that wraps unticks Travel" {
   tab.type("Title", long_title)
   tab.click(role(:checkbox, "Travel"))
   expect tab.texts(css("h1")) == [long_title] and not tab.is_checked(role(:checkbox, "Travel"))
-  expect headline(tab)[2] == "$969,560"
+  expect request(tab) == "$969,560"
 }
 
 test "the click that ends the typing in a sorted table chooses the line that was pressed" {
@@ -47,7 +48,7 @@ test "the click that ends the typing in a sorted table chooses the line that was
   tab.click(role(:button, "Total"))
   tab.type(supplies, "70000")
   tab.click("Sensor buoys")
-  expect tab.texts(css("aside h2")) == ["Sensor buoys"] and headline(tab)[2] == "$1,078,210"
+  expect tab.texts(css("aside h2")) == ["Sensor buoys"] and request(tab) == "$1,078,210"
 }
 
 test "a click on an Undo that's grayed out enters the figure, and doesn't take it back" {
@@ -59,17 +60,17 @@ test "a click on an Undo that's grayed out enters the figure, and doesn't take i
   tab.pointer_down()
   tab.pointer_up()
   wait(1s)
-  expect headline(tab)[2] == "$1,078,210"
+  expect request(tab) == "$1,078,210"
 }
 
 test "the click that ends the typing can rescue the save that the figure replaces" {
   tab = open_wide()
-  tab.store(each(:unsent, :local), "grant-budget", "damaged")
+  store_text(tab, each(:unsent, :local), "damaged")
   tab.reload()
   tab.type(supplies, "70000")
   tab.click("Save it to a file")
   expect tab.downloads().map(file => file.text()) == ["damaged"]
-  expect headline(tab)[2] == "$1,078,210"
+  expect request(tab) == "$1,078,210"
 }
 
 const terms_fields: List<Text> = [
@@ -158,14 +159,14 @@ test "a click or a tap that ends the typing does just what it would after Enter"
   patient.press("enter")
   patient.focus(control)
   patient.click(control)
-  expected = (patient.screen(), patient.stored(:unsent, "grant-budget"))
+  expected = (patient.screen(), stored_text(patient))
   patient.close()
 
   for pointer in ["mouse", "finger"] {
     hasty = open_wide(browser: pointer)
     typing.begin(hasty)
     if pointer == "mouse" { hasty.click(control) } else { hasty.tap(control) }
-    expect (hasty.screen(), hasty.stored(:unsent, "grant-budget")) == expected
+    expect (hasty.screen(), stored_text(hasty)) == expected
     hasty.close()
   }
 }
@@ -174,5 +175,5 @@ test "a click on a link that the entry takes away still counts" {
   tab = open_wide()
   tab.type(supplies, "70000")
   if each(true, false) { tab.click("Start your own") } else { tab.tap("Start your own") }
-  expect tab.is_visible("Start a new budget?") and headline(tab)[2] == "$1,078,210"
+  expect tab.is_visible("Start a new budget?") and request(tab) == "$1,078,210"
 }

@@ -1,5 +1,6 @@
 import test_tabs { BrowserTab, css, open_tab, role }
-import ../reading { enter, rows, widths }
+import ../helpers/editing { enter }
+import ../helpers/reading { rows, widths }
 
 with test_tabs
 

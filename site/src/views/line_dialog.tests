@@ -1,6 +1,7 @@
-import json
 import test_tabs { BrowserTab, css, open_tab }
-import ../reading { enter, example_headline, go_to, headline, rows }
+import ../helpers/editing { enter, go_to, set_length }
+import ../helpers/reading { example_headline, headline, rows }
+import ../helpers/saving { store_budget }
 import ../rules/budget { max_lines }
 import ../rules/samples { budget_of, expense, professor, usual }
 
@@ -110,9 +111,7 @@ test "a form that was left open doesn't undo another tab's edit" {
 test "a new person has no time in a year that's added later, until it's entered" {
   tab = begin_technician()
   tab.click("Save")
-  go_to(tab, "Terms")
-  tab.type("Length", "4 years")
-  go_to(tab, "Lines")
+  set_length(tab, "4 years")
   enter(tab, "Technician, months in year 4", "1")
   expect tab.has_text(css(".toast"), "0 months available in year 4. Press Edit to change that.")
 
@@ -186,11 +185,7 @@ test "Save stays on the screen however long the list is" {
 
   tab = open_tab("/")
   tab.resize(375, 600)
-  tab.store(
-    :unsent,
-    "grant-budget",
-    json.encode(budget_of(Terms { ..usual, year_count: 5 }, lines)),
-  )
+  store_budget(tab, budget_of(Terms { ..usual, year_count: 5 }, lines))
   tab.click(if is_person { "Add person" } else { "Add partner" })
   save = tab.bounding_box("Save")
   expect 0.0 <= save.y and save.y + save.height <= 600.0

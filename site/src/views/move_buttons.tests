@@ -1,9 +1,10 @@
-import json
 import test_tabs { BrowserTab, css, open_tab, wait }
 import ../example { example_budget }
-import ../reading {
-  answer, enter, example_headline, figures, go_to, headline, rooms, rows, set_own_rate, set_term,
+import ../helpers/editing { enter, go_to, set_length, set_own_rate, set_term }
+import ../helpers/reading {
+  answer, entered, example_headline, figures, headline, request, rooms, rows,
 }
+import ../helpers/saving { has_stored, store_budget }
 
 with test_tabs
 
@@ -19,21 +20,9 @@ fn moved(line: Str, button: Str) -> BrowserTab {
   tab
 }
 
-fn entered(tab: BrowserTab, line: Str, unit: Str, years: Int = 3) -> List<Text> {
-  List.filled_by(years, year => tab.value("{line}, {unit} in year {year + 1}"))
-}
-
-fn request(tab: BrowserTab) -> Text { headline(tab)[2] }
-
 // Each toast's words, without its button.
 fn messages(tab: BrowserTab) -> List<Text> {
   tab.texts(css(".toast")).map(text => text.replace(" ×", ""))
-}
-
-fn set_length(tab: BrowserTab, length: Str) {
-  go_to(tab, "Terms")
-  tab.type("Length", length)
-  go_to(tab, "Lines")
 }
 
 test "a move may go over a cap, says nothing of a zero, and outlasts a reload" {
@@ -186,21 +175,21 @@ test "a move tells of the figure that another tab saved, and Undo brings that ba
   var theirs = example_budget()
   theirs.terms.year_count = 4
   theirs.set_amount(4, 3, 900)
-  tab.store(:unsent, "grant-budget", json.encode(theirs), is_heard: each(true, false))
+  store_budget(tab, theirs, is_heard: each(true, false))
   tab.click(later)
   expect messages(tab) == ["Sensor buoys moved a year later, and year 4's $900 was dropped."]
   tab.click("Undo")
-  expect tab.stored(:unsent, "grant-budget") == json.encode(theirs) and tab.is_disabled("Undo")
+  expect has_stored(tab, theirs) and tab.is_disabled("Undo")
 }
 
 test "a move is refused if another tab has left the project one year" {
   tab = open_tab("/")
   var theirs = example_budget()
   theirs.terms.year_count = 1
-  tab.store(:unsent, "grant-budget", json.encode(theirs), is_heard: false)
+  store_budget(tab, theirs, is_heard: false)
   tab.click(each(later, earlier))
   expect messages(tab) == ["The project is now one year long, so there's no other year to move to."]
-  expect tab.stored(:unsent, "grant-budget") == json.encode(theirs)
+  expect has_stored(tab, theirs)
 }
 
 test "on a small phone the buttons share a row above the advice, and a move leaves them there" {

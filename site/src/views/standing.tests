@@ -1,5 +1,6 @@
 import test_tabs { css, open_tab }
-import ../reading { cap_each_year, example_headline, headline, widths }
+import ../helpers/editing { set_caps }
+import ../helpers/reading { example_headline, headline, rooms, widths }
 
 with test_tabs
 
@@ -25,13 +26,11 @@ test "a yearly cap shows what each year has left, and heads that with the costli
   tab = open_tab("/")
   expect tab.count(css(".each-room")) == 0
 
-  cap_each_year(tab, "225,000")
-  expect tab.texts(css(".each-room li"))
-    == ["Year 1: $20,430 left", "Year 2: over by $7,017", "Year 3: over by $23,584"]
+  set_caps(tab, yearly: "225,000", project: "")
+  expect rooms(tab) == ["Year 1: $20,430 left", "Year 2: over by $7,017", "Year 3: over by $23,584"]
   expect tab.is_visible("Over the cap by") and headline(tab)[3] == "$23,584"
 
-  cap_each_year(tab, "232,017")
-  expect tab.texts(css(".each-room li"))
-    == ["Year 1: $27,447 left", "Year 2: $0 left", "Year 3: over by $16,567"]
+  set_caps(tab, yearly: "232,017", project: "")
+  expect rooms(tab) == ["Year 1: $27,447 left", "Year 2: $0 left", "Year 3: over by $16,567"]
   expect tab.count(css(".each-room .is-over")) == 1
 }

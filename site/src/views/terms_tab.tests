@@ -3,8 +3,9 @@ import random
 import test_tabs { BrowserTab, css, open_tab, role }
 import time
 import ../example { example_budget }
-import ../reading { enter, example_headline, go_to, headline }
-import ./file_menu { open_text }
+import ../helpers/editing { enter, go_to }
+import ../helpers/reading { example_headline, headline, request }
+import ../helpers/saving { has_stored, open_text, store_budget }
 
 with test_tabs
 
@@ -23,14 +24,14 @@ test "each term changes the total as it should" {
   )
   tab = open_terms()
   enter(tab, field, text)
-  expect headline(tab)[2] == total
+  expect request(tab) == total
 }
 
 test "overhead is charged on just the categories that are ticked" {
   tab = open_terms()
   tab.click(role(:checkbox, "Tuition"))
   tab.click(role(:checkbox, "Travel"))
-  expect headline(tab)[2] == "$1,000,415"
+  expect request(tab) == "$1,000,415"
 }
 
 test "a term that's emptied or out of range is left as it was" {
@@ -90,17 +91,17 @@ test "nor can two tabs each turn one off" {
   enter(tab, "Yearly cap", "250,000")
   var theirs = example_budget()
   theirs.set_caps(:off, :dollars(250_000))
-  tab.store(:unsent, "grant-budget", json.encode(theirs), is_heard: false)
+  store_budget(tab, theirs, is_heard: false)
 
   enter(tab, "Yearly cap", "")
   expect tab.is_visible("Yearly cap: {no_cap_left}")
-  expect tab.stored(:unsent, "grant-budget") == json.encode(theirs)
+  expect has_stored(tab, theirs)
 }
 
 test "a year that's dropped keeps its figures until it's brought back" {
   tab = open_terms()
   tab.type("Length", "2 years")
-  expect headline(tab)[2] == "$622,425"
+  expect request(tab) == "$622,425"
 
   go_to(tab, "Lines")
   tab.click(each("Amara Okafor", "Lab supplies"))

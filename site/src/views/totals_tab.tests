@@ -1,5 +1,6 @@
 import test_tabs { css, open_tab, role }
-import ../reading { go_to, rows, widths }
+import ../helpers/editing { go_to }
+import ../helpers/reading { rows, widths }
 
 with test_tabs
 

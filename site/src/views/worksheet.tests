@@ -1,5 +1,6 @@
 import test_tabs { css, open_tab, role }
-import ../reading { enter, example_headline, headline }
+import ../helpers/editing { enter }
+import ../helpers/reading { entered, example_headline, headline, request }
 
 with test_tabs
 
@@ -60,7 +61,7 @@ test "edits in two tabs are both kept, and outlast a reload" {
   enter(second, "Sensor buoys, dollars in year 3", "200")
   first.press_in("Sensor buoys, dollars in year 2", "enter")
   second.reload()
-  expect headline(first)[2] == "$981,760" and headline(second)[2] == "$981,760"
+  expect request(first) == "$981,760" and request(second) == "$981,760"
 }
 
 test "each year's field stays with its line through a removal and a sort" {
@@ -70,8 +71,7 @@ test "each year's field stays with its line through a removal and a sort" {
   tab.click(role(:button, "Total"))
   expect tab.texts(css(".line-name button"))[..3]
     == ["Lab supplies", "Fieldwork and conferences", "Sensor buoys"]
-  expect [1, 2, 3].map(year => tab.value("Lab supplies, dollars in year {year}"))
-    == ["7,000", "5,000", "3,000"]
+  expect entered(tab, "Lab supplies", "dollars") == ["7,000", "5,000", "3,000"]
 
   enter(tab, "Lab supplies, dollars in year 2", "0")
   expect tab.texts(css(".worksheet td:nth-child(6)"))[..2] == ["$15,500", "$31,000"]

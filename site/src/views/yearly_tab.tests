@@ -1,5 +1,6 @@
 import test_tabs { css, open_tab }
-import ../reading { go_to, rows }
+import ../helpers/editing { go_to }
+import ../helpers/reading { rows }
 
 with test_tabs
 
