@@ -1,6 +1,7 @@
 // How the page tests read the page. Nothing here changes it. Those tests start from the example
 // budget, and the figures that they expect were worked out apart from this program.
 import test_tabs { BrowserTab, css }
+import ../rules/units { Hundredths }
 
 // The direct costs, the overhead, the total, and the distance from the cap.
 pub fn headline(tab: BrowserTab) -> List<Text> { tab.texts(css(".standing dd")) }
@@ -34,3 +35,14 @@ pub fn answer(tab: BrowserTab) -> List<Text> { tab.texts(css(".growth p")) }
 
 // Each year of the line, with the change that's proposed.
 pub fn figures(tab: BrowserTab) -> List<Text> { tab.texts(css(".growth .number")) }
+
+// What each year would have if the advice were taken, which ends a text such as "$35,000 →
+// $54,440".
+pub fn proposed_numbers(tab: BrowserTab) -> List<Hundredths> {
+  figures(tab).map(text => number_in(text.cut_text("→ ").1 else text))
+}
+
+pub fn number_in(text: Str) -> Hundredths {
+  Hundredths.read(text.cut(' ').0.replace("$", "").replace(",", ""))
+    else panic("that isn't a figure")
+}

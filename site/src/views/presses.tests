@@ -1,6 +1,7 @@
-import test_tabs { BrowserTab, css, open_tab, role, wait }
+// A click or a tap that ends some typing enters it, and still reaches what was pressed.
+import test_tabs { BrowserTab, css, open_blank_tab, open_tab, role, wait }
 import ../helpers/editing { go_to }
-import ../helpers/reading { entered, request }
+import ../helpers/reading { answer, entered, request, rooms }
 import ../helpers/saving { store_text, stored_text }
 
 with test_tabs
@@ -32,6 +33,34 @@ test "at the foot of the page, the click that ends the typing moves the line" {
   expect entered(tab, "Postdoctoral researcher", "months") == ["0.00", "8.00", "12.00"]
   expect request(tab) == "$880,066"
   expect tab.has_text(css(".toast"), "year 3's 12 months were dropped")
+}
+
+test "at the foot of the page, the click that ends the typing still reaches its target" {
+  tab = open_blank_tab()
+  if each(false, true) { tab.add_touch_screen() }
+  tab.visit("/")
+  tab.resize(1280, 800)
+  tab.click("Lab supplies")
+  tab.scroll_by(css("html"), 0.0, 1000.0)
+  wait(1s)
+  before = tab.bounding_box(css("aside"))
+  tab.type("Lab supplies, dollars in year 3", "9000000000000000")
+  expect tab.bounding_box(css("aside")) == before
+  tab.click(role(:button, "Year 2"))
+  expect answer(tab)[0].ends_with("in year 2")
+}
+
+test "on a wide screen, the click that enters a yearly cap still reaches its target" {
+  tab = open_tab("/")
+  tab.resize(1280, 800)
+  go_to(tab, "Terms")
+  before = tab.bounding_box("Yearly cap")
+  tab.type("Yearly cap", each("250,000", "300,000", "225,000"))
+  tab.point_at(role(:checkbox, "Tuition"), 8.0, 8.0)
+  tab.pointer_down()
+  expect tab.bounding_box("Yearly cap").y == before.y
+  tab.pointer_up()
+  expect rooms(tab).size == 4 and tab.is_checked(role(:checkbox, "Tuition"))
 }
 
 test "the click that ends a title that wraps unticks Travel" {
@@ -79,7 +108,7 @@ const terms_fields: List<Text> = [
   "Student benefits", "Overhead rate", "Partner threshold",
 ]
 
-test "that list has every text field in the terms" {
+test "every text field in the terms is tried while the pointer is down" {
   tab = open_tab("/")
   go_to(tab, "Terms")
   expect tab.count(css(".terms input:not([type])")) == terms_fields.size
