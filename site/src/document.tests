@@ -1,9 +1,7 @@
-import json
-import test_tabs { BrowserTab, css, open_blank_tab, open_tab }
+import test_tabs { BrowserTab, css, open_tab }
 import ./helpers/editing { enter }
 import ./helpers/reading { example_headline, headline, request }
-import ./helpers/saving { has_stored, store_budget, store_text }
-import ./rules/samples { budget_of }
+import ./helpers/saving { another_proposal, has_stored, store_budget }
 
 with test_tabs
 
@@ -70,15 +68,6 @@ test "Undo and Redo still work when the browser can't save" {
   expect request(tab) == "$981,000"
 }
 
-// Its lines have the example's ids, kinds and figures, but they're for other people and things.
-fn another_proposal() -> Budget {
-  example = example_budget()
-  budget_of(example.terms, example.lines.map(line => Line {
-    ..line,
-    name: Name("Other {line.id}"),
-  }))
-}
-
 test "agreeing to remove one person doesn't remove another proposal's" {
   tab = open_tab("/")
   tab.click("Remove this line")
@@ -125,16 +114,4 @@ test "a change is saved where a crash can't take it" {
   var edited = example_budget()
   edited.set_amount(7, 0, 1)
   expect has_stored(tab, edited)
-}
-
-test "work goes on from what an earlier version of the page saved" {
-  tab = open_blank_tab()
-  store_text(tab, :local, json.encode(another_proposal()))
-  tab.visit("/")
-  enter(tab, "Other 4, dollars in year 2", "440")
-  tab.click("Undo")
-  expect tab.value("Other 4, dollars in year 2") == "0"
-  tab.click("Redo")
-  tab.reload()
-  expect tab.value("Other 4, dollars in year 2") == "440"
 }

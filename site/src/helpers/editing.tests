@@ -50,3 +50,17 @@ pub fn set_own_rate(tab: BrowserTab, partner: Str, rate: Str) {
   tab.click("Edit")
   enter(tab, "Its own overhead rate (%)", rate)
 }
+
+// The example under every limit at once, with Amara Okafor chosen.
+pub fn open_under_every_limit() -> BrowserTab {
+  tab = open_tab("/")
+  go_to(tab, "Terms")
+  enter(tab, "Project cap", "700,000")
+  tab.click("Direct costs, over the whole project")
+  enter(tab, "Yearly cap", "250,000")
+  enter(tab, "Salary limit", "184,000")
+  leave_out_own_overhead(tab)
+  set_own_rate(tab, "Lakeshore State University", "50")
+  tab.click("Amara Okafor")
+  tab
+}

@@ -11,6 +11,11 @@ pub const example_headline: List<Text> = ["$685,171", "$295,389", "$980,560", "$
 // The total that's asked of the sponsor.
 pub fn request(tab: BrowserTab) -> Text { headline(tab)[2] }
 
+// The project's dates, below its title.
+pub fn dates(tab: BrowserTab) -> Text { tab.texts(css(".details"))[0].split_text(" · ").list()[2] }
+
+pub const example_dates = "Jul 2027 – Jun 2030"
+
 // The room under each cap, if there's one on each year.
 pub fn rooms(tab: BrowserTab) -> List<Text> { tab.texts(css(".each-room li")) }
 

@@ -1,7 +1,11 @@
 // How the page tests reach its files, and what the browser has saved.
 import json
 import test_tabs { BrowserTab, TabStorageArea }
+import ../example { example_budget }
 import ../rules/budget { Budget }
+import ../rules/lines { Line }
+import ../rules/names { Name }
+import ../rules/samples { budget_of }
 
 // This isn't taken from the page, which would lose everyone's budget if it changed its key.
 const storage_key = "grant-budget"
@@ -20,6 +24,15 @@ pub fn stored_text(tab: BrowserTab) -> Text? { tab.stored(:unsent, storage_key) 
 
 pub fn has_stored(tab: BrowserTab, budget: Budget) -> Bool {
   stored_text(tab) == json.encode(budget)
+}
+
+// Its lines have the example's ids, kinds and figures, but they're for other people and things.
+pub fn another_proposal() -> Budget {
+  example = example_budget()
+  budget_of(example.terms, example.lines.map(line => Line {
+    ..line,
+    name: Name("Other {line.id}"),
+  }))
 }
 
 // Picks an item from the File menu.

@@ -1,9 +1,9 @@
 // A whole budget, as it's edited and saved.
 import json { Json }
+import ../old_saves/read_third_version { BudgetV3 }
 import ./lines { Item, Line, same_but_for_quantities }
 import ./names { Name }
 import ./terms { Caps, Terms }
-import ./third_version { BudgetV3 }
 import ./units { Dollars, Limit, Months, Year }
 
 // Far more than any sponsor would read, and few enough that no total can overflow.

@@ -1,6 +1,5 @@
+import ../old_saves/read_third_version { TermsV3 }
 import ./samples { DrawnBudget, budget_of, expense, professor, usual }
-import ./third_version { TermsV3 }
-import ./totals { grand_total }
 
 fn two_lines() -> Budget {
   budget_of(usual, [professor("Ada", 2), expense("École Normale", :partner, 30_000, 0, 0)])
@@ -51,21 +50,6 @@ test "any budget reads back" (drawn: DrawnBudget, heading: Heading) {
   var budget = drawn.budget()
   budget.heading = heading
   expect json.try_decode<Budget>(json.encode(budget)) == budget
-}
-
-// Each version of the page wrote this text, and asked for this total.
-test "a budget that any version saved opens with the same figures" {
-  saved = each("\{", `{"stet_version":2,`, `{"stet_version":3,`)
-    + `"heading":{"title":"","investigator":"","sponsor":""},"terms":{"start":"2027-07",`
-    + `"year_count":3,"cap":1000000,"cap_basis":"total","yearly_raise":3.00,`
-    + `"benefit_rates":{"faculty":0.00,"postdoc":24.00,"staff":35.00,"student":8.00},`
-    + `"overhead_rate":40.00,"skipped":[],"partner_threshold":50000},`
-    + `"lines":[{"id":1,"name":"Amara Okafor","item":{"person":{"role":"faculty","salary":135000,`
-    + `"paid_months":9,"efforts":[{"months":1.50,"available":3.00},{"months":1.00,"available":3.00},`
-    + `{"months":2.00,"available":3.00},{"months":0.00,"available":3.00},`
-    + `{"months":0.00,"available":3.00}]}}},{"id":8,"name":"Lakeshore State University",`
-    + `"item":{"expense":{"kind":"partner","amounts":[35000,45000,30000,0,0]}}}],"next_id":10}`
-  expect grand_total(json.decode<Budget>(saved)) == 227_688
 }
 
 test "a saved budget that breaks a rule isn't read" {
@@ -124,7 +108,9 @@ test "a budget opens on the terms in its file, and not if one is left out" (term
 
 data EarlierFile is Json { heading: Heading, terms: TermsV3, lines: List<Int>, next_id: Int }
 
-test "so does a budget of any earlier version" (terms: TermsV3) {
+test "an earlier version's budget opens on the terms in its file, and not if one is left out" (
+  terms: TermsV3,
+) {
   saved = json.encode(EarlierFile { heading: Heading {}, terms, lines: [], next_id: 1 })
   text = each("\{", `{"stet_version":2,`, `{"stet_version":3,`) + saved[1..]
   expect json.decode<Budget>(text).terms == terms.upgraded()

@@ -1,11 +1,14 @@
+// The File menu, the files that it saves and opens, and the warning about an unreadable save.
 import test_tabs { BrowserTab, css, open_tab }
 import unicode
-import ../helpers/editing { enter, go_to }
+import ../helpers/editing { enter, go_to, open_under_every_limit }
 import ../helpers/reading { example_headline, headline, request, rows }
 import ../helpers/saving { exported, open_text, pick, store_text }
-import ../rules/first_version { saved_by_first_version }
+import ../old_saves/samples { saved_by_first_version }
 
 with test_tabs
+
+const refused = "That file isn't a valid budget, so nothing has changed."
 
 fn open_edited() -> BrowserTab {
   tab = open_tab("/")
@@ -57,7 +60,7 @@ test "a file that overbooks someone is refused" {
   overbooked = tab.downloads()[0].text().replace(`"months":1.50`, `"months":3.50`)
   tab.add_file("bad.json", "application/json", overbooked.bytes)
   tab.type("Budget file", "bad.json")
-  expect tab.is_visible("That file isn't a valid budget, so nothing has changed.")
+  expect tab.is_visible(refused)
   expect headline(tab) == example_headline
 }
 
@@ -70,8 +73,35 @@ test "a file that lacks a term is refused" {
   )
   tab = open_edited()
   open_text(tab, saved.replace(term, replacement))
-  expect tab.is_visible("That file isn't a valid budget, so nothing has changed.")
+  expect tab.is_visible(refused)
   expect request(tab) == "$981,000"
+}
+
+test "a new file is refused without a term that's off, or without a rate of 0%" {
+  tab = open_tab("/")
+  pick(tab, "Save to a file")
+  missing = each(
+    `"yearly":"off",`,
+    `"salary_limit":"off",`,
+    `,"leave_out_own_overhead":false`,
+    `,"own_rate":0.00`,
+  )
+  open_text(tab, tab.downloads()[0].text().replace(missing, ""))
+  expect tab.is_visible(refused)
+}
+
+test "a budget under every limit outlasts a reload and a file, which needs its salary limit" {
+  tab = open_under_every_limit()
+  shown = tab.texts(css(".standing, .worksheet, aside"))
+  tab.reload()
+  expect tab.texts(css(".standing, .worksheet, aside")) == shown
+
+  pick(tab, "Save to a file")
+  (saved, other) = (tab.downloads()[0].text(), open_tab("/", browser: "other"))
+  open_text(other, saved.replace(`"salary_limit":{"dollars":184000},`, ""))
+  expect other.is_visible(refused) and other.is_visible("Start your own")
+  open_text(other, saved)
+  expect other.texts(css(".standing, .worksheet, aside")) == shown
 }
 
 test "a file needs no title, investigator or sponsor" {
@@ -82,33 +112,19 @@ test "a file needs no title, investigator or sponsor" {
   expect tab.texts(css("h1")) == ["Untitled project"] and request(tab) == "$900,000"
 }
 
-test "the page says so if what the browser saved can't be read" {
-  tab = open_edited()
-  store_text(tab, :unsent, "damaged")
-  tab.reload()
-  expect tab.has_text(css(".alert"), "couldn't be read")
-}
-
-test "a budget that was saved with a partner's name spaced two ways still opens" {
-  saved = saved_by_first_version(["Lake State", "LakeState"])
-  tab = open_tab("/")
-  if each(true, false) {
-    store_text(tab, :local, saved)
-  } else {
-    tab.add_file("old.json", "application/json", saved.bytes)
-    tab.type("Budget file", "old.json")
-  }
-
-  tab.reload()
-  expect tab.texts(css(".line-name button")) == ["Lake State", "LakeState (check this name)"]
-}
-
 test "the spreadsheet has the totals and each year's lines, as bare numbers" {
   lines = exported(open_tab("/"))
   expect lines[10] == "Total request,,289584,332841,358135,980560"
   expect lines[12] == "Year 1,Note,Pay,Benefits,Direct cost,Overhead base,Overhead,Total"
   expect lines.has("Lakeshore State University,Partner,,,45000,15000,8250,53250")
   expect lines.last() == "Year 3 total,,135795,28389,248584,199184,109551,358135"
+}
+
+test "the page says so if what the browser saved can't be read" {
+  tab = open_edited()
+  store_text(tab, :unsent, "damaged")
+  tab.reload()
+  expect tab.has_text(css(".alert"), "couldn't be read")
 }
 
 test "a saved budget that can't be read can still be rescued" {

@@ -1,11 +1,9 @@
-import json
 import random
 import test_tabs { BrowserTab, css, open_tab, role }
-import time
 import ../example { example_budget }
 import ../helpers/editing { enter, go_to }
-import ../helpers/reading { example_headline, headline, request }
-import ../helpers/saving { has_stored, open_text, store_budget }
+import ../helpers/reading { dates, example_dates, example_headline, headline, request }
+import ../helpers/saving { has_stored, store_budget }
 
 with test_tabs
 
@@ -132,10 +130,7 @@ test "each role keeps a benefit rate of its own" {
   expect fields.map(field => tab.value(field)) == ["1.00", "2.00", "3.00", "4.00"]
 }
 
-const example_dates = "Jul 2027 – Jun 2030"
 const month_problem = "First month: Enter a month in the years 2000 to 2099."
-
-fn dates(tab: BrowserTab) -> Text { tab.texts(css(".details"))[0].split_text(" · ").list()[2] }
 
 // Types a key at a time over the year, and stays in the field.
 fn type_year(tab: BrowserTab, year: Str) {
@@ -178,19 +173,6 @@ test "2000 and 2099 are taken, and a print has a year that's still being typed" 
   type_year(tab, "{year}")
   tab.press("ctrl+p")
   expect tab.texts(css(".year h2"))[0] == "Year 1 Jul {year} – Jun {year + 1}"
-}
-
-test "a budget that was saved with a half-typed year still opens, and can be put right" {
-  var saved = example_budget()
-  saved.terms.start = time.YearMonth { year: 202, month: 7 }
-  tab = open_terms()
-  open_text(tab, json.encode(saved))
-  tab.reload()
-  expect dates(tab) == "Jul 202 – Jun 205" and headline(tab) == example_headline
-
-  go_to(tab, "Terms")
-  enter(tab, "First month", "2027-07")
-  expect dates(tab) == example_dates
 }
 
 const month_keys: List<Text> = [

@@ -1,6 +1,6 @@
-import ./budget { Budget }
-import ./first_version { saved_by_first_version }
-import ./totals { grand_total }
+import ../rules/budget { Budget }
+import ../rules/totals { grand_total }
+import ./samples { saved_by_first_version }
 
 test "the second version's budget keeps its figures, and marks each name that's now blank or repeated" {
   first = saved_by_first_version(["Acme, Inc.", "Acme Inc", "?", "Harbor (check this name)"])

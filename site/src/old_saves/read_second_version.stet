@@ -2,10 +2,10 @@
 // of how it was read then, so it mustn't follow later changes to names.stet.
 import json { Json }
 import unicode
-import ./budget { Heading, max_lines }
-import ./first_version { BudgetV1 }
-import ./names { Name }
-import ./third_version { ItemV3, LineV3, TermsV3 }
+import ../rules/budget { Heading, max_lines }
+import ../rules/names { Name }
+import ./read_first_version { BudgetV1 }
+import ./read_third_version { ItemV3, LineV3, TermsV3 }
 
 pub type NameV2 { written: Text, pub readonly key: Text }
 

@@ -2,13 +2,13 @@
 // first two versions had these terms and items too.
 import json { Json }
 import time
-import ./budget { Heading, max_lines }
-import ./lines { Expense, ExpenseKind, Item }
-import ./names { Name }
-import ./people { Person }
-import ./second_version { BudgetV2 }
-import ./terms { BenefitRates, Caps, Category, Terms }
-import ./units { Amounts, Dollars, Percent, YearCount }
+import ../rules/budget { Heading, max_lines }
+import ../rules/lines { Expense, ExpenseKind, Item }
+import ../rules/names { Name }
+import ../rules/people { Person }
+import ../rules/terms { BenefitRates, Caps, Category, Terms }
+import ../rules/units { Amounts, Dollars, Percent, YearCount }
+import ./read_second_version { BudgetV2 }
 
 pub type CapBasisV3 = total | direct | yearly_direct
 

@@ -2,9 +2,9 @@
 // was enough to tell two names apart.
 import json { Json }
 import unicode
-import ./budget { Heading, max_lines }
-import ./second_version { LineV2, NameV2 }
-import ./third_version { ItemV3, TermsV3 }
+import ../rules/budget { Heading, max_lines }
+import ./read_second_version { LineV2, NameV2 }
+import ./read_third_version { ItemV3, TermsV3 }
 
 pub data NameV1 { written: Text, key: Text }
 
