@@ -8,26 +8,38 @@ const dollars = "whole dollars from 0 to 99,999,999"
 const months = "months from 0 to 12, with at most two decimals"
 const rate = "a percentage from 0 to 100, with at most two decimals"
 
-// Each kind of field outside a form: where it is, what it takes, and a text that it refuses.
-const refusals: List<(Text, Text, Text, Text)> = [
-  ("Lines", "Lab supplies, dollars in year 1", dollars, "41,250.75"),
-  ("Lines", "Amara Okafor, months in year 1", months, "1%"),
-  ("Terms", "Project cap", dollars, "100,000,000"),
-  ("Terms", "Yearly cap", dollars, "-1"),
-  ("Terms", "Salary limit", dollars, "184,000.50"),
-  ("Terms", "Yearly raise, from year 2", rate, "-1"),
-  ("Terms", "Faculty benefits", rate, "100.01"),
-  ("Terms", "Postdoc benefits", rate, "24.125"),
-  ("Terms", "Staff benefits", rate, "%35"),
-  ("Terms", "Student benefits", rate, "%"),
-  ("Terms", "Overhead rate", rate, ""),
-  ("Terms", "Partner threshold", dollars, "none"),
+// Each kind of field outside a form: where it is, what it takes, and some texts that it refuses.
+const refusals: List<(Text, Text, Text, List<Text>)> = [
+  ("Lines", "Lab supplies, dollars in year 1", dollars, ["41,250.75"]),
+  ("Lines", "Sensor buoys, dollars in year 1", dollars, ["lots", "-1", "1.005"]),
+  ("Lines", "Amara Okafor, months in year 1", months, ["1%", "13", "0.125", "lots", "-1", "1.005"]),
+  ("Terms", "Project cap", dollars, ["100,000,000", "100000000", "-1"]),
+  ("Terms", "Yearly cap", dollars, ["-1"]),
+  ("Terms", "Salary limit", dollars, ["184,000.50"]),
+  ("Terms", "Yearly raise, from year 2", rate, ["-1"]),
+  ("Terms", "Faculty benefits", rate, ["100.01"]),
+  ("Terms", "Postdoc benefits", rate, ["24.125"]),
+  ("Terms", "Staff benefits", rate, ["%35"]),
+  ("Terms", "Student benefits", rate, ["%"]),
+  ("Terms", "Overhead rate", rate, ["", "-1", "101", "100000000", "54.5%%"]),
+  ("Terms", "Partner threshold", dollars, ["none"]),
 ]
+
+test "a refused figure says what its field takes, and changes nothing even once the field is left" {
+  (part, field, wanted, texts) = refusals[each(0..refusals.size)]
+  tab = open_tab("/")
+  go_to(tab, part)
+  enter(tab, field, texts[each(0..texts.size)])
+  expect tab.is_visible("{field}: Enter {wanted}.") and headline(tab) == example_headline
+  go_to(tab, "Totals")
+  expect headline(tab) == example_headline and tab.is_disabled("Undo")
+}
 
 type Ending = enter | tab | print_key | print_button
 
 test "however its entry ends, any refused figure is named once, with what its field takes" {
-  (part, field, wanted, text) = refusals[each(0..refusals.size)]
+  (part, field, wanted, texts) = refusals[each(0..refusals.size)]
+  text = texts[0]
   tab = open_tab("/")
   go_to(tab, part)
   before = tab.value(field)
@@ -54,7 +66,7 @@ test "however its entry ends, any refused figure is named once, with what its fi
 }
 
 // The first month is typed in parts, so terms_tab.tests has its refusals.
-test "that list has every figure in the terms" {
+test "every figure in the terms is tried with a text that it refuses" {
   tab = open_tab("/")
   go_to(tab, "Terms")
   expect tab.count(css(".terms [inputmode]:not([type=month])"))

@@ -32,22 +32,6 @@ test "overhead is charged on just the categories that are ticked" {
   expect request(tab) == "$1,000,415"
 }
 
-test "a term that's emptied or out of range is left as it was" {
-  tab = open_terms()
-  enter(tab, each("Project cap", "Overhead rate"), each("", "-1", "100000000"))
-  go_to(tab, "Lines")
-  expect headline(tab) == example_headline
-}
-
-test "a refused rate says what its field takes" {
-  tab = open_terms()
-  enter(tab, "Overhead rate", each("101", "54.5%%"))
-  expect tab.is_visible(
-    "Overhead rate: Enter a percentage from 0 to 100, with at most two decimals."
-  )
-  expect headline(tab) == example_headline
-}
-
 test "a rate can have a percent sign after it" {
   tab = open_terms()
   enter(tab, "Overhead rate", "54.5%")
@@ -68,6 +52,13 @@ test "a cap can limit direct costs, in all or in each year" {
 }
 
 const no_cap_left = "A budget needs a project cap or a yearly cap, so they can't both be off."
+
+test "the only cap can't be emptied" {
+  tab = open_terms()
+  enter(tab, "Project cap", "")
+  go_to(tab, "Lines")
+  expect tab.is_visible("Project cap: {no_cap_left}") and headline(tab) == example_headline
+}
 
 test "either cap can be off, but not both" {
   tab = open_terms()

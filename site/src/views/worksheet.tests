@@ -35,26 +35,6 @@ test "emptying a partner's first year passes its threshold on to the later ones"
   expect headline(tab) == ["$650,171", "$295,389", "$945,560", "$54,440"]
 }
 
-test "an entry that isn't an amount changes nothing" {
-  tab = open_tab("/")
-  entry = each("lots", "-1", "1.005")
-  enter(tab, "Sensor buoys, dollars in year 1", entry)
-  enter(tab, "Amara Okafor, months in year 1", entry)
-  expect headline(tab) == example_headline
-}
-
-test "a refused figure says what its field takes" {
-  tab = open_tab("/")
-  (field, text, wanted) = each(
-    ("Lab supplies, dollars in year 1", "41,250.75", "whole dollars from 0 to 99,999,999"),
-    ("Amara Okafor, months in year 1", "13", "months from 0 to 12, with at most two decimals"),
-    ("Amara Okafor, months in year 1", "0.125", "months from 0 to 12, with at most two decimals"),
-  )
-  enter(tab, field, text)
-  expect tab.is_visible("{field}: Enter {wanted}.")
-  expect headline(tab) == example_headline
-}
-
 test "edits in two tabs are both kept, and outlast a reload" {
   (first, second) = (open_tab("/"), open_tab("/"))
   first.type("Sensor buoys, dollars in year 2", "$1,000")
