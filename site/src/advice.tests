@@ -65,7 +65,7 @@ fn read_change(headline: Str) -> Int? {
   }
 }
 
-test "doing what the advice says is what the button does, and costs what it says" (
+test "under a project cap, the button does what the advice says, and it costs what it says" (
   question: Question,
 ) {
   (budget, position, span) = question.parts(each(:total, :direct))

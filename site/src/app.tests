@@ -1,3 +1,4 @@
+// The page as a whole: its first visit, its layout, the largest budgets and unsaved work.
 import test_tabs { becomes_true, css, open_tab }
 import ./example { example_budget }
 import ./helpers/editing { enter, go_to }
@@ -151,7 +152,7 @@ test "the longest sheets are drawn down to their totals" {
     == ["Year 1 total $0 $0 $6,000,000 $5,000,000 $2,500,000 $8,500,000"]
 }
 
-test "so is a year whose every line has three rows, for partners at every limit" {
+test "a year of 200 partners at every limit, with three rows each, is drawn down to its total" {
   set_time_limit(120s)
   amounts: Amounts = List.filled(5, 99_999_999)
   partners = List.filled_by(max_lines, number => partner("Partner {number}", 100, amounts))

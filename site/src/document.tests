@@ -1,3 +1,4 @@
+// Undo, saving in the browser, and two tabs at once.
 import test_tabs { BrowserTab, css, open_tab }
 import ./helpers/editing { enter }
 import ./helpers/reading { example_headline, headline, request }
@@ -44,7 +45,7 @@ test "Undo can't erase what another tab has saved" {
   expect first.is_disabled("Undo")
 }
 
-test "nor can Undo or Redo erase a save that this tab slept through" {
+test "Undo and Redo can't erase a save that this tab slept through" {
   (tab, button) = (open_tab("/"), each("Undo", "Redo"))
   enter(tab, "Lab supplies, dollars in year 1", "1")
   if button == "Redo" { tab.click("Undo") }
@@ -114,4 +115,13 @@ test "a change is saved where a crash can't take it" {
   var edited = example_budget()
   edited.set_amount(7, 0, 1)
   expect has_stored(tab, edited)
+}
+
+test "edits in two tabs are both kept, and outlast a reload" {
+  (first, second) = (open_tab("/"), open_tab("/"))
+  first.type("Sensor buoys, dollars in year 2", "$1,000")
+  enter(second, "Sensor buoys, dollars in year 3", "200")
+  first.press_in("Sensor buoys, dollars in year 2", "enter")
+  second.reload()
+  expect request(first) == "$981,760" and request(second) == "$981,760"
 }

@@ -1,3 +1,4 @@
+// A partner's own overhead, wherever the page takes it or shows it.
 import test_tabs { css, open_tab, role }
 import ./helpers/editing { enter, go_to, leave_out_own_overhead, set_caps, set_own_rate }
 import ./helpers/reading { answer, example_headline, figures, headline, request, rooms, rows }
@@ -78,7 +79,7 @@ test "a partner's rate that's refused says what it takes, and changes nothing" {
   expect headline(tab) == example_headline
 }
 
-test "only a partner has a rate" {
+test "only a partner has an overhead rate of its own" {
   tab = open_tab("/")
   set_own_rate(tab, lakeshore, "50")
   tab.click("Edit")
@@ -109,7 +110,7 @@ test "a yearly cap counts a partner's own overhead, until the terms leave that o
   expect request(tab) == "$1,037,684"
 }
 
-test "while it's left out, the totals and the spreadsheet have the direct costs that count" {
+test "with partners' own overhead left out, the totals and the spreadsheet have the costs that count" {
   tab = open_tab("/")
   set_own_rate(tab, lakeshore, "50")
   leave_out_own_overhead(tab)

@@ -1,3 +1,4 @@
+// The salary limit, wherever the page takes it or shows it.
 import test_tabs { BrowserTab, css, open_tab }
 import ./helpers/editing { go_to, set_term }
 import ./helpers/reading { answer, example_headline, headline, request, rows }

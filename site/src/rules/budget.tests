@@ -11,7 +11,7 @@ test "a partner or a person can't be entered twice, however the name is spaced o
   expect budget.add(again.name, again.item) fails Refusal.name_is_taken
 }
 
-test "nor by pasting its official spelling, or with other punctuation" {
+test "a partner can't be entered twice by pasting its official spelling, or with other punctuation" {
   (first, second) = each(
     ("University of Hawaiʻi", "University of Hawai'i"),
     ("Boğaziçi", "BOĞAZİÇİ"),

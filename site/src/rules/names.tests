@@ -33,7 +33,10 @@ test "a space or a character that doesn't show makes no new name, wherever it's 
   expect Name("E\u{200b}\u{301}cole").key == Name("École").key
 }
 
-test "that holds for any name" (before: Text, after: Text) {
+test "a space or a character that doesn't show can be put in any name, and it's the same name" (
+  before: Text,
+  after: Text,
+) {
   for extra in unseen {
     expect Name.read("{before}{extra}{after}")?.key == Name.read("{before}{after}")?.key
   }
@@ -63,11 +66,11 @@ test "nothing that Unicode calls punctuation, space or ignorable makes a new nam
   for char in chars_that_are(property) { expect Name("St{char}Olaf").key == Name("St Olaf").key }
 }
 
-test "nor does a letter or a symbol that passes for an apostrophe or a space" {
+test "a letter or a symbol that passes for an apostrophe or a space makes no new name" {
   for char in "ʹʻʼʽʾʿ`´\u{2800}".chars { expect Name("Hawai{char}i").key == Name("Hawaii").key }
 }
 
-test "nor does any letter's capital, small or full-width form" {
+test "no letter's capital, small or full-width form makes a new name" {
   for char in chars_that_are("LC") {
     name = "{char}"
     for form in [unicode.upper(name), unicode.lower_simple(name), unicode.nfkc(name)] {

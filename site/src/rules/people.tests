@@ -29,6 +29,6 @@ test "a nine-month salary has nine twelfths of the limit, which never rises" {
   expect professor(3).pay_in(2, terms) == 34_000 and professor(3).benefits_in(2, terms) == 10_200
 }
 
-test "a limit of $0 isn't the same as none" {
+test "a salary limit of $0 isn't the same as none" {
   expect professor(1).pay_in(0, Terms { ..usual, salary_limit: :dollars(0) }) == 0
 }

@@ -49,7 +49,7 @@ test "a person's time can run out before the money does" {
   expect figures(tab) == ["6 months → 12 months", "12 months", "12 months"]
 }
 
-test "over the cap, it says how much to cut, or that no cut is enough" {
+test "over the cap, the advice says how much to cut, or that no cut is enough" {
   tab = open_tab("/")
   enter(tab, "Sensor buoys, dollars in year 1", "72,000")
   tab.click("Lab supplies")

@@ -127,7 +127,7 @@ test "the browser asks before a half-filled form is lost" {
   expect tab.browser_messages() == ["Leave site?"]
 }
 
-test "but not once the form has been canceled" {
+test "the browser doesn't ask about a half-filled form that has been canceled" {
   tab = begin_technician()
   tab.click("Cancel")
   tab.reload()
@@ -157,7 +157,7 @@ test "the forms that add a partner or a person list those that the budget has" {
   ]
 }
 
-test "so does the form for an expense, while its kind is a partner" {
+test "the form for an expense lists the budget's partners while its kind is a partner" {
   tab = open_tab("/")
   tab.click("Add expense")
   expect listed(tab).is_empty()
@@ -167,7 +167,7 @@ test "so does the form for an expense, while its kind is a partner" {
   expect listed(tab).is_empty()
 }
 
-test "in a new budget, neither form has a list" {
+test "in a new budget, the forms that add a partner or a person list nobody" {
   tab = open_tab("/")
   tab.click("Start your own")
   go_to(tab, "Lines")

@@ -159,7 +159,7 @@ test "the keyboard moves a line, stays on the button, and can undo the move" {
   expect tab.is_focused("Lab supplies")
 }
 
-test "a figure that's still being typed is entered first, and Undo leaves it" {
+test "a move first enters a figure that's still being typed, and Undo leaves that" {
   tab = open_tab("/")
   tab.type("Lab supplies, dollars in year 3", "90,000")
   if each(true, false) { tab.click(later) } else { tab.tap(later) }
@@ -192,7 +192,7 @@ test "a move is refused if another tab has left the project one year" {
   expect has_stored(tab, theirs)
 }
 
-test "on a small phone the buttons share a row above the advice, and a move leaves them there" {
+test "on a small phone the move buttons share a row above the advice, and a move leaves them there" {
   tab = open_tab("/")
   tab.resize(320, 640)
   tab.click("Sensor buoys")
@@ -204,7 +204,7 @@ test "on a small phone the buttons share a row above the advice, and a move leav
   expect request(tab) == "$948,560" and (tab.bounding_box(earlier).y - left.y).abs() < 1.0
 }
 
-test "on a wide screen, the message doesn't cover the panel" {
+test "on a wide screen, a move's message doesn't cover the panel" {
   tab = open_tab("/")
   tab.resize(1280, 800)
   tab.click(later)

@@ -75,7 +75,7 @@ test "either cap can be off, but not both" {
   expect tab.value(first) == "" and tab.value(second) == kept
 }
 
-test "nor can two tabs each turn one off" {
+test "two tabs can't each turn one of the caps off" {
   tab = open_terms()
   enter(tab, "Yearly cap", "250,000")
   var theirs = example_budget()
@@ -139,7 +139,7 @@ test "typing a year over the first month's is one step of Undo" {
   expect dates(tab) == example_dates and tab.is_disabled("Undo")
 }
 
-test "a year outside 2000 to 2099 stops a print, and is refused" {
+test "a first month outside 2000 to 2099 stops a print, and is refused" {
   tab = open_terms()
   type_year(tab, each("28", "1999", "2100"))
   if each(true, false) { tab.click("Print") } else { tab.press("ctrl+p") }
@@ -150,7 +150,7 @@ test "a year outside 2000 to 2099 stops a print, and is refused" {
   expect dates(tab) == example_dates and tab.is_disabled("Undo")
 }
 
-test "a year that Enter refuses is named once, and stays to be put right" {
+test "a first month that Enter refuses is named once, and stays to be put right" {
   tab = open_terms()
   type_year(tab, "28")
   tab.press("enter")
@@ -159,7 +159,7 @@ test "a year that Enter refuses is named once, and stays to be put right" {
   expect tab.count(css(".toast")) == 1 and tab.value("First month") == "2027-07"
 }
 
-test "2000 and 2099 are taken, and a print has a year that's still being typed" {
+test "the first month can be in 2000 or 2099, and a print has a year that's still being typed" {
   (tab, year) = (open_terms(), each(2000, 2099))
   type_year(tab, "{year}")
   tab.press("ctrl+p")

@@ -1,6 +1,6 @@
 import test_tabs { css, open_tab, role }
 import ../helpers/editing { enter }
-import ../helpers/reading { entered, example_headline, headline, request }
+import ../helpers/reading { entered, example_headline, headline }
 
 with test_tabs
 
@@ -33,15 +33,6 @@ test "emptying a partner's first year passes its threshold on to the later ones"
   tab = open_tab("/")
   enter(tab, "Lakeshore State University, dollars in year 1", "")
   expect headline(tab) == ["$650,171", "$295,389", "$945,560", "$54,440"]
-}
-
-test "edits in two tabs are both kept, and outlast a reload" {
-  (first, second) = (open_tab("/"), open_tab("/"))
-  first.type("Sensor buoys, dollars in year 2", "$1,000")
-  enter(second, "Sensor buoys, dollars in year 3", "200")
-  first.press_in("Sensor buoys, dollars in year 2", "enter")
-  second.reload()
-  expect request(first) == "$981,760" and request(second) == "$981,760"
 }
 
 test "each year's field stays with its line through a removal and a sort" {

@@ -65,7 +65,7 @@ test "a figure that can't be read isn't left out of the printout in silence" {
   expect tab.count(css(".year")) == 3
 }
 
-test "a first month that's half typed stops a print too" {
+test "a first month that's half typed stops a print" {
   tab = open_tab("/")
   go_to(tab, "Terms")
   tab.type("First month", "2028-01")
