@@ -69,3 +69,17 @@ test "a salary limit is saved, is off once it's emptied, and comes back at Undo"
   go_to(tab, "Terms")
   expect tab.value("Salary limit") == "184,000"
 }
+
+test "under a salary limit of $0, the university pays for everyone, and more time costs nothing" {
+  tab = limited_to("0")
+  expect request(tab) == "$344,950"
+  expect answer(tab) == [
+    "Add up to 2 months in every year",
+    "That adds $0 of direct costs and $0 of overhead, and leaves $655,050 under the cap. "
+      + "They have no more time available.",
+  ]
+
+  go_to(tab, "Totals")
+  expect rows(tab, ".university").last()
+    == "The university's total $106,570 $139,317 $164,184 $410,071"
+}

@@ -1,8 +1,8 @@
 // What the panel shows for the example's lines under a project cap alone.
 import test_tabs { open_tab, role }
-import ../helpers/editing { enter, set_length }
+import ../helpers/editing { enter, go_to, open_capped, set_length }
 import ../helpers/reading {
-  answer, entered, figures, headline, number_in, proposed_numbers, widths,
+  answer, entered, figures, headline, number_in, proposed_numbers, request, widths,
 }
 
 with test_tabs
@@ -94,4 +94,28 @@ test "an addition names just the years that have time left" {
   tab.click("Postdoctoral researcher")
   expect answer(tab)[0] == "Add 1.95 months in year 1"
   expect answer(tab)[1].ends_with("Another 0.01 months in year 1 wouldn't fit.")
+}
+
+test "in a one-year project, the advice names the year as it was chosen" {
+  tab = open_capped(project: "300,000", line: "Lab supplies")
+  set_length(tab, "1 year")
+  (choice, years) = each(("Every year", "in every year"), ("Year 1", "in year 1"))
+  tab.click(role(:button, choice))
+  expect request(tab) == "$289,584"
+  expect answer(tab) == [
+    "Add $6,720 {years}",
+    "That adds $6,720 of direct costs and $3,696 of overhead, and leaves $0 under the cap. "
+      + "Another $1 {years} wouldn't fit.",
+  ]
+}
+
+test "under a cap on direct costs, a line fills the room, and its overhead comes on top" {
+  tab = open_capped(project: "700,000", line: "Fieldwork and conferences")
+  go_to(tab, "Terms")
+  tab.click("Direct costs, over the whole project")
+  go_to(tab, "Lines")
+  expect answer(tab)[0] == "Add $4,943 in every year"
+  expect answer(tab)[1].starts_with("That adds $14,829 of direct costs and $8,156 of overhead,")
+  tab.click("Make this change")
+  expect headline(tab) == ["$700,000", "$303,545", "$1,003,545", "$0"]
 }

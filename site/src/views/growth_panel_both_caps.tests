@@ -1,6 +1,6 @@
 // What the panel shows for the example's lines under a project cap and a yearly one together.
 import test_tabs { css, role }
-import ../helpers/editing { open_capped }
+import ../helpers/editing { open_capped, set_term }
 import ../helpers/reading { answer, figures, request, rooms }
 
 with test_tabs
@@ -88,4 +88,19 @@ test "with or without a yearly cap, a cut names just the years that have somethi
 
   tab.click("Lab supplies")
   expect answer(tab)[0] == "Cut $2,271 in every year"
+}
+
+test "a line that's too small to mend the project cap gets no cut, with or without a yearly cap" {
+  tab = open_capped(project: "900,000", line: "Lab supplies")
+  expect answer(tab) == [
+    "Cutting this isn't enough",
+    "With nothing here in every year, the budget is still $57,310 over the cap.",
+  ]
+
+  set_term(tab, "Yearly cap", "250,000")
+  expect answer(tab) == [
+    "Cutting this isn't enough",
+    "With nothing here, the project is still $57,310 over its cap. As it is, the budget has "
+      + "$45,430 in year 1, $17,983 in year 2 and $1,416 in year 3 under the yearly cap.",
+  ]
 }

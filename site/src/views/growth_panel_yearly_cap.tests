@@ -1,6 +1,6 @@
 // What the panel shows for the example's lines under a yearly cap alone.
-import test_tabs { css, role }
-import ../helpers/editing { open_capped }
+import test_tabs { css, open_tab, role }
+import ../helpers/editing { enter, open_capped, set_caps }
 import ../helpers/reading { answer, entered, figures, request, rooms }
 
 with test_tabs
@@ -83,4 +83,19 @@ test "under a yearly cap that no year is over, each year grows by its own most" 
 
   tab.click("Postdoctoral researcher")
   expect answer(tab)[0] == "Add 6 months in year 1"
+}
+
+test "under a yearly cap, a line stops at the largest amount that can be entered" {
+  tab = open_tab("/")
+  tab.click("Start your own")
+  set_caps(tab, yearly: "99,999,999", project: "")
+  tab.click("Add expense")
+  tab.type("Name", "Telescope")
+  enter(tab, "Year 1 ($)", "99,999,999")
+  expect answer(tab)[0] == "Add $99,999,999 in years 2 and 3"
+  expect answer(tab)[1].ends_with("No more can be entered in years 1, 2 and 3.")
+
+  tab.click("Make this change")
+  expect request(tab) == "$299,999,997"
+  expect answer(tab) == ["No room to grow", "No more can be entered in years 1, 2 and 3."]
 }

@@ -39,6 +39,19 @@ test "the form refuses more months than are available, and keeps what was typed"
   expect headline(tab)[0] == "$699,076"
 }
 
+test "a person's form refuses a salary with cents, and more than twelve months" {
+  tab = open_tab("/")
+  tab.click("Edit")
+  enter(tab, "Salary in year 1 ($)", "135,000.50")
+  expect problems(tab) == ["This must be whole dollars, from 0 to 99,999,999."]
+
+  tab.type("Salary in year 1 ($)", "135,000")
+  enter(tab, "Months in year 1", "13")
+  expect problems(tab) == ["Enter from 0 to 12 months."]
+  tab.click("Cancel")
+  expect headline(tab) == example_headline and tab.is_disabled("Undo")
+}
+
 test "available time can't be cut below what's already budgeted" {
   tab = open_tab("/")
   tab.click("Edit")

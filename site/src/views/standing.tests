@@ -1,6 +1,6 @@
 import test_tabs { BrowserTab, css, open_tab }
-import ../helpers/editing { go_to, open_capped, set_caps, set_term }
-import ../helpers/reading { example_headline, headline, rooms, widths }
+import ../helpers/editing { enter, go_to, open_capped, set_caps, set_term }
+import ../helpers/reading { example_headline, headline, request, rooms, widths }
 
 with test_tabs
 
@@ -63,6 +63,19 @@ test "with both caps, each one's room is shown, and the headline and the bar are
 test "on a tie between the caps, the headline is the project's" {
   expect headline_room(open_capped(yearly: "268,024"))[..2]
     == ["Left under the project cap", "$19,440"]
+}
+
+test "on a tie between two years, the headline is the earlier one's" {
+  tab = open_capped(yearly: "250,000")
+  enter(tab, "Sensor buoys, dollars in year 2", "16567")
+  expect request(tab) == "$997,127"
+  expect rooms(tab) == [
+    "Project: $2,873 left",
+    "Year 1: $45,430 left",
+    "Year 2: $1,416 left",
+    "Year 3: $1,416 left",
+  ]
+  expect headline_room(tab)[..2] == ["Left under year 2's cap", "$1,416"]
 }
 
 test "the headline moves on when its year is dropped, or its cap is turned off" {

@@ -1,6 +1,6 @@
-import test_tabs { css, open_tab }
+import test_tabs { css, open_tab, role }
 import ../helpers/editing { go_to }
-import ../helpers/reading { rows }
+import ../helpers/reading { request, rows }
 
 with test_tabs
 
@@ -27,6 +27,18 @@ test "a year's budget lists just the lines that it uses, and adds them up" {
       + "It counts only the first $50,000 of each partner's total.",
   ]
   expect tab.texts(css("#year-2 .limits")) == ["The project's total cost is capped at $1,000,000."]
+}
+
+test "each year's footnote lists all that overhead skips, and has no threshold if it skips partners" {
+  tab = open_tab("/")
+  go_to(tab, "Terms")
+  for category in ["Travel", "Partners"] { tab.click(role(:checkbox, category)) }
+
+  go_to(tab, "Yearly budgets")
+  footnote: Text = "Salaries rise by 3% a year. Overhead is 55% of the base. "
+    + "The base leaves out equipment, travel, tuition, and partners."
+  expect request(tab) == "$918,960"
+    and tab.texts(css(".year .footnote")) == List.filled(3, footnote)
 }
 
 test "Print puts the totals and every year on paper, from any tab, without the controls" {
