@@ -1,8 +1,10 @@
 // Puts into words how far a line can grow, or how far it has to shrink.
 import ./rules/budget { Budget }
 import ./rules/cap { room_under }
-import ./rules/growth { Span, Step, at_its_largest, largest_step, project_search, tried }
+import ./rules/growth { at_its_largest, project_search }
 import ./rules/lines { Line }
+import ./rules/search { largest_step, tried }
+import ./rules/steps { Span, Step }
 import ./rules/terms { Terms }
 import ./rules/totals { direct_total, overhead_total }
 import ./rules/units { Hundredths, Year, max_dollars }

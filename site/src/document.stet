@@ -3,10 +3,11 @@ import storage
 import extra/undo { History }
 import ./example { example_budget }
 import ./rules/budget { Budget, Heading, Refusal }
-import ./rules/growth { Span }
+import ./rules/growth
 import ./rules/lines { Item, Line }
 import ./rules/moving { Direction, Dropped, move_line }
 import ./rules/names { Name }
+import ./rules/steps { Span }
 import ./rules/terms { Terms }
 import ./rules/units { Dollars, Limit, Months, Year }
 

@@ -2,10 +2,10 @@
 import ./advice { Advice, describe_cost, describe_full }
 import ./rules/budget { Budget }
 import ./rules/cap { is_met, room_under, years_over }
-import ./rules/growth {
-  Span, at_its_largest, grown, largest_step, project_search, span_fits, tried,
-}
+import ./rules/growth { at_its_largest, project_search }
 import ./rules/lines { Line }
+import ./rules/search { largest_step, span_fits, tried }
+import ./rules/steps { Span, grown }
 import ./rules/units { Year, max_dollars }
 import ./words { dollars, series }
 import ./yearly_advice { describe_changed_years, describe_rooms, describe_still_over, name_years }

@@ -2,8 +2,10 @@
 import ./advice { Advice, describe_change, describe_cost, describe_full, describe_quantity }
 import ./rules/budget { Budget }
 import ./rules/cap { room_under, years_over }
-import ./rules/growth { Span, at_its_largest, grown, span_fits }
+import ./rules/growth { at_its_largest }
 import ./rules/lines { Line }
+import ./rules/search { span_fits }
+import ./rules/steps { Span, grown }
 import ./rules/terms { Terms }
 import ./rules/units { Year, max_dollars }
 import ./rules/year_by_year { fitted_year_by_year, years_to_fit }

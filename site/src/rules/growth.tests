@@ -1,6 +1,8 @@
 import ./lines { Line }
 import ./samples { budget_of, expense, professor, usual }
+import ./search { year_search }
 import ./terms { CapBasis, Caps, Terms }
+import ./units { Dollars }
 
 fn under(cap: Dollars, lines: [Line], project_basis: CapBasis = :total) -> Budget {
   budget_of(

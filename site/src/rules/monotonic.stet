@@ -1,13 +1,12 @@
 // A search by halves is only right if a larger step never costs less. That isn't obvious for a
 // partner, whose growth in an early year takes threshold from a later one, and lowers its overhead.
+import ./agreement { years_add_up }
 import ./budget { Budget, same_but_for_quantities_of }
 import ./cap { counted_in, is_met }
-import ./growth { Search, Step, step_fits, tried }
 import ./lines { Line, a_partner_gets_one_threshold, same_but_for_quantities }
 import ./terms { Terms }
 import ./totals { base_in, direct_in, grand_total, direct_total, total_in }
 import ./units { Percent, Year, percent_of }
-import ./agreement { years_add_up }
 
 // The year costs no less, and has no more added to its base than to its cost.
 spec fn is_larger_in(year: Year, small: Line, large: Line, terms: Terms) -> Bool {
@@ -186,33 +185,4 @@ pub proof fn less_meets_the_projects_cap_too(
   }
 
   sum_le(budget.terms.years(), year => counted_in(small, year), year => counted_in(large, year))
-}
-
-proof fn a_smaller_step_fits_too(
-  budget: Budget,
-  position: Size,
-  search: Search,
-  step: Step,
-  more: Step,
-) {
-  require position < budget.lines.size and step <= more
-  require step_fits(budget, position, search, more)
-  claim step_fits(budget, position, search, step)
-
-  (small, large) = (tried(budget, position, search, step), tried(budget, position, search, more))
-  match search.cap {
-    :project => less_meets_the_projects_cap_too(budget, position, small, large)
-    :year(year) => less_meets_a_years_cap_too(budget, position, small, large, year)
-  }
-}
-
-pub proof fn smaller_steps_fit_too(budget: Budget, position: Size, search: Search) {
-  require position < budget.lines.size
-  claim every step: Step, more: Step {
-    if step <= more and step_fits(budget, position, search, more) {
-      step_fits(budget, position, search, step)
-    }
-  } by {
-    a_smaller_step_fits_too(budget, position, search, step, more)
-  }
 }

@@ -1,11 +1,11 @@
 // Under a cap on each year's direct costs, each year of a line is fitted by itself.
 import ./budget { Budget, same_but_for_quantities_of }
 import ./cap { is_met, years_over }
-import ./growth {
-  Span, Step, YearlySteps, a_step_is_a_cut_only_if_over, at_its_largest, chosen_years_fit, grown,
-  largest_step, step_fits, year_search,
-}
 import ./monotonic { less_meets_a_years_cap_too }
+import ./search {
+  a_step_is_a_cut_only_if_over, chosen_years_fit, largest_step, step_fits, year_search,
+}
+import ./steps { Span, Step, YearlySteps, grown }
 import ./units { Year, max_dollars, max_years }
 
 pub fn years_to_fit(budget: Budget, span: Span) -> List<Year> {
@@ -57,7 +57,7 @@ pub fn fitted_year_by_year(budget: Budget, position: Size, span: Span) -> Budget
   grown(budget, position, span, max_dollars, ceilings: yearly_steps(budget, position, span))
 }
 
-spec fn is_under_cap(budget: Budget, year: Year) -> Bool { is_met(budget, :year(year)) }
+pub spec fn is_under_cap(budget: Budget, year: Year) -> Bool { is_met(budget, :year(year)) }
 
 // A year that's chosen by itself is always advised on. With every year chosen, one that fits is
 // left alone for as long as another is over.
@@ -146,22 +146,4 @@ pub proof fn a_year_gets_all_that_fits(
     grown(budget, position, :only(year), largest),
     year,
   )
-}
-
-// Taking the advice never puts a year over the cap, whether or not the project has one too.
-pub proof fn no_year_is_put_over(budget: Budget, position: Size, span: Span) {
-  require position < budget.lines.size and budget.terms.caps.yearly != :off
-
-  spec made = at_its_largest(budget, position, span)
-  spec fitted = fitted_year_by_year(budget, position, span)
-  claim every year: Year {
-    if is_under_cap(budget, year) { is_under_cap(made, year) }
-  } by {
-    no_year_is_harmed(budget, position, span, year)
-    if made.lines[position].quantity_in(year) <= budget.lines[position].quantity_in(year) {
-      less_meets_a_years_cap_too(budget, position, made, budget, year)
-    } else {
-      less_meets_a_years_cap_too(budget, position, made, fitted, year)
-    }
-  }
 }

@@ -3,8 +3,9 @@ import widgets/toasts
 import ../advice { advise, describe_quantity }
 import ../document
 import ../rules/budget { Budget }
-import ../rules/growth { Span, span_fits }
 import ../rules/lines { Line }
+import ../rules/search { span_fits }
+import ../rules/steps { Span }
 import ../rules/units { Year }
 import ../words { explain, year_name }
 import ./bars { share }
