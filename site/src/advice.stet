@@ -4,10 +4,10 @@ import ./rules/cap { room_under }
 import ./rules/growth { at_its_largest, project_search }
 import ./rules/lines { Line }
 import ./rules/search { largest_step, tried }
-import ./rules/steps { Span, Step }
+import ./rules/steps { Span, Step, emptied, filling_step }
 import ./rules/terms { Terms }
 import ./rules/totals { direct_total, overhead_total }
-import ./rules/units { Hundredths, Year, max_dollars }
+import ./rules/units { Hundredths, Year }
 import ./two_cap_advice { advise_under_both }
 import ./words { dollars, months }
 import ./yearly_advice { advise_year_by_year, describe_changed_years, when_changed }
@@ -41,7 +41,7 @@ pub fn advise(budget: Budget, position: Size, span: Span) -> Advice {
 
   (line, search) = (budget.lines[position], project_search(budget, position, span))
   step = largest_step(budget, position, search) else {
-    excess = dollars(-room_under(tried(budget, position, search, -max_dollars), :project))
+    excess = dollars(-room_under(emptied(budget, position, span), :project))
     return Advice {
       headline: "Cutting this isn't enough",
       detail: "With nothing here {when(span)}, the budget is still {excess} over the cap.",
@@ -77,7 +77,7 @@ fn when(span: Span) -> Text {
 
 fn describe_limit(line: Line, step: Step, in_years: Str) -> Text {
   if step < 0 { return "A smaller cut wouldn't be enough." }
-  if step < max_dollars {
+  if step < filling_step {
     return "Another {describe_quantity(line, 1)} {in_years} wouldn't fit."
   }
 

@@ -2,7 +2,7 @@ import ./rules/growth { fit_to_cap }
 import ./rules/plain { project_room, work_out }
 import ./rules/samples { DrawnBudget, DrawnItem }
 import ./rules/terms { CapBasis }
-import ./rules/units { Dollars }
+import ./rules/units { max_dollars }
 import ./yearly_advice { in_years }
 
 pub type Margin = Int where -50_000 <= it <= 50_000

@@ -5,8 +5,8 @@ import ./rules/cap { is_met, room_under, years_over }
 import ./rules/growth { at_its_largest, project_search }
 import ./rules/lines { Line }
 import ./rules/search { largest_step, span_fits, tried }
-import ./rules/steps { Span, grown }
-import ./rules/units { Year, max_dollars }
+import ./rules/steps { Span, emptied, filled, filling_step }
+import ./rules/units { Year }
 import ./words { dollars, series }
 import ./yearly_advice { describe_changed_years, describe_rooms, describe_still_over, name_years }
 
@@ -26,12 +26,12 @@ pub fn advise_under_both(budget: Budget, position: Size, span: Span) -> Advice {
   step = largest_step(budget, position, search)
   made = if step is some(largest) { tried(budget, position, search, largest) } else { budget }
   proposed = made.lines[position]
-  emptied = tried(budget, position, search, -max_dollars)
+  without = emptied(budget, position, span)
 
   var sentences = List<Text>()
   if step is none {
     when = if span is :only(year) { " in year {year + 1}" } else { "" }
-    excess = dollars(-room_under(emptied, :project))
+    excess = dollars(-room_under(without, :project))
     sentences.push("With nothing here{when}, the project is still {excess} over its cap.")
   }
 
@@ -46,11 +46,11 @@ pub fn advise_under_both(budget: Budget, position: Size, span: Span) -> Advice {
   }
 
   if step is not none {
-    ceiling = tried(budget, position, search, max_dollars).lines[position]
+    ceiling = tried(budget, position, search, filling_step).lines[position]
     sentences += describe_stops(budget, position, span, proposed, ceiling)
   }
 
-  sentences += describe_excess(made, emptied, span)
+  sentences += describe_excess(made, without, span)
 
   headline = if proposed != line {
     describe_changed_years(line, proposed, span, budget.terms)
@@ -89,8 +89,7 @@ fn describe_stops(
 ) -> List<Text> {
   require position < budget.lines.size
 
-  (line, filled) =
-    (budget.lines[position], grown(budget, position, span, max_dollars).lines[position])
+  (line, most) = (budget.lines[position], filled(budget, position, span).lines[position])
   chosen = budget.terms.years().filter(year => span.has(year))
   below = chosen.filter(year => proposed.quantity_in(year) < ceiling.quantity_in(year))
   held = chosen.filter(year => not below.has(year))
@@ -100,7 +99,7 @@ fn describe_stops(
       + said_of(cut.filter(year => held.has(year)), "The yearly cap calls for the cut")
   }
 
-  full = held.filter(year => proposed.quantity_in(year) == filled.quantity_in(year))
+  full = held.filter(year => proposed.quantity_in(year) == most.quantity_in(year))
   said_of(below, "The project cap stops it")
     + said_of(held.filter(year => not full.has(year)), "The yearly cap stops it")
     + said_of(full, describe_full(line))
@@ -111,14 +110,14 @@ fn said_of(years: [Year], start: Str) -> List<Text> {
 }
 
 // Names each year that's still over, and each chosen one that the line can't bring under.
-fn describe_excess(made: Budget, emptied: Budget, span: Span) -> List<Text> {
+fn describe_excess(made: Budget, without: Budget, span: Span) -> List<Text> {
   over = years_over(made)
   if over.is_empty() { return [] }
 
   var sentences: List<Text> = ["{describe_still_over(over)} the yearly cap."]
-  excesses = years_over(emptied)
+  excesses = years_over(without)
     .filter(year => span.has(year))
-    .map(year => "year {year + 1} would be {dollars(-room_under(emptied, :year(year)))} over")
+    .map(year => "year {year + 1} would be {dollars(-room_under(without, :year(year)))} over")
   if not excesses.is_empty() {
     sentences.push("Even with nothing here, {series(excesses)}.")
   }

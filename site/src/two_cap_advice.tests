@@ -2,6 +2,7 @@ import ./advice { Margin, Question, advise, describe_quantity, typed_in }
 import ./rules/growth { fit_to_cap }
 import ./rules/plain { project_cost, project_room, work_out, year_room }
 import ./rules/terms { CapBasis }
+import ./rules/units { max_dollars }
 import ./yearly_advice { in_years, listed, near_a_year }
 
 // Every chosen year moves by the change, and then any that's above its ceiling is typed back down.

@@ -5,9 +5,9 @@ import ./rules/cap { room_under, years_over }
 import ./rules/growth { at_its_largest }
 import ./rules/lines { Line }
 import ./rules/search { span_fits }
-import ./rules/steps { Span, grown }
+import ./rules/steps { Span, emptied, filled }
 import ./rules/terms { Terms }
-import ./rules/units { Year, max_dollars }
+import ./rules/units { Year }
 import ./rules/year_by_year { fitted_year_by_year, years_to_fit }
 import ./words { dollars, series }
 
@@ -79,8 +79,8 @@ pub fn describe_rooms(budget: Budget, years: [Year]) -> Text {
 fn describe_limits(made: Budget, position: Size, years: [Year]) -> List<Text> {
   require position < made.lines.size
 
-  (line, filled) = (made.lines[position], grown(made, position, :every_year, max_dollars))
-  full = years.filter(year => line.quantity_in(year) == filled.lines[position].quantity_in(year))
+  (line, most) = (made.lines[position], filled(made, position, :every_year).lines[position])
+  full = years.filter(year => line.quantity_in(year) == most.quantity_in(year))
   capped = years.filter(year => not full.has(year))
 
   var sentences = List<Text>()
@@ -108,9 +108,9 @@ fn describe_excess(made: Budget, position: Size, advised: [Year]) -> List<Text> 
 
   var sentences = List<Text>()
   if not beyond_help.is_empty() {
-    emptied = grown(made, position, :every_year, -max_dollars)
+    without = emptied(made, position, :every_year)
     excesses = beyond_help.map(
-      year => "year {year + 1} is still {dollars(-room_under(emptied, :year(year)))} over"
+      year => "year {year + 1} is still {dollars(-room_under(without, :year(year)))} over"
     )
     sentences.push("With nothing here, {series(excesses)} the cap.")
   }

@@ -1,6 +1,7 @@
 import ./advice { Question, advise, typed_in }
 import ./rules/growth { fit_to_cap }
 import ./rules/plain { work_out, year_cost, year_room }
+import ./rules/units { max_dollars }
 
 // The cap is at or near some year's cost, so that any number of years can be over.
 pub fn near_a_year(question: Question, year: Year, is_exact: Bool) -> (Budget, Size, Span) {

@@ -5,10 +5,10 @@ import ./monotonic { less_meets_a_years_cap_too, less_meets_the_projects_cap_too
 import ./search {
   Search, a_step_is_a_cut_only_if_over, chosen_years_fit, largest_step, span_fits, step_fits, tried,
 }
-import ./steps { Span, Step, grown, is_chosen, no_ceilings }
-import ./units { Year, max_dollars }
+import ./steps { Span, Step, emptied, emptying_step, grown, is_chosen, no_ceilings }
+import ./units { Year }
 import ./year_by_year {
-  ceilings_follow_the_years, fitted_year_by_year, is_under_cap, no_year_is_harmed, yearly_steps,
+  ceilings_follow_the_years, fitted_year_by_year, is_under_cap, no_year_is_harmed, yearly_ceilings,
 }
 
 part proofs/growth
@@ -20,7 +20,7 @@ pub fn project_search(budget: Budget, position: Size, span: Span) -> Search {
   ceilings = if budget.terms.caps.yearly == :off {
     no_ceilings
   } else {
-    yearly_steps(budget, position, span)
+    yearly_ceilings(budget, position, span)
   }
 
   Search { cap: :project, span, ceilings }

@@ -1,6 +1,7 @@
 import ./lines { Line }
 import ./samples { budget_of, expense, professor, usual }
 import ./search { year_search }
+import ./steps { filled, filling_step }
 import ./terms { CapBasis, Caps, Terms }
 import ./units { Dollars }
 
@@ -36,9 +37,8 @@ test "a person stops at the cap or at their available time, whichever comes firs
   expect project_step(under(20_000, [professor("Ada", 0)]), 0, :only(0)) == 102
 
   budget = under(900_000, [professor("Ada", 1)])
-  expect project_step(budget, 0, :every_year) == max_dollars
-  :person(ada) =
-    grown(budget, 0, :every_year, max_dollars).lines[0].item else panic("Ada is a person")
+  expect project_step(budget, 0, :every_year) == filling_step
+  :person(ada) = filled(budget, 0, :every_year).lines[0].item else panic("Ada is a person")
   expect ada.efforts.map(effort => effort.months.units) == [300, 300, 300, 100, 100]
 }
 

@@ -2,8 +2,8 @@
 import ./budget { Budget }
 import ./cap { Cap, is_met }
 import ./monotonic { less_meets_a_years_cap_too, less_meets_the_projects_cap_too }
-import ./steps { Span, Step, YearlySteps, grown, is_chosen, no_ceilings }
-import ./units { Year, max_dollars }
+import ./steps { Ceilings, Span, Step, emptying_step, filling_step, grown, is_chosen, no_ceilings }
+import ./units { Year }
 
 pub spec fn chosen_years_fit(budget: Budget, span: Span) -> Bool {
   every year: Year {
@@ -20,7 +20,7 @@ pub fn span_fits(budget: Budget, span: Span) -> Bool {
     and budget.terms.years().all(year => not span.has(year) or is_met(budget, :year(year)))
 }
 
-pub data Search { cap: Cap, span: Span, ceilings: YearlySteps }
+pub data Search { cap: Cap, span: Span, ceilings: Ceilings }
 
 pub fn year_search(year: Year) -> Search {
   Search { cap: :year(year), span: :only(year), ceilings: no_ceilings }
@@ -40,7 +40,7 @@ pub fn step_fits(budget: Budget, position: Size, search: Search, step: Step) -> 
 }
 
 // The largest step that fits. It's negative if the line has to shrink, and none if even emptying it
-// isn't enough. It's max_dollars if the line can be filled, or reach its ceilings, under the cap.
+// isn't enough. It's filling_step if the line can be filled, or reach its ceilings, under the cap.
 //
 // Each try costs the whole budget, so raises, benefits, thresholds and rounding are all counted.
 pub fn largest_step(budget: Budget, position: Size, search: Search) -> Step? {
@@ -56,10 +56,10 @@ pub fn largest_step(budget: Budget, position: Size, search: Search) -> Step? {
   claim terminates
 
   proof smaller_steps_fit_too(budget, position, search)
-  if not step_fits(budget, position, search, -max_dollars) { return none }
-  if step_fits(budget, position, search, max_dollars) { return max_dollars }
+  if not step_fits(budget, position, search, emptying_step) { return none }
+  if step_fits(budget, position, search, filling_step) { return filling_step }
 
-  var fitting: Step = -max_dollars, too_large: Step = max_dollars
+  var fitting: Step = emptying_step, too_large: Step = filling_step
   while too_large - fitting > 1 {
     // The answer stays between a step that fits and one that doesn't.
     invariant step_fits(budget, position, search, fitting)

@@ -10,9 +10,14 @@ pub type Span = every_year | only(Year)
 // What's added to each of those years, in dollars, or for a person in hundredths of a month.
 pub type Step = Int where -max_dollars <= it <= max_dollars
 
-pub type YearlySteps = List<Step> where it.size == max_years
+// A step stops at zero and at the most that a year can hold, so these reach them from any figure.
+pub const emptying_step: Step = -max_dollars
+pub const filling_step: Step = max_dollars
 
-pub const no_ceilings: YearlySteps = List.filled(max_years, max_dollars)
+// The largest step that each year may take.
+pub type Ceilings = List<Step> where it.size == max_years
+
+pub const no_ceilings: Ceilings = List.filled(max_years, filling_step)
 
 pub fn Span.has(self, year: Year) -> Bool { self == :every_year or self == :only(year) }
 
@@ -33,7 +38,9 @@ fn grown_effort(effort: Effort, step: Step) -> Effort {
 fn grown_amount(amount: Dollars, step: Step) -> Dollars { (amount + step).clamp(0, max_dollars) }
 
 // No year goes below nothing, or above the time that a person has available.
-fn stepped_item(item: Item, steps: YearlySteps) -> Item {
+fn stepped_item(item: Item, steps: [Step]) -> Item {
+  require steps.size == max_years
+
   match item {
     :person(person) => {
       efforts = List.filled_by(max_years, year => grown_effort(person.efforts[year], steps[year]))
@@ -55,13 +62,13 @@ spec fn most_allowed(line: Line, year: Year) -> Int {
   if line.item is :person(person) { person.efforts[year].available.units } else { max_dollars }
 }
 
-// Each chosen year takes the step, or its own step in `ceilings` if that's less.
+// Each chosen year takes the step, or its ceiling if that's less.
 pub fn grown(
   budget: Budget,
   position: Size,
   span: Span,
   step: Step,
-  ceilings: YearlySteps = no_ceilings,
+  ceilings: Ceilings = no_ceilings,
 ) -> Budget {
   require position < budget.lines.size
   spec line = budget.lines[position]
@@ -77,9 +84,30 @@ pub fn grown(
 
   claim never panics
 
-  steps: YearlySteps = List.filled_by(
+  steps = List.filled_by(
     max_years,
     year => span.step_in(year, budget.terms.year_count, min(step, ceilings[year])),
   )
   budget.with_item(position, stepped_item(budget.lines[position].item, steps))
+}
+
+// The budget with nothing on the line in the chosen years.
+pub fn emptied(budget: Budget, position: Size, span: Span) -> Budget {
+  require position < budget.lines.size
+  claim every year: Year {
+    not is_chosen(year, span, budget.terms.year_count) or result.lines[position].quantity_in(year) == 0
+  }
+
+  grown(budget, position, span, emptying_step)
+}
+
+// The budget with all that the line can hold in the chosen years.
+pub fn filled(budget: Budget, position: Size, span: Span) -> Budget {
+  require position < budget.lines.size
+  claim every year: Year {
+    not is_chosen(year, span, budget.terms.year_count)
+      or result.lines[position].quantity_in(year) == most_allowed(budget.lines[position], year)
+  }
+
+  grown(budget, position, span, filling_step)
 }

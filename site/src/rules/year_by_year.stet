@@ -5,8 +5,8 @@ import ./monotonic { less_meets_a_years_cap_too }
 import ./search {
   a_step_is_a_cut_only_if_over, chosen_years_fit, largest_step, step_fits, year_search,
 }
-import ./steps { Span, Step, YearlySteps, grown }
-import ./units { Year, max_dollars, max_years }
+import ./steps { Ceilings, Span, Step, filling_step, grown }
+import ./units { Year, max_years }
 
 pub fn years_to_fit(budget: Budget, span: Span) -> List<Year> {
   require budget.terms.caps.yearly != :off
@@ -20,8 +20,8 @@ pub fn years_to_fit(budget: Budget, span: Span) -> List<Year> {
   }
 }
 
-// What the yearly cap's advice adds to each year.
-pub fn yearly_steps(budget: Budget, position: Size, span: Span) -> YearlySteps {
+// What the yearly cap's advice adds to each year, which is the most that any advice may add there.
+pub fn yearly_ceilings(budget: Budget, position: Size, span: Span) -> Ceilings {
   require position < budget.lines.size and budget.terms.caps.yearly != :off
   claim every year: Year {
     result[year]
@@ -54,7 +54,7 @@ pub fn fitted_year_by_year(budget: Budget, position: Size, span: Span) -> Budget
           }
   }
 
-  grown(budget, position, span, max_dollars, ceilings: yearly_steps(budget, position, span))
+  grown(budget, position, span, filling_step, ceilings: yearly_ceilings(budget, position, span))
 }
 
 pub spec fn is_under_cap(budget: Budget, year: Year) -> Bool { is_met(budget, :year(year)) }
@@ -73,9 +73,9 @@ spec fn is_to_be_fitted(budget: Budget, span: Span, year: Year) -> Bool {
 pub proof fn ceilings_follow_the_years(budget: Budget, position: Size, span: Span) {
   require position < budget.lines.size and budget.terms.caps.yearly != :off
 
-  spec steps = yearly_steps(budget, position, span)
+  spec ceilings = yearly_ceilings(budget, position, span)
   claim every year: Year {
-    if chosen_years_fit(budget, span) { steps[year] >= 0 } else { steps[year] <= 0 }
+    if chosen_years_fit(budget, span) { ceilings[year] >= 0 } else { ceilings[year] <= 0 }
   } by {
     a_step_is_a_cut_only_if_over(budget, position, year_search(year))
   }

@@ -39,18 +39,13 @@ pub proof fn the_years_move_together(budget: Budget, position: Size, span: Span,
   claim if largest_step(budget, position, project_search(budget, position, span)) is some(step) {
     made.lines[position].quantity_in(year) == held_quantity(budget, position, span, step, year)
   } else {
-    identical(made, budget) and not is_met(grown(budget, position, span, -max_dollars), :project)
+    identical(made, budget) and not is_met(emptied(budget, position, span), :project)
   }
 
-  emptied = tried(budget, position, project_search(budget, position, span), -max_dollars)
-  less_meets_the_projects_cap_too(
-    budget,
-    position,
-    emptied,
-    grown(budget, position, span, -max_dollars),
-  )
-  prove step_fits(budget, position, project_search(budget, position, span), -max_dollars)
-    == is_met(emptied, :project)
+  search = project_search(budget, position, span)
+  least = tried(budget, position, search, emptying_step)
+  less_meets_the_projects_cap_too(budget, position, least, emptied(budget, position, span))
+  prove step_fits(budget, position, search, emptying_step) == is_met(least, :project)
 }
 
 // If any such step meets the project cap, so does the advice, and no year of it gets less.
