@@ -95,7 +95,8 @@ pub fn grown(
 pub fn emptied(budget: Budget, position: Size, span: Span) -> Budget {
   require position < budget.lines.size
   claim every year: Year {
-    not is_chosen(year, span, budget.terms.year_count) or result.lines[position].quantity_in(year) == 0
+    not is_chosen(year, span, budget.terms.year_count)
+      or result.lines[position].quantity_in(year) == 0
   }
 
   grown(budget, position, span, emptying_step)

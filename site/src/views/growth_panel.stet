@@ -1,6 +1,6 @@
 // How far the chosen line could grow, with a button that takes it there.
 import widgets/toasts
-import ../advice { advise, describe_quantity }
+import ../advice/advice { advise, describe_quantity }
 import ../document
 import ../rules/budget { Budget }
 import ../rules/lines { Line }

@@ -1,7 +1,7 @@
 // The buttons that move the chosen line by a year.
 import icons { Icon }
 import widgets/toasts
-import ../advice { describe_quantity }
+import ../advice/advice { describe_quantity }
 import ../document
 import ../rules/budget { Refusal }
 import ../rules/lines { Line }

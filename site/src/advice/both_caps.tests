@@ -1,9 +1,11 @@
-import ./advice { Margin, Question, advise, describe_quantity, typed_in }
-import ./rules/growth { fit_to_cap }
-import ./rules/plain { project_cost, project_room, work_out, year_room }
-import ./rules/terms { CapBasis }
-import ./rules/units { max_dollars }
-import ./yearly_advice { in_years, listed, near_a_year }
+// The advice under both caps, on generated budgets, against the plain version. What the page shows
+// for the example is in views/growth_panel_both_caps.tests.
+import ../rules/growth { fit_to_cap }
+import ../rules/plain { project_room, work_out, year_room }
+import ../rules/units { max_dollars }
+import ./advice { advise, describe_quantity }
+import ./questions { Margin, Question, typed_in, under_both }
+import ./wording { in_years, listed }
 
 // Every chosen year moves by the change, and then any that's above its ceiling is typed back down.
 fn moved(budget: Budget, position: Size, span: Span, change: Int, ceiling: Line) -> Budget {
@@ -14,26 +16,6 @@ fn moved(budget: Budget, position: Size, span: Span, change: Int, ceiling: Line)
   }
 
   typed
-}
-
-// The yearly cap is near some year's cost. The project's is near the cost of the budget, or of the
-// line at its ceilings, or between the two. Also returns the line at its ceilings.
-fn under_both(
-  question: Question,
-  near: Year,
-  margin: Margin,
-  basis: CapBasis,
-) -> (Budget, Size, Span, Line) {
-  (yearly, position, span) = near_a_year(question, near, margin % 4 == 0)
-  var budget = copy yearly
-  budget.terms.caps.project_basis = basis
-  ceiling = advise(budget, position, span).proposed
-
-  (now, at_ceilings) =
-    (project_cost(budget), project_cost(budget.with_item(position, ceiling.item)))
-  cap = [now, (now + at_ceilings) / 2, at_ceilings][margin.abs() % 3] + margin
-  budget.set_caps(:dollars(cap.clamp(0, max_dollars)), budget.terms.caps.yearly)
-  (budget, position, span, ceiling)
 }
 
 test "under both caps, the years move together to the most that fits, and no cap is broken" (
@@ -155,35 +137,4 @@ test "under both caps, the words give the room, what stops the line, and the yea
   }
 
   expect advice.detail == sentences.join(" ")
-}
-
-// Reads the years from the end of "Cut $5 in years 2 and 3", or of "Add $5 in every year".
-fn years_named(sentence: Str, budget: Budget) -> List<Year> {
-  ending = sentence.cut_text(" in ").1 else panic("it names no year")
-  budget.terms.years().filter(year => ending == "every year" or ending.contains("{year + 1}"))
-}
-
-test "under any caps, a cut or an addition names just the years whose figures change" (
-  question: Question,
-  near: Year,
-  margin: Margin,
-) {
-  (both, position, span, _) = under_both(question, near, margin, :total)
-  var budget = copy both
-  (project, yearly) = (both.terms.caps.project, both.terms.caps.yearly)
-  (kept_project, kept_yearly) = each((true, true), (true, false), (false, true))
-  budget.set_caps(
-    if kept_project { project } else { :off },
-    if kept_yearly { yearly } else { :off },
-  )
-
-  (line, advice) = (budget.lines[position], advise(budget, position, span))
-  changed =
-    budget.terms.years().filter(year => advice.proposed.quantity_in(year) != line.quantity_in(year))
-  if changed.is_empty() { return }
-
-  expect years_named(advice.headline, budget) == changed
-  expect changed.size == budget.terms.year_count or not advice.detail.contains("every year")
-  reasons = advice.detail.split_text(". ").list().filter(it => it.contains("calls for the cut"))
-  expect reasons.is_empty() or reasons.flat_map(it => years_named(it, budget)).sorted() == changed
 }

@@ -1,16 +1,16 @@
 // Puts into words how far a line can grow, or how far it has to shrink.
-import ./rules/budget { Budget }
-import ./rules/cap { room_under }
-import ./rules/growth { at_its_largest, project_search }
-import ./rules/lines { Line }
-import ./rules/search { largest_step, tried }
-import ./rules/steps { Span, Step, emptied, filling_step }
-import ./rules/terms { Terms }
-import ./rules/totals { direct_total, overhead_total }
-import ./rules/units { Hundredths, Year }
-import ./two_cap_advice { advise_under_both }
-import ./words { dollars, months }
-import ./yearly_advice { advise_year_by_year, describe_changed_years, when_changed }
+import ../rules/budget { Budget }
+import ../rules/cap { room_under }
+import ../rules/growth { at_its_largest, project_search }
+import ../rules/lines { Line }
+import ../rules/search { largest_step, tried }
+import ../rules/steps { Span, Step, emptied, filling_step }
+import ../rules/terms { Terms }
+import ../rules/totals { direct_total, overhead_total }
+import ../rules/units { Hundredths, Year }
+import ../words { dollars, months }
+import ./both_caps { advise_under_both }
+import ./yearly_cap { advise_year_by_year, describe_changed_years, when_changed }
 
 // `proposed` is the line at its largest, or just as it is if no change to it would do.
 pub data Advice { headline: Text, detail: Text, proposed: Line }

@@ -1,14 +1,14 @@
 // Puts the advice into words when there's both a project cap and a yearly one.
+import ../rules/budget { Budget }
+import ../rules/cap { is_met, room_under, years_over }
+import ../rules/growth { at_its_largest, project_search }
+import ../rules/lines { Line }
+import ../rules/search { largest_step, span_fits, tried }
+import ../rules/steps { Span, emptied, filled, filling_step }
+import ../rules/units { Year }
+import ../words { dollars, series }
 import ./advice { Advice, describe_cost, describe_full }
-import ./rules/budget { Budget }
-import ./rules/cap { is_met, room_under, years_over }
-import ./rules/growth { at_its_largest, project_search }
-import ./rules/lines { Line }
-import ./rules/search { largest_step, span_fits, tried }
-import ./rules/steps { Span, emptied, filled, filling_step }
-import ./rules/units { Year }
-import ./words { dollars, series }
-import ./yearly_advice { describe_changed_years, describe_rooms, describe_still_over, name_years }
+import ./yearly_cap { describe_changed_years, describe_rooms, describe_still_over, name_years }
 
 pub fn advise_under_both(budget: Budget, position: Size, span: Span) -> Advice {
   require position < budget.lines.size and budget.terms.caps.has_both()

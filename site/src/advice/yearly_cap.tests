@@ -1,27 +1,10 @@
-import ./advice { Question, advise, typed_in }
-import ./rules/growth { fit_to_cap }
-import ./rules/plain { work_out, year_cost, year_room }
-import ./rules/units { max_dollars }
-
-// The cap is at or near some year's cost, so that any number of years can be over.
-pub fn near_a_year(question: Question, year: Year, is_exact: Bool) -> (Budget, Size, Span) {
-  (drawn, position, span) = question.parts(:total)
-  var budget = copy drawn
-  cost = year_cost(budget, year % budget.terms.year_count)
-  cap = (cost + if is_exact { 0 } else { question.margin }).clamp(0, max_dollars)
-  budget.set_caps(:off, :dollars(cap))
-  (budget, position, span)
-}
-
-pub fn listed(items: [Text], last_word: Str) -> Text {
-  (start, some(last)) = items.join("|").cut_last('|') else return items.join("")
-  "{start.replace("|", ", ")} {last_word} {last}"
-}
-
-pub fn in_years(years: [Year]) -> Text {
-  if years.size == 1 { return "in year {years[0] + 1}" }
-  "in years {listed(years.map(year => "{year + 1}"), "and")}"
-}
+// The advice under a yearly cap alone, on generated budgets, against the plain version.
+import ../rules/growth { fit_to_cap }
+import ../rules/plain { work_out, year_room }
+import ../rules/units { max_dollars }
+import ./advice { advise }
+import ./questions { Question, near_a_year, typed_in }
+import ./wording { in_years, listed }
 
 test "under a yearly cap, each year is judged by itself, and the words say what happens to it" (
   question: Question,

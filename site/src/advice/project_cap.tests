@@ -1,53 +1,11 @@
-import ./rules/growth { fit_to_cap }
-import ./rules/plain { project_room, work_out }
-import ./rules/samples { DrawnBudget, DrawnItem }
-import ./rules/terms { CapBasis }
-import ./rules/units { max_dollars }
-import ./yearly_advice { in_years }
-
-pub type Margin = Int where -50_000 <= it <= 50_000
-
-pub data Question {
-  terms: Terms,
-  others: List<DrawnItem>,
-  item: DrawnItem,
-  place: u8,
-  wanted: Span,
-  margin: Margin,
-}
-
-// A cap that's drawn by itself is seldom near the cost, so the project's is within a margin of it.
-// There's no yearly cap.
-pub fn Question.parts(self, project_basis: CapBasis) -> (Budget, Size, Span) {
-  var drawn = DrawnBudget { terms: @terms, items: @others }
-  position = @place % (drawn.items.size + 1)
-  drawn.items.insert(position, @item)
-  var budget = drawn.budget()
-  budget.terms.caps.project_basis = project_basis
-  budget.set_caps(:dollars((plain.project_cost(budget) + @margin).clamp(0, max_dollars)), :off)
-  span: Span = if @wanted is :only(year) { :only(year % budget.terms.year_count) } else { @wanted }
-  (budget, position, span)
-}
-
-// What an officer gets by typing the change into each year's field, as far as the field allows.
-pub fn typed_in(budget: Budget, position: Size, span: Span, change: Int) -> Budget {
-  var typed = copy budget
-  line = budget.lines[position]
-  for year in budget.terms.years() {
-    if span is :only(chosen) and chosen != year { continue }
-    match line.item {
-      :person(person) => {
-        effort = person.efforts[year]
-        units = (effort.months.units + change).clamp(0, effort.available.units)
-        typed.set_months(line.id, year, Hundredths.units(units))
-      }
-      :expense(it) =>
-        typed.set_amount(line.id, year, (it.amounts[year] + change).clamp(0, max_dollars))
-    }
-  }
-
-  typed
-}
+// The advice under a project cap alone, on generated budgets, against the plain version.
+import ../rules/growth { fit_to_cap }
+import ../rules/plain { project_room, work_out }
+import ../rules/units { Hundredths, max_dollars }
+import ../words { dollars }
+import ./advice { advise }
+import ./questions { Question, typed_in }
+import ./wording { in_years }
 
 // Reads "Cut up to $1,200 in every year" as -1200, and "Add 0.2 months in year 1" as 20.
 fn read_change(headline: Str) -> Int? {

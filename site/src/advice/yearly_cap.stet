@@ -1,15 +1,15 @@
 // Puts the advice into words when the only cap is on each year.
+import ../rules/budget { Budget }
+import ../rules/cap { room_under, years_over }
+import ../rules/growth { at_its_largest }
+import ../rules/lines { Line }
+import ../rules/search { span_fits }
+import ../rules/steps { Span, emptied, filled }
+import ../rules/terms { Terms }
+import ../rules/units { Year }
+import ../rules/year_by_year { fitted_year_by_year, years_to_fit }
+import ../words { dollars, series }
 import ./advice { Advice, describe_change, describe_cost, describe_full, describe_quantity }
-import ./rules/budget { Budget }
-import ./rules/cap { room_under, years_over }
-import ./rules/growth { at_its_largest }
-import ./rules/lines { Line }
-import ./rules/search { span_fits }
-import ./rules/steps { Span, emptied, filled }
-import ./rules/terms { Terms }
-import ./rules/units { Year }
-import ./rules/year_by_year { fitted_year_by_year, years_to_fit }
-import ./words { dollars, series }
 
 pub fn advise_year_by_year(budget: Budget, position: Size, span: Span) -> Advice {
   require position < budget.lines.size and budget.terms.caps.project == :off
