@@ -2,6 +2,7 @@
 import time
 import ./rules/budget { Refusal, max_lines }
 import ./rules/cap { Cap }
+import ./rules/lines { Line }
 import ./rules/terms { Terms }
 import ./rules/units { Hundredths, Year }
 
@@ -24,6 +25,11 @@ pub fn percent(rate: Hundredths) -> Text { "{number(rate)}%" }
 
 pub fn months(count: Hundredths) -> Text {
   if count == 1 { "1 month" } else { "{number(count)} months" }
+}
+
+// What a line has in a year, which for a person is in hundredths of a month.
+pub fn describe_quantity(line: Line, quantity: Int) -> Text {
+  if line.is_person() { months(Hundredths.units(quantity)) } else { dollars(quantity) }
 }
 
 pub fn year_name(year: Year) -> Text { "Year {year + 1}" }

@@ -7,20 +7,12 @@ import ../rules/search { largest_step, span_fits, tried }
 import ../rules/steps { Span, emptied, filled, filling_step }
 import ../rules/units { Year }
 import ../words { dollars, series }
-import ./advice { Advice, describe_cost, describe_full }
-import ./yearly_cap { describe_changed_years, describe_rooms, describe_still_over, name_years }
+import ./phrases { describe_cost, describe_full, describe_rooms, describe_still_over, name_years }
 
-pub fn advise_under_both(budget: Budget, position: Size, span: Span) -> Advice {
+// Returns the line at its largest, and the words that go below the headline.
+pub fn propose(budget: Budget, position: Size, span: Span) -> (Line, Text) {
   require position < budget.lines.size and budget.terms.caps.has_both()
-  claim result.proposed == at_its_largest(budget, position, span).lines[position]
-  claim result.headline
-    == if result.proposed != budget.lines[position] {
-      describe_changed_years(budget.lines[position], result.proposed, span, budget.terms)
-    } else if span_fits(budget, span) {
-      "No room to grow"
-    } else {
-      "Cutting this isn't enough"
-    }
+  claim result.0 == at_its_largest(budget, position, span).lines[position]
 
   (line, search) = (budget.lines[position], project_search(budget, position, span))
   step = largest_step(budget, position, search)
@@ -35,7 +27,7 @@ pub fn advise_under_both(budget: Budget, position: Size, span: Span) -> Advice {
     sentences.push("With nothing here{when}, the project is still {excess} over its cap.")
   }
 
-  if describe_room(made) is some(room) {
+  if describe_caps_met(made) is some(room) {
     start = if proposed == line {
       "As it is, the budget has"
     } else {
@@ -50,21 +42,12 @@ pub fn advise_under_both(budget: Budget, position: Size, span: Span) -> Advice {
     sentences += describe_stops(budget, position, span, proposed, ceiling)
   }
 
-  sentences += describe_excess(made, without, span)
-
-  headline = if proposed != line {
-    describe_changed_years(line, proposed, span, budget.terms)
-  } else if span_fits(budget, span) {
-    "No room to grow"
-  } else {
-    "Cutting this isn't enough"
-  }
-
-  Advice { headline, detail: sentences.join(" "), proposed }
+  sentences += describe_yearly_cap_excess(made, without, span)
+  (proposed, sentences.join(" "))
 }
 
 // What's left under each cap that's met, if any is.
-fn describe_room(budget: Budget) -> Text? {
+fn describe_caps_met(budget: Budget) -> Text? {
   var parts = List<Text>()
   if is_met(budget, :project) {
     parts.push("{dollars(room_under(budget, :project))} under the project cap")
@@ -110,7 +93,7 @@ fn said_of(years: [Year], start: Str) -> List<Text> {
 }
 
 // Names each year that's still over, and each chosen one that the line can't bring under.
-fn describe_excess(made: Budget, without: Budget, span: Span) -> List<Text> {
+fn describe_yearly_cap_excess(made: Budget, without: Budget, span: Span) -> List<Text> {
   over = years_over(made)
   if over.is_empty() { return [] }
 

@@ -3,7 +3,8 @@
 import ../rules/growth { fit_to_cap }
 import ../rules/plain { project_room, work_out, year_room }
 import ../rules/units { max_dollars }
-import ./advice { advise, describe_quantity }
+import ../words { describe_quantity }
+import ./advice { advise }
 import ./questions { Margin, Question, typed_in, under_both }
 import ./wording { in_years, listed }
 

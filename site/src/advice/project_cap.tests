@@ -2,7 +2,6 @@
 import ../rules/growth { fit_to_cap }
 import ../rules/plain { project_room, work_out }
 import ../rules/units { Hundredths, max_dollars }
-import ../words { dollars }
 import ./advice { advise }
 import ./questions { Question, typed_in }
 import ./wording { in_years }

@@ -2,6 +2,7 @@
 import ../rules/growth { fit_to_cap }
 import ../rules/plain { work_out, year_room }
 import ../rules/units { max_dollars }
+import ../words { describe_quantity }
 import ./advice { advise }
 import ./questions { Question, near_a_year, typed_in }
 import ./wording { in_years, listed }

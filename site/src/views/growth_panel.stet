@@ -1,13 +1,12 @@
 // How far the chosen line could grow, with a button that takes it there.
 import widgets/toasts
-import ../advice/advice { advise, describe_quantity }
+import ../advice/advice { advise }
 import ../document
 import ../rules/budget { Budget }
 import ../rules/lines { Line }
-import ../rules/search { span_fits }
 import ../rules/steps { Span }
 import ../rules/units { Year }
-import ../words { explain, year_name }
+import ../words { describe_quantity, explain, year_name }
 import ./bars { share }
 import ./half_typed
 
@@ -23,7 +22,6 @@ pub view GrowthPanel(budget: Budget, position: Size) {
     @wanted
   }
 
-  live has_room = span_fits(budget, @span)
   live answer = advise(budget, position, @span)
 
   fn make_change() {
@@ -34,9 +32,9 @@ pub view GrowthPanel(budget: Budget, position: Size) {
 
   line = budget.lines[position]
 
-  <section class="growth" tabindex="-1" class.over={not @has_room}>
+  <section class="growth" tabindex="-1" class.over={not @answer.has_room}>
     <h3>
-      if @has_room { "How far could it grow?" } else { "How much of it fits under the cap?" }
+      if @answer.has_room { "How far could it grow?" } else { "How much of it fits under the cap?" }
     </h3>
     <div class="segmented" role="group" aria-label="Years to change">
       <button class="small" aria-pressed={@span == :every_year} on.click={@wanted = :every_year}>

@@ -1,12 +1,11 @@
 // The buttons that move the chosen line by a year.
 import icons { Icon }
 import widgets/toasts
-import ../advice/advice { describe_quantity }
 import ../document
 import ../rules/budget { Refusal }
 import ../rules/lines { Line }
 import ../rules/moving { Direction, Dropped }
-import ../words { explain, months }
+import ../words { describe_quantity, explain, months }
 
 fn move(line: Line, direction: Direction) {
   outcome = document.move(line, direction) catch refusal {

@@ -20,6 +20,18 @@ pub proof fn nothing_larger_fits(
     <= made.lines[position].quantity_in(year)
 }
 
+// Under a project cap alone, a budget is left over the cap just when no step of the line fits.
+pub proof fn a_cut_is_made_if_any_fits(budget: Budget, position: Size, span: Span) {
+  require position < budget.lines.size and budget.terms.caps.yearly == :off
+
+  spec is_unchanged =
+    at_its_largest(budget, position, span).lines[position] == budget.lines[position]
+  claim (largest_step(budget, position, project_search(budget, position, span)) is none)
+    == (is_unchanged and not span_fits(budget, span))
+
+  prove identical(grown(budget, position, span, 0), budget)
+}
+
 // What a year has if the line takes the step, but is held where the yearly cap's advice would
 // leave it.
 spec fn held_quantity(budget: Budget, position: Size, span: Span, step: Step, year: Year) -> Int {
