@@ -7,11 +7,11 @@ import ../words { year_name }
 // A `memo` row explains others, and isn't part of any sum.
 pub type Style = cost | memo | subtotal | total
 
-pub type Figure = money(Int) | words(Text)
+pub type Cell = money(Int) | words(Text)
 
-pub fn money(amount: Int) -> Figure { :money(amount) }
+pub fn money(amount: Int) -> Cell { :money(amount) }
 
-pub data SheetRow { label: Text, cells: List<Figure>, style: Style = :cost, note: Text = "" }
+pub data SheetRow { label: Text, cells: List<Cell>, style: Style = :cost, note: Text = "" }
 
 // `corner` is the header above the rows' labels.
 pub data Sheet { corner: Text, headers: List<Text>, rows: List<SheetRow> }

@@ -3,7 +3,7 @@ import csv
 import ../rules/budget { Budget }
 import ../rules/cap { amount_of, capped_cost, caps_in_force, is_on_total, room_under }
 import ../words { cap_name, year_name }
-import ./sheet { Figure, Sheet, SheetRow, money }
+import ./sheet { Cell, Sheet, SheetRow, money }
 import ./summary { category_sheet, counted_sheet, university_sheet }
 import ./yearly { year_sheet }
 
@@ -61,8 +61,8 @@ fn write_row(edit writer: csv.Writer, label: Str, note: Str, figures: [Text]) {
 }
 
 // A spreadsheet in any language can add up a bare number.
-fn plain(figure: Figure) -> Text {
-  match figure {
+fn plain(cell: Cell) -> Text {
+  match cell {
     :money(amount) => "{amount}"
     :words(text) => text
   }

@@ -1,14 +1,14 @@
 import ../rules/plain { Ledger, work_out }
 import ../rules/samples { DrawnBudget }
 import ../rules/units { Limit }
-import ./sheet { Figure }
+import ./sheet { Cell }
 
-fn across(budget: Budget, figure: fn(Ledger) -> Int) -> List<Figure> {
+fn across(budget: Budget, figure: fn(Ledger) -> Int) -> List<Cell> {
   ledger = work_out(budget)
   budget.terms.years().map(year => money(figure(ledger.of_year(year)))) + [money(figure(ledger))]
 }
 
-fn cells_of(table: Sheet, label: Str) -> List<Figure>? {
+fn cells_of(table: Sheet, label: Str) -> List<Cell>? {
   table.rows.first_where(row => row.label.starts_with(label))?.cells
 }
 
@@ -60,7 +60,7 @@ test "the university pays what the limit takes off each person, and nobody else 
   unlimited.terms.salary_limit = Limit.off
   (full, limited) = (work_out(unlimited), work_out(budget))
 
-  var expected = List<(Text, List<Figure>)>()
+  var expected = List<(Text, List<Cell>)>()
   for position, line in budget.lines {
     (own_full, own) = (full.of_line(position), limited.of_line(position))
     if own_full.direct() != own.direct() {
@@ -76,7 +76,7 @@ test "the university pays what the limit takes off each person, and nobody else 
   expect listed == if expected.is_empty() { none } else { some(expected) }
 }
 
-fn taken_off(full: Ledger, limited: Ledger, terms: Terms) -> List<Figure> {
+fn taken_off(full: Ledger, limited: Ledger, terms: Terms) -> List<Cell> {
   terms.years().map(year => money(full.of_year(year).direct() - limited.of_year(year).direct()))
     + [money(full.direct() - limited.direct())]
 }

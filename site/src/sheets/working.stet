@@ -5,7 +5,7 @@ import ../rules/people { Person }
 import ../rules/terms { Terms }
 import ../rules/totals { line_overhead_in, line_total_in }
 import ../words { number, percent }
-import ./sheet { Figure, Sheet, SheetRow, costs_down, year_headers, yearly_row }
+import ./sheet { Cell, Sheet, SheetRow, costs_down, year_headers, yearly_row }
 
 pub fn working_sheet(budget: Budget, position: Size) -> Sheet {
   require position < budget.lines.size
@@ -64,7 +64,7 @@ fn person_rows(person: Person, terms: Terms) -> List<SheetRow> {
 
   benefit_rate = percent(terms.benefit_rates.of(person.role))
   months = person.efforts[..terms.year_count].map(
-    effort => Figure.words("{number(effort.months)} of {number(effort.available)}")
+    effort => Cell.words("{number(effort.months)} of {number(effort.available)}")
   )
   var salaries: List<SheetRow> = [
     yearly_row(

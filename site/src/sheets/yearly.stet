@@ -8,7 +8,7 @@ import ../rules/totals {
 }
 import ../rules/units { Year }
 import ../words { dollars, months, percent, year_name }
-import ./sheet { Figure, Sheet, SheetRow, costs_down, money }
+import ./sheet { Cell, Sheet, SheetRow, costs_down, money }
 
 part proofs/yearly
 
@@ -83,7 +83,7 @@ fn line_rows(budget: Budget, position: Size, year: Year) -> List<SheetRow> {
 
 // A part of the direct cost in the row above.
 fn part_row(label: Str, amount: Int) -> SheetRow {
-  blank = Figure.words("")
+  blank = Cell.words("")
   SheetRow { label, cells: [blank, blank, money(amount), blank, blank, blank], style: :memo }
 }
 

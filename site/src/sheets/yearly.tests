@@ -1,10 +1,10 @@
 import ../rules/plain { Ledger, work_out }
 import ../rules/samples { DrawnBudget }
-import ./sheet { Figure }
+import ./sheet { Cell }
 
-fn figures_of(ledger: Ledger, shows_pay: Bool) -> List<Figure> {
+fn figures_of(ledger: Ledger, shows_pay: Bool) -> List<Cell> {
   pay = [ledger.cost_of(:salaries), ledger.cost_of(:benefits)]
-  pay.map(amount => if shows_pay { money(amount) } else { Figure.words("") })
+  pay.map(amount => if shows_pay { money(amount) } else { Cell.words("") })
     + [ledger.direct(), ledger.base(), ledger.overhead(), ledger.total()].map(money)
 }
 
