@@ -3,7 +3,7 @@
 import browser
 import unicode
 import widgets/toasts
-import ../figures { Figure }
+import ../field_kinds { FieldKind }
 import ./presses { wait_for_click }
 
 var decimal_mark = readers_decimal_mark()
@@ -20,32 +20,38 @@ pub fn typing_problem() -> Text? {
   Window.find("input[data-problem]", "data-problem").first().map(found => found.0)
 }
 
-// Text that can't be read stays to be put right, until the field is left. `objection` says why
-// `on.enter` would refuse a figure that can be read. A date's field `reports_each_key` as a change,
-// so once a key has been pressed there, it waits for Enter or for the field to be left.
+// Says why a figure that can be read would be refused, if it would.
+pub type Objection<T> = fn(T) -> Text?
+
+// Text that can't be read stays to be put right, until the field is left. A date's field
+// `reports_each_key` as a change, so once a key has been pressed there, it waits for Enter or for
+// the field to be left.
 pub view FigureField<T: Owned + Copy>(
   label: Str,
-  figure: Figure<T>,
-  shown: Text,
-  if_blank: T? = none,
+  kind: FieldKind<T>,
+  current: T,
   reports_each_key: Bool = false,
-  objection: fn(T) -> Text?,
+  objection: Objection<T>? = none,
   on.enter: T,
   ...input,
 ) {
   var typed: Text? = none
   var is_refused = false
   var is_holding_back = false
-  live problem = "{label}: Enter {figure.wanted}."
+  live problem = "{label}: Enter {kind.wanted}."
   live pending_problem = match @typed {
-    some(text) if read(figure, text, if_blank) is some(entered) => objection(entered)
+    some(text) if read_typed(kind, text) is some(entered) => if objection is some(object_to) {
+      object_to(entered)
+    } else {
+      none
+    }
     some(_) => some(@problem)
     none => none
   }
 
   fn enter(text: Text) {
     await wait_for_click()
-    if read(figure, text, if_blank) is some(entered) {
+    if read_typed(kind, text) is some(entered) {
       @typed = none
       on.enter(entered)
     } else {
@@ -67,9 +73,9 @@ pub view FigureField<T: Owned + Copy>(
   <input
     aria-label={label}
     aria-invalid={@is_refused}
-    inputmode={figure.keyboard}
+    inputmode={kind.keyboard}
     data-problem={@pending_problem}
-    value={@typed else shown}
+    value={@typed else kind.show(current)}
     on.input={(@typed, @is_refused) = (value, false)}
     on.keydown={@is_holding_back = reports_each_key}
     on.keydown.enter={await enter_what_was_held()}
@@ -79,9 +85,7 @@ pub view FigureField<T: Owned + Copy>(
   />
 }
 
-// For a field in a form, which has its own way of showing a problem.
-pub fn read_typed<T: Owned + Copy>(figure: Figure<T>, text: Str) -> T? { read(figure, text, none) }
-
-fn read<T: Owned + Copy>(figure: Figure<T>, text: Str, if_blank: T?) -> T? {
-  if unicode.trim(text).is_empty() { if_blank } else { figure.read(text, @decimal_mark) }
+// A field in a form uses this too, and has its own way of showing a problem.
+pub fn read_typed<T: Owned + Copy>(kind: FieldKind<T>, text: Str) -> T? {
+  if unicode.trim(text).is_empty() { kind.if_blank } else { kind.read(text, @decimal_mark) }
 }

@@ -1,6 +1,6 @@
 // The forms for a line. They have fields only for the project's years, and keep the later ones.
 import calls
-import ../figures
+import ../field_kinds
 import ../rules/lines { Expense, ExpenseKind, Item, Line }
 import ../rules/names { Name }
 import ../rules/people { Effort, Efforts, PaidMonths, Person }
@@ -173,8 +173,8 @@ pub view ExpenseForm(
 
 // It takes just what the rates in the terms do.
 fn read_own_rate(text: Str) -> Percent {
-  read_typed(figures.rate, text)
-    else fail calls.invalid("Enter {figures.rate.wanted}.", field: "own_rate")
+  read_typed(field_kinds.rate, text)
+    else fail calls.invalid("Enter {field_kinds.rate.wanted}.", field: "own_rate")
 }
 
 // The page can't tell that two different names are for one person or partner, but the reader can.

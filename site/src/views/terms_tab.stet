@@ -1,12 +1,12 @@
 // The project's details, and the terms that it's costed under. Each field is saved as it's left.
 import widgets/toasts
 import ../document { change_heading, change_terms }
-import ../figures
+import ../field_kinds { FieldKind }
 import ../rules/budget { Budget, Heading }
 import ../rules/terms { CapBasis, Category, Role, Terms }
-import ../rules/units { Dollars, Limit, Percent, max_years }
+import ../rules/units { Limit, Percent, max_years }
 import ../words { explain }
-import ./figure_field { FigureField }
+import ./figure_field { FigureField, Objection }
 import ./presses { wait_for_click }
 
 pub view TermsTab(budget: Budget) {
@@ -40,12 +40,11 @@ view ProjectFields(heading: Heading, terms: Terms) {
       "First month"
       <FigureField
         label="First month"
-        figure={figures.first_month}
-        shown="{terms.start}"
+        kind={field_kinds.first_month}
+        current={terms.start}
         type="month"
         placeholder="2027-07"
         reports_each_key={true}
-        objection={_ => none}
         on.enter={change_terms(it => it.start = value)}
       />
     </label>
@@ -98,10 +97,11 @@ view CapFields(terms: Terms) {
       />
       "Leave partners' own overhead out of caps on direct costs"
     </label>
-    <LimitField
+    <TermField
       label="Salary limit"
-      limit={terms.salary_limit}
-      objection={_ => none}
+      kind={field_kinds.limit}
+      current={terms.salary_limit}
+      placeholder="None"
       on.enter={change_terms(it => it.salary_limit = value)}
     />
     <small class="muted">
@@ -113,15 +113,17 @@ view CapFields(terms: Terms) {
 view PayFields(terms: Terms) {
   <section class="panel">
     <h2>"Raises and benefits"</h2>
-    <PercentField
+    <TermField
       label="Yearly raise, from year 2"
-      rate={terms.yearly_raise}
+      kind={field_kinds.rate}
+      current={terms.yearly_raise}
       on.enter={change_terms(it => it.yearly_raise = value)}
     />
     for role in Role.all {
-      <PercentField
+      <TermField
         label="{role.label} benefits"
-        rate={terms.benefit_rates.of(role)}
+        kind={field_kinds.rate}
+        current={terms.benefit_rates.of(role)}
         on.enter={set_benefits(role, value)}
       />
     }
@@ -131,9 +133,10 @@ view PayFields(terms: Terms) {
 view OverheadFields(terms: Terms) {
   <section class="panel">
     <h2>"Overhead"</h2>
-    <PercentField
+    <TermField
       label="Overhead rate"
-      rate={terms.overhead_rate}
+      kind={field_kinds.rate}
+      current={terms.overhead_rate}
       on.enter={change_terms(it => it.overhead_rate = value)}
     />
     <fieldset class="charged">
@@ -150,9 +153,10 @@ view OverheadFields(terms: Terms) {
       }
     </fieldset>
     if not terms.skipped.has(:partners) {
-      <DollarsField
+      <TermField
         label="Partner threshold"
-        amount={terms.partner_threshold}
+        kind={field_kinds.dollars}
+        current={terms.partner_threshold}
         on.enter={change_terms(it => it.partner_threshold = value)}
       />
       <small class="muted">
@@ -195,66 +199,43 @@ view TextField(label: Str, text: Text, on.enter: Text) {
   <label>{label} <input value={@waiting else text} on.change={await enter(value)}/></label>
 }
 
-view PercentField(label: Str, rate: Percent, on.enter: Percent) {
-  <label>
-    {label}
-    <span class="input">
-      <FigureField
-        label={label}
-        figure={figures.rate}
-        shown="{rate}"
-        objection={_ => none}
-        on.enter={on.enter(value)}
-      />
-      <span>"%"</span>
-    </span>
-  </label>
-}
-
-view DollarsField(label: Str, amount: Dollars, on.enter: Dollars) {
-  <label>
-    {label}
-    <span class="input">
-      <span>"$"</span>
-      <FigureField
-        label={label}
-        figure={figures.dollars}
-        shown={amount.with_commas()}
-        objection={_ => none}
-        on.enter={on.enter(value)}
-      />
-    </span>
-  </label>
+fn losing_the_last_cap(label: Str, other: Limit, limit: Limit) -> Text? {
+  if limit == :off and other == :off { "{label}: {explain(:no_cap_left)}" } else { none }
 }
 
 view CapField(label: Str, limit: Limit, other: Limit, on.enter: Limit) {
-  <LimitField
+  <TermField
     label={label}
-    limit={limit}
-    objection={it => if it == :off and other == :off {
-      some("{label}: {explain(:no_cap_left)}")
-    } else {
-      none
-    }}
+    kind={field_kinds.limit}
+    current={limit}
+    placeholder="None"
+    objection={losing_the_last_cap(label, other, _)}
     on.enter={on.enter(value)}
   />
 }
 
-// A limit is off while its field is empty.
-view LimitField(label: Str, limit: Limit, objection: fn(Limit) -> Text?, on.enter: Limit) {
+// A figure's field, with its label and its unit.
+view TermField<T: Owned + Copy>(
+  label: Str,
+  kind: FieldKind<T>,
+  current: T,
+  objection: Objection<T>? = none,
+  on.enter: T,
+  ...input,
+) {
   <label>
     {label}
     <span class="input">
-      <span>"$"</span>
+      if not kind.prefix.is_empty() { <span>{kind.prefix}</span> }
       <FigureField
         label={label}
-        figure={figures.limit}
-        shown={if limit is :dollars(amount) { amount.with_commas() } else { "" }}
-        if_blank={Limit.off}
-        placeholder="None"
+        kind={kind}
+        current={current}
         objection={objection}
         on.enter={on.enter(value)}
+        ...
       />
+      if not kind.suffix.is_empty() { <span>{kind.suffix}</span> }
     </span>
   </label>
 }

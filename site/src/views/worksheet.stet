@@ -3,7 +3,7 @@ import fields
 import extra/data_table { Column, Query, column }
 import widgets/toasts
 import ../document
-import ../figures
+import ../field_kinds
 import ../rules/budget { Budget, Refusal, max_lines }
 import ../rules/lines { Line }
 import ../rules/terms { Terms }
@@ -67,7 +67,7 @@ pub view Worksheet(budget: Budget, chosen: Size?, on.choose: Int, on.open: NameP
           "total" => <b>{dollars(row.total)}</b>
           else => for year in budget.terms.years() {
             if field == year_name(year) {
-              <YearField line={line} year={year} on.enter={on.choose(row.id)}/>
+              <YearField line={line} year={year} on.focus={on.choose(row.id)}/>
             }
           }
         }
@@ -108,8 +108,7 @@ fn overbooking(line: Line, year: Year, months: Months) -> Text? {
   if months > available { explain_months(line, :not_available(year, available)) } else { none }
 }
 
-// A field that's emptied counts as zero.
-view YearField(line: Line, year: Year, on.enter) {
+view YearField(line: Line, year: Year, on.focus) {
   fn set_months(months: Months) {
     document.set_months(line, year, months) catch refusal {
       toasts.show(explain_months(line, refusal), kind: :error)
@@ -122,15 +121,14 @@ view YearField(line: Line, year: Year, on.enter) {
     }
   }
 
-  <label class="year-field" on.focusin={on.enter()}>
+  <label class="year-field" on.focusin={on.focus()}>
     match line.item {
       :person(person) => {
         <FigureField
           label="{line.name}, months in year {year + 1}"
-          figure={figures.months}
-          shown="{person.efforts[year].months}"
-          if_blank={Months(0)}
-          objection={months => overbooking(line, year, months)}
+          kind={field_kinds.months_or_zero}
+          current={person.efforts[year].months}
+          objection={overbooking(line, year, _)}
           on.enter={set_months(value)}
         />
         <small>"mo"</small>
@@ -139,10 +137,8 @@ view YearField(line: Line, year: Year, on.enter) {
         <small>"$"</small>
         <FigureField
           label="{line.name}, dollars in year {year + 1}"
-          figure={figures.dollars}
-          shown={expense.amounts[year].with_commas()}
-          if_blank={Dollars(0)}
-          objection={_ => none}
+          kind={field_kinds.dollars_or_zero}
+          current={expense.amounts[year]}
           on.enter={set_amount(value)}
         />
       }

@@ -1,43 +1,73 @@
-// The kinds of figure that are typed straight into the budget, and how each is read.
+// The kinds of field that are typed straight into the budget, and how each is read and shown.
 import decimal
 import time
 import unicode
 import ./rules/units { Dollars, Hundredths, Limit, Months, Percent }
 import ./typed_dollars { TypedDollars }
 
-pub data Figure<T> {
-  // What its field takes, as in "Enter …".
+pub data FieldKind<T> {
+  // What the field takes, as in "Enter …".
   wanted: Text,
   keyboard: Literal,
   // This is given the text, and the decimal mark of the reader's language.
   read: fn(Str, Str) -> T?,
+  show: fn(T) -> Text,
+  // What an empty field stands for, if it isn't refused.
+  if_blank: T? = none,
+  // The unit that goes beside a field in the terms.
+  prefix: Text = "",
+  suffix: Text = "",
 }
 
-pub const dollars = Figure<Dollars> {
+pub const dollars = FieldKind<Dollars> {
   wanted: "whole dollars from 0 to 99,999,999",
   keyboard: "numeric",
   read: read_dollars,
+  show: show_dollars,
+  prefix: "$",
 }
 
-pub const limit = Figure<Limit> { wanted: dollars.wanted, keyboard: "numeric", read: read_limit }
+pub const dollars_or_zero = FieldKind<Dollars> { ..dollars, if_blank: 0 }
 
-pub const months = Figure<Months> {
+pub const limit = FieldKind<Limit> {
+  wanted: dollars.wanted,
+  keyboard: "numeric",
+  read: read_limit,
+  show: show_limit,
+  if_blank: :off,
+  prefix: "$",
+}
+
+pub const months_or_zero = FieldKind<Months> {
   wanted: "months from 0 to 12, with at most two decimals",
   keyboard: "decimal",
   read: read_months,
+  show: show_plainly,
+  if_blank: 0,
 }
 
-pub const rate = Figure<Percent> {
+pub const rate = FieldKind<Percent> {
   wanted: "a percentage from 0 to 100, with at most two decimals",
   keyboard: "decimal",
   read: read_rate,
+  show: show_plainly,
+  suffix: "%",
 }
 
 // Only what's typed has this limit, so that a budget that was saved with another year still opens.
-pub const first_month = Figure<time.YearMonth> {
+pub const first_month = FieldKind<time.YearMonth> {
   wanted: "a month in the years 2000 to 2099",
   keyboard: "text",
   read: read_first_month,
+  show: show_plainly,
+}
+
+fn show_plainly<T: Shown>(value: T) -> Text { "{value}" }
+
+fn show_dollars(amount: Dollars) -> Text { amount.with_commas() }
+
+fn show_limit(entered: Limit) -> Text {
+  if entered is :dollars(amount) { amount.with_commas() } else { "" }
 }
 
 fn read_dollars(text: Str, _: Str) -> Dollars? { TypedDollars.read(text)?.amount }
