@@ -7,9 +7,8 @@ import widgets/toasts
 import widgets/tooltips
 import ./document
 import ./rules/budget { Budget }
-import ./views/figure_field { typing_problem }
+import ./views/field { typing_problem }
 import ./views/file_menu { UnreadableWarning, start_new_budget }
-import ./views/half_typed { WatchTyping }
 import ./views/standing { Standing }
 import ./views/lines_tab { LinesTab }
 import ./views/terms_tab { TermsTab }
@@ -39,7 +38,7 @@ var current_tab = Tab.lines
 live budget = document.current
 
 task ask_before_losing_work {
-  run while half_typed.is_typing or form_state.is_dirty("line-form") or document.is_unsaved
+  run while field.is_typing or form_state.is_dirty("line-form") or document.is_unsaved
 
   await router.ask_before_leaving("Leave without saving?")
 }
@@ -96,7 +95,7 @@ view Page() {
     <tabs.Panel id="parts">
       match @current_tab {
         :lines => <LinesTab budget={@budget}/>
-        :terms => <WatchTyping><TermsTab budget={@budget}/></WatchTyping>
+        :terms => <TermsTab budget={@budget}/>
         :totals => <TotalsTab budget={@budget}/>
         :yearly => <YearlyTab budget={@budget}/>
       }

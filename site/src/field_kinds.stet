@@ -8,16 +8,18 @@ import ./typed_dollars { TypedDollars }
 pub data FieldKind<T> {
   // What the field takes, as in "Enter …".
   wanted: Text,
-  keyboard: Literal,
+  keyboard: Literal? = none,
   // This is given the text, and the decimal mark of the reader's language.
   read: fn(Str, Str) -> T?,
   show: fn(T) -> Text,
-  // What an empty field stands for, if it isn't refused.
+  // What an empty field stands for, in place of what `read` makes of it.
   if_blank: T? = none,
   // The unit that goes beside a field in the terms.
   prefix: Text = "",
   suffix: Text = "",
 }
+
+pub const any_text = FieldKind<Text> { wanted: "any text", read: read_any_text, show: show_plainly }
 
 pub const dollars = FieldKind<Dollars> {
   wanted: "whole dollars from 0 to 99,999,999",
@@ -70,6 +72,8 @@ fn show_limit(entered: Limit) -> Text {
   if entered is :dollars(amount) { amount.with_commas() } else { "" }
 }
 
+fn read_any_text(text: Str, _: Str) -> Text? { Text(text) }
+
 fn read_dollars(text: Str, _: Str) -> Dollars? { TypedDollars.read(text)?.amount }
 
 fn read_limit(text: Str, decimal_mark: Str) -> Limit? {
@@ -108,6 +112,7 @@ fn read_hundredths(text: Str, decimal_mark: Str) -> Hundredths? {
 
 expect read_rate(each("54.5", "54.5%", " 54.50 % "), ".") == 54.5
 expect read_rate(each("%", "54.5%%", "%54.5", "54,5", "100.01", "-1", "1.500"), ".") is none
+expect read_rate(each("", " "), ".") is none and read_dollars(each("", " "), ".") is none
 expect read_months(each("12.01", "0.125", "1%", "1 0"), ".") is none
 
 test "months and rates read back as they're shown" (count: Months, percent: Percent) {

@@ -8,6 +8,12 @@ pub fn enter(tab: BrowserTab, field: Str, text: Str) {
   tab.press_in(field, "enter")
 }
 
+pub fn open_terms() -> BrowserTab {
+  tab = open_tab("/")
+  go_to(tab, "Terms")
+  tab
+}
+
 // Enters one of the terms, and comes back to the lines.
 pub fn set_term(tab: BrowserTab, field: Str, text: Str) {
   go_to(tab, "Terms")

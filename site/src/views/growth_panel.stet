@@ -8,7 +8,7 @@ import ../rules/steps { Span }
 import ../rules/units { Year }
 import ../words { describe_quantity, explain, year_name }
 import ./bars { share }
-import ./half_typed
+import ./field
 
 const double_click_ms = 500.0
 
@@ -51,7 +51,7 @@ pub view GrowthPanel(budget: Budget, position: Size) {
     if @answer.proposed != line {
       <Comparison line={line} proposed={@answer.proposed} years={budget.terms.years()}/>
       // A press would first enter the figure, and so take advice that nobody has read.
-      if half_typed.is_typing {
+      if field.is_typing {
         <small class="muted typing">"Press Enter to count the figure that you're typing."</small>
       } else {
         <ChangeButton key={line.name.key} on.press={make_change()}/>

@@ -8,7 +8,7 @@ import ../rules/terms { Role, Terms }
 import ../rules/units { Amounts, Months, Percent, max_years }
 import ../typed_dollars { TypedDollars }
 import ../words { explain, number, percent, year_name }
-import ./figure_field { read_typed }
+import ./field { read_typed }
 
 pub data Entry { name: Name, item: Item }
 

@@ -1,7 +1,6 @@
 // The worksheet, beside the panel about its chosen line.
 import icons { Icon }
 import ../rules/budget { Budget }
-import ./half_typed { WatchTyping }
 import ./inspector { Inspector }
 import ./line_dialog { LineDialog, Subject }
 import ./worksheet { NamePress, Worksheet }
@@ -43,14 +42,12 @@ pub view LinesTab(budget: Budget) {
           <Icon name={icons.landmark}/>"Add partner"
         </button>
       </header>
-      <WatchTyping>
-        <Worksheet
-          budget={budget}
-          chosen={@chosen}
-          on.choose={@chosen_id = value}
-          on.open={open_line(value)}
-        />
-      </WatchTyping>
+      <Worksheet
+        budget={budget}
+        chosen={@chosen}
+        on.choose={@chosen_id = value}
+        on.open={open_line(value)}
+      />
     </section>
     if @chosen is some(position) {
       <Inspector

@@ -2,6 +2,6 @@
 
 section { display: flex; flex-direction: column; gap: 0.9rem; }
 h2 { margin: 0; }
-input { text-overflow: ellipsis; }
+.text { text-overflow: ellipsis; }
 
 .charged { display: grid; grid-template-columns: 1fr 1fr; }

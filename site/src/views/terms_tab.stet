@@ -6,11 +6,12 @@ import ../rules/budget { Budget, Heading }
 import ../rules/terms { CapBasis, Category, Role, Terms }
 import ../rules/units { Limit, Percent, max_years }
 import ../words { explain }
-import ./figure_field { FigureField, Objection }
-import ./presses { wait_for_click }
+import ./field { Field, Objection }
+import ./month_field { MonthField }
 
 pub view TermsTab(budget: Budget) {
-  <div class="terms">
+  // If a field is taken away as it's being typed in, the focus stays here.
+  <div class="terms" tabindex="-1">
     <ProjectFields heading={budget.heading} terms={budget.terms}/>
     <CapFields terms={budget.terms}/>
     <PayFields terms={budget.terms}/>
@@ -38,13 +39,9 @@ view ProjectFields(heading: Heading, terms: Terms) {
     />
     <label>
       "First month"
-      <FigureField
+      <MonthField
         label="First month"
-        kind={field_kinds.first_month}
         current={terms.start}
-        type="month"
-        placeholder="2027-07"
-        reports_each_key={true}
         on.enter={change_terms(it => it.start = value)}
       />
     </label>
@@ -187,16 +184,15 @@ fn set_charged(category: Category, is_charged: Bool) {
 }
 
 view TextField(label: Str, text: Text, on.enter: Text) {
-  var waiting: Text? = none
-
-  fn enter(typed: Text) {
-    @waiting = typed
-    await wait_for_click()
-    @waiting = none
-    on.enter(typed)
-  }
-
-  <label>{label} <input value={@waiting else text} on.change={await enter(value)}/></label>
+  <label>
+    {label} <Field
+      class="text"
+      label={label}
+      kind={field_kinds.any_text}
+      current={text}
+      on.enter={on.enter(value)}
+    />
+  </label>
 }
 
 fn losing_the_last_cap(label: Str, other: Limit, limit: Limit) -> Text? {
@@ -227,7 +223,7 @@ view TermField<T: Owned + Copy>(
     {label}
     <span class="input">
       if not kind.prefix.is_empty() { <span>{kind.prefix}</span> }
-      <FigureField
+      <Field
         label={label}
         kind={kind}
         current={current}

@@ -10,7 +10,7 @@ import ../rules/terms { Terms }
 import ../rules/totals
 import ../rules/units { Dollars, Months, Year }
 import ../words { dollars, explain, percent, year_name }
-import ./figure_field { FigureField }
+import ./field { Field }
 
 pub data Row { id: Int, position: Size, name: Text, overhead: Int, total: Int }
 pub Row is fields.Fields
@@ -49,7 +49,8 @@ pub view Worksheet(budget: Budget, chosen: Size?, on.choose: Int, on.open: NameP
     on.query: @query = value,
   )
 
-  <div class="worksheet" class.long={budget.terms.year_count > 3}>
+  // If a field is taken away as it's being typed in, the focus stays here.
+  <div class="worksheet" tabindex="-1" class.long={budget.terms.year_count > 3}>
     <data_table.Table
       table={@table}
       label="Lines"
@@ -124,7 +125,7 @@ view YearField(line: Line, year: Year, on.focus) {
   <label class="year-field" on.focusin={on.focus()}>
     match line.item {
       :person(person) => {
-        <FigureField
+        <Field
           label="{line.name}, months in year {year + 1}"
           kind={field_kinds.months_or_zero}
           current={person.efforts[year].months}
@@ -135,7 +136,7 @@ view YearField(line: Line, year: Year, on.focus) {
       }
       :expense(expense) => {
         <small>"$"</small>
-        <FigureField
+        <Field
           label="{line.name}, dollars in year {year + 1}"
           kind={field_kinds.dollars_or_zero}
           current={expense.amounts[year]}

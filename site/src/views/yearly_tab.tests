@@ -77,18 +77,6 @@ test "a figure that can't be read isn't left out of the printout in silence" {
   expect tab.count(css(".year")) == 3
 }
 
-test "a first month that's half typed stops a print" {
-  tab = open_tab("/")
-  go_to(tab, "Terms")
-  tab.type("First month", "2028-01")
-  tab.press("backspace")
-  tab.press("ctrl+p")
-  expect tab.is_visible(
-    "First month: Enter a month in the years 2000 to 2099. Nothing was printed."
-  )
-  expect tab.count(css(".year")) == 0
-}
-
 test "months beyond a person's available time stop a print, and all of that time doesn't" {
   (tab, field) = (open_tab("/"), "Amara Okafor, months in year 1")
   tab.type(field, each("4", "3.01"))

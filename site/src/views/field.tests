@@ -1,6 +1,8 @@
 import test_tabs { css, open_blank_tab, open_tab }
-import ../helpers/editing { enter, go_to }
+import ../example { example_budget }
+import ../helpers/editing { enter, go_to, open_terms }
 import ../helpers/reading { example_headline, headline, request }
+import ../helpers/saving { has_stored, store_budget }
 
 with test_tabs
 
@@ -35,7 +37,7 @@ test "a refused figure says what its field takes, and changes nothing even once 
   expect headline(tab) == example_headline and tab.is_disabled("Undo")
 }
 
-type Ending = enter | tab | print_key | print_button
+type WayToEnd = enter | tab | print_key | print_button
 
 test "however its entry ends, any refused figure is named once, with what its field takes" {
   (part, field, wanted, texts) = refusals[each(0..refusals.size)]
@@ -45,7 +47,7 @@ test "however its entry ends, any refused figure is named once, with what its fi
   before = tab.value(field)
   tab.type(field, text)
 
-  ending = each(Ending.enter, :tab, :print_key, :print_button)
+  ending = each(WayToEnd.enter, :tab, :print_key, :print_button)
   match ending {
     :enter => tab.press("enter")
     :tab => tab.press("tab")
@@ -65,7 +67,7 @@ test "however its entry ends, any refused figure is named once, with what its fi
   expect tab.count(css(".year")) == 3
 }
 
-// The first month is typed in parts, so terms_tab.tests has its refusals.
+// The first month is typed in parts, so month_field.tests has its refusals.
 test "every figure in the terms is tried with a text that it refuses" {
   tab = open_tab("/")
   go_to(tab, "Terms")
@@ -110,4 +112,14 @@ test "an amount is taken with its commas or without" {
   tab = open_tab("/")
   enter(tab, "Lab supplies, dollars in year 1", each("7500", "7,500", "$7,500.00"))
   expect request(tab) == "$981,335"
+}
+
+test "nothing is being typed any more once another tab has taken the field away" {
+  tab = open_terms()
+  tab.type("Partner threshold", "1")
+  var theirs = example_budget()
+  theirs.terms.set_charged(:partners, false)
+  store_budget(tab, theirs)
+  tab.reload()
+  expect tab.browser_messages().is_empty() and has_stored(tab, theirs)
 }
