@@ -8,20 +8,18 @@ import ../field_kinds { FieldKind }
 import ./presses { wait_for_click }
 
 // Text that a field has, and the budget doesn't.
-data Draft { text: Text, stage: Stage }
-
-// Enter finishes the typing even if it enters nothing, as when the old text has been typed again.
-type Stage = typing | finished | refused
+data Draft { text: Text, is_refused: Bool = false }
 
 // What can end some typing. A browser reports a `change` to text at Enter or as the field is left,
 // if the text is new.
-pub type Ending = change | enter_key | leaving
+pub type Ending = change | enter_key | leaving | arriving
 
 // Says why a figure that can be read would be refused, if it would.
 pub type Objection<T> = fn(T) -> Text?
 
-var fields_being_typed_in = 0
-pub live is_typing = @fields_being_typed_in > 0
+// An ending in any field stops the typing, even if a draft is left. One may be refused, or be the
+// old text typed again, or have been put in another field by the browser's own undo.
+pub var is_typing = false
 
 var decimal_mark = readers_decimal_mark()
 
@@ -52,13 +50,13 @@ pub view Field<T: Owned + Copy>(
 
   // Every ending comes through here, so the page keeps still under the press that caused it.
   fn end(ending: Ending, text: Text) {
-    is_entry = entered_at.has(ending) and @draft is some(draft) and draft.stage != :refused
-    await wait_for_click()
-    if is_entry { enter(text) }
-    if ending == :enter_key and @draft?.stage == :typing {
-      @draft = Draft { text, stage: :finished }
-    }
+    is_due = entered_at.has(ending)
+    has_text_to_enter = @draft is some(draft) and not draft.is_refused
+    if ending == :change and not is_due { return }
 
+    await wait_for_click()
+    @is_typing = false
+    if is_due and has_text_to_enter { enter(text) }
     if ending == :leaving { @draft = none }
   }
 
@@ -67,31 +65,31 @@ pub view Field<T: Owned + Copy>(
       @draft = none
       on.enter(entered)
     } else {
-      @draft = Draft { text, stage: :refused }
+      @draft = Draft { text, is_refused: true }
       toasts.show(ask_for(kind, label), kind: :error)
     }
   }
 
   <input
     aria-label={label}
-    aria-invalid={@draft?.stage == :refused}
+    aria-invalid={@draft?.is_refused == true}
     inputmode={kind.keyboard}
     data-problem={@problem}
     value={@draft?.text else kind.show(current)}
-    on.input={@draft = Draft { text: value, stage: :typing }}
+    on.input={(@draft, @is_typing) = (Draft { text: value }, true)}
     on.change={await end(:change, value)}
     on.keydown.enter={await end(:enter_key, value)}
+    on.focus={await end(:arriving, value)}
     on.blur={await end(:leaving, value)}
     ...
   />
-  if @draft?.stage == :typing { <CountAsTyping/> }
+  if @draft is not none { <StopTypingIfRemoved/> }
 }
 
-// The count follows the draft however the typing ends, even if another tab takes the field away.
-view CountAsTyping() {
-  task count {
-    @fields_being_typed_in += 1
-    on_exit(() => @fields_being_typed_in -= 1)
+// Another tab can take a field away as it's being typed in, and then the field hears no ending.
+view StopTypingIfRemoved() {
+  task watch {
+    on_exit(() => @is_typing = false)
     await until false
   }
 }

@@ -87,6 +87,18 @@ test "Make this change comes back however the typing ends" {
   expect tab.is_visible("Make this change")
 }
 
+test "Make this change comes back even if the browser's own undo has typed in another field" {
+  tab = open_tab("/")
+  tab.type("Amara Okafor, months in year 1", "2028")
+  tab.click("Lab supplies, dollars in year 1")
+
+  // The undo does this to the field that was left, and the focus stays where it is.
+  tab.fire_event("Amara Okafor, months in year 1", "input")
+  expect not tab.is_visible("Make this change")
+  tab.press(each("enter", "tab"))
+  expect tab.is_visible("Make this change")
+}
+
 test "under a yearly cap, a change isn't made if another tab has put a different year over" {
   tab = open_capped(yearly: "240,000", project: "", line: "Graduate tuition")
   expect answer(tab)[0] == "Cut $8,584 in year 3"
