@@ -11,7 +11,8 @@ import ./presses { wait_for_click }
 data Draft { text: Text, is_refused: Bool = false }
 
 // What can end some typing. A browser reports a `change` to text at Enter or as the field is left,
-// if the text is new.
+// if the text is new. Its own undo can type in a field first, and only then report `arriving`
+// there.
 pub type Ending = change | enter_key | leaving | arriving
 
 // Says why a figure that can be read would be refused, if it would.
@@ -79,7 +80,7 @@ pub view Field<T: Owned + Copy>(
     on.input={(@draft, @is_typing) = (Draft { text: value }, true)}
     on.change={await end(:change, value)}
     on.keydown.enter={await end(:enter_key, value)}
-    on.focus={await end(:arriving, value)}
+    on.focusin={await end(:arriving, value)}
     on.blur={await end(:leaving, value)}
     ...
   />
