@@ -1,7 +1,9 @@
 // What the panel shows for the example's lines under a project cap alone.
 import test_tabs { open_tab, role }
 import ../helpers/editing { enter, go_to, open_capped, set_length }
-import ../helpers/reading { answer, entered, figures, headline, number_in, proposed_numbers, request, widths }
+import ../helpers/reading {
+  answer, entered, figures, headline, number_in, proposed_numbers, request, widths,
+}
 
 with test_tabs
 

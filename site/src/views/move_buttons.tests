@@ -1,7 +1,9 @@
 import test_tabs { BrowserTab, css, open_tab, wait }
 import ../example { example_budget }
 import ../helpers/editing { enter, go_to, set_length, set_own_rate, set_term }
-import ../helpers/reading { answer, entered, example_headline, figures, headline, request, rooms, rows }
+import ../helpers/reading {
+  answer, entered, example_headline, figures, headline, request, rooms, rows,
+}
 import ../helpers/saving { has_stored, store_budget }
 
 with test_tabs
